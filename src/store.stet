@@ -1,0 +1,113 @@
+// A fixed-size store of recent word text. Each message has one record in a ring of bytes: its
+// author's name and then its words. A record never wraps around the ring's end, so it can be
+// compared as one slice, and it's forgotten whole when a newer one needs any of its room.
+import ./fingerprints { Index }
+
+// Records are padded to a multiple of this, which bounds how many there can be.
+const record_alignment = 64
+
+// The index's 32-bit links have to span the ring.
+pub type Kibibytes = Int where 1 <= it <= 1 << 20
+
+// Counts from the oldest source, so it's only good until the next call of `remember`.
+pub type SourceId = Size
+
+// Remembered text. If `is_secondhand`, the message quoted these words and didn't write them.
+pub data Source { message: Int, author: [u8], is_secondhand: Bool = false, text: [u8] }
+
+// `start` is an offset in the endless stream of records that has passed through the ring.
+type Record { start: Size, author_size: Size, text_size: Size, message: Int, is_secondhand: Bool }
+
+pub type Store {
+  ring: List<u8>,
+  records: Deque<Record> = Deque(),
+  index: Index,
+  stream_size: Size = 0,
+  pub readonly has_forgotten: Bool = false,
+}
+
+pub fn Store.new(size: Kibibytes) -> Store {
+  Store { ring: List.filled(size * 1024, u8(0)), index: Index(u32(size * 1024)) }
+}
+
+// A source that's larger than the whole store is forgotten at once, and displaces nothing.
+pub fn Store.remember(edit self, source: Source) {
+  if source.text.is_empty() { return }
+  size = (source.author.size + source.text.size).round_up(record_alignment)
+  if size > @ring.size {
+    @has_forgotten = true
+    return
+  }
+
+  start = @make_room(size)
+  text_start = start + source.author.size
+  @write(start, source.author)
+  @write(text_start, source.text)
+  @records.push_back(Record {
+    start,
+    author_size: source.author.size,
+    text_size: source.text.size,
+    message: source.message,
+    is_secondhand: source.is_secondhand,
+  })
+
+  for window in fingerprints.windows(source.text, 0) {
+    @index.add(window.fingerprint, text_start + window.span.start)
+  }
+}
+
+// Returns where the new record starts.
+fn Store.make_room(edit self, size: Size) -> Size {
+  fits_before_end = @stream_size % @ring.size + size <= @ring.size
+  start = if fits_before_end { @stream_size } else { @stream_size.round_up(@ring.size) }
+  @stream_size = start + size
+  while @records.first() is some(oldest) and oldest.start < @stream_size - @ring.size {
+    @records.pop_front()
+    @has_forgotten = true
+  }
+
+  start
+}
+
+fn Store.write(edit self, start: Size, bytes: [u8]) {
+  offset = start % @ring.size
+  @ring[offset..offset + bytes.size].copy_from(bytes)
+}
+
+pub fn Store.source(self, id: SourceId) -> Source {
+  record = @records[id]
+  bytes = @ring[record.start % @ring.size..]
+  Source {
+    message: record.message,
+    author: bytes[..record.author_size],
+    is_secondhand: record.is_secondhand,
+    text: bytes[record.author_size..record.author_size + record.text_size],
+  }
+}
+
+// The last record that starts at or before an offset in the stream.
+fn Store.source_at(self, offset: Size) -> SourceId {
+  var low = 0, high = @records.size
+  while high - low > 1 {
+    middle = (low + high) / 2
+    if @records[middle].start <= offset { low = middle } else { high = middle }
+  }
+
+  low
+}
+
+// Visits each source, and the position in its text, where a window may be, newest first. The
+// caller has to confirm it. The window's first byte cheaply rules out most that only share a chain.
+pub inline fn Store.each_candidate(
+  self,
+  fingerprint: u64,
+  first_byte: u8,
+  visit: fn(SourceId, Size),
+) {
+  oldest = @records.first() else return
+  @index.each_candidate(fingerprint, oldest.start, offset => {
+    if @ring[offset % @ring.size] != first_byte { return }
+    id = @source_at(offset)
+    visit(id, offset - @records[id].start - @records[id].author_size)
+  })
+}
