@@ -1,0 +1,119 @@
+// Finds the runs of words that a quotation shares with remembered text. A fingerprint finds the
+// start of a run, and comparing the bytes themselves finds the rest, so most words are never
+// hashed.
+import ./fingerprints { Window }
+import ./store { SourceId, Store }
+import ./words
+
+// A tie between sources goes to one that any of this many runs just before came from.
+const recent_runs = 4
+
+// Each byte of a quotation pays for this many bytes of growing runs backward over earlier runs.
+// Otherwise a message that says one word over and over would take quadratic time.
+const overlap_budget_per_byte = 8
+
+// `quote[start..end]` has the same words as the source does from `source_start`.
+pub data Run {
+  start: Int,
+  end: Int,
+  source: SourceId,
+  source_start: Int,
+  is_ambiguous: Bool = false,  // Another source has all of these words too.
+}
+
+pub fn Run.size(self) -> Int { @end - @start }
+
+// The position in the source that matches a position in the quotation.
+pub fn Run.in_source(self, position: Int) -> Int { @source_start + position - @start }
+
+pub fn Run.source_end(self) -> Int { @in_source(@end) }
+
+pub fn Run.with_bounds(self, start: Int, end: Int) -> Run {
+  Run { ..self, start, end, source_start: @in_source(start) }
+}
+
+// Each run starts and ends after the one before it, but the two may overlap.
+pub fn find(store: Store, quote: [u8]) -> List<Run> {
+  tested claim every run in result {
+    words.are_same(
+      quote[run.start..run.end],
+      store.source(run.source).text[run.source_start..run.source_end()],
+    )
+  }
+
+  var found = List<Run>(), covered = 0, overlap_budget = overlap_budget_per_byte * quote.size
+  var windows = fingerprints.windows(quote, 0)
+  while covered < quote.size and windows.next() is some(window) {
+    best = longest_run(store, quote, window, found.last_items(recent_runs)) else continue
+    if best.end <= covered { continue }
+    before = store.source(best.source).text[..best.source_start]
+    growth =
+      words.shared_end(quote[..best.start], before, max(best.start - covered, 0) + overlap_budget)
+    var run = best.with_bounds(best.start - growth, best.end)
+    if growth > 0 { run.is_ambiguous = false }
+    overlap_budget -= (covered - run.start).clamp(0, overlap_budget)
+    add(store, quote, edit found, run)
+    covered = run.end
+
+    // The next window is the first one that has the word which ended this run.
+    windows =
+      fingerprints.windows(quote, words.step_back(quote, covered, fingerprints.window_words - 1))
+  }
+
+  found
+}
+
+// The longest run that begins with the window. A tie goes to a recent source, or else the newest.
+fn longest_run(store: Store, quote: [u8], window: Window, recent: [Run]) -> Run? {
+  start = window.span.start
+  var best: Run? = none
+  store.each_candidate(window.fingerprint, quote[start], (source, source_start) => {
+    end = start + words.shared_start(quote[start..], store.source(source).text[source_start..])
+    if end < window.span.end { return }
+    run = Run { start, end, source, source_start }
+    best = if best is some(newer) { better_run(newer, run, recent) } else { run }
+  })
+
+  best
+}
+
+fn better_run(newer: Run, older: Run, recent: [Run]) -> Run {
+  if newer.end != older.end {
+    return if newer.end > older.end { newer } else { older }
+  }
+
+  if newer.source == older.source { return newer }
+  only_older_is_recent = recent.any(run => run.source == older.source)
+    and not recent.any(run => run.source == newer.source)
+  Run { ..(if only_older_is_recent { older } else { newer }), is_ambiguous: true }
+}
+
+// Adds a run in place of any that it covers.
+fn add(store: Store, quote: [u8], edit found: List<Run>, run: Run) {
+  while found.last() is some(last) and last.start >= run.start { found.pop() }
+  seam = if found.last() is some(last) { change_of_speaker(store, quote, last, run) } else { none }
+  if seam is some(at) {
+    while found.size > 1 and found[found.size - 2].end >= at { found.pop() }
+    found[found.size - 1].end = at
+  }
+
+  found.push(run.with_bounds(seam else run.start, run.end))
+}
+
+// Runs ignore depth, since careless rewrapping changes it in mid-sentence. So one may spill into
+// the next speaker's words by chance. This finds the true seam where two runs overlap.
+fn change_of_speaker(store: Store, quote: [u8], first: Run, second: Run) -> Int? {
+  for at in second.start..=first.end {
+    if quote[at - 1] == words.depth_change
+        and (is_paragraph_edge(store, first, at) or is_paragraph_edge(store, second, at)) {
+      return at
+    }
+  }
+
+  none
+}
+
+fn is_paragraph_edge(store: Store, run: Run, position: Int) -> Bool {
+  at = run.in_source(position)
+  at == 0 or store.source(run.source).text[at - 1] == words.paragraph_break
+}
