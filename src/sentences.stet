@@ -1,0 +1,52 @@
+// Finds the edges of sentences in word text. Only whole sentences are folded, so a missed edge just
+// shows more text, while a false one could cut a price or a date in two. In doubt, there's no edge.
+import unicode
+import ./words
+
+const closers = ascii_set("\"')")
+const max_abbreviation_size = "Sept.".size
+
+// A search gives up after this many bytes, so that text with no punctuation can't make it slow.
+const max_search_size = 1000
+
+// Whether a sentence ends, and the next one if any begins, at the offset `at`.
+pub inline fn is_edge(text: [u8], at: Int) -> Bool {
+  if at == 0 or at == text.size { return true }
+  if text[at - 1] != words.space { return words.is_separator(text[at - 1]) }
+  starts_with_capital(text[at..]) and ends_sentence(text[..at - 1])
+}
+
+fn starts_with_capital(text: [u8]) -> Bool {
+  text.decode_char(0) is some((char, _)) and unicode.is_upper(char)
+}
+
+fn ends_sentence(text: [u8]) -> Bool {
+  tail = text.last_items(max_abbreviation_size + 1)
+  word = tail[words.start_of_word(tail, tail.size)..]
+  word.trim_end_chars(closers).last() is some('.' | '!' | '?') and not may_be_abbreviation(word)
+}
+
+// Such as "Jan.", "Rs.", "p.m." or the "3." of "3. März".
+fn may_be_abbreviation(word: [u8]) -> Bool {
+  stem = word.strip_suffix(".") else return false
+  is_ordinal = stem.size <= 2 and stem.all(byte => byte.is_digit())
+  word.size <= max_abbreviation_size and (starts_with_capital(stem) or stem.has('.') or is_ordinal)
+}
+
+// The nearest edge at or before `at`. If there's none near, it's the start of the text.
+pub fn edge_before(text: [u8], at: Int) -> Int {
+  for edge in reverse max(at - max_search_size, 0)..at + 1 {
+    if is_edge(text, edge) { return edge }
+  }
+
+  0
+}
+
+// The nearest edge at or after `at`. If there's none near, it's the end of the text.
+pub fn edge_after(text: [u8], at: Int) -> Int {
+  for edge in at..min(at + max_search_size, text.size) {
+    if is_edge(text, edge) { return edge }
+  }
+
+  text.size
+}

@@ -1,0 +1,35 @@
+fn split(text: Str) -> List<Text> {
+  var found = List<Text>(), start = 0
+  while start < text.size {
+    end = edge_after(text, start + 1)
+    found.push(text[edge_before(text, end - 1)..end - 1])
+    start = end
+  }
+
+  found
+}
+
+test "a sentence ends at its punctuation or with its paragraph" {
+  expect split("Hi Bob,\nI paid $50. Why? You said \"free.\" Él no pagó\tOK\n")
+    == ["Hi Bob,", "I paid $50.", "Why?", "You said \"free.\"", "Él no pagó", "OK"]
+}
+
+test "a price or a date is never cut in two" {
+  text = each(
+    "by Mon. Sept. 5, 2026",
+    "at 3 p.m. Friday",
+    "am 3. März 2027",
+    "le 15 juill. 2027",
+    "for Rs. 500",
+    "50 U.S. Dollars",
+    "approx. €50",
+  )
+
+  expect split(text + "\n") == [text]
+}
+
+test "a search gives up in endless text" {
+  text = "Stopped. " + "And ".repeat(1000) + "stopped. Then more\n"
+  expect edge_before(text, 2009) == 0
+  expect edge_after(text, 2009) == text.size
+}
