@@ -1,0 +1,66 @@
+// Cuts a quotation into passages. A passage is what a reader would take for one person's words, so
+// all of it ought to come from one message, in that message's order.
+import ./runs { Run }
+import ./sentences
+import ./store { Store }
+import ./words { Span }
+
+pub data Passage { span: Span, runs: List<Run> }
+
+pub fn split(store: Store, quote: [u8]) -> List<Passage> {
+  // The passages cover the quotation, and each run is inside one of them.
+  tested claim result.sum(passage => passage.span.end - passage.span.start) == quote.size
+  tested claim result.sum(passage => passage.runs.size) == runs.find(store, quote).size
+  tested claim every passage in result {
+    passage.runs.all(run => passage.span.start <= run.start and run.end <= passage.span.end)
+  }
+
+  found = runs.find(store, quote)
+  var passages = List<Passage>(), start = 0, first_run = 0
+  for i in 0..=found.size {
+    for end in seams(store, quote, found.get(i - 1), found.get(i)) {
+      if end == start { continue }
+      passages.push(Passage { span: Span { start, end }, runs: found[first_run..i] })
+      (start, first_run) = (end, i)
+    }
+  }
+
+  if start < quote.size {
+    passages.push(Passage { span: Span { start, end: quote.size }, runs: found[first_run..] })
+  }
+
+  passages
+}
+
+// The positions between two neighboring runs at which a passage ends, in order. At each end of the
+// quotation, one of the runs is missing.
+fn seams(store: Store, quote: [u8], before: Run?, after: Run?) -> List<Int> {
+  gap = Span { start: before?.end else 0, end: after?.start else quote.size }
+  if gap.start > gap.end { return [] }
+  changes = outer_depth_changes(quote, gap)
+  (some(first), some(second)) = (before, after) else return changes
+  if changes.is_empty() { return message_edges(store, first, second) }
+
+  // A change of depth in mid-sentence is only careless rewrapping, if the same message goes on.
+  goes_on = first.source == second.source
+    and not sentences.is_edge(store.source(first.source).text, first.source_end())
+  if goes_on { [] } else { changes }
+}
+
+// The first and the last position in the gap at which the depth changes.
+fn outer_depth_changes(quote: [u8], gap: Span) -> List<Int> {
+  from = max(gap.start - 1, 0)
+  bytes = quote[from..gap.end]
+  (some(first), some(last)) =
+    (bytes.find(words.depth_change), bytes.find_last(words.depth_change)) else return []
+  [from + first + 1, from + last + 1]
+}
+
+// Some sites quote all the earlier messages at one depth. But where two runs touch, it takes the
+// end of one message and the start of another to tell that from a splice.
+fn message_edges(store: Store, first: Run, second: Run) -> List<Int> {
+  var edges = List<Int>()
+  if first.source_end() == store.source(first.source).text.size { edges.push(first.end) }
+  if second.source_start == 0 { edges.push(second.start) }
+  if first.end == second.start and edges.size < 2 { [] } else { edges }
+}
