@@ -1,0 +1,99 @@
+// Lines a passage up with the one message that it quotes. The runs that do so are its anchors.
+// Words that come from anywhere else are differences, even though they match something: that's how
+// a price that was copied in from another message gets shown.
+import ./passages { Passage }
+import ./runs { Run }
+import ./sentences
+import ./store { Store }
+import ./words { Span }
+
+// A fold may only start and end within `foldable`, both ends included.
+pub data Anchor { run: Run, foldable: Span? }
+
+// The anchors share a source, and are in order and apart, both there and in the quotation.
+pub fn find(store: Store, quote: [u8], passage: Passage) -> List<Anchor> {
+  longest = passage.runs.max_by(run => run.size()) else return []
+  var anchors = List<Anchor>()
+  for i, run in passage.runs {
+    if run.source == longest.source { add_in_order(edit anchors, run, undisturbed(passage, i)) }
+  }
+
+  source = store.source(longest.source).text
+  if run_before(quote, passage.span, source, anchors[0].run) is some(run) {
+    anchors.insert(0, Anchor { run, foldable: none })
+  }
+
+  if run_after(quote, passage.span, source, anchors[anchors.size - 1].run) is some(run) {
+    anchors.push(Anchor { run, foldable: none })
+  }
+
+  anchors
+}
+
+// Wherever a run starts or ends inside a passage, something was changed. This is the part of run i
+// that touches no such place and no other run, so the words on both sides of a change stay in view.
+fn undisturbed(passage: Passage, i: Size) -> Span {
+  run = passage.runs[i]
+  start = max(run.start, passage.runs.get(i - 1)?.end else run.start)
+  end = min(run.end, passage.runs.get(i + 1)?.start else run.end)
+  Span {
+    start: if start == passage.span.start { start } else { start + 1 },
+    end: if end == passage.span.end { end } else { end - 1 },
+  }
+}
+
+// Of two runs that are in the wrong order, the longer is kept.
+fn add_in_order(edit anchors: List<Anchor>, run: Run, foldable: Span) {
+  while anchors.last() is some(last) {
+    overlap = max(0, max(last.run.end - run.start, last.run.source_end() - run.source_start))
+    if last.run.source_start < run.source_start and overlap < run.size() {
+      start = run.start + overlap
+      anchors.push(Anchor {
+        run: run.with_bounds(start, run.end),
+        foldable: Span { ..foldable, start: max(foldable.start, start + 1) },
+      })
+
+      return
+    }
+
+    if last.run.size() >= run.size() { return }
+    anchors.pop()
+  }
+
+  anchors.push(Anchor { run, foldable })
+}
+
+// The words before the first change may be too few for a fingerprint, or may have been traced to
+// another message. This looks for them at the start of the changed sentence.
+fn run_before(quote: [u8], passage: Span, source: [u8], first: Run) -> Run? {
+  if first.start == passage.start or first.source_start == 0 { return none }
+  at = max(sentences.edge_before(quote, first.start - 1), passage.start)
+  source_start = sentences.edge_before(source, first.source_start - 1)
+  seed = Run { start: at, end: at, source: first.source, source_start }
+  grown(seed, quote, Span { ..passage, end: first.start }, source, Span {
+    start: 0,
+    end: first.source_start,
+  })
+}
+
+// The same for the words after the last change.
+fn run_after(quote: [u8], passage: Span, source: [u8], last: Run) -> Run? {
+  if last.end == passage.end or last.source_end() == source.size { return none }
+  at = min(sentences.edge_after(quote, last.end + 1), passage.end)
+  source_start = sentences.edge_after(source, last.source_end() + 1)
+  seed = Run { start: at, end: at, source: last.source, source_start }
+  grown(seed, quote, Span { ..passage, start: last.end }, source, Span {
+    start: last.source_end(),
+    end: source.size,
+  })
+}
+
+// Grows an empty run both ways, within a part of each text.
+fn grown(seed: Run, quote: [u8], in_quote: Span, source: [u8], in_source: Span) -> Run? {
+  before = quote[in_quote.start..seed.start]
+  back = words.shared_end(before, source[in_source.start..seed.source_start], before.size)
+  forward =
+    words.shared_start(quote[seed.start..in_quote.end], source[seed.source_start..in_source.end])
+  if back + forward == 0 { return none }
+  seed.with_bounds(seed.start - back, seed.start + forward)
+}
