@@ -1,0 +1,136 @@
+// Decides which parts of a message are folded away, and which are shown and against what source.
+import ./anchors { Anchor }
+import ./passages { Passage }
+import ./runs { Run }
+import ./scanner { Scan }
+import ./sentences
+import ./store { SourceId, Store }
+import ./words { Span }
+
+// A run of this many bytes is taken to be no accident.
+const convincing_size = 40
+
+pub type Piece =
+  | typed([u8])  // Lines of the body, as they are.
+  | folded(Fold)
+  | compared(Comparison)
+  | unmatched([u8])
+
+// Whole sentences that repeat their source. Whatever the search proposes, no fold can be built
+// unless its words are the source's.
+pub data Fold { source: SourceId, is_ambiguous: Bool, quoted: [u8], original: [u8] }
+  where words.are_same(quoted, original)
+
+// Quoted words that are shown in full. `original` is their sentences in the source, and `shared`
+// has what the two have in common, by positions in `quoted` and in the whole source.
+pub data Comparison { source: SourceId, quoted: [u8], original: Span, shared: List<Run> }
+
+pub fn of_message(store: Store, body: [u8], scan: Scan) -> List<Piece> {
+  var pieces = List<Piece>()
+  for block in scan.blocks {
+    match block {
+      :typed(lines) => pieces.push(:typed(body[lines.start..lines.end]))
+      :quoted(span) => {
+        quote = scan.quoted.text()[span.start..span.end]
+        for passage in passages.split(store, quote) {
+          pieces.append(of_passage(store, quote, passage))
+        }
+      }
+    }
+  }
+
+  rejoin_interrupted(edit pieces)
+  pieces
+}
+
+fn of_passage(store: Store, quote: [u8], passage: Passage) -> List<Piece> {
+  found = anchors.find(store, quote, passage)
+  if may_be_chance(found, passage.span) {
+    return [:unmatched(quote[passage.span.start..passage.span.end])]
+  }
+
+  source = store.source(found[0].run.source).text
+  is_ambiguous = found.all(anchor => anchor.run.is_ambiguous)
+  var pieces = List<Piece>(), start = passage.span.start, shared = List<Run>()
+  for anchor in found {
+    run = anchor.run
+    fold = whole_sentences(quote, source, anchor) else {
+      shared.push(run)
+      continue
+    }
+
+    if start < fold.start {
+      shared.push(run.with_bounds(run.start, fold.start))
+      pieces.push(:compared(compare(quote, Span { start, end: fold.start }, source, shared)))
+    }
+
+    if fold.size() > 0 {
+      pieces.push(:folded(Fold {
+        source: fold.source,
+        is_ambiguous,
+        quoted: quote[fold.start..fold.end],
+        original: source[fold.source_start..fold.source_end()],
+      }))
+    }
+
+    start = fold.end
+    shared = [run.with_bounds(fold.end, run.end)]
+  }
+
+  if start < passage.span.end {
+    pieces.push(:compared(compare(quote, Span { ..passage.span, start }, source, shared)))
+  }
+
+  pieces
+}
+
+// Almost any text shares a few everyday words with something in the store.
+fn may_be_chance(found: [Anchor], passage: Span) -> Bool {
+  found.all(anchor => anchor.run.size() < convincing_size)
+    and 3 * found.sum(anchor => anchor.run.size()) < passage.end - passage.start
+}
+
+// The anchor from the first to the last place where a sentence ends in both texts.
+fn whole_sentences(quote: [u8], source: [u8], anchor: Anchor) -> Run? {
+  foldable = try anchor.foldable
+  var start = foldable.start, end = foldable.end
+  while start <= end and not is_shared_edge(quote, source, anchor.run, start) { start += 1 }
+  if start > end { return none }
+  while not is_shared_edge(quote, source, anchor.run, end) { end -= 1 }
+  anchor.run.with_bounds(start, end)
+}
+
+fn is_shared_edge(quote: [u8], source: [u8], run: Run, at: Int) -> Bool {
+  sentences.is_edge(quote, at) and sentences.is_edge(source, run.in_source(at))
+}
+
+fn compare(quote: [u8], span: Span, source: [u8], shared: [Run]) -> Comparison {
+  Comparison {
+    source: shared[0].source,
+    quoted: quote[span.start..span.end],
+    original: Span {
+      start: sentences.edge_before(source, shared[0].source_start),
+      end: sentences.edge_after(source, shared[shared.size - 1].source_end()),
+    },
+    shared: shared.map(run => Run {
+      ..run,
+      start: run.start - span.start,
+      end: run.end - span.start,
+    }),
+  }
+}
+
+// A reply that's typed in mid-sentence cuts the quotation in two. If the second half resumes just
+// where the first stopped, then neither has left anything out.
+fn rejoin_interrupted(edit pieces: List<Piece>) {
+  var stopped_at = Map<(SourceId, Int), Size>()
+  for i in 0..pieces.size {
+    :compared(comparison) = pieces[i] else continue
+    (first, last) = (comparison.shared[0], comparison.shared[comparison.shared.size - 1])
+    if last.end == comparison.quoted.size { stopped_at[(last.source, last.source_end())] = i }
+    if first.start > 0 { continue }
+    earlier = stopped_at.swap_remove((first.source, first.source_start)) else continue
+    if edit pieces[earlier] is :compared(half) { half.original.end = first.source_start }
+    if edit pieces[i] is :compared(half) { half.original.start = first.source_start }
+  }
+}
