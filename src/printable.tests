@@ -1,0 +1,15 @@
+fn printed(bytes: [u8]) -> Text? {
+  var out = List<u8>()
+  add(edit out, bytes)
+  out.into_text()
+}
+
+expect printed("€50\tfür ¥") == "€50\tfür ¥"
+expect printed("a\u{1b}[2K\r\nb") == `a\x1b[2K\x0d\x0ab`
+expect printed("\u{202e}05") == `\xe2\x80\xae05`
+expect printed([0xa3, '5', 0xe2, 0x82]) == `\xa35\xe2\x82`
+
+test "any bytes become text that's safe to print" (bytes: List<u8>, chars: Text) {
+  text = printed(concat([bytes, chars])) else panic("the output isn't UTF-8")
+  expect text.chars.all(char => char == '\t' or not char.is_unsafe_to_print())
+}
