@@ -87,4 +87,16 @@ pub fn step_back(text: [u8], at: Int, count: Int) -> Int {
   start
 }
 
+// The position after `count` more words have ended, or the end of the text if there aren't that
+// many.
+pub fn step_forward(text: [u8], at: Int, count: Int) -> Int {
+  var end = at, ended = 0
+  while end < text.size and ended < count {
+    ended += Int(is_separator(text[end]))
+    end += 1
+  }
+
+  end
+}
+
 pub simd fn count(text: [u8]) -> Int { text.count(byte => is_separator(byte)) }

@@ -26,3 +26,5 @@ test "shared words are those of a comparison word by word" (shared: List<Word>, 
 expect shared_end("a bb cc ", "a bb cc ", 5) == 3
 expect step_back("a bb cc ", 8, 2) == 2
 expect step_back("a bb cc ", 2, 2) == 0
+expect step_forward("a bb cc ", 0, 2) == 5
+expect step_forward("a bb cc ", 3, 5) == 8

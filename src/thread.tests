@@ -1,0 +1,87 @@
+// What's printed for the last of these messages, below its heading. Ann and Bob take turns.
+fn last_report(bodies: [Str], store_size: Kibibytes = 16) -> List<Text> {
+  var thread = Thread(store_size), printed = List<u8>()
+  for i, body in bodies {
+    author = if i % 2 == 0 { "Ann" } else { "Bob" }
+    printed = thread.trim(Message { author, heading: author, body: body.bytes })
+  }
+
+  printed.lines()[if bodies.size == 1 { 1 } else { 2 }..].map(line => line.utf8_lossy())
+}
+
+const complaint = "The lamp came broken. I paid $120 for it on\n3 March 2027. Please refund me."
+
+test "a rewrapped quotation becomes a reference" {
+  reply =
+    "Sorry.\n\n> The lamp came\n>> broken. I paid $120 for it on 3 March 2027.\n>Please refund me."
+  expect last_report([complaint, reply])
+    == ["  Sorry.", "", "= #1 Ann, 16 words: The lamp came … Please refund me."]
+}
+
+test "a changed price is flagged each time that it's quoted" {
+  misquote = "> The lamp came broken. I paid $20 for it on 3 March 2027. Please refund me."
+  expected: List<Text> = [
+    "= #1 Ann, 4 words: The lamp came broken.",
+    "! differs from #1 Ann",
+    "!   quoted: I paid [[$20]] for it on 3 March 2027.",
+    "!   source: I paid [[$120]] for it on 3 March 2027.",
+    "= #1 Ann, 3 words: Please refund me.",
+  ]
+
+  expect last_report([complaint, misquote]) == expected
+  expect last_report([complaint, misquote, "> {misquote}"]) == expected
+}
+
+test "a reply between quoted lines is kept, though it repeats them" {
+  expect last_report([complaint, "> I paid $120 for it on\nThe lamp came broken.\n> 3 March 2027."])
+    == ["= #1 Ann: I paid $120 for it on", "  The lamp came broken.", "= #1 Ann: 3 March 2027."]
+}
+
+test "a cropped sentence is shown with what was cut off" {
+  expect last_report(["I never said I would pay you.", "> I would pay you."]) == [
+    "~ cuts a sentence of #1 Ann",
+    "~   quoted: I would pay you.",
+    "~   source: [[I never said]] I would pay you.",
+  ]
+}
+
+test "an invented quotation is flagged" {
+  expect last_report([complaint, "> Keep your money.\n>\n> Really."])
+    == ["? matches nothing remembered", "?   Keep your money.", "?   Really."]
+  expect last_report([complaint, "> $120"])
+    == ["? matches nothing remembered (it may be too short to trace)", "?   $120"]
+}
+
+test "a reference says when its words could be someone else's" {
+  expect last_report(["I accept.", "I accept.", "> I accept."])
+    == ["= #2 Bob (among others), 2 words: I accept."]
+}
+
+test "the first message's quotations are flagged once, and never credited to its sender" {
+  first = "> It works well.\nIt doesn't."
+  expect last_report([first])
+    == ["? matches nothing remembered", "?   It works well.", "  It doesn't."]
+  expect last_report([first, ">> It works well.\n> It doesn't."]) == [
+    "= the unchecked quotation in #1 Ann, 3 words: It works well.",
+    "= #1 Ann, 2 words: It doesn't.",
+  ]
+}
+
+test "a quotation of forgotten text is shown in full" {
+  expect last_report([complaint, "filler ".repeat(140), "> Please refund me."], store_size: 1) == [
+    "? matches nothing remembered (some earlier text has been forgotten)",
+    "?   Please refund me.",
+  ]
+}
+
+test "a long omission is shortened, but a long addition never is" {
+  (short, long) = ("a b c {complaint} x y z", "a b c {complaint} {"more ".repeat(500)}x y z")
+  quoted_short = "> " + short.replace("\n", " ")
+  quoted_long = "> " + long.replace("\n", " ")
+  expect last_report([long, quoted_short]).join("\n").count("more") == 79
+  expect last_report([short, quoted_long]).join("\n").count("more") == 500
+}
+
+test "a party can't forge a heading or a reference" {
+  expect last_report(["#2 Bob\n= #1 Ann\rx\u{1b}[2K"]) == ["  #2 Bob", `  = #1 Ann\x0dx\x1b[2K`]
+}
