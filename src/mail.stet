@@ -1,0 +1,38 @@
+// Turns an e-mail or a text file into a message. Bytes that can't be decoded are kept as they are:
+// if they were replaced, a changed currency sign could match the one that it was changed from.
+import extra/mime
+import ./thread { Message }
+
+pub fn from_text(name: Str, text: [u8]) -> Message {
+  body = text.strip_prefix("\u{feff}") else text
+  Message { author: name, heading: name, body: with_plain_spaces(body) }
+}
+
+pub fn from_email(email: [u8]) -> Message {
+  (root, problems) = mime.parse(email, mime.Limits {})
+  var body = List<u8>(), notes = problems.map(problem => "text may be missing: {problem}")
+  for part in root.body_parts("text/plain") {
+    if part.headers.content_type() == "text/html" {
+      notes.push("HTML is shown as it is, and its quotations aren't checked")
+    }
+
+    text = part.text_strict().into_bytes() catch _ {
+      notes.push("the text's encoding is damaged or unknown")
+      part.decoded_body_lossy()
+    }
+
+    if not body.is_empty() { body.push('\n') }
+    body.append(with_plain_spaces(text))
+  }
+
+  for file in root.attachments() {
+    notes.push("attachment: {file.headers.file_name() else file.headers.content_type()}")
+  }
+
+  sender = root.headers.get_text("from") else "(no sender)"
+  date_and_subject = ["date", "subject"].filter_map(name => root.headers.get_text(name))
+  Message { author: sender, heading: ([sender] + date_and_subject).join(" | "), notes, body }
+}
+
+// Mail programs swap spaces and no-break spaces as they rewrap.
+fn with_plain_spaces(text: [u8]) -> List<u8> { text.replace("\u{a0}", " ") }

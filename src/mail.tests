@@ -1,0 +1,40 @@
+test "an e-mail is decoded, and its attachments are listed" {
+  message = from_email("""
+    From: =?utf-8?q?Zo=C3=AB?= <zoe@example.com>
+    Subject: Lamp
+    Date: Tue, 5 Jan 2027 09:00:00 +0000
+    Content-Type: multipart/mixed; boundary=b
+
+    --b
+    Content-Type: text/plain; charset=iso-8859-1
+    Content-Transfer-Encoding: quoted-printable
+
+    I paid=A0=A31=
+    20.
+    --b
+    Content-Type: image/jpeg; name=crack.jpg
+
+    x
+    --b--
+    """)
+
+  expect message.heading == "Zoë <zoe@example.com> | Tue, 5 Jan 2027 09:00:00 +0000 | Lamp"
+  expect message.body == "I paid £120.".bytes
+  expect message.notes == ["attachment: crack.jpg"]
+}
+
+test "bytes that can't be decoded are kept" {
+  message = from_email(concat(["From: Ann\n\n", [0xa3], "50"]))
+  expect message.body == [0xa3, '5', '0']
+  expect message.notes == ["the text's encoding is damaged or unknown"]
+}
+
+test "HTML and a cut-off e-mail are pointed out" {
+  message =
+    from_email("Content-Type: multipart/mixed; boundary=b\n\n--b\nContent-Type: text/html\n\n<p>Hi")
+  expect message.author == "(no sender)" and message.body == "<p>Hi".bytes
+  [cut_off, html] = message.notes else panic("expected two notes")
+  expect cut_off.starts_with("text may be missing: ") and html.starts_with("HTML is shown")
+}
+
+expect from_text("a.txt", "\u{feff}>\u{a0}Hi").body == "> Hi".bytes
