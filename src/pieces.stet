@@ -1,5 +1,6 @@
 // Decides which parts of a message are folded away, and which are shown and against what source.
 import ./anchors { Anchor }
+import ./fragments
 import ./passages { Passage }
 import ./runs { Run }
 import ./scanner { Scan }
@@ -26,13 +27,15 @@ pub data Fold { source: SourceId, is_ambiguous: Bool, quoted: [u8], original: [u
 pub data Comparison { source: SourceId, quoted: [u8], original: Span, shared: List<Run> }
 
 pub fn of_message(store: Store, body: [u8], scan: Scan) -> List<Piece> {
-  var pieces = List<Piece>()
+  var pieces = List<Piece>(), earlier = List<Run>()
   for block in scan.blocks {
     match block {
       :typed(lines) => pieces.push(:typed(body[lines.start..lines.end]))
       :quoted(span) => {
         quote = scan.quoted.text()[span.start..span.end]
-        for passage in passages.split(store, quote) {
+        for found in passages.split(store, quote) {
+          passage = fragments.traced(store, quote, found, earlier)
+          earlier.extend(passage.runs.last_items(1))
           pieces.append(of_passage(store, quote, passage))
         }
       }

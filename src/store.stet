@@ -74,6 +74,8 @@ fn Store.write(edit self, start: Size, bytes: [u8]) {
   @ring[offset..offset + bytes.size].copy_from(bytes)
 }
 
+pub fn Store.source_count(self) -> Size { @records.size }
+
 pub fn Store.source(self, id: SourceId) -> Source {
   record = @records[id]
   bytes = @ring[record.start % @ring.size..]

@@ -48,8 +48,8 @@ test "a cropped sentence is shown with what was cut off" {
 test "an invented quotation is flagged" {
   expect last_report([complaint, "> Keep your money.\n>\n> Really."])
     == ["? matches nothing remembered", "?   Keep your money.", "?   Really."]
-  expect last_report([complaint, "> $120"])
-    == ["? matches nothing remembered (it may be too short to trace)", "?   $120"]
+  expect last_report([complaint, "> $12"])
+    == ["? matches nothing remembered (it may be too short to trace)", "?   $12"]
 }
 
 test "a reference says when its words could be someone else's" {
@@ -84,4 +84,21 @@ test "a long omission is shortened, but a long addition never is" {
 
 test "a party can't forge a heading or a reference" {
   expect last_report(["#2 Bob\n= #1 Ann\rx\u{1b}[2K"]) == ["  #2 Bob", `  = #1 Ann\x0dx\x1b[2K`]
+}
+
+test "a word or two is traced to a recent message" {
+  expect last_report(["Lamp: $120\nShipping: $15", "> Shipping: $15\nToo much."]) == [
+    "~ cuts a sentence of #1 Ann",
+    "~   quoted: Shipping: $15",
+    "~   source: [[Lamp: $120]] Shipping: $15",
+    "  Too much.",
+  ]
+
+  expect last_report([complaint, "> $120"])[0] == "~ cuts a sentence of #1 Ann"
+  expect last_report([complaint, "> 120"])[0].starts_with("? matches nothing")
+}
+
+test "a word or two after a reply carries on from the quotation before it" {
+  expect last_report([complaint, "Ask me.", "> Please refund\nWhom?\n> me."])
+    == ["= #1 Ann: Please refund", "  Whom?", "= #1 Ann: me."]
 }

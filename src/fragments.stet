@@ -1,0 +1,55 @@
+// Traces a passage of one or two words, which is too short to have a fingerprint. They're common
+// when someone answers a list line by line.
+import ./fingerprints
+import ./passages { Passage }
+import ./runs { Run }
+import ./store { Store }
+import ./words { Span }
+
+// The search reads only the start of the latest sources, so that many fragments can't make it slow.
+const searched_sources = 8
+const searched_size = 4096
+
+// Gives a fragment its run, if it has one, and leaves any other passage as it is. `earlier` has the
+// last run of each passage before it in the message.
+pub fn traced(store: Store, quote: [u8], take passage: Passage, earlier: [Run]) -> Passage {
+  span = passage.span
+  is_fragment =
+    passage.runs.is_empty() and words.count(quote[span.start..span.end]) < fingerprints.window_words
+  if is_fragment
+      and find_run(store, quote, span, earlier.last_items(searched_sources)) is some(run) {
+    return Passage { span, runs: [run] }
+  }
+
+  passage
+}
+
+// A fragment most likely carries on from where an earlier passage stopped.
+fn find_run(store: Store, quote: [u8], span: Span, earlier: [Run]) -> Run? {
+  fragment = quote[span.start..span.end]
+  for run in reverse earlier {
+    rest = store.source(run.source).text[run.source_end()..]
+    if words.shared_start(fragment, rest) == fragment.size {
+      return Run { ..run, start: span.start, end: span.end, source_start: run.source_end() }
+    }
+  }
+
+  var found: Run? = none
+  for source in reverse max(store.source_count() - searched_sources, 0)..store.source_count() {
+    text = store.source(source).text.first_items(searched_size)
+    source_start = position_in(text, fragment) else continue
+    if found is some(newer) { return Run { ..newer, is_ambiguous: true } }
+    found = Run { start: span.start, end: span.end, source, source_start }
+  }
+
+  found
+}
+
+// The space that's put before each text makes the match begin at the start of a word.
+fn position_in(text: [u8], fragment: [u8]) -> Int? { spaced(text).find_bytes(spaced(fragment)) }
+
+simd fn spaced(text: [u8]) -> List<u8> {
+  var bytes = concat([" ", text])
+  for edit byte in bytes { byte = max(byte, words.space) }
+  bytes
+}
