@@ -1,0 +1,70 @@
+#!/usr/bin/env python3
+"""Runs long threads and hostile messages through the built program, and prints how long each took."""
+import os
+import random
+import subprocess
+import textwrap
+import time
+
+SEPARATOR = "From a@example.com Mon Jan  4 09:12:00 2027\nFrom: A\n\n"
+rng = random.Random(1)
+VOCABULARY = ["".join(rng.choices("etaoinshrdlu", k=rng.randint(2, 8))) for _ in range(5000)]
+
+
+def prose(sentences):
+    return " ".join(f"The {' '.join(rng.choices(VOCABULARY, k=12))}." for _ in range(sentences))
+
+
+def wrap(text, prefix=""):
+    return textwrap.indent(textwrap.fill(text, 72), prefix) + "\n"
+
+
+def trim(name, bodies, *options):
+    """Returns the lines of the report."""
+    with open("thread.mbox", "w") as mbox:
+        for body in bodies:
+            mbox.write(f"{SEPARATOR}{body}\n\n")
+    start = time.monotonic()
+    with open("report", "w") as report:
+        command = [os.environ["PROGRAM"], *options, "thread.mbox"]
+        subprocess.run(command, stdout=report, check=True, timeout=60)
+    print(f"{name}: {os.path.getsize('thread.mbox') / 1e6:.0f} MB in {time.monotonic() - start:.2f} s")
+    with open("report") as report:
+        return report.read().splitlines()
+
+
+def count(lines, start):
+    return sum(line.startswith(start) for line in lines)
+
+
+def every_reply_quotes_all(message_count):
+    quoted = ""
+    for i in range(message_count):
+        text = prose(6)
+        yield f"{text}\n\n{quoted}"
+        quoted = wrap(text, ">" * (1 + i % 5) + " ") + quoted
+
+
+lines = trim("1,000 replies that quote all the earlier ones", every_reply_quotes_all(1000))
+assert count(lines, "= ") == 1000 * 999 // 2 and count(lines, ("!", "?", "~")) == 0
+
+texts = [prose(6) for _ in range(50_000)]
+replies = [texts[0]] + [f"{new}\n> {old}" for old, new in zip(texts, texts[1:])]
+for store in ["2", "1024", "1048576"]:
+    lines = trim(f"50,000 messages through a store of {store} KiB", replies, "--store", store)
+    assert count(lines, "= ") == 49_999 and count(lines, ("!", "?", "~")) == 0
+
+lines = trim("a quotation that matches nothing", [prose(10_000), "> " + " ".join(texts)])
+assert count(lines, "= ") == 0 and count(lines, "? matches") == 1
+
+priced = " ".join(f"{prose(1)[:-1]} for $50 each." for _ in range(10_000))
+lines = trim("10,000 changed prices", [priced, "> " + priced.replace("$50", "$500")])
+assert sum(line.count("$500") for line in lines if line.startswith("!   quoted:")) == 10_000
+
+# Each of these would take quadratic time if some search had no bound.
+trim("one word over and over", ["a " * 500_000, "> " + "a " * 2_000_000])
+trim("two words at random", ["".join(rng.choices(["a ", "b "], k=500_000)),
+                             "> " + "".join(rng.choices(["a ", "b "], k=1_000_000))])
+trim("huge omissions", ["p q r " + "a " * 400_000 + "x y z", "> p q r x y z\n\n" * 50_000])
+trim("a huge word beside a match", ["x" * 900_000 + " p q r", "> p q r\n\n" * 50_000])
+trim("many fragments", ["ab " * 2000] * 8 + ["> a\n\n" * 200_000])
