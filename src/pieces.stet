@@ -68,6 +68,7 @@ fn of_passage(store: Store, quote: [u8], passage: Passage) -> List<Piece> {
     }
 
     if fold.size() > 0 {
+      // allow(slow-guard): comparing the words again is the point, and takes about 4% of a run.
       pieces.push(:folded(Fold {
         source: fold.source,
         is_ambiguous,

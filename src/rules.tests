@@ -149,3 +149,16 @@ test "a patchwork of quotations loses no word and gets no false reference" (seed
 
   _ = fates(edit rng, messages + [patchwork])
 }
+
+test "no jumble of words, prefixes and stray bytes causes a panic" (seed: u64, stray: u8) {
+  var rng = random.new(seed), thread = Thread(1)
+  for _ in 0..12 {
+    var body = List<u8>()
+    for _ in 0..rng.below(200) {
+      body.extend(pick(edit rng, ["a ", "a ", "a ", "B! ", "B! ", "\n", "\n>", "\n>", "\n>>"]))
+      if rng.below(50) == 0 { body.push(stray) }
+    }
+
+    expect thread.trim(Message { author: "A", heading: "A", body }).utf8() is not none
+  }
+}

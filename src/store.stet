@@ -25,13 +25,30 @@ pub type Store {
   stream_size: Size = 0,
   pub readonly has_forgotten: Bool = false,
 }
+  claim @ring.size > 0
+  claim are_spaced(@records, @stream_size)
+  claim if @records.size > 0 { @stream_size - @ring.size <= @records[0].start }
+
+  // However long the thread, the number of records is bounded by the size of the ring.
+  claim @records.size * record_alignment <= @ring.size
+
+// Whether each record leaves room before `end` for itself and for those after it.
+spec fn are_spaced(records: Deque<Record>, end: Int) -> Bool {
+  every i in 0..records.size {
+    records[i].start + record_alignment * (records.size - i) <= end
+  }
+}
 
 pub fn Store.new(size: Kibibytes) -> Store {
+  claim result.ring.size == size * 1024
+
   Store { ring: List.filled(size * 1024, u8(0)), index: Index(u32(size * 1024)) }
 }
 
 // A source that's larger than the whole store is forgotten at once, and displaces nothing.
 pub fn Store.remember(edit self, source: Source) {
+  claim @ring.size == old @ring.size
+
   if source.text.is_empty() { return }
   size = (source.author.size + source.text.size).round_up(record_alignment)
   if size > @ring.size {
@@ -39,10 +56,19 @@ pub fn Store.remember(edit self, source: Source) {
     return
   }
 
-  start = @make_room(size)
+  fits_before_end = @stream_size % @ring.size + size <= @ring.size
+  start = if fits_before_end { @stream_size } else { @stream_size.round_up(@ring.size) }
+  @stream_size = start + size
+  while @records.first() is some(oldest) and oldest.start < @stream_size - @ring.size {
+    invariant are_spaced(@records, start)
+
+    @records.pop_front()
+    @has_forgotten = true
+  }
+
   text_start = start + source.author.size
-  @write(start, source.author)
-  @write(text_start, source.text)
+  write(edit @ring, start, source.author)
+  write(edit @ring, text_start, source.text)
   @records.push_back(Record {
     start,
     author_size: source.author.size,
@@ -56,22 +82,9 @@ pub fn Store.remember(edit self, source: Source) {
   }
 }
 
-// Returns where the new record starts.
-fn Store.make_room(edit self, size: Size) -> Size {
-  fits_before_end = @stream_size % @ring.size + size <= @ring.size
-  start = if fits_before_end { @stream_size } else { @stream_size.round_up(@ring.size) }
-  @stream_size = start + size
-  while @records.first() is some(oldest) and oldest.start < @stream_size - @ring.size {
-    @records.pop_front()
-    @has_forgotten = true
-  }
-
-  start
-}
-
-fn Store.write(edit self, start: Size, bytes: [u8]) {
-  offset = start % @ring.size
-  @ring[offset..offset + bytes.size].copy_from(bytes)
+fn write(edit ring: [u8], start: Size, bytes: [u8]) {
+  offset = start % ring.size
+  ring[offset..offset + bytes.size].copy_from(bytes)
 }
 
 pub fn Store.source_count(self) -> Size { @records.size }
