@@ -8,6 +8,8 @@ import ./words { Span }
 pub data Passage { span: Span, runs: List<Run> }
 
 pub fn split(store: Store, quote: [u8]) -> List<Passage> {
+  require words.is_position(quote, quote.size)
+
   // The passages cover the quotation, and each run is inside one of them.
   tested claim result.sum(passage => passage.span.end - passage.span.start) == quote.size
   tested claim result.sum(passage => passage.runs.size) == runs.find(store, quote).size
@@ -40,11 +42,16 @@ fn seams(store: Store, quote: [u8], before: Run?, after: Run?) -> List<Int> {
   changes = outer_depth_changes(quote, gap)
   (some(first), some(second)) = (before, after) else return changes
   if changes.is_empty() { return message_edges(store, first, second) }
+  if resumes_sentence(store, first, second) { [] } else { changes }
+}
 
-  // A change of depth in mid-sentence is only careless rewrapping, if the same message goes on.
-  goes_on = first.source == second.source
-    and not sentences.is_edge(store.source(first.source).text, first.source_end())
-  if goes_on { [] } else { changes }
+// If the second run takes up a sentence that the first left unfinished, a change of depth between
+// them is only careless rewrapping.
+fn resumes_sentence(store: Store, first: Run, second: Run) -> Bool {
+  if first.source != second.source { return false }
+  stop = first.source_end()
+  sentence_end = sentences.edge_after(store.source(first.source).text, stop)
+  stop < sentence_end and stop <= second.source_start <= sentence_end
 }
 
 // The first and the last position in the gap at which the depth changes.

@@ -26,3 +26,7 @@ test "a splice of two messages is one passage" {
 }
 
 expect passages_of("") == []
+
+test "a reply in mid-sentence is its own passage, even if it echoes the same message" {
+  expect passages_of("d e f\ta b c\n") == ["d e f", "a b c"]
+}

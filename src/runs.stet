@@ -34,6 +34,7 @@ pub fn Run.with_bounds(self, start: Int, end: Int) -> Run {
 
 // Each run starts and ends after the one before it, but the two may overlap.
 pub fn find(store: Store, quote: [u8]) -> List<Run> {
+  require words.is_position(quote, quote.size)
   tested claim every run in result {
     words.are_same(
       quote[run.start..run.end],
@@ -82,10 +83,19 @@ fn better_run(newer: Run, older: Run, recent: [Run]) -> Run {
     return if newer.end > older.end { newer } else { older }
   }
 
-  if newer.source == older.source { return newer }
-  only_older_is_recent = recent.any(run => run.source == older.source)
-    and not recent.any(run => run.source == newer.source)
-  Run { ..(if only_older_is_recent { older } else { newer }), is_ambiguous: true }
+  winner = if closeness(older, recent) > closeness(newer, recent) { older } else { newer }
+  Run { ..winner, is_ambiguous: newer.is_ambiguous or newer.source != older.source }
+}
+
+// Whether a run carries on just where a recent one stopped, and whether it shares a source with
+// one.
+fn closeness(run: Run, recent: [Run]) -> (Bool, Bool) {
+  (
+    recent.any(
+      earlier => earlier.source == run.source and earlier.source_end() == run.source_start
+    ),
+    recent.any(earlier => earlier.source == run.source),
+  )
 }
 
 // Adds a run in place of any that it covers.

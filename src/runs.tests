@@ -55,3 +55,8 @@ test "a chance match across a change of speaker is dropped" {
   expect found_in(["a b c d e\n", "c d x\n", "x y z\n"], "a b c d\tx y z\n")
     == ["1 a b c d", "3 x y z"]
 }
+
+test "a tie goes to the source that a reply interrupted" {
+  expect found_in(["a b c d e f\n", "p q r\nx d e f\n"], "a b c\tp q r\td e f\n")
+    == ["1 a b c", "2 p q r", "1? d e f"]
+}

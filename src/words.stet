@@ -68,7 +68,7 @@ pub fn shared_end(a: [u8], b: [u8], max_size: Size) -> Int {
   size
 }
 
-fn is_position(text: [u8], at: Int) -> Bool { at == 0 or is_separator(text[at - 1]) }
+pub fn is_position(text: [u8], at: Int) -> Bool { at == 0 or is_separator(text[at - 1]) }
 
 // The last position that isn't after the offset `at`.
 pub fn start_of_word(text: [u8], at: Int) -> Int {
