@@ -102,3 +102,17 @@ test "a word or two after a reply carries on from the quotation before it" {
   expect last_report([complaint, "Ask me.", "> Please refund\nWhom?\n> me."])
     == ["= #1 Ann: Please refund", "  Whom?", "= #1 Ann: me."]
 }
+
+test "a party's text is escaped in every kind of line" {
+  var thread = Thread(1)
+  for body in ["a b c %", "> a b c %", "> a b c %%", "> b c %", "> % % %"] {
+    report = thread.trim(Message {
+      author: "\u{9b}",
+      heading: "\u{9b}",
+      notes: ["\u{9b}"],
+      body: body.replace("%", "\u{9b}").bytes,
+    })
+
+    expect report.is_ascii()
+  }
+}
