@@ -13,3 +13,20 @@
 5. Rewrapping a quotation, or quoting it more deeply, doesn't stop it from being recognized.
 6. Memory doesn't grow with the length of the thread.
 7. Nothing that a party writes can pass for a heading, a reference or a flag, or control the terminal.
+
+## Other rules
+- Words are separated by spaces, no-break spaces, line ends and ASCII control characters. Case and punctuation count. Text that has no spaces, such as Chinese, is flagged if it's been rewrapped.
+- Any line that begins with `>`, even after spaces, is a quotation, and that `>` isn't printed. So is a typed `>$50`.
+- A full stop ends a sentence only before a capital, and not after what may be an abbreviation, such as `Jan.` or `3.`. A blank line always ends one, and a line end alone never does.
+- The word on each side of a difference is shown too, with its sentence.
+- A stretch of quotation at one depth is checked against one message, in order. Words that were moved, or brought in from another message, are differences. Whole messages may follow one another at one depth.
+- Where several messages have the same words, a reference names one that was just being quoted, or else the newest. If that guess is wrong, an honest quotation may be flagged.
+- A lookup tries the 64 newest places with its fingerprint.
+- A quotation of one or two words is traced only if it's a whole paragraph, carries on from a quotation just before it, or is in the first 4 KiB of one of the last 8 messages.
+- A passage counts as matching nothing if less than a third of it matches, in runs of under 40 bytes.
+- Over 600 bytes of a source that a quotation left out are shortened to their two ends. Flagged quoted words never are.
+- The first message's quotations are flagged there and then remembered. A reference to them says "the unchecked quotation in #1".
+- The oldest messages are forgotten first, each one whole. One whose own words don't fit in the store isn't remembered.
+- All the files of one run are one thread, in the order given. Dates aren't used to sort it.
+- An e-mail's plain text is preferred. One that has only HTML is printed as it is, with a note.
+- Control characters, direction marks and bytes that aren't UTF-8 are printed as `\x1b` and the like. Blank space at the end of a message is dropped.
