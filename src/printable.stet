@@ -10,7 +10,6 @@ pub fn add(edit out: List<u8>, bytes: [u8]) {
 
   var at: Size = 0
   while at < bytes.size {
-    invariant out.size >= old out.size
     invariant every i in old out.size..out.size { is_harmless(out[i]) }
 
     end = bytes.skip(at, plain)

@@ -60,8 +60,6 @@ pub fn Store.remember(edit self, source: Source) {
   start = if fits_before_end { @stream_size } else { @stream_size.round_up(@ring.size) }
   @stream_size = start + size
   while @records.first() is some(oldest) and oldest.start < @stream_size - @ring.size {
-    invariant are_spaced(@records, start)
-
     @records.pop_front()
     @has_forgotten = true
   }

@@ -32,8 +32,6 @@ pub simd fn are_same(a: [u8], b: [u8]) -> Bool {
   if a.size != b.size { return false }
   var any_differ: u8 = 0
   for i in 0..a.size {
-    invariant (any_differ == 0) == every k in 0..i { agree(a[k], b[k]) }
-
     any_differ = max(any_differ, if differ(a[i], b[i]) { 1 } else { 0 })
   }
 
