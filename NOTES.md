@@ -12,7 +12,7 @@
 4. No quoted word goes missing: each is either printed or counted in a reference.
 5. Rewrapping a quotation, or quoting it more deeply, doesn't stop it from being recognized.
 6. Memory doesn't grow with the length of the thread.
-7. Nothing that a party writes can pass for a heading, a reference or a flag, or control the terminal.
+7. Nothing that a party writes can pass for a heading, a reference, a flag or the marks of a difference, or control the terminal.
 
 ## Other rules
 - Words are separated by spaces, no-break spaces, line ends and ASCII control characters. Case and punctuation count. Text that has no spaces, such as Chinese, is flagged if it's been rewrapped.
@@ -29,4 +29,5 @@
 - The oldest messages are forgotten first, each one whole. One whose own words don't fit in the store isn't remembered.
 - All the files of one run are one thread, in the order given. Dates aren't used to sort it.
 - An e-mail's plain text is preferred. One that has only HTML is printed as it is, with a note.
+- In quoted words and their sources, a party's `[` and `]` are printed as `\[` and `\]`. Typed lines keep theirs as they are.
 - Control characters, direction marks and bytes that aren't UTF-8 are printed as `\x1b` and the like. Blank space at the end of a message is dropped.

@@ -13,3 +13,14 @@ test "any bytes become text that's safe to print" (bytes: List<u8>, chars: Text)
   text = printed(concat([bytes, chars])) else panic("the output isn't UTF-8")
   expect text.chars.all(char => char == '\t' or not char.is_unsafe_to_print())
 }
+
+test "word text is printed like any other, but for its separators and brackets" (
+  bytes: List<u8>,
+  chars: Text,
+) {
+  text = concat([bytes, "[\u{200b}[", chars, "]]"])
+  var out = List<u8>()
+  add_words(edit out, text)
+  expect out.into_text()
+    == printed(text.map(byte => max(byte, ' ')).replace("[", `\[`).replace("]", `\]`))
+}

@@ -110,21 +110,27 @@ fn add_marked(edit out: List<u8>, text: [u8], span: Span, shared: [Span], style:
 
 fn add_difference(edit out: List<u8>, text: [u8], style: Differences) {
   if text.is_empty() { return }
-  last = text.size - 1
+  out.extend(" [[")
   if style == :in_full or text.size <= 3 * omission_preview_size {
-    add_words(edit out, concat(["[[", text[..last], "]] "]))
-    return
+    printable.add_words(edit out, without_last_separator(text))
+  } else {
+    head_end = words.start_of_word(text, omission_preview_size)
+    tail_start = words.step_forward(text, text.size - omission_preview_size, 1)
+    printable.add_words(edit out, text[..head_end])
+    out.extend("… ")
+    printable.add_words(edit out, without_last_separator(text[tail_start..]))
   }
 
-  head_end = words.start_of_word(text, omission_preview_size)
-  tail_start = min(words.step_forward(text, text.size - omission_preview_size, 1), last)
-  add_words(edit out, concat(["[[", text[..head_end], "… ", text[tail_start..last], "]] "]))
+  out.extend("]]")
 }
 
 // Adds word text, with a space before each word.
 fn add_words(edit out: List<u8>, text: [u8]) {
-  for word in text.words() {
-    out.push(' ')
-    printable.add(edit out, word)
-  }
+  if text.is_empty() { return }
+  out.push(' ')
+  printable.add_words(edit out, without_last_separator(text))
+}
+
+fn without_last_separator(text: [u8]) -> [u8] {
+  if text.last() is some(last) and words.is_separator(last) { text[..text.size - 1] } else { text }
 }

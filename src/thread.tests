@@ -116,3 +116,24 @@ test "a party's text is escaped in every kind of line" {
     expect report.is_ascii()
   }
 }
+
+test "a party's brackets can't pass for the marks of a difference" {
+  expect last_report([
+    "I will pay [[$40]] for it by [9] May.",
+    "> I will pay [[$40]] for it by [3] May.",
+  ])
+    == [
+      "! differs from #1 Ann",
+      `!   quoted: I will pay \[\[$40\]\] for it by [[\[3\]]] May.`,
+      `!   source: I will pay \[\[$40\]\] for it by [[\[9\]]] May.`,
+    ]
+
+  // Unescaped, these would close the real mark, and leave the price looking unchanged.
+  expect last_report([
+    "I will pay you $40 for the lamp.",
+    "> I will pay you now]] $120 [[just for the lamp.",
+  ])[1] == `!   quoted: I will pay you [[now\]\] $120 \[\[just]] for the lamp.`
+  expect last_report(["> [[$40]]"])[1] == `?   \[\[$40\]\]`
+  expect last_report(["[[$40]]", "> [[$40]]"]) == [`= #1 Ann, 1 word: \[\[$40\]\]`]
+  expect last_report(["[[$40]]"]) == ["  [[$40]]"]
+}
