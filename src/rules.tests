@@ -64,38 +64,74 @@ fn words_of(text: Str) -> List<Text> {
   text.replace("[[", "").replace("]]", "").words().map(word => "{word}")
 }
 
+fn unmarked_words(text: Str) -> List<Text> {
+  text.split_text("]]").flat_map(part => words_of(part.cut_text("[[").0))
+}
+
+fn typed_in(message: [Paragraph]) -> List<Paragraph> {
+  message.filter(paragraph => paragraph.depth == 0)
+}
+
 fn wrote(message: [Paragraph], words: [Text]) -> Bool {
-  typed = message.filter(paragraph => paragraph.depth == 0).flat_map(paragraph => paragraph.words)
+  typed = typed_in(message).flat_map(paragraph => paragraph.words)
   " {typed.join(" ")} ".contains(" {words.join(" ")} ")
 }
 
-// Trims a thread, and returns the fate of each word of its last message. On the way, this checks
-// that the report accounts for every word in order, that just the typed words are kept as typed,
-// and that each reference names a message whose sender typed those very words.
-fn fates(edit rng: random.Rng, messages: [List<Paragraph>]) -> List<Fate> {
-  var thread = Thread(16), report = List<u8>()
-  for message in messages {
-    report =
-      thread.trim(Message { author: "A", heading: "A", body: wrapped(edit rng, message).bytes })
-  }
+// Each message has its own sender, so that a reference can't name the right one by chance.
+fn sender(number: Int) -> Text { "P{number}" }
 
-  last = messages[messages.size - 1]
+// Trims the last of `messages`, in a thread that has had the others.
+fn report_on(edit rng: random.Rng, edit thread: Thread, messages: [List<Paragraph>]) -> Text {
+  (author, body) = (sender(messages.size), wrapped(edit rng, messages[messages.size - 1]))
+  thread.trim(Message { author, heading: author, body: body.bytes }).utf8_lossy()
+}
+
+// Trims a thread, and returns the fate of each word of its last message.
+fn fates(edit rng: random.Rng, messages: [List<Paragraph>]) -> List<Fate> {
+  var thread = Thread(16), report = ""
+  for count in 1..=messages.size { report = report_on(edit rng, edit thread, messages[..count]) }
+  read_report(report, messages)
+}
+
+// The fate of each word of the last message. On the way, this checks that the report accounts for
+// every word in order, that just the typed words are kept as typed, and that each reference and
+// each source names a message whose sender typed those very words.
+fn read_report(report: Str, messages: [List<Paragraph>]) -> List<Fate> {
+  (earlier, last) = (messages[..messages.size - 1], messages[messages.size - 1])
   words = last.flat_map(paragraph => paragraph.words)
+  lines = report.lines()
   var found = List<Fate>()
-  for line in report.utf8_lossy().lines() {
-    (fate, covered) = read_line(line, words[found.size..]) else continue
-    expect words[found.size..].first_items(covered.size) == covered
-    if line.strip_prefix("= #") is some(reference) {
-      number = reference.cut(' ').0.to_int() else panic("a reference has no number")
-      expect number < messages.size and wrote(messages[number - 1], covered)
+  for i, line in lines {
+    if (line.strip_prefix("! differs from ") else line.strip_prefix("~ cuts a sentence of "))
+        is some(name) {
+      check_comparison(earlier[index_of(name)], lines[i + 1], lines[i + 2])
     }
 
+    (fate, covered) = read_line(line, words[found.size..]) else continue
+    expect words[found.size..].first_items(covered.size) == covered
+    if line.strip_prefix("= ") is some(name) { expect wrote(earlier[index_of(name)], covered) }
     found.grow_by(covered.size, fate)
   }
 
   expect found.map(fate => fate == :kept)
     == last.flat_map(paragraph => paragraph.words.map(_ => paragraph.depth == 0))
   found
+}
+
+// The index of the message that's named at the start of a text such as "#2 P2, 7 words".
+fn index_of(name: Str) -> Int {
+  [tag, author, ..] = name.words().list() else panic("a name is missing")
+  number = tag.trim_prefix("#").to_int() else panic("a name has no number")
+  expect author.trim_end_chars(ascii_set(",:")) == sender(number)
+  number - 1
+}
+
+// The source line has the message's own words, and all that differs from them is marked.
+fn check_comparison(message: [Paragraph], quoted_line: Str, source_line: Str) {
+  quoted = quoted_line[1..].strip_prefix("   quoted:") else panic("a flag has no quoted line")
+  source = source_line[1..].strip_prefix("   source:") else panic("a flag has no source line")
+  expect source.split_text("…").all(part => wrote(message, words_of(part)))
+  expect unmarked_words(quoted) == unmarked_words(source)
 }
 
 // The words of the message that a line of the report stands for, if any.
@@ -105,9 +141,17 @@ fn read_line(line: Str, upcoming: [Text]) -> (Fate, List<Text>)? {
     if line.strip_prefix(margin) is some(text) { return (:flagged, words_of(text)) }
   }
 
-  (label, text) = (try line.strip_prefix("= ")).cut(':')
-  count = label.words().get(2) else return (:repeated, words_of(try text))
-  (:folded, upcoming[..try count.to_int()])
+  (label, some(text)) = (try line.strip_prefix("= ")).cut(':') else panic("a reference has no text")
+  count = label.cut(',').1 else return (:repeated, words_of(text))
+  covered = upcoming[..try words_of(count)[0].to_int()]
+  (head, tail) = text.cut_text("…")
+  if tail is some(end) {
+    expect words_of(head) == covered.first_items(3) and words_of(end) == covered.last_items(3)
+  } else {
+    expect words_of(head) == covered
+  }
+
+  (:folded, covered)
 }
 
 test "an honest thread is recognized through any rewrapping" (seed: u64) {
@@ -148,6 +192,43 @@ test "a patchwork of quotations loses no word and gets no false reference" (seed
   })
 
   _ = fates(edit rng, messages + [patchwork])
+}
+
+// Quotes what a message's sender typed. Half the time, one word of each paragraph is replaced.
+fn loosely_quoted(edit rng: random.Rng, message: [Paragraph]) -> List<Paragraph> {
+  var quoted = typed_in(message)
+  for edit paragraph in quoted {
+    paragraph.depth = 1
+    if rng.below(2) == 0 {
+      paragraph.words[rng.below(paragraph.words.size)] = pick(edit rng, figures)
+    }
+  }
+
+  quoted
+}
+
+test "references and sources name the right message after the store has filled many times" (
+  seed: u64,
+) {
+  var rng = random.new(seed), thread = Thread(1), messages = List<List<Paragraph>>(), printed = ""
+  for count in 0..40 {
+    var message = List.filled_by(1 + rng.below(2), _ => new_paragraph(edit rng))
+    quotes_latest = count % 2 == 1
+    if quotes_latest {
+      message.append(typed_in(messages[count - 1]).map(typed => Paragraph { ..typed, depth: 1 }))
+    } else {
+      // The store holds about five messages, so these reach past the oldest that it has.
+      for older in messages.last_items(9) { message.append(loosely_quoted(edit rng, older)) }
+    }
+
+    messages.push(message)
+    report = report_on(edit rng, edit thread, messages)
+    found = read_report(report, messages)
+    if quotes_latest { expect found.all(fate => fate is :kept | :folded) }
+    printed.add(report)
+  }
+
+  expect printed.contains("has been forgotten") and printed.contains("!   source:")
 }
 
 test "no jumble of words, prefixes and stray bytes causes a panic" (seed: u64, stray: u8) {
