@@ -1,5 +1,6 @@
-// Traces a passage of one or two words, which is too short to have a fingerprint. They're common
-// when someone answers a list line by line.
+// Traces the passages that their own words can't place, which are common when someone answers a
+// list line by line. A fragment of one or two words is too short to have a fingerprint, and longer
+// words may be in the thread twice.
 import ./fingerprints
 import ./passages { Passage }
 import ./runs { Run }
@@ -10,30 +11,41 @@ import ./words { Span }
 const searched_sources = 8
 const searched_size = 4096
 
-// Gives a fragment its run, if it has one, and leaves any other passage as it is. `earlier` has the
+// Gives such a passage its run, if it has one, and leaves any other as it is. `earlier` has the
 // last run of each passage before it in the message.
 pub fn traced(store: Store, quote: [u8], take passage: Passage, earlier: [Run]) -> Passage {
   span = passage.span
   is_fragment =
     passage.runs.is_empty() and words.count(quote[span.start..span.end]) < fingerprints.window_words
-  if is_fragment
-      and find_run(store, quote, span, earlier.last_items(searched_sources)) is some(run) {
+  is_from_mid_message =
+    passage.runs is [only] and only.size() == span.size() and only.source_start > 0
+  if (is_fragment or is_from_mid_message)
+      and continuation(store, quote, span, earlier.last_items(searched_sources)) is some(run) {
+    is_ambiguous = run.is_ambiguous or passage.runs.any(found => found.is_ambiguous)
+    return Passage { span, runs: [Run { ..run, is_ambiguous }] }
+  }
+
+  if is_fragment and search(store, quote, span) is some(run) {
     return Passage { span, runs: [run] }
   }
 
   passage
 }
 
-// A fragment most likely carries on from where an earlier passage stopped.
-fn find_run(store: Store, quote: [u8], span: Span, earlier: [Run]) -> Run? {
-  fragment = quote[span.start..span.end]
+// A passage most likely carries on from where an earlier one stopped.
+fn continuation(store: Store, quote: [u8], span: Span, earlier: [Run]) -> Run? {
   for run in reverse earlier {
     rest = store.source(run.source).text[run.source_end()..]
-    if words.shared_start(fragment, rest) == fragment.size {
+    if words.shared_start(quote[span.start..span.end], rest) == span.size() {
       return Run { ..run, start: span.start, end: span.end, source_start: run.source_end() }
     }
   }
 
+  none
+}
+
+fn search(store: Store, quote: [u8], span: Span) -> Run? {
+  fragment = quote[span.start..span.end]
   var found: Run? = none
   for source in reverse max(store.source_count() - searched_sources, 0)..store.source_count() {
     text = store.source(source).text.first_items(searched_size)

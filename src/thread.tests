@@ -137,3 +137,9 @@ test "a party's brackets can't pass for the marks of a difference" {
   expect last_report(["[[$40]]", "> [[$40]]"]) == [`= #1 Ann, 1 word: \[\[$40\]\]`]
   expect last_report(["[[$40]]"]) == ["  [[$40]]"]
 }
+
+test "words that the thread has twice carry on from the quotation before a reply" {
+  twice = "I can pay $120 by the end of May.\n\nOr else $40 by the end of May."
+  expect last_report([twice, "> I can pay $120\nWhen?\n> by the end of May."])
+    == ["= #1 Ann: I can pay $120", "  When?", "= #1 Ann: by the end of May."]
+}

@@ -12,6 +12,8 @@ pub const depth_change: u8 = '\t'  // The next word has a different number of `>
 // The bytes from `start` up to, but not including, `end`.
 pub data Span { start: Int, end: Int }
 
+pub fn Span.size(self) -> Int { @end - @start }
+
 pub fn is_separator(byte: u8) -> Bool { byte <= ' ' }
 
 spec fn agree(a: u8, b: u8) -> Bool { a == b or (a <= ' ' and b <= ' ') }
