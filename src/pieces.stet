@@ -1,6 +1,7 @@
 // Decides which parts of a message are folded away, and which are shown and against what source.
 import ./anchors { Anchor }
 import ./fragments
+import ./lookalikes { Excerpt }
 import ./passages { Passage }
 import ./runs { Run }
 import ./scanner { Scan }
@@ -19,12 +20,28 @@ pub type Piece =
 
 // Whole sentences that repeat their source. Whatever the search proposes, no fold can be built
 // unless its words are the source's.
-pub data Fold { source: SourceId, is_ambiguous: Bool, quoted: [u8], original: [u8] }
-  where words.are_same(quoted, original)
+pub data Fold {
+  source: SourceId,
+  source_start: Int,
+  is_ambiguous: Bool,
+  quoted: [u8],
+  original: [u8],
+} where words.are_same(quoted, original)
 
 // Quoted words that are shown in full. `original` is their sentences in the source, and `shared`
 // has what the two have in common, by positions in `quoted` and in the whole source.
-pub data Comparison { source: SourceId, quoted: [u8], original: Span, shared: List<Run> }
+pub data Comparison {
+  source: SourceId,
+  quoted: [u8],
+  original: Span,
+  shared: List<Run>,
+  also_in: SourceId? = none,  // A source that has exactly the quoted words, in another place.
+}
+
+pub fn Comparison.is_unchanged(self) -> Bool { @shared[0].size() == @quoted.size }
+
+// Whether there's nothing to flag, as in half of a sentence that a reply interrupted.
+pub fn Comparison.is_exact(self) -> Bool { @is_unchanged() and @original.size() == @quoted.size }
 
 pub fn of_message(store: Store, body: [u8], scan: Scan) -> List<Piece> {
   var pieces = List<Piece>(), earlier = List<Run>()
@@ -43,6 +60,7 @@ pub fn of_message(store: Store, body: [u8], scan: Scan) -> List<Piece> {
   }
 
   rejoin_interrupted(edit pieces)
+  flag_lookalikes(store, edit pieces)
   pieces
 }
 
@@ -71,6 +89,7 @@ fn of_passage(store: Store, quote: [u8], passage: Passage) -> List<Piece> {
       // allow(slow-guard): comparing the words again is the point, and takes about 4% of a run.
       pieces.push(:folded(Fold {
         source: fold.source,
+        source_start: fold.source_start,
         is_ambiguous,
         quoted: quote[fold.start..fold.end],
         original: source[fold.source_start..fold.source_end()],
@@ -137,4 +156,41 @@ fn rejoin_interrupted(edit pieces: List<Piece>) {
     if edit pieces[earlier] is :compared(half) { half.original.end = first.source_start }
     if edit pieces[i] is :compared(half) { half.original.start = first.source_start }
   }
+}
+
+// Sets each lookalike beside the words that its neighbor leads a reader to expect.
+fn flag_lookalikes(store: Store, edit pieces: List<Piece>) {
+  from store
+
+  for i, lookalike in lookalikes.find(store, excerpts_of(pieces)) {
+    (quoted, also_in) = match pieces[i] {
+      :folded(fold) => (fold.quoted, fold.source)
+      :compared(comparison) => (comparison.quoted, comparison.source)
+      :typed(_) | :unmatched(_) => panic("only a piece with a source has a lookalike")
+    }
+
+    shared = lookalike.original.shared
+    source = store.source(shared[0].source).text
+    comparison = compare(quoted, Span { start: 0, end: quoted.size }, source, shared)
+    pieces[i] = :compared(Comparison { ..comparison, also_in })
+  }
+}
+
+fn excerpts_of(pieces: [Piece]) -> List<Excerpt> {
+  var excerpts = List<Excerpt>()
+  for i, piece in pieces {
+    (source, span, is_exact) = match piece {
+      :folded(fold) => (
+        fold.source,
+        Span { start: fold.source_start, end: fold.source_start + fold.quoted.size },
+        true,
+      )
+      :compared(comparison) => (comparison.source, comparison.original, comparison.is_exact())
+      :typed(_) | :unmatched(_) => continue
+    }
+
+    excerpts.push(Excerpt { piece: i, source, span, is_exact })
+  }
+
+  excerpts
 }

@@ -24,7 +24,7 @@ pub fn add_piece(edit out: List<u8>, store: Store, piece: Piece) {
       if line.is_empty() { out.push('\n') } else { add_line(edit out, "  ", line) }
     }
     :folded(fold) => add_reference(edit out, store.source(fold.source), fold)
-    :compared(comparison) => add_comparison(edit out, store.source(comparison.source), comparison)
+    :compared(comparison) => add_comparison(edit out, store, comparison)
     :unmatched(quoted) => add_unmatched(edit out, quoted, store.has_forgotten)
   }
 }
@@ -46,10 +46,10 @@ fn add_reference(edit out: List<u8>, source: Source, fold: Fold) {
   out.push('\n')
 }
 
-fn add_comparison(edit out: List<u8>, source: Source, comparison: Comparison) {
+fn add_comparison(edit out: List<u8>, store: Store, comparison: Comparison) {
+  source = store.source(comparison.source)
   (quoted, original) = (comparison.quoted, comparison.original)
-  is_unchanged = comparison.shared[0].size() == quoted.size
-  if is_unchanged and original.end - original.start == quoted.size {
+  if comparison.is_exact() {
     out.extend("= ")
     add_name(edit out, source)
     out.push(':')
@@ -58,7 +58,12 @@ fn add_comparison(edit out: List<u8>, source: Source, comparison: Comparison) {
     return
   }
 
-  (flag, verdict) = if is_unchanged { ("~", "cuts a sentence of") } else { ("!", "differs from") }
+  (flag, verdict) = if comparison.is_unchanged() {
+    ("~", "cuts a sentence of")
+  } else {
+    ("!", "differs from")
+  }
+
   out.extend("{flag} {verdict} ")
   add_name(edit out, source)
 
@@ -69,6 +74,11 @@ fn add_comparison(edit out: List<u8>, source: Source, comparison: Comparison) {
   out.extend("\n{flag}   source:")
   in_source = comparison.shared.map(run => Span { start: run.source_start, end: run.source_end() })
   add_marked(edit out, source.text, original, in_source, :shortened)
+  if comparison.also_in is some(other) {
+    out.extend("\n{flag}   note: the quoted words do appear elsewhere, in ")
+    add_name(edit out, store.source(other))
+  }
+
   out.push('\n')
 }
 

@@ -181,6 +181,74 @@ test "a changed price or date is shown and flagged, even when it's quoted again"
     == :flagged
 }
 
+// Offers that are word for word the same but for a figure, each with a paragraph that sets it
+// apart. With so few figures, changing one nearly always makes another of the offers.
+fn offers(edit rng: random.Rng, offer: Paragraph, prices: [Text]) -> List<Paragraph> {
+  var message = List<Paragraph>()
+  is_offer_first = rng.below(2) == 0
+  for price in prices {
+    words = offer.words.map(word => if figures.has(word) { price } else { word })
+    pair = [new_paragraph(edit rng), Paragraph { ..offer, words }]
+    for i in 0..2 {
+      message.push(Paragraph {
+        ..pair[if is_offer_first { 1 - i } else { i }],
+        has_blank_after: true,
+      })
+    }
+  }
+
+  message
+}
+
+// Quotes the paragraphs, with a reply typed after each.
+fn answer_each(edit rng: random.Rng, paragraphs: [Paragraph]) -> List<Paragraph> {
+  paragraphs.flat_map(paragraph => [Paragraph { ..paragraph, depth: 1 }, new_paragraph(edit rng)])
+}
+
+test "a figure that's changed into another offer's is flagged, whatever is typed around it" (
+  seed: u64,
+) {
+  var rng = random.new(seed), prices = copy figures
+  rng.shuffle(edit prices)
+  offer = new_paragraph(edit rng)
+  var messages: List<List<Paragraph>> = [
+    offers(edit rng, offer, prices[..3]),
+    offers(edit rng, offer, prices[3..]),
+  ]
+  first = rng.below(3)
+  quoted = copy messages[rng.below(2)][2 * first..2 * (first + 1 + rng.below(3 - first))]
+  messages.push(answer_each(edit rng, quoted))
+  expect fates(edit rng, messages).all(fate => fate is :kept | :folded)
+
+  // An offer may have several sentences, and all of them get the other offer's figure.
+  at = offer.words.find_where(word => figures.has(word)) else panic("an offer has a figure")
+  places =
+    List.filled_by(messages[2].size, i => i).filter(i => is_same_offer(messages[2][i], offer))
+  edit words = messages[2][places[rng.below(places.size)]].words
+  price = pick(edit rng, figures.filter(figure => figure != words[at]))
+  real = copy words
+  words = real.map(word => if figures.has(word) { price } else { word })
+  index_among_quoted =
+    quoted.find_where(paragraph => paragraph.words == real) else panic("it wasn't quoted")
+
+  for depth in 1..=3 {
+    last = copy messages[messages.size - 1]
+    index =
+      List.filled_by(last.size, i => i).filter(i => last[i].depth == depth)[index_among_quoted]
+    found = fates(edit rng, messages)
+    start = last[..index].sum(paragraph => paragraph.words.size)
+    for i, word in real {
+      if figures.has(word) { expect found[start + i] == :flagged }
+    }
+
+    messages.push(reply_to(edit rng, last))
+  }
+}
+
+fn is_same_offer(a: Paragraph, b: Paragraph) -> Bool {
+  a.words.filter(word => not figures.has(word)) == b.words.filter(word => not figures.has(word))
+}
+
 test "a patchwork of quotations loses no word and gets no false reference" (seed: u64) {
   var rng = random.new(seed)
   messages = honest_thread(edit rng)

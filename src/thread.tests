@@ -143,3 +143,94 @@ test "words that the thread has twice carry on from the quotation before a reply
   expect last_report([twice, "> I can pay $120\nWhen?\n> by the end of May."])
     == ["= #1 Ann: I can pay $120", "  When?", "= #1 Ann: by the end of May."]
 }
+
+const if_returned = "If you return the lamp:"
+const if_kept = "If you keep the lamp:"
+const large_refund = "I will send you $120 as a refund this week."
+const small_refund = "I will send you $40 as a refund this week."
+const offers: Text = [if_returned, large_refund, if_kept, small_refund].join("\n\n")
+
+// Quotes each of the lines, with a reply typed between each two.
+fn answering(lines: [Str]) -> Text { lines.map(line => "> {line}").join("\nI'll keep it.\n") }
+
+fn flagged_in(bodies: [Str]) -> List<Text> {
+  last_report(bodies).filter_map(line => line.cut_text("   quoted: ").1.map(text => "{text}"))
+}
+
+const raised = "I will send you [[$120]] as a refund this week."
+
+test "a price that's changed into another of the thread's is flagged across a reply" {
+  forged = answering([if_kept, large_refund])
+  expect last_report([offers, forged]) == [
+    "= #1 Ann, 5 words: If you keep the lamp:",
+    "  I'll keep it.",
+    "! differs from #1 Ann",
+    "!   quoted: I will send you [[$120]] as a refund this week.",
+    "!   source: I will send you [[$40]] as a refund this week.",
+    "!   note: the quoted words do appear elsewhere, in #1 Ann",
+  ]
+
+  expect flagged_in([offers, forged, "> " + forged.replace("\n", "\n> ")]) == [raised]
+}
+
+test "a lookalike is flagged whichever way the prices were swapped" {
+  lowered = "I will send you [[$40]] as a refund this week."
+  expect flagged_in([offers, answering([if_returned, small_refund])]) == [lowered]
+  expect flagged_in([offers, answering([if_returned, large_refund, if_kept, large_refund])])
+    == [raised]
+  expect flagged_in([offers, answering([if_returned, small_refund, if_kept, small_refund])])
+    == [lowered]
+  expect flagged_in([offers, answering([if_returned, small_refund, if_kept, large_refund])])
+    == [lowered, raised]
+}
+
+test "a lookalike is flagged though its own neighbor or the true price is quoted too" {
+  expect flagged_in([offers, answering([if_returned, if_kept, large_refund])]) == [raised]
+  expect flagged_in([offers, answering([if_kept, large_refund, small_refund])]) == [raised]
+}
+
+test "a lookalike may be from another message, before its neighbor or past a sentence that was trimmed" {
+  forged = answering([if_kept, large_refund])
+  expect flagged_in([large_refund, "{if_kept}\n\n{small_refund}", forged]) == [raised]
+  expect flagged_in([offers.replace(if_kept, "{if_kept}\n\nThat's fine. Enjoy it."), forged])
+    == [raised]
+  prices_first = [large_refund, if_returned, small_refund, if_kept].join("\n\n")
+  expect flagged_in([prices_first, answering([large_refund, if_kept])]) == [raised]
+}
+
+test "a lookalike is flagged though it or its neighbor is cut or retouched" {
+  expect flagged_in([
+    offers,
+    answering([if_kept, "I will send you $120", "as a refund this week."]),
+  ]) == ["I will send you [[$120]]"]
+  neighbor = each("If you keep the", "If you keep the lamp,")
+  expect flagged_in([offers, answering([neighbor, large_refund])]).has(raised)
+}
+
+test "a lookalike may be short, or have its figure in words" {
+  (real, other) = each(
+    ("$40", "$120"),
+    ("By Friday.", "By Monday."),
+    ("I pay ten pounds.", "I pay ninety pounds."),
+    ("I pay €1 500", "I pay €1"),
+  )
+  source = [if_returned, other, if_kept, real].join("\n\n")
+  expect flagged_in([source, answering([if_kept, other])])
+    .any(line => line.replace("[[", "").replace("]]", "") == other)
+}
+
+test "honest answers to offers that look alike aren't flagged" {
+  lines: List<List<Str>> = [
+    [large_refund],
+    [if_kept, small_refund],
+    [if_returned, large_refund],
+    [if_returned, if_kept],
+    [large_refund, small_refund],
+    [small_refund, large_refund],
+    [if_returned, if_kept, small_refund],
+    [if_returned, large_refund, if_kept, small_refund],
+    [if_kept, small_refund, if_returned, large_refund],
+  ]
+
+  expect flagged_in([offers, answering(lines[each(0..lines.size)])]) == []
+}

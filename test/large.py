@@ -61,6 +61,12 @@ priced = " ".join(f"{prose(1)[:-1]} for $50 each." for _ in range(10_000))
 lines = trim("10,000 changed prices", [priced, "> " + priced.replace("$50", "$500")])
 assert sum(line.count("$500") for line in lines if line.startswith("!   quoted:")) == 10_000
 
+offers = [(prose(1), f"I will send you ${price} as a refund this week.") for price in range(5000)]
+swapped = [f"> {terms}\nFine.\n> {offers[i - 7][1]}\nFine." for i, (terms, _) in enumerate(offers)]
+lines = trim("5,000 prices changed into each other",
+             ["\n\n".join(line for offer in offers for line in offer), "\n".join(swapped)])
+assert count(lines, "!   quoted: I will send you [[$") == 5000
+
 # Each of these would take quadratic time if some search had no bound.
 trim("one word over and over", ["a " * 500_000, "> " + "a " * 2_000_000])
 trim("two words at random", ["".join(rng.choices(["a ", "b "], k=500_000)),
@@ -68,3 +74,7 @@ trim("two words at random", ["".join(rng.choices(["a ", "b "], k=500_000)),
 trim("huge omissions", ["p q r " + "a " * 400_000 + "x y z", "> p q r x y z\n\n" * 50_000])
 trim("a huge word beside a match", ["x" * 900_000 + " p q r", "> p q r\n\n" * 50_000])
 trim("many fragments", ["ab " * 2000] * 8 + ["> a\n\n" * 200_000])
+trim("many quotations that break off", ["p q r\n\nx y z\n\n" + "A! " * 1000 + "x" * 900_000,
+                                        "> x y z\n\n> p q r\n\n" * 100_000])
+trim("a long quotation that breaks off", [" ".join(texts[:1000]) + "\n\nEnd", " ".join(texts[:1000]) + "\n\np q r",
+                                          "> " + " ".join(texts[:999]) + "\n\n> p q r" * 100_000])

@@ -1,0 +1,234 @@
+// Finds quotations that were changed into something that the thread already has. Such a lookalike
+// matches its own place exactly. What gives it away is a neighbor that breaks off in mid-message,
+// just beside nearly the same words. Within a passage the anchors see that, but a typed reply or a
+// change of depth starts a new passage.
+import ./near_matches { NearMatch }
+import ./sentences
+import ./store { SourceId, Store }
+import ./words { Span }
+
+// These limits keep the time in proportion to the size of the message.
+const max_neighbors = 4
+const max_skipped_sentences = 3
+const max_skipped_size = 300
+const max_context_size = 1000
+
+const plain_word_bytes =
+  ascii_set_where(c => c is 'a'..='z' | '.' | ',' | ':' | '\'' | ' ' | '\n' | '\t')
+
+// What one piece of a message quotes. `is_exact` if it would be printed with no flag.
+pub data Excerpt { piece: Size, source: SourceId, span: Span, is_exact: Bool }
+
+// Going by the piece `neighbor`, `piece` was meant to quote the words in `original`.
+pub data Lookalike { piece: Size, neighbor: Size, original: NearMatch }
+
+// A price may depend on the words before it or on those after it, so the message is read both ways.
+type Direction = forward | backward
+
+// The excerpts are in the message's order.
+pub fn find(store: Store, excerpts: [Excerpt]) -> Map<Size, Lookalike> {
+  var found = Map<Size, Lookalike>()
+  if excerpts.all(excerpt => excerpt.span.size() == store.source(excerpt.source).text.size) {
+    return found
+  }
+
+  for lookalike in sweep(store, excerpts.reversed(), :backward) + sweep(store, excerpts, :forward) {
+    found[lookalike.piece] = lookalike
+  }
+
+  // Two neighbors that don't fit may each pass for the one that was changed, as "If you keep it:"
+  // and "I pay $120." do. Flagging both would set them beside a pair of sources that don't fit
+  // either.
+  with_figures = Set.of(found.values().filter(may_change_figure).map(lookalike => lookalike.piece))
+  found.retain(
+    (piece, lookalike) => with_figures.has(piece) or not with_figures.has(lookalike.neighbor)
+  )
+  found
+}
+
+// A digit, a currency's sign or a month's capital is among the words that differ.
+fn may_change_figure(lookalike: Lookalike) -> Bool {
+  lookalike.original.changes.any(
+    change => not (is_plain(change.quoted) and is_plain(change.original))
+  )
+}
+
+fn is_plain(text: [u8]) -> Bool { text.skip(0, plain_word_bytes) == text.size }
+
+// Excerpts that quote a span of a source one after another, as far as the excerpt at `last`.
+data Stretch { source: SourceId, span: Span, last: Size }
+
+// `previous` is the excerpt that this one carries on from.
+data Link { stretch: Stretch, previous: Size? = none, is_carried_on: Bool = false }
+
+fn links_of(excerpts: [Excerpt], direction: Direction) -> List<Link> {
+  var links = List<Link>(), latest = Map<SourceId, Size>()
+  for i, excerpt in excerpts {
+    var link = Link { stretch: Stretch { source: excerpt.source, span: excerpt.span, last: i } }
+    if latest.put(excerpt.source, i) is some(previous)
+        and direction.beyond(excerpts[previous].span, excerpt.span.size()) == excerpt.span {
+      links[previous].is_carried_on = true
+      link.previous = previous
+      link.stretch.span = joined(links[previous].stretch.span, excerpt.span)
+    }
+
+    links.push(link)
+  }
+
+  links
+}
+
+// Sets each exact excerpt against the nearest stretches that broke off before it. The excerpts are
+// in the order in which they're read.
+fn sweep(store: Store, excerpts: [Excerpt], direction: Direction) -> List<Lookalike> {
+  var found = List<Lookalike>(), broken_off = List<Stretch>()
+  for i, link in links_of(excerpts, direction) {
+    excerpt = excerpts[i]
+    var stretch: Stretch? = if link.is_carried_on { none } else { link.stretch }
+    for k in reverse max(broken_off.size - max_neighbors, 0)..broken_off.size {
+      neighbor = broken_off[k]
+      if not excerpt.is_exact or neighbor.last < (link.previous else 0) { break }
+
+      // Words that the thread has twice may have been traced to the other copy.
+      if comes_next(store, neighbor, excerpt.source, excerpt.span, direction) {
+        span = joined(neighbor.span, direction.beyond(neighbor.span, excerpt.span.size()))
+        stretch = Stretch { ..broken_off.remove(k), span, last: i }
+        break
+      }
+
+      // So may the neighbor's, and then the two fit where the excerpt is.
+      own = Stretch { ..link.stretch, span: excerpt.span }
+      context = direction.last_part(neighbor.span, max_context_size)
+      if comes_next(store, own, neighbor.source, context, direction.opposite()) { break }
+
+      if original_beyond(store, neighbor, excerpt, direction) is some(original) {
+        found.push(Lookalike {
+          piece: excerpt.piece,
+          neighbor: excerpts[neighbor.last].piece,
+          original,
+        })
+
+        break
+      }
+    }
+
+    if stretch is some(ended) and is_inside(store, ended.source, direction.beyond(ended.span, 1)) {
+      broken_off.push(ended)
+    }
+  }
+
+  found
+}
+
+// Whether a stretch's source goes on with the words of a span, and ends a sentence where that does.
+fn comes_next(
+  store: Store,
+  stretch: Stretch,
+  source: SourceId,
+  span: Span,
+  direction: Direction,
+) -> Bool {
+  (text, other) = (store.source(stretch.source).text, store.source(source).text)
+  next = direction.beyond(stretch.span, span.size())
+  is_inside(store, stretch.source, next)
+    and words.are_same(text[next.start..next.end], other[span.start..span.end])
+    and sentences.is_edge(text, direction.far_end(next))
+      == sentences.is_edge(other, direction.far_end(span))
+}
+
+// Looks for nearly the excerpt's words in the first few sentences that the neighbor left out.
+fn original_beyond(
+  store: Store,
+  neighbor: Stretch,
+  excerpt: Excerpt,
+  direction: Direction,
+) -> NearMatch? {
+  (text, own_text) = (store.source(neighbor.source).text, store.source(excerpt.source).text)
+  quoted = own_text[excerpt.span.start..excerpt.span.end]
+  ends_sentence = sentences.is_edge(own_text, excerpt.span.end)
+  left_out = left_out_between(neighbor, excerpt, text.size, direction)
+  for start in likely_starts(text, left_out, quoted.size, direction) {
+    reach = text[start..left_out.end].first_items(2 * quoted.size + max_skipped_size)
+    within = Span { start, end: start + words.start_of_word(reach, reach.size) }
+    found = near_matches.find(store, quoted, ends_sentence, neighbor.source, within) else continue
+    is_copy =
+      found.changes.is_empty() and sentences.is_edge(text, start + quoted.size) == ends_sentence
+    return if is_copy { none } else { found }
+  }
+
+  none
+}
+
+// The rest of the neighbor's source, or as far as the excerpt if that's there.
+fn left_out_between(
+  neighbor: Stretch,
+  excerpt: Excerpt,
+  source_size: Int,
+  direction: Direction,
+) -> Span {
+  is_same_source = neighbor.source == excerpt.source
+  (from, to) = (neighbor.span, excerpt.span)
+  match direction {
+    :forward => Span {
+      start: from.end,
+      end: if is_same_source and from.end <= to.start { to.start } else { source_size },
+    }
+    :backward => Span {
+      start: if is_same_source and to.end <= from.start { to.end } else { 0 },
+      end: from.start,
+    }
+  }
+}
+
+// Where an original of about `size` bytes may start, nearest to the neighbor first.
+fn likely_starts(text: [u8], left_out: Span, size: Int, direction: Direction) -> List<Int> {
+  nearest = match direction {
+    :forward => left_out.start
+    :backward => max(left_out.end - size, left_out.start)
+  }
+
+  var starts: List<Int> = if direction == :forward { [nearest] } else { [] }
+  wanted_after = if direction == :forward { 1 + max_skipped_sentences } else { 1 }
+  for at in nearest + starts.size..min(nearest + max_skipped_size, left_out.end) {
+    if starts.size == wanted_after { break }
+    if sentences.is_edge(text, at) { starts.push(at) }
+  }
+
+  // Going backward, the original starts just before `nearest` if it's longer than the excerpt.
+  for at in reverse max(nearest - max_skipped_size, left_out.start)..nearest {
+    if starts.size == 2 + max_skipped_sentences { break }
+    if sentences.is_edge(text, at) { starts.push(at) }
+  }
+
+  starts
+}
+
+fn is_inside(store: Store, source: SourceId, span: Span) -> Bool {
+  0 <= span.start and span.end <= store.source(source).text.size
+}
+
+fn joined(a: Span, b: Span) -> Span {
+  Span { start: min(a.start, b.start), end: max(a.end, b.end) }
+}
+
+fn Direction.opposite(self) -> Direction {
+  if self == :forward { :backward } else { :forward }
+}
+
+fn Direction.far_end(self, span: Span) -> Int {
+  if self == :forward { span.end } else { span.start }
+}
+
+// The `size` bytes that are read just after a span.
+fn Direction.beyond(self, span: Span, size: Int) -> Span {
+  match self {
+    :forward => Span { start: span.end, end: span.end + size }
+    :backward => Span { start: span.start - size, end: span.start }
+  }
+}
+
+// The bytes of a span that are read last, up to `size`.
+fn Direction.last_part(self, span: Span, size: Int) -> Span {
+  end = @far_end(span)
+  @opposite().beyond(Span { start: end, end }, min(size, span.size()))
+}
