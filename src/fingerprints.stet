@@ -78,9 +78,15 @@ pub type Index {
   heads: List<Size>,  // One more than the newest position in each chain, or 0 if it has none.
   links: List<u32>,   // A ring of the distances from a position to the next older one, or 0.
 }
+  claim @heads.size > 0 and @links.size > 0
+
+// The memory that the tables take.
+pub spec fn Index.byte_size(self) -> Int { 8 * @heads.size + 4 * @links.size }
 
 // The index can look back over `reach` bytes of the stream.
 pub fn Index.new(reach: u32) -> Index {
+  claim result.byte_size() <= 8 * max(reach, 8)
+
   // A word and its separator take two bytes or more, so a link for every other byte is enough.
   link_count = 1 << (u64(max(reach, 8) - 1) / 2).bit_width()
   Index { heads: List.filled(link_count / 2, 0), links: List.filled(link_count, u32(0)) }
@@ -94,6 +100,8 @@ inline fn Index.link_slot(self, position: Size) -> Int { (position / 2) & (@link
 
 // Positions have to be added in rising order.
 pub inline fn Index.add(edit self, fingerprint: u64, position: Size) {
+  claim @byte_size() == (old self).byte_size()
+
   (head_slot, link_slot) = (@head_slot(fingerprint), @link_slot(position))
   head = replace(edit @heads[head_slot], position + 1)
 

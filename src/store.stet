@@ -25,12 +25,55 @@ pub type Store {
   stream_size: Size = 0,
   pub readonly has_forgotten: Bool = false,
 }
-  claim @ring.size > 0
+  claim @ring.size > 0 and @ring.size % record_alignment == 0
   claim are_spaced(@records, @stream_size)
   claim if @records.size > 0 { @stream_size - @ring.size <= @records[0].start }
 
   // However long the thread, the number of records is bounded by the size of the ring.
   claim @records.size * record_alignment <= @ring.size
+
+  // So is the index.
+  claim @index.byte_size() <= 8 * @ring.size
+
+  claim every j in 0..@records.size {
+    every i in 0..j { @records[i].start <= @records[j].start }
+  }
+  claim every i in 0..@records.size { @records[i].is_in_last_lap(@ring.size, @stream_size) }
+
+spec fn Record.size(self) -> Int { @author_size + @text_size }
+
+spec fn Record.is_in_one_piece(self, ring_size: Int) -> Bool {
+  ring_size > 0 and @start % ring_size + @size() <= ring_size
+}
+
+spec fn Record.is_in_last_lap(self, ring_size: Int, stream_size: Int) -> Bool {
+  @is_in_one_piece(ring_size) and stream_size - ring_size <= @start <= stream_size - @size()
+}
+
+// A source, as claims see it.
+pub spec data Entry { message: Int, author: List<u8>, is_secondhand: Bool, text: List<u8> }
+
+pub spec fn Source.entry(self) -> Entry {
+  Entry { message: @message, author: @author, is_secondhand: @is_secondhand, text: @text }
+}
+
+spec fn Record.entry(self, ring: [u8]) -> Entry {
+  require @is_in_one_piece(ring.size)
+
+  offset = @start % ring.size
+  Entry {
+    message: @message,
+    author: ring[offset..offset + @author_size],
+    is_secondhand: @is_secondhand,
+    text: ring[offset + @author_size..offset + @size()],
+  }
+}
+
+pub spec fn Store.entry(self, id: Int) -> Entry {
+  require 0 <= id < @source_count()
+
+  @records[id].entry(@ring)
+}
 
 // Whether each record leaves room before `end` for itself and for those after it.
 spec fn are_spaced(records: Deque<Record>, end: Int) -> Bool {
@@ -41,6 +84,7 @@ spec fn are_spaced(records: Deque<Record>, end: Int) -> Bool {
 
 pub fn Store.new(size: Kibibytes) -> Store {
   claim result.ring.size == size * 1024
+  claim result.source_count() == 0
 
   Store { ring: List.filled(size * 1024, u8(0)), index: Index(u32(size * 1024)) }
 }
@@ -48,6 +92,23 @@ pub fn Store.new(size: Kibibytes) -> Store {
 // A source that's larger than the whole store is forgotten at once, and displaces nothing.
 pub fn Store.remember(edit self, source: Source) {
   claim @ring.size == old @ring.size
+
+  // A source that fits becomes the newest. The others are the latest of those before it, intact.
+  claim if @can_hold(source) {
+    0 < @source_count() <= (old self).source_count() + 1
+      and @entry(@source_count() - 1) == source.entry()
+  }
+
+  claim if @can_hold(source) {
+    every id in 0..@source_count() - 1 {
+      @entry(id) == (old self).entry(id + (old self).source_count() + 1 - @source_count())
+    }
+  }
+
+  claim if not @can_hold(source) {
+    @source_count() == (old self).source_count()
+      and every id in 0..@source_count() { @entry(id) == (old self).entry(id) }
+  }
 
   if source.text.is_empty() { return }
   size = (source.author.size + source.text.size).round_up(record_alignment)
@@ -60,8 +121,20 @@ pub fn Store.remember(edit self, source: Source) {
   start = if fits_before_end { @stream_size } else { @stream_size.round_up(@ring.size) }
   @stream_size = start + size
   while @records.first() is some(oldest) and oldest.start < @stream_size - @ring.size {
+    invariant @records.size <= old @records.size
+    invariant every i in 0..@records.size {
+      @records[i] == (old @records)[i + old @records.size - @records.size]
+    }
+
     @records.pop_front()
     @has_forgotten = true
+  }
+
+  prove every i in 0..@records.size {
+    @records[i].start % @ring.size + @records[i].size() <= start % @ring.size
+      or start % @ring.size + size <= @records[i].start % @ring.size
+  } by {
+    are_apart(@records[i].start, @records[i].size(), start, size, @ring.size)
   }
 
   text_start = start + source.author.size
@@ -80,6 +153,18 @@ pub fn Store.remember(edit self, source: Source) {
   }
 }
 
+pub spec fn Store.can_hold(self, source: Source) -> Bool {
+  source.text.size > 0 and source.author.size + source.text.size <= @ring.size
+}
+
+// Two parts of the stream that are within one lap of each other don't share any of the ring.
+proof fn are_apart(older: Int, older_size: Int, newer: Int, newer_size: Int, ring_size: Int) {
+  require ring_size > 0, older >= 0, older_size >= 0, newer_size > 0
+  require older + older_size <= newer, newer + newer_size - ring_size <= older
+  claim older % ring_size + older_size <= newer % ring_size
+    or newer % ring_size + newer_size <= older % ring_size
+}
+
 fn write(edit ring: [u8], start: Size, bytes: [u8]) {
   offset = start % ring.size
   ring[offset..offset + bytes.size].copy_from(bytes)
@@ -88,6 +173,8 @@ fn write(edit ring: [u8], start: Size, bytes: [u8]) {
 pub fn Store.source_count(self) -> Size { @records.size }
 
 pub fn Store.source(self, id: SourceId) -> Source {
+  claim id < @source_count() and result.entry() == @entry(id)
+
   record = @records[id]
   bytes = @ring[record.start % @ring.size..]
   Source {
