@@ -23,11 +23,18 @@ inline fn mix(hash: u64) -> u64 { (hash *% mixer) ^ hash.mul_high(mixer) }
 
 // Returns the hash of the word at `start`, and the offset of the separator after it.
 inline fn hash_word(text: [u8], start: Size) -> (u64, Size) {
+  claim start <= result.1 and (result.1 >= text.size or words.is_separator(text[result.1]))
+
   var hash = u64(0), at = start
   loop {
     bytes = if at + 8 <= text.size { text.load_le64(at) } else { text[at..].load_le64_padded() }
     size = separator_bits(bytes).trailing_zeros() / 8
     if size < 8 {
+      prove ((bytes >> (8 * size)) & 0xff) <= 0x20 by bits
+      prove if at + size < text.size { ((bytes >> (8 * size)) & 0xff) == text[at + size] } by {
+        cases size
+      }
+
       return (mix(hash ^ (bytes & ((u64(1) << (8 * size)) - 1))), at + size)
     }
 
@@ -37,20 +44,29 @@ inline fn hash_word(text: [u8], start: Size) -> (u64, Size) {
 }
 
 pub type Windows {
-  text: [u8],
+  pub readonly text: [u8],
   at: Size,
   fingerprint: u64 = 0,
   word_starts: [Size; window_words],  // Those of the latest words, oldest first.
   words_in_paragraph: Size = 0,
 }
+  claim words.is_between_words(@text, @at)
+  claim every start in @word_starts { start <= @at and words.is_between_words(@text, start) }
 
 // The windows of `text` from the position `start` on.
 pub fn windows(text: [u8], start: Size) -> Windows {
+  proved require words.is_between_words(text, start)
+
   Windows { text, at: start, word_starts: [start; window_words] }
 }
 
 pub Windows is Iterator {
   inline fn next(edit self) -> Window? {
+    claim @text == old @text
+    claim if result is some(window) {
+      window.span.start < window.span.end and words.is_between_words(@text, window.span.start)
+    }
+
     while @at < @text.size {
       (hash, end) = hash_word(@text, @at)
       @fingerprint = (@fingerprint <<% shift_per_word) +% hash

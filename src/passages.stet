@@ -7,20 +7,45 @@ import ./words { Span }
 
 pub data Passage { span: Span, runs: List<Run> }
 
+// Whether the passage ends with a whole word, and its runs are genuine and inside it.
+pub spec fn Passage.is_sound(self, store: Store, quote: [u8]) -> Bool {
+  0 <= @span.start < @span.end <= quote.size
+    and words.is_between_words(quote, @span.end)
+    and every run in @runs {
+      @span.start <= run.start and run.end <= @span.end and run.is_genuine(store, quote)
+    }
+}
+
+// Where the first `count` passages end.
+pub spec fn end_of(passages: [Passage], count: Int) -> Int {
+  if 0 < count <= passages.size { passages[count - 1].span.end } else { 0 }
+}
+
 pub fn split(store: Store, quote: [u8]) -> List<Passage> {
   require words.is_position(quote, quote.size)
 
-  // The passages cover the quotation, and each run is inside one of them.
-  tested claim result.sum(passage => passage.span.end - passage.span.start) == quote.size
-  tested claim result.sum(passage => passage.runs.size) == runs.find(store, quote).size
-  tested claim every passage in result {
-    passage.runs.all(run => passage.span.start <= run.start and run.end <= passage.span.end)
-  }
+  // The passages cover the quotation from end to end, and each run is inside one of them.
+  claim every i, passage in result { passage.span.start == end_of(result, i) }
+  claim end_of(result, result.size) == quote.size
+  claim result.sum(passage => passage.span.end - passage.span.start) == quote.size
+  claim result.sum(passage => passage.runs.size) == runs.find(store, quote).size
+  claim every passage in result { passage.is_sound(store, quote) }
 
   found = runs.find(store, quote)
   var passages = List<Passage>(), start = 0, first_run = 0
-  for i in 0..=found.size {
-    for end in seams(store, quote, found.get(i - 1), found.get(i)) {
+  for i in 0..found.size + 1 {
+    invariant is_split_up_to(store, quote, passages, start, first_run)
+    invariant 0 <= first_run <= min(i, found.size)
+    invariant every k in first_run..found.size { start <= found[k].start }
+    invariant if i == 0 { start == 0 } else { first_run < i }
+
+    ends = seams(store, quote, found.get(i - 1), found.get(i))
+    for done, end in ends {
+      invariant is_split_up_to(store, quote, passages, start, first_run)
+      invariant 0 <= first_run <= i
+      invariant every k in first_run..found.size { start <= found[k].start }
+      invariant every k in done..ends.size { start <= ends[k] }
+
       if end == start { continue }
       passages.push(Passage { span: Span { start, end }, runs: found[first_run..i] })
       (start, first_run) = (end, i)
@@ -34,9 +59,33 @@ pub fn split(store: Store, quote: [u8]) -> List<Passage> {
   passages
 }
 
+spec fn is_split_up_to(
+  store: Store,
+  quote: [u8],
+  passages: [Passage],
+  end: Int,
+  run_count: Int,
+) -> Bool {
+  end_of(passages, passages.size) == end
+    and passages.sum(passage => passage.span.end - passage.span.start) == end
+    and passages.sum(passage => passage.runs.size) == run_count
+    and every i, passage in passages {
+      passage.span.start == end_of(passages, i) and passage.is_sound(store, quote)
+    }
+}
+
 // The positions between two neighboring runs at which a passage ends, in order. At each end of the
 // quotation, one of the runs is missing.
 fn seams(store: Store, quote: [u8], before: Run?, after: Run?) -> List<Int> {
+  proved require if before is some(run) { run.has_whole_words(quote) }
+  proved require if after is some(run) { run.has_whole_words(quote) }
+  claim every end in result {
+    (before?.end else 0) <= end <= (after?.start else quote.size)
+  }
+
+  claim every end in result { words.is_between_words(quote, end) }
+  claim result.size <= 2 and if result.size == 2 { result[0] <= result[1] }
+
   gap = Span { start: before?.end else 0, end: after?.start else quote.size }
   if gap.start > gap.end { return [] }
   changes = outer_depth_changes(quote, gap)

@@ -32,19 +32,40 @@ pub fn Run.with_bounds(self, start: Int, end: Int) -> Run {
   Run { ..self, start, end, source_start: @in_source(start) }
 }
 
-// Each run starts and ends after the one before it, but the two may overlap.
+// Whether the run says what's so, of a quotation and of its source's text.
+pub spec fn Run.matches(self, quote: [u8], text: [u8]) -> Bool {
+  words.matches(quote, @start, @end, text, @source_start)
+}
+
+pub spec fn Run.is_genuine(self, store: Store, quote: [u8]) -> Bool {
+  @source < store.source_count() and @matches(quote, store.entry(@source).text)
+}
+
+pub spec fn Run.has_whole_words(self, quote: [u8]) -> Bool {
+  @start < @end and words.is_between_words(quote, @start) and words.is_between_words(quote, @end)
+}
+
+// The runs are genuine and stop by `end`. They may overlap, but start and end in order.
+pub spec fn are_sound(store: Store, quote: [u8], runs: [Run], end: Int) -> Bool {
+  (every run in runs {
+    run.is_genuine(store, quote) and run.has_whole_words(quote) and run.end <= end
+  })
+    and every j in 0..runs.size {
+      every i in 0..j {
+        runs[i].start <= runs[j].start and runs[i].end <= runs[j].end
+      }
+    }
+}
+
 pub fn find(store: Store, quote: [u8]) -> List<Run> {
   require words.is_position(quote, quote.size)
-  tested claim every run in result {
-    words.are_same(
-      quote[run.start..run.end],
-      store.source(run.source).text[run.source_start..run.source_end()],
-    )
-  }
+  claim are_sound(store, quote, result, quote.size)
 
   var found = List<Run>(), covered = 0, overlap_budget = overlap_budget_per_byte * quote.size
   var windows = fingerprints.windows(quote, 0)
   while covered < quote.size and windows.next() is some(window) {
+    invariant are_sound(store, quote, found, covered) and windows.text == quote
+
     best = longest_run(store, quote, window, found.last_items(recent_runs)) else continue
     if best.end <= covered { continue }
     before = store.source(best.source).text[..best.source_start]
@@ -66,9 +87,17 @@ pub fn find(store: Store, quote: [u8]) -> List<Run> {
 
 // The longest run that begins with the window. A tie goes to a recent source, or else the newest.
 fn longest_run(store: Store, quote: [u8], window: Window, recent: [Run]) -> Run? {
+  proved require window.span.start < window.span.end
+  proved require words.is_between_words(quote, window.span.start)
+  claim if result is some(run) { run.is_genuine(store, quote) and run.has_whole_words(quote) }
+
   start = window.span.start
   var best: Run? = none
   store.each_candidate(window.fingerprint, quote[start], (source, source_start) => {
+    invariant if best is some(so_far) {
+      so_far.is_genuine(store, quote) and so_far.has_whole_words(quote)
+    }
+
     end = start + words.shared_start(quote[start..], store.source(source).text[source_start..])
     if end < window.span.end { return }
     run = Run { start, end, source, source_start }
@@ -100,19 +129,40 @@ fn closeness(run: Run, recent: [Run]) -> (Bool, Bool) {
 
 // Adds a run in place of any that it covers.
 fn add(store: Store, quote: [u8], edit found: List<Run>, run: Run) {
-  while found.last() is some(last) and last.start >= run.start { found.pop() }
+  proved require run.is_genuine(store, quote) and run.has_whole_words(quote)
+  proved require are_sound(store, quote, found, run.end - 1)
+  claim are_sound(store, quote, found, run.end)
+
+  while found.last() is some(last) and last.start >= run.start {
+    invariant are_sound(store, quote, found, run.end - 1)
+
+    found.pop()
+  }
+
   seam = if found.last() is some(last) { change_of_speaker(store, quote, last, run) } else { none }
   if seam is some(at) {
-    while found.size > 1 and found[found.size - 2].end >= at { found.pop() }
+    while found.size > 1 and found[found.size - 2].end >= at {
+      invariant are_sound(store, quote, found, run.end - 1)
+      invariant found.last() is some(last) and last.start < at <= last.end
+
+      found.pop()
+    }
+
     found[found.size - 1].end = at
   }
 
+  prove are_sound(store, quote, found, run.end - 1)
+  prove run.with_bounds(seam else run.start, run.end).is_genuine(store, quote)
   found.push(run.with_bounds(seam else run.start, run.end))
 }
 
 // Runs ignore depth, since careless rewrapping changes it in mid-sentence. So one may spill into
 // the next speaker's words by chance. This finds the true seam where two runs overlap.
 fn change_of_speaker(store: Store, quote: [u8], first: Run, second: Run) -> Int? {
+  claim if result is some(at) {
+    second.start <= at <= first.end and words.is_between_words(quote, at)
+  }
+
   for at in second.start..=first.end {
     if quote[at - 1] == words.depth_change
         and (is_paragraph_edge(store, first, at) or is_paragraph_edge(store, second, at)) {

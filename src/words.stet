@@ -18,6 +18,13 @@ pub fn is_separator(byte: u8) -> Bool { byte <= ' ' }
 
 spec fn agree(a: u8, b: u8) -> Bool { a == b or (a <= ' ' and b <= ' ') }
 
+// Whether a span of `a` is inside it, and has the words that `b` has from `b_start`.
+pub spec fn matches(a: [u8], start: Int, end: Int, b: [u8], b_start: Int) -> Bool {
+  0 <= start <= end <= a.size
+    and 0 <= b_start <= b.size - (end - start)
+    and every i in start..end { agree(a[i], b[b_start + i - start]) }
+}
+
 inline fn differ(a: u8, b: u8) -> Bool { max(a, space) != max(b, space) }
 
 // Whether two word texts have the same words. This has the last say on every fold.
@@ -42,11 +49,13 @@ pub simd fn are_same(a: [u8], b: [u8]) -> Bool {
 
 // The size in bytes of the whole words that both texts begin with.
 pub simd fn shared_start(a: [u8], b: [u8]) -> Int {
-  tested claim are_same(a[..result], b[..result])
+  claim matches(a, 0, result, b, 0) and is_between_words(a, result)
 
   limit = min(a.size, b.size)
   var size: Size = 0
   while size + 32 <= limit and masks.bitmask_x32(k => differ(a[size + k], b[size + k])) == 0 {
+    invariant matches(a, 0, size, b, 0)
+
     size += 32
   }
 
@@ -56,7 +65,8 @@ pub simd fn shared_start(a: [u8], b: [u8]) -> Int {
 
 // The size in bytes of the whole words that both texts end with, up to `max_size`.
 pub fn shared_end(a: [u8], b: [u8], max_size: Size) -> Int {
-  tested claim result <= max_size and are_same(a[a.size - result..], b[b.size - result..])
+  claim result <= max_size and matches(a, a.size - result, a.size, b, b.size - result)
+  claim result == 0 or is_between_words(a, a.size - result)
 
   limit = min(max_size, min(a.size, b.size))
   var size = 0
@@ -69,6 +79,11 @@ pub fn shared_end(a: [u8], b: [u8], max_size: Size) -> Int {
 }
 
 pub fn is_position(text: [u8], at: Int) -> Bool { at == 0 or is_separator(text[at - 1]) }
+
+// Whether `at` is an offset in the text at which no word is cut in two.
+pub spec fn is_between_words(text: [u8], at: Int) -> Bool {
+  at == 0 or (0 < at <= text.size and text[at - 1] <= ' ')
+}
 
 // The last position that isn't after the offset `at`.
 pub fn start_of_word(text: [u8], at: Int) -> Int {
