@@ -4,17 +4,47 @@
 import ./passages { Passage }
 import ./runs { Run }
 import ./sentences
-import ./store { Store }
+import ./store { SourceId, Store }
 import ./words { Span }
 
 // A fold may only start and end within `foldable`, both ends included.
 pub data Anchor { run: Run, foldable: Span? }
 
+// The anchors are genuine runs of one source, inside the passage, in its order and apart.
+pub spec fn are_sound(
+  store: Store,
+  quote: [u8],
+  passage: Span,
+  source: SourceId,
+  anchors: [Anchor],
+) -> Bool {
+  (every anchor in anchors {
+    anchor.run.source == source and anchor.is_sound(store, quote, passage)
+  })
+    and every j in 0..anchors.size {
+      every i in 0..j { anchors[i].run.end <= anchors[j].run.start }
+    }
+}
+
+pub spec fn Anchor.is_sound(self, store: Store, quote: [u8], passage: Span) -> Bool {
+  @run.is_genuine(store, quote)
+    and passage.start <= @run.start < @run.end <= passage.end
+    and if @foldable is some(limits) {
+      (limits.start > @run.start or limits.start == @run.start == passage.start)
+        and limits.end <= @run.end
+    }
+}
+
 // The anchors share a source, and are in order and apart, both there and in the quotation.
 pub fn find(store: Store, quote: [u8], passage: Passage) -> List<Anchor> {
+  proved require passage.is_sound(store, quote)
+  claim result.size == 0 or are_sound(store, quote, passage.span, result[0].run.source, result)
+
   longest = passage.runs.max_by(run => run.size()) else return []
   var anchors = List<Anchor>()
   for i, run in passage.runs {
+    invariant are_sound(store, quote, passage.span, longest.source, anchors)
+
     if run.source == longest.source { add_in_order(edit anchors, run, undisturbed(passage, i)) }
   }
 
@@ -44,7 +74,18 @@ fn undisturbed(passage: Passage, i: Size) -> Span {
 
 // Of two runs that are in the wrong order, the longer is kept.
 fn add_in_order(edit anchors: List<Anchor>, run: Run, foldable: Span) {
+  // Some of the last anchors may go, and the run or the end of it may follow those that are left.
+  claim 0 < anchors.size <= old anchors.size + 1
+  claim every i in 0..anchors.size {
+    (i < old anchors.size and anchors[i] == (old anchors)[i])
+      or (i == anchors.size - 1
+        and anchors[i].is_end_of(run, foldable)
+        and (i == 0 or anchors[i - 1].run.end <= anchors[i].run.start))
+  }
+
   while anchors.last() is some(last) {
+    invariant anchors.is_prefix_of(old anchors)
+
     overlap = max(0, max(last.run.end - run.start, last.run.source_end() - run.source_start))
     if last.run.source_start < run.source_start and overlap < run.size() {
       start = run.start + overlap
@@ -63,9 +104,26 @@ fn add_in_order(edit anchors: List<Anchor>, run: Run, foldable: Span) {
   anchors.push(Anchor { run, foldable })
 }
 
+spec fn Anchor.is_end_of(self, run: Run, foldable: Span) -> Bool {
+  (@run == run and @foldable == foldable)
+    or (@run.source == run.source
+      and run.start <= @run.start < run.end
+      and @run.end == run.end
+      and @run.source_start - @run.start == run.source_start - run.start
+      and @foldable is some(limits)
+      and limits.start > @run.start
+      and limits.end == foldable.end)
+}
+
 // The words before the first change may be too few for a fingerprint, or may have been traced to
 // another message. This looks for them at the start of the changed sentence.
 fn run_before(quote: [u8], passage: Span, source: [u8], first: Run) -> Run? {
+  claim if result is some(run) {
+    run.source == first.source
+      and run.matches(quote, source)
+      and passage.start <= run.start < run.end <= first.start
+  }
+
   if first.start == passage.start or first.source_start == 0 { return none }
   at = max(sentences.edge_before(quote, first.start - 1), passage.start)
   source_start = sentences.edge_before(source, first.source_start - 1)
@@ -78,6 +136,12 @@ fn run_before(quote: [u8], passage: Span, source: [u8], first: Run) -> Run? {
 
 // The same for the words after the last change.
 fn run_after(quote: [u8], passage: Span, source: [u8], last: Run) -> Run? {
+  claim if result is some(run) {
+    run.source == last.source
+      and run.matches(quote, source)
+      and last.end <= run.start < run.end <= passage.end
+  }
+
   if last.end == passage.end or last.source_end() == source.size { return none }
   at = min(sentences.edge_after(quote, last.end + 1), passage.end)
   source_start = sentences.edge_after(source, last.source_end() + 1)
@@ -90,6 +154,12 @@ fn run_after(quote: [u8], passage: Span, source: [u8], last: Run) -> Run? {
 
 // Grows an empty run both ways, within a part of each text.
 fn grown(seed: Run, quote: [u8], in_quote: Span, source: [u8], in_source: Span) -> Run? {
+  claim if result is some(run) {
+    run.source == seed.source
+      and run.matches(quote, source)
+      and in_quote.start <= run.start < run.end <= in_quote.end
+  }
+
   before = quote[in_quote.start..seed.start]
   back = words.shared_end(before, source[in_source.start..seed.source_start], before.size)
   forward =

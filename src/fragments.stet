@@ -14,6 +14,9 @@ const searched_size = 4096
 // Gives such a passage its run, if it has one, and leaves any other as it is. `earlier` has the
 // last run of each passage before it in the message.
 pub fn traced(store: Store, quote: [u8], take passage: Passage, earlier: [Run]) -> Passage {
+  proved require passage.is_sound(store, quote)
+  claim result.span == old passage.span and result.is_sound(store, quote)
+
   span = passage.span
   is_fragment =
     passage.runs.is_empty() and words.count(quote[span.start..span.end]) < fingerprints.window_words
@@ -32,8 +35,12 @@ pub fn traced(store: Store, quote: [u8], take passage: Passage, earlier: [Run]) 
   passage
 }
 
+spec fn fills(run: Run, span: Span) -> Bool { run.start == span.start and run.end == span.end }
+
 // A passage most likely carries on from where an earlier one stopped.
 fn continuation(store: Store, quote: [u8], span: Span, earlier: [Run]) -> Run? {
+  claim if result is some(run) { fills(run, span) and run.is_genuine(store, quote) }
+
   for run in reverse earlier {
     rest = store.source(run.source).text[run.source_end()..]
     if words.shared_start(quote[span.start..span.end], rest) == span.size() {
@@ -45,9 +52,13 @@ fn continuation(store: Store, quote: [u8], span: Span, earlier: [Run]) -> Run? {
 }
 
 fn search(store: Store, quote: [u8], span: Span) -> Run? {
+  claim if result is some(run) { fills(run, span) and run.is_genuine(store, quote) }
+
   fragment = quote[span.start..span.end]
   var found: Run? = none
   for source in reverse max(store.source_count() - searched_sources, 0)..store.source_count() {
+    invariant if found is some(run) { fills(run, span) and run.is_genuine(store, quote) }
+
     text = store.source(source).text.first_items(searched_size)
     source_start = position_in(text, fragment) else continue
     if found is some(newer) { return Run { ..newer, is_ambiguous: true } }
@@ -58,9 +69,16 @@ fn search(store: Store, quote: [u8], span: Span) -> Run? {
 }
 
 // The space that's put before each text makes the match begin at the start of a word.
-fn position_in(text: [u8], fragment: [u8]) -> Int? { spaced(text).find_bytes(spaced(fragment)) }
+fn position_in(text: [u8], fragment: [u8]) -> Int? {
+  claim if result is some(at) { words.matches(fragment, 0, fragment.size, text, at) }
+
+  spaced(text).find_bytes(spaced(fragment))
+}
 
 simd fn spaced(text: [u8]) -> List<u8> {
+  claim result.size == text.size + 1
+  claim every i in 0..text.size { result[i + 1] == max(text[i], words.space) }
+
   var bytes = concat([" ", text])
   for edit byte in bytes { byte = max(byte, words.space) }
   bytes

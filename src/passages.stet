@@ -12,7 +12,7 @@ pub spec fn Passage.is_sound(self, store: Store, quote: [u8]) -> Bool {
   0 <= @span.start < @span.end <= quote.size
     and words.is_between_words(quote, @span.end)
     and every run in @runs {
-      @span.start <= run.start and run.end <= @span.end and run.is_genuine(store, quote)
+      @span.start <= run.start < run.end <= @span.end and run.is_genuine(store, quote)
     }
 }
 

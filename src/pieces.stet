@@ -4,7 +4,7 @@ import ./fragments
 import ./lookalikes { Excerpt }
 import ./passages { Passage }
 import ./runs { Run }
-import ./scanner { Scan }
+import ./scanner { Scan, Unit, as_quoted, as_typed }
 import ./sentences
 import ./store { SourceId, Store }
 import ./words { Span }
@@ -43,19 +43,30 @@ pub fn Comparison.is_unchanged(self) -> Bool { @shared[0].size() == @quoted.size
 // Whether there's nothing to flag, as in half of a sentence that a reply interrupted.
 pub fn Comparison.is_exact(self) -> Bool { @is_unchanged() and @original.size() == @quoted.size }
 
+pub spec fn Piece.content(self) -> [Unit] {
+  match self {
+    :typed(lines) => as_typed(lines)
+    :folded(fold) => as_quoted(fold.quoted)
+    :compared(comparison) => as_quoted(comparison.quoted)
+    :unmatched(quoted) => as_quoted(quoted)
+  }
+}
+
+pub spec fn content_of(pieces: [Piece]) -> [Unit] { pieces.flat_map(piece => piece.content()) }
+
 pub fn of_message(store: Store, body: [u8], scan: Scan) -> List<Piece> {
+  // The pieces have every typed line and every quoted word, once each and in order. Nothing that's
+  // typed is taken for a quotation, or the other way around.
+  claim content_of(result) == scanner.content_of(scan.blocks, body, scan.quoted.text())
+
   var pieces = List<Piece>(), earlier = List<Run>()
-  for block in scan.blocks {
+  for i, block in scan.blocks {
+    invariant content_of(pieces) == scanner.content_of(scan.blocks[..i], body, scan.quoted.text())
+
     match block {
       :typed(lines) => pieces.push(:typed(body[lines.start..lines.end]))
-      :quoted(span) => {
-        quote = scan.quoted.text()[span.start..span.end]
-        for found in passages.split(store, quote) {
-          passage = fragments.traced(store, quote, found, earlier)
-          earlier.extend(passage.runs.last_items(1))
-          pieces.append(of_passage(store, quote, passage))
-        }
-      }
+      :quoted(span) =>
+        pieces.append(of_quotation(store, scan.quoted.text()[span.start..span.end], edit earlier))
     }
   }
 
@@ -64,7 +75,27 @@ pub fn of_message(store: Store, body: [u8], scan: Scan) -> List<Piece> {
   pieces
 }
 
+fn of_quotation(store: Store, quote: [u8], edit earlier: List<Run>) -> List<Piece> {
+  claim content_of(result) == as_quoted(quote)
+
+  split = passages.split(store, quote)
+  var pieces = List<Piece>()
+  spec all = split
+  for i, found in take split {
+    invariant content_of(pieces) == as_quoted(quote[..passages.end_of(all, i)])
+
+    passage = fragments.traced(store, quote, found, earlier)
+    earlier.extend(passage.runs.last_items(1))
+    pieces.append(of_passage(store, quote, passage))
+  }
+
+  pieces
+}
+
 fn of_passage(store: Store, quote: [u8], passage: Passage) -> List<Piece> {
+  proved require passage.is_sound(store, quote)
+  claim content_of(result) == as_quoted(quote[passage.span.start..passage.span.end])
+
   found = anchors.find(store, quote, passage)
   if may_be_chance(found, passage.span) {
     return [:unmatched(quote[passage.span.start..passage.span.end])]
@@ -73,7 +104,12 @@ fn of_passage(store: Store, quote: [u8], passage: Passage) -> List<Piece> {
   source = store.source(found[0].run.source).text
   is_ambiguous = found.all(anchor => anchor.run.is_ambiguous)
   var pieces = List<Piece>(), start = passage.span.start, shared = List<Run>()
-  for anchor in found {
+  for i, anchor in found {
+    invariant passage.span.start
+      <= start
+      <= if i == 0 { passage.span.start } else { found[i - 1].run.end }
+    invariant content_of(pieces) == as_quoted(quote[passage.span.start..start])
+
     run = anchor.run
     fold = whole_sentences(quote, source, anchor) else {
       shared.push(run)
@@ -115,6 +151,10 @@ fn may_be_chance(found: [Anchor], passage: Span) -> Bool {
 
 // The anchor from the first to the last place where a sentence ends in both texts.
 fn whole_sentences(quote: [u8], source: [u8], anchor: Anchor) -> Run? {
+  claim if result is some(fold) {
+    anchor.foldable is some(limits) and limits.start <= fold.start <= fold.end <= limits.end
+  }
+
   foldable = try anchor.foldable
   var start = foldable.start, end = foldable.end
   while start <= end and not is_shared_edge(quote, source, anchor.run, start) { start += 1 }
@@ -143,11 +183,19 @@ fn compare(quote: [u8], span: Span, source: [u8], shared: [Run]) -> Comparison {
   }
 }
 
+spec fn have_same_content(a: [Piece], b: [Piece]) -> Bool {
+  a.size == b.size and every i in 0..a.size { a[i].content() == b[i].content() }
+}
+
 // A reply that's typed in mid-sentence cuts the quotation in two. If the second half resumes just
 // where the first stopped, then neither has left anything out.
 fn rejoin_interrupted(edit pieces: List<Piece>) {
+  claim content_of(pieces) == content_of(old pieces)
+
   var stopped_at = Map<(SourceId, Int), Size>()
   for i in 0..pieces.size {
+    invariant have_same_content(pieces, old pieces)
+
     :compared(comparison) = pieces[i] else continue
     (first, last) = (comparison.shared[0], comparison.shared[comparison.shared.size - 1])
     if last.end == comparison.quoted.size { stopped_at[(last.source, last.source_end())] = i }
@@ -161,8 +209,11 @@ fn rejoin_interrupted(edit pieces: List<Piece>) {
 // Sets each lookalike beside the words that its neighbor leads a reader to expect.
 fn flag_lookalikes(store: Store, edit pieces: List<Piece>) {
   from store
+  claim content_of(pieces) == content_of(old pieces)
 
   for i, lookalike in lookalikes.find(store, excerpts_of(pieces)) {
+    invariant have_same_content(pieces, old pieces)
+
     (quoted, also_in) = match pieces[i] {
       :folded(fold) => (fold.quoted, fold.source)
       :compared(comparison) => (comparison.quoted, comparison.source)

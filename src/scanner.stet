@@ -11,8 +11,31 @@ pub type Block =
 
 pub data Scan { blocks: List<Block>, typed: WordWriter, quoted: WordWriter }
 
+// Claims follow a message's content from stage to stage, as a list of these. It has each byte of
+// the typed lines and of the quoted word text, in the message's order, with a space for each
+// separator.
+pub spec type Unit = typed(u8) | quoted(u8)
+
+pub spec fn as_typed(lines: [u8]) -> [Unit] { lines.map(byte => Unit.typed(byte)) }
+
+pub spec fn as_quoted(text: [u8]) -> [Unit] {
+  text.map(byte => Unit.quoted(max(byte, words.space)))
+}
+
+pub spec fn content_of(blocks: [Block], body: [u8], quoted: [u8]) -> [Unit] {
+  blocks.flat_map(block => block.content(body, quoted))
+}
+
+pub spec fn Block.content(self, body: [u8], quoted: [u8]) -> [Unit] {
+  match self {
+    :typed(span) => as_typed(span.part_of(body))
+    :quoted(span) => as_quoted(span.part_of(quoted))
+  }
+}
+
 // Word text that's being built. The buffer has room for a whole vector after the last word.
 pub type WordWriter { buffer: List<u8>, size: Size = 0 }
+  claim @size <= @buffer.size
 
 // The text is at most one separator longer than the body that it comes from.
 fn WordWriter.new(body_size: Size) -> WordWriter {

@@ -14,6 +14,12 @@ pub data Span { start: Int, end: Int }
 
 pub fn Span.size(self) -> Int { @end - @start }
 
+pub spec fn Span.is_inside(self, bytes: [u8]) -> Bool { 0 <= @start <= @end <= bytes.size }
+
+pub spec fn Span.part_of(self, bytes: [u8]) -> [u8] {
+  if @is_inside(bytes) { bytes[@start..@end] } else { [] }
+}
+
 pub fn is_separator(byte: u8) -> Bool { byte <= ' ' }
 
 spec fn agree(a: u8, b: u8) -> Bool { a == b or (a <= ' ' and b <= ' ') }
