@@ -17,16 +17,26 @@ const plain_word_bytes =
   ascii_set_where(c => c is 'a'..='z' | '.' | ',' | ':' | '\'' | ' ' | '\n' | '\t')
 
 // What one piece of a message quotes. `is_exact` if it would be printed with no flag.
-pub data Excerpt { piece: Size, source: SourceId, span: Span, is_exact: Bool }
+pub data Excerpt { piece: Size, quoted: [u8], source: SourceId, span: Span, is_exact: Bool }
 
 // Going by the piece `neighbor`, `piece` was meant to quote the words in `original`.
 pub data Lookalike { piece: Size, neighbor: Size, original: NearMatch }
+
+pub spec fn Lookalike.is_genuine(self, store: Store, excerpts: [Excerpt]) -> Bool {
+  any excerpt in excerpts {
+    excerpt.piece == @piece and @original.is_genuine(store, excerpt.quoted)
+  }
+}
 
 // A price may depend on the words before it or on those after it, so the message is read both ways.
 type Direction = forward | backward
 
 // The excerpts are in the message's order.
 pub fn find(store: Store, excerpts: [Excerpt]) -> Map<Size, Lookalike> {
+  claim every piece, lookalike in result {
+    lookalike.piece == piece and lookalike.is_genuine(store, excerpts)
+  }
+
   var found = Map<Size, Lookalike>()
   if excerpts.all(excerpt => excerpt.span.size() == store.source(excerpt.source).text.size) {
     return found
@@ -81,8 +91,12 @@ fn links_of(excerpts: [Excerpt], direction: Direction) -> List<Link> {
 // Sets each exact excerpt against the nearest stretches that broke off before it. The excerpts are
 // in the order in which they're read.
 fn sweep(store: Store, excerpts: [Excerpt], direction: Direction) -> List<Lookalike> {
+  claim every lookalike in result { lookalike.is_genuine(store, excerpts) }
+
   var found = List<Lookalike>(), broken_off = List<Stretch>()
   for i, link in links_of(excerpts, direction) {
+    invariant every lookalike in found { lookalike.is_genuine(store, excerpts) }
+
     excerpt = excerpts[i]
     var stretch: Stretch? = if link.is_carried_on { none } else { link.stretch }
     for k in reverse max(broken_off.size - max_neighbors, 0)..broken_off.size {
@@ -143,8 +157,10 @@ fn original_beyond(
   excerpt: Excerpt,
   direction: Direction,
 ) -> NearMatch? {
+  claim if result is some(original) { original.is_genuine(store, excerpt.quoted) }
+
   (text, own_text) = (store.source(neighbor.source).text, store.source(excerpt.source).text)
-  quoted = own_text[excerpt.span.start..excerpt.span.end]
+  quoted = excerpt.quoted
   ends_sentence = sentences.is_edge(own_text, excerpt.span.end)
   left_out = left_out_between(neighbor, excerpt, text.size, direction)
   for start in likely_starts(text, left_out, quoted.size, direction) {

@@ -27,6 +27,10 @@ pub data Change { quoted: [u8], original: [u8] }
 // There's a run before and after each change. The first and the last may be empty.
 pub data NearMatch { shared: List<Run>, changes: List<Change> }
 
+pub spec fn NearMatch.is_genuine(self, store: Store, quoted: [u8]) -> Bool {
+  @shared.size > 0 and runs.are_from(store, quoted, @shared[0].source, @shared)
+}
+
 // The match has to begin at the start of `within`, and to end inside it, at the end of a sentence
 // just if `ends_sentence`. An exact match has no changes.
 pub fn find(
@@ -36,10 +40,14 @@ pub fn find(
   source: SourceId,
   within: Span,
 ) -> NearMatch? {
+  claim if result is some(near) { near.is_genuine(store, quoted) }
+
   text = store.source(source).text
   var found = NearMatch { shared: [], changes: [] }
   var start = 0, source_start = within.start, spare_words = words.count(quoted).ceil_div(3)
   loop {
+    invariant every run in found.shared { run.source == source and run.is_genuine(store, quoted) }
+
     end = start + words.shared_start(quoted[start..], text[source_start..within.end])
     run = Run { start, end, source, source_start }
     found.shared.push(run)

@@ -7,9 +7,10 @@ import ./words { Span }
 
 pub data Passage { span: Span, runs: List<Run> }
 
-// Whether the passage ends with a whole word, and its runs are genuine and inside it.
+// Whether the passage is whole words, and its runs are genuine and inside it.
 pub spec fn Passage.is_sound(self, store: Store, quote: [u8]) -> Bool {
   0 <= @span.start < @span.end <= quote.size
+    and words.is_between_words(quote, @span.start)
     and words.is_between_words(quote, @span.end)
     and every run in @runs {
       @span.start <= run.start < run.end <= @span.end and run.is_genuine(store, quote)

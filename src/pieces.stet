@@ -28,6 +28,10 @@ pub data Fold {
   original: [u8],
 } where words.are_same(quoted, original)
 
+fn Fold.span_in_source(self) -> Span {
+  Span { start: @source_start, end: @source_start + @quoted.size }
+}
+
 // Quoted words that are shown in full. `original` is their sentences in the source, and `shared`
 // has what the two have in common, by positions in `quoted` and in the whole source.
 pub data Comparison {
@@ -43,25 +47,52 @@ pub fn Comparison.is_unchanged(self) -> Bool { @shared[0].size() == @quoted.size
 // Whether there's nothing to flag, as in half of a sentence that a reply interrupted.
 pub fn Comparison.is_exact(self) -> Bool { @is_unchanged() and @original.size() == @quoted.size }
 
-pub spec fn Piece.content(self) -> [Unit] {
+pub fn Piece.text(self) -> [u8] {
   match self {
-    :typed(lines) => as_typed(lines)
-    :folded(fold) => as_quoted(fold.quoted)
-    :compared(comparison) => as_quoted(comparison.quoted)
-    :unmatched(quoted) => as_quoted(quoted)
+    :typed(text) | :unmatched(text) => text
+    :folded(fold) => fold.quoted
+    :compared(comparison) => comparison.quoted
   }
 }
 
+pub spec fn Piece.content(self) -> [Unit] {
+  if self is :typed(lines) { as_typed(lines) } else { as_quoted(@text()) }
+}
+
 pub spec fn content_of(pieces: [Piece]) -> [Unit] { pieces.flat_map(piece => piece.content()) }
+
+// Whether a piece has whole words, and all that it takes to be a source's words are in that source.
+pub spec fn Piece.is_sound(self, store: Store) -> Bool {
+  match self {
+    :typed(_) => true
+    :folded(fold) => ends_with_word(fold.quoted) and fold.is_genuine(store)
+    :compared(comparison) => ends_with_word(comparison.quoted)
+      and runs.are_from(store, comparison.quoted, comparison.source, comparison.shared)
+    :unmatched(quoted) => ends_with_word(quoted)
+  }
+}
+
+spec fn ends_with_word(text: [u8]) -> Bool {
+  text.size > 0 and words.is_between_words(text, text.size)
+}
+
+// It starts with one of the source's words, so "20" can't match the end of "$120".
+pub spec fn Fold.is_genuine(self, store: Store) -> Bool {
+  @source < store.source_count()
+    and words.matches(@quoted, 0, @quoted.size, store.entry(@source).text, @source_start)
+    and words.is_between_words(store.entry(@source).text, @source_start)
+}
 
 pub fn of_message(store: Store, body: [u8], scan: Scan) -> List<Piece> {
   // The pieces have every typed line and every quoted word, once each and in order. Nothing that's
   // typed is taken for a quotation, or the other way around.
   claim content_of(result) == scanner.content_of(scan.blocks, body, scan.quoted.text())
+  claim every piece in result { piece.is_sound(store) }
 
   var pieces = List<Piece>(), earlier = List<Run>()
   for i, block in scan.blocks {
     invariant content_of(pieces) == scanner.content_of(scan.blocks[..i], body, scan.quoted.text())
+    invariant every piece in pieces { piece.is_sound(store) }
 
     match block {
       :typed(lines) => pieces.push(:typed(body[lines.start..lines.end]))
@@ -77,12 +108,14 @@ pub fn of_message(store: Store, body: [u8], scan: Scan) -> List<Piece> {
 
 fn of_quotation(store: Store, quote: [u8], edit earlier: List<Run>) -> List<Piece> {
   claim content_of(result) == as_quoted(quote)
+  claim every piece in result { piece.is_sound(store) }
 
   split = passages.split(store, quote)
   var pieces = List<Piece>()
   spec all = split
   for i, found in take split {
     invariant content_of(pieces) == as_quoted(quote[..passages.end_of(all, i)])
+    invariant every piece in pieces { piece.is_sound(store) }
 
     passage = fragments.traced(store, quote, found, earlier)
     earlier.extend(passage.runs.last_items(1))
@@ -92,9 +125,29 @@ fn of_quotation(store: Store, quote: [u8], edit earlier: List<Run>) -> List<Piec
   pieces
 }
 
+spec fn Piece.is_unchanged(self) -> Bool {
+  match self {
+    :typed(_) | :folded(_) => true
+    :compared(comparison) =>
+      comparison.shared.first() is some(run) and run.end - run.start == comparison.quoted.size
+    :unmatched(_) => false
+  }
+}
+
 fn of_passage(store: Store, quote: [u8], passage: Passage) -> List<Piece> {
   proved require passage.is_sound(store, quote)
   claim content_of(result) == as_quoted(quote[passage.span.start..passage.span.end])
+  claim every piece in result { piece.is_sound(store) }
+
+  // A passage can't be patched together from genuine parts. Unless some piece is flagged as
+  // changed, one source has all of its words in a row.
+  claim if every piece in result { piece.is_unchanged() } {
+    any run: Run {
+      run.start == passage.span.start
+        and run.end == passage.span.end
+        and run.is_genuine(store, quote)
+    }
+  }
 
   found = anchors.find(store, quote, passage)
   if may_be_chance(found, passage.span) {
@@ -109,6 +162,24 @@ fn of_passage(store: Store, quote: [u8], passage: Passage) -> List<Piece> {
       <= start
       <= if i == 0 { passage.span.start } else { found[i - 1].run.end }
     invariant content_of(pieces) == as_quoted(quote[passage.span.start..start])
+    invariant words.is_between_words(quote, start)
+    invariant every piece in pieces { piece.is_sound(store) }
+    invariant (shared.size > 0) == (i > 0)
+    invariant every run in shared {
+      run.source == found[0].run.source
+        and run.is_genuine(store, quote)
+        and start <= run.start
+        and run.end <= found[i - 1].run.end
+    }
+
+    invariant if i > 0 and every piece in pieces { piece.is_unchanged() } {
+      shared[0].end == found[0].run.end
+        and if start == passage.span.start {
+          shared[0].start == found[0].run.start
+        } else {
+          found[0].run.start == passage.span.start
+        }
+    }
 
     run = anchor.run
     fold = whole_sentences(quote, source, anchor) else {
@@ -184,17 +255,30 @@ fn compare(quote: [u8], span: Span, source: [u8], shared: [Run]) -> Comparison {
 }
 
 spec fn have_same_content(a: [Piece], b: [Piece]) -> Bool {
-  a.size == b.size and every i in 0..a.size { a[i].content() == b[i].content() }
+  a.size == b.size and every i in 0..a.size {
+    a[i].text() == b[i].text() and (a[i] is :typed(_)) == (b[i] is :typed(_))
+  }
+}
+
+spec fn differ_only_in_originals(a: [Piece], b: [Piece]) -> Bool {
+  a.size == b.size and every i in 0..a.size {
+    match (a[i], b[i]) {
+      (:compared(x), :compared(y)) =>
+        x.source == y.source and x.quoted == y.quoted and x.shared == y.shared
+      (x, y) => x == y
+    }
+  }
 }
 
 // A reply that's typed in mid-sentence cuts the quotation in two. If the second half resumes just
 // where the first stopped, then neither has left anything out.
 fn rejoin_interrupted(edit pieces: List<Piece>) {
+  claim differ_only_in_originals(pieces, old pieces)
   claim content_of(pieces) == content_of(old pieces)
 
   var stopped_at = Map<(SourceId, Int), Size>()
   for i in 0..pieces.size {
-    invariant have_same_content(pieces, old pieces)
+    invariant differ_only_in_originals(pieces, old pieces)
 
     :compared(comparison) = pieces[i] else continue
     (first, last) = (comparison.shared[0], comparison.shared[comparison.shared.size - 1])
@@ -209,14 +293,18 @@ fn rejoin_interrupted(edit pieces: List<Piece>) {
 // Sets each lookalike beside the words that its neighbor leads a reader to expect.
 fn flag_lookalikes(store: Store, edit pieces: List<Piece>) {
   from store
+  proved require every piece in pieces { piece.is_sound(store) }
+  claim every piece in pieces { piece.is_sound(store) }
   claim content_of(pieces) == content_of(old pieces)
 
   for i, lookalike in lookalikes.find(store, excerpts_of(pieces)) {
     invariant have_same_content(pieces, old pieces)
+    invariant every piece in pieces { piece.is_sound(store) }
 
-    (quoted, also_in) = match pieces[i] {
-      :folded(fold) => (fold.quoted, fold.source)
-      :compared(comparison) => (comparison.quoted, comparison.source)
+    quoted = pieces[i].text()
+    also_in = match pieces[i] {
+      :folded(fold) => fold.source
+      :compared(comparison) => comparison.source
       :typed(_) | :unmatched(_) => panic("only a piece with a source has a lookalike")
     }
 
@@ -228,19 +316,19 @@ fn flag_lookalikes(store: Store, edit pieces: List<Piece>) {
 }
 
 fn excerpts_of(pieces: [Piece]) -> List<Excerpt> {
+  claim every excerpt in result {
+    excerpt.piece < pieces.size and pieces[excerpt.piece].text() == excerpt.quoted
+  }
+
   var excerpts = List<Excerpt>()
   for i, piece in pieces {
     (source, span, is_exact) = match piece {
-      :folded(fold) => (
-        fold.source,
-        Span { start: fold.source_start, end: fold.source_start + fold.quoted.size },
-        true,
-      )
+      :folded(fold) => (fold.source, fold.span_in_source(), true)
       :compared(comparison) => (comparison.source, comparison.original, comparison.is_exact())
       :typed(_) | :unmatched(_) => continue
     }
 
-    excerpts.push(Excerpt { piece: i, source, span, is_exact })
+    excerpts.push(Excerpt { piece: i, quoted: piece.text(), source, span, is_exact })
   }
 
   excerpts

@@ -45,6 +45,11 @@ pub spec fn Run.has_whole_words(self, quote: [u8]) -> Bool {
   @start < @end and words.is_between_words(quote, @start) and words.is_between_words(quote, @end)
 }
 
+// Whether there are some runs, and all of them are genuine and from one source.
+pub spec fn are_from(store: Store, quote: [u8], source: SourceId, runs: [Run]) -> Bool {
+  runs.size > 0 and every run in runs { run.source == source and run.is_genuine(store, quote) }
+}
+
 // The runs are genuine and stop by `end`. They may overlap, but start and end in order.
 pub spec fn are_sound(store: Store, quote: [u8], runs: [Run], end: Int) -> Bool {
   (every run in runs {
