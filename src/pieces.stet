@@ -1,10 +1,11 @@
 // Decides which parts of a message are folded away, and which are shown and against what source.
 import ./anchors { Anchor }
+import ./content { Unit, as_quoted, as_typed }
 import ./fragments
 import ./lookalikes { Excerpt }
 import ./passages { Passage }
 import ./runs { Run }
-import ./scanner { Scan, Unit, as_quoted, as_typed }
+import ./scanner { Scan }
 import ./sentences
 import ./store { SourceId, Store }
 import ./words { Span }

@@ -1,6 +1,7 @@
 // Splits a message's body into what its sender typed and what they quoted, and turns both into word
 // text.
 import masks
+import ./content { Unit, as_quoted, as_typed, ends_in_word, spaced, squeezed }
 import ./words { Span }
 
 const vector_size = 32
@@ -10,17 +11,6 @@ pub type Block =
   | quoted(Span)  // A part of `Scan.quoted`.
 
 pub data Scan { blocks: List<Block>, typed: WordWriter, quoted: WordWriter }
-
-// Claims follow a message's content from stage to stage, as a list of these. It has each byte of
-// the typed lines and of the quoted word text, in the message's order, with a space for each
-// separator.
-pub spec type Unit = typed(u8) | quoted(u8)
-
-pub spec fn as_typed(lines: [u8]) -> [Unit] { lines.map(byte => Unit.typed(byte)) }
-
-pub spec fn as_quoted(text: [u8]) -> [Unit] {
-  text.map(byte => Unit.quoted(max(byte, words.space)))
-}
 
 pub spec fn content_of(blocks: [Block], body: [u8], quoted: [u8]) -> [Unit] {
   blocks.flat_map(block => block.content(body, quoted))
@@ -55,22 +45,78 @@ inline fn WordWriter.push(edit self, byte: u8) {
 
 // Replaces the separator after the last word.
 inline fn WordWriter.mark(edit self, separator: u8) {
+  proved require separator <= ' ' and not ends_in_word(@text())
+  claim @size == old @size and not ends_in_word(@text())
+  claim spaced(@text()) == spaced((old self).text())
+
   if @size > 0 { @buffer[@size - 1] = separator }
+}
+
+// Whether the line that has `start` ends just before `end`.
+spec fn is_line_end(body: [u8], start: Int, end: Int) -> Bool {
+  0 <= start <= end <= body.size
+    and (end == body.size or (end > start and body[end - 1] == '\n'))
+    and every i in start..end - 1 { body[i] != '\n' }
+}
+
+// Whether a byte is part of a word, or the one space after a word.
+spec fn is_regular(body: [u8], start: Int, at: Int) -> Bool {
+  0 <= start <= at < body.size
+    and (body[at] > ' ' or (body[at] == ' ' and at > start and body[at - 1] > ' '))
+}
+
+proof fn regular_bytes_are_kept(body: [u8], start: Int, at: Int, end: Int) {
+  require 0 <= start <= at <= end <= body.size
+  require every i in at..end { is_regular(body, start, i) }
+  claim squeezed(body[start..end]) == squeezed(body[start..at]) + body[at..end]
+  decreases end - at
+
+  if at < end {
+    regular_bytes_are_kept(body, start, at, end - 1)
+    prove is_regular(body, start, end - 1)
+  }
 }
 
 // Adds the words from `start` to the end of that line, and returns where the next line begins.
 inline fn WordWriter.add_line(edit self, body: [u8], start: Size) -> Size {
+  proved require start <= body.size and not ends_in_word(@text())
+  claim is_line_end(body, start, result)
+  claim @text() == (old self).text() + squeezed(body[start..result] + [' '])
+  claim not ends_in_word(@text())
+
+  spec before = @text()
   var at = start
   loop {
+    invariant start <= at <= body.size and every i in start..at { body[i] != '\n' }
+    invariant @text() == before + squeezed(body[start..at])
+
     // Words with single spaces between them are word text already, so they're copied in bulk.
     while at + vector_size <= body.size {
+      invariant start <= at <= body.size and every i in start..at { body[i] != '\n' }
+      invariant @text() == before + squeezed(body[start..at])
+
       chunk = body[at..at + vector_size]
       blanks = masks.bitmask_x32(k => chunk[k] <= ' ')
       controls = masks.bitmask_x32(k => chunk[k] < ' ')
       after_blanks = (blanks <<% 1) | u32(Int(not @is_in_word()))
       regular_size = (controls | (blanks & after_blanks)).trailing_zeros()
+      prove @is_in_word() == ends_in_word(body[start..at])
+      prove every k in 0..32 {
+        if k < regular_size {
+          chunk[k] > ' '
+            or (chunk[k] == ' ' and if k == 0 { @is_in_word() } else { chunk[k - 1] > ' ' })
+        }
+      }
+
+      prove every i in at..at + regular_size { is_regular(body, start, i) } by {
+        prove chunk[i - at] == body[i]
+      }
+
+      proof regular_bytes_are_kept(body, start, at, at + regular_size)
+      spec so_far = @text()
       @buffer[@size..@size + vector_size].copy_from(chunk)
       @size += regular_size
+      prove @text() == so_far + body[at..at + regular_size]
       at += regular_size
       if regular_size < vector_size { break }
     }
@@ -86,8 +132,18 @@ inline fn WordWriter.add_line(edit self, body: [u8], start: Size) -> Size {
   at
 }
 
+spec fn is_prefix_end(body: [u8], start: Int, end: Int) -> Bool {
+  0 <= start <= end <= body.size
+    and (end == body.size or body[end] == '\n' or (body[end] != '>' and body[end] > ' '))
+    and every i in start..end { body[i] != '\n' and (body[i] == '>' or body[i] <= ' ') }
+}
+
 // Returns how many `>` a line begins with, and where its first word or its end is.
 inline fn read_prefix(body: [u8], line_start: Size) -> (Int, Size) {
+  proved require line_start <= body.size
+  claim is_prefix_end(body, line_start, result.1)
+  claim result.0 >= 0 and (result.0 > 0) == body[line_start..result.1].has('>')
+
   var depth = 0, at = line_start
   while at < body.size {
     byte = body[at]
