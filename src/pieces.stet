@@ -87,12 +87,12 @@ pub spec fn Fold.is_genuine(self, store: Store) -> Bool {
 pub fn of_message(store: Store, body: [u8], scan: Scan) -> List<Piece> {
   // The pieces have every typed line and every quoted word, once each and in order. Nothing that's
   // typed is taken for a quotation, or the other way around.
-  claim content_of(result) == scanner.content_of(scan.blocks, body, scan.quoted.text())
+  claim content_of(result) == scanner.content_of(scan.blocks, body, scan.quoted.words())
   claim every piece in result { piece.is_sound(store) }
 
   var pieces = List<Piece>(), earlier = List<Run>()
   for i, block in scan.blocks {
-    invariant content_of(pieces) == scanner.content_of(scan.blocks[..i], body, scan.quoted.text())
+    invariant content_of(pieces) == scanner.content_of(scan.blocks[..i], body, scan.quoted.words())
     invariant every piece in pieces { piece.is_sound(store) }
 
     match block {

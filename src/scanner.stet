@@ -1,7 +1,9 @@
 // Splits a message's body into what its sender typed and what they quoted, and turns both into word
 // text.
+part proofs/scanner
+
 import masks
-import ./content { Unit, as_quoted, as_typed, ends_in_word, spaced, squeezed }
+import ./content { Unit, as_quoted, as_typed, ends_in_word, lines_of, spaced, squeezed }
 import ./words { Span }
 
 const vector_size = 32
@@ -34,6 +36,8 @@ fn WordWriter.new(body_size: Size) -> WordWriter {
 
 pub fn WordWriter.text(self) -> [u8] { @buffer[..@size] }
 
+pub spec fn WordWriter.words(self) -> [u8] { spaced(@text()) }
+
 inline fn WordWriter.is_in_word(self) -> Bool {
   @size > 0 and not words.is_separator(@buffer[@size - 1])
 }
@@ -47,34 +51,9 @@ inline fn WordWriter.push(edit self, byte: u8) {
 inline fn WordWriter.mark(edit self, separator: u8) {
   proved require separator <= ' ' and not ends_in_word(@text())
   claim @size == old @size and not ends_in_word(@text())
-  claim spaced(@text()) == spaced((old self).text())
+  claim @words() == (old self).words()
 
   if @size > 0 { @buffer[@size - 1] = separator }
-}
-
-// Whether the line that has `start` ends just before `end`.
-spec fn is_line_end(body: [u8], start: Int, end: Int) -> Bool {
-  0 <= start <= end <= body.size
-    and (end == body.size or (end > start and body[end - 1] == '\n'))
-    and every i in start..end - 1 { body[i] != '\n' }
-}
-
-// Whether a byte is part of a word, or the one space after a word.
-spec fn is_regular(body: [u8], start: Int, at: Int) -> Bool {
-  0 <= start <= at < body.size
-    and (body[at] > ' ' or (body[at] == ' ' and at > start and body[at - 1] > ' '))
-}
-
-proof fn regular_bytes_are_kept(body: [u8], start: Int, at: Int, end: Int) {
-  require 0 <= start <= at <= end <= body.size
-  require every i in at..end { is_regular(body, start, i) }
-  claim squeezed(body[start..end]) == squeezed(body[start..at]) + body[at..end]
-  decreases end - at
-
-  if at < end {
-    regular_bytes_are_kept(body, start, at, end - 1)
-    prove is_regular(body, start, end - 1)
-  }
 }
 
 // Adds the words from `start` to the end of that line, and returns where the next line begins.
@@ -132,12 +111,6 @@ inline fn WordWriter.add_line(edit self, body: [u8], start: Size) -> Size {
   at
 }
 
-spec fn is_prefix_end(body: [u8], start: Int, end: Int) -> Bool {
-  0 <= start <= end <= body.size
-    and (end == body.size or body[end] == '\n' or (body[end] != '>' and body[end] > ' '))
-    and every i in start..end { body[i] != '\n' and (body[i] == '>' or body[i] <= ' ') }
-}
-
 // Returns how many `>` a line begins with, and where its first word or its end is.
 inline fn read_prefix(body: [u8], line_start: Size) -> (Int, Size) {
   proved require line_start <= body.size
@@ -157,6 +130,12 @@ inline fn read_prefix(body: [u8], line_start: Size) -> (Int, Size) {
 
 // Adds a line to the last block if that's of the same kind, or else as a new block.
 inline fn add_to_blocks(edit blocks: List<Block>, line: Block) {
+  proved require if blocks.last() is some(last) and last.is_like(line) {
+    last.span().end == line.span().start
+  }
+
+  claim is_added(old blocks, line, blocks)
+
   if edit blocks.last() is some(last) {
     if line is :typed(added) and edit last is :typed(span) {
       span.end = added.end
@@ -172,33 +151,74 @@ inline fn add_to_blocks(edit blocks: List<Block>, line: Block) {
   blocks.push(line)
 }
 
+// Marks the end of a paragraph or a change of depth, if the next line makes one.
+inline fn Scan.mark_before_line(edit self, depth: Int, is_blank: Bool, last_word_depth: Int) {
+  proved require @is_between_words()
+  claim @is_between_words() and @blocks == old @blocks
+  claim @typed.words() == (old @typed).words() and @quoted.words() == (old @quoted).words()
+
+  if is_blank or depth > 0 { @typed.mark(words.paragraph_break) }
+  if is_blank or depth == 0 {
+    @quoted.mark(words.paragraph_break)
+  } else if depth != last_word_depth and last_word_depth > 0 {
+    @quoted.mark(words.depth_change)
+  }
+}
+
 pub simd fn scan(body: [u8]) -> Scan {
-  var blocks = List<Block>(), typed = WordWriter(body.size), quoted = WordWriter(body.size)
+  // The blocks have each typed line and each quoted word, once and in order.
+  claim content_of(result.blocks, body, result.quoted.words()) == content.of_body(body)
+
+  // No quoted word is taken for the sender's own, or the other way around.
+  claim result.typed.words() == content.words_in(lines_of(body), quoted: false)
+  claim result.quoted.words() == content.words_in(lines_of(body), quoted: true)
+
+  var found = Scan { blocks: [], typed: WordWriter(body.size), quoted: WordWriter(body.size) }
   var at: Size = 0, last_word_depth = 0
+  spec var done: List<List<u8>> = []
   while at < body.size {
-    (line_start, quoted_start) = (at, quoted.size)
+    invariant at <= body.size and done + lines_of(body[at..]) == lines_of(body)
+    invariant found.is_between_words()
+    invariant found.typed.words() == content.words_in(done, quoted: false)
+    invariant found.quoted.words() == content.words_in(done, quoted: true)
+    invariant every block in found.blocks { block.is_inside(body, found.quoted.words()) }
+    invariant ends_at(found.blocks, at, found.quoted.size)
+    invariant content_of(found.blocks, body, found.quoted.words()) == content.of_lines(done)
+
+    (line_start, quoted_start) = (at, found.quoted.size)
     (depth, first_word) = read_prefix(body, at)
     is_blank = first_word == body.size or body[first_word] == '\n'
-    if is_blank or depth > 0 { typed.mark(words.paragraph_break) }
-    if is_blank or depth == 0 { quoted.mark(words.paragraph_break) }
-    if not is_blank {
-      if depth != last_word_depth and min(depth, last_word_depth) > 0 {
-        quoted.mark(words.depth_change)
-      }
+    found.mark_before_line(depth, is_blank, last_word_depth)
+    if not is_blank { last_word_depth = depth }
 
-      last_word_depth = depth
-    }
-
-    if depth == 0 {
-      at = typed.add_line(body, first_word)
-      add_to_blocks(edit blocks, :typed(Span { start: line_start, end: at }))
+    spec before = found
+    block: Block = if depth == 0 {
+      at = found.typed.add_line(body, first_word)
+      :typed(Span { start: line_start, end: at })
     } else {
-      at = quoted.add_line(body, first_word)
-      add_to_blocks(edit blocks, :quoted(Span { start: quoted_start, end: quoted.size }))
+      at = found.quoted.add_line(body, first_word)
+      :quoted(Span { start: quoted_start, end: found.quoted.size })
     }
+
+    add_to_blocks(edit found.blocks, block)
+
+    spec line = body[line_start..at]
+    proof line_is_read(body, line_start, first_word, at)
+    prove found.typed.words()
+      == before.typed.words() + if depth == 0 { content.words_of(line) } else { [] }
+    prove found.quoted.words()
+      == before.quoted.words() + if depth > 0 { content.words_of(line) } else { [] }
+    prove block.content(body, found.quoted.words()) == content.of_line(line)
+    proof more_words_change_no_block(
+      before.blocks,
+      body,
+      before.quoted.words(),
+      found.quoted.words(),
+    )
+    proof block_is_added(before.blocks, block, found.blocks, body, found.quoted.words())
+    spec done += [line]
   }
 
-  typed.mark(words.paragraph_break)
-  quoted.mark(words.paragraph_break)
-  Scan { blocks, typed, quoted }
+  found.mark_before_line(0, is_blank: true, last_word_depth: 0)
+  found
 }
