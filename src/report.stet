@@ -3,7 +3,8 @@
 import ./fingerprints
 import ./pieces { Comparison, Fold, Piece }
 import ./printable
-import ./store { Source, Store }
+import ./store { SourceId, Store }
+import ./wording
 import ./words { Span }
 
 // A reference shows this many words from each end of its passage.
@@ -13,25 +14,52 @@ const preview_words = 3
 const omission_preview_size = 200
 
 pub fn add_line(edit out: List<u8>, margin: Str, text: [u8]) {
+  claim out == old out + margin + printable.escaped(text, in_words: false) + "\n"
+
   out.extend(margin)
   printable.add(edit out, text)
   out.push('\n')
 }
 
-pub fn add_piece(edit out: List<u8>, store: Store, piece: Piece) {
+pub fn add_pieces(edit out: List<u8>, store: Store, pieces: [Piece]) {
+  claim (old out).is_prefix_of(out) and wording.shows_all(out[old out.size..], store, pieces)
+
+  for i, piece in pieces {
+    invariant (old out).is_prefix_of(out)
+      and wording.shows_all(out[old out.size..], store, pieces[..i])
+
+    spec before = out[old out.size..]
+    add_piece(edit out, store, piece)
+    spec added = out[old out.size..]
+    prove wording.shows_all(added[..before.size], store, pieces[..i])
+      and wording.shows(added[before.size..], store, piece)
+  }
+}
+
+fn add_piece(edit out: List<u8>, store: Store, piece: Piece) {
+  claim (old out).is_prefix_of(out) and wording.shows(out[old out.size..], store, piece)
+
   match piece {
-    :typed(lines) => for line in lines.lines() {
-      if line.is_empty() { out.push('\n') } else { add_line(edit out, "  ", line) }
-    }
-    :folded(fold) => add_reference(edit out, store.source(fold.source), fold)
+    :typed(lines) => add_typed(edit out, lines.lines())
+    :folded(fold) => add_reference(edit out, store, fold)
     :compared(comparison) => add_comparison(edit out, store, comparison)
     :unmatched(quoted) => add_unmatched(edit out, quoted, store.has_forgotten)
   }
 }
 
-fn add_reference(edit out: List<u8>, source: Source, fold: Fold) {
+fn add_typed(edit out: List<u8>, lines: [[u8]]) {
+  claim out == old out + wording.typed_lines(lines)
+
+  for line in lines {
+    if line.is_empty() { out.push('\n') } else { add_line(edit out, "  ", line) }
+  }
+}
+
+fn add_reference(edit out: List<u8>, store: Store, fold: Fold) {
+  claim (old out + wording.reference(store, fold)).is_prefix_of(out)
+
   out.extend("= ")
-  add_name(edit out, source)
+  add_name(edit out, store, fold.source)
   if fold.is_ambiguous { out.extend(" (among others)") }
   count = words.count(fold.quoted)
   out.extend(", {count.with_noun("word", "words")}:")
@@ -47,11 +75,12 @@ fn add_reference(edit out: List<u8>, source: Source, fold: Fold) {
 }
 
 fn add_comparison(edit out: List<u8>, store: Store, comparison: Comparison) {
-  source = store.source(comparison.source)
+  claim (old out + wording.compared(store, comparison)).is_prefix_of(out)
+
   (quoted, original) = (comparison.quoted, comparison.original)
   if comparison.is_exact() {
     out.extend("= ")
-    add_name(edit out, source)
+    add_name(edit out, store, comparison.source)
     out.push(':')
     add_words(edit out, quoted)
     out.push('\n')
@@ -65,7 +94,7 @@ fn add_comparison(edit out: List<u8>, store: Store, comparison: Comparison) {
   }
 
   out.extend("{flag} {verdict} ")
-  add_name(edit out, source)
+  add_name(edit out, store, comparison.source)
 
   out.extend("\n{flag}   quoted:")
   in_quote = comparison.shared.map(run => Span { start: run.start, end: run.end })
@@ -73,16 +102,19 @@ fn add_comparison(edit out: List<u8>, store: Store, comparison: Comparison) {
 
   out.extend("\n{flag}   source:")
   in_source = comparison.shared.map(run => Span { start: run.source_start, end: run.source_end() })
-  add_marked(edit out, source.text, original, in_source, :shortened)
+  add_marked(edit out, store.source(comparison.source).text, original, in_source, :shortened)
   if comparison.also_in is some(other) {
     out.extend("\n{flag}   note: the quoted words do appear elsewhere, in ")
-    add_name(edit out, store.source(other))
+    add_name(edit out, store, other)
   }
 
   out.push('\n')
 }
 
 fn add_unmatched(edit out: List<u8>, quoted: [u8], has_forgotten: Bool) {
+  claim (old out + "? matches nothing remembered").is_prefix_of(out)
+  claim out[old out.size..].ends_with(wording.unmatched_lines(quoted.split_inclusive('\n')) + "\n")
+
   out.extend("? matches nothing remembered")
   if words.count(quoted) < fingerprints.window_words {
     out.extend(" (it may be too short to trace)")
@@ -98,7 +130,10 @@ fn add_unmatched(edit out: List<u8>, quoted: [u8], has_forgotten: Bool) {
   out.push('\n')
 }
 
-fn add_name(edit out: List<u8>, source: Source) {
+fn add_name(edit out: List<u8>, store: Store, id: SourceId) {
+  claim out == old out + wording.name(store, id)
+
+  source = store.source(id)
   if source.is_secondhand { out.extend("the unchecked quotation in ") }
   out.extend("#{source.message} ")
   printable.add(edit out, source.author)
@@ -108,8 +143,21 @@ type Differences = in_full | shortened
 
 // Adds a span of word text, with brackets around each stretch that isn't in `shared`.
 fn add_marked(edit out: List<u8>, text: [u8], span: Span, shared: [Span], style: Differences) {
+  spec pairs = shared.map(same => (same.start, same.end))
+  spec is_whole = style == :in_full or span.end - span.start <= 600
+  claim (old out).is_prefix_of(out)
+  claim if is_whole {
+    out == old out + wording.marked(text, span.start, span.end, pairs)
+  }
+
   var at = span.start
-  for same in shared {
+  for i, same in shared {
+    invariant (old out).is_prefix_of(out) and span.start <= at
+    invariant at == if i == 0 { span.start } else { shared[i - 1].end }
+    invariant if is_whole and at <= span.end {
+      out == old out + wording.marked(text, span.start, at, pairs[..i])
+    }
+
     add_difference(edit out, text[at..same.start], style)
     add_words(edit out, text[same.start..same.end])
     at = same.end
@@ -119,6 +167,9 @@ fn add_marked(edit out: List<u8>, text: [u8], span: Span, shared: [Span], style:
 }
 
 fn add_difference(edit out: List<u8>, text: [u8], style: Differences) {
+  claim (old out).is_prefix_of(out)
+  claim if style == :in_full or text.size <= 600 { out == old out + wording.bracketed(text) }
+
   if text.is_empty() { return }
   out.extend(" [[")
   if style == :in_full or text.size <= 3 * omission_preview_size {
@@ -136,6 +187,8 @@ fn add_difference(edit out: List<u8>, text: [u8], style: Differences) {
 
 // Adds word text, with a space before each word.
 fn add_words(edit out: List<u8>, text: [u8]) {
+  claim out == old out + wording.unmarked(text)
+
   if text.is_empty() { return }
   out.push(' ')
   printable.add_words(edit out, without_last_separator(text))

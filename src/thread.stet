@@ -25,7 +25,7 @@ pub fn Thread.trim(edit self, message: Message) -> List<u8> {
 
   body = message.body.trim_end()
   scan = scanner.scan(body)
-  for piece in pieces.of_message(@store, body, scan) { report.add_piece(edit out, @store, piece) }
+  report.add_pieces(edit out, @store, pieces.of_message(@store, body, scan))
   for note in message.notes { report.add_line(edit out, "+ ", note) }
 
   // Quoted words aren't remembered, or a misquotation would pass as soon as it was quoted again.

@@ -1,0 +1,110 @@
+// What the report has to say about each piece, defined for claims. None of this is compiled. It
+// leaves out what no rule relies on, such as a reference's preview.
+import ./pieces { Comparison, Fold, Piece }
+import ./printable { escaped }
+import ./store { SourceId, Store }
+
+// Whether the report shows each of the pieces in turn, and nothing else.
+pub spec fn shows_all(report: [u8], store: Store, pieces: [Piece]) -> Bool {
+  decreases pieces.size
+
+  last = pieces.last() else return report.size == 0
+  any cut in 0..report.size + 1 {
+    shows_all(report[..cut], store, pieces[..pieces.size - 1]) and shows(report[cut..], store, last)
+  }
+}
+
+pub spec fn shows(report: [u8], store: Store, piece: Piece) -> Bool {
+  opaque
+
+  match piece {
+    :typed(lines) => report == typed_lines(lines.line_list())
+    :folded(fold) => reference(store, fold).is_prefix_of(report)
+    :compared(comparison) => compared(store, comparison).is_prefix_of(report)
+    :unmatched(quoted) => report.starts_with("? matches nothing remembered")
+      and report.ends_with(unmatched_lines(quoted.split_inclusive('\n')) + "\n")
+  }
+}
+
+pub spec fn typed_lines(lines: [List<u8>]) -> [u8] {
+  lines.flat_map(line => if line.size == 0 {
+    ['\n']
+  } else {
+    [' ', ' '] + escaped(line, in_words: false) + ['\n']
+  })
+}
+
+pub spec fn unmatched_lines(paragraphs: [List<u8>]) -> [u8] {
+  paragraphs.flat_map(paragraph => "\n?  ".bytes + unmarked(paragraph))
+}
+
+pub spec fn name(store: Store, id: SourceId) -> [u8] {
+  if id >= store.source_count() { return [] }
+  entry = store.entry(id)
+  credit = if entry.is_secondhand { "the unchecked quotation in #" } else { "#" }
+  credit.bytes + signed_decimal(entry.message) + " " + escaped(entry.author, in_words: false)
+}
+
+pub spec fn reference(store: Store, fold: Fold) -> [u8] {
+  doubt = if fold.is_ambiguous { " (among others)" } else { "" }
+  count = fold.quoted.count(byte => byte <= ' ')
+  "= ".bytes + name(store, fold.source) + doubt + ", " + decimal_with_commas(count) + " word"
+}
+
+// It has no flag only if its first run has all of its words, and all of their sentences.
+pub spec fn compared(store: Store, comparison: Comparison) -> [u8] {
+  (quoted, shared, original) = (comparison.quoted, comparison.shared, comparison.original)
+  source = name(store, comparison.source)
+  is_unchanged = shared.first() is some(run) and run.end - run.start == quoted.size
+  if is_unchanged and original.end - original.start == quoted.size {
+    return "= ".bytes + source + ":" + unmarked(quoted) + "\n"
+  }
+
+  (verdict, margin) = if is_unchanged {
+    ("~ cuts a sentence of ", "\n~   ")
+  } else {
+    ("! differs from ", "\n!   ")
+  }
+
+  in_quote = shared.map(run => (run.start, run.end))
+  flagged = verdict.bytes + source + margin + "quoted:" + marked(quoted, 0, quoted.size, in_quote)
+
+  // A longer source may be shortened.
+  if original.end - original.start > 600 or comparison.source >= store.source_count() {
+    return flagged
+  }
+
+  in_source = shared.map(run => (run.source_start, run.source_start + run.end - run.start))
+  flagged
+    + margin
+    + "source:"
+    + marked(store.entry(comparison.source).text, original.start, original.end, in_source)
+    + "\n"
+}
+
+// All of the text from `start` to `end`, with brackets around what's outside the shared spans.
+pub spec fn marked(text: [u8], start: Int, end: Int, shared: [(Int, Int)]) -> [u8] {
+  decreases shared.size
+
+  (from, to) = shared.last() else return bracketed(slice(text, start, end))
+  marked(text, start, from, shared[..shared.size - 1])
+    + unmarked(slice(text, from, to))
+    + bracketed(slice(text, to, end))
+}
+
+pub spec fn slice(text: [u8], start: Int, end: Int) -> [u8] {
+  if 0 <= start <= end <= text.size { text[start..end] } else { [] }
+}
+
+pub spec fn unmarked(text: [u8]) -> [u8] {
+  if text.size == 0 { [] } else { [' '] + escaped_words(text) }
+}
+
+pub spec fn bracketed(text: [u8]) -> [u8] {
+  if text.size == 0 { [] } else { " [[".bytes + escaped_words(text) + "]]" }
+}
+
+pub spec fn escaped_words(text: [u8]) -> [u8] {
+  has_separator = text.last() is some(last) and last <= ' '
+  escaped(if has_separator { text[..text.size - 1] } else { text }, in_words: true)
+}
