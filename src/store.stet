@@ -153,6 +153,8 @@ pub fn Store.remember(edit self, source: Source) {
   }
 }
 
+pub spec fn Store.capacity(self) -> Int { @ring.size }
+
 pub spec fn Store.can_hold(self, source: Source) -> Bool {
   source.text.size > 0 and source.author.size + source.text.size <= @ring.size
 }

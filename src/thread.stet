@@ -1,8 +1,11 @@
 // Trims a thread one message at a time. All that's kept between messages is the store.
+import ./content
 import ./pieces
+import ./printable { escaped }
 import ./report
 import ./scanner
-import ./store { Kibibytes, Source, Store }
+import ./store { Entry, Kibibytes, Source, Store }
+import ./wording
 import ./words
 
 pub data Message {
@@ -12,13 +15,48 @@ pub data Message {
   body: List<u8>,
 }
 
-pub type Thread { store: Store, message_count: Size = 0 }
+pub type Thread {
+  store: Store,
+  message_count: Size = 0,
+  history: ProofOnly<List<Message>> = proof_only([]),
+}
+  claim @history.size == @message_count
+
+  // However much has been forgotten, each source has the number, the sender and the words of one
+  // message. Only the first message's quotations are ever a source.
+  claim every id in 0..@store.source_count() { is_from(@history, @store.entry(id)) }
+
+spec fn is_from(history: [Message], entry: Entry) -> Bool {
+  message = history.get(entry.message - 1) else return false
+  lines = content.lines_of(message.body.trim_end())
+  entry.author == message.author.bytes
+    and content.spaced(entry.text) == content.words_in(lines, quoted: entry.is_secondhand)
+    and (entry.message == 1 or not entry.is_secondhand)
+}
 
 pub fn Thread.new(store_size: Kibibytes) -> Thread { Thread { store: Store(store_size) } }
 
 // Returns what to print for the thread's next message.
 pub fn Thread.trim(edit self, message: Message) -> List<u8> {
+  claim @history == old @history + [message]
+  claim @store.capacity() == (old @store).capacity()
+
+  // The pieces have all that the message says, and are right about what the store has.
+  spec said = message.body.trim_end()
+  spec shown = pieces.of_message(old @store, said, scanner.scan(said))
+  claim pieces.content_of(shown) == content.of_body(said)
+  claim every piece in shown { piece.is_sound(old @store) }
+
+  // They're just what's printed between the heading and the notes.
+  spec above = heading_line(old @message_count + 1, message.heading)
+  spec below = note_lines(message.notes)
+  claim result.starts_with(above)
+    and result.ends_with(below)
+    and above.size + below.size <= result.size
+    and wording.shows_all(result[above.size..result.size - below.size], old @store, shown)
+
   @message_count += 1
+  @history = proof_only(@history + [message])
   var out = List<u8>()
   if @message_count > 1 { out.push('\n') }
   report.add_line(edit out, "#{@message_count} ", message.heading)
@@ -26,7 +64,9 @@ pub fn Thread.trim(edit self, message: Message) -> List<u8> {
   body = message.body.trim_end()
   scan = scanner.scan(body)
   report.add_pieces(edit out, @store, pieces.of_message(@store, body, scan))
+  spec without_notes = out
   for note in message.notes { report.add_line(edit out, "+ ", note) }
+  prove out == without_notes + below
 
   // Quoted words aren't remembered, or a misquotation would pass as soon as it was quoted again.
   // The first message's are, since they can't be a changed copy of anything in the thread.
@@ -38,4 +78,13 @@ pub fn Thread.trim(edit self, message: Message) -> List<u8> {
 
   @store.remember(typed)
   out
+}
+
+spec fn heading_line(number: Int, heading: Str) -> [u8] {
+  start = if number > 1 { "\n#" } else { "#" }
+  start.bytes + signed_decimal(number) + " " + escaped(heading, in_words: false) + "\n"
+}
+
+spec fn note_lines(notes: [Text]) -> [u8] {
+  notes.flat_map(note => "+ ".bytes + escaped(note, in_words: false) + "\n")
 }
