@@ -21,7 +21,8 @@
 - A full stop ends a sentence only before a capital, and not after what may be an abbreviation, such as `Jan.` or `3.`. A blank line always ends one, and a line end alone never does.
 - The word on each side of a difference is shown too, with its sentence.
 - A stretch of quotation at one depth is checked against one message, in order. Words that were moved, or brought in from another message, are differences. Whole messages may follow one another at one depth.
-- An exact quotation is flagged as a changed one if a quotation before or after it breaks off just beside nearly the same words. A `note:` line then says where its exact words are. "Nearly" allows changes of up to four words each, to any words with a digit and a third of the rest. The search covers the 4 nearest such breaks each way, and skips up to 3 sentences or 300 bytes at each.
+- An exact quotation is flagged as a changed one if its neighbor breaks off within 3 sentences and 300 bytes of nearly the same words. A `note:` line then says where its exact words are. "Nearly" allows changes of up to four words each, to any words with a digit and a third of the rest. The two have to share a word, or both begin with a number.
+- A quotation's neighbors are the nearest ones each way at its depth. If it fits neither, the nearest from its own message count too.
 - Where either of two such neighbors could be the changed one, both are flagged, unless one would differ only in lowercase words and the other in more, such as a digit.
 - Where several messages have the same words, a reference names one that was just being quoted, or else the newest. If that guess is wrong, an honest quotation may be flagged.
 - A lookup tries the 64 newest places with its fingerprint.

@@ -8,7 +8,6 @@ import ./store { SourceId, Store }
 import ./words { Span }
 
 // These limits keep the time in proportion to the size of the message.
-const max_neighbors = 4
 const max_skipped_sentences = 3
 const max_skipped_size = 300
 const max_context_size = 1000
@@ -16,11 +15,19 @@ const max_context_size = 1000
 const plain_word_bytes =
   ascii_set_where(c => c is 'a'..='z' | '.' | ',' | ':' | '\'' | ' ' | '\n' | '\t')
 
-// What one piece of a message quotes. `is_exact` if it would be printed with no flag.
-pub data Excerpt { piece: Size, quoted: [u8], source: SourceId, span: Span, is_exact: Bool }
+// What one piece of a message quotes.
+pub data Excerpt {
+  piece: Size,
+  quoted: [u8],
+  depth: Int,
+  source: SourceId,
+  span: Span,
+  is_exact: Bool,      // It would be printed with no flag.
+  is_ambiguous: Bool,  // Another source has its words too.
+}
 
 // Going by the piece `neighbor`, `piece` was meant to quote the words in `original`.
-pub data Lookalike { piece: Size, neighbor: Size, original: NearMatch }
+pub data Lookalike { piece: Size, neighbor: Size, is_same_depth: Bool, original: NearMatch }
 
 pub spec fn Lookalike.is_genuine(self, store: Store, excerpts: [Excerpt]) -> Bool {
   any excerpt in excerpts {
@@ -38,11 +45,12 @@ pub fn find(store: Store, excerpts: [Excerpt]) -> Map<Size, Lookalike> {
   }
 
   var found = Map<Size, Lookalike>()
-  if excerpts.all(excerpt => excerpt.span.size() == store.source(excerpt.source).text.size) {
-    return found
-  }
-
-  for lookalike in sweep(store, excerpts.reversed(), :backward) + sweep(store, excerpts, :forward) {
+  var fitting = Set<Size>()
+  backward = sweep(store, excerpts.reversed(), :backward, edit fitting)
+  forward = sweep(store, excerpts, :forward, edit fitting)
+  for lookalike in backward + forward {
+    // A neighbor at another depth is likely someone else, so it counts for less.
+    if not lookalike.is_same_depth and fitting.has(lookalike.piece) { continue }
     found[lookalike.piece] = lookalike
   }
 
@@ -65,60 +73,47 @@ fn may_change_figure(lookalike: Lookalike) -> Bool {
 
 fn is_plain(text: [u8]) -> Bool { text.skip(0, plain_word_bytes) == text.size }
 
-// Excerpts that quote a span of a source one after another, as far as the excerpt at `last`.
+// Excerpts that quote a span of a source one after another, as far as the piece `last`.
 data Stretch { source: SourceId, span: Span, last: Size }
 
-// `previous` is the excerpt that this one carries on from.
-data Link { stretch: Stretch, previous: Size? = none, is_carried_on: Bool = false }
-
-fn links_of(excerpts: [Excerpt], direction: Direction) -> List<Link> {
-  var links = List<Link>(), latest = Map<SourceId, Size>()
-  for i, excerpt in excerpts {
-    var link = Link { stretch: Stretch { source: excerpt.source, span: excerpt.span, last: i } }
-    if latest.put(excerpt.source, i) is some(previous)
-        and direction.beyond(excerpts[previous].span, excerpt.span.size()) == excerpt.span {
-      links[previous].is_carried_on = true
-      link.previous = previous
-      link.stretch.span = joined(links[previous].stretch.span, excerpt.span)
-    }
-
-    links.push(link)
-  }
-
-  links
-}
-
-// Sets each exact excerpt against the nearest stretches that broke off before it. The excerpts are
-// in the order in which they're read.
-fn sweep(store: Store, excerpts: [Excerpt], direction: Direction) -> List<Lookalike> {
+// Sets each exact excerpt against its neighbors: the last stretch at its depth, and the last from
+// its source. The excerpts are in the order in which they're read. Each piece that fits a
+// neighbor at its own depth is added to `fitting`.
+fn sweep(
+  store: Store,
+  excerpts: [Excerpt],
+  direction: Direction,
+  edit fitting: Set<Size>,
+) -> List<Lookalike> {
   claim every lookalike in result { lookalike.is_genuine(store, excerpts) }
 
-  var found = List<Lookalike>(), broken_off = List<Stretch>()
-  for i, link in links_of(excerpts, direction) {
+  var found = List<Lookalike>()
+  var at_depth = Map<Int, Stretch>()
+  var from_source = Map<SourceId, Stretch>()
+  for excerpt in excerpts {
     invariant every lookalike in found { lookalike.is_genuine(store, excerpts) }
 
-    excerpt = excerpts[i]
-    var stretch: Stretch? = if link.is_carried_on { none } else { link.stretch }
-    for k in reverse max(broken_off.size - max_neighbors, 0)..broken_off.size {
-      neighbor = broken_off[k]
-      if not excerpt.is_exact or neighbor.last < (link.previous else 0) { break }
+    var stretch = Stretch { source: excerpt.source, span: excerpt.span, last: excerpt.piece }
+    same_source = if excerpt.is_ambiguous { none } else { from_source.get(excerpt.source) }
+    neighbors: [Stretch?; 2] = [at_depth.get(excerpt.depth), same_source]
+    for i, candidate in neighbors {
+      if not excerpt.is_exact { break }
+      neighbor = candidate else continue
+      is_same_depth = i == 0
+      if continued(store, neighbor, excerpt, direction) is some(longer) {
+        if is_same_depth {
+          stretch = longer
+          fitting.add(excerpt.piece)
+        }
 
-      // Words that the thread has twice may have been traced to the other copy.
-      if comes_next(store, neighbor, excerpt.source, excerpt.span, direction) {
-        span = joined(neighbor.span, direction.beyond(neighbor.span, excerpt.span.size()))
-        stretch = Stretch { ..broken_off.remove(k), span, last: i }
         break
       }
-
-      // So may the neighbor's, and then the two fit where the excerpt is.
-      own = Stretch { ..link.stretch, span: excerpt.span }
-      context = direction.last_part(neighbor.span, max_context_size)
-      if comes_next(store, own, neighbor.source, context, direction.opposite()) { break }
 
       if original_beyond(store, neighbor, excerpt, direction) is some(original) {
         found.push(Lookalike {
           piece: excerpt.piece,
-          neighbor: excerpts[neighbor.last].piece,
+          neighbor: neighbor.last,
+          is_same_depth,
           original,
         })
 
@@ -126,28 +121,34 @@ fn sweep(store: Store, excerpts: [Excerpt], direction: Direction) -> List<Lookal
       }
     }
 
-    if stretch is some(ended) and is_inside(store, ended.source, direction.beyond(ended.span, 1)) {
-      broken_off.push(ended)
-    }
+    at_depth[excerpt.depth] = stretch
+    if not excerpt.is_ambiguous { from_source[stretch.source] = stretch }
   }
 
   found
 }
 
-// Whether a stretch's source goes on with the words of a span, and ends a sentence where that does.
-fn comes_next(
-  store: Store,
-  stretch: Stretch,
-  source: SourceId,
-  span: Span,
-  direction: Direction,
-) -> Bool {
-  (text, other) = (store.source(stretch.source).text, store.source(source).text)
-  next = direction.beyond(stretch.span, span.size())
-  is_inside(store, stretch.source, next)
-    and words.are_same(text[next.start..next.end], other[span.start..span.end])
+// A place that has the neighbor's words and then the excerpt's. Either may have been traced to the
+// wrong copy of words that the thread has twice, so this tries the place of each.
+fn continued(store: Store, neighbor: Stretch, excerpt: Excerpt, direction: Direction) -> Stretch? {
+  own = Stretch { source: excerpt.source, span: excerpt.span, last: excerpt.piece }
+  context = Stretch { ..neighbor, span: direction.last_part(neighbor.span, max_context_size) }
+  place = try (extended(store, neighbor, own, direction)
+    else extended(store, own, context, direction.opposite()))
+  Stretch { ..place, last: excerpt.piece }
+}
+
+// Extends a stretch, if its source goes on with another's words and ends a sentence where that
+// does.
+fn extended(store: Store, stretch: Stretch, other: Stretch, direction: Direction) -> Stretch? {
+  (text, other_text) = (store.source(stretch.source).text, store.source(other.source).text)
+  next = direction.beyond(stretch.span, other.span.size())
+  goes_on = 0 <= next.start
+    and next.end <= text.size
+    and words.are_same(text[next.start..next.end], other_text[other.span.start..other.span.end])
     and sentences.is_edge(text, direction.far_end(next))
-      == sentences.is_edge(other, direction.far_end(span))
+      == sentences.is_edge(other_text, direction.far_end(other.span))
+  if goes_on { Stretch { ..stretch, span: joined(stretch.span, next) } } else { none }
 }
 
 // Looks for nearly the excerpt's words in the first few sentences that the neighbor left out.
@@ -217,10 +218,6 @@ fn likely_starts(text: [u8], left_out: Span, size: Int, direction: Direction) ->
   }
 
   starts
-}
-
-fn is_inside(store: Store, source: SourceId, span: Span) -> Bool {
-  0 <= span.start and span.end <= store.source(source).text.size
 }
 
 fn joined(a: Span, b: Span) -> Span {

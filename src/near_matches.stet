@@ -31,8 +31,8 @@ pub spec fn NearMatch.is_genuine(self, store: Store, quoted: [u8]) -> Bool {
   @shared.size > 0 and runs.are_from(store, quoted, @shared[0].source, @shared)
 }
 
-// The match has to begin at the start of `within`, and to end inside it, at the end of a sentence
-// just if `ends_sentence`. An exact match has no changes.
+// The match has to begin at the start of `within`, and to end inside it. Unless it has no changes,
+// it ends a sentence there just if `ends_sentence`.
 pub fn find(
   store: Store,
   quoted: [u8],
@@ -51,7 +51,10 @@ pub fn find(
     end = start + words.shared_start(quoted[start..], text[source_start..within.end])
     run = Run { start, end, source, source_start }
     found.shared.push(run)
-    if end == quoted.size { break }
+    if end == quoted.size {
+      ends_alike = sentences.is_edge(text, run.source_end()) == ends_sentence
+      return if ends_alike or found.changes.is_empty() { found } else { none }
+    }
 
     change = try next_change(quoted[end..], ends_sentence, text, Span {
       ..within,
@@ -63,8 +66,6 @@ pub fn find(
     found.changes.push(change)
     (start, source_start) = (end + change.quoted.size, run.source_end() + change.original.size)
   }
-
-  found
 }
 
 // The smallest change after which the two texts agree on a word, or both end.

@@ -19,6 +19,7 @@ test changes {
   "It was €1 500", "It was €1\nPay me."            => ">500"
   "I pay $9 by 4 May 2028.", "I pay $5 by 3 March 2027." => "$5>$9; 3 March 2027.>4 May 2028."
   "I pay ninety pounds.", "I pay forty pounds."    => "forty>ninety"
+  "Total: $40", "$40 is all that I have."          => none
   "Yes.", "No."                                    => none
   "Tax: $3", "Shipping: $15"                       => none
   "I will never pay that.", "I will send it back." => none

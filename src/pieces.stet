@@ -103,8 +103,7 @@ pub fn of_message(store: Store, body: [u8], scan: Scan) -> List<Piece> {
   }
 
   rejoin_interrupted(edit pieces)
-  flag_lookalikes(store, edit pieces)
-  pieces
+  with_lookalikes_flagged(store, scan, pieces)
 }
 
 fn of_quotation(store: Store, quote: [u8], edit earlier: List<Run>) -> List<Piece> {
@@ -292,18 +291,23 @@ fn rejoin_interrupted(edit pieces: List<Piece>) {
 }
 
 // Sets each lookalike beside the words that its neighbor leads a reader to expect.
-fn flag_lookalikes(store: Store, edit pieces: List<Piece>) {
-  from store
+fn with_lookalikes_flagged(store: Store, scan: Scan, take pieces: List<Piece>) -> List<Piece> {
   proved require every piece in pieces { piece.is_sound(store) }
-  claim every piece in pieces { piece.is_sound(store) }
-  claim content_of(pieces) == content_of(old pieces)
+  claim every piece in result { piece.is_sound(store) }
+  claim content_of(result) == content_of(old pieces)
 
-  for i, lookalike in lookalikes.find(store, excerpts_of(pieces)) {
-    invariant have_same_content(pieces, old pieces)
-    invariant every piece in pieces { piece.is_sound(store) }
+  if not pieces.any(piece => quotes_part_of_source(store, piece)) { return pieces }
+  var parts = split_by_speaker(store, pieces)
+  found = lookalikes.find(store, excerpts_of(scan, parts))
+  if found.is_empty() { return pieces }
 
-    quoted = pieces[i].text()
-    also_in = match pieces[i] {
+  spec unflagged = parts
+  for i, lookalike in found {
+    invariant have_same_content(parts, unflagged)
+    invariant every piece in parts { piece.is_sound(store) }
+
+    quoted = parts[i].text()
+    also_in = match parts[i] {
       :folded(fold) => fold.source
       :compared(comparison) => comparison.source
       :typed(_) | :unmatched(_) => panic("only a piece with a source has a lookalike")
@@ -312,24 +316,85 @@ fn flag_lookalikes(store: Store, edit pieces: List<Piece>) {
     shared = lookalike.original.shared
     source = store.source(shared[0].source).text
     comparison = compare(quoted, Span { start: 0, end: quoted.size }, source, shared)
-    pieces[i] = :compared(Comparison { ..comparison, also_in })
+    parts[i] = :compared(Comparison { ..comparison, also_in })
+  }
+
+  parts
+}
+
+fn quotes_part_of_source(store: Store, piece: Piece) -> Bool {
+  match piece {
+    :folded(fold) => fold.quoted.size < store.source(fold.source).text.size
+    :compared(_) => true
+    :typed(_) | :unmatched(_) => false
   }
 }
 
-fn excerpts_of(pieces: [Piece]) -> List<Excerpt> {
+// A lookalike that's next to its own copy's neighbor is folded along with it. This cuts each fold
+// where the depth changes between two paragraphs, so that the parts are checked separately.
+fn split_by_speaker(store: Store, pieces: [Piece]) -> List<Piece> {
+  proved require every piece in pieces { piece.is_sound(store) }
+  claim every piece in result { piece.is_sound(store) }
+  claim content_of(result) == content_of(pieces)
+
+  var parts = List<Piece>()
+  for i, piece in pieces {
+    invariant content_of(parts) == content_of(pieces[..i])
+    invariant every part in parts { part.is_sound(store) }
+
+    if piece is :folded(fold) { parts.append(split_fold(store, fold)) } else { parts.push(piece) }
+  }
+
+  parts
+}
+
+fn split_fold(store: Store, fold: Fold) -> List<Piece> {
+  proved require ends_with_word(fold.quoted) and fold.is_genuine(store)
+  claim every piece in result { piece.is_sound(store) }
+  claim content_of(result) == as_quoted(fold.quoted)
+
+  var parts = List<Piece>(), start = 0, end = 0
+  while end < fold.quoted.size {
+    invariant 0 <= start <= end <= fold.quoted.size and (end < fold.quoted.size or start == end)
+    invariant words.is_between_words(store.entry(fold.source).text, fold.source_start + start)
+    invariant content_of(parts) == as_quoted(fold.quoted[..start])
+    invariant every part in parts { part.is_sound(store) }
+
+    end = min(end + fold.quoted[end..].find_or_end(words.depth_change) + 1, fold.quoted.size)
+    separator = store.source(fold.source).text[fold.source_start + end - 1]
+    if end < fold.quoted.size and separator != words.paragraph_break { continue }
+
+    // allow(slow-guard): no fold is built without comparing its words.
+    parts.push(:folded(Fold {
+      ..fold,
+      source_start: fold.source_start + start,
+      quoted: fold.quoted[start..end],
+      original: fold.original[start..end],
+    }))
+
+    start = end
+  }
+
+  parts
+}
+
+fn excerpts_of(scan: Scan, pieces: [Piece]) -> List<Excerpt> {
   claim every excerpt in result {
     excerpt.piece < pieces.size and pieces[excerpt.piece].text() == excerpt.quoted
   }
 
-  var excerpts = List<Excerpt>()
+  var excerpts = List<Excerpt>(), position = 0
   for i, piece in pieces {
-    (source, span, is_exact) = match piece {
-      :folded(fold) => (fold.source, fold.span_in_source(), true)
-      :compared(comparison) => (comparison.source, comparison.original, comparison.is_exact())
+    if piece is :typed(_) { continue }
+    (quoted, depth) = (piece.text(), scan.depth_at(position))
+    position += quoted.size
+    (source, span, is_exact, is_ambiguous) = match piece {
+      :folded(fold) => (fold.source, fold.span_in_source(), true, fold.is_ambiguous)
+      :compared(shown) => (shown.source, shown.original, shown.is_exact(), false)
       :typed(_) | :unmatched(_) => continue
     }
 
-    excerpts.push(Excerpt { piece: i, quoted: piece.text(), source, span, is_exact })
+    excerpts.push(Excerpt { piece: i, quoted, depth, source, span, is_exact, is_ambiguous })
   }
 
   excerpts

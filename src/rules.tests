@@ -249,6 +249,48 @@ fn is_same_offer(a: Paragraph, b: Paragraph) -> Bool {
   a.words.filter(word => not figures.has(word)) == b.words.filter(word => not figures.has(word))
 }
 
+// One of three stock sentences, and a paragraph that's like no other.
+fn bid(edit rng: random.Rng) -> List<Paragraph> {
+  stock = words_of("I will send you {pick(edit rng, figures[..3])} as a refund this week.")
+  novel = List.filled_by(4, _ => List.filled_by(8, _ => 'a' + u8(rng.below(26))).utf8_lossy())
+  var pair = [stock, novel].map(words => Paragraph { depth: 0, words, has_blank_after: true })
+  rng.shuffle(edit pair)
+  pair
+}
+
+fn check_haggling(seed: u64) {
+  var rng = random.new(seed)
+  var messages: List<List<Paragraph>> = [bid(edit rng) + bid(edit rng)]
+  for i in 0..3 {
+    var reply = List<Paragraph>()
+    for paragraph in messages[i] {
+      reply.push(Paragraph { ..paragraph, depth: paragraph.depth + 1 })
+      if rng.below(3) == 0 { reply.append(bid(edit rng)) }
+    }
+
+    messages.push(reply)
+  }
+
+  last = copy messages[3]
+  places =
+    List.filled_by(last.size, i => i).filter(i => last[i].depth > 0 and last[i].words[0] == "I")
+  (index, at) = (places[rng.below(places.size)], 4)
+  expect fates(edit rng, messages).all(fate => fate is :kept | :folded)
+
+  messages[3][index].words[at] =
+    pick(edit rng, figures[..3].filter(figure => figure != last[index].words[at]))
+  expect fates(edit rng, messages)[last[..index].sum(paragraph => paragraph.words.size) + at]
+    == :flagged
+}
+
+test "where everyone haggles in the same words, just a changed figure is flagged" (seed: u64) {
+  check_haggling(seed)
+}
+
+test "haggling that once raised false flags raises none" {
+  check_haggling(each(3801091, 3236319621129099397))
+}
+
 test "a patchwork of quotations loses no word and gets no false reference" (seed: u64) {
   var rng = random.new(seed)
   messages = honest_thread(edit rng)

@@ -71,7 +71,8 @@ pub fn find(store: Store, quote: [u8]) -> List<Run> {
   while covered < quote.size and windows.next() is some(window) {
     invariant are_sound(store, quote, found, covered) and windows.text == quote
 
-    best = longest_run(store, quote, window, found.last_items(recent_runs)) else continue
+    longest = longest_run(store, quote, window, found.last_items(recent_runs)) else continue
+    best = without_spill(store, quote, longest)
     if best.end <= covered { continue }
     before = store.source(best.source).text[..best.source_start]
     growth =
@@ -110,6 +111,20 @@ fn longest_run(store: Store, quote: [u8], window: Window, recent: [Run]) -> Run?
   })
 
   best
+}
+
+// A run that stops partway through the next speaker's words may have matched them by chance. This
+// leaves them to be looked up again, if there are enough of them for that.
+fn without_spill(store: Store, quote: [u8], run: Run) -> Run {
+  proved require run.is_genuine(store, quote) and run.has_whole_words(quote)
+  claim result.is_genuine(store, quote) and result.has_whole_words(quote)
+
+  if run.end == quote.size or quote[run.end - 1] == words.depth_change { return run }
+  offset = quote[run.start..run.end].find_last(words.depth_change) else return run
+  seam = run.start + offset + 1
+  is_spill = is_paragraph_edge(store, run, seam)
+    and words.count(quote[seam..run.end]) >= fingerprints.window_words
+  if is_spill { run.with_bounds(run.start, seam) } else { run }
 }
 
 fn better_run(newer: Run, older: Run, recent: [Run]) -> Run {

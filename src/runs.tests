@@ -60,3 +60,7 @@ test "a tie goes to the source that a reply interrupted" {
   expect found_in(["a b c d e f\n", "p q r\nx d e f\n"], "a b c\tp q r\td e f\n")
     == ["1 a b c", "2 p q r", "1? d e f"]
 }
+
+test "a speaker's words are looked up again if the run before them matched only their start" {
+  expect found_in(["a b c\na b c\n"], "a b c\ta b c\na b c\n") == ["1 a b c", "1 a b c\na b c"]
+}

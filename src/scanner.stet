@@ -12,7 +12,19 @@ pub type Block =
   | typed(Span)   // Whole lines of the body.
   | quoted(Span)  // A part of `Scan.quoted`.
 
-pub data Scan { blocks: List<Block>, typed: WordWriter, quoted: WordWriter }
+// From the position `start` of `Scan.quoted` on, the words had `depth` marks of `>` before them.
+pub data Level { start: Size, depth: Int }
+
+pub data Scan {
+  blocks: List<Block>,
+  typed: WordWriter,
+  quoted: WordWriter,
+  levels: List<Level> = [],
+}
+
+pub fn Scan.depth_at(self, position: Int) -> Int {
+  @levels[@levels.partition_point(level => level.start <= position) - 1].depth
+}
 
 pub spec fn content_of(blocks: [Block], body: [u8], quoted: [u8]) -> [Unit] {
   blocks.flat_map(block => block.content(body, quoted))
@@ -162,6 +174,10 @@ inline fn Scan.mark_before_line(edit self, depth: Int, is_blank: Bool, last_word
     @quoted.mark(words.paragraph_break)
   } else if depth != last_word_depth and last_word_depth > 0 {
     @quoted.mark(words.depth_change)
+  }
+
+  if not is_blank and depth > 0 and depth != last_word_depth {
+    @levels.push(Level { start: @quoted.size, depth })
   }
 }
 

@@ -234,3 +234,30 @@ test "honest answers to offers that look alike aren't flagged" {
 
   expect flagged_in([offers, answering(lines[each(0..lines.size)])]) == []
 }
+
+test "a lookalike is flagged at another depth, or many replies away from its neighbor" {
+  expect flagged_in([offers, "> {if_kept}\nI'll keep it.\n>> {large_refund}"]) == [raised]
+
+  remarks = List.filled_by(30, i => "Remark number {i} is here.")
+  between = List.filled_by(30, i => "{">".repeat(30 - i)} {remarks[i]}\n").join("")
+  bodies =
+    [offers] + remarks + ["{">".repeat(31)} {if_kept}\n{between}{">".repeat(31)} {large_refund}"]
+  expect flagged_in(bodies.map(body => body[..])) == [raised]
+}
+
+test "a counteroffer that's changed into the offer just above it is flagged" {
+  counter =
+    "> {if_returned}\n{small_refund}\n> {large_refund}\n>\n> {if_kept}\nThat's my last word."
+  honest = "> " + counter.replace("\n", "\n> ")
+  first = [if_returned, large_refund, if_kept].join("\n\n")
+  expect flagged_in([first, counter, honest]) == []
+  expect flagged_in([first, counter, honest.replace("$40", "$120")]) == [raised]
+}
+
+test "a neighbor that two people wrote doesn't outweigh one that fits" {
+  first = [if_kept, small_refund, "Let me know soon."].join("\n\n")
+  second = [large_refund, "Let me know soon."].join("\n\n")
+  expect flagged_in([first, second, answering([if_kept, small_refund, "Let me know soon."])]) == []
+  expect flagged_in([first, second, answering([if_kept, large_refund, "Let me know soon."])])
+    == [raised]
+}
