@@ -353,3 +353,81 @@ test "no jumble of words, prefixes and stray bytes causes a panic" (seed: u64, s
     expect thread.trim(Message { author: "A", heading: "A", body }).utf8() is not none
   }
 }
+
+// What a party might write to pass for a part of the report. Only they write "666".
+const imitations: List<Text> = [
+  "[[",
+  "]]",
+  "[",
+  "]",
+  `\`,
+  "\u{200b}",
+  "\r",
+  "\u{1b}[1G",
+  "\u{85}",
+  "\u{2028}",
+  "\u{202e}",
+  "\n#666 ",
+  "\n= #666 ",
+  "\n! differs from #666 ",
+  "\n+ #666 ",
+  " ",
+  " ",
+  " ",
+  " a ",
+  " b ",
+]
+
+fn imitation(edit rng: random.Rng, size: Size) -> List<Text> {
+  List.filled_by(size, _ => pick(edit rng, imitations))
+}
+
+// Whether each `[[` starts a word, and is closed at the end of one before the next.
+fn has_paired_marks(line: Str) -> Bool {
+  var is_open = false
+  for word in line.words() {
+    rest = word.trim_prefix("[[")
+    if rest.size < word.size {
+      if is_open { return false }
+      is_open = true
+    }
+
+    if rest.ends_with("]]") {
+      if not is_open { return false }
+      is_open = false
+    }
+
+    inner = rest.trim_suffix("]]").replace(`\[`, "").replace(`\]`, "")
+    if inner.has('[') or inner.has(']') { return false }
+  }
+
+  not is_open
+}
+
+test "no imitation of the report starts a line, makes a mark or reaches the terminal" (seed: u64) {
+  var rng = random.new(seed), thread = Thread(16)
+  var text = imitation(edit rng, 400)
+  for number in 1..=4 {
+    name = "P" + imitation(edit rng, 4).join("")
+    quoted = ">" + text.join("").replace("\n", "\n>")
+    body = if number == 1 { "{text.join("")}\n{quoted}" } else { quoted }
+    printed = thread.trim(Message { author: name, heading: name, notes: [name], body: body.bytes })
+    lines = (printed.utf8() else panic("the report isn't UTF-8")).split('\n').list()
+    expect lines.count(line => line.starts_with("#")) == 1
+      and lines.count(line => line.starts_with("+")) == 1
+    for line in lines {
+      expect line.chars.all(char => not char.is_unsafe_to_print())
+      expect not line.starts_with("= #666") and not line.starts_with("! differs from #666")
+      is_compared =
+        line.first_bytes(11).ends_with(" quoted:") or line.first_bytes(11).ends_with(" source:")
+      if is_compared { expect has_paired_marks(line) }
+      if line.starts_with("?   ") or line.starts_with("~   quoted:") {
+        expect not line.contains("[[") and not line.contains("]]")
+      }
+    }
+
+    // The next message quotes this text with a part replaced, which may be long enough to shorten.
+    start = rng.below(text.size)
+    text = text[..start] + imitation(edit rng, 5) + text[start + rng.below(text.size - start)..]
+  }
+}

@@ -76,5 +76,8 @@ trim("a huge word beside a match", ["x" * 900_000 + " p q r", "> p q r\n\n" * 50
 trim("many fragments", ["ab " * 2000] * 8 + ["> a\n\n" * 200_000])
 trim("many quotations that break off", ["p q r\n\nx y z\n\n" + "A! " * 1000 + "x" * 900_000,
                                         "> x y z\n\n> p q r\n\n" * 100_000])
-trim("a long quotation that breaks off", [" ".join(texts[:1000]) + "\n\nEnd", " ".join(texts[:1000]) + "\n\np q r",
-                                          "> " + " ".join(texts[:999]) + "\n\n> p q r" * 100_000])
+essay = prose(6000)
+trim("a long quotation that breaks off", [f"{essay}\n\np q r", f"{essay}\n\nEnd",
+                                          f"> {essay}" + "\n\n> p q r" * 100_000])
+trim("speakers who all say the same", ["a b c d\n\n" * 50_000,
+                                       "> a b c d\n>> a b c d\n>>\n>> a b c x\n" * 50_000])
