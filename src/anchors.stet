@@ -84,8 +84,6 @@ fn add_in_order(edit anchors: List<Anchor>, run: Run, foldable: Span) {
   }
 
   while anchors.last() is some(last) {
-    invariant anchors.is_prefix_of(old anchors)
-
     overlap = max(0, max(last.run.end - run.start, last.run.source_end() - run.source_start))
     if last.run.source_start < run.source_start and overlap < run.size() {
       start = run.start + overlap

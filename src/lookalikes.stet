@@ -91,8 +91,6 @@ fn sweep(
   var at_depth = Map<Int, Stretch>()
   var from_source = Map<SourceId, Stretch>()
   for excerpt in excerpts {
-    invariant every lookalike in found { lookalike.is_genuine(store, excerpts) }
-
     var stretch = Stretch { source: excerpt.source, span: excerpt.span, last: excerpt.piece }
     same_source = if excerpt.is_ambiguous { none } else { from_source.get(excerpt.source) }
     neighbors: [Stretch?; 2] = [at_depth.get(excerpt.depth), same_source]

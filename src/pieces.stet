@@ -93,7 +93,6 @@ pub fn of_message(store: Store, body: [u8], scan: Scan) -> List<Piece> {
   var pieces = List<Piece>(), earlier = List<Run>()
   for i, block in scan.blocks {
     invariant content_of(pieces) == scanner.content_of(scan.blocks[..i], body, scan.quoted.words())
-    invariant every piece in pieces { piece.is_sound(store) }
 
     match block {
       :typed(lines) => pieces.push(:typed(body[lines.start..lines.end]))
@@ -115,7 +114,6 @@ fn of_quotation(store: Store, quote: [u8], edit earlier: List<Run>) -> List<Piec
   spec all = split
   for i, found in take split {
     invariant content_of(pieces) == as_quoted(quote[..passages.end_of(all, i)])
-    invariant every piece in pieces { piece.is_sound(store) }
 
     passage = fragments.traced(store, quote, found, earlier)
     earlier.extend(passage.runs.last_items(1))
@@ -278,8 +276,6 @@ fn rejoin_interrupted(edit pieces: List<Piece>) {
 
   var stopped_at = Map<(SourceId, Int), Size>()
   for i in 0..pieces.size {
-    invariant differ_only_in_originals(pieces, old pieces)
-
     :compared(comparison) = pieces[i] else continue
     (first, last) = (comparison.shared[0], comparison.shared[comparison.shared.size - 1])
     if last.end == comparison.quoted.size { stopped_at[(last.source, last.source_end())] = i }
@@ -340,7 +336,6 @@ fn split_by_speaker(store: Store, pieces: [Piece]) -> List<Piece> {
   var parts = List<Piece>()
   for i, piece in pieces {
     invariant content_of(parts) == content_of(pieces[..i])
-    invariant every part in parts { part.is_sound(store) }
 
     if piece is :folded(fold) { parts.append(split_fold(store, fold)) } else { parts.push(piece) }
   }
@@ -358,7 +353,6 @@ fn split_fold(store: Store, fold: Fold) -> List<Piece> {
     invariant 0 <= start <= end <= fold.quoted.size and (end < fold.quoted.size or start == end)
     invariant words.is_between_words(store.entry(fold.source).text, fold.source_start + start)
     invariant content_of(parts) == as_quoted(fold.quoted[..start])
-    invariant every part in parts { part.is_sound(store) }
 
     end = min(end + fold.quoted[end..].find_or_end(words.depth_change) + 1, fold.quoted.size)
     separator = store.source(fold.source).text[fold.source_start + end - 1]

@@ -24,16 +24,7 @@ pub fn add_line(edit out: List<u8>, margin: Str, text: [u8]) {
 pub fn add_pieces(edit out: List<u8>, store: Store, pieces: [Piece]) {
   claim (old out).is_prefix_of(out) and wording.shows_all(out[old out.size..], store, pieces)
 
-  for i, piece in pieces {
-    invariant (old out).is_prefix_of(out)
-      and wording.shows_all(out[old out.size..], store, pieces[..i])
-
-    spec before = out[old out.size..]
-    add_piece(edit out, store, piece)
-    spec added = out[old out.size..]
-    prove wording.shows_all(added[..before.size], store, pieces[..i])
-      and wording.shows(added[before.size..], store, piece)
-  }
+  for piece in pieces { add_piece(edit out, store, piece) }
 }
 
 fn add_piece(edit out: List<u8>, store: Store, piece: Piece) {

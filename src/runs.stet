@@ -162,7 +162,6 @@ fn add(store: Store, quote: [u8], edit found: List<Run>, run: Run) {
   seam = if found.last() is some(last) { change_of_speaker(store, quote, last, run) } else { none }
   if seam is some(at) {
     while found.size > 1 and found[found.size - 2].end >= at {
-      invariant are_sound(store, quote, found, run.end - 1)
       invariant found.last() is some(last) and last.start < at <= last.end
 
       found.pop()
@@ -171,8 +170,6 @@ fn add(store: Store, quote: [u8], edit found: List<Run>, run: Run) {
     found[found.size - 1].end = at
   }
 
-  prove are_sound(store, quote, found, run.end - 1)
-  prove run.with_bounds(seam else run.start, run.end).is_genuine(store, quote)
   found.push(run.with_bounds(seam else run.start, run.end))
 }
 

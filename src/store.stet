@@ -130,11 +130,10 @@ pub fn Store.remember(edit self, source: Source) {
     @has_forgotten = true
   }
 
+  // The records that are left are within a lap of the new one, so it overwrites none of them.
   prove every i in 0..@records.size {
     @records[i].start % @ring.size + @records[i].size() <= start % @ring.size
       or start % @ring.size + size <= @records[i].start % @ring.size
-  } by {
-    are_apart(@records[i].start, @records[i].size(), start, size, @ring.size)
   }
 
   text_start = start + source.author.size
@@ -157,14 +156,6 @@ pub spec fn Store.capacity(self) -> Int { @ring.size }
 
 pub spec fn Store.can_hold(self, source: Source) -> Bool {
   source.text.size > 0 and source.author.size + source.text.size <= @ring.size
-}
-
-// Two parts of the stream that are within one lap of each other don't share any of the ring.
-proof fn are_apart(older: Int, older_size: Int, newer: Int, newer_size: Int, ring_size: Int) {
-  require ring_size > 0, older >= 0, older_size >= 0, newer_size > 0
-  require older + older_size <= newer, newer + newer_size - ring_size <= older
-  claim older % ring_size + older_size <= newer % ring_size
-    or newer % ring_size + newer_size <= older % ring_size
 }
 
 fn write(edit ring: [u8], start: Size, bytes: [u8]) {

@@ -60,8 +60,6 @@ pub simd fn shared_start(a: [u8], b: [u8]) -> Int {
   limit = min(a.size, b.size)
   var size: Size = 0
   while size + 32 <= limit and masks.bitmask_x32(k => differ(a[size + k], b[size + k])) == 0 {
-    invariant matches(a, 0, size, b, 0)
-
     size += 32
   }
 

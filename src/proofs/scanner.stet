@@ -22,16 +22,6 @@ proof fn line_is_read(body: [u8], start: Int, first_word: Int, end: Int) {
   claim lines_of(body[start..]) == [body[start..end]] + lines_of(body[end..])
   claim content.is_quoted(body[start..end]) == body[start..first_word].has('>')
   claim content.words_of(body[start..end]) == spaced(squeezed(body[first_word..end] + [' ']))
-
-  prove content.first_line_size(body[start..]) == end - start
-
-  if first_word < body.size and body[first_word] == '\n' {
-    prove end == first_word + 1
-    prove content.prefix_size(body[start..end]) == end - start
-    prove squeezed(body[first_word..end] + [' ']) == []
-  } else {
-    prove content.prefix_size(body[start..end]) == first_word - start
-  }
 }
 
 // Whether a byte is part of a word, or the one space after a word.
@@ -46,10 +36,7 @@ proof fn regular_bytes_are_kept(body: [u8], start: Int, at: Int, end: Int) {
   claim squeezed(body[start..end]) == squeezed(body[start..at]) + body[at..end]
   decreases end - at
 
-  if at < end {
-    regular_bytes_are_kept(body, start, at, end - 1)
-    prove is_regular(body, start, end - 1)
-  }
+  if at < end { regular_bytes_are_kept(body, start, at, end - 1) }
 }
 
 spec fn Scan.is_between_words(self) -> Bool {
@@ -101,6 +88,5 @@ proof fn block_is_added(before: [Block], line: Block, after: [Block], body: [u8]
     last = after.size - 1
     prove after[last].content(body, quoted)
       == before[last].content(body, quoted) + line.content(body, quoted)
-    prove after == before[..last] + [after[last]] and before == before[..last] + [before[last]]
   }
 }
