@@ -48,18 +48,20 @@ pub fn find(store: Store, excerpts: [Excerpt]) -> Map<Size, Lookalike> {
   var fitting = Set<Size>()
   backward = sweep(store, excerpts.reversed(), :backward, edit fitting)
   forward = sweep(store, excerpts, :forward, edit fitting)
+  var blamed = Set<(Size, Size)>()  // A piece whose figure may be changed, and its neighbor.
   for lookalike in backward + forward {
     // A neighbor at another depth is likely someone else, so it counts for less.
     if not lookalike.is_same_depth and fitting.has(lookalike.piece) { continue }
     found[lookalike.piece] = lookalike
+    if may_change_figure(lookalike) { blamed.add((lookalike.piece, lookalike.neighbor)) }
   }
 
   // Two neighbors that don't fit may each pass for the one that was changed, as "If you keep it:"
   // and "I pay $120." do. Flagging both would set them beside a pair of sources that don't fit
   // either.
-  with_figures = Set.of(found.values().filter(may_change_figure).map(lookalike => lookalike.piece))
   found.retain(
-    (piece, lookalike) => with_figures.has(piece) or not with_figures.has(lookalike.neighbor)
+    (piece, lookalike) => may_change_figure(lookalike)
+      or not blamed.has((lookalike.neighbor, piece))
   )
   found
 }

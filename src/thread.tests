@@ -261,3 +261,11 @@ test "a neighbor that two people wrote doesn't outweigh one that fits" {
   expect flagged_in([first, second, answering([if_kept, large_refund, "Let me know soon."])])
     == [raised]
 }
+
+test "one flagged lookalike doesn't excuse the next" {
+  (soon, late) =
+    ("It will reach you in ten days at most.", "It will reach you in ninety days at most.")
+  source = [if_returned, large_refund, late, if_kept, small_refund, late].join("\n\n")
+  expect flagged_in([soon, source, answering([if_kept, large_refund, soon])])
+    == [raised, "It will reach you in [[ten]] days at most."]
+}
