@@ -269,3 +269,9 @@ test "one flagged lookalike doesn't excuse the next" {
   expect flagged_in([soon, source, answering([if_kept, large_refund, soon])])
     == [raised, "It will reach you in [[ten]] days at most."]
 }
+
+test "a message isn't flagged as differing from itself when its opening is quoted twice" {
+  letter = "Hello Bob,\n\nThe lamp came with a crack in it."
+  reply = "> Hello Bob,\nIt's Robert.\n> Hello Bob,\n>\n> The lamp came with a crack in it."
+  expect flagged_in([letter, reply]) == []
+}
