@@ -249,10 +249,15 @@ fn is_same_offer(a: Paragraph, b: Paragraph) -> Bool {
   a.words.filter(word => not figures.has(word)) == b.words.filter(word => not figures.has(word))
 }
 
+// Words that are in no other paragraph.
+fn novel_words(edit rng: random.Rng, count: Size) -> List<Text> {
+  List.filled_by(count, _ => List.filled_by(8, _ => 'a' + u8(rng.below(26))).utf8_lossy())
+}
+
 // One of three stock sentences, and a paragraph that's like no other.
 fn bid(edit rng: random.Rng) -> List<Paragraph> {
   stock = words_of("I will send you {pick(edit rng, figures[..3])} as a refund this week.")
-  novel = List.filled_by(4, _ => List.filled_by(8, _ => 'a' + u8(rng.below(26))).utf8_lossy())
+  novel = novel_words(edit rng, 4)
   var pair = [stock, novel].map(words => Paragraph { depth: 0, words, has_blank_after: true })
   rng.shuffle(edit pair)
   pair
@@ -289,6 +294,24 @@ test "where everyone haggles in the same words, just a changed figure is flagged
 
 test "haggling that once raised false flags raises none" {
   check_haggling(each(3801091, 3236319621129099397))
+}
+
+test "where no two paragraphs are alike, quoting them in any order and again raises no flag" (
+  seed: u64,
+) {
+  var rng = random.new(seed), reply = List<Paragraph>()
+  letter = List.filled_by(6, _ => {
+    count = 1 + rng.below(8)
+    Paragraph { depth: 0, words: novel_words(edit rng, count), has_blank_after: true }
+  })
+
+  for _ in 0..4 {
+    excerpt = letter[rng.below(letter.size)..].first_items(1 + rng.below(letter.size))
+    reply.append(excerpt.map(paragraph => Paragraph { ..paragraph, depth: 1 }))
+    reply.push(new_paragraph(edit rng))
+  }
+
+  expect fates(edit rng, [letter, reply]).all(fate => fate is :kept | :folded)
 }
 
 test "a patchwork of quotations loses no word and gets no false reference" (seed: u64) {
