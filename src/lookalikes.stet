@@ -3,6 +3,7 @@
 // just beside nearly the same words. Within a passage the anchors see that, but a typed reply or a
 // change of depth starts a new passage.
 import ./near_matches { NearMatch }
+import ./runs { Run }
 import ./sentences
 import ./store { SourceId, Store }
 import ./words { Span }
@@ -24,6 +25,11 @@ pub data Excerpt {
   span: Span,
   is_exact: Bool,      // It would be printed with no flag.
   is_ambiguous: Bool,  // Another source has its words too.
+}
+
+// Whether a run of the excerpt's words is just where they were traced to.
+fn Excerpt.is_own_place(self, run: Run) -> Bool {
+  run.size() > 0 and run.source == @source and run.in_source(0) == @span.start
 }
 
 // Going by the piece `neighbor`, `piece` was meant to quote the words in `original`.
@@ -168,6 +174,7 @@ fn original_beyond(
     reach = text[start..left_out.end].first_items(2 * quoted.size + max_skipped_size)
     within = Span { start, end: start + words.start_of_word(reach, reach.size) }
     found = near_matches.find(store, quoted, ends_sentence, neighbor.source, within) else continue
+    if found.shared.any(run => excerpt.is_own_place(run)) { continue }
     is_copy =
       found.changes.is_empty() and sentences.is_edge(text, start + quoted.size) == ends_sentence
     return if is_copy { none } else { found }
