@@ -38,3 +38,15 @@ test "HTML and a cut-off e-mail are pointed out" {
 }
 
 expect from_text("a.txt", "\u{feff}>\u{a0}Hi").body == "> Hi".bytes
+
+// What's printed for a reply to this text, below its heading.
+fn report_on(reply: Message, first: Str) -> List<Text> {
+  var trimmer = thread.Thread(16)
+  _ = trimmer.trim(from_text("Ann", first))
+  trimmer.trim(reply).lines()[2..].map(line => line.utf8_lossy())
+}
+
+test "a reply after a line that ends in CR alone is kept" {
+  expect report_on(from_text("Bob", "> I paid you.\rI agree.\r"), "I paid you. I agree.")
+    == ["= #1 Ann, 3 words: I paid you.", "  I agree."]
+}
