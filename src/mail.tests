@@ -50,3 +50,19 @@ test "a reply after a line that ends in CR alone is kept" {
   expect report_on(from_text("Bob", "> I paid you.\rI agree.\r"), "I paid you. I agree.")
     == ["= #1 Ann, 3 words: I paid you.", "  I agree."]
 }
+
+table Line  | text: Str {
+  blank     | ""
+  typed     | "I agree."
+  quoted    | "> I paid you $50."
+  misquoted | "> I paid you $5."
+  wrapped   | "> I paid"
+}
+
+test "the report is the same however lines end" (lines: List<Line>) {
+  (first, end) = ("I paid you $50. I agree.", each("\r\n", "\r"))
+  texts = lines.map(line => line.text)
+  expected = report_on(from_text("Bob", texts.join("\n")), first)
+  expect report_on(from_text("Bob", texts.join(end)), first) == expected
+  expect report_on(from_email("From: Bob\n\n{texts.join(end)}"), first) == expected
+}
