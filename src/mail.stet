@@ -5,7 +5,7 @@ import ./thread { Message }
 
 pub fn from_text(name: Str, text: [u8]) -> Message {
   body = text.strip_prefix("\u{feff}") else text
-  Message { author: name, heading: name, body: with_plain_spaces(body) }
+  Message { author: name, heading: name, body: with_plain_spacing(body) }
 }
 
 pub fn from_email(email: [u8]) -> Message {
@@ -22,7 +22,7 @@ pub fn from_email(email: [u8]) -> Message {
     }
 
     if not body.is_empty() { body.push('\n') }
-    body.append(with_plain_spaces(text))
+    body.append(with_plain_spacing(text))
   }
 
   for file in root.attachments() {
@@ -34,5 +34,11 @@ pub fn from_email(email: [u8]) -> Message {
   Message { author: sender, heading: ([sender] + date_and_subject).join(" | "), notes, body }
 }
 
-// Mail programs swap spaces and no-break spaces as they rewrap.
-fn with_plain_spaces(text: [u8]) -> List<u8> { text.replace("\u{a0}", " ") }
+// Ends each line with LF. Mail programs also swap spaces and no-break spaces as they rewrap.
+fn with_plain_spacing(text: [u8]) -> List<u8> {
+  spaced = text.replace("\u{a0}", " ")
+  if not spaced.has('\r') { return spaced }
+
+  // A file that was converted twice has CR CR LF.
+  spaced.replace("\r\r\n", "\n").replace("\r\n", "\n").replace("\r", "\n")
+}

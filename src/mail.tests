@@ -60,7 +60,7 @@ table Line  | text: Str {
 }
 
 test "the report is the same however lines end" (lines: List<Line>) {
-  (first, end) = ("I paid you $50. I agree.", each("\r\n", "\r"))
+  (first, end) = ("I paid you $50. I agree.", each("\r\n", "\r", "\r\r\n"))
   texts = lines.map(line => line.text)
   expected = report_on(from_text("Bob", texts.join("\n")), first)
   expect report_on(from_text("Bob", texts.join(end)), first) == expected
