@@ -66,3 +66,17 @@ test "the report is the same however lines end" (lines: List<Line>) {
   expect report_on(from_text("Bob", texts.join(end)), first) == expected
   expect report_on(from_email("From: Bob\n\n{texts.join(end)}"), first) == expected
 }
+
+fn flowed_email(body: Str, delsp: Str = "no") -> Message {
+  from_email("From: Bob\nContent-Type: text/plain; format=Flowed; DelSp={delsp}\n\n{body}")
+}
+
+test "a flowed e-mail's typed line is kept, though it begins with >" {
+  expect report_on(flowed_email("> What does it cost?\n >$50"), "What does it cost?\n\n$50")
+    == ["= #1 Ann, 4 words: What does it cost?", "  \u{a0}>$50"]
+}
+
+test "a word that a flowed e-mail wraps is put together again" {
+  expect report_on(flowed_email("> 我已经支付了 \n> 120元。", delsp: "yes"), "我已经支付了120元。")
+    == ["= #1 Ann, 1 word: 我已经支付了120元。"]
+}
