@@ -1,3 +1,6 @@
+import random
+import ./scanner
+
 test "an e-mail is decoded, and its attachments are listed" {
   message = from_email("""
     From: =?utf-8?q?Zo=C3=AB?= <zoe@example.com>
@@ -79,4 +82,29 @@ test "a flowed e-mail's typed line is kept, though it begins with >" {
 test "a word that a flowed e-mail wraps is put together again" {
   expect report_on(flowed_email("> 我已经支付了 \n> 120元。", delsp: "yes"), "我已经支付了120元。")
     == ["= #1 Ann, 1 word: 我已经支付了120元。"]
+}
+
+// Writes a line as RFC 3676 says to with DelSp=yes, which may wrap it after any character.
+fn flowed_line(edit rng: random.Rng, depth: Int, text: Str) -> Text {
+  parts = text.bytes.chunks(1 + rng.below(9)).map(part => {
+    is_stuffed = part[0] is ' ' | '>' or rng.below(2) == 0
+    ">".repeat(depth) + " ".repeat(Int(is_stuffed)) + part.utf8_lossy()
+  })
+
+  parts.join(" \n") + "\n"
+}
+
+test "however a flowed e-mail is wrapped, its words stay whole, and typed or quoted" (seed: u64) {
+  var rng = random.new(seed), body = "", typed = "", quoted = ""
+  for _ in 0..8 {
+    depth = rng.below(3)
+    choices = ["I ", "paid ", "$1200 ", ">$50 ", "> "].first_items(if depth == 0 { 5 } else { 3 })
+    text = List.filled_by(rng.below(6), _ => choices[rng.below(choices.size)]).join("")
+    if depth == 0 { typed.add(text) } else { quoted.add(text) }
+    body.add(flowed_line(edit rng, depth, text.trim_end()))
+  }
+
+  scan = scanner.scan(flowed_email(body, delsp: "yes").body)
+  expect scan.typed.text().replace("\u{a0}", "").words().list() == typed.bytes.words().list()
+  expect scan.quoted.text().words().list() == quoted.bytes.words().list()
 }
