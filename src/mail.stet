@@ -1,6 +1,7 @@
 // Turns an e-mail or a text file into a message. Bytes that can't be decoded are kept as they are:
 // if they were replaced, a changed currency sign could match the one that it was changed from.
 import extra/mime
+import ./flowed
 import ./thread { Message }
 
 pub fn from_text(name: Str, text: [u8]) -> Message {
@@ -22,7 +23,7 @@ pub fn from_email(email: [u8]) -> Message {
     }
 
     if not body.is_empty() { body.push('\n') }
-    body.append(with_plain_spacing(text))
+    body.append(unflowed(part.headers, with_plain_spacing(text)))
   }
 
   for file in root.attachments() {
@@ -32,6 +33,15 @@ pub fn from_email(email: [u8]) -> Message {
   sender = root.headers.get_text("from") else "(no sender)"
   date_and_subject = ["date", "subject"].filter_map(name => root.headers.get_text(name))
   Message { author: sender, heading: ([sender] + date_and_subject).join(" | "), notes, body }
+}
+
+fn unflowed(headers: mime.Headers, take text: List<u8>) -> List<u8> {
+  if not has_parameter(headers, "format", "flowed") { return text }
+  flowed.as_plain(text, deletes_spaces: has_parameter(headers, "delsp", "yes"))
+}
+
+fn has_parameter(headers: mime.Headers, name: Str, value: Str) -> Bool {
+  headers.param_lossy("content-type", name) is some(given) and given.equals_no_case_ascii(value)
 }
 
 // Ends each line with LF. Mail programs also swap spaces and no-break spaces as they rewrap.

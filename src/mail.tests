@@ -108,3 +108,9 @@ test "however a flowed e-mail is wrapped, its words stay whole, and typed or quo
   expect scan.typed.text().replace("\u{a0}", "").words().list() == typed.bytes.words().list()
   expect scan.quoted.text().words().list() == quoted.bytes.words().list()
 }
+
+test "flowed lines are joined only where that matters, and never across a depth or a signature" {
+  expect flowed_email("It \ncosts \n >$50").body == "It \ncosts >$50".bytes
+  expect flowed_email("> Why? \nBecause.\n-- \nBob", delsp: "yes").body
+    == ">Why? \nBecause.\n-- \nBob".bytes
+}
