@@ -114,3 +114,13 @@ test "flowed lines are joined only where that matters, and never across a depth 
   expect flowed_email("> Why? \nBecause.\n-- \nBob", delsp: "yes").body
     == ">Why? \nBecause.\n-- \nBob".bytes
 }
+
+fn with_alternatives(parts: [(Str, Str)]) -> Message {
+  body = parts.map(((kind, text)) => "--b\nContent-Type: text/{kind}\n\n{text}\n").join("")
+  from_email("From: Bob\nContent-Type: multipart/alternative; boundary=b\n\n{body}--b--\n")
+}
+
+test "HTML is shown if the plain version is blank" {
+  message = with_alternatives([("plain", ""), ("html", "<p>I will pay $500")])
+  expect message.body == "<p>I will pay $500".bytes
+}
