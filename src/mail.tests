@@ -124,3 +124,11 @@ test "HTML is shown if the plain version is blank" {
   message = with_alternatives([("plain", ""), ("html", "<p>I will pay $500")])
   expect message.body == "<p>I will pay $500".bytes
 }
+
+test "if any version of an e-mail has words, one is shown, and the plain one is preferred" {
+  (plain, html) = (each("", " \r\n", "\u{a0}", "Yes"), each("", "<p>Yes"))
+  var parts: List<(Str, Str)> = [("plain", plain), ("html", html)]
+  if each(false, true) { parts.reverse() }
+  expected = if plain == "Yes" { plain } else { html }
+  expect with_alternatives(parts).body.trim() == expected.bytes
+}
