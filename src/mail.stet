@@ -11,8 +11,30 @@ pub fn from_text(name: Str, text: [u8]) -> Message {
 
 pub fn from_email(email: [u8]) -> Message {
   (root, problems) = mime.parse(email, mime.Limits {})
-  var body = List<u8>(), notes = problems.map(problem => "text may be missing: {problem}")
-  for part in root.body_parts("text/plain") {
+  var notes = problems.map(problem => "text may be missing: {problem}")
+  var version = read_version(root, "text/plain")
+  if version.body.trim().is_empty() { version = read_version(root, "text/html") }
+  notes.extend(version.notes)
+  for file in root.attachments() {
+    notes.push("attachment: {file.headers.file_name() else file.headers.content_type()}")
+  }
+
+  sender = root.headers.get_text("from") else "(no sender)"
+  date_and_subject = ["date", "subject"].filter_map(name => root.headers.get_text(name))
+  Message {
+    author: sender,
+    heading: ([sender] + date_and_subject).join(" | "),
+    notes,
+    body: take version.body,
+  }
+}
+
+// An e-mail may have its text in several versions.
+data Version { body: List<u8>, notes: List<Text> }
+
+fn read_version(root: mime.Part, preferred_type: Str) -> Version {
+  var body = List<u8>(), notes = List<Text>()
+  for part in root.body_parts(preferred_type) {
     if part.headers.content_type() == "text/html" {
       notes.push("HTML is shown as it is, and its quotations aren't checked")
     }
@@ -26,13 +48,7 @@ pub fn from_email(email: [u8]) -> Message {
     body.append(unflowed(part.headers, with_plain_spacing(text)))
   }
 
-  for file in root.attachments() {
-    notes.push("attachment: {file.headers.file_name() else file.headers.content_type()}")
-  }
-
-  sender = root.headers.get_text("from") else "(no sender)"
-  date_and_subject = ["date", "subject"].filter_map(name => root.headers.get_text(name))
-  Message { author: sender, heading: ([sender] + date_and_subject).join(" | "), notes, body }
+  Version { body, notes }
 }
 
 fn unflowed(headers: mime.Headers, take text: List<u8>) -> List<u8> {
