@@ -132,3 +132,20 @@ test "if any version of an e-mail has words, one is shown, and the plain one is 
   expected = if plain == "Yes" { plain } else { html }
   expect with_alternatives(parts).body.trim() == expected.bytes
 }
+
+// The reference to all of a message that has this From field.
+fn reference_to(sender: Str) -> Text {
+  var trimmer = thread.Thread(16)
+  _ = trimmer.trim(from_email("From: {sender}\n\nI disagree."))
+  trimmer.trim(from_text("Ann", "> I disagree.")).lines()[2].utf8_lossy()
+}
+
+test "a sender's name can't pass for another's address, or for the rest of a reference" {
+  expect reference_to("=?utf-8?q?Ann_=3Cann=40x=3E?= <bob@x>")
+    == "= #1 Ann ann x <bob@x>, 2 words: I disagree."
+  expect reference_to("Ann, 2 words: I agree. = #1 Bob") == "= #1 Ann, 2 words: I disagree."
+}
+
+test "a long name isn't repeated in each reference" {
+  expect reference_to("x".repeat(9000) + " <bob@x>").size < 200
+}
