@@ -1,3 +1,4 @@
+import codec
 import random
 import ./scanner
 
@@ -148,4 +149,32 @@ test "a sender's name can't pass for another's address, or for the rest of a ref
 
 test "a long name isn't repeated in each reference" {
   expect reference_to("x".repeat(9000) + " <bob@x>").size < 200
+}
+
+table NamePart | text: Str {
+  name         | "Zoë "
+  address      | "<ann@x>"
+  count        | ", 2 words: "
+  wide_count   | "，2 words："
+  number       | " = #1 "
+  doubt        | " (among others)"
+  date         | " | Mon"
+  quote        | "\""
+  open         | "<"
+  close        | ">"
+}
+
+test "whatever the From field has, a reference is short and all of its marks are the report's" (
+  parts: List<NamePart>,
+  is_encoded: Bool,
+) {
+  text = parts.first_items(8).map(part => part.text).join("").repeat(each(1, 50))
+  line = reference_to(if is_encoded { "=?utf-8?b?{codec.base64(text)}?= <bob@x>" } else { text })
+  name = line.trim_prefix("= #1 ").trim_suffix(", 2 words: I disagree.").trim_prefix("(no sender)")
+  expect name.size < 400 and not name.chars.any(char => ",:，：#=|()".contains("{char}"))
+  (shown, address) = name.cut('<')
+  expect not shown.has('>')
+  if address is some(rest) {
+    expect not shown.has('@') and not rest.has('<') and rest.find('>') == rest.size - 1
+  }
 }
