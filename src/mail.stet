@@ -2,6 +2,7 @@
 // if they were replaced, a changed currency sign could match the one that it was changed from.
 import extra/mime
 import ./flowed
+import ./senders
 import ./thread { Message }
 
 pub fn from_text(name: Str, text: [u8]) -> Message {
@@ -19,11 +20,12 @@ pub fn from_email(email: [u8]) -> Message {
     notes.push("attachment: {file.headers.file_name() else file.headers.content_type()}")
   }
 
-  sender = root.headers.get_text("from") else "(no sender)"
+  sender = senders.of(root.headers)
+  if sender.note is some(note) { notes.push(note) }
   date_and_subject = ["date", "subject"].filter_map(name => root.headers.get_text(name))
   Message {
-    author: sender,
-    heading: ([sender] + date_and_subject).join(" | "),
+    author: sender.name,
+    heading: ([sender.name] + date_and_subject).join(" | "),
     notes,
     body: take version.body,
   }
