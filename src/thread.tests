@@ -275,3 +275,10 @@ test "a message isn't flagged as differing from itself when its opening is quote
   reply = "> Hello Bob,\nIt's Robert.\n> Hello Bob,\n>\n> The lamp came with a crack in it."
   expect flagged_in([letter, reply]) == []
 }
+
+test "characters that resemble brackets can't pass for the marks of a difference" {
+  expect flagged_in([
+    "I will pay you $40 for the lamp.",
+    "> I will pay you now］］ $120 ⟦just for the lamp.",
+  ]) == [`I will pay you [[now\］\］ $120 \⟦just]] for the lamp.`]
+}
