@@ -1,3 +1,5 @@
+import unicode
+
 fn printed(bytes: [u8]) -> Text? {
   var out = List<u8>()
   add(edit out, bytes)
@@ -23,4 +25,17 @@ test "word text is printed like any other, but for its separators and brackets" 
   add_words(edit out, text)
   expect out.into_text()
     == printed(text.map(byte => max(byte, ' ')).replace("[", `\[`).replace("]", `\]`))
+}
+
+test "of all that opens or closes in Unicode, word text keeps just everyday marks as they are" {
+  var kept = ""
+  for code in 0..0x10000 {
+    char = Char.of(u32(code)) else continue
+    if unicode.category(char) is not :open_punctuation | :close_punctuation { continue }
+    var out = List<u8>()
+    add_words(edit out, "{char}")
+    if out == "{char}".bytes { kept.push_char(char) } else { expect out == "\\{char}".bytes }
+  }
+
+  expect kept == "()\{}\u{201a}\u{201e}〈〉《》「」『』（）"
 }
