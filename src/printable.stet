@@ -1,5 +1,6 @@
 // Makes a party's bytes safe to print within one line. What's unsafe is escaped and not replaced,
 // so that two different bytes never look alike.
+import unicode
 
 const plain = ascii_set_where(c => c is ' '..='~' | '\t')
 const plain_in_words = ascii_set_where(c => c is ' '..='~' and c != '[' and c != ']')
@@ -15,7 +16,8 @@ pub spec fn escaped(bytes: [u8], in_words: Bool) -> [u8] {
   if in_words and first <= ' ' { return [' '] + escaped(bytes[1..], in_words) }
   if in_words and first is '[' | ']' { return ['\\', first] + escaped(bytes[1..], in_words) }
   if safe_char_size(bytes[..min(bytes.size, 4)]) is some(size) {
-    return bytes[..size] + escaped(bytes[size..], in_words)
+    is_marked = in_words and resembles_bracket(bytes[..min(bytes.size, 4)])
+    return (if is_marked { ['\\'] } else { [] }) + bytes[..size] + escaped(bytes[size..], in_words)
   }
 
   digits = "0123456789abcdef"
@@ -54,7 +56,11 @@ pub fn add(edit out: List<u8>, bytes: [u8]) {
     end = bytes.skip(at, plain)
     proof plain_bytes_are_kept(bytes, at, end, false)
     out.extend(bytes[at..end])
-    at = if end < bytes.size { end + add_unusual(edit out, bytes[end..]) } else { end }
+    at = if end < bytes.size {
+      end + add_unusual(edit out, bytes[end..], in_words: false)
+    } else {
+      end
+    }
   }
 }
 
@@ -90,10 +96,11 @@ spec fn is_harmless(byte: u8) -> Bool { byte == '\t' or (byte >= ' ' and byte !=
 
 // Adds the first character, or else an escape for the first byte, and returns how many bytes it
 // took.
-fn add_unusual(edit out: List<u8>, bytes: [u8]) -> Size {
+fn add_unusual(edit out: List<u8>, bytes: [u8], in_words: Bool) -> Size {
   require not bytes.is_empty()
 
   if safe_char_size(bytes.first_items(4)) is some(size) {
+    if in_words and resembles_bracket(bytes.first_items(4)) { out.push('\\') }
     out.extend(bytes[..size])
     return size
   }
@@ -108,7 +115,7 @@ fn add_unusual_in_words(edit out: List<u8>, text: [u8]) -> Size {
   match text[0] {
     '[' | ']' => out.extend(['\\', text[0]])
     0..=' ' => out.push(' ')
-    else => return add_unusual(edit out, text)
+    else => return add_unusual(edit out, text, in_words: true)
   }
 
   1
@@ -118,6 +125,14 @@ fn add_unusual_in_words(edit out: List<u8>, text: [u8]) -> Size {
 fn safe_char_size(bytes: [u8]) -> Size? {
   (char, size) = try bytes.decode_char(0)
   if char.is_unsafe_to_print() { none } else { size }
+}
+
+// Whether the bytes begin with an opening or closing mark, other than an everyday quotation mark or
+// parenthesis.
+fn resembles_bracket(bytes: [u8]) -> Bool {
+  (char, _) = bytes.decode_char(0) else return false
+  unicode.category(char) is :open_punctuation | :close_punctuation
+    and char is not '\u{201a}' | '\u{201e}' | '〈'..='』' | '（' | '）'
 }
 
 fn hex_digit(value: u8) -> u8 {

@@ -16,6 +16,12 @@ test "any bytes become text that's safe to print" (bytes: List<u8>, chars: Text)
   expect text.chars.all(char => char == '\t' or not char.is_unsafe_to_print())
 }
 
+const everyday_marks = "()\{}\u{201a}\u{201e}〈〉《》「」『』（）"
+
+fn opens_or_closes(char: Char) -> Bool {
+  unicode.category(char) is :open_punctuation | :close_punctuation
+}
+
 test "word text is printed like any other, but for its separators and brackets" (
   bytes: List<u8>,
   chars: Text,
@@ -23,19 +29,25 @@ test "word text is printed like any other, but for its separators and brackets" 
   text = concat([bytes, "[\u{200b}[", chars, "]]"])
   var out = List<u8>()
   add_words(edit out, text)
-  expect out.into_text()
-    == printed(text.map(byte => max(byte, ' ')).replace("[", `\[`).replace("]", `\]`))
+  plain_text = printed(text.map(byte => max(byte, ' '))) else panic("the output isn't UTF-8")
+  var expected = ""
+  for char in plain_text.chars {
+    if opens_or_closes(char) and not everyday_marks.contains("{char}") { expected.push('\\') }
+    expected.push_char(char)
+  }
+
+  expect out == expected.bytes
 }
 
 test "of all that opens or closes in Unicode, word text keeps just everyday marks as they are" {
   var kept = ""
   for code in 0..0x10000 {
     char = Char.of(u32(code)) else continue
-    if unicode.category(char) is not :open_punctuation | :close_punctuation { continue }
+    if not opens_or_closes(char) { continue }
     var out = List<u8>()
     add_words(edit out, "{char}")
     if out == "{char}".bytes { kept.push_char(char) } else { expect out == "\\{char}".bytes }
   }
 
-  expect kept == "()\{}\u{201a}\u{201e}〈〉《》「」『』（）"
+  expect kept == everyday_marks
 }
