@@ -282,3 +282,11 @@ test "characters that resemble brackets can't pass for the marks of a difference
     "> I will pay you now］］ $120 ⟦just for the lamp.",
   ]) == [`I will pay you [[now\］\］ $120 \⟦just]] for the lamp.`]
 }
+
+test "a part of a sentence says when its words could be someone else's" {
+  (refusal, twist) = ("I will not accept store credit.", "I will gladly accept store credit.")
+  expect last_report([refusal, twist, "> accept store credit."])[0]
+    == "~ cuts a sentence of #2 Bob (among others)"
+  expect last_report([twist, twist, "> I will gladly\nGood.\n> accept store credit."])[0]
+    == "= #2 Bob (among others): I will gladly"
+}
