@@ -290,3 +290,15 @@ test "a part of a sentence says when its words could be someone else's" {
   expect last_report([twist, twist, "> I will gladly\nGood.\n> accept store credit."])[0]
     == "= #2 Bob (among others): I will gladly"
 }
+
+fn as_words(bits: [Bool]) -> Text { bits.map(bit => "{bit}").join(" ") }
+
+test "an exact quotation says that it has other sources just when it does" (
+  first: [Bool; 9],
+  second: [Bool; 9],
+) {
+  (ann, bob) = (as_words(first), as_words(second))
+  (start, size) = (each(0..3), each(3..7))
+  quoted = as_words(first[start..start + size])
+  expect last_report([ann, bob, "> {quoted}"])[0].contains("(among others)") == bob.contains(quoted)
+}
