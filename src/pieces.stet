@@ -45,6 +45,9 @@ pub data Comparison {
 
 pub fn Comparison.is_unchanged(self) -> Bool { @shared[0].size() == @quoted.size }
 
+// Whether another source was found to have all of the quoted words too.
+pub fn Comparison.is_ambiguous(self) -> Bool { @is_unchanged() and @shared[0].is_ambiguous }
+
 // Whether there's nothing to flag, as in half of a sentence that a reply interrupted.
 pub fn Comparison.is_exact(self) -> Bool { @is_unchanged() and @original.size() == @quoted.size }
 

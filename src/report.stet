@@ -51,7 +51,7 @@ fn add_reference(edit out: List<u8>, store: Store, fold: Fold) {
 
   out.extend("= ")
   add_name(edit out, store, fold.source)
-  if fold.is_ambiguous { out.extend(" (among others)") }
+  add_doubt(edit out, fold.is_ambiguous)
   count = words.count(fold.quoted)
   out.extend(", {count.with_noun("word", "words")}:")
   if count <= 2 * preview_words + 1 {
@@ -72,6 +72,7 @@ fn add_comparison(edit out: List<u8>, store: Store, comparison: Comparison) {
   if comparison.is_exact() {
     out.extend("= ")
     add_name(edit out, store, comparison.source)
+    add_doubt(edit out, comparison.is_ambiguous())
     out.push(':')
     add_words(edit out, quoted)
     out.push('\n')
@@ -86,6 +87,7 @@ fn add_comparison(edit out: List<u8>, store: Store, comparison: Comparison) {
 
   out.extend("{flag} {verdict} ")
   add_name(edit out, store, comparison.source)
+  add_doubt(edit out, comparison.is_ambiguous())
 
   out.extend("\n{flag}   quoted:")
   in_quote = comparison.shared.map(run => Span { start: run.start, end: run.end })
@@ -128,6 +130,10 @@ fn add_name(edit out: List<u8>, store: Store, id: SourceId) {
   if source.is_secondhand { out.extend("the unchecked quotation in ") }
   out.extend("#{source.message} ")
   printable.add(edit out, source.author)
+}
+
+fn add_doubt(edit out: List<u8>, is_ambiguous: Bool) {
+  if is_ambiguous { out.extend(" (among others)") }
 }
 
 type Differences = in_full | shortened

@@ -45,17 +45,25 @@ pub spec fn name(store: Store, id: SourceId) -> [u8] {
   credit.bytes + signed_decimal(entry.message) + " " + escaped(entry.author, in_words: false)
 }
 
+pub spec fn doubt(is_ambiguous: Bool) -> [u8] {
+  if is_ambiguous { " (among others)".bytes } else { [] }
+}
+
 pub spec fn reference(store: Store, fold: Fold) -> [u8] {
-  doubt = if fold.is_ambiguous { " (among others)" } else { "" }
   count = fold.quoted.count(byte => byte <= ' ')
-  "= ".bytes + name(store, fold.source) + doubt + ", " + decimal_with_commas(count) + " word"
+  "= ".bytes
+    + name(store, fold.source)
+    + doubt(fold.is_ambiguous)
+    + ", "
+    + decimal_with_commas(count)
+    + " word"
 }
 
 // It has no flag only if its first run has all of its words, and all of their sentences.
 pub spec fn compared(store: Store, comparison: Comparison) -> [u8] {
   (quoted, shared, original) = (comparison.quoted, comparison.shared, comparison.original)
-  source = name(store, comparison.source)
   is_unchanged = shared.first() is some(run) and run.end - run.start == quoted.size
+  source = name(store, comparison.source) + doubt(is_unchanged and shared[0].is_ambiguous)
   if is_unchanged and original.end - original.start == quoted.size {
     return "= ".bytes + source + ":" + unmarked(quoted) + "\n"
   }
