@@ -302,3 +302,8 @@ test "an exact quotation says that it has other sources just when it does" (
   quoted = as_words(first[start..start + size])
   expect last_report([ann, bob, "> {quoted}"])[0].contains("(among others)") == bob.contains(quoted)
 }
+
+test "a date that's cropped after an abbreviation is flagged" {
+  expect flagged_in(["I will pay by Thurs. March 25.", "> I will pay by Thurs."])
+    == ["I will pay by Thurs."]
+}
