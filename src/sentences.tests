@@ -33,3 +33,26 @@ test "a search gives up in endless text" {
   expect edge_before(text, 2009) == 0
   expect edge_after(text, 2009) == text.size
 }
+
+test "an abbreviation in a price or a date ends no sentence, whatever is joined to its front" {
+  front = each("", "(", "[", "\"", "\u{201e}", "Mon.-", "Jan./", "15.–")
+  figure = each(
+    "Tues. March 5",
+    "Thurs. March 5",
+    "Sept. Friday",
+    "17. März",
+    "10:30a.m. Friday",
+    "U.S.A. Dollars",
+    "approx. EUR 50",
+    "Approx. EUR 50",
+    "max. USD 50",
+    "excl. VAT",
+  )
+
+  expect split("It is {front}{figure}\n") == ["It is {front}{figure}"]
+}
+
+test "a price or a date may end a sentence" {
+  figure = each("$12.50", "2027-01-15", "15/01/27", "15.01.2027", "5 March", "($50)", "it's")
+  expect split("It is {figure}. Thanks\n") == ["It is {figure}.", "Thanks"]
+}
