@@ -307,3 +307,7 @@ test "a date that's cropped after an abbreviation is flagged" {
   expect flagged_in(["I will pay by Thurs. March 25.", "> I will pay by Thurs."])
     == ["I will pay by Thurs."]
 }
+
+test "a price that's changed into another of the thread's is shown, though nothing gives it away" {
+  expect last_report([offers, "I'll keep it.\n> {large_refund}"])[1].contains("$120")
+}
