@@ -314,6 +314,17 @@ test "where no two paragraphs are alike, quoting them in any order and again rai
   expect fates(edit rng, [letter, reply]).all(fate => fate is :kept | :folded)
 }
 
+test "every figure in a quotation of part of a message is printed, changed or not" (seed: u64) {
+  var rng = random.new(seed), thread = Thread(16), prices = copy figures
+  rng.shuffle(edit prices)
+  offer = new_paragraph(edit rng)
+  letter = offers(edit rng, offer, prices)
+  quoted = Paragraph { ..letter[rng.below(letter.size)], depth: 1 }
+  _ = report_on(edit rng, edit thread, [letter])
+  printed = words_of(report_on(edit rng, edit thread, [letter, [quoted]]))
+  expect printed.filter(word => figures.has(word)) == quoted.words.filter(word => figures.has(word))
+}
+
 test "a patchwork of quotations loses no word and gets no false reference" (seed: u64) {
   var rng = random.new(seed)
   messages = honest_thread(edit rng)
