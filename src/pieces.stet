@@ -29,6 +29,10 @@ pub data Fold {
   original: [u8],
 } where words.are_same(quoted, original)
 
+pub fn Fold.is_whole_message(self, store: Store) -> Bool {
+  @quoted.size == store.source(@source).text.size
+}
+
 fn Fold.span_in_source(self) -> Span {
   Span { start: @source_start, end: @source_start + @quoted.size }
 }
@@ -323,7 +327,7 @@ fn with_lookalikes_flagged(store: Store, scan: Scan, take pieces: List<Piece>) -
 
 fn quotes_part_of_source(store: Store, piece: Piece) -> Bool {
   match piece {
-    :folded(fold) => fold.quoted.size < store.source(fold.source).text.size
+    :folded(fold) => not fold.is_whole_message(store)
     :compared(_) => true
     :typed(_) | :unmatched(_) => false
   }

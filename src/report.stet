@@ -2,13 +2,11 @@
 // put there.
 import ./fingerprints
 import ./pieces { Comparison, Fold, Piece }
+import ./previews
 import ./printable
 import ./store { SourceId, Store }
 import ./wording
 import ./words { Span }
-
-// A reference shows this many words from each end of its passage.
-const preview_words = 3
 
 // Of a long stretch of a source that a quotation left out, about this much is shown at each end.
 const omission_preview_size = 200
@@ -48,20 +46,16 @@ fn add_typed(edit out: List<u8>, lines: [[u8]]) {
 
 fn add_reference(edit out: List<u8>, store: Store, fold: Fold) {
   claim (old out + wording.reference(store, fold)).is_prefix_of(out)
+  claim out.ends_with(
+    wording.unmarked(previews.of(fold.quoted, fold.is_whole_message(store))) + "\n"
+  )
 
   out.extend("= ")
   add_name(edit out, store, fold.source)
   add_doubt(edit out, fold.is_ambiguous)
   count = words.count(fold.quoted)
   out.extend(", {count.with_noun("word", "words")}:")
-  if count <= 2 * preview_words + 1 {
-    add_words(edit out, fold.quoted)
-  } else {
-    head_end = words.step_forward(fold.quoted, 0, preview_words)
-    tail_start = words.step_back(fold.quoted, fold.quoted.size, preview_words)
-    add_words(edit out, concat([fold.quoted[..head_end], "… ", fold.quoted[tail_start..]]))
-  }
-
+  add_words(edit out, previews.of(fold.quoted, fold.is_whole_message(store)))
   out.push('\n')
 }
 

@@ -110,6 +110,10 @@ fn read_report(report: Str, messages: [List<Paragraph>]) -> List<Fate> {
     (fate, covered) = read_line(line, words[found.size..]) else continue
     expect words[found.size..].first_items(covered.size) == covered
     if line.strip_prefix("= ") is some(name) { expect wrote(earlier[index_of(name)], covered) }
+    if fate == :folded and line[2..].cut(':') is (name, some(preview)) {
+      expect words_of(preview) == expected_preview(earlier[index_of(name)], covered)
+    }
+
     found.grow_by(covered.size, fate)
   }
 
@@ -143,15 +147,26 @@ fn read_line(line: Str, upcoming: [Text]) -> (Fate, List<Text>)? {
 
   (label, some(text)) = (try line.strip_prefix("= ")).cut(':') else panic("a reference has no text")
   count = label.cut(',').1 else return (:repeated, words_of(text))
-  covered = upcoming[..try words_of(count)[0].to_int()]
-  (head, tail) = text.cut_text("…")
-  if tail is some(end) {
-    expect words_of(head) == covered.first_items(3) and words_of(end) == covered.last_items(3)
-  } else {
-    expect words_of(head) == covered
+  (:folded, upcoming[..try words_of(count)[0].to_int()])
+}
+
+// A reference shows three words at each end, and each figure with a word on each side, unless it's
+// to all of a long message.
+fn expected_preview(message: [Paragraph], covered: [Text]) -> List<Text> {
+  is_whole = covered.size == typed_in(message).sum(paragraph => paragraph.words.size)
+  has_figures = not is_whole or covered.join(" ").size < 200
+  var preview = List<Text>()
+  for i, word in covered {
+    is_near_figure = covered[max(i - 1, 0)..min(i + 2, covered.size)].any(near => figures.has(near))
+    is_at_end = covered.size <= 7 or i < 3 or i >= covered.size - 3
+    if is_at_end or (has_figures and is_near_figure) {
+      preview.push(word)
+    } else if preview[preview.size - 1] != "…" {
+      preview.push("…")
+    }
   }
 
-  (:folded, covered)
+  preview
 }
 
 test "an honest thread is recognized through any rewrapping" (seed: u64) {
@@ -321,7 +336,8 @@ test "every figure in a quotation of part of a message is printed, changed or no
   letter = offers(edit rng, offer, prices)
   quoted = Paragraph { ..letter[rng.below(letter.size)], depth: 1 }
   _ = report_on(edit rng, edit thread, [letter])
-  printed = words_of(report_on(edit rng, edit thread, [letter, [quoted]]))
+  report = report_on(edit rng, edit thread, [letter, [quoted]])
+  printed = words_of(report.cut_text(" words:").1 else panic("it wasn't folded"))
   expect printed.filter(word => figures.has(word)) == quoted.words.filter(word => figures.has(word))
 }
 

@@ -14,8 +14,11 @@ const complaint = "The lamp came broken. I paid $120 for it on\n3 March 2027. Pl
 test "a rewrapped quotation becomes a reference" {
   reply =
     "Sorry.\n\n> The lamp came\n>> broken. I paid $120 for it on 3 March 2027.\n>Please refund me."
-  expect last_report([complaint, reply])
-    == ["  Sorry.", "", "= #1 Ann, 16 words: The lamp came … Please refund me."]
+  expect last_report([complaint, reply]) == [
+    "  Sorry.",
+    "",
+    "= #1 Ann, 16 words: The lamp came … paid $120 for … on 3 March 2027. Please refund me.",
+  ]
 }
 
 test "a changed price is flagged each time that it's quoted" {
