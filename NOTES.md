@@ -2,9 +2,15 @@
 
 ## Open questions
 - **What does a thread look like?** SPEC.md doesn't say. It's taken to be an mbox file, or a file for each message, oldest first. A transcript that's split at `From:` lines isn't read, since a party could type such a line and so forge a message.
+- **Does the marketplace's export escape `From ` lines?** An mbox is taken to have `>` added to each such line of a body. In one that doesn't, as Mutt and Dovecot write, a party can forge a message, or lose a line, by typing what looks like a separator. Files for each message have no such risk.
 - **Is a line without `>` ever a quotation?** Some mail programs copy the earlier message below "Original Message", with no prefix. A reply that's typed into such a copy can't be told from it, so all of it is kept, unchecked, as its sender's words.
+- **Is a line with `>` ever typed?** Only a format=flowed e-mail can say so. Elsewhere a typed `>$50` is a quotation of `$50`, and is folded if an earlier message has that. A `>` that's slipped in before a quoted price at the start of a line is dropped too. The alternative is to flag every line that has `>` just before a figure, honest or not.
 - **Should a misquotation be folded when it's quoted again?** It then matches earlier text, but a changed price is "always shown". So it's shown and flagged every time, even in the message of someone who only passed it on. So is a quotation of a message that's missing from the middle of the thread.
-- **Is it a change if the result is exactly another sentence of the thread?** Only the quotations around it can tell. It's flagged if they lead up to a different price, though someone who honestly skipped from one offer to another gets the same flag. With no such neighbor, it's an exact quotation of the other sentence, and is folded. Should a reference always show its figures?
+- **Is it a change if the result is exactly another sentence of the thread?** Only the quotations around it can tell. It's flagged if they lead up to a different price, though someone who honestly skipped from one offer to another gets the same flag. With no such neighbor, it's an exact quotation of the other sentence, and is folded into a reference that shows its figures.
+- **Should every reference show its figures?** One to a whole message of over 200 bytes doesn't, or each reply would repeat every invoice and signature. So a quotation that was changed into the whole of another such message only shows by its number. Amounts in words, such as "ninety", aren't shown either.
+- **How many false flags are acceptable?** Where people repeat whole sentences such as "No." and reply inline, an honest quotation may be set beside the wrong copy and flagged. The alternative lets some changed quotations pass.
+- **How far apart may the halves of a sentence be quoted?** Neither is flagged as cut if the same message goes on to quote the other, however much later. So "It cost €1" is printed with no flag if "500" is quoted far below.
+- **Are reports read where long lines wrap?** Lines aren't wrapped, so a party who guesses the window's width can make their words seem to start a line. `less -S` prevents that.
 
 ## Rules that must always hold
 1. Nothing is folded away unless the message that the reference names has exactly those words, in that order.
@@ -16,15 +22,17 @@
 7. Nothing that a party writes can pass for a heading, a reference, a flag or the marks of a difference, or control the terminal.
 
 ## Other rules
-- Words are separated by spaces, no-break spaces, line ends and ASCII control characters. Case and punctuation count. Text that has no spaces, such as Chinese, is flagged if it's been rewrapped.
-- Any line that begins with `>`, even after spaces, is a quotation, and that `>` isn't printed. So is a typed `>$50`.
-- A full stop ends a sentence only before a capital, and not after what may be an abbreviation, such as `Jan.` or `3.`. A blank line always ends one, and a line end alone never does.
+- A line ends with LF, CR LF or CR.
+- Words are separated by spaces, no-break spaces (U+00A0 only), line ends and ASCII control characters. Case and punctuation count. Text that has no spaces, such as Chinese, is flagged if it's been rewrapped, except by format=flowed with DelSp=yes, whose wrapped lines are joined.
+- Any line that begins with `>`, even after spaces, is a quotation, and that `>` isn't printed. If a format=flowed e-mail marks the line as typed, it's kept unchecked, after a no-break space.
+- A full stop ends a sentence only before a capital, and not after what may be an abbreviation, such as `Jan.`, `approx.` or `3.`. A blank line always ends one, and a line end alone never does.
+- A reference shows three words from each end, and each figure with a word on each side. A figure is a word that has an ASCII digit, or begins like an English day or month.
 - The word on each side of a difference is shown too, with its sentence.
 - A stretch of quotation at one depth is checked against one message, in order. Words that were moved, or brought in from another message, are differences. Whole messages may follow one another at one depth.
 - An exact quotation is flagged as a changed one if its neighbor breaks off within 3 sentences and 300 bytes of nearly the same words. A `note:` line then says where its exact words are. "Nearly" allows changes of up to four words each, to any words with a digit and a third of the rest. The two have to share a word, or both begin with a number.
 - A quotation's neighbors are the nearest ones each way at its depth. If it fits neither, the nearest from its own message count too.
 - Where either of two such neighbors could be the changed one, both are flagged, unless one would differ only in lowercase words and the other in more, such as a digit.
-- Where several messages have the same words, a reference names one that was just being quoted, or else the newest. If that guess is wrong, an honest quotation may be flagged.
+- Where several messages have the same words, a reference names one that was just being quoted, or else the newest, and says "(among others)". If that guess is wrong, an honest quotation may be flagged.
 - A lookup tries the 64 newest places with its fingerprint.
 - A quotation of one or two words is traced only if it's a whole paragraph, carries on from a quotation just before it, or is in the first 4 KiB of one of the last 8 messages.
 - A passage counts as matching nothing if less than a third of it matches, in runs of under 40 bytes.
@@ -32,6 +40,7 @@
 - The first message's quotations are flagged there and then remembered. A reference to them says "the unchecked quotation in #1".
 - The oldest messages are forgotten first, each one whole. One whose own words don't fit in the store isn't remembered.
 - All the files of one run are one thread, in the order given. Dates aren't used to sort it.
-- An e-mail's plain text is preferred. One that has only HTML is printed as it is, with a note.
+- An e-mail's plain text is preferred, and isn't compared with its HTML. If it's missing or blank, the HTML is printed as it is, with a note.
+- A sender is the first mailbox in the From field, with up to 64 bytes of its name and 254 of its address. Unusual punctuation becomes a space in the name, and `?` in the address. A `+` line gives the whole field if that leaves something out.
 - In quoted words and their sources, a party's `[` and `]` are printed as `\[` and `\]`. Typed lines keep theirs as they are.
 - Control characters, direction marks and bytes that aren't UTF-8 are printed as `\x1b` and the like. Blank space at the end of a message is dropped.

@@ -47,7 +47,7 @@ pub fn Thread.trim(edit self, message: Message) -> List<u8> {
   claim pieces.content_of(shown) == content.of_body(said)
   claim every piece in shown { piece.is_sound(old @store) }
 
-  // They're just what's printed between the heading and the notes.
+  // They're printed in order between the heading and the notes.
   spec above = heading_line(old @message_count + 1, message.heading)
   spec below = note_lines(message.notes)
   claim result.starts_with(above)

@@ -1,10 +1,10 @@
 // What the report has to say about each piece, defined for claims. None of this is compiled. It
-// leaves out what no rule relies on, such as a reference's preview.
+// gives only the start of a reference or a comparison, and permits anything after that.
 import ./pieces { Comparison, Fold, Piece }
 import ./printable { escaped }
 import ./store { SourceId, Store }
 
-// Whether the report shows each of the pieces in turn, and nothing else.
+// Whether the report shows each of the pieces in turn.
 pub spec fn shows_all(report: [u8], store: Store, pieces: [Piece]) -> Bool {
   decreases pieces.size
 
