@@ -116,6 +116,26 @@ test "flowed lines are joined only where that matters, and never across a depth 
     == ">Why? \nBecause.\n-- \nBob".bytes
 }
 
+const offer = "I can refund $80 by 15 January."
+
+test "a changed quotation that's pasted into a flowed e-mail is flagged" {
+  reply = "You wrote:\n > I can refund $180 by 15 January.\nAgreed. The repair costs\n >$50 anyway."
+  expect report_on(flowed_email(reply), offer) == [
+    "  You wrote:",
+    "! differs from #1 Ann",
+    "!   quoted: I can refund [[$180]] by 15 January.",
+    "!   source: I can refund [[$80]] by 15 January.",
+    "  Agreed. The repair costs",
+    "  \u{a0}>$50 anyway.",
+  ]
+}
+
+test "the rest of a wrapped line is pasted or typed, as its start is" {
+  reply = " > I can refund $80 by \n15 January.\nNo. The parcel weighs \n > 5 kg.\n"
+  expect report_on(flowed_email(reply), offer)
+    == ["= #1 Ann, 7 words: {offer}", "  No. The parcel weighs > 5 kg."]
+}
+
 fn with_alternatives(parts: [(Str, Str)]) -> Message {
   body = parts.map(((kind, text)) => "--b\nContent-Type: text/{kind}\n\n{text}\n").join("")
   from_email("From: Bob\nContent-Type: multipart/alternative; boundary=b\n\n{body}--b--\n")
