@@ -100,8 +100,10 @@ test "however a flowed e-mail is wrapped, its words stay whole, and typed or quo
   for _ in 0..8 {
     depth = rng.below(3)
     choices = ["I ", "paid ", "$1200 ", ">$50 ", "> "].first_items(if depth == 0 { 5 } else { 3 })
-    text = List.filled_by(rng.below(6), _ => choices[rng.below(choices.size)]).join("")
-    if depth == 0 { typed.add(text) } else { quoted.add(text) }
+    var text = List.filled_by(rng.below(6), _ => choices[rng.below(choices.size)]).join("")
+    is_pasted = text.starts_with("> ")
+    if is_pasted { text = ">" + text.replace(">", "") }
+    if depth > 0 or is_pasted { quoted.add(text.trim_prefix(">")) } else { typed.add(text) }
     body.add(flowed_line(edit rng, depth, text.trim_end()))
   }
 
@@ -134,6 +136,58 @@ test "the rest of a wrapped line is pasted or typed, as its start is" {
   reply = " > I can refund $80 by \n15 January.\nNo. The parcel weighs \n > 5 kg.\n"
   expect report_on(flowed_email(reply), offer)
     == ["= #1 Ann, 7 words: {offer}", "  No. The parcel weighs > 5 kg."]
+}
+
+test "a pasted quotation is reported as in plain text, however it's marked and wrapped" (
+  seed: u64,
+) {
+  var rng = random.new(seed)
+  (marks, price) = (each("> ", ">> ", "  > "), each("$80", "$180"))
+  quotation = marks + offer.replace("$80", price)
+  expected = report_on(from_text("Bob", "You wrote:\n{quotation}\nAgreed."), offer)
+
+  in_words = flowed_line(edit rng, 0, quotation)
+  expect report_on(flowed_email("You wrote:\n{in_words}Agreed.", delsp: "yes"), offer) == expected
+
+  words = quotation.trim_prefix(marks).words().list()
+  between_words = words.chunks(1 + rng.below(7)).map(line => line.join(" ")).join(" \n")
+  expect report_on(flowed_email("You wrote:\n {marks}{between_words}\nAgreed."), offer) == expected
+}
+
+table Opening | text: Str {
+  plain       | ""
+  stuffed     | " "
+  quoted      | "> "
+  pasted      | " > "
+  deeper      | " >> "
+  indented    | "   > "
+  more_than   | " >"
+  much_more   | " >>"
+}
+
+test "a flowed line is typed or quoted by its opening, and by the line that it carries on" (
+  lines: List<(Opening, Bool)>,
+  deletes_spaces: Bool,
+) {
+  var body = "", quoted = "", typed = "", is_in_typed = false, is_in_pasted = false
+  for i, (opening, is_wrapped) in lines {
+    is_quoted = match opening {
+      :quoted => true
+      :pasted | :deeper | :indented => not is_in_typed
+      :plain | :stuffed => is_in_pasted
+      :more_than | :much_more => false
+    }
+
+    if is_quoted { quoted.add("${i} ") } else { typed.add("{opening.text}${i} ") }
+    is_in_typed = is_wrapped and not is_quoted
+    is_in_pasted = is_wrapped and is_quoted and opening != :quoted
+    ending = if not is_wrapped { "" } else if deletes_spaces { "  " } else { " " }
+    body.add("{opening.text}${i}{ending}\n")
+  }
+
+  scan = scanner.scan(flowed_email(body, delsp: if deletes_spaces { "yes" } else { "no" }).body)
+  expect scan.typed.text().replace("\u{a0}", "").words().list() == typed.bytes.words().list()
+  expect scan.quoted.text().words().list() == quoted.bytes.words().list()
 }
 
 fn with_alternatives(parts: [(Str, Str)]) -> Message {
