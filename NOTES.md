@@ -4,7 +4,7 @@
 - **What does a thread look like?** SPEC.md doesn't say. It's taken to be an mbox file, or a file for each message, oldest first. A transcript that's split at `From:` lines isn't read, since a party could type such a line and so forge a message.
 - **Does the marketplace's export escape `From ` lines?** An mbox is taken to have `>` added to each such line of a body. In one that doesn't, as Mutt and Dovecot write, a party can forge a message, or lose a line, by typing what looks like a separator. Files for each message have no such risk.
 - **Is a line without `>` ever a quotation?** Some mail programs copy the earlier message below "Original Message", with no prefix. A reply that's typed into such a copy can't be told from it, so all of it is kept, unchecked, as its sender's words.
-- **Is a line with `>` ever typed?** Only a format=flowed e-mail can say so. Elsewhere a typed `>$50` is a quotation of `$50`, and is folded if an earlier message has that. A `>` that's slipped in before a quoted price at the start of a line is dropped too. The alternative is to flag every line that has `>` just before a figure, honest or not.
+- **Is ` >$50` typed even just after a wrapped line of a pasted quotation?** It's taken to be, so that no typed line is folded. If it was really the rest of the quotation, it's printed unchecked, and the part above it gets `~` if that ends in mid-sentence.
 - **Should a misquotation be folded when it's quoted again?** It then matches earlier text, but a changed price is "always shown". So it's shown and flagged every time, even in the message of someone who only passed it on. So is a quotation of a message that's missing from the middle of the thread.
 - **Is it a change if the result is exactly another sentence of the thread?** Only the quotations around it can tell. It's flagged if they lead up to a different price, though someone who honestly skipped from one offer to another gets the same flag. With no such neighbor, it's an exact quotation of the other sentence, and is folded into a reference that shows its figures.
 - **Should every reference show its figures?** One to a whole message of over 200 bytes doesn't, or each reply would repeat every invoice and signature. So a quotation that was changed into the whole of another such message only shows by its number. Amounts in words, such as "ninety", aren't shown either.
@@ -24,7 +24,9 @@
 ## Other rules
 - A line ends with LF, CR LF or CR.
 - Words are separated by spaces, no-break spaces (U+00A0 only), line ends and ASCII control characters. Case and punctuation count. Text that has no spaces, such as Chinese, is flagged if it's been rewrapped, except by format=flowed with DelSp=yes, whose wrapped lines are joined.
-- Any line that begins with `>`, even after spaces, is a quotation, and that `>` isn't printed. If a format=flowed e-mail marks the line as typed, it's kept unchecked, after a no-break space.
+- Outside format=flowed e-mail, a line that begins with `>`, even after spaces, is always a quotation, and that `>` isn't printed. So `>$50` quotes `$50`.
+- A line with `>` that a flowed e-mail marks as typed is a pasted quotation if its leading `>` marks are followed by a space or the line's end. So is the rest of it that's wrapped onto lines with no `>`, up to an empty line or a signature.
+- Two such lines stay typed and unchecked: one like `>$50`, which is printed after a no-break space, and one that only carries on a wrapped typed line, which is joined to that.
 - A full stop ends a sentence only before a capital, and not after what may be an abbreviation, such as `Jan.`, `approx.` or `3.`. A blank line always ends one, and a line end alone never does.
 - A reference shows three words from each end, and each figure with a word on each side. A figure is a word that has an ASCII digit, or begins like an English day or month.
 - The word on each side of a difference is shown too, with its sentence.

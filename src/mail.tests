@@ -190,6 +190,19 @@ test "a flowed line is typed or quoted by its opening, and by the line that it c
   expect scan.quoted.text().words().list() == quoted.bytes.words().list()
 }
 
+test "a pasted quotation is joined like any other, and takes in no blank line or signature" {
+  expect flowed_email(" > I can \n > refund").body == "> I can \n> refund".bytes
+  expect flowed_email(" > I can re \n > fund", delsp: "yes").body == "> I can refund".bytes
+  expect flowed_email("  \n > I can \nrefund").body == "> I can refund".bytes
+  expect flowed_email(" > Why? \n\n >\n > Well? \n-- \nBob", delsp: each("no", "yes")).body
+    == "> Why? \n\n>\n> Well? \n-- \nBob".bytes
+}
+
+test "a wrap just after a mark isn't the end of the line" {
+  expect flowed_email(" > \n$50", delsp: "yes").body == "\u{a0}>$50".bytes
+  expect flowed_email(" > \n > \n  $50", delsp: "yes").body == ">> $50".bytes
+}
+
 fn with_alternatives(parts: [(Str, Str)]) -> Message {
   body = parts.map(((kind, text)) => "--b\nContent-Type: text/{kind}\n\n{text}\n").join("")
   from_email("From: Bob\nContent-Type: multipart/alternative; boundary=b\n\n{body}--b--\n")

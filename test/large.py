@@ -6,7 +6,7 @@ import subprocess
 import textwrap
 import time
 
-SEPARATOR = "From a@example.com Mon Jan  4 09:12:00 2027\nFrom: A\n\n"
+SEPARATOR = "From a@example.com Mon Jan  4 09:12:00 2027\nFrom: A\n"
 rng = random.Random(1)
 VOCABULARY = ["".join(rng.choices("etaoinshrdlu", k=rng.randint(2, 8))) for _ in range(5000)]
 
@@ -19,11 +19,11 @@ def wrap(text, prefix=""):
     return textwrap.indent(textwrap.fill(text, 72), prefix) + "\n"
 
 
-def trim(name, bodies, *options):
+def trim(name, bodies, *options, fields=""):
     """Returns the lines of the report."""
     with open("thread.mbox", "w") as mbox:
         for body in bodies:
-            mbox.write(f"{SEPARATOR}{body}\n\n")
+            mbox.write(f"{SEPARATOR}{fields}\n{body}\n\n")
     start = time.monotonic()
     with open("report", "w") as report:
         command = [os.environ["PROGRAM"], *options, "thread.mbox"]
@@ -81,3 +81,5 @@ trim("a long quotation that breaks off", [f"{essay}\n\np q r", f"{essay}\n\nEnd"
                                           f"> {essay}" + "\n\n> p q r" * 100_000])
 trim("speakers who all say the same", ["a b c d\n\n" * 50_000,
                                        "> a b c d\n>> a b c d\n>>\n>> a b c x\n" * 50_000])
+trim("flowed lines that never end", [line * 500_000 for line in [" > \n", " >   \n", "   \n", " > a \nb \n"]],
+     fields="Content-Type: text/plain; format=flowed; delsp=yes\n")
