@@ -314,3 +314,47 @@ test "a date that's cropped after an abbreviation is flagged" {
 test "a price that's changed into another of the thread's is shown, though nothing gives it away" {
   expect last_report([offers, "I'll keep it.\n> {large_refund}"])[1].contains("$120")
 }
+
+const promise = "I will refund $80"
+const condition = "if you return the lamp."
+const terms: Text = "{promise} {condition} I am away next week."
+
+test "a cropped sentence is flagged, though its other half is quoted further on" {
+  reply = "> {promise}\nGreat, send it.\n> I am away next week.\nEnjoy.\n> {condition}"
+  expect last_report([terms, reply]) == [
+    "~ cuts a sentence of #1 Ann",
+    "~   quoted: I will refund $80",
+    "~   source: I will refund $80 [[if you return the lamp.]]",
+    "  Great, send it.",
+    "= #1 Ann, 5 words: I am away next week.",
+    "  Enjoy.",
+    "~ cuts a sentence of #1 Ann",
+    "~   quoted: if you return the lamp.",
+    "~   source: [[I will refund $80]] if you return the lamp.",
+  ]
+}
+
+fn flagged_around(reply: Str) -> List<Text> {
+  flagged_in([terms, "> {promise}\n{reply}\n> {condition}"])
+}
+
+test "a reply that interrupts a sentence has at most 10 lines and 80 words" {
+  both: List<Text> = [promise, condition]
+  expect flagged_around("\nDamaged:\nshade\nbase\ncord\nplug\nbulb\nswitch\nbox\n") == []
+  expect flagged_around("\nChecked:\nglass\nstem\nwire\nfuse\nsocket\ndimmer\nfoam\ntape\n") == both
+  expect flagged_around("no ".repeat(80)) == []
+  expect flagged_around("yes ".repeat(81)) == both
+}
+
+test "a reply can't interrupt a number" {
+  reply = "> It cost €1\nThen I owe you a euro.\n> 500 in total with postage."
+  expect last_report(["It cost €1 500 in total with postage.", reply]) == [
+    "~ cuts a sentence of #1 Ann",
+    "~   quoted: It cost €1",
+    "~   source: It cost €1 [[500 in total with postage.]]",
+    "  Then I owe you a euro.",
+    "~ cuts a sentence of #1 Ann",
+    "~   quoted: 500 in total with postage.",
+    "~   source: [[It cost €1]] 500 in total with postage.",
+  ]
+}
