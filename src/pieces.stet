@@ -275,11 +275,36 @@ spec fn differ_only_in_originals(a: [Piece], b: [Piece]) -> Bool {
   }
 }
 
+// Whether piece j resumes just where piece i stopped, after at most 10 lines, all of them typed.
+spec fn are_close_halves(pieces: [Piece], i: Int, j: Int) -> Bool {
+  0 <= i < j < pieces.size
+    and pieces[i] is :compared(first)
+    and pieces[j] is :compared(second)
+    and first.shared.last() is some(stop)
+    and second.shared.first() is some(resumption)
+    and stop.end == first.quoted.size
+    and resumption.start == 0
+    and resumption.source == stop.source
+    and resumption.source_start == stop.source_start + stop.end - stop.start
+    and (every k in i + 1..j { pieces[k] is :typed(_) })
+    and pieces[i + 1..j].flat_map(piece => piece.text()).count(byte => byte == '\n') <= 10
+}
+
 // A reply that's typed in mid-sentence cuts the quotation in two. If the second half resumes just
 // where the first stopped, then neither has left anything out.
 fn rejoin_interrupted(edit pieces: List<Piece>) {
   claim differ_only_in_originals(pieces, old pieces)
   claim content_of(pieces) == content_of(old pieces)
+
+  // The rest of a sentence is only dropped from a comparison if it's quoted close by.
+  claim every i in 0..pieces.size {
+    if pieces[i] is :compared(now) and (old pieces)[i] is :compared(was) {
+      (now.original.start == was.original.start
+        or any other in 0..i { are_close_halves(old pieces, other, i) })
+        and (now.original.end == was.original.end
+          or any other in 0..pieces.size { are_close_halves(old pieces, i, other) })
+    }
+  }
 
   var stopped_at = Map<(SourceId, Int), Size>()
   for i in 0..pieces.size {

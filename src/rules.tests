@@ -341,6 +341,76 @@ test "every figure in a quotation of part of a message is printed, changed or no
   expect printed.filter(word => figures.has(word)) == quoted.words.filter(word => figures.has(word))
 }
 
+// The lines below the heading of the last of these messages.
+fn last_report(bodies: [Str]) -> List<Text> {
+  var thread = Thread(16), report = ""
+  for i, body in bodies {
+    author = sender(i + 1)
+    report = thread.trim(Message { author, heading: author, body: body.bytes }).utf8_lossy()
+  }
+
+  report.lines()[2..].map(line => "{line}")
+}
+
+const aside = "I am away next week."
+
+// What a party puts between two parts of a sentence, and whether that leaves them close together.
+// Its size is often at a limit or just past it.
+fn gap(edit rng: random.Rng) -> (Text, Bool) {
+  (line_count, word_count) = ([1, 3, 10, 11][rng.below(4)], [0, 5, 80, 81][rng.below(4)])
+  var lines = List.filled_by(line_count, _ => Text())
+  for _ in 0..word_count {
+    lines[rng.below(line_count)].add(pick(edit rng, ["no ", " no\t"]))
+  }
+
+  quotation = pick(edit rng, [">", ">", ">", ">>", "> {aside}", ">> {aside}", "> Never said."])
+  if rng.below(2) == 0 { lines.insert(1 + rng.below(line_count), quotation) }
+  quotes_words = lines.any(line => line.ends_with("."))
+  if quotes_words { lines.push("") }
+  (lines.join("\n") + "\n", line_count <= 10 and word_count <= 80 and not quotes_words)
+}
+
+test "each part of a sentence is flagged for just those sides of it that aren't quoted close by" (
+  seed: u64,
+) {
+  var rng = random.new(seed), words = novel_words(edit rng, 12)
+  has_digit = words.map(_ => rng.below(2) == 0)
+  for i, edit word in words {
+    if has_digit[i] { word.insert(rng.below(word.size + 1), "7") }
+  }
+
+  var body = "", expected = List<Text>(), start = 0, follows_closely = true
+  while start < words.size {
+    end = min(start + 1 + rng.below(6), words.size)
+    part = words[start..end].join(" ")
+    (between, is_close) = gap(edit rng)
+    body.add("> {part}\n{between}")
+    goes_on = end == words.size or (is_close and not (has_digit[end - 1] and has_digit[end]))
+    before = if follows_closely { "" } else { "[[{words[..start].join(" ")}]] " }
+    after = if goes_on { "" } else { " [[{words[end..].join(" ")}]]" }
+    margin = if follows_closely and goes_on { "= #1 P1:" } else { "~   source:" }
+    expected.push("{margin} {before}{part}{after}")
+    (start, follows_closely) = (end, goes_on)
+  }
+
+  report = last_report(["{words.join(" ")}\n\n{aside}", body])
+  expect report.filter(line => line.starts_with("= #1 P1:") or line.contains(" source:"))
+    == expected
+}
+
+test "halves that aren't close are reported as each is alone, changed or not" (seed: u64) {
+  var rng = random.new(seed), words = novel_words(edit rng, 10)
+  (sentence, cut) = (words.join(" "), 1 + rng.below(9))
+
+  // A later message may have the second half too.
+  other = if rng.below(2) == 0 { aside } else { "{aside} And {words[cut..].join(" ")}" }
+  if rng.below(2) == 0 { words[rng.below(words.size)] = "$5" }
+  (first, second) = ("> {words[..cut].join(" ")}\n", "> {words[cut..].join(" ")}\n")
+  between = pick(edit rng, ["No.\n".repeat(11), "no ".repeat(80) + "no\n", "No.\n> {aside}\nNo.\n"])
+  expect last_report([sentence, other, first + between + second])
+    == last_report([sentence, other, first + between]) + last_report([sentence, other, second])
+}
+
 test "a patchwork of quotations loses no word and gets no false reference" (seed: u64) {
   var rng = random.new(seed)
   messages = honest_thread(edit rng)
