@@ -9,7 +9,7 @@
 - **Is it a change if the result is exactly another sentence of the thread?** Only the quotations around it can tell. It's flagged if they lead up to a different price, though someone who honestly skipped from one offer to another gets the same flag. With no such neighbor, it's an exact quotation of the other sentence, and is folded into a reference that shows its figures.
 - **Should every reference show its figures?** One to a whole message of over 200 bytes doesn't, or each reply would repeat every invoice and signature. So a quotation that was changed into the whole of another such message only shows by its number. Amounts in words, such as "ninety", aren't shown either.
 - **How many false flags are acceptable?** Where people repeat whole sentences such as "No." and reply inline, an honest quotation may be set beside the wrong copy and flagged. The alternative lets some changed quotations pass.
-- **How far apart may the halves of a sentence be quoted?** Neither is flagged as cut if the same message goes on to quote the other, however much later. So "It cost €1" is printed with no flag if "500" is quoted far below.
+- **Should an interrupted sentence be flagged when it's passed on?** Once the reply is quoted too, other quoted words come between the halves. So both get `~` in each later message that quotes it all, however honestly.
 - **Are reports read where long lines wrap?** Lines aren't wrapped, so a party who guesses the window's width can make their words seem to start a line. `less -S` prevents that.
 
 ## Rules that must always hold
@@ -20,6 +20,7 @@
 5. Rewrapping a quotation, or quoting it more deeply, doesn't stop it from being recognized.
 6. Memory doesn't grow with the length of the thread.
 7. Nothing that a party writes can pass for a heading, a reference, a flag or the marks of a difference, or control the terminal.
+8. Half a sentence passes unflagged only if its other half is quoted close by.
 
 ## Other rules
 - A line ends with LF, CR LF or CR.
@@ -28,6 +29,8 @@
 - A line with `>` that a flowed e-mail marks as typed is a pasted quotation if its leading `>` marks are followed by a space or the line's end. So is the rest of it that's wrapped onto lines with no `>`, up to an empty line or a signature.
 - Two such lines stay typed and unchecked: one like `>$50`, which is printed after a no-break space, and one that only carries on a wrapped typed line, which is joined to that.
 - A full stop ends a sentence only before a capital, and not after what may be an abbreviation, such as `Jan.`, `approx.` or `3.`. A blank line always ends one, and a line end alone never does.
+- Two halves are one interrupted sentence only if no other quoted words come between them, the reply between them has at most 10 lines and 80 words, and the cut isn't between two words that both have an ASCII digit. Otherwise each is reported as if the other weren't quoted. Each cut is judged alone.
+- That reply's lines are counted as they're printed: blank ones count, a bare `>` doesn't, and flowed lines that are joined count once.
 - A reference shows three words from each end, and each figure with a word on each side. A figure is a word that has an ASCII digit, or begins like an English day or month.
 - The word on each side of a difference is shown too, with its sentence.
 - A stretch of quotation at one depth is checked against one message, in order. Words that were moved, or brought in from another message, are differences. Whole messages may follow one another at one depth.
@@ -36,7 +39,7 @@
 - Where either of two such neighbors could be the changed one, both are flagged, unless one would differ only in lowercase words and the other in more, such as a digit.
 - Where several messages have the same words, a reference names one that was just being quoted, or else the newest, and says "(among others)". If that guess is wrong, an honest quotation may be flagged.
 - A lookup tries the 64 newest places with its fingerprint.
-- A quotation of one or two words is traced only if it's a whole paragraph, carries on from a quotation just before it, or is in the first 4 KiB of one of the last 8 messages.
+- A quotation of one or two words is traced only if it's a whole paragraph, carries on from one of the 8 quotations before it, or is in the first 4 KiB of one of the last 8 messages. A first half that isn't close by is tried last, so that the second gets `~` and not `?`.
 - A passage counts as matching nothing if less than a third of it matches, in runs of under 40 bytes.
 - Over 600 bytes of a source that a quotation left out are shortened to their two ends. Flagged quoted words never are.
 - The first message's quotations are flagged there and then remembered. A reference to them says "the unchecked quotation in #1".

@@ -4,6 +4,7 @@
 import ./fingerprints
 import ./passages { Passage }
 import ./runs { Run }
+import ./sentences
 import ./store { Store }
 import ./words { Span }
 
@@ -12,8 +13,15 @@ const searched_sources = 8
 const searched_size = 4096
 
 // Gives such a passage its run, if it has one, and leaves any other as it is. `earlier` has the
-// last run of each passage before it in the message.
-pub fn traced(store: Store, quote: [u8], take passage: Passage, earlier: [Run]) -> Passage {
+// last run of each passage before it in the message, and `is_close` says whether it's close enough
+// to the last of those to be its other half.
+pub fn traced(
+  store: Store,
+  quote: [u8],
+  take passage: Passage,
+  earlier: [Run],
+  is_close: Bool,
+) -> Passage {
   proved require passage.is_sound(store, quote)
   claim result.span == old passage.span and result.is_sound(store, quote)
 
@@ -22,13 +30,17 @@ pub fn traced(store: Store, quote: [u8], take passage: Passage, earlier: [Run]) 
     passage.runs.is_empty() and words.count(quote[span.start..span.end]) < fingerprints.window_words
   is_from_mid_message =
     passage.runs is [only] and only.size() == span.size() and only.source_start > 0
-  if (is_fragment or is_from_mid_message)
-      and continuation(store, quote, span, earlier.last_items(searched_sources)) is some(run) {
+  if not (is_fragment or is_from_mid_message) { return passage }
+
+  recent = earlier.last_items(searched_sources)
+  if continuation(store, quote, span, resumable(store, recent, is_close)) is some(run) {
     is_ambiguous = run.is_ambiguous or passage.runs.any(found => found.is_ambiguous)
     return Passage { span, runs: [Run { ..run, is_ambiguous }] }
   }
 
-  if is_fragment and search(store, quote, span) is some(run) {
+  // A half that isn't close only places a fragment that would otherwise match nothing.
+  if is_fragment
+      and (search(store, quote, span) else continuation(store, quote, span, recent)) is some(run) {
     return Passage { span, runs: [run] }
   }
 
@@ -36,6 +48,19 @@ pub fn traced(store: Store, quote: [u8], take passage: Passage, earlier: [Run]) 
 }
 
 spec fn fills(run: Run, span: Span) -> Bool { run.start == span.start and run.end == span.end }
+
+// A run that stopped in mid-sentence can only be resumed close by.
+fn resumable(store: Store, earlier: [Run], is_close_to_last: Bool) -> List<Run> {
+  var found = List<Run>()
+  for i, run in earlier {
+    is_close = is_close_to_last and i == earlier.size - 1
+    if is_close or sentences.is_edge(store.source(run.source).text, run.source_end()) {
+      found.push(run)
+    }
+  }
+
+  found
+}
 
 // A passage most likely carries on from where an earlier one stopped.
 fn continuation(store: Store, quote: [u8], span: Span, earlier: [Run]) -> Run? {

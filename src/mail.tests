@@ -203,6 +203,11 @@ test "a wrap just after a mark isn't the end of the line" {
   expect flowed_email(" > \n > \n  $50", delsp: "yes").body == ">> $50".bytes
 }
 
+test "what keeps a flowed line typed isn't counted among the words of a reply" {
+  reply = "> I can refund $80\n{"no ".repeat(78)}no\n   >$50\n> by 15 January."
+  expect report_on(flowed_email(reply), offer)[0] == "= #1 Ann: I can refund $80"
+}
+
 fn with_alternatives(parts: [(Str, Str)]) -> Message {
   body = parts.map(((kind, text)) => "--b\nContent-Type: text/{kind}\n\n{text}\n").join("")
   from_email("From: Bob\nContent-Type: multipart/alternative; boundary=b\n\n{body}--b--\n")

@@ -101,12 +101,12 @@ fn is_unrelated(change: Change, quoted: [u8]) -> Bool {
     and not (starts_with_number(change.quoted) and starts_with_number(change.original))
 }
 
-fn starts_with_number(text: [u8]) -> Bool { has_digit(text[..words.step_forward(text, 0, 1)]) }
+fn starts_with_number(text: [u8]) -> Bool {
+  words.has_digit(text[..words.step_forward(text, 0, 1)])
+}
 
 fn count_without_digits(text: [u8]) -> Int {
   var count = 0
-  for word in text.words() { count += Int(not has_digit(word)) }
+  for word in text.words() { count += Int(not words.has_digit(word)) }
   count
 }
-
-fn has_digit(word: [u8]) -> Bool { word.any(byte => byte.is_digit()) }

@@ -2,6 +2,7 @@
 import ./anchors { Anchor }
 import ./content { Unit, as_quoted, as_typed }
 import ./fragments
+import ./interruptions
 import ./lookalikes { Excerpt }
 import ./passages { Passage }
 import ./runs { Run }
@@ -103,8 +104,13 @@ pub fn of_message(store: Store, body: [u8], scan: Scan) -> List<Piece> {
 
     match block {
       :typed(lines) => pieces.push(:typed(body[lines.start..lines.end]))
-      :quoted(span) =>
-        pieces.append(of_quotation(store, scan.quoted.text()[span.start..span.end], edit earlier))
+      :quoted(span) => {
+        quote = scan.quoted.text()[span.start..span.end]
+
+        // A bare `>` is an empty quotation. Measuring the reply at each would take quadratic time.
+        is_close = not quote.is_empty() and close_half(pieces, quote) is not none
+        pieces.append(of_quotation(store, quote, edit earlier, is_close))
+      }
     }
   }
 
@@ -112,7 +118,13 @@ pub fn of_message(store: Store, body: [u8], scan: Scan) -> List<Piece> {
   with_lookalikes_flagged(store, scan, pieces)
 }
 
-fn of_quotation(store: Store, quote: [u8], edit earlier: List<Run>) -> List<Piece> {
+// `starts_close` says whether the quotation is close enough to the last to be its other half.
+fn of_quotation(
+  store: Store,
+  quote: [u8],
+  edit earlier: List<Run>,
+  starts_close: Bool,
+) -> List<Piece> {
   claim content_of(result) == as_quoted(quote)
   claim every piece in result { piece.is_sound(store) }
 
@@ -122,7 +134,13 @@ fn of_quotation(store: Store, quote: [u8], edit earlier: List<Run>) -> List<Piec
   for i, found in take split {
     invariant content_of(pieces) == as_quoted(quote[..passages.end_of(all, i)])
 
-    passage = fragments.traced(store, quote, found, earlier)
+    is_close = if i == 0 {
+      starts_close
+    } else {
+      close_half(pieces, quote[found.span.start..]) is not none
+    }
+
+    passage = fragments.traced(store, quote, found, earlier, is_close)
     earlier.extend(passage.runs.last_items(1))
     pieces.append(of_passage(store, quote, passage))
   }
@@ -290,8 +308,8 @@ spec fn are_close_halves(pieces: [Piece], i: Int, j: Int) -> Bool {
     and pieces[i + 1..j].flat_map(piece => piece.text()).count(byte => byte == '\n') <= 10
 }
 
-// A reply that's typed in mid-sentence cuts the quotation in two. If the second half resumes just
-// where the first stopped, then neither has left anything out.
+// A reply that's typed in mid-sentence cuts the quotation in two. If the second half is close by,
+// and resumes just where the first stopped, then neither has left anything out.
 fn rejoin_interrupted(edit pieces: List<Piece>) {
   claim differ_only_in_originals(pieces, old pieces)
   claim content_of(pieces) == content_of(old pieces)
@@ -300,22 +318,48 @@ fn rejoin_interrupted(edit pieces: List<Piece>) {
   claim every i in 0..pieces.size {
     if pieces[i] is :compared(now) and (old pieces)[i] is :compared(was) {
       (now.original.start == was.original.start
-        or any other in 0..i { are_close_halves(old pieces, other, i) })
+          or any other in 0..i { are_close_halves(old pieces, other, i) })
         and (now.original.end == was.original.end
           or any other in 0..pieces.size { are_close_halves(old pieces, i, other) })
     }
   }
 
-  var stopped_at = Map<(SourceId, Int), Size>()
-  for i in 0..pieces.size {
-    :compared(comparison) = pieces[i] else continue
-    (first, last) = (comparison.shared[0], comparison.shared[comparison.shared.size - 1])
-    if last.end == comparison.quoted.size { stopped_at[(last.source, last.source_end())] = i }
-    if first.start > 0 { continue }
-    earlier = stopped_at.swap_remove((first.source, first.source_start)) else continue
-    if edit pieces[earlier] is :compared(half) { half.original.end = first.source_start }
-    if edit pieces[i] is :compared(half) { half.original.start = first.source_start }
+  for cut in interrupted_cuts(pieces) {
+    if edit pieces[cut.first] is :compared(half) { half.original.end = cut.in_source }
+    if edit pieces[cut.second] is :compared(half) { half.original.start = cut.in_source }
   }
+}
+
+// Two pieces that are the halves of a sentence, and the position in their source where they meet.
+data Cut { first: Size, second: Size, in_source: Int }
+
+fn interrupted_cuts(pieces: [Piece]) -> List<Cut> {
+  claim every cut in result { are_close_halves(pieces, cut.first, cut.second) }
+
+  var cuts = List<Cut>()
+  for i, piece in pieces {
+    :compared(second) = piece else continue
+    earlier = close_half(pieces[..i], second.quoted) else continue
+    :compared(first) = pieces[earlier] else panic("a half is a comparison")
+    (stop, resumption) = (first.shared[first.shared.size - 1], second.shared[0])
+    resumes = stop.end == first.quoted.size
+      and resumption.start == 0
+      and resumption.source == stop.source
+      and resumption.source_start == stop.source_end()
+    if resumes {
+      cuts.push(Cut { first: earlier, second: i, in_source: stop.source_end() })
+    }
+  }
+
+  cuts
+}
+
+// The last quoted piece, if it's a comparison and `next` is close enough to be its other half.
+fn close_half(pieces: [Piece], next: [u8]) -> Size? {
+  last = try pieces.find_last_where(piece => piece is not :typed(_))
+  :compared(half) = pieces[last] else return none
+  reply = pieces[last + 1..].flat_map(piece => piece.text())
+  if interruptions.is_fair(half.quoted, reply, next) { last } else { none }
 }
 
 // Sets each lookalike beside the words that its neighbor leads a reader to expect.

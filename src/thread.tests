@@ -358,3 +358,9 @@ test "a reply can't interrupt a number" {
     "~   source: [[It cost €1]] 500 in total with postage.",
   ]
 }
+
+test "a half that's too short to be found alone is still flagged as a cut" {
+  long = "{"Filler! ".repeat(600)}{terms}"
+  reply = "> {promise} if you return\n{"No.\n".repeat(11)}> the lamp."
+  expect flagged_in([long, reply]) == ["{promise} if you return", "the lamp."]
+}

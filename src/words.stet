@@ -119,3 +119,5 @@ pub fn step_forward(text: [u8], at: Int, count: Int) -> Int {
 }
 
 pub simd fn count(text: [u8]) -> Int { text.count(byte => is_separator(byte)) }
+
+pub fn has_digit(word: [u8]) -> Bool { word.any(byte => byte.is_digit()) }

@@ -83,3 +83,5 @@ trim("speakers who all say the same", ["a b c d\n\n" * 50_000,
                                        "> a b c d\n>> a b c d\n>>\n>> a b c x\n" * 50_000])
 trim("flowed lines that never end", [line * 500_000 for line in [" > \n", " >   \n", "   \n", " > a \nb \n"]],
      fields="Content-Type: text/plain; format=flowed; delsp=yes\n")
+trim("halves that are far apart", ["p q r x y z", "> p q r\n" + "\n>\n" * 500_000 + "> x y z"])
+trim("many halves", ["p q r x y z", "> p q r\nNo.\n> x y z\nNo.\n" * 200_000])
