@@ -364,3 +364,18 @@ test "a half that's too short to be found alone is still flagged as a cut" {
   reply = "> {promise} if you return\n{"No.\n".repeat(11)}> the lamp."
   expect flagged_in([long, reply]) == ["{promise} if you return", "the lamp."]
 }
+
+test "a reference shows a price or a date in words" {
+  price = "I will send you a ninety dollar refund this week."
+  date = "The courier can come on the Twenty-first, if you are at home."
+  neither = "I think that maybe someone opened the tent before it was sent."
+  reply = "> {price}\nGood.\n> {date}\nFine.\n> {neither}\nNo."
+  expect last_report([[price, date, neither].join("\n\n"), reply]) == [
+    "= #1 Ann, 10 words: I will send … a ninety dollar refund this week.",
+    "  Good.",
+    "= #1 Ann, 12 words: The courier can … the Twenty-first, if … are at home.",
+    "  Fine.",
+    "= #1 Ann, 12 words: I think that … it was sent.",
+    "  No.",
+  ]
+}
