@@ -13,3 +13,58 @@ test "a whole message's figures are shown only if it's short" {
   expect text.size == 200 and of(text, is_whole_message: true) == text.bytes
   expect of("I{text}", is_whole_message: true) == "II will pay … x y z\n".bytes
 }
+
+// Whether a preview has this word, and the word on each side of it.
+fn shows(word: Str) -> Bool {
+  preview = of_part("a b c d e {word} v w x y z")
+  expect preview == "a b c … e {word} v … x y z" or preview == "a b c … x y z"
+  preview.contains(" e ")
+}
+
+fn nth(names: Str, index: Int) -> Text { "{names.words().list()[index]}" }
+
+// A number below a hundred, in words.
+fn cardinal(number: Int) -> Text {
+  if number < 13 {
+    return nth("zero one two three four five six seven eight nine ten eleven twelve", number)
+  }
+
+  if number < 20 {
+    return nth("thir four fif six seven eigh nine", number - 13) + "teen"
+  }
+
+  tens = nth("twen thir for fif six seven eigh nine", number / 10 - 2) + "ty"
+  if number % 10 == 0 { tens } else { "{tens}-{cardinal(number % 10)}" }
+}
+
+fn ordinal(day: Int) -> Text {
+  name = cardinal(day)
+  for i in 0..7 {
+    if name.strip_suffix(nth("one two three ve eight nine y", i)) is some(stem) {
+      return stem + nth("first second third fth eighth ninth ieth", i)
+    }
+  }
+
+  name + "th"
+}
+
+fn amounts_and_days() -> List<Text> {
+  others: List<Text> = ["hundred", "thousand", "million", "half"]
+  List.filled_by(100, i => cardinal(i)) + List.filled_by(31, i => ordinal(i + 1)) + others
+}
+
+test "every amount and day in words is shown, in any case and with any punctuation" {
+  (before, after) = (each("", "(", "“", "mid-", "é"), each("", ",", "'s", "-dollar", "—ish"))
+  for name in amounts_and_days() {
+    capitalized = name.first_bytes(1).upper_ascii() + name[1..]
+    for word in [name, capitalized, name.upper_ascii()] { expect shows(before + word + after) }
+  }
+}
+
+test "a word isn't shown for having a number's letters inside it" {
+  for name in amounts_and_days() {
+    if not name.has('-') { expect not shows("x{name}") and not shows("{name}S") }
+  }
+
+  expect not shows(each("someone", "tent", "fortieth", "billion", "-"))
+}
