@@ -7,7 +7,6 @@
 - **Is ` >$50` typed even just after a wrapped line of a pasted quotation?** It's taken to be, so that no typed line is folded. If it was really the rest of the quotation, it's printed unchecked, and the part above it gets `~` if that ends in mid-sentence.
 - **Should a misquotation be folded when it's quoted again?** It then matches earlier text, but a changed price is "always shown". So it's shown and flagged every time, even in the message of someone who only passed it on. So is a quotation of a message that's missing from the middle of the thread.
 - **Is it a change if the result is exactly another sentence of the thread?** Only the quotations around it can tell. It's flagged if they lead up to a different price, though someone who honestly skipped from one offer to another gets the same flag. With no such neighbor, it's an exact quotation of the other sentence, and is folded into a reference that shows its figures.
-- **Should every reference show its figures?** One to a whole message of over 200 bytes doesn't, or each reply would repeat every invoice and signature. So a quotation that was changed into the whole of another such message only shows by its number. Amounts in words, such as "ninety", aren't shown either.
 - **How many false flags are acceptable?** Where people repeat whole sentences such as "No." and reply inline, an honest quotation may be set beside the wrong copy and flagged. The alternative lets some changed quotations pass.
 - **Should an interrupted sentence be flagged when it's passed on?** Once the reply is quoted too, other quoted words come between the halves. So both get `~` in each later message that quotes it all, however honestly.
 - **Are reports read where long lines wrap?** Lines aren't wrapped, so a party who guesses the window's width can make their words seem to start a line. `less -S` prevents that.
@@ -31,7 +30,8 @@
 - A full stop ends a sentence only before a capital, and not after what may be an abbreviation, such as `Jan.`, `approx.` or `3.`. A blank line always ends one, and a line end alone never does.
 - Two halves are one interrupted sentence only if no other quoted words come between them, the reply between them has at most 10 lines and 80 words, and the cut isn't between two words that both have an ASCII digit. Otherwise each is reported as if the other weren't quoted. Each cut is judged alone.
 - That reply's lines are counted as they're printed: blank ones count, a bare `>` doesn't, and flowed lines that are joined count once.
-- A reference shows three words from each end, and each figure with a word on each side. A figure is a word that has an ASCII digit, or begins like an English day or month.
+- A reference shows three words from each end, and each figure with a word on each side. One to a whole message of over 200 bytes shows only its ends.
+- A figure is a word that has an ASCII digit, begins like an English day or month, or has one of the number words in README.md as a whole run of ASCII letters, in any case. So "Twenty-five," is one, and "someone" isn't.
 - The word on each side of a difference is shown too, with its sentence.
 - A stretch of quotation at one depth is checked against one message, in order. Words that were moved, or brought in from another message, are differences. Whole messages may follow one another at one depth.
 - An exact quotation is flagged as a changed one if its neighbor breaks off within 3 sentences and 300 bytes of nearly the same words. A `note:` line then says where its exact words are. "Nearly" allows changes of up to four words each, to any words with a digit and a third of the rest. The two have to share a word, or both begin with a number.

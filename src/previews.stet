@@ -13,6 +13,19 @@ const calendar_names: List<Text> =
   "Mon Tue Wed Thu Fri Sat Sun Jan Feb Mar Apr May Jun Jul Aug Sep Oct Nov Dec".words()
     .map(name => "{name}")
 
+const number_names: Set<List<u8>> = Set.of(
+  """
+    zero one two three four five six seven eight nine ten eleven twelve thirteen fourteen fifteen
+    sixteen seventeen eighteen nineteen twenty thirty forty fifty sixty seventy eighty ninety
+    hundred thousand million half
+    first second third fourth fifth sixth seventh eighth ninth tenth eleventh twelfth thirteenth
+    fourteenth fifteenth sixteenth seventeenth eighteenth nineteenth twentieth thirtieth
+    """.words()
+    .map(name => copy name.bytes)
+)
+
+const letters = ascii_set_where(c => c.is_letter())
+
 // Shortens word text, with "…" for each stretch that's left out.
 pub fn of(text: [u8], is_whole_message: Bool) -> List<u8> {
   claim if not is_whole_message or text.size <= 200 { digits_of(result) == digits_of(text) }
@@ -25,17 +38,19 @@ pub fn of(text: [u8], is_whole_message: Bool) -> List<u8> {
   }
 
   var preview = List<u8>(), start = 0, was_shown = true
+  var end = words.step_forward(text, 0, 1)
+  var follows_figure = false, is_at_figure = is_figure(text[..end])
   while start < text.size {
-    invariant 0 <= start <= text.size and digits_of(preview) == digits_of(text[..start])
+    invariant 0 <= start <= end <= text.size and digits_of(preview) == digits_of(text[..start])
+    invariant is_at_figure or digits_of(text[start..end]).size == 0
 
-    end = words.step_forward(text, start, 1)
-    is_shown = start < head_end
-      or start >= tail_start
-      or is_figure(text[words.step_back(text, start, 1)..start])
-      or is_figure(text[start..end])
-      or is_figure(text[end..words.step_forward(text, end, 1)])
+    next_end = words.step_forward(text, end, 1)
+    precedes_figure = is_figure(text[end..next_end])
+    is_shown =
+      start < head_end or start >= tail_start or follows_figure or is_at_figure or precedes_figure
     if is_shown { preview.extend(text[start..end]) } else if was_shown { preview.extend("… ") }
-    (start, was_shown) = (end, is_shown)
+    (start, end, was_shown) = (end, next_end, is_shown)
+    (follows_figure, is_at_figure) = (is_at_figure, precedes_figure)
   }
 
   preview
@@ -46,6 +61,19 @@ spec fn digits_of(text: [u8]) -> [u8] { text.filter(byte => '0' <= byte <= '9') 
 // It's no loss to take "Mary" for a month.
 fn is_figure(word: [u8]) -> Bool {
   name = word.strip_prefix("(") else word
-  word.any(byte => byte.is_digit())
+  words.has_digit(word)
     or (name.first() is some('A'..='Z') and calendar_names.any(start => name.starts_with(start)))
+    or has_number_name(word)
+}
+
+// It has to be a whole run of letters, as in "Twenty-five," and not in "someone".
+fn has_number_name(word: [u8]) -> Bool {
+  var start = 0
+  while start < word.size {
+    end = word.skip(start, letters)
+    if end > start and number_names.has(word[start..end].lower_ascii()) { return true }
+    start = end + 1
+  }
+
+  false
 }
