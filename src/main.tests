@@ -1,5 +1,5 @@
 // These tests run the real main on a simulated machine.
-import server/scenarios { CommandResult, run_command, start_command }
+import server/scenarios { CommandResult, run_command, start_command, write_file }
 
 const first_email = "From: Ann\n\nI paid $120 for the lamp.\n"
 const second_email = "From: Bob\r\n\r\n> I paid $120\r\n> for the lamp.\r\nTrue.\r\n"
@@ -46,6 +46,20 @@ test "a text file is all body, whatever it begins with" with scenarios {
   with_tool(() => {
     expect run_command("case/ann.txt")
       == CommandResult { stdout: "#1 ann.txt\n  From: Bob\n\n  I give up.\n" }
+  })
+}
+
+test "a misquotation in a UTF-16 text file is flagged" with scenarios {
+  with_tool(() => {
+    units = "\u{feff}> I paid $20 for the lamp.\r\nTrue.\r\n".to_utf16()
+    write_file("bob.txt", units.flat_map(unit => unit.le_bytes()))
+    expect run_command("1.eml bob.txt").stdout.lines()[3..] == [
+      "#2 bob.txt",
+      "! differs from #1 Ann",
+      "!   quoted: I paid [[$20]] for the lamp.",
+      "!   source: I paid [[$120]] for the lamp.",
+      "  True.",
+    ]
   })
 }
 
