@@ -43,6 +43,35 @@ test "HTML and a cut-off e-mail are pointed out" {
 
 expect from_text("a.txt", "\u{feff}>\u{a0}Hi").body == "> Hi".bytes
 
+fn utf16_file(units: [u16], is_big_endian: Bool) -> List<u8> {
+  marked = "\u{feff}".to_utf16() + units
+  marked.flat_map(unit => if is_big_endian { unit.be_bytes() } else { unit.le_bytes() })
+}
+
+test "a text file is the same message in UTF-16 as in UTF-8" (
+  chars: List<Char>,
+  is_big_endian: Bool,
+) {
+  start = each("", "\u{feff}", ">\u{a0}€5\r\n\u{a0d}\u{d0a}\u{1f4b6}\u{fffd}\r")
+  text = start + chars.map(char => "{char}").join("")
+  expect from_text("a", utf16_file(text.to_utf16(), is_big_endian)) == from_text("a", text)
+}
+
+test "a damaged UTF-16 file is kept as it is, with a note" (is_big_endian: Bool) {
+  var units = "Pay \u{1f4b6}5".to_utf16()
+  stray: u16? = each(none, 0xd800, 0xdbff, 0xdc00, 0xdfff)
+  if stray is some(unit) { units.insert(each(0..units.size + 1), unit) }
+  var file = utf16_file(units, is_big_endian)
+  if stray is none { file.pop() }
+  message = from_text("a", file)
+  expect message.body == file and message.notes == ["the text's encoding is damaged or unknown"]
+}
+
+test "a text file with no byte order mark isn't taken for UTF-16" {
+  file = utf16_file("£5".to_utf16(), is_big_endian: each(false, true))
+  expect from_text("a", file[2..]) == Message { author: "a", heading: "a", body: file[2..] }
+}
+
 // What's printed for a reply to this text, below its heading.
 fn report_on(reply: Message, first: Str) -> List<Text> {
   var trimmer = thread.Thread(16)
