@@ -5,9 +5,37 @@ import ./flowed
 import ./senders
 import ./thread { Message }
 
-pub fn from_text(name: Str, text: [u8]) -> Message {
+const encoding_note = "the text's encoding is damaged or unknown"
+
+type DamagedUtf16 {}
+
+pub fn from_text(name: Str, file: [u8]) -> Message {
+  var notes = List<Text>()
+  decoded = from_utf16(file) catch DamagedUtf16(_) {
+    notes.push(encoding_note)
+    none
+  }
+
+  text = if decoded is some(utf8) { utf8.bytes } else { file }
   body = text.strip_prefix("\u{feff}") else text
-  Message { author: name, heading: name, body: with_plain_spacing(body) }
+  Message { author: name, heading: name, notes, body: with_plain_spacing(body) }
+}
+
+// The text after a UTF-16 byte order mark, or none if the file doesn't begin with one.
+fn from_utf16(file: [u8]) -> Text? {
+  is_big_endian = file is [0xfe, 0xff, ..]
+  if not is_big_endian and file is not [0xff, 0xfe, ..] { return none }
+  if file.size % 2 != 0 { fail DamagedUtf16 {} }
+  units = List.filled_by(file.size / 2, i => if is_big_endian {
+    file.load_be16(2 * i)
+  } else {
+    file.load_le16(2 * i)
+  })
+
+  // An unpaired surrogate is replaced, so it doesn't convert back.
+  text = Text.from_utf16(units[1..])
+  if text.to_utf16() != units[1..] { fail DamagedUtf16 {} }
+  text
 }
 
 pub fn from_email(email: [u8]) -> Message {
@@ -42,7 +70,7 @@ fn read_version(root: mime.Part, preferred_type: Str) -> Version {
     }
 
     text = part.text_strict().into_bytes() catch _ {
-      notes.push("the text's encoding is damaged or unknown")
+      notes.push(encoding_note)
       part.decoded_body_lossy()
     }
 
