@@ -1,20 +1,14 @@
 # Notes
 
 ## Open questions
-- **What does a thread look like?** SPEC.md doesn't say. It's taken to be an mbox file, or a file for each message, oldest first. A transcript that's split at `From:` lines isn't read, since a party could type such a line and so forge a message.
-- **Does the marketplace's export escape `From ` lines?** An mbox is taken to have `>` added to each such line of a body. In one that doesn't, as Mutt and Dovecot write, a party can forge a message, or lose a line, by typing what looks like a separator. Files for each message have no such risk.
-- **Is a line without `>` ever a quotation?** Some mail programs copy the earlier message below "Original Message", with no prefix. A reply that's typed into such a copy can't be told from it, so all of it is kept, unchecked, as its sender's words.
 - **Is ` >$50` typed even just after a wrapped line of a pasted quotation?** It's taken to be, so that no typed line is folded. If it was really the rest of the quotation, it's printed unchecked, and the part above it gets `~` if that ends in mid-sentence.
-- **Should a misquotation be folded when it's quoted again?** It then matches earlier text, but a changed price is "always shown". So it's shown and flagged every time, even in the message of someone who only passed it on. So is a quotation of a message that's missing from the middle of the thread.
-- **Is it a change if the result is exactly another sentence of the thread?** Only the quotations around it can tell. It's flagged if they lead up to a different price, though someone who honestly skipped from one offer to another gets the same flag. With no such neighbor, it's an exact quotation of the other sentence, and is folded into a reference that shows its figures.
-- **How many false flags are acceptable?** Where people repeat whole sentences such as "No." and reply inline, an honest quotation may be set beside the wrong copy and flagged. The alternative lets some changed quotations pass.
+- **Should a number in words count as a figure in choosing which of two neighbors to flag?** It doesn't, since a change into another sentence is to be treated as it was. So if "Option 2:" is quoted above Option 1's "ninety dollars", the flag goes to "Option 2:", and the price is only shown.
 - **Should an interrupted sentence be flagged when it's passed on?** Once the reply is quoted too, other quoted words come between the halves. So both get `~` in each later message that quotes it all, however honestly.
-- **Are reports read where long lines wrap?** Lines aren't wrapped, so a party who guesses the window's width can make their words seem to start a line. `less -S` prevents that.
 
 ## Rules that must always hold
 1. Nothing is folded away unless the message that the reference names has exactly those words, in that order.
 2. Every line that a person typed is printed in its place, even between quoted lines, and even if it repeats earlier text.
-3. A changed price or date in a quotation is shown in full and flagged, however often it's quoted.
+3. A changed price or date in a quotation is shown in full and flagged, however often it's quoted, in flowed e-mail as in any other.
 4. No quoted word goes missing: each is either printed or counted in a reference.
 5. Rewrapping a quotation, or quoting it more deeply, doesn't stop it from being recognized.
 6. Memory doesn't grow with the length of the thread.
@@ -22,6 +16,7 @@
 8. Half a sentence passes unflagged only if its other half is quoted close by.
 
 ## Other rules
+- A transcript that's split at `From:` lines isn't read as a thread, since a party could type such a line and so forge a message.
 - A line ends with LF, CR LF or CR.
 - Words are separated by spaces, no-break spaces (U+00A0 only), line ends and ASCII control characters. Case and punctuation count. Text that has no spaces, such as Chinese, is flagged if it's been rewrapped, except by format=flowed with DelSp=yes, whose wrapped lines are joined.
 - Outside format=flowed e-mail, a line that begins with `>`, even after spaces, is always a quotation, and that `>` isn't printed. So `>$50` quotes `$50`.
@@ -42,6 +37,7 @@
 - A quotation of one or two words is traced only if it's a whole paragraph, carries on from one of the 8 quotations before it, or is in the first 4 KiB of one of the last 8 messages. A first half that isn't close by is tried last, so that the second gets `~` and not `?`.
 - A passage counts as matching nothing if less than a third of it matches, in runs of under 40 bytes.
 - Over 600 bytes of a source that a quotation left out are shortened to their two ends. Flagged quoted words never are.
+- A quotation of a message that's missing from the middle of the thread is flagged each time, as a misquotation is.
 - The first message's quotations are flagged there and then remembered. A reference to them says "the unchecked quotation in #1".
 - The oldest messages are forgotten first, each one whole. One whose own words don't fit in the store isn't remembered.
 - All the files of one run are one thread, in the order given. Dates aren't used to sort it.
