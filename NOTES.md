@@ -1,14 +1,12 @@
 # Notes
 
 ## Open questions
-- **Is ` >$50` typed even just after a wrapped line of a pasted quotation?** It's taken to be, so that no typed line is folded. If it was really the rest of the quotation, it's printed unchecked, and the part above it gets `~` if that ends in mid-sentence.
-- **Should a number in words count as a figure in choosing which of two neighbors to flag?** It doesn't, since a change into another sentence is to be treated as it was. So if "Option 2:" is quoted above Option 1's "ninety dollars", the flag goes to "Option 2:", and the price is only shown.
-- **Should an interrupted sentence be flagged when it's passed on?** Once the reply is quoted too, other quoted words come between the halves. So both get `~` in each later message that quotes it all, however honestly.
+- **Is a copied message "whole and unchanged" if a `>` quotation in it gets `!` or `?`?** It's taken not to be, since quoted words aren't remembered, and so there's no telling who changed them. A footer below such a deeper copy is flagged, and doesn't get `*`.
 
 ## Rules that must always hold
 1. Nothing is folded away unless the message that the reference names has exactly those words, in that order.
-2. Every line that a person typed is printed in its place, even between quoted lines, and even if it repeats earlier text.
-3. A changed price or date in a quotation is shown in full and flagged, however often it's quoted, in flowed e-mail as in any other.
+2. Every line that a person typed is printed in its place, even between quoted lines, and even if it repeats earlier text. Words that a sender put into a copy are printed in full, and are never credited to the person who was copied.
+3. A changed price or date in a quotation is shown in full and flagged, however often it's passed on, in a copy or a flowed e-mail as in any other.
 4. No quoted word goes missing: each is either printed or counted in a reference.
 5. Rewrapping a quotation, or quoting it more deeply, doesn't stop it from being recognized.
 6. Memory doesn't grow with the length of the thread.
@@ -22,8 +20,14 @@
 - Outside format=flowed e-mail, a line that begins with `>`, even after spaces, is always a quotation, and that `>` isn't printed. So `>$50` quotes `$50`.
 - A line with `>` that a flowed e-mail marks as typed is a pasted quotation if its leading `>` marks are followed by a space or the line's end. So is the rest of it that's wrapped onto lines with no `>`, up to an empty line or a signature.
 - Two such lines stay typed and unchecked: one like `>$50`, which is printed after a no-break space, and one that only carries on a wrapped typed line, which is joined to that.
+- A line like ` >$50` stays typed even just after a wrapped line of a pasted quotation. The part above it gets `~` if that ends in mid-sentence.
+- A header starts at a line that begins with `From:`, and runs through the next blank line or to the message's end. It needs a line that begins with `Sent:` or `Date:`, and one with `Subject:`. Any of them may be indented, and none has a `>`.
+- A message's first header is its sender's own text. All that's below it is a copy, which is quoted one level deeper, and one more below each further header. What a header says never decides who is credited.
+- Whole lines with no `>` are added lines if they're in the first copy, at an edge of its source's sentences, with none of the source's words missing there. So are those at the message's end, if every message that's copied above is whole and unchanged, with the lines that it added. A copy with no known source has none.
+- Added lines are remembered as their sender's own words. When they're passed on, they fold into a reference to that message, and the text around them isn't flagged on their account.
 - A full stop ends a sentence only before a capital, and not after what may be an abbreviation, such as `Jan.`, `approx.` or `3.`. A blank line always ends one, and a line end alone never does.
 - Two halves are one interrupted sentence only if no other quoted words come between them, the reply between them has at most 10 lines and 80 words, and the cut isn't between two words that both have an ASCII digit. Otherwise each is reported as if the other weren't quoted. Each cut is judged alone.
+- Once that reply is quoted too, it's other quoted words, so both halves get `~` in each later message that quotes it all.
 - That reply's lines are counted as they're printed: blank ones count, a bare `>` doesn't, and flowed lines that are joined count once.
 - A reference shows three words from each end, and each figure with a word on each side. One to a whole message of over 200 bytes shows only its ends.
 - A figure is a word that has an ASCII digit, begins like an English day or month, or has one of the number words in README.md as a whole run of ASCII letters, in any case. So "Twenty-five," is one, and "someone" isn't.
@@ -31,7 +35,7 @@
 - A stretch of quotation at one depth is checked against one message, in order. Words that were moved, or brought in from another message, are differences. Whole messages may follow one another at one depth.
 - An exact quotation is flagged as a changed one if its neighbor breaks off within 3 sentences and 300 bytes of nearly the same words. A `note:` line then says where its exact words are. "Nearly" allows changes of up to four words each, to any words with a digit and a third of the rest. The two have to share a word, or both begin with a number.
 - A quotation's neighbors are the nearest ones each way at its depth. If it fits neither, the nearest from its own message count too.
-- Where either of two such neighbors could be the changed one, both are flagged, unless one would differ only in lowercase words and the other in more, such as a digit.
+- Where either of two such neighbors could be the changed one, both are flagged, unless one would differ only in lowercase words and the other in more, such as a digit. A number in lowercase words counts as any other word here. So if "Option 2:" is quoted above Option 1's "ninety dollars", the flag goes to "Option 2:", and the price is only shown.
 - Where several messages have the same words, a reference names one that was just being quoted, or else the newest, and says "(among others)". If that guess is wrong, an honest quotation may be flagged.
 - A lookup tries the 64 newest places with its fingerprint.
 - A quotation of one or two words is traced only if it's a whole paragraph, carries on from one of the 8 quotations before it, or is in the first 4 KiB of one of the last 8 messages. A first half that isn't close by is tried last, so that the second gets `~` and not `?`.
