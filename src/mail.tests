@@ -299,3 +299,21 @@ test "whatever the From field has, a reference is short and all of its marks are
     expect not shown.has('@') and not rest.has('<') and rest.find('>') == rest.size - 1
   }
 }
+
+test "a copy is checked in every form of input" {
+  body = "No.\n\nFrom: Ann\nSent: Monday\nSubject: Lamp\n\nI can refund $180 \nby 15 January.\n"
+  crlf = body.replace("\n", "\r\n")
+  forms = [
+    from_text("Bob", crlf),
+    from_text("Bob", utf16_file(crlf.to_utf16(), is_big_endian: false)),
+    from_email("From: Bob\r\n\r\n{crlf}"),
+    flowed_email(body.replace("From:", " From:")),
+    flowed_email(body.replace("$180 ", "$1 \n80  "), delsp: "yes"),
+  ]
+
+  expect report_on(forms[each(0..forms.size)], offer).last_items(3) == [
+    "! differs from #1 Ann",
+    "!   quoted: I can refund [[$180]] by 15 January.",
+    "!   source: I can refund [[$80]] by 15 January.",
+  ]
+}

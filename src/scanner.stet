@@ -3,7 +3,8 @@
 part proofs/scanner
 
 import masks
-import ./content { Unit, as_quoted, as_typed, ends_in_word, lines_of, spaced, squeezed }
+import ./content { Unit, as_quoted, as_typed, ends_in_word, lines_from, spaced, squeezed }
+import ./layouts { Layout }
 import ./words { Span }
 
 const vector_size = 32
@@ -12,7 +13,8 @@ pub type Block =
   | typed(Span)   // Whole lines of the body.
   | quoted(Span)  // A part of `Scan.quoted`.
 
-// From the position `start` of `Scan.quoted` on, the words had `depth` marks of `>` before them.
+// From the position `start` of `Scan.quoted` on, the words had `depth` marks of `>` before them, or
+// count as if they had.
 pub data Level { start: Size, depth: Int }
 
 pub data Scan {
@@ -181,19 +183,19 @@ inline fn Scan.mark_before_line(edit self, depth: Int, is_blank: Bool, last_word
   }
 }
 
-pub simd fn scan(body: [u8]) -> Scan {
+pub simd fn scan(body: [u8], layout: Layout = Layout {}) -> Scan {
   // The blocks have each typed line and each quoted word, once and in order.
-  claim content_of(result.blocks, body, result.quoted.words()) == content.of_body(body)
+  claim content_of(result.blocks, body, result.quoted.words()) == content.of_body(body, layout)
 
   // No quoted word is taken for the sender's own, or the other way around.
-  claim result.typed.words() == content.words_in(lines_of(body), quoted: false)
-  claim result.quoted.words() == content.words_in(lines_of(body), quoted: true)
+  claim result.typed.words() == content.words_in(lines_from(body, layout, 0), quoted: false)
+  claim result.quoted.words() == content.words_in(lines_from(body, layout, 0), quoted: true)
 
   var found = Scan { blocks: [], typed: WordWriter(body.size), quoted: WordWriter(body.size) }
   var at: Size = 0, last_word_depth = 0
-  spec var done: List<List<u8>> = []
+  spec var done: List<content.Line> = []
   while at < body.size {
-    invariant at <= body.size and done + lines_of(body[at..]) == lines_of(body)
+    invariant at <= body.size and done + lines_from(body, layout, at) == lines_from(body, layout, 0)
     invariant found.is_between_words()
     invariant found.typed.words() == content.words_in(done, quoted: false)
     invariant found.quoted.words() == content.words_in(done, quoted: true)
@@ -202,7 +204,8 @@ pub simd fn scan(body: [u8]) -> Scan {
     invariant content_of(found.blocks, body, found.quoted.words()) == content.of_lines(done)
 
     (line_start, quoted_start) = (at, found.quoted.size)
-    (depth, first_word) = read_prefix(body, at)
+    (marks, first_word) = read_prefix(body, at)
+    depth = marks + layout.depth_at(at)
     is_blank = first_word == body.size or body[first_word] == '\n'
     found.mark_before_line(depth, is_blank, last_word_depth)
     if not is_blank { last_word_depth = depth }
@@ -218,12 +221,16 @@ pub simd fn scan(body: [u8]) -> Scan {
 
     add_to_blocks(edit found.blocks, block)
 
-    spec line = body[line_start..at]
-    proof line_is_read(body, line_start, first_word, at)
+    spec line = content.Line {
+      bytes: body[line_start..at],
+      is_copied: content.is_copied(layout, line_start),
+    }
+
+    proof line_is_read(body, layout, line_start, first_word, at)
     prove found.typed.words()
-      == before.typed.words() + if depth == 0 { content.words_of(line) } else { [] }
+      == before.typed.words() + if depth == 0 { content.words_of(line.bytes) } else { [] }
     prove found.quoted.words()
-      == before.quoted.words() + if depth > 0 { content.words_of(line) } else { [] }
+      == before.quoted.words() + if depth > 0 { content.words_of(line.bytes) } else { [] }
     prove block.content(body, found.quoted.words()) == content.of_line(line)
     proof more_words_change_no_block(
       before.blocks,

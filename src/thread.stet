@@ -1,5 +1,7 @@
 // Trims a thread one message at a time. All that's kept between messages is the store.
 import ./content
+import ./headers
+import ./layouts { Layout }
 import ./pieces
 import ./printable { escaped }
 import ./report
@@ -19,16 +21,18 @@ pub type Thread {
   store: Store,
   message_count: Size = 0,
   history: ProofOnly<List<Message>> = proof_only([]),
+  layouts: ProofOnly<List<Layout>> = proof_only([]),
 }
-  claim @history.size == @message_count
+  claim @history.size == @message_count and @layouts.size == @message_count
 
   // However much has been forgotten, each source has the number, the sender and the words of one
   // message. Only the first message's quotations are ever a source.
-  claim every id in 0..@store.source_count() { is_from(@history, @store.entry(id)) }
+  claim every id in 0..@store.source_count() { is_from(@history, @layouts, @store.entry(id)) }
 
-spec fn is_from(history: [Message], entry: Entry) -> Bool {
+spec fn is_from(history: [Message], layouts: [Layout], entry: Entry) -> Bool {
   message = history.get(entry.message - 1) else return false
-  lines = content.lines_of(message.body.trim_end())
+  layout = layouts.get(entry.message - 1) else return false
+  lines = content.lines_from(message.body.trim_end(), layout, 0)
   entry.author == message.author.bytes
     and content.spaced(entry.text) == content.words_in(lines, quoted: entry.is_secondhand)
     and (entry.message == 1 or not entry.is_secondhand)
@@ -43,8 +47,10 @@ pub fn Thread.trim(edit self, message: Message) -> List<u8> {
 
   // The pieces have all that the message says, and are right about what the store has.
   spec said = message.body.trim_end()
-  spec shown = pieces.of_message(old @store, said, scanner.scan(said))
-  claim pieces.content_of(shown) == content.of_body(said)
+  spec laid_out = Layout { headers: headers.find(said) }
+  spec shown = pieces.of_message(old @store, said, scanner.scan(said, laid_out))
+  claim pieces.content_of(shown) == content.of_body(said, laid_out)
+  claim @layouts == old @layouts + [laid_out]
   claim every piece in shown { piece.is_sound(old @store) }
 
   // They're printed in order between the heading and the notes.
@@ -62,7 +68,9 @@ pub fn Thread.trim(edit self, message: Message) -> List<u8> {
   report.add_line(edit out, "#{@message_count} ", message.heading)
 
   body = message.body.trim_end()
-  scan = scanner.scan(body)
+  layout = Layout { headers: headers.find(body) }
+  @layouts = proof_only(@layouts + [layout])
+  scan = scanner.scan(body, layout)
   report.add_pieces(edit out, @store, pieces.of_message(@store, body, scan))
   spec without_notes = out
   for note in message.notes { report.add_line(edit out, "+ ", note) }

@@ -1,13 +1,4 @@
-// What's printed for the last of these messages, below its heading. Ann and Bob take turns.
-fn last_report(bodies: [Str], store_size: Kibibytes = 16) -> List<Text> {
-  var thread = Thread(store_size), printed = List<u8>()
-  for i, body in bodies {
-    author = if i % 2 == 0 { "Ann" } else { "Bob" }
-    printed = thread.trim(Message { author, heading: author, body: body.bytes })
-  }
-
-  printed.lines()[if bodies.size == 1 { 1 } else { 2 }..].map(line => line.utf8_lossy())
-}
+import ./helpers { flagged_in, last_report }
 
 const complaint = "The lamp came broken. I paid $120 for it on\n3 March 2027. Please refund me."
 
@@ -155,10 +146,6 @@ const offers: Text = [if_returned, large_refund, if_kept, small_refund].join("\n
 
 // Quotes each of the lines, with a reply typed between each two.
 fn answering(lines: [Str]) -> Text { lines.map(line => "> {line}").join("\nI'll keep it.\n") }
-
-fn flagged_in(bodies: [Str]) -> List<Text> {
-  last_report(bodies).filter_map(line => line.cut_text("   quoted: ").1.map(text => "{text}"))
-}
 
 const raised = "I will send you [[$120]] as a refund this week."
 

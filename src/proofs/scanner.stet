@@ -15,12 +15,14 @@ spec fn is_line_end(body: [u8], start: Int, end: Int) -> Bool {
 }
 
 // The code and the plain definition agree on where a line ends, on its kind and on its words.
-proof fn line_is_read(body: [u8], start: Int, first_word: Int, end: Int) {
+proof fn line_is_read(body: [u8], layout: Layout, start: Int, first_word: Int, end: Int) {
   require start < body.size,
     is_prefix_end(body, start, first_word),
     is_line_end(body, first_word, end)
-  claim lines_of(body[start..]) == [body[start..end]] + lines_of(body[end..])
-  claim content.is_quoted(body[start..end]) == body[start..first_word].has('>')
+  claim lines_from(body, layout, start)
+    == [content.Line { bytes: body[start..end], is_copied: content.is_copied(layout, start) }]
+      + lines_from(body, layout, end)
+  claim content.has_mark(body[start..end]) == body[start..first_word].has('>')
   claim content.words_of(body[start..end]) == spaced(squeezed(body[first_word..end] + [' ']))
 }
 
