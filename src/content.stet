@@ -39,7 +39,9 @@ pub spec fn lines_from(body: [u8], layout: Layout, start: Int) -> [Line] {
 }
 
 pub spec fn is_copied(layout: Layout, line_start: Int) -> Bool {
-  layout.headers.first() is some(header) and header.end <= line_start
+  layout.headers.first() is some(header)
+    and header.end <= line_start
+    and not layout.added.has(line_start)
 }
 
 pub spec fn first_line_size(body: [u8]) -> Int {

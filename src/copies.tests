@@ -90,3 +90,122 @@ test "the first message's copy is flagged once, and never credited to its sender
     "= the unchecked quotation in #1 Ann, 8 words: The lamp is … and costs $120.",
   ]
 }
+
+const question = "Will you pay for the return postage?"
+const deadline = "I would like an answer by Friday."
+const letter: Text = [cracked, question, deadline].join("\n\n")
+
+const answered: Text = reply(
+  "My answers are below.",
+  "Ann",
+  "Monday",
+  [
+    cracked,
+    "It was perfect when I packed it.",
+    question,
+    "I will pay up to $15 for that.",
+    "Keep the receipt,\nplease.",
+    deadline,
+  ].join("\n\n"),
+)
+
+// The report on Bob's copy of Ann's only message.
+fn on_copy_of(source: Str, copied: Str) -> List<Text> {
+  on_copy([source, reply("See below.", "Ann", "Monday", copied)])
+}
+
+fn added_in(report: [Text]) -> List<Text> {
+  report.filter_map(line => line.strip_prefix("*   ").map(text => "{text}"))
+}
+
+test "lines between a copy's sentences are printed as added" {
+  expect on_copy([letter, answered]) == [
+    "= #1 Ann, 7 words: {cracked}",
+    "* added to the copy",
+    "*   It was perfect when I packed it.",
+    "= #1 Ann, 7 words: {question}",
+    "* added to the copy",
+    "*   I will pay up to $15 for that.",
+    "*",
+    "*   Keep the receipt,",
+    "*   please.",
+    "= #1 Ann, 7 words: {deadline}",
+  ]
+}
+
+test "added lines keep their spacing and escapes, but not the blank lines around them" {
+  expect on_copy_of("Why?", "\n \n  It's  [x]\t\u{1b}\n\n\nWhy?\n\n\n= #1 Ann\n\n") == [
+    "* added to the copy",
+    `*     It's  [x]` + "\t" + `\x1b`,
+    "= #1 Ann, 1 word: Why?",
+    "* added to the copy",
+    "*   = #1 Ann",
+  ]
+}
+
+test "added lines are printed though they repeat another message, however long that is" {
+  (voucher, ask) = ("I can offer you a voucher for the shop.", "Let me know what you think.")
+  earlier = each("I will not accept store credit.", "{cracked} {question} {deadline}")
+  third = reply("See below.", "Bob", "Tuesday", [voucher, earlier, ask].join("\n\n"))
+  expect on_copy([earlier, "{voucher}\n\n{ask}", third]) == [
+    "= #2 Bob, 9 words: I can offer … for the shop.",
+    "* added to the copy",
+    "*   {earlier}",
+    "= #2 Bob, 6 words: {ask}",
+  ]
+}
+
+test "added lines are printed though they repeat the source, or begin as it goes on" {
+  line = each(cracked, question, deadline, "Will you pay", "I would like no such thing.")
+  at = each(0..=3)
+  var lines: List<Str> = [cracked, question, deadline]
+  lines.insert(at, line)
+  expect added_in(on_copy_of(letter, lines.join("\n"))) == [line]
+}
+
+test "a short message isn't taken for the source of a copy that has its words" {
+  copied = each("Hello Bob.\n\n{letter}", "Hello Bob.\n\n{letter.replace("Friday", "Monday")}")
+  third = reply("See below.", "Ann", "Monday", copied)
+  expect added_in(on_copy(["Hello Bob.\n\n{letter}", "Hello Bob.", third])) == []
+}
+
+test "words within a line, in place of the source's or deeper down aren't added lines" {
+  planted = "Store credit is fine."
+  second = reply(offer, "Ann", "Monday", letter)
+  report = on_copy([
+    letter,
+    second,
+    reply(
+      "Look.",
+      "Bob",
+      "Tuesday",
+      each(
+        second.replace(offer, "{offer} {planted}"),
+        second.replace(offer, "{planted} {offer}"),
+        second.replace(offer, planted),
+        second.replace("Sent:", "{planted}\nSent:"),
+        second.replace(cracked, "{planted}\n\n{cracked}"),
+        second.replace(question, "{planted}\n\n{question}"),
+      ),
+    ),
+  ])
+
+  expect added_in(report) == []
+  expect report.any(line => line.contains("[[{planted}]]"))
+}
+
+test "a line with no `>` is added beside a quotation, unless it's in mid-sentence or the wrapped rest" {
+  second = "> {cracked} {question}\n\nNo, I will not."
+  (copied, expected): (Text, List<Text>) = each(
+    (second.replace("\n\n", "\nReally?\n"), ["Really?"]),
+    (second.replace(" Will", "\nWill"), []),
+    (second.replace(" postage?", "\npostage?\n\nReally?"), ["Really?"]),
+    (second.replace("you pay", "you\n\nnot\n\n> pay"), []),
+  )
+
+  expect added_in(on_copy([
+    "{cracked} {question}",
+    second,
+    reply("Look.", "Bob", "Tuesday", copied),
+  ])) == expected
+}

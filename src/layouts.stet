@@ -1,12 +1,22 @@
 // Says which lines of a message's body are quoted though they have no `>`.
 import ./words { Span }
 
-// All that's below the first header is a copy.
-pub data Layout { headers: List<Span> = [] }
+// All that's below the first header is a copy, but for the lines that were added to it. `added` has
+// the offset at which each of those starts.
+pub data Layout { headers: List<Span> = [], added: Set<Int> = Set() }
+
+// Marks whole lines of the body as added.
+pub fn Layout.add(edit self, body: [u8], lines: Span) {
+  var start = lines.start
+  for line in body[lines.start..lines.end].split_inclusive('\n') {
+    @added.add(start)
+    start += line.size
+  }
+}
 
 // How many more `>` than it has the line that starts at this offset counts as having.
 pub inline fn Layout.depth_at(self, line_start: Size) -> Size {
   first = @headers.first() else return 0
-  if line_start < first.end { return 0 }
+  if line_start < first.end or @added.has(line_start) { return 0 }
   1 + @headers[1..].partition_point(header => header.end <= line_start)
 }

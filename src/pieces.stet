@@ -14,11 +14,10 @@ import ./words { Span }
 // A run of this many bytes is taken to be no accident.
 const convincing_size = 40
 
-pub type Piece =
-  | typed([u8])  // Lines of the body, as they are.
-  | folded(Fold)
-  | compared(Comparison)
-  | unmatched([u8])
+pub type Piece = typed(Typed) | folded(Fold) | compared(Comparison) | unmatched([u8])
+
+// Lines of the body, as they are.
+pub data Typed { lines: [u8], is_added_to_copy: Bool }
 
 // Whole sentences that repeat their source. Whatever the search proposes, no fold can be built
 // unless its words are the source's.
@@ -58,14 +57,15 @@ pub fn Comparison.is_exact(self) -> Bool { @is_unchanged() and @original.size() 
 
 pub fn Piece.text(self) -> [u8] {
   match self {
-    :typed(text) | :unmatched(text) => text
+    :typed(typed) => typed.lines
+    :unmatched(text) => text
     :folded(fold) => fold.quoted
     :compared(comparison) => comparison.quoted
   }
 }
 
 pub spec fn Piece.content(self) -> [Unit] {
-  if self is :typed(lines) { as_typed(lines) } else { as_quoted(@text()) }
+  if self is :typed(typed) { as_typed(typed.lines) } else { as_quoted(@text()) }
 }
 
 pub spec fn content_of(pieces: [Piece]) -> [Unit] { pieces.flat_map(piece => piece.content()) }
@@ -103,7 +103,8 @@ pub fn of_message(store: Store, body: [u8], scan: Scan) -> List<Piece> {
     invariant content_of(pieces) == scanner.content_of(scan.blocks[..i], body, scan.quoted.words())
 
     match block {
-      :typed(lines) => pieces.push(:typed(body[lines.start..lines.end]))
+      :typed(lines) =>
+        pieces.append(of_typed(body[lines.start..lines.end], scan.copy_start - lines.start))
       :quoted(span) => {
         quote = scan.quoted.text()[span.start..span.end]
 
@@ -116,6 +117,21 @@ pub fn of_message(store: Store, body: [u8], scan: Scan) -> List<Piece> {
 
   rejoin_interrupted(edit pieces)
   with_lookalikes_flagged(store, scan, pieces)
+}
+
+// Lines that are added at the top of a copy are in one block with its header.
+fn of_typed(lines: [u8], copy_start: Int) -> List<Piece> {
+  claim content_of(result) == as_typed(lines)
+  claim every piece in result { piece is :typed(_) }
+
+  if not (0 < copy_start < lines.size) {
+    return [:typed(Typed { lines, is_added_to_copy: copy_start <= 0 })]
+  }
+
+  [
+    :typed(Typed { lines: lines[..copy_start], is_added_to_copy: false }),
+    :typed(Typed { lines: lines[copy_start..], is_added_to_copy: true }),
+  ]
 }
 
 // `starts_close` says whether the quotation is close enough to the last to be its other half.

@@ -6,7 +6,7 @@ fn pieces_of(texts: [Str], body: Str) -> List<Text> {
   store = store_of(texts)
   scan = scanner.scan(body)
   of_message(store, body, scan).map(piece => match piece {
-    :typed(lines) => flat(lines)
+    :typed(typed) => flat(typed.lines)
     :folded(fold) => "={fold.source + 1} {flat(fold.quoted)}"
     :unmatched(quoted) => "? {flat(quoted)}"
     :compared(shown) => {

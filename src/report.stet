@@ -29,7 +29,8 @@ fn add_piece(edit out: List<u8>, store: Store, piece: Piece) {
   claim (old out).is_prefix_of(out) and wording.shows(out[old out.size..], store, piece)
 
   match piece {
-    :typed(lines) => add_typed(edit out, lines.lines())
+    :typed(typed) if typed.is_added_to_copy => add_added(edit out, typed.lines.lines())
+    :typed(typed) => add_typed(edit out, typed.lines.lines())
     :folded(fold) => add_reference(edit out, store, fold)
     :compared(comparison) => add_comparison(edit out, store, comparison)
     :unmatched(quoted) => add_unmatched(edit out, quoted, store.has_forgotten)
@@ -41,6 +42,15 @@ fn add_typed(edit out: List<u8>, lines: [[u8]]) {
 
   for line in lines {
     if line.is_empty() { out.push('\n') } else { add_line(edit out, "  ", line) }
+  }
+}
+
+fn add_added(edit out: List<u8>, lines: [[u8]]) {
+  claim out == old out + "* added to the copy\n" + wording.added_lines(lines)
+
+  out.extend("* added to the copy\n")
+  for line in lines {
+    if line.is_empty() { out.extend("*\n") } else { add_line(edit out, "*   ", line) }
   }
 }
 

@@ -91,6 +91,12 @@ pub fn find(store: Store, quote: [u8]) -> List<Run> {
   found
 }
 
+// The first of the runs, as `find` returns them, that has the word before a position.
+pub fn across(found: [Run], position: Int) -> Run? {
+  run = try found.get(found.partition_point(each_run => each_run.end < position))
+  if run.start < position { run } else { none }
+}
+
 // The longest run that begins with the window. A tie goes to a recent source, or else the newest.
 fn longest_run(store: Store, quote: [u8], window: Window, recent: [Run]) -> Run? {
   proved require window.span.start < window.span.end

@@ -17,11 +17,16 @@ pub type Block =
 // count as if they had.
 pub data Level { start: Size, depth: Int }
 
+// A line of a copy that isn't blank, by its place in the body and in `Scan.quoted`.
+pub data CopiedLine { in_body: Span, words: Span, has_mark: Bool }
+
 pub data Scan {
   blocks: List<Block>,
   typed: WordWriter,
   quoted: WordWriter,
   levels: List<Level> = [],
+  copied: List<CopiedLine> = [],
+  copy_start: Size,  // The offset in the body at which its first header ends, if it has one.
 }
 
 pub fn Scan.depth_at(self, position: Int) -> Int {
@@ -191,7 +196,13 @@ pub simd fn scan(body: [u8], layout: Layout = Layout {}) -> Scan {
   claim result.typed.words() == content.words_in(lines_from(body, layout, 0), quoted: false)
   claim result.quoted.words() == content.words_in(lines_from(body, layout, 0), quoted: true)
 
-  var found = Scan { blocks: [], typed: WordWriter(body.size), quoted: WordWriter(body.size) }
+  var found = Scan {
+    blocks: [],
+    typed: WordWriter(body.size),
+    quoted: WordWriter(body.size),
+    copy_start: layout.headers.first()?.end else body.size,
+  }
+
   var at: Size = 0, last_word_depth = 0
   spec var done: List<content.Line> = []
   while at < body.size {
@@ -220,6 +231,13 @@ pub simd fn scan(body: [u8], layout: Layout = Layout {}) -> Scan {
     }
 
     add_to_blocks(edit found.blocks, block)
+    if depth > marks and not is_blank {
+      found.copied.push(CopiedLine {
+        in_body: Span { start: line_start, end: at },
+        words: Span { start: quoted_start, end: found.quoted.size },
+        has_mark: marks > 0,
+      })
+    }
 
     spec line = content.Line {
       bytes: body[line_start..at],

@@ -1,6 +1,6 @@
 // Trims a thread one message at a time. All that's kept between messages is the store.
+import ./additions
 import ./content
-import ./headers
 import ./layouts { Layout }
 import ./pieces
 import ./printable { escaped }
@@ -47,7 +47,7 @@ pub fn Thread.trim(edit self, message: Message) -> List<u8> {
 
   // The pieces have all that the message says, and are right about what the store has.
   spec said = message.body.trim_end()
-  spec laid_out = Layout { headers: headers.find(said) }
+  spec laid_out = additions.layout_of(old @store, said)
   spec shown = pieces.of_message(old @store, said, scanner.scan(said, laid_out))
   claim pieces.content_of(shown) == content.of_body(said, laid_out)
   claim @layouts == old @layouts + [laid_out]
@@ -68,7 +68,7 @@ pub fn Thread.trim(edit self, message: Message) -> List<u8> {
   report.add_line(edit out, "#{@message_count} ", message.heading)
 
   body = message.body.trim_end()
-  layout = Layout { headers: headers.find(body) }
+  layout = additions.layout_of(@store, body)
   @layouts = proof_only(@layouts + [layout])
   scan = scanner.scan(body, layout)
   report.add_pieces(edit out, @store, pieces.of_message(@store, body, scan))

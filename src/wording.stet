@@ -18,7 +18,12 @@ pub spec fn shows(report: [u8], store: Store, piece: Piece) -> Bool {
   opaque
 
   match piece {
-    :typed(lines) => report == typed_lines(lines.line_list())
+    :typed(typed) => report
+      == if typed.is_added_to_copy {
+        "* added to the copy\n".bytes + added_lines(typed.lines.line_list())
+      } else {
+        typed_lines(typed.lines.line_list())
+      }
     :folded(fold) => reference(store, fold).is_prefix_of(report)
     :compared(comparison) => compared(store, comparison).is_prefix_of(report)
     :unmatched(quoted) => report.starts_with("? matches nothing remembered")
@@ -31,6 +36,14 @@ pub spec fn typed_lines(lines: [List<u8>]) -> [u8] {
     ['\n']
   } else {
     [' ', ' '] + escaped(line, in_words: false) + ['\n']
+  })
+}
+
+pub spec fn added_lines(lines: [List<u8>]) -> [u8] {
+  lines.flat_map(line => if line.size == 0 {
+    ['*', '\n']
+  } else {
+    ['*', ' ', ' ', ' '] + escaped(line, in_words: false) + ['\n']
   })
 }
 

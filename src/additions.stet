@@ -1,0 +1,75 @@
+// Decides which lines of a copy its sender added. They're printed and remembered as typed lines.
+import ./headers
+import ./insertions { Lines }
+import ./layouts { Layout }
+import ./originals
+import ./runs { Run }
+import ./scanner { CopiedLine }
+import ./sentences
+import ./store { Store }
+import ./words { Span }
+
+pub fn layout_of(store: Store, body: [u8]) -> Layout {
+  var layout = Layout { headers: headers.find(body) }
+  if layout.headers.is_empty() { return layout }
+  scan = scanner.scan(body, layout)
+
+  // The next header is read with the first copy, since it's the end of the same message's text.
+  next_header = layout.headers.get(1) else Span { start: body.size, end: body.size }
+  count = scan.copied.partition_point(line => line.in_body.start < next_header.end)
+  own = unquoted_lines(store, scan.quoted.text(), scan.copied[..count])
+  var text = Lines {}
+  for line in own {
+    text.add(scan.quoted.text()[line.words.start..line.words.end])
+  }
+
+  original = originals.find(store, text) else return layout
+  for insertion in original.insertions {
+    inserted = own[text.index_at(insertion.span.start)..text.index_at(insertion.span.end)]
+    for group in inserted.chunks_by(line => line.quotations_above) {
+      lines = group.filter(line => line.in_body.start < next_header.start)
+      if lines.is_empty() or lines[0].interrupts_quotation { continue }
+      layout.add(body, Span { ..lines[0].in_body, end: lines[lines.size - 1].in_body.end })
+    }
+  }
+
+  layout
+}
+
+// A line of the first copy that isn't part of a `>` quotation.
+data OwnLine { in_body: Span, words: Span, quotations_above: Size, interrupts_quotation: Bool }
+
+// Copying may wrap a long `>` line, and leave the rest of it with no `>`.
+fn unquoted_lines(store: Store, quoted: [u8], lines: [CopiedLine]) -> List<OwnLine> {
+  start = lines.first()?.words.start else return []
+  found: List<Run> = if lines.any(line => line.has_mark) {
+    runs.find(store, quoted[start..lines[lines.size - 1].words.end])
+  } else {
+    []
+  }
+
+  var own = List<OwnLine>(), quotations_above = 0, follows_quotation = false
+  for i, line in lines {
+    at = line.words.start - start
+    run = if follows_quotation { runs.across(found, at) } else { none }
+    is_wrapped_rest = run is some(above)
+      and above.end >= line.words.end - start
+      and lines[i - 1].in_body.end == line.in_body.start
+    follows_quotation = line.has_mark or is_wrapped_rest
+    if follows_quotation {
+      quotations_above += 1
+      continue
+    }
+
+    interrupts_quotation = run is some(above)
+      and not sentences.is_edge(store.source(above.source).text, above.in_source(at))
+    own.push(OwnLine {
+      in_body: line.in_body,
+      words: line.words,
+      quotations_above,
+      interrupts_quotation,
+    })
+  }
+
+  own
+}
