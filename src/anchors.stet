@@ -7,6 +7,9 @@ import ./sentences
 import ./store { SourceId, Store }
 import ./words { Span }
 
+// A run of this many bytes is taken to be no accident.
+const convincing_size = 40
+
 // A fold may only start and end within `foldable`, both ends included.
 pub data Anchor { run: Run, foldable: Span? }
 
@@ -58,6 +61,12 @@ pub fn find(store: Store, quote: [u8], passage: Passage) -> List<Anchor> {
   }
 
   anchors
+}
+
+// Almost any text shares a few everyday words with something in the store.
+pub fn may_be_chance(found: [Anchor], passage_size: Int) -> Bool {
+  found.all(anchor => anchor.run.size() < convincing_size)
+    and 3 * found.sum(anchor => anchor.run.size()) < passage_size
 }
 
 // Wherever a run starts or ends inside a passage, something was changed. This is the part of run i

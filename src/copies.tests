@@ -209,3 +209,58 @@ test "a line with no `>` is added beside a quotation, unless it's in mid-sentenc
     reply("Look.", "Bob", "Tuesday", copied),
   ])) == expected
 }
+
+test "lines beside a changed sentence are added, and the change is still flagged" {
+  (real, flag) = each(
+    ("I paid $120 for the lamp.", "!   quoted: I paid [[$20]] for the lamp."),
+    ("The price of it was $120 then.", "!   quoted: The price of it was [[$20]] then."),
+    ("I paid $120 then.", "?   I paid $20 then."),  // No three words are left in a row.
+  )
+
+  changed = real.replace("$120", "$20")
+  copied = [cracked, "I doubt it.", changed, "You did not.", deadline].join(each("\n", "\n\n"))
+  report = on_copy_of([cracked, real, deadline].join(" "), copied)
+  expect added_in(report) == ["I doubt it.", "You did not."]
+  expect report.has(flag)
+}
+
+test "a changed sentence isn't taken for an added one where its source says it twice" {
+  source = [offer, cracked, offer, question, offer]
+  var copied = copy source
+  copied[each(0, 2, 4)] = "I can refund $180 by 15 January."
+  report = on_copy_of(source.join("\n\n"), copied.join("\n\n"))
+  expect added_in(report) == [] and report.any(line => line.contains("[[$180]]"))
+}
+
+test "a copy that's cut short has added lines only where nothing is missing" {
+  report = on_copy_of(letter, [cracked, "It was perfect.", question, "Never mind."].join("\n\n"))
+  expect added_in(report) == ["It was perfect."]
+  expect report.any(line => line.contains("[[Never mind.]]"))
+}
+
+test "a whole line is added beside words that were put within a line" {
+  report = on_copy_of(letter, "{cracked} Or so\nI say.\nYou do?\nPerhaps. {question}\n\n{deadline}")
+  expect added_in(report) == ["You do?"]
+  expect report.any(line => line.contains("[[Or so I say.]]"))
+  expect report.any(line => line.contains("[[Perhaps.]]"))
+}
+
+test "a copy with no known source has no added lines, though it shares a few words with one" {
+  copied = "Hello Bob.\n\nThe lamp arrived today, and I could not be more pleased with its looks."
+  expect added_in(on_copy_of(letter, copied)) == []
+}
+
+test "an answer is added though the sentence that it repeats is further down, in mid-line" {
+  expect added_in(on_copy_of("{question} {deadline}", "{question}\nYes.\n{question} {deadline}"))
+    == [question, "Yes."]
+}
+
+test "a changed sentence isn't taken for an added line because an answer begins as it does" {
+  changed = each("I paid $20 then.", "You paid $20.")
+  report = on_copy_of(
+    "{cracked} I paid $120 then. {deadline}",
+    [cracked, changed, "I doubt it.", deadline].join("\n"),
+  )
+
+  expect not added_in(report).has(changed)
+}

@@ -1,10 +1,17 @@
 // Lines a copy up with its source, to find the whole lines that were put between its sentences.
+import ./anchors
+import ./passages { Passage }
+import ./runs { Run }
 import ./sentences
+import ./store { Store }
 import ./words { Span }
 
 // Each byte of a copy pays for comparing this many bytes that turn out to be inserted. Otherwise
 // lines that all begin as the next sentence does would take quadratic time.
 const wasted_bytes_per_byte = 8
+
+// This much of each end of a changed sentence is looked for.
+const max_probe_size = 100
 
 // Word text, and the position at which each of its lines starts. The last of those is its size.
 pub data Lines { text: List<u8> = [], starts: List<Int> = [0] }
@@ -33,7 +40,124 @@ pub fn in_whole(lines: Lines, source: [u8]) -> List<Insertion>? {
   between(lines, source, Point { at: 0, in_source: 0 }, end)
 }
 
-// The same for the part of each that's between two points.
+// For a copy that was changed or cut short, this looks between each two of its anchors. `shared`
+// has its runs from the source. Returns none if those may be chance.
+pub fn in_changed(store: Store, lines: Lines, shared: [Run]) -> List<Insertion>? {
+  proved require every run in shared { run.is_genuine(store, lines.text) and run.start < run.end }
+  require not shared.is_empty() and words.is_position(lines.text, lines.text.size)
+
+  all = Span { start: 0, end: lines.text.size }
+  anchored = anchors.find(store, lines.text, Passage { span: all, runs: shared })
+  source = store.source(shared[0].source).text
+  start = Run { start: 0, end: 0, source: shared[0].source, source_start: 0 }
+  end = Run { ..start, start: all.end, end: all.end, source_start: source.size }
+
+  var found = List<Insertion>(), before = start
+
+  // An anchor that can't be folded is only a word or two, which `beside_change` judges for itself.
+  for after in anchored.filter(anchor => anchor.foldable is not none).map(anchor => anchor.run)
+      + [end] {
+    for insertion in across_gap(lines, source, before, after) {
+      // Two gaps share the anchor that's between them, so both may yield the same lines.
+      if found.last() is some(last) and last.span.end > insertion.span.start { continue }
+      found.push(insertion)
+    }
+
+    before = after
+  }
+
+  copied_size = all.size() - found.sum(insertion => insertion.span.size())
+  if anchors.may_be_chance(anchored, copied_size) { none } else { found }
+}
+
+// The insertions between two anchors. Each has words of the source on both sides, or one of its
+// ends, so that none of them is missing there.
+fn across_gap(lines: Lines, source: [u8], before: Run, after: Run) -> List<Insertion> {
+  gap = Span { start: before.end, end: after.start }
+
+  // An anchor may run on into an inserted line by chance, so its far end is tried first.
+  starts = [start_of(before), Point { ..end_of(before), at: lines.first_break(gap) }]
+  ends = [end_of(after), Point { ..start_of(after), at: lines.last_break(gap) }]
+  for start in starts {
+    for end in ends {
+      if between(lines, source, start, end) is some(found) { return inside(found, before, after) }
+    }
+  }
+
+  beside_change(lines, source, before, after)
+}
+
+// An insertion that takes in a whole anchor's edge has nothing to show what's beyond it.
+fn inside(found: [Insertion], before: Run, after: Run) -> List<Insertion> {
+  found.filter(
+    insertion => (before.size() == 0 or before.start < insertion.span.start)
+      and (after.size() == 0 or insertion.span.end < after.end)
+  )
+}
+
+// The insertions just above and below changed sentences, whose outer words may be too few for an
+// anchor. A single word is often there by chance, so it only counts if more of the sentence does.
+fn beside_change(lines: Lines, source: [u8], before: Run, after: Run) -> List<Insertion> {
+  changed = Span {
+    start: sentences.edge_before(source, before.source_end()),
+    end: sentences.edge_after(source, after.source_start),
+  }
+
+  text = source[changed.start..changed.end]
+  var head = Span { start: 0, end: 0 }, tail = head
+  for at in lines.starts[lines.index_at(before.end)..lines.index_at(after.end) + 1] {
+    if at < after.start {
+      size = words.shared_start(lines.text[at..after.start], text.first_items(max_probe_size))
+      if size > head.size() { head = Span { start: at, end: at + size } }
+    }
+
+    if at > before.end {
+      size = words.shared_end(lines.text[before.end..at], text, max_probe_size)
+      if size > 0 and size >= tail.size() { tail = Span { start: at - size, end: at } }
+    }
+  }
+
+  has_both = head.size() > 0 and tail.size() > 0
+  if has_both and head.end > tail.start { return [] }
+  is_anchored = (changed.start < before.source_end(), after.source_start < changed.end)
+  var found = List<Insertion>()
+  if head.size() > 0
+      and (has_both or is_anchored.1 or words.count(lines.text[head.start..head.end]) > 1) {
+    end = Point { at: head.end, in_source: changed.start + head.size() }
+    found.append(between(lines, source, start_of(before), end) else [])
+  }
+
+  if tail.size() > 0
+      and (has_both or is_anchored.0 or words.count(lines.text[tail.start..tail.end]) > 1) {
+    start = Point { at: tail.start, in_source: changed.end - tail.size() }
+    found.append(between(lines, source, start, end_of(after)) else [])
+  }
+
+  inside(found, before, after)
+}
+
+fn start_of(run: Run) -> Point { Point { at: run.start, in_source: run.source_start } }
+
+fn end_of(run: Run) -> Point { Point { at: run.end, in_source: run.source_end() } }
+
+// Words that were put within a line may be wrapped onto the next, so the whole lines of a gap are
+// taken to start only where a sentence does.
+fn Lines.first_break(self, gap: Span) -> Int {
+  if @is_start(gap.start) { gap.start } else { @breaks_in(gap).first() else gap.start }
+}
+
+fn Lines.last_break(self, gap: Span) -> Int {
+  if @is_start(gap.end) { gap.end } else { @breaks_in(gap).last() else gap.end }
+}
+
+fn Lines.breaks_in(self, gap: Span) -> List<Int> {
+  @starts[@index_at(gap.start)..@index_at(gap.end) + 1].filter(
+    at => at >= gap.start and sentences.is_edge(@text, at)
+  )
+}
+
+// Returns none unless the copy has all of the source's words between two points, unchanged but for
+// what's inserted.
 fn between(lines: Lines, source: [u8], start: Point, end: Point) -> List<Insertion>? {
   if start.at > end.at or start.in_source > end.in_source { return none }
   var found = List<Insertion>(), point = start

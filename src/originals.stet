@@ -42,7 +42,12 @@ pub fn find(store: Store, lines: Lines) -> Original? {
     if its_runs.all(run => other.repeats(store, lines, run, is_whole)) { return other }
   }
 
-  wholes.first_where(original => original.source == likeliest)
+  if is_whole {
+    return wholes.first_where(original => original.source == likeliest)
+  }
+
+  inserted = try insertions.in_changed(store, lines, its_runs)
+  Original { source: likeliest, insertions: inserted, is_whole: false }
 }
 
 // Whether a source is the likelier one for where it stands, though a rival has more of the words.

@@ -11,9 +11,6 @@ import ./sentences
 import ./store { SourceId, Store }
 import ./words { Span }
 
-// A run of this many bytes is taken to be no accident.
-const convincing_size = 40
-
 pub type Piece = typed(Typed) | folded(Fold) | compared(Comparison) | unmatched([u8])
 
 // Lines of the body, as they are.
@@ -189,7 +186,7 @@ fn of_passage(store: Store, quote: [u8], passage: Passage) -> List<Piece> {
   }
 
   found = anchors.find(store, quote, passage)
-  if may_be_chance(found, passage.span) {
+  if anchors.may_be_chance(found, passage.span.size()) {
     return [:unmatched(quote[passage.span.start..passage.span.end])]
   }
 
@@ -251,12 +248,6 @@ fn of_passage(store: Store, quote: [u8], passage: Passage) -> List<Piece> {
   }
 
   pieces
-}
-
-// Almost any text shares a few everyday words with something in the store.
-fn may_be_chance(found: [Anchor], passage: Span) -> Bool {
-  found.all(anchor => anchor.run.size() < convincing_size)
-    and 3 * found.sum(anchor => anchor.run.size()) < passage.end - passage.start
 }
 
 // The anchor from the first to the last place where a sentence ends in both texts.
