@@ -3,13 +3,14 @@ import ./headers
 import ./insertions { Lines }
 import ./layouts { Layout }
 import ./originals
+import ./outlines { Outlines }
 import ./runs { Run }
 import ./scanner { CopiedLine }
 import ./sentences
 import ./store { Store }
 import ./words { Span }
 
-pub fn layout_of(store: Store, body: [u8]) -> Layout {
+pub fn layout_of(store: Store, known: Outlines, body: [u8]) -> Layout {
   var layout = Layout { headers: headers.find(body) }
   if layout.headers.is_empty() { return layout }
   scan = scanner.scan(body, layout)
@@ -23,8 +24,9 @@ pub fn layout_of(store: Store, body: [u8]) -> Layout {
     text.add(scan.quoted.text()[line.words.start..line.words.end])
   }
 
-  original = originals.find(store, text) else return layout
+  original = originals.find(store, known, text) else return layout
   for insertion in original.insertions {
+    if original.is_below_header(insertion) { break }
     inserted = own[text.index_at(insertion.span.start)..text.index_at(insertion.span.end)]
     for group in inserted.chunks_by(line => line.quotations_above) {
       lines = group.filter(line => line.in_body.start < next_header.start)

@@ -264,3 +264,90 @@ test "a changed sentence isn't taken for an added line because an answer begins 
 
   expect not added_in(report).has(changed)
 }
+
+// Quotes a message with `>`, at so many words to a line, and with nothing else to set lines apart.
+fn reflowed(body: Str, width: Int) -> Text {
+  body.words().list().chunks(width).map(line => "> {line.join(" ")}").join("\n")
+}
+
+// Ann passes Bob's message on, in one of several ways.
+fn passed_on(body: Str) -> Text {
+  each(
+    reply("Thank you.", "Bob", "Tuesday", body),
+    quoted(body),
+    reflowed(body, 5),
+    reflowed(body, 99),
+  )
+}
+
+test "added lines that are passed on fold into a reference to their sender" {
+  expect on_copy([letter, answered, passed_on(answered)]) == [
+    "= #2 Bob, 12 words: My answers are … Sent: Monday Subject: Lamp",
+    "= #1 Ann, 7 words: {cracked}",
+    "= #2 Bob, 7 words: It was perfect when I packed it.",
+    "= #1 Ann, 7 words: {question}",
+    "= #2 Bob, 12 words: I will pay … to $15 for … the receipt, please.",
+    "= #1 Ann, 7 words: {deadline}",
+  ]
+}
+
+fn answering(answer: Str) -> Text {
+  reply("See below.", "Ann", "Monday", [question, answer, deadline].join("\n\n"))
+}
+
+test "a change to an added line is flagged, and the text around it isn't" {
+  second = answering("I will pay up to $15 for the postage.")
+  expect on_copy(["{question}\n\n{deadline}", second, passed_on(second.replace("$15", "$45"))]) == [
+    "= #2 Bob, 10 words: See below. -----Original … Sent: Monday Subject: Lamp",
+    "= #1 Ann, 7 words: {question}",
+    "! differs from #2 Bob",
+    "!   quoted: I will pay up to [[$45]] for the postage.",
+    "!   source: I will pay up to [[$15]] for the postage.",
+    "= #1 Ann, 7 words: {deadline}",
+  ]
+}
+
+test "an added line is its sender's though it's short, or like its neighbors" {
+  answer = each("No.", "I would", question, deadline.replace("Friday", "Monday"))
+  report = on_copy(["{question}\n\n{deadline}", answering(answer), passed_on(answering(answer))])
+  expect report.map(line => line.first_bytes(4)) == ["= #2", "= #1", "= #2", "= #1"]
+}
+
+test "an added line that's replaced is flagged, even by words that the thread has" {
+  (answer, other) = each(("$15", "$45"), ("Yes, I will pay it.", cracked), ("No.", "Yes."))
+  report = on_copy([letter, answering(answer), passed_on(answering(other))])
+  expect report.any(
+    line => line.contains(other) and (line.starts_with("?") or line.starts_with("!"))
+  )
+}
+
+test "part of a message with added lines may be quoted, and they may be left out" {
+  (first, second) = ("{question}\n\n{deadline}", answering("I doubt it."))
+  expect on_copy([first, second, passed_on(second.replace("I doubt it.\n\n", ""))])[1..]
+    == ["= #1 Ann, 14 words: Will you pay … answer by Friday."]
+  expect last_report([first, answering("No."), "> {question} No.\nWhy not?"])
+    == ["= #1 Ann, 7 words: {question}", "= #2 Bob, 1 word: No.", "  Why not?"]
+}
+
+test "another copy of the same source doesn't get the first one's added lines" {
+  first = "{question}\n\n{deadline}"
+  expect on_copy([
+    first,
+    answering(each("I doubt it.", deadline)),
+    reply("Well?", "Ann", "Monday", first),
+  ]) == ["= #1 Ann, 14 words: Will you pay … answer by Friday."]
+}
+
+test "a whole earlier message that's planted deeper down is flagged" {
+  (second, planted) =
+    (reply(offer, "Ann", "Monday", cracked), "Yes, I would accept store credit instead.")
+  third = reply("Look.", "Bob", "Tuesday", second.replace(cracked, "{planted}\n\n{cracked}"))
+  expect on_copy([cracked, second, planted, third]).has("!   quoted: [[{planted}]] {cracked}")
+}
+
+test "what's below a header that was rewrapped out of shape is still deeper down" {
+  second = reply("No.", "Bob", "Monday", "{letter} {offer}")
+  copied = second.replace("\nSent", " Sent").replace("$80", "$180")
+  report = on_copy(["{letter} {offer}", second, reply("Look.", "Bob", "Tuesday", copied)])
+  expect added_in(report) == [] and report.has("!   quoted: I can refund [[$180]] by 15 January.")
+}

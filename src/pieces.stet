@@ -5,6 +5,7 @@ import ./fragments
 import ./interruptions
 import ./lookalikes { Excerpt }
 import ./passages { Passage }
+import ./regions { Trace }
 import ./runs { Run }
 import ./scanner { Scan }
 import ./sentences
@@ -61,6 +62,19 @@ pub fn Piece.text(self) -> [u8] {
   }
 }
 
+// The source that a piece quotes, and the words there that it stands for.
+pub fn Piece.place(self) -> (SourceId, Span)? {
+  match self {
+    :folded(fold) => (fold.source, fold.span_in_source())
+    :compared(shown) if shown.is_unchanged() => (
+      shown.source,
+      Span { start: shown.shared[0].source_start, end: shown.shared[0].source_end() },
+    )
+    :compared(shown) => (shown.source, shown.original)
+    :typed(_) | :unmatched(_) => none
+  }
+}
+
 pub spec fn Piece.content(self) -> [Unit] {
   if self is :typed(typed) { as_typed(typed.lines) } else { as_quoted(@text()) }
 }
@@ -89,7 +103,7 @@ pub spec fn Fold.is_genuine(self, store: Store) -> Bool {
     and words.is_between_words(store.entry(@source).text, @source_start)
 }
 
-pub fn of_message(store: Store, body: [u8], scan: Scan) -> List<Piece> {
+pub fn of_message(store: Store, body: [u8], scan: Scan, trace: Trace = Trace {}) -> List<Piece> {
   // The pieces have every typed line and every quoted word, once each and in order. Nothing that's
   // typed is taken for a quotation, or the other way around.
   claim content_of(result) == scanner.content_of(scan.blocks, body, scan.quoted.words())
@@ -102,18 +116,13 @@ pub fn of_message(store: Store, body: [u8], scan: Scan) -> List<Piece> {
     match block {
       :typed(lines) =>
         pieces.append(of_typed(body[lines.start..lines.end], scan.copy_start - lines.start))
-      :quoted(span) => {
-        quote = scan.quoted.text()[span.start..span.end]
-
-        // A bare `>` is an empty quotation. Measuring the reply at each would take quadratic time.
-        is_close = not quote.is_empty() and close_half(pieces, quote) is not none
-        pieces.append(of_quotation(store, quote, edit earlier, is_close))
-      }
+      :quoted(span) =>
+        add_block(edit pieces, store, scan.quoted.text(), span, trace.regions, edit earlier)
     }
   }
 
   rejoin_interrupted(edit pieces)
-  with_lookalikes_flagged(store, scan, pieces)
+  with_lookalikes_flagged(store, scan, trace, pieces)
 }
 
 // Lines that are added at the top of a copy are in one block with its header.
@@ -129,6 +138,44 @@ fn of_typed(lines: [u8], copy_start: Int) -> List<Piece> {
     :typed(Typed { lines: lines[..copy_start], is_added_to_copy: false }),
     :typed(Typed { lines: lines[copy_start..], is_added_to_copy: true }),
   ]
+}
+
+// Adds a block of quoted words: each of the regions that's in it, and the quotations between them.
+fn add_block(
+  edit pieces: List<Piece>,
+  store: Store,
+  quoted: [u8],
+  block: Span,
+  traced: [Passage],
+  edit earlier: List<Run>,
+) {
+  from store, quoted
+
+  require 0 <= block.start <= block.end <= quoted.size
+  proved require every piece in pieces { piece.is_sound(store) }
+  claim content_of(pieces) == content_of(old pieces) + as_quoted(quoted[block.start..block.end])
+  claim every piece in pieces { piece.is_sound(store) }
+
+  var start = block.start
+  while start < block.end {
+    invariant block.start <= start <= block.end
+    invariant content_of(pieces) == content_of(old pieces) + as_quoted(quoted[block.start..start])
+    invariant every piece in pieces { piece.is_sound(store) }
+
+    next = traced.partition_point(region => region.span.start < start)
+    if traced.get(next) is some(region) and region.span.start == start {
+      quote = quoted[..block.end][start..region.span.end]
+      passage = regions.confirm(store, quote, region)
+      earlier.extend(passage.runs.last_items(1))
+      pieces.append(of_passage(store, quote, passage))
+      start += quote.size
+    } else {
+      quote = quoted[start..min(traced.get(next)?.span.start else block.end, block.end)]
+      is_close = close_half(pieces, quote) is not none
+      pieces.append(of_quotation(store, quote, edit earlier, is_close))
+      start += quote.size
+    }
+  }
 }
 
 // `starts_close` says whether the quotation is close enough to the last to be its other half.
@@ -370,14 +417,19 @@ fn close_half(pieces: [Piece], next: [u8]) -> Size? {
 }
 
 // Sets each lookalike beside the words that its neighbor leads a reader to expect.
-fn with_lookalikes_flagged(store: Store, scan: Scan, take pieces: List<Piece>) -> List<Piece> {
+fn with_lookalikes_flagged(
+  store: Store,
+  scan: Scan,
+  trace: Trace,
+  take pieces: List<Piece>,
+) -> List<Piece> {
   proved require every piece in pieces { piece.is_sound(store) }
   claim every piece in result { piece.is_sound(store) }
   claim content_of(result) == content_of(old pieces)
 
   if not pieces.any(piece => quotes_part_of_source(store, piece)) { return pieces }
   var parts = split_by_speaker(store, pieces)
-  found = lookalikes.find(store, excerpts_of(scan, parts))
+  found = lookalikes.find(store, excerpts_of(scan, trace, parts))
   if found.is_empty() { return pieces }
 
   spec unflagged = parts
@@ -455,7 +507,7 @@ fn split_fold(store: Store, fold: Fold) -> List<Piece> {
   parts
 }
 
-fn excerpts_of(scan: Scan, pieces: [Piece]) -> List<Excerpt> {
+fn excerpts_of(scan: Scan, trace: Trace, pieces: [Piece]) -> List<Excerpt> {
   claim every excerpt in result {
     excerpt.piece < pieces.size and pieces[excerpt.piece].text() == excerpt.quoted
   }
@@ -463,7 +515,7 @@ fn excerpts_of(scan: Scan, pieces: [Piece]) -> List<Excerpt> {
   var excerpts = List<Excerpt>(), position = 0
   for i, piece in pieces {
     if piece is :typed(_) { continue }
-    (quoted, depth) = (piece.text(), scan.depth_at(position))
+    (quoted, depth) = (piece.text(), trace.depth_at(scan, position))
     position += quoted.size
     (source, span, is_exact, is_ambiguous) = match piece {
       :folded(fold) => (fold.source, fold.span_in_source(), true, fold.is_ambiguous)

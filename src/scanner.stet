@@ -29,8 +29,8 @@ pub data Scan {
   copy_start: Size,  // The offset in the body at which its first header ends, if it has one.
 }
 
-pub fn Scan.depth_at(self, position: Int) -> Int {
-  @levels[@levels.partition_point(level => level.start <= position) - 1].depth
+pub fn depth_at(levels: [Level], position: Int) -> Int {
+  levels[levels.partition_point(level => level.start <= position) - 1].depth
 }
 
 pub spec fn content_of(blocks: [Block], body: [u8], quoted: [u8]) -> [Unit] {

@@ -7,7 +7,9 @@ import ./fingerprints { Index }
 const record_alignment = 64
 
 // The index's 32-bit links have to span the ring.
-pub type Kibibytes = Int where 1 <= it <= 1 << 20
+const max_kibibytes = 1 << 20
+
+pub type Kibibytes = Int where 1 <= it <= max_kibibytes
 
 // Counts from the oldest source, so it's only good until the next call of `remember`.
 pub type SourceId = Size
@@ -87,6 +89,14 @@ pub fn Store.new(size: Kibibytes) -> Store {
   claim result.source_count() == 0
 
   Store { ring: List.filled(size * 1024, u8(0)), index: Index(u32(size * 1024)) }
+}
+
+// A store that's just large enough for some word texts. Each one's index is its message.
+pub fn Store.of(texts: [[u8]]) -> Store {
+  size = texts.sum(text => text.size.round_up(record_alignment)).ceil_div(1024)
+  var store = Store(size.clamp(1, max_kibibytes))
+  for message, text in texts { store.remember(Source { message, author: "", text }) }
+  store
 }
 
 // A source that's larger than the whole store is forgotten at once, and displaces nothing.
@@ -176,6 +186,20 @@ pub fn Store.source(self, id: SourceId) -> Source {
     is_secondhand: record.is_secondhand,
     text: bytes[record.author_size..record.author_size + record.text_size],
   }
+}
+
+// A message's own words, or its secondhand ones, if they're remembered. The secondhand come first.
+pub fn Store.find(self, message: Int, is_secondhand: Bool) -> SourceId? {
+  wanted = (message, not is_secondhand)
+  var low = 0, high = @records.size
+  while low < high {
+    middle = (low + high) / 2
+    key = (@records[middle].message, not @records[middle].is_secondhand)
+    if key == wanted { return middle }
+    if key < wanted { low = middle + 1 } else { high = middle }
+  }
+
+  none
 }
 
 // The last record that starts at or before an offset in the stream.

@@ -1,9 +1,12 @@
-// Trims a thread one message at a time. All that's kept between messages is the store.
+// Trims a thread one message at a time. All that's kept between messages is the store, and the
+// outlines that point into it.
 import ./additions
 import ./content
 import ./layouts { Layout }
+import ./outlines { Outlines }
 import ./pieces
 import ./printable { escaped }
+import ./regions
 import ./report
 import ./scanner
 import ./store { Entry, Kibibytes, Source, Store }
@@ -19,6 +22,7 @@ pub data Message {
 
 pub type Thread {
   store: Store,
+  outlines: Outlines,
   message_count: Size = 0,
   history: ProofOnly<List<Message>> = proof_only([]),
   layouts: ProofOnly<List<Layout>> = proof_only([]),
@@ -38,7 +42,9 @@ spec fn is_from(history: [Message], layouts: [Layout], entry: Entry) -> Bool {
     and (entry.message == 1 or not entry.is_secondhand)
 }
 
-pub fn Thread.new(store_size: Kibibytes) -> Thread { Thread { store: Store(store_size) } }
+pub fn Thread.new(store_size: Kibibytes) -> Thread {
+  Thread { store: Store(store_size), outlines: Outlines(store_size) }
+}
 
 // Returns what to print for the thread's next message.
 pub fn Thread.trim(edit self, message: Message) -> List<u8> {
@@ -47,8 +53,10 @@ pub fn Thread.trim(edit self, message: Message) -> List<u8> {
 
   // The pieces have all that the message says, and are right about what the store has.
   spec said = message.body.trim_end()
-  spec laid_out = additions.layout_of(old @store, said)
-  spec shown = pieces.of_message(old @store, said, scanner.scan(said, laid_out))
+  spec laid_out = additions.layout_of(old @store, old @outlines, said)
+  spec scanned = scanner.scan(said, laid_out)
+  spec shown =
+    pieces.of_message(old @store, said, scanned, regions.trace(old @store, old @outlines, scanned))
   claim pieces.content_of(shown) == content.of_body(said, laid_out)
   claim @layouts == old @layouts + [laid_out]
   claim every piece in shown { piece.is_sound(old @store) }
@@ -68,13 +76,19 @@ pub fn Thread.trim(edit self, message: Message) -> List<u8> {
   report.add_line(edit out, "#{@message_count} ", message.heading)
 
   body = message.body.trim_end()
-  layout = additions.layout_of(@store, body)
+  layout = additions.layout_of(@store, @outlines, body)
   @layouts = proof_only(@layouts + [layout])
   scan = scanner.scan(body, layout)
-  report.add_pieces(edit out, @store, pieces.of_message(@store, body, scan))
+  traced = regions.trace(@store, @outlines, scan)
+  found = pieces.of_message(@store, body, scan, traced)
+  report.add_pieces(edit out, @store, found)
   spec without_notes = out
   for note in message.notes { report.add_line(edit out, "+ ", note) }
   prove out == without_notes + below
+
+  if not layout.headers.is_empty() or not traced.levels.is_empty() {
+    @outlines.remember(outlines.of(@message_count, @store, scan, traced, found))
+  }
 
   // Quoted words aren't remembered, or a misquotation would pass as soon as it was quoted again.
   // The first message's are, since they can't be a changed copy of anything in the thread.

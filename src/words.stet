@@ -120,4 +120,14 @@ pub fn step_forward(text: [u8], at: Int, count: Int) -> Int {
 
 pub simd fn count(text: [u8]) -> Int { text.count(byte => is_separator(byte)) }
 
+// The size that any text would have as word text.
+pub fn size_as_word_text(text: [u8]) -> Int {
+  var size = 0
+  for i, byte in text {
+    if not is_separator(byte) { size += 1 + Int(is_position(text, i)) }
+  }
+
+  size
+}
+
 pub fn has_digit(word: [u8]) -> Bool { word.any(byte => byte.is_digit()) }

@@ -1,0 +1,118 @@
+// Remembers whose words stood where in each message that has a copy. Nothing in its text sets an
+// added line apart, so that's the only way to tell one when the message is passed on. An outline
+// only points into the store, so a misquotation still never becomes a source.
+import ./pieces { Piece }
+import ./regions { Trace }
+import ./scanner { Scan }
+import ./store { Kibibytes, SourceId, Store }
+import ./words { Span }
+
+// So the outlines take about as much memory as the store's ring does.
+const segments_per_kibibyte = 32
+
+// A span of a source's text, and how deeply a message quoted it. Where it quoted words that have no
+// known source, the span is empty.
+pub data Segment { message: Int, is_secondhand: Bool = false, span: Span, depth: Int }
+
+pub data Outline {
+  message: Int,
+  segments: List<Segment> = [],
+  // If it has a copy, the size of its own words down to its first header's end.
+  head_size: Int? = none,
+}
+
+pub type Outlines {
+  by_message: Map<Int, Outline> = Map(),
+  segment_count: Int = 0,
+  store_size: Kibibytes,
+  oldest: Int = 1,  // No message before this one has an outline.
+  pub readonly latest: Int = 0,
+}
+
+pub fn Outlines.new(store_size: Kibibytes) -> Outlines { Outlines { store_size } }
+
+pub fn Outlines.get(self, message: Int) -> read Outline? { @by_message.get(message) }
+
+// The oldest are forgotten to make room. One that's too large by itself displaces nothing.
+pub fn Outlines.remember(edit self, take outline: Outline) {
+  room = segments_per_kibibyte * @store_size - outline.segments.size
+  if room < 0 { return }
+  while @segment_count > room {
+    if @by_message.swap_remove(@oldest) is some(forgotten) {
+      @segment_count -= forgotten.segments.size
+    }
+
+    @oldest += 1
+  }
+
+  @segment_count += outline.segments.size
+  @latest = outline.message
+  @by_message[@latest] = outline
+}
+
+// The size of a source's words down to the end of its first header, if it has a copy.
+pub fn Outlines.head_size(self, store: Store, id: SourceId) -> Int? {
+  source = store.source(id)
+  if source.is_secondhand { none } else { (try @get(source.message)).head_size }
+}
+
+// The outline of a message, from the pieces that were printed for it.
+pub fn of(message: Int, store: Store, scan: Scan, trace: Trace, shown: [Piece]) -> Outline {
+  var outline = Outline { message }, typed_size = 0, quoted_size = 0
+  for piece in shown {
+    if piece is :typed(typed) {
+      span = Span { start: typed_size, end: typed_size + words.size_as_word_text(typed.lines) }
+      if span.size() > 0 { outline.add(Segment { message, span, depth: 0 }) }
+      if not typed.is_added_to_copy and not scan.copied.is_empty() { outline.head_size = span.end }
+      typed_size = span.end
+      continue
+    }
+
+    in_quoted = Span { start: quoted_size, end: quoted_size + piece.text().size }
+    depth = trace.depth_at(scan, in_quoted.start)
+    quoted_size = in_quoted.end
+    outline.add(
+      if piece.place() is some((id, span)) {
+        source = store.source(id)
+        Segment { message: source.message, is_secondhand: source.is_secondhand, span, depth }
+      } else if message == 1 {
+        Segment { message, is_secondhand: true, span: in_quoted, depth }
+      } else {
+        Segment { message: 0, span: Span { start: 0, end: 0 }, depth }
+      }
+    )
+  }
+
+  outline
+}
+
+fn Outline.add(edit self, segment: Segment) {
+  if edit @segments.last() is some(last)
+      and (last.message, last.is_secondhand) == (segment.message, segment.is_secondhand)
+      and last.span.end == segment.span.start {
+    last.span.end = segment.span.end
+  } else {
+    @segments.push(segment)
+  }
+}
+
+// A segment whose words are still in the store, and where they start in `Expected.text`. `index`
+// counts the segments that aren't, too.
+pub data Part { index: Size, start: Int, source: SourceId, span: Span, depth: Int }
+
+// The word text that an honest copy of a message has, as far as it's remembered.
+pub data Expected { text: List<u8> = [], parts: List<Part> = [], segment_count: Size }
+
+// A message may quote one source many times, so this stops at as much text as the store can hold.
+pub fn Outlines.expected(self, store: Store, outline: Outline) -> Expected {
+  var expected = Expected { segment_count: outline.segments.size }
+  for index, segment in outline.segments {
+    source = store.find(segment.message, segment.is_secondhand) else continue
+    (start, span) = (expected.text.size, segment.span)
+    if start + span.size() > 1024 * @store_size { break }
+    expected.parts.push(Part { index, start, source, span, depth: segment.depth })
+    expected.text.extend(store.source(source).text[span.start..span.end])
+  }
+
+  expected
+}

@@ -1,0 +1,191 @@
+// Cuts a quotation where an outline shows that the speaker changes, though the depth doesn't. Each
+// side of such a cut is only checked against the words that belong there. So whatever was changed
+// beside it is flagged, even if it was changed into something that the thread has elsewhere.
+import ./alignments { Match }
+import ./outlines { Outlines }
+import ./passages { Passage }
+import ./runs { Run }
+import ./scanner { Level, Scan }
+import ./sentences
+import ./store { Store }
+import ./words { Span }
+
+// Both are by positions in `Scan.quoted`. A region is a passage that's to be compared with just its
+// own runs, and it's inside one block. If there are any levels, they replace the scan's.
+pub data Trace { regions: List<Passage> = [], levels: List<Level> = [] }
+
+pub fn Trace.depth_at(self, scan: Scan, position: Int) -> Int {
+  scanner.depth_at(if @levels.is_empty() { scan.levels } else { @levels }, position)
+}
+
+// The positions at which one speaker's words may end.
+data Edges {
+  visible: List<Int>,           // A block or a depth ends at each of these.
+  cuts: Set<Int> = Set(),       // Only an outline shows these.
+  confirmed: Set<Int> = Set(),  // Where each match starts that meets an edge as its outline does.
+}
+
+pub fn trace(store: Store, known: Outlines, scan: Scan) -> Trace {
+  if known.latest == 0 { return Trace {} }
+  quote = scan.quoted.text()
+  matches = alignments.find(store, known, quote)
+  if matches.is_empty() { return Trace {} }
+
+  var edges = Edges { visible: visible_edges(scan, matches) }
+  for i in 0..=matches.size { edges.add_gap(quote, matches.get(i - 1), matches.get(i)) }
+  var positions = (edges.visible + edges.cuts.keys()).sorted()
+  positions.dedup()
+
+  var found = Trace {}
+  for i in 1..positions.size {
+    span = Span { start: positions[i - 1], end: positions[i] }
+    first = matches.partition_point(matched => matched.run.end <= span.start)
+    inside = matches[first..matches.partition_point(matched => matched.run.start < span.end)]
+    confirmed = inside.find_where(matched => edges.confirmed.has(matched.run.start))
+    if confirmed is some(index) {
+      found.levels.push(Level { start: span.start, depth: inside[index].part.depth + 1 })
+    }
+
+    shared = runs_in(span, inside)
+    is_exact = shared is [only] and only.size() == span.size()
+    if (is_exact and confirmed is not none)
+        or edges.cuts.has(span.start)
+        or edges.cuts.has(span.end) {
+      found.regions.push(Passage { span, runs: shared })
+    } else if whole_copy(scan, span, inside) is some(own) {
+      found.regions.push(Passage { span, runs: own })
+    }
+  }
+
+  if not found.levels.is_empty() {
+    // A depth that an outline gave lasts beyond a typed reply, until the marks change.
+    var marked = copy scan.levels
+    marked.dedup_by(level => level.depth)
+    found.levels = (marked + found.levels).sorted_by(level => level.start)
+  }
+
+  found
+}
+
+// In order. A change of depth in the middle of a match is only careless rewrapping.
+fn visible_edges(scan: Scan, matches: [Match]) -> List<Int> {
+  var edges = List<Int>()
+  for block in scan.blocks {
+    if block is :quoted(span) { edges.extend([span.start, span.end]) }
+  }
+
+  for level in scan.levels {
+    next = matches.get(matches.partition_point(matched => matched.run.end <= level.start))
+    if not (next is some(matched) and matched.run.start < level.start) { edges.push(level.start) }
+  }
+
+  edges.sorted()
+}
+
+fn Edges.is_visible_in(self, span: Span) -> Bool {
+  @visible.get(@visible.partition_point(at => at < span.start)) is some(at) and at <= span.end
+}
+
+// Returns false if there's a visible edge there already.
+fn Edges.cut(edit self, at: Int) -> ignorable Bool {
+  if @is_visible_in(Span { start: at, end: at }) { return false }
+  @cuts.add(at)
+  true
+}
+
+// Looks between two neighboring matches. At each end of the quoted words, one of them is missing.
+fn Edges.add_gap(edit self, quote: [u8], before: Match?, after: Match?) {
+  gap = Span { start: before?.run.end else 0, end: after?.run.start else quote.size }
+  if (before, after) is (some(first), some(second)) and follows(first, second, gap) {
+    @confirmed.extend([first.run.start, second.run.start])
+
+    // Words that were put between two speakers count as a change to one of them.
+    if not @is_visible_in(gap) {
+      @cut(if sentences.is_edge(quote, gap.start) { gap.start } else { gap.end })
+    }
+
+    return
+  }
+
+  if gap.size() == 0 { return }
+  if before is some(last) and is_sure(last) and last.ends_part() and not last.is_last_part {
+    if @cut(gap.start) { @confirmed.add(last.run.start) }
+  }
+
+  if after is some(next) and is_sure(next) and next.starts_part() and next.part.index > 0 {
+    if @cut(gap.end) { @confirmed.add(next.run.start) }
+  }
+}
+
+fn is_sure(matched: Match) -> Bool { not matched.is_doubtful and not matched.is_guess }
+
+// Whether one speaker ends and another starts as they do in an outline. Whole parts may be left out
+// between two that touch, unless that leaves a source with a piece missing.
+fn follows(first: Match, second: Match, gap: Span) -> Bool {
+  steps = second.part.index - first.part.index
+  is_in_order = first.outline == second.outline and first.ends_part() and second.starts_part()
+  if gap.size() > 0 {
+    return is_in_order and steps == 1 and is_sure(first) and is_sure(second)
+  }
+
+  is_in_order
+    and not (first.is_doubtful or second.is_doubtful)
+    and (steps == 1 or (steps > 1 and first.run.source != second.run.source))
+}
+
+// What the matches have of a span. Where an added line was left out, its neighbors are one run.
+fn runs_in(span: Span, matches: [Match]) -> List<Run> {
+  var found = List<Run>()
+  for matched in matches {
+    run = matched.run.with_bounds(
+      max(matched.run.start, span.start),
+      min(matched.run.end, span.end),
+    )
+    if edit found.last() is some(last)
+        and (last.source, last.end, last.source_end())
+          == (run.source, run.start, run.source_start) {
+      last.end = run.end
+    } else {
+      found.push(run)
+    }
+  }
+
+  found
+}
+
+// The runs of a span of a copy, if it has all of the part that belongs at its depth. Then any other
+// words in it were planted, even if they're more than the part's own or a whole earlier message.
+fn whole_copy(scan: Scan, span: Span, matches: [Match]) -> List<Run>? {
+  first = scan.copied.partition_point(line => line.words.end <= span.start)
+  lines = scan.copied[first..scan.copied.partition_point(line => line.words.start < span.end)]
+  if lines.is_empty() or lines.any(line => line.has_mark) { return none }
+  depth = scanner.depth_at(scan.levels, span.start)
+  own = matches.filter(matched => is_sure(matched) and matched.part.depth + 1 == depth)
+  shared = runs_in(span, own)
+  if shared.sum(run => run.size()) >= (try own.first()).part.span.size() { shared } else { none }
+}
+
+// A region as a passage of its own words, with each run compared with the store again.
+pub fn confirm(store: Store, quote: [u8], region: Passage) -> Passage {
+  require not quote.is_empty() and words.is_position(quote, quote.size)
+  claim result.span == Span { start: 0, end: quote.size } and result.is_sound(store, quote)
+
+  var shared = List<Run>()
+  for run in region.runs {
+    invariant every kept in shared { kept.start < kept.end and kept.is_genuine(store, quote) }
+
+    (start, end) = (run.start - region.span.start, run.end - region.span.start)
+    size = words.shared_start(quote[start..end], store.source(run.source).text[run.source_start..])
+    if size == 0 or size != run.size() {
+      panic("an outline points to the words that it stands for")
+    }
+
+    is_ambiguous = size == quote.size
+      and runs.find(store, quote) is [found]
+      and found.size() == size
+      and (found.is_ambiguous or found.source != run.source)
+    shared.push(Run { ..run, start, end, is_ambiguous })
+  }
+
+  Passage { span: Span { start: 0, end: quote.size }, runs: shared }
+}
