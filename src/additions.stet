@@ -2,10 +2,10 @@
 import ./headers
 import ./insertions { Lines }
 import ./layouts { Layout }
-import ./originals
-import ./outlines { Outlines }
+import ./originals { Original }
+import ./outlines { Expected, Outlines }
 import ./runs { Run }
-import ./scanner { CopiedLine }
+import ./scanner { CopiedLine, Scan }
 import ./sentences
 import ./store { Store }
 import ./words { Span }
@@ -14,7 +14,29 @@ pub fn layout_of(store: Store, known: Outlines, body: [u8]) -> Layout {
   var layout = Layout { headers: headers.find(body) }
   if layout.headers.is_empty() { return layout }
   scan = scanner.scan(body, layout)
+  original = add_in_first_copy(edit layout, store, known, body, scan) else return layout
+  if not original.is_whole { return layout }
+  if original.head_size is none {
+    layout.is_faithful = layout.headers.size == 1
+    return layout
+  }
 
+  outline = known.get(store.source(original.source).message) else panic("it gave the head's size")
+  if outline.is_intact {
+    add_at_end(edit layout, known.expected(store, outline), body, scan)
+  }
+
+  layout
+}
+
+// Returns the first copy's source, if that's known.
+fn add_in_first_copy(
+  edit layout: Layout,
+  store: Store,
+  known: Outlines,
+  body: [u8],
+  scan: Scan,
+) -> Original? {
   // The next header is read with the first copy, since it's the end of the same message's text.
   next_header = layout.headers.get(1) else Span { start: body.size, end: body.size }
   count = scan.copied.partition_point(line => line.in_body.start < next_header.end)
@@ -24,7 +46,7 @@ pub fn layout_of(store: Store, known: Outlines, body: [u8]) -> Layout {
     text.add(scan.quoted.text()[line.words.start..line.words.end])
   }
 
-  original = originals.find(store, known, text) else return layout
+  original = try originals.find(store, known, text)
   for insertion in original.insertions {
     if original.is_below_header(insertion) { break }
     inserted = own[text.index_at(insertion.span.start)..text.index_at(insertion.span.end)]
@@ -35,7 +57,30 @@ pub fn layout_of(store: Store, known: Outlines, body: [u8]) -> Layout {
     }
   }
 
-  layout
+  original
+}
+
+// Adds the lines that are left once the copy has had all that's expected of it, word for word.
+fn add_at_end(edit layout: Layout, expected: Expected, body: [u8], scan: Scan) {
+  if expected.parts.size < expected.segment_count { return }
+  var rest = expected.text[..], count = 0
+  while not rest.is_empty() {
+    line = scan.copied.get(count) else return
+    count += 1
+    if layout.added.has(line.in_body.start) { continue }
+    text = scan.quoted.text()[line.words.start..line.words.end]
+    if not words.are_same(text, rest.first_items(text.size)) { return }
+    rest = rest[text.size..]
+  }
+
+  left = scan.copied[count..]
+  if left.first() is some(first) {
+    has_header = layout.headers.any(header => header.end > first.in_body.start)
+    if has_header or left.any(line => line.has_mark) { return }
+    layout.add(body, Span { ..first.in_body, end: body.size })
+  }
+
+  layout.is_faithful = true
 }
 
 // A line of the first copy that isn't part of a `>` quotation.

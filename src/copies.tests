@@ -351,3 +351,49 @@ test "what's below a header that was rewrapped out of shape is still deeper down
   report = on_copy(["{letter} {offer}", second, reply("Look.", "Bob", "Tuesday", copied)])
   expect added_in(report) == [] and report.has("!   quoted: I can refund [[$180]] by 15 January.")
 }
+
+const registered = "Lamps Ltd is registered in England."
+const scanned = "This mail was scanned for viruses."
+
+const with_footer: Text =
+  reply("Please send me photos of it.", "Ann", "Monday", "{cracked}\n\n{registered}")
+
+test "a footer is added below a copy of any depth" {
+  expect on_copy([cracked, with_footer])
+    == ["= #1 Ann, 7 words: {cracked}", "* added to the copy", "*   {registered}"]
+
+  footer = each(scanned, registered, cracked)
+  third = reply("Here they are.", "Bob", "Tuesday", "{with_footer}\n\n{footer}")
+  expect on_copy([cracked, with_footer, third]) == [
+    "= #2 Bob, 14 words: Please send me … Sent: Monday Subject: Lamp",
+    "= #1 Ann, 7 words: {cracked}",
+    "= #2 Bob, 6 words: {registered}",
+    "* added to the copy",
+    "*   {footer}",
+  ]
+}
+
+test "a footer is flagged unless every message above it is whole and unchanged, however far back" {
+  copied = each(
+    with_footer.replace("\n\n{registered}", ""),
+    with_footer.replace("England", "Wales"),
+    with_footer.replace("cracked", "fine"),
+    with_footer.replace("photos", "proof"),
+    with_footer.replace("\n\n{cracked}", ""),
+    with_footer.replace("\n\n{cracked}\n\n{registered}", ""),
+    "{with_footer}\n\n{header("Ann", "Sunday")}",
+  )
+
+  third = reply("Here they are.", "Bob", "Tuesday", "{copied}\n\n{scanned}")
+  fourth = reply("Thanks.", "Ann", "Friday", "{third}\n\nSent from my phone.")
+  bodies: List<Str> = [cracked, with_footer, third, fourth]
+  report = on_copy(bodies[..each(3, 4)])
+  expect added_in(report) == []
+  expect report.any(line => line.contains(scanned) and line[0] is '!' | '?')
+}
+
+test "a footer is added below the first message's unchecked copy" {
+  first = reply("Please look into this.", "Bob", "Sunday", offer)
+  expect added_in(on_copy([first, reply("I will.", "Ann", "Monday", "{first}\n{scanned}")]))
+    == [scanned]
+}

@@ -1,9 +1,12 @@
 // Says which lines of a message's body are quoted though they have no `>`.
 import ./words { Span }
 
-// All that's below the first header is a copy, but for the lines that were added to it. `added` has
-// the offset at which each of those starts.
-pub data Layout { headers: List<Span> = [], added: Set<Int> = Set() }
+// All that's below the first header is a copy, but for the lines that were added to it.
+pub data Layout {
+  headers: List<Span> = [],
+  added: Set<Int> = Set(),    // The offset at which each added line starts.
+  is_faithful: Bool = false,  // Each message that's copied has all of its own words, unchanged.
+}
 
 // Marks whole lines of the body as added.
 pub fn Layout.add(edit self, body: [u8], lines: Span) {

@@ -1,6 +1,7 @@
 // Remembers whose words stood where in each message that has a copy. Nothing in its text sets an
 // added line apart, so that's the only way to tell one when the message is passed on. An outline
 // only points into the store, so a misquotation still never becomes a source.
+import ./layouts { Layout }
 import ./pieces { Piece }
 import ./regions { Trace }
 import ./scanner { Scan }
@@ -19,6 +20,7 @@ pub data Outline {
   segments: List<Segment> = [],
   // If it has a copy, the size of its own words down to its first header's end.
   head_size: Int? = none,
+  is_intact: Bool,  // Its copy has every message whole, and nothing in it is changed or unknown.
 }
 
 pub type Outlines {
@@ -57,8 +59,17 @@ pub fn Outlines.head_size(self, store: Store, id: SourceId) -> Int? {
 }
 
 // The outline of a message, from the pieces that were printed for it.
-pub fn of(message: Int, store: Store, scan: Scan, trace: Trace, shown: [Piece]) -> Outline {
-  var outline = Outline { message }, typed_size = 0, quoted_size = 0
+pub fn of(
+  message: Int,
+  store: Store,
+  layout: Layout,
+  scan: Scan,
+  trace: Trace,
+  shown: [Piece],
+) -> Outline {
+  // The first message's copy is unchecked, but it's remembered just as it is.
+  var outline = Outline { message, is_intact: layout.is_faithful or message == 1 }
+  var typed_size = 0, quoted_size = 0
   for piece in shown {
     if piece is :typed(typed) {
       span = Span { start: typed_size, end: typed_size + words.size_as_word_text(typed.lines) }
@@ -71,6 +82,8 @@ pub fn of(message: Int, store: Store, scan: Scan, trace: Trace, shown: [Piece]) 
     in_quoted = Span { start: quoted_size, end: quoted_size + piece.text().size }
     depth = trace.depth_at(scan, in_quoted.start)
     quoted_size = in_quoted.end
+    if message > 1 and not piece.is_unchanged() { outline.is_intact = false }
+
     outline.add(
       if piece.place() is some((id, span)) {
         source = store.source(id)

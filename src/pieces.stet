@@ -208,7 +208,7 @@ fn of_quotation(
   pieces
 }
 
-spec fn Piece.is_unchanged(self) -> Bool {
+pub fn Piece.is_unchanged(self) -> Bool {
   match self {
     :typed(_) | :folded(_) => true
     :compared(comparison) =>

@@ -87,7 +87,7 @@ pub fn Thread.trim(edit self, message: Message) -> List<u8> {
   prove out == without_notes + below
 
   if not layout.headers.is_empty() or not traced.levels.is_empty() {
-    @outlines.remember(outlines.of(@message_count, @store, scan, traced, found))
+    @outlines.remember(outlines.of(@message_count, @store, layout, scan, traced, found))
   }
 
   // Quoted words aren't remembered, or a misquotation would pass as soon as it was quoted again.
