@@ -15,7 +15,7 @@ pub fn layout_of(store: Store, known: Outlines, body: [u8]) -> Layout {
   if layout.headers.is_empty() { return layout }
   scan = scanner.scan(body, layout)
   original = add_in_first_copy(edit layout, store, known, body, scan) else return layout
-  if not original.is_whole { return layout }
+  if not original.fit.is_whole { return layout }
   if original.head_size is none {
     layout.is_faithful = layout.headers.size == 1
     return layout
@@ -47,7 +47,7 @@ fn add_in_first_copy(
   }
 
   original = try originals.find(store, known, text)
-  for insertion in original.insertions {
+  for insertion in original.fit.insertions {
     if original.is_below_header(insertion) { break }
     inserted = own[text.index_at(insertion.span.start)..text.index_at(insertion.span.end)]
     for group in inserted.chunks_by(line => line.quotations_above) {
@@ -101,6 +101,7 @@ fn unquoted_lines(store: Store, quoted: [u8], lines: [CopiedLine]) -> List<OwnLi
     run = if follows_quotation { runs.across(found, at) } else { none }
     is_wrapped_rest = run is some(above)
       and above.end >= line.words.end - start
+      and not runs.is_paragraph_edge(store, above, at)
       and lines[i - 1].in_body.end == line.in_body.start
     follows_quotation = line.has_mark or is_wrapped_rest
     if follows_quotation {

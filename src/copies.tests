@@ -397,3 +397,28 @@ test "a footer is added below the first message's unchecked copy" {
   expect added_in(on_copy([first, reply("I will.", "Ann", "Monday", "{first}\n{scanned}")]))
     == [scanned]
 }
+
+test "a counteroffer at the top of a copy isn't flagged when it's passed on, and nor is the offer" {
+  counter = offer.replace("$80", "$90")
+  second = reply(
+    "See below.",
+    "Ann",
+    "Monday",
+    [counter, offer, counter.replace("15", "9"), deadline].join("\n"),
+  )
+  report = on_copy(["{offer} {deadline}", second, passed_on(second)])
+  expect report.all(line => line.starts_with("= "))
+}
+
+test "a short source is found among added lines that repeat a longer message's footer" {
+  second = "Any news?\n\n{registered} {scanned}"
+  fourth = reply("See below.", "Ann", "Monday", "Good.\n\nIt came today.\n\n{registered} {scanned}")
+  expect added_in(on_copy([cracked, second, "It came today.", fourth]))
+    == ["Good.", "{registered} {scanned}"]
+}
+
+test "a changed sentence that's wrapped isn't added because the next line begins as it does" {
+  copied = "{cracked}\nI paid for it all with\n$20 today.\nI doubt that it was today.\n{deadline}"
+  report = on_copy_of("{cracked} I paid for it all with $120 today. {deadline}", copied)
+  expect not added_in(report).has("$20 today.") and report.any(line => line.contains("[[$20"))
+}

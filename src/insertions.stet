@@ -3,7 +3,7 @@ import ./anchors
 import ./passages { Passage }
 import ./runs { Run }
 import ./sentences
-import ./store { Store }
+import ./store { SourceId, Store }
 import ./words { Span }
 
 // Each byte of a copy pays for comparing this many bytes that turn out to be inserted. Otherwise
@@ -34,29 +34,50 @@ pub data Insertion { span: Span, in_source: Int }
 // A position in a copy, and the one in its source that it stands for.
 data Point { at: Int, in_source: Int }
 
-// Returns none unless the copy is all of its source, unchanged but for what's inserted.
-pub fn in_whole(lines: Lines, source: [u8]) -> List<Insertion>? {
-  end = Point { at: lines.text.size, in_source: source.size }
-  between(lines, source, Point { at: 0, in_source: 0 }, end)
-}
+// If `is_whole`, the copy is all of its source, unchanged but for the insertions.
+pub data Fit { insertions: List<Insertion>, shared_size: Int, is_whole: Bool }
 
-// For a copy that was changed or cut short, this looks between each two of its anchors. `shared`
-// has its runs from the source. Returns none if those may be chance.
-pub fn in_changed(store: Store, lines: Lines, shared: [Run]) -> List<Insertion>? {
+// Lines a copy up with the first `size` bytes of a source, from which it has the runs `shared`.
+// Returns none if those may be chance.
+pub fn fit(store: Store, lines: Lines, id: SourceId, size: Int, shared: [Run]) -> Fit? {
   proved require every run in shared { run.is_genuine(store, lines.text) and run.start < run.end }
-  require not shared.is_empty() and words.is_position(lines.text, lines.text.size)
+  require words.is_position(lines.text, lines.text.size)
 
-  all = Span { start: 0, end: lines.text.size }
-  anchored = anchors.find(store, lines.text, Passage { span: all, runs: shared })
-  source = store.source(shared[0].source).text
-  start = Run { start: 0, end: 0, source: shared[0].source, source_start: 0 }
-  end = Run { ..start, start: all.end, end: all.end, source_start: source.size }
+  source = store.source(id).text
+  end = Point { at: lines.text.size, in_source: size }
+  if between(lines, source, Point { at: 0, in_source: 0 }, end) is some(insertions) {
+    return Fit { insertions, shared_size: size, is_whole: true }
+  }
 
-  var found = List<Insertion>(), before = start
+  if shared.is_empty() { return none }
+  anchored =
+    anchors.find(store, lines.text, Passage { span: Span { start: 0, end: end.at }, runs: shared })
+  has_sentence = anchored.any(anchor => has_whole_sentence(source, anchor.run))
+  if anchors.may_be_chance(anchored, size) and not has_sentence { return none }
 
   // An anchor that can't be folded is only a word or two, which `beside_change` judges for itself.
-  for after in anchored.filter(anchor => anchor.foldable is not none).map(anchor => anchor.run)
-      + [end] {
+  firm = anchored.filter(anchor => anchor.foldable is not none).map(anchor => anchor.run)
+  var insertions = in_changed(lines, source, id, firm)
+
+  // The rest of the copy would be reported as having no known source.
+  if anchors.may_be_chance(anchored, end.at - insertions.sum(insertion => insertion.span.size())) {
+    insertions.clear()
+  }
+
+  Fit { insertions, shared_size: anchored.sum(anchor => anchor.run.size()), is_whole: false }
+}
+
+fn has_whole_sentence(source: [u8], run: Run) -> Bool {
+  start = sentences.edge_after(source, run.source_start)
+  start < run.source_end() and sentences.edge_after(source, start + 1) <= run.source_end()
+}
+
+// For a copy that was changed or cut short, this looks between each two of its anchors.
+fn in_changed(lines: Lines, source: [u8], id: SourceId, anchored: [Run]) -> List<Insertion> {
+  start = Run { start: 0, end: 0, source: id, source_start: 0 }
+  end = Run { start: lines.text.size, end: lines.text.size, source: id, source_start: source.size }
+  var found = List<Insertion>(), before = start
+  for after in anchored + [end] {
     for insertion in across_gap(lines, source, before, after) {
       // Two gaps share the anchor that's between them, so both may yield the same lines.
       if found.last() is some(last) and last.span.end > insertion.span.start { continue }
@@ -66,8 +87,7 @@ pub fn in_changed(store: Store, lines: Lines, shared: [Run]) -> List<Insertion>?
     before = after
   }
 
-  copied_size = all.size() - found.sum(insertion => insertion.span.size())
-  if anchors.may_be_chance(anchored, copied_size) { none } else { found }
+  found
 }
 
 // The insertions between two anchors. Each has words of the source on both sides, or one of its
@@ -87,7 +107,7 @@ fn across_gap(lines: Lines, source: [u8], before: Run, after: Run) -> List<Inser
   beside_change(lines, source, before, after)
 }
 
-// An insertion that takes in a whole anchor's edge has nothing to show what's beyond it.
+// Beyond an anchor's far end, nothing shows whether the source's words are there.
 fn inside(found: [Insertion], before: Run, after: Run) -> List<Insertion> {
   found.filter(
     insertion => (before.size() == 0 or before.start < insertion.span.start)
@@ -104,8 +124,12 @@ fn beside_change(lines: Lines, source: [u8], before: Run, after: Run) -> List<In
   }
 
   text = source[changed.start..changed.end]
+
+  // The anchors may have the sentences' true ends, which no other line is to be taken for.
+  first = max(before.start, before.end - (before.source_end() - changed.start))
+  last = min(after.end, after.start + (changed.end - after.source_start))
   var head = Span { start: 0, end: 0 }, tail = head
-  for at in lines.starts[lines.index_at(before.end)..lines.index_at(after.end) + 1] {
+  for at in lines.starts[lines.index_at(first)..lines.index_at(last) + 1] {
     if at < after.start {
       size = words.shared_start(lines.text[at..after.start], text.first_items(max_probe_size))
       if size > head.size() { head = Span { start: at, end: at + size } }

@@ -57,14 +57,23 @@ pub fn trace(store: Store, known: Outlines, scan: Scan) -> Trace {
     }
   }
 
-  if not found.levels.is_empty() {
-    // A depth that an outline gave lasts beyond a typed reply, until the marks change.
-    var marked = copy scan.levels
-    marked.dedup_by(level => level.depth)
-    found.levels = (marked + found.levels).sorted_by(level => level.start)
+  if not found.levels.is_empty() { found.levels = found.levels_over(scan) }
+  found
+}
+
+// A depth that an outline gave lasts to the end of its region, and then until the marks change,
+// even beyond a typed reply.
+fn Trace.levels_over(self, scan: Scan) -> List<Level> {
+  var marked = copy scan.levels
+  marked.dedup_by(level => level.depth)
+  for edit level in marked {
+    next = @regions.partition_point(region => region.span.end <= level.start)
+    if @regions.get(next) is some(region) and region.span.start < level.start {
+      level.start = region.span.end
+    }
   }
 
-  found
+  (marked + @levels).sorted_by(level => level.start)
 }
 
 // In order. A change of depth in the middle of a match is only careless rewrapping.

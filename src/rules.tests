@@ -140,7 +140,7 @@ fn check_comparison(message: [Paragraph], quoted_line: Str, source_line: Str) {
 
 // The words of the message that a line of the report stands for, if any.
 fn read_line(line: Str, upcoming: [Text]) -> (Fate, List<Text>)? {
-  if line.starts_with("  ") { return (:kept, words_of(line)) }
+  if line.starts_with("  ") or line.starts_with("*   ") { return (:kept, words_of(line[1..])) }
   for margin in ["!   quoted:", "~   quoted:", "?   "] {
     if line.strip_prefix(margin) is some(text) { return (:flagged, words_of(text)) }
   }
@@ -550,4 +550,145 @@ test "no imitation of the report starts a line, makes a mark or reaches the term
     start = rng.below(text.size)
     text = text[..start] + imitation(edit rng, 5) + text[start + rng.below(text.size - start)..]
   }
+}
+
+// A paragraph in a thread that has copies. Its depth counts headers too, and `marks` only its `>`.
+data Entry { paragraph: Paragraph, marks: Int = 0, is_header: Bool = false, is_added: Bool = false }
+
+fn header_entries() -> List<Entry> {
+  ["From: them", "Sent: earlier", "Subject: lamp"].map(line => Entry {
+    paragraph: Paragraph {
+      depth: 0,
+      words: words_of(line),
+      has_blank_after: line.ends_with("lamp"),
+    },
+    is_header: true,
+  })
+}
+
+// New text, a single word, or a footer that's the same each time.
+fn added_entry(edit rng: random.Rng) -> Entry {
+  var paragraph = new_paragraph(edit rng)
+  match rng.below(4) {
+    0 => paragraph.words = [pick(edit rng, ["No.", "Why?"])]
+    1 => paragraph.words = words_of("This mail was scanned for viruses.")
+    else => {}
+  }
+
+  Entry { paragraph, is_added: true }
+}
+
+// Replies with `>` or with a copy. Lines are added to a copy wherever they're allowed.
+fn mixed_reply(edit rng: random.Rng, earlier: [Entry], adds_lines: Bool) -> List<Entry> {
+  is_copy = rng.below(3) > 0
+  var reply: List<Entry> = [
+    Entry { paragraph: Paragraph { ..new_paragraph(edit rng), has_blank_after: true } },
+  ]
+  if is_copy { reply.extend(header_entries()) }
+  var may_add = is_copy and adds_lines
+  for entry in earlier {
+    is_in_header =
+      reply.last() is some(last) and last.is_header and not last.paragraph.has_blank_after
+    if may_add and not is_in_header and rng.below(3) == 0 { reply.push(added_entry(edit rng)) }
+    if entry.is_header and entry.marks == 0 { may_add = false }
+    reply.push(Entry {
+      paragraph: Paragraph { ..entry.paragraph, depth: entry.paragraph.depth + 1 },
+      marks: entry.marks + Int(not is_copy),
+      is_header: entry.is_header,
+    })
+  }
+
+  if is_copy and adds_lines and rng.below(2) == 0 { reply.push(added_entry(edit rng)) }
+  reply
+}
+
+// Sometimes the lines with `>` are run together, headers and all.
+fn mixed_body(edit rng: random.Rng, message: [Entry]) -> Text {
+  runs_together = rng.below(2) == 0
+  var paragraphs = List<Paragraph>(), body = ""
+  for entry in message {
+    if entry.is_header and entry.marks == 0 {
+      body.add(wrapped(edit rng, paragraphs))
+      paragraphs.clear()
+      body.add(
+        entry.paragraph.words.join(" ")
+          + if entry.paragraph.has_blank_after { "\n\n" } else { "\n" }
+      )
+    } else if runs_together
+        and edit paragraphs.last() is some(last)
+        and last.depth == entry.marks
+        and entry.marks > 0 {
+      last.words.extend(entry.paragraph.words)
+    } else {
+      paragraphs.push(Paragraph { ..entry.paragraph, depth: entry.marks })
+    }
+  }
+
+  body + wrapped(edit rng, paragraphs)
+}
+
+fn mixed_thread(edit rng: random.Rng) -> List<List<Entry>> {
+  var messages: List<List<Entry>> = [
+    List.filled_by(1 + rng.below(4), _ => Entry { paragraph: new_paragraph(edit rng) }),
+  ]
+
+  for i in 0..1 + rng.below(6) {
+    messages.push(mixed_reply(edit rng, messages[i], adds_lines: true))
+  }
+
+  messages
+}
+
+// The last message's report, and the fate of each of its words.
+fn mixed_fates(edit rng: random.Rng, messages: [List<Entry>]) -> (Text, List<Fate>) {
+  var thread = Thread(16), report = ""
+  for i, message in messages {
+    (author, body) = (sender(i + 1), mixed_body(edit rng, message))
+    report = thread.trim(Message { author, heading: author, body: body.bytes }).utf8_lossy()
+  }
+
+  found = read_report(report, messages.map(message => message.map(entry => entry.paragraph)))
+  (report, found)
+}
+
+test "in an honest thread of copies and quotations, just the added lines get `*`, and nothing a flag" (
+  seed: u64,
+) {
+  var rng = random.new(seed)
+  messages = mixed_thread(edit rng)
+  (report, found) = mixed_fates(edit rng, messages)
+  expect found.all(fate => fate is :kept | :folded)
+  expect report.lines()
+      .filter_map(line => line.strip_prefix("*   "))
+      .flat_map(line => words_of(line))
+    == messages[messages.size - 1]
+      .filter(entry => entry.is_added)
+      .flat_map(entry => entry.paragraph.words)
+}
+
+test "a changed figure in a copy or an added line is flagged, however often it's passed on" (
+  seed: u64,
+) {
+  var rng = random.new(seed)
+  var messages = mixed_thread(edit rng)
+  var forged = mixed_reply(edit rng, messages[messages.size - 1], adds_lines: false)
+  places = List
+    .filled_by(forged.size, i => i)
+    .filter(
+      i => forged[i].paragraph.depth > 0
+        and forged[i].paragraph.words.any(word => figures.has(word))
+    )
+  edit words = forged[places[rng.below(places.size)]].paragraph.words
+  at = words.find_where(word => figures.has(word)) else panic("it has a figure")
+  words[at] = pick(edit rng, figures.filter(figure => figure != words[at]))
+  changed = copy words
+  messages.push(forged)
+  for _ in 0..rng.below(3) {
+    messages.push(mixed_reply(edit rng, messages[messages.size - 1], adds_lines: false))
+  }
+
+  last = messages[messages.size - 1].map(entry => entry.paragraph)
+  index = last.find_where(paragraph => paragraph.words == changed) else panic("it wasn't passed on")
+  (_, found) = mixed_fates(edit rng, messages)
+  expect found[last[..index].sum(paragraph => paragraph.words.size) + at] == :flagged
 }

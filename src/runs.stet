@@ -196,7 +196,7 @@ fn change_of_speaker(store: Store, quote: [u8], first: Run, second: Run) -> Int?
   none
 }
 
-fn is_paragraph_edge(store: Store, run: Run, position: Int) -> Bool {
+pub fn is_paragraph_edge(store: Store, run: Run, position: Int) -> Bool {
   at = run.in_source(position)
   at == 0 or store.source(run.source).text[at - 1] == words.paragraph_break
 }
