@@ -100,9 +100,8 @@ fn unquoted_lines(store: Store, quoted: [u8], lines: [CopiedLine]) -> List<OwnLi
     at = line.words.start - start
     run = if follows_quotation { runs.across(found, at) } else { none }
     is_wrapped_rest = run is some(above)
-      and above.end >= line.words.end - start
-      and not runs.is_paragraph_edge(store, above, at)
       and lines[i - 1].in_body.end == line.in_body.start
+      and carries_on(store, above, Span { start: at, end: line.words.end - start })
     follows_quotation = line.has_mark or is_wrapped_rest
     if follows_quotation {
       quotations_above += 1
@@ -120,4 +119,13 @@ fn unquoted_lines(store: Store, quoted: [u8], lines: [CopiedLine]) -> List<OwnLi
   }
 
   own
+}
+
+// Whether a run goes on through a line in the same paragraph. A few words of a new sentence may be
+// chance, so it has to have the rest of that too.
+fn carries_on(store: Store, run: Run, line: Span) -> Bool {
+  (text, at) = (store.source(run.source).text, run.in_source(line.start))
+  run.end >= line.end
+    and not runs.is_paragraph_edge(store, run, line.start)
+    and (not sentences.is_edge(text, at) or sentences.edge_after(text, at + 1) <= run.source_end())
 }

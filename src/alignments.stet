@@ -21,6 +21,17 @@ pub fn Match.starts_part(self) -> Bool { @run.source_start == @part.span.start }
 
 pub fn Match.ends_part(self) -> Bool { @run.source_end() == @part.span.end }
 
+// Whether a run only went on into this part by chance, going by a later run of the expected text.
+// That has the same quoted words, or starts the same part again.
+fn Match.is_spill(self, outline: Int, later: Run) -> Bool {
+  @run.start >= later.start
+    or (@outline == outline
+      and @part.start == later.source_start
+      and @starts_part()
+      and not @ends_part()
+      and @run.size() < later.size())
+}
+
 data Candidate { message: Int, is_guess: Bool }
 
 // The matches are in order and apart.
@@ -41,8 +52,7 @@ pub fn find(store: Store, known: Outlines, quote: [u8]) -> List<Match> {
       and rival.start <= run.start
       and (is_guess or rival.size() > run.size())
 
-    // The run before may have run on into its next part by chance.
-    while matches.last() is some(last) and last.run.start >= run.start { matches.pop() }
+    while matches.last() is some(last) and last.is_spill(outline, run) { matches.pop() }
     start = max(run.start, matches.last()?.run.end else 0)
     for (part, in_part) in split(expected[outline], run.with_bounds(start, run.end)) {
       is_last_part = part.index == expected[outline].segment_count - 1

@@ -199,6 +199,7 @@ test "a line with no `>` is added beside a quotation, unless it's in mid-sentenc
   (copied, expected): (Text, List<Text>) = each(
     (second.replace("\n\n", "\nReally?\n"), ["Really?"]),
     (second.replace(" Will", "\nWill"), []),
+    (second.replace(" Will", "\nWill\nit last?\n> Will"), ["Will", "it last?"]),
     (second.replace(" postage?", "\npostage?\n\nReally?"), ["Really?"]),
     (second.replace("you pay", "you\n\nnot\n\n> pay"), []),
   )
@@ -421,4 +422,10 @@ test "a changed sentence that's wrapped isn't added because the next line begins
   copied = "{cracked}\nI paid for it all with\n$20 today.\nI doubt that it was today.\n{deadline}"
   report = on_copy_of("{cracked} I paid for it all with $120 today. {deadline}", copied)
   expect not added_in(report).has("$20 today.") and report.any(line => line.contains("[[$20"))
+}
+
+test "a line that's planted below a deeper header is set beside the words that it begins like" {
+  second = reply(offer, "Ann", "Monday", cracked)
+  third = reply("Look.", "Bob", "Tuesday", second.replace(cracked, "The box was fine.\n{cracked}"))
+  expect on_copy([cracked, second, third]).has("!   quoted: [[The box was fine.]] {cracked}")
 }

@@ -23,8 +23,8 @@ pub fn find(body: [u8]) -> List<Span> {
 // Where the next blank line ends, or else the body does.
 fn paragraph_end(body: [u8], start: Size) -> Size {
   var end = start
-  for line in body[start..].split_inclusive('\n') {
-    end += line.size
+  for line in body[start..].split('\n') {
+    end = min(end + line.size + 1, body.size)
     if line.all(byte => words.is_separator(byte)) { break }
   }
 

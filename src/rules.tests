@@ -692,3 +692,37 @@ test "a changed figure in a copy or an added line is flagged, however often it's
   (_, found) = mixed_fates(edit rng, messages)
   expect found[last[..index].sum(paragraph => paragraph.words.size) + at] == :flagged
 }
+
+test "no jumble of words, prefixes and headers causes a panic, however it's passed on" (seed: u64) {
+  var rng = random.new(seed), thread = Thread(1 + rng.below(3)), parts = List<Text>()
+  header = "\nFrom:\nDate:\nSubject:\n\n"
+  jumble: List<Text> = [
+    "a ",
+    "a ",
+    "b c d ",
+    "B! ",
+    "B! ",
+    "\n",
+    "\n",
+    "\n\n",
+    "\n>",
+    "\nC!\n",
+    header,
+  ]
+  for _ in 0..12 {
+    for _ in 0..rng.below(4) {
+      parts.insert(rng.below(parts.size + 1), pick(edit rng, jumble))
+    }
+
+    if rng.below(4) == 0 and parts.size > 0 { _ = parts.remove(rng.below(parts.size)) }
+    if rng.below(3) == 0 {
+      parts = ["\n>"] + parts.map(part => part.replace("\n", "\n>"))
+    } else {
+      parts.insert(0, header)
+    }
+
+    for _ in 0..rng.below(12) { parts.insert(0, pick(edit rng, jumble[..8])) }
+    expect thread.trim(Message { author: "A", heading: "A", body: parts.join("").bytes }).utf8()
+      is not none
+  }
+}

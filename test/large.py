@@ -85,3 +85,41 @@ trim("flowed lines that never end", [line * 500_000 for line in [" > \n", " >   
      fields="Content-Type: text/plain; format=flowed; delsp=yes\n")
 trim("halves that are far apart", ["p q r x y z", "> p q r\n" + "\n>\n" * 500_000 + "> x y z"])
 trim("many halves", ["p q r x y z", "> p q r\nNo.\n> x y z\nNo.\n" * 200_000])
+
+
+def header(number):
+    return f"-----Original Message-----\nFrom: A\nSent: Day {number}\nSubject: Lamp\n\n"
+
+
+def every_reply_copies_all(message_count, answer="", footer=""):
+    head, rest = wrap(prose(3)) + "\n" + wrap(prose(3)), ""
+    yield head
+    for i in range(1, message_count):
+        rest = head.replace("\n\n", f"\n\n{answer}", 1) + rest + footer
+        head = f"{wrap(prose(3))}\n{wrap(prose(3))}\n{header(i)}"
+        yield head + rest
+
+
+lines = trim("1,000 replies that copy all the earlier ones", every_reply_copies_all(1000))
+assert count(lines, "= ") == 1000 * 999 // 2 and count(lines, ("!", "?", "~", "*")) == 0
+
+lines = trim("300 that add an answer and a footer too",
+             every_reply_copies_all(300, "No.\n\n", "\nThis mail was scanned for viruses.\n"))
+assert count(lines, "* added") == 2 * 299 and count(lines, ("!", "?", "~")) == 0
+
+copies = [texts[0]] + [f"{new}\n\n{header(1)}{old}" for old, new in zip(texts, texts[1:])]
+lines = trim("50,000 messages that each copy one", copies)
+assert count(lines, "= ") == 49_999 and count(lines, ("!", "?", "~", "*")) == 0
+
+sentences = [f"{prose(1)[:-1]} for $50 each." for _ in range(5000)]
+answered = header(1) + "\nI doubt it.\n".join(sentences).replace("$50", "$500", 2500)
+lines = trim("5,000 answers in a changed copy", [" ".join(sentences), answered, header(2) + answered])
+assert count(lines, "* added") == 4999 and count(lines, "= #2") == 5000
+assert sum(line.count("[[$500]]") for line in lines) == 2 * 2500
+
+trim("many headers", ["p q r", (header(1) + "p q r\n") * 50_000, header(2) + (header(1) + "p q r\n") * 50_000])
+trim("headers that never end", ["From: a\n" * 500_000, " " * 500_000 + "From:" * 500_000])
+trim("lines that all begin as the source does", ["a " * 400_000 + "b", header(1) + "a\n" * 1_000_000])
+trim("many sentences that are all the same", ["No! " * 200_000, *[header(1) + "No!\nYes!\n" * 200_000] * 2])
+trim("many changes in one sentence", ["p q r s " * 100_000, header(1) + "p q r\nx\n" * 200_000])
+trim("many short quotations of a long copy", [essay, f"{header(1)}{essay}\nNo."] + ["> " + essay[:99]] * 1000)
