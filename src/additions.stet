@@ -11,6 +11,8 @@ import ./store { Store }
 import ./words { Span }
 
 pub fn layout_of(store: Store, known: Outlines, body: [u8]) -> Layout {
+  claim result.headers == headers.find(body)
+
   var layout = Layout { headers: headers.find(body) }
   if layout.headers.is_empty() { return layout }
   scan = scanner.scan(body, layout)

@@ -30,6 +30,9 @@ pub type Outlines {
   oldest: Int = 1,  // No message before this one has an outline.
   pub readonly latest: Int = 0,
 }
+  // However long the thread, the number of segments is bounded by the size of the store.
+  claim @by_message.values().sum(outline => outline.segments.size) <= @segment_count
+  claim @segment_count <= segments_per_kibibyte * @store_size
 
 pub fn Outlines.new(store_size: Kibibytes) -> Outlines { Outlines { store_size } }
 
@@ -122,6 +125,7 @@ pub fn Outlines.expected(self, store: Store, outline: Outline) -> Expected {
   for index, segment in outline.segments {
     source = store.find(segment.message, segment.is_secondhand) else continue
     (start, span) = (expected.text.size, segment.span)
+    if span.size() == 0 { continue }
     if start + span.size() > 1024 * @store_size { break }
     expected.parts.push(Part { index, start, source, span, depth: segment.depth })
     expected.text.extend(store.source(source).text[span.start..span.end])

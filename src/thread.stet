@@ -2,6 +2,7 @@
 // outlines that point into it.
 import ./additions
 import ./content
+import ./headers
 import ./layouts { Layout }
 import ./outlines { Outlines }
 import ./pieces
@@ -58,7 +59,7 @@ pub fn Thread.trim(edit self, message: Message) -> List<u8> {
   spec shown =
     pieces.of_message(old @store, said, scanned, regions.trace(old @store, old @outlines, scanned))
   claim pieces.content_of(shown) == content.of_body(said, laid_out)
-  claim @layouts == old @layouts + [laid_out]
+  claim @layouts == old @layouts + [laid_out] and laid_out.headers == headers.find(said)
   claim every piece in shown { piece.is_sound(old @store) }
 
   // They're printed in order between the heading and the notes.
@@ -82,9 +83,7 @@ pub fn Thread.trim(edit self, message: Message) -> List<u8> {
   traced = regions.trace(@store, @outlines, scan)
   found = pieces.of_message(@store, body, scan, traced)
   report.add_pieces(edit out, @store, found)
-  spec without_notes = out
-  for note in message.notes { report.add_line(edit out, "+ ", note) }
-  prove out == without_notes + below
+  add_notes(edit out, message.notes)
 
   if not layout.headers.is_empty() or not traced.levels.is_empty() {
     @outlines.remember(outlines.of(@message_count, @store, layout, scan, traced, found))
@@ -100,6 +99,12 @@ pub fn Thread.trim(edit self, message: Message) -> List<u8> {
 
   @store.remember(typed)
   out
+}
+
+fn add_notes(edit out: List<u8>, notes: [Text]) {
+  claim out == old out + note_lines(notes)
+
+  for note in notes { report.add_line(edit out, "+ ", note) }
 }
 
 spec fn heading_line(number: Int, heading: Str) -> [u8] {
