@@ -1,8 +1,10 @@
 // Lines a message's quoted words up with the outlines of the messages that it passes on. This goes
 // by words alone, since rewrapping may run added lines and headers into the text around them.
+import ./near_matches
 import ./outlines { Expected, Outlines, Part }
 import ./runs { Run }
 import ./store { Store }
+import ./words
 
 // This bounds the time that one message takes.
 const max_quoted_outlines = 4
@@ -34,24 +36,41 @@ fn Match.is_spill(self, outline: Int, later: Run) -> Bool {
 
 data Candidate { message: Int, is_guess: Bool }
 
-// The matches are in order and apart.
-pub fn find(store: Store, known: Outlines, quote: [u8]) -> List<Match> {
+// The matches are in order and apart. At each of `changes`, a word or a few were changed in place,
+// into words that match somewhere else.
+pub data Alignment { matches: List<Match> = [], changes: List<Int> = [] }
+
+pub fn find(store: Store, known: Outlines, quote: [u8]) -> Alignment {
   plain = runs.find(store, quote)
   chosen = candidates(known, plain.map(run => store.source(run.source).message))
-  if chosen.is_empty() { return [] }
+  if chosen.is_empty() { return Alignment {} }
   expected = chosen.map(
     candidate => known.expected(store, known.get(candidate.message) else panic("it was chosen"))
   )
 
   index = Store.of(expected.map(copy_of => copy_of.text[..]))
-  var matches = List<Match>()
-  for run in runs.find(index, quote) {
+  var aligned = Alignment {}, last_sure: Run? = none
+
+  // The outline says where each speaker ends, so no run is to be cut back to a change of depth.
+  for found in runs.find(index, quote.replace([words.depth_change], [words.paragraph_break])) {
+    var run = found, is_resumed = false
+    if last_sure is some(before) {
+      if found.end <= before.end { continue }
+      if resumption(quote, index.source(before.source).text, before, found) is some(resumed) {
+        aligned.changes.push(before.end)
+        (run, is_resumed) = (resumed, true)
+      }
+    }
+
     outline = index.source(run.source).message
     is_guess = chosen[outline].is_guess
-    is_doubtful = runs.across(plain, run.end) is some(rival)
+    is_doubtful = not is_resumed
+      and runs.across(plain, run.end) is some(rival)
       and rival.start <= run.start
       and (is_guess or rival.size() > run.size())
+    last_sure = if is_guess or is_doubtful { none } else { run }
 
+    edit matches = aligned.matches
     while matches.last() is some(last) and last.is_spill(outline, run) { matches.pop() }
     start = max(run.start, matches.last()?.run.end else 0)
     for (part, in_part) in split(expected[outline], run.with_bounds(start, run.end)) {
@@ -60,7 +79,27 @@ pub fn find(store: Store, known: Outlines, quote: [u8]) -> List<Match> {
     }
   }
 
-  matches
+  aligned
+}
+
+// A price may have been changed into one that the expected text has somewhere else, so that the
+// next run leaves no gap. This looks for one that resumes after a small change, and gets as far.
+fn resumption(quote: [u8], text: [u8], before: Run, next: Run) -> Run? {
+  if next.start > before.end { return none }
+  var best: Run? = none
+  for (quoted_count, original_count) in near_matches.change_sizes {
+    start = words.step_forward(quote, before.end, quoted_count)
+    source_start = words.step_forward(text, before.source_end(), original_count)
+
+    // The next run is itself where the text resumes.
+    if next.source == before.source and next.in_source(start) == source_start { return none }
+    end = start + words.shared_start(quote[start..], text[source_start..])
+    if end >= next.end and end > (best?.end else 0) and (end > start or next.start < before.end) {
+      best = Run { start, end, source: before.source, source_start }
+    }
+  }
+
+  best
 }
 
 // The outlines to try, likeliest last. `quoted` has the message that each run is from. One outline

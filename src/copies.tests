@@ -429,3 +429,12 @@ test "a line that's planted below a deeper header is set beside the words that i
   third = reply("Look.", "Bob", "Tuesday", second.replace(cracked, "The box was fine.\n{cracked}"))
   expect on_copy([cracked, second, third]).has("!   quoted: [[The box was fine.]] {cracked}")
 }
+
+test "a price deeper down is flagged though it's changed into that of another message in the copy" {
+  form =
+    each("I can refund % by 15 January.", "For the lamp I can refund %", "% is what I can refund.")
+  (real, other) = (form.replace("%", "$80"), form.replace("%", "$180"))
+  second = reply("{other}\n\n{deadline}", "Ann", "Monday", real)
+  report = on_copy([real, second, passed_on(second.replace("$80", "$180"))])
+  expect report.has("!   quoted: " + form.replace("%", "[[$180]]"))
+}

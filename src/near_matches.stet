@@ -9,7 +9,7 @@ import ./words { Span }
 const max_change_words = 4
 
 // How many words of the quotation and of the source a change may take up, likeliest first.
-const change_sizes: List<(Int, Int)> = all_change_sizes()
+pub const change_sizes: List<(Int, Int)> = all_change_sizes()
 
 fn all_change_sizes() -> List<(Int, Int)> {
   var sizes = List<(Int, Int)>()

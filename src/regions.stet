@@ -1,7 +1,7 @@
 // Cuts a quotation where an outline shows that the speaker changes, though the depth doesn't. Each
 // side of such a cut is only checked against the words that belong there. So whatever was changed
 // beside it is flagged, even if it was changed into something that the thread has elsewhere.
-import ./alignments { Match }
+import ./alignments { Alignment, Match }
 import ./outlines { Outlines }
 import ./passages { Passage }
 import ./runs { Run }
@@ -28,7 +28,7 @@ data Edges {
 pub fn trace(store: Store, known: Outlines, scan: Scan) -> Trace {
   if known.latest == 0 { return Trace {} }
   quote = scan.quoted.text()
-  matches = alignments.find(store, known, quote)
+  Alignment { matches, changes } = alignments.find(store, known, quote)
   if matches.is_empty() { return Trace {} }
 
   var edges = Edges { visible: visible_edges(scan, matches) }
@@ -36,6 +36,8 @@ pub fn trace(store: Store, known: Outlines, scan: Scan) -> Trace {
   var positions = (edges.visible + edges.cuts.keys()).sorted()
   positions.dedup()
 
+  block_starts =
+    Set.of(scan.blocks.filter_map(block => if block is :quoted(span) { span.start } else { none }))
   var found = Trace {}
   for i in 1..positions.size {
     span = Span { start: positions[i - 1], end: positions[i] }
@@ -48,11 +50,17 @@ pub fn trace(store: Store, known: Outlines, scan: Scan) -> Trace {
 
     shared = runs_in(span, inside)
     is_exact = shared is [only] and only.size() == span.size()
+
+    // After a typed reply, a quotation may honestly skip to a similar sentence.
+    change = changes.get(
+      changes.partition_point(at => at < span.start + Int(block_starts.has(span.start)))
+    )
     if (is_exact and confirmed is not none)
+        or (change is some(at) and at < span.end)
         or edges.cuts.has(span.start)
         or edges.cuts.has(span.end) {
       found.regions.push(Passage { span, runs: shared })
-    } else if whole_copy(scan, span, inside) is some(own) {
+    } else if own_runs_in_copy(scan, span, inside) is some(own) {
       found.regions.push(Passage { span, runs: own })
     }
   }
@@ -162,16 +170,16 @@ fn runs_in(span: Span, matches: [Match]) -> List<Run> {
   found
 }
 
-// The runs of a span of a copy, if it has all of the part that belongs at its depth. Then any other
-// words in it were planted, even if they're more than the part's own or a whole earlier message.
-fn whole_copy(scan: Scan, span: Span, matches: [Match]) -> List<Run>? {
+// The runs of a span of a copy, if it has most of the part that belongs at its depth. Then any
+// other words in it were put there, even if they make it match another message better.
+fn own_runs_in_copy(scan: Scan, span: Span, matches: [Match]) -> List<Run>? {
   first = scan.copied.partition_point(line => line.words.end <= span.start)
   lines = scan.copied[first..scan.copied.partition_point(line => line.words.start < span.end)]
   if lines.is_empty() or lines.any(line => line.has_mark) { return none }
   depth = scanner.depth_at(scan.levels, span.start)
   own = matches.filter(matched => is_sure(matched) and matched.part.depth + 1 == depth)
   shared = runs_in(span, own)
-  if shared.sum(run => run.size()) >= (try own.first()).part.span.size() { shared } else { none }
+  if 2 * shared.sum(run => run.size()) > (try own.first()).part.span.size() { shared } else { none }
 }
 
 // A region as a passage of its own words, with each run compared with the store again.
