@@ -2,6 +2,7 @@
 
 ## Open questions
 - **Is a copied message "whole and unchanged" if a `>` quotation in it gets `!` or `?`?** It's taken not to be, since quoted words aren't remembered, and so there's no telling who changed them. A footer below such a deeper copy is flagged, and doesn't get `*`.
+- **Should a copy that was trimmed or changed further back stop later footers from being added?** It does, since that message is no longer there whole. So once one person trims a deeper copy, each footer below it is flagged in every reply that passes it on.
 
 ## Rules that must always hold
 1. Nothing is folded away unless the message that the reference names has exactly those words, in that order.
@@ -24,7 +25,11 @@
 - A header starts at a line that begins with `From:`, and runs through the next blank line or to the message's end. It needs a line that begins with `Sent:` or `Date:`, and one with `Subject:`. Any of them may be indented, and none has a `>`.
 - A message's first header is its sender's own text. All that's below it is a copy, which is quoted one level deeper, and one more below each further header. What a header says never decides who is credited.
 - Whole lines with no `>` are added lines if they're in the first copy, at an edge of its source's sentences, with none of the source's words missing there. So are those at the message's end, if every message that's copied above is whole and unchanged, with the lines that it added. A copy with no known source has none.
-- Added lines are remembered as their sender's own words. When they're passed on, they fold into a reference to that message, and the text around them isn't flagged on their account.
+- The first copy runs to the next header that has no `>`, or to the end of its source's own header if that was rewrapped out of shape.
+- Its source is the message that has the most of its words. One that's there whole comes first if the other is only repeated in added lines, and it has the next header, surrounds those lines or is newer. A newer one has to start the copy if the other is whole too.
+- A line beside a changed sentence is added only if that sentence still has its own words on that side. A line just after a `>` line isn't added if that stops in mid-sentence, or if it's only the wrapped rest of it.
+- Added lines are remembered as their sender's own words. When they're passed on, they fold into a reference to that message, and the text around them isn't flagged on their account. Leaving them out altogether isn't flagged.
+- Outlines of who wrote what in a copy are kept for 32 changes of speaker per KiB of the store, and the oldest are forgotten first. A message is lined up with at most five. Without its source's outline, a deeper copy has no footer.
 - A full stop ends a sentence only before a capital, and not after what may be an abbreviation, such as `Jan.`, `approx.` or `3.`. A blank line always ends one, and a line end alone never does.
 - Two halves are one interrupted sentence only if no other quoted words come between them, the reply between them has at most 10 lines and 80 words, and the cut isn't between two words that both have an ASCII digit. Otherwise each is reported as if the other weren't quoted. Each cut is judged alone.
 - Once that reply is quoted too, it's other quoted words, so both halves get `~` in each later message that quotes it all.
@@ -32,7 +37,7 @@
 - A reference shows three words from each end, and each figure with a word on each side. One to a whole message of over 200 bytes shows only its ends.
 - A figure is a word that has an ASCII digit, begins like an English day or month, or has one of the number words in README.md as a whole run of ASCII letters, in any case. So "Twenty-five," is one, and "someone" isn't.
 - The word on each side of a difference is shown too, with its sentence.
-- A stretch of quotation at one depth is checked against one message, in order. Words that were moved, or brought in from another message, are differences. Whole messages may follow one another at one depth.
+- A stretch of quotation at one depth is checked against one message, in order. Words that were moved, or brought in from another message, are differences. Whole messages may follow one another at one depth, but not within one deeper copy.
 - An exact quotation is flagged as a changed one if its neighbor breaks off within 3 sentences and 300 bytes of nearly the same words. A `note:` line then says where its exact words are. "Nearly" allows changes of up to four words each, to any words with a digit and a third of the rest. The two have to share a word, or both begin with a number.
 - A quotation's neighbors are the nearest ones each way at its depth. If it fits neither, the nearest from its own message count too.
 - Where either of two such neighbors could be the changed one, both are flagged, unless one would differ only in lowercase words and the other in more, such as a digit. A number in lowercase words counts as any other word here. So if "Option 2:" is quoted above Option 1's "ninety dollars", the flag goes to "Option 2:", and the price is only shown.
