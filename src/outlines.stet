@@ -40,6 +40,8 @@ pub fn Outlines.get(self, message: Int) -> read Outline? { @by_message.get(messa
 
 // The oldest are forgotten to make room. One that's too large by itself displaces nothing.
 pub fn Outlines.remember(edit self, take outline: Outline) {
+  claim @store_size == old @store_size
+
   room = segments_per_kibibyte * @store_size - outline.segments.size
   if room < 0 { return }
   while @segment_count > room {

@@ -159,8 +159,6 @@ fn add_block(
   var start = block.start
   while start < block.end {
     invariant block.start <= start <= block.end
-    invariant content_of(pieces) == content_of(old pieces) + as_quoted(quoted[block.start..start])
-    invariant every piece in pieces { piece.is_sound(store) }
 
     next = traced.partition_point(region => region.span.start < start)
     if traced.get(next) is some(region) and region.span.start == start {

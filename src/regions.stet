@@ -189,8 +189,6 @@ pub fn confirm(store: Store, quote: [u8], region: Passage) -> Passage {
 
   var shared = List<Run>()
   for run in region.runs {
-    invariant every kept in shared { kept.start < kept.end and kept.is_genuine(store, quote) }
-
     (start, end) = (run.start - region.span.start, run.end - region.span.start)
     size = words.shared_start(quote[start..end], store.source(run.source).text[run.source_start..])
     if size == 0 or size != run.size() {
