@@ -87,7 +87,8 @@ pub fn of(
     in_quoted = Span { start: quoted_size, end: quoted_size + piece.text().size }
     depth = trace.depth_at(scan, in_quoted.start)
     quoted_size = in_quoted.end
-    if message > 1 and not piece.is_unchanged() { outline.is_intact = false }
+    is_changed = piece is :compared(comparison) and not comparison.is_unchanged()
+    if message > 1 and (is_changed or piece is :unmatched(_)) { outline.is_intact = false }
 
     outline.add(
       if piece.place() is some((id, span)) {

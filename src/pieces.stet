@@ -206,7 +206,7 @@ fn of_quotation(
   pieces
 }
 
-pub fn Piece.is_unchanged(self) -> Bool {
+spec fn Piece.is_unchanged(self) -> Bool {
   match self {
     :typed(_) | :folded(_) => true
     :compared(comparison) =>
