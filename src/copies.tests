@@ -1,24 +1,8 @@
 // Examples of copies that have no `>`. Ann and Bob take turns.
-import ./helpers { last_report }
+import ./helpers { added_in, header, last_report, on_copy, on_copy_of, passed_on, quoted, reply }
 
 const cracked = "The lamp arrived with a cracked base."
 const offer = "I can refund $80 by 15 January."
-
-fn header(name: Str, day: Str) -> Text {
-  "-----Original Message-----\nFrom: {name}\nSent: {day}\nSubject: Lamp"
-}
-
-fn reply(text: Str, name: Str, day: Str, copied: Str) -> Text {
-  "{text}\n\n{header(name, day)}\n\n{copied}"
-}
-
-fn quoted(body: Str) -> Text { "> " + body.replace("\n", "\n> ") }
-
-// The last report from its first quotation on, which leaves out the sender's text and header.
-fn on_copy(bodies: [Str]) -> List<Text> {
-  lines = last_report(bodies)
-  lines[lines.find_where(line => not (line.is_empty() or line.starts_with(" "))) else lines.size..]
-}
 
 test "a copy is folded, and its first header is the sender's own text" {
   expect last_report([cracked, reply(offer, "Ann", "Monday", cracked)]) == [
@@ -108,15 +92,6 @@ const answered: Text = reply(
     deadline,
   ].join("\n\n"),
 )
-
-// The report on Bob's copy of Ann's only message.
-fn on_copy_of(source: Str, copied: Str) -> List<Text> {
-  on_copy([source, reply("See below.", "Ann", "Monday", copied)])
-}
-
-fn added_in(report: [Text]) -> List<Text> {
-  report.filter_map(line => line.strip_prefix("*   ").map(text => "{text}"))
-}
 
 test "lines between a copy's sentences are printed as added" {
   expect on_copy([letter, answered]) == [
@@ -264,21 +239,6 @@ test "a changed sentence isn't taken for an added line because an answer begins 
   )
 
   expect not added_in(report).has(changed)
-}
-
-// Quotes a message with `>`, at so many words to a line, and with nothing else to set lines apart.
-fn reflowed(body: Str, width: Int) -> Text {
-  body.words().list().chunks(width).map(line => "> {line.join(" ")}").join("\n")
-}
-
-// Ann passes Bob's message on, in one of several ways.
-fn passed_on(body: Str) -> Text {
-  each(
-    reply("Thank you.", "Bob", "Tuesday", body),
-    quoted(body),
-    reflowed(body, 5),
-    reflowed(body, 99),
-  )
 }
 
 test "added lines that are passed on fold into a reference to their sender" {
