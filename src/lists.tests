@@ -1,0 +1,141 @@
+// Examples of lists that are quoted, copied and answered. Ann and Bob take turns.
+import ./helpers { last_report, on_copy, on_copy_of, passed_on, reply }
+
+const questions = """
+  Hi Bob,
+
+  1. Did you insure it?
+  2. When did you post it?
+  3. Will you refund $120?
+
+  Thanks,
+  Ann
+  """
+
+const answered: Text = reply(
+  "My answers are below.",
+  "Ann",
+  "Monday",
+  """
+    Hi Bob,
+
+    1. Did you insure it?
+    Yes, for $50.
+    2. When did you post it?
+    It went on 3 March.
+    3. Will you refund $120?
+    No, I will not.
+
+    Thanks,
+    Ann
+    """,
+)
+
+test "answers between numbered questions are printed as added" {
+  expect on_copy([questions, answered]) == [
+    "= #1 Ann, 7 words: Hi Bob, 1. Did you insure it?",
+    "* added to the copy",
+    "*   Yes, for $50.",
+    "= #1 Ann, 6 words: 2. When did you post it?",
+    "* added to the copy",
+    "*   It went on 3 March.",
+    "= #1 Ann, 5 words: 3. Will you refund $120?",
+    "* added to the copy",
+    "*   No, I will not.",
+    "= #1 Ann, 2 words: Thanks, Ann",
+  ]
+}
+
+test "an answer that's passed on is its sender's, and a change to it is flagged" {
+  (price, on_answer): (Str, List<Text>) = each(
+    ("$50", ["= #2 Bob, 3 words: Yes, for $50."]),
+    (
+      "$150",
+      ["! differs from #2 Bob", "!   quoted: Yes, for [[$150.]]", "!   source: Yes, for [[$50.]]"],
+    ),
+  )
+
+  above: List<Text> = [
+    "= #2 Bob, 12 words: My answers are … Sent: Monday Subject: Lamp",
+    "= #1 Ann, 7 words: Hi Bob, 1. Did you insure it?",
+  ]
+
+  below: List<Text> = [
+    "= #1 Ann, 6 words: 2. When did you post it?",
+    "= #2 Bob, 5 words: It went on 3 March.",
+    "= #1 Ann, 5 words: 3. Will you refund $120?",
+    "= #2 Bob, 4 words: No, I will not.",
+    "= #1 Ann, 2 words: Thanks, Ann",
+  ]
+
+  expect on_copy([questions, answered, passed_on(answered.replace("$50", price))])
+    == above + on_answer + below
+}
+
+const costs = """
+  My costs are these:
+  - the lamp $120
+  - return postage $15
+  - new bulbs $6
+  - repair quote from the shop $40
+  """
+
+test "a changed item is flagged alone, and an answer to another is added" {
+  expect on_copy_of(costs, costs.replace("$120", "$120\nAgreed.").replace("$40", "$10")) == [
+    "= #1 Ann, 8 words: My costs are … the lamp $120",
+    "* added to the copy",
+    "*   Agreed.",
+    "= #1 Ann, 8 words: - return postage $15 - new bulbs $6",
+    "! differs from #1 Ann",
+    "!   quoted: - repair quote from the shop [[$10]]",
+    "!   source: - repair quote from the shop [[$40]]",
+  ]
+}
+
+const indented = """
+  Please answer these:
+    1) Will you refund the price if I send
+       the lamp back by Friday?
+    2) Who pays for the postage?
+    3) Where should it go?
+  """
+
+test "a whole item is folded, and part of one is flagged" {
+  expect last_report([indented, "> 2) Who pays for\n> the postage?\nYou do."])
+    == ["= #1 Ann, 6 words: 2) Who pays for the postage?", "  You do."]
+  expect last_report([indented, "> 1) Will you refund the price\nYes."]) == [
+    "~ cuts a sentence of #1 Ann",
+    "~   quoted: 1) Will you refund the price",
+    "~   source: 1) Will you refund the price [[if I send the lamp back by Friday?]]",
+    "  Yes.",
+  ]
+}
+
+test "a marker may have any blank space around it" {
+  source = "What was wrong:\n•\tthe shade was cracked\n•\tthe box was wet\n\n"
+    + "What I want:\n  *   a refund of $120\n  *   a prepaid label"
+  item = each("• the box was wet", "* a refund of $120")
+  expect last_report([source, "> {item}"]) == ["= #1 Ann, 5 words: {item}"]
+}
+
+test "a line in the middle of an item is flagged" {
+  expect on_copy_of(indented, indented.replace("send\n", "send\n$20 and\n")) == [
+    "= #1 Ann, 3 words: Please answer these:",
+    "! differs from #1 Ann",
+    "!   quoted: 1) Will you refund the price if I send [[$20 and]] the lamp back by Friday?",
+    "!   source: 1) Will you refund the price if I send the lamp back by Friday?",
+    "= #1 Ann, 11 words: 2) Who pays … postage? 3) Where should it go?",
+  ]
+}
+
+test "a marker that nothing matches cuts no sentence" {
+  source =
+    "I can refund $120\n- $20 for the postage.\n\nIt will be paid by January\n15. That is final."
+  (start, rest) = each(
+    ("I can refund $120", "- $20 for the postage."),
+    ("It will be paid by January", "15. That is final."),
+  )
+
+  expect last_report([source, "> {start}"])
+    == ["~ cuts a sentence of #1 Ann", "~   quoted: {start}", "~   source: {start} [[{rest}]]"]
+}
