@@ -157,7 +157,9 @@ fn expected_preview(message: [Paragraph], covered: [Text]) -> List<Text> {
   has_figures = not is_whole or covered.join(" ").size < 200
   var preview = List<Text>()
   for i, word in covered {
-    is_near_figure = covered[max(i - 1, 0)..min(i + 2, covered.size)].any(near => figures.has(near))
+    is_near_figure = covered[max(i - 1, 0)..min(i + 2, covered.size)].any(
+      near => figures.has(near) or near[0].is_digit()
+    )
     is_at_end = covered.size <= 7 or i < 3 or i >= covered.size - 3
     if is_at_end or (has_figures and is_near_figure) {
       preview.push(word)
@@ -641,9 +643,13 @@ fn mixed_thread(edit rng: random.Rng) -> List<List<Entry>> {
 
 // The last message's report, and the fate of each of its words.
 fn mixed_fates(edit rng: random.Rng, messages: [List<Entry>]) -> (Text, List<Fate>) {
+  fates_in(messages.map(message => mixed_body(edit rng, message)), messages)
+}
+
+fn fates_in(bodies: [Text], messages: [List<Entry>]) -> (Text, List<Fate>) {
   var thread = Thread(16), report = ""
-  for i, message in messages {
-    (author, body) = (sender(i + 1), mixed_body(edit rng, message))
+  for i, body in bodies {
+    author = sender(i + 1)
     report = thread.trim(Message { author, heading: author, body: body.bytes }).utf8_lossy()
   }
 
@@ -657,6 +663,10 @@ test "in an honest thread of copies and quotations, just the added lines get `*`
   var rng = random.new(seed)
   messages = mixed_thread(edit rng)
   (report, found) = mixed_fates(edit rng, messages)
+  expect_honest(report, found, messages)
+}
+
+fn expect_honest(report: Str, found: [Fate], messages: [List<Entry>]) {
   expect found.all(fate => fate is :kept | :folded)
   expect report.lines()
       .filter_map(line => line.strip_prefix("*   "))
@@ -671,6 +681,13 @@ test "a changed figure in a copy or an added line is flagged, however often it's
 ) {
   var rng = random.new(seed)
   var messages = mixed_thread(edit rng)
+  changed = pass_on_forged(edit rng, edit messages)
+  expect mixed_fates(edit rng, messages).1[changed] == :flagged
+}
+
+// Adds a reply that changes a figure, and maybe some that pass it on. Returns which word of the
+// last message that figure is.
+fn pass_on_forged(edit rng: random.Rng, edit messages: List<List<Entry>>) -> Int {
   var forged = mixed_reply(edit rng, messages[messages.size - 1], adds_lines: false)
   places = List
     .filled_by(forged.size, i => i)
@@ -689,8 +706,7 @@ test "a changed figure in a copy or an added line is flagged, however often it's
 
   last = messages[messages.size - 1].map(entry => entry.paragraph)
   index = last.find_where(paragraph => paragraph.words == changed) else panic("it wasn't passed on")
-  (_, found) = mixed_fates(edit rng, messages)
-  expect found[last[..index].sum(paragraph => paragraph.words.size) + at] == :flagged
+  last[..index].sum(paragraph => paragraph.words.size) + at
 }
 
 test "no jumble of words, prefixes and headers causes a panic, however it's passed on" (seed: u64) {
@@ -724,5 +740,98 @@ test "no jumble of words, prefixes and headers causes a panic, however it's pass
     for _ in 0..rng.below(12) { parts.insert(0, pick(edit rng, jumble[..8])) }
     expect thread.trim(Message { author: "A", heading: "A", body: parts.join("").bytes }).utf8()
       is not none
+  }
+}
+
+// The body of a message that has a list, and a thread in which that's answered and passed on.
+fn list_thread(edit rng: random.Rng) -> (Text, List<List<Entry>>) {
+  (style, first) = (pick(edit rng, ["-", "*", "•", "%.", "%)"]), rng.below(12))
+  var lines = List<List<Text>>()
+  if rng.below(2) == 0 { lines.push(novel_words(edit rng, 3)) }
+  for number in first..first + 2 + rng.below(4) {
+    size = 1 + rng.below(6)
+    var words = novel_words(edit rng, size)
+    words.insert(rng.below(size + 1), pick(edit rng, figures))
+    lines.push([style.replace("%", "{number}")] + words)
+  }
+
+  var body = ""
+  for words in lines {
+    for line in words.chunks(2 + rng.below(8)) { body.add("{line.join(" ")}\n") }
+  }
+
+  var messages: List<List<Entry>> = [
+    lines.map(words => Entry { paragraph: Paragraph { depth: 0, words, has_blank_after: false } }),
+  ]
+
+  for i in 0..1 + rng.below(3) {
+    messages.push(mixed_reply(edit rng, messages[i], adds_lines: true))
+  }
+
+  (body, messages)
+}
+
+fn list_fates(edit rng: random.Rng, list: Text, messages: [List<Entry>]) -> (Text, List<Fate>) {
+  fates_in([list] + messages[1..].map(message => mixed_body(edit rng, message)), messages)
+}
+
+test "answers to a list are their sender's and raise no flag, however it's rewrapped" (seed: u64) {
+  var rng = random.new(seed)
+  (list, messages) = list_thread(edit rng)
+  (report, found) = list_fates(edit rng, list, messages)
+  expect_honest(report, found, messages)
+}
+
+test "a changed figure in a list or an answer is flagged, however often it's passed on" (
+  seed: u64,
+) {
+  var rng = random.new(seed)
+  var (list, messages) = list_thread(edit rng)
+  changed = pass_on_forged(edit rng, edit messages)
+  expect list_fates(edit rng, list, messages).1[changed] == :flagged
+}
+
+const openings: List<Text> =
+  "- * • 1. 2. 3. 1) 2) 09. 10. 99. 100. 1 2 a. b. + -- -5 .".words().map(word => "{word}")
+
+// All the pairs of those that match, with the earlier first.
+const matching_openings: List<Text> = ["- -", "* *", "• •", "1. 2.", "2. 3.", "1) 2)", "09. 10."]
+
+fn are_matching(lines: [List<Text>], i: Int, j: Int) -> Bool {
+  i < j
+    and lines[i].size > 1
+    and lines[j].size > 1
+    and lines[i..j].all(words => not words.is_empty())
+    and matching_openings.has("{lines[i][0]} {lines[j][0]}")
+}
+
+test "a quotation may stop at a line's end just if a list item or a blank line is next" (
+  seed: u64,
+  is_secondhand: Bool,
+) {
+  var rng = random.new(seed), lines: List<List<Text>> = [novel_words(edit rng, 3)]
+  for _ in 0..16 {
+    if rng.below(8) == 0 { lines.push([]) }
+    size = rng.below(4)
+    lines.push([pick(edit rng, openings)] + novel_words(edit rng, size))
+  }
+
+  (prefix, space) =
+    (if is_secondhand { ">" } else { "" }, pick(edit rng, [" ", "\t", "\u{c}", "  "]))
+  source = lines.map(words => prefix + space.repeat(rng.below(2)) + words.join(space)).join("\n")
+  for next in 1..lines.size {
+    if lines[next - 1].is_empty() { continue }
+    is_edge = lines[next].is_empty()
+      or List
+        .filled_by(lines.size, i => i)
+        .any(i => are_matching(lines, min(i, next), max(i, next)))
+    quoted = Paragraph {
+      depth: 1,
+      words: lines[..next].flat_map(words => words),
+      has_blank_after: false,
+    }
+
+    report = last_report([source, wrapped(edit rng, [quoted])])
+    expect report[report.size - 1][0] == if is_edge { '=' } else { '~' }
   }
 }
