@@ -74,7 +74,7 @@ pub Windows is Iterator {
       @words_in_paragraph += 1
       @at = end + 1
       window = Window { span: Span { start: @word_starts[0], end: @at }, fingerprint: @fingerprint }
-      if @text[end] != words.space {
+      if @text[end] != words.space and @text[end] != words.marker_end {
         @fingerprint = 0
         @word_starts = [@at; window_words]
         @words_in_paragraph = 0

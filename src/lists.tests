@@ -139,3 +139,35 @@ test "a marker that nothing matches cuts no sentence" {
   expect last_report([source, "> {start}"])
     == ["~ cuts a sentence of #1 Ann", "~   quoted: {start}", "~   source: {start} [[{rest}]]"]
 }
+
+test "a quotation's own lines make no list" {
+  source = "I can refund $120 - $20 for postage - $5 for fees."
+  expect last_report([source, "> I can refund $120\n> - $20 for postage\n> - $9 for fees."])[1]
+    == "!   quoted: I can refund $120 - $20 for postage - [[$9]] for fees."
+}
+
+test "the first item starts a sentence, though a quotation runs it into what's above" {
+  list = "- the lamp $120\n- return postage $15"
+  expect last_report(["My costs are these:\n\n{list}", "> My costs are these: - the lamp $20"])[0]
+    == "= #1 Ann, 4 words: My costs are these:"
+}
+
+test "markers don't match across a quotation or a change of depth" {
+  source = each(
+    "I can refund $120\n- $20 for the postage.\n> Why?\n- Ann Lee",
+    "> I can refund $120\n> - $20 for the postage.\n>\n>> - Ann Lee",
+  )
+
+  expect last_report([source, "> I can refund $120"])[0].starts_with("~")
+}
+
+test "added lines may be a list too" {
+  second = reply(
+    "See below.",
+    "Ann",
+    "Monday",
+    "What will you pay?\n- half of the lamp\n- all of the postage",
+  )
+  expect last_report(["What will you pay?", second, "> - half of the lamp"])
+    == ["= #2 Bob, 5 words: - half of the lamp"]
+}

@@ -14,7 +14,7 @@ const max_skipped_size = 300
 const max_context_size = 1000
 
 const plain_word_bytes =
-  ascii_set_where(c => c is 'a'..='z' | '.' | ',' | ':' | '\'' | ' ' | '\n' | '\t')
+  ascii_set_where(c => c is 'a'..='z' | '.' | ',' | ':' | '\'' or words.is_separator(c))
 
 // What one piece of a message quotes.
 pub data Excerpt {

@@ -4,6 +4,7 @@ import ./content { Unit, as_quoted, as_typed }
 import ./fragments
 import ./interruptions
 import ./lookalikes { Excerpt }
+import ./markers
 import ./passages { Passage }
 import ./regions { Trace }
 import ./runs { Run }
@@ -309,8 +310,11 @@ fn whole_sentences(quote: [u8], source: [u8], anchor: Anchor) -> Run? {
   anchor.run.with_bounds(start, end)
 }
 
+// Only the source shows where a list item starts.
 fn is_shared_edge(quote: [u8], source: [u8], run: Run, at: Int) -> Bool {
-  sentences.is_edge(quote, at) and sentences.is_edge(source, run.in_source(at))
+  in_source = run.in_source(at)
+  sentences.is_edge(source, in_source)
+    and (sentences.is_edge(quote, at) or markers.is_item(source, in_source))
 }
 
 fn compare(quote: [u8], span: Span, source: [u8], shared: [Run]) -> Comparison {

@@ -5,6 +5,7 @@ part proofs/scanner
 import masks
 import ./content { Unit, as_quoted, as_typed, ends_in_word, lines_from, spaced, squeezed }
 import ./layouts { Layout }
+import ./markers
 import ./words { Span }
 
 const vector_size = 32
@@ -26,6 +27,9 @@ pub data Scan {
   quoted: WordWriter,
   levels: List<Level> = [],
   copied: List<CopiedLine> = [],
+  // The position of each line that has a marker, in `typed` and in `quoted`.
+  typed_markers: List<Size> = [],
+  quoted_markers: List<Size> = [],
   copy_start: Size,  // The offset in the body at which its first header ends, if it has one.
 }
 
@@ -214,7 +218,7 @@ pub simd fn scan(body: [u8], layout: Layout = Layout {}) -> Scan {
     invariant ends_at(found.blocks, at, found.quoted.size)
     invariant content_of(found.blocks, body, found.quoted.words()) == content.of_lines(done)
 
-    (line_start, quoted_start) = (at, found.quoted.size)
+    (line_start, typed_start, quoted_start) = (at, found.typed.size, found.quoted.size)
     (marks, first_word) = read_prefix(body, at)
     depth = marks + layout.depth_at(at)
     is_blank = first_word == body.size or body[first_word] == '\n'
@@ -224,9 +228,17 @@ pub simd fn scan(body: [u8], layout: Layout = Layout {}) -> Scan {
     spec before = found
     block: Block = if depth == 0 {
       at = found.typed.add_line(body, first_word)
+      if markers.has_marker(found.typed.text()[typed_start..]) {
+        found.typed_markers.push(typed_start)
+      }
+
       :typed(Span { start: line_start, end: at })
     } else {
       at = found.quoted.add_line(body, first_word)
+      if markers.has_marker(found.quoted.text()[quoted_start..]) {
+        found.quoted_markers.push(quoted_start)
+      }
+
       :quoted(Span { start: quoted_start, end: found.quoted.size })
     }
 

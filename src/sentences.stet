@@ -1,6 +1,7 @@
 // Finds the edges of sentences in word text. Only whole sentences are folded, so a missed edge just
 // shows more text, while a false one could cut a price or a date in two. In doubt, there's no edge.
 import unicode
+import ./markers
 import ./words
 
 const closers = ascii_set("\"')")
@@ -18,8 +19,12 @@ const max_search_size = 1000
 // Whether a sentence ends, and the next one if any begins, at the offset `at`.
 pub inline fn is_edge(text: [u8], at: Int) -> Bool {
   if at == 0 or at == text.size { return true }
-  if text[at - 1] != words.space { return words.is_separator(text[at - 1]) }
-  starts_with_capital(text[at..]) and ends_sentence(text[..at - 1])
+  before = text[at - 1]
+  if before != words.space {
+    return words.is_separator(before) and before != words.marker_end
+  }
+
+  markers.is_item(text, at) or (starts_with_capital(text[at..]) and ends_sentence(text[..at - 1]))
 }
 
 fn starts_with_capital(text: [u8]) -> Bool {

@@ -4,6 +4,7 @@ import ./additions
 import ./content
 import ./headers
 import ./layouts { Layout }
+import ./markers
 import ./outlines { Outlines }
 import ./pieces
 import ./printable { escaped }
@@ -91,9 +92,11 @@ pub fn Thread.trim(edit self, message: Message) -> List<u8> {
 
   // Quoted words aren't remembered, or a misquotation would pass as soon as it was quoted again.
   // The first message's are, since they can't be a changed copy of anything in the thread.
-  typed = Source { message: @message_count, author: message.author, text: scan.typed.text() }
+  own_text = markers.with_items(scan.typed.text(), scan.typed_markers)
+  typed = Source { message: @message_count, author: message.author, text: own_text }
   if @message_count == 1 {
-    text = scan.quoted.text().replace([words.depth_change], [words.space])
+    quoted = markers.with_items(scan.quoted.text(), scan.quoted_markers)
+    text = quoted.replace([words.depth_change], [words.space])
     @store.remember(Source { ..typed, is_secondhand: true, text })
   }
 

@@ -8,6 +8,7 @@ import masks
 pub const space: u8 = ' '
 pub const paragraph_break: u8 = '\n'
 pub const depth_change: u8 = '\t'  // The next word has a different number of `>` before it.
+pub const marker_end: u8 = 0x0c    // A space after a list item's marker. Only a source has these.
 
 // The bytes from `start` up to, but not including, `end`.
 pub data Span { start: Int, end: Int }
