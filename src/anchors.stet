@@ -1,6 +1,7 @@
 // Lines a passage up with the one message that it quotes. The runs that do so are its anchors.
 // Words that come from anywhere else are differences, even though they match something: that's how
 // a price that was copied in from another message gets shown.
+import ./markers
 import ./passages { Passage }
 import ./runs { Run }
 import ./sentences
@@ -9,6 +10,9 @@ import ./words { Span }
 
 // A run of this many bytes is taken to be no accident.
 const convincing_size = 40
+
+// A quotation doesn't show where its items start, so this many of the nearest markers are tried.
+const tried_markers = 4
 
 // A fold may only start and end within `foldable`, both ends included.
 pub data Anchor { run: Run, foldable: Span? }
@@ -134,11 +138,18 @@ fn run_before(quote: [u8], passage: Span, source: [u8], first: Run) -> Run? {
   if first.start == passage.start or first.source_start == 0 { return none }
   at = max(sentences.edge_before(quote, first.start - 1), passage.start)
   source_start = sentences.edge_before(source, first.source_start - 1)
-  seed = Run { start: at, end: at, source: first.source, source_start }
-  grown(seed, quote, Span { ..passage, end: first.start }, source, Span {
-    start: 0,
-    end: first.source_start,
-  })
+  var places = List<Int>()
+  if markers.is_item(source, source_start) {
+    places = markers.possible_items(quote, Span { start: at, end: first.start }).reversed()
+  }
+
+  longest_grown(
+    seeds(places, at, first.source, source_start),
+    quote,
+    Span { ..passage, end: first.start },
+    source,
+    Span { start: 0, end: first.source_start },
+  )
 }
 
 // The same for the words after the last change.
@@ -152,11 +163,34 @@ fn run_after(quote: [u8], passage: Span, source: [u8], last: Run) -> Run? {
   if last.end == passage.end or last.source_end() == source.size { return none }
   at = min(sentences.edge_after(quote, last.end + 1), passage.end)
   source_start = sentences.edge_after(source, last.source_end() + 1)
-  seed = Run { start: at, end: at, source: last.source, source_start }
-  grown(seed, quote, Span { ..passage, start: last.end }, source, Span {
-    start: last.source_end(),
-    end: source.size,
+  var places = List<Int>()
+  if markers.is_item(source, source_start) {
+    places = markers.possible_items(quote, Span { start: last.end, end: at })
+  }
+
+  longest_grown(
+    seeds(places, at, last.source, source_start),
+    quote,
+    Span { ..passage, start: last.end },
+    source,
+    Span { start: last.source_end(), end: source.size },
+  )
+}
+
+// An empty run for each place in the quotation that may stand for an edge in the source.
+fn seeds(items: [Int], edge: Int, source: SourceId, source_start: Int) -> List<Run> {
+  (items.first_items(tried_markers) + [edge]).map(at => Run {
+    start: at,
+    end: at,
+    source,
+    source_start,
   })
+}
+
+fn longest_grown(tried: [Run], quote: [u8], in_quote: Span, source: [u8], in_source: Span) -> Run? {
+  tried
+    .filter_map(seed => grown(seed, quote, in_quote, source, in_source))
+    .max_by(run => run.size())
 }
 
 // Grows an empty run both ways, within a part of each text.

@@ -1,5 +1,5 @@
 // Examples of lists that are quoted, copied and answered. Ann and Bob take turns.
-import ./helpers { last_report, on_copy, on_copy_of, passed_on, reply }
+import ./helpers { flagged_in, last_report, on_copy, on_copy_of, passed_on, reflowed, reply }
 
 const questions = """
   Hi Bob,
@@ -170,4 +170,15 @@ test "added lines may be a list too" {
   )
   expect last_report(["What will you pay?", second, "> - half of the lamp"])
     == ["= #2 Bob, 5 words: - half of the lamp"]
+}
+
+test "a word or two beyond a changed item aren't shown as changed" {
+  list = "Costs:\n1. $120 for the lamp\n2. return postage $15\n3. bulbs"
+  (real, forged, flagged) = each(
+    ("$120", "$20", "Costs: 1. [[$20]] for the lamp"),
+    ("$15", "$5", "2. return postage [[$5]] 3. bulbs"),
+    ("1.", "7.", "Costs: [[7.]] $120 for the lamp"),
+  )
+
+  expect flagged_in([list, reflowed(list.replace(real, forged), each(1, 5, 99))]) == [flagged]
 }

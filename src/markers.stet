@@ -1,7 +1,7 @@
 // Finds the items of lists. Only a source's own lines show where they are, so they're recorded in
 // its word text before that's remembered.
 import ./content { spaced }
-import ./words
+import ./words { Span }
 
 const max_size = "99.".size
 
@@ -61,6 +61,16 @@ fn matched(text: [u8], starts: [Size]) -> List<Size> {
     }
 
     awaited.get_or_insert(marker.next(), []).push(start)
+  }
+
+  found
+}
+
+// The positions in a span of a quotation, both ends included, at which an item may start.
+pub fn possible_items(quote: [u8], span: Span) -> List<Int> {
+  var found = List<Int>()
+  for at in span.start..=span.end {
+    if words.is_position(quote, at) and read_marker(quote[at..]) is not none { found.push(at) }
   }
 
   found
