@@ -1,5 +1,6 @@
 // Lines a copy up with its source, to find the whole lines that were put between its sentences.
 import ./anchors
+import ./markers
 import ./passages { Passage }
 import ./runs { Run }
 import ./sentences
@@ -94,9 +95,10 @@ fn in_changed(lines: Lines, source: [u8], id: SourceId, anchored: [Run]) -> List
 // ends, so that none of them is missing there.
 fn across_gap(lines: Lines, source: [u8], before: Run, after: Run) -> List<Insertion> {
   gap = Span { start: before.end, end: after.start }
+  first_break = lines.first_break(gap, expects_item: markers.is_item(source, before.source_end()))
 
   // An anchor may run on into an inserted line by chance, so its far end is tried first.
-  starts = [start_of(before), Point { ..end_of(before), at: lines.first_break(gap) }]
+  starts = [start_of(before), Point { ..end_of(before), at: first_break }]
   ends = [end_of(after), Point { ..start_of(after), at: lines.last_break(gap) }]
   for start in starts {
     for end in ends {
@@ -166,17 +168,22 @@ fn end_of(run: Run) -> Point { Point { at: run.end, in_source: run.source_end() 
 
 // Words that were put within a line may be wrapped onto the next, so the whole lines of a gap are
 // taken to start only where a sentence does.
-fn Lines.first_break(self, gap: Span) -> Int {
-  if @is_start(gap.start) { gap.start } else { @breaks_in(gap).first() else gap.start }
+fn Lines.first_break(self, gap: Span, expects_item: Bool) -> Int {
+  if @is_start(gap.start) {
+    gap.start
+  } else {
+    @breaks_in(gap, expects_item).first() else gap.start
+  }
 }
 
 fn Lines.last_break(self, gap: Span) -> Int {
   if @is_start(gap.end) { gap.end } else { @breaks_in(gap).last() else gap.end }
 }
 
-fn Lines.breaks_in(self, gap: Span) -> List<Int> {
+fn Lines.breaks_in(self, gap: Span, expects_item: Bool = false) -> List<Int> {
   @starts[@index_at(gap.start)..@index_at(gap.end) + 1].filter(
-    at => at >= gap.start and sentences.is_edge(@text, at)
+    at => at >= gap.start
+      and (sentences.is_edge(@text, at) or (expects_item and markers.has_marker(@text[at..])))
   )
 }
 

@@ -1,5 +1,7 @@
 // Examples of lists that are quoted, copied and answered. Ann and Bob take turns.
-import ./helpers { flagged_in, last_report, on_copy, on_copy_of, passed_on, reflowed, reply }
+import ./helpers {
+  added_in, flagged_in, last_report, on_copy, on_copy_of, passed_on, reflowed, reply,
+}
 
 const questions = """
   Hi Bob,
@@ -181,4 +183,16 @@ test "a word or two beyond a changed item aren't shown as changed" {
   )
 
   expect flagged_in([list, reflowed(list.replace(real, forged), each(1, 5, 99))]) == [flagged]
+}
+
+test "words that are put in front of an answer are a change to it, as they are after a full stop" {
+  second = reply("See below.", "Ann", "Monday", costs.replace("$120", "$120\nI will pay that."))
+  forged = second.replace("I will", "Perhaps I will")
+  expect flagged_in([costs, second, passed_on(forged)]) == ["[[Perhaps]] I will pay that."]
+}
+
+test "an answer to a short item is added, though words were put at the end of the item above" {
+  list = "- the lamp and its shade $120\n- bulbs\n- return postage $15"
+  copied = list.replace("$120", "$120 each").replace("bulbs", "bulbs\nAgreed.")
+  expect added_in(on_copy_of(list, copied)) == ["Agreed."]
 }

@@ -2,6 +2,7 @@
 // side of such a cut is only checked against the words that belong there. So whatever was changed
 // beside it is flagged, even if it was changed into something that the thread has elsewhere.
 import ./alignments { Alignment, Match }
+import ./markers
 import ./outlines { Outlines }
 import ./passages { Passage }
 import ./runs { Run }
@@ -32,7 +33,10 @@ pub fn trace(store: Store, known: Outlines, scan: Scan) -> Trace {
   if matches.is_empty() { return Trace {} }
 
   var edges = Edges { visible: visible_edges(scan, matches) }
-  for i in 0..=matches.size { edges.add_gap(quote, matches.get(i - 1), matches.get(i)) }
+  for i in 0..=matches.size {
+    edges.add_gap(store, quote, matches.get(i - 1), matches.get(i))
+  }
+
   var positions = (edges.visible + edges.cuts.keys()).sorted()
   positions.dedup()
 
@@ -111,14 +115,14 @@ fn Edges.cut(edit self, at: Int) -> ignorable Bool {
 }
 
 // Looks between two neighboring matches. At each end of the quoted words, one of them is missing.
-fn Edges.add_gap(edit self, quote: [u8], before: Match?, after: Match?) {
+fn Edges.add_gap(edit self, store: Store, quote: [u8], before: Match?, after: Match?) {
   gap = Span { start: before?.run.end else 0, end: after?.run.start else quote.size }
   if (before, after) is (some(first), some(second)) and follows(first, second, gap) {
     @confirmed.extend([first.run.start, second.run.start])
 
     // Words that were put between two speakers count as a change to one of them.
     if not @is_visible_in(gap) {
-      @cut(if sentences.is_edge(quote, gap.start) { gap.start } else { gap.end })
+      @cut(if starts_sentence_after(store, quote, first.run) { gap.start } else { gap.end })
     }
 
     return
@@ -132,6 +136,13 @@ fn Edges.add_gap(edit self, quote: [u8], before: Match?, after: Match?) {
   if after is some(next) and is_sure(next) and next.starts_part() and next.part.index > 0 {
     if @cut(gap.end) { @confirmed.add(next.run.start) }
   }
+}
+
+// A list item needs no full stop to end it.
+fn starts_sentence_after(store: Store, quote: [u8], run: Run) -> Bool {
+  ends_item = markers.is_item(store.source(run.source).text, run.source_end())
+  sentences.is_edge(quote, run.end)
+    or (ends_item and sentences.starts_with_capital(quote[run.end..]))
 }
 
 fn is_sure(matched: Match) -> Bool { not matched.is_doubtful and not matched.is_guess }

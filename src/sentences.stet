@@ -27,7 +27,7 @@ pub inline fn is_edge(text: [u8], at: Int) -> Bool {
   markers.is_item(text, at) or (starts_with_capital(text[at..]) and ends_sentence(text[..at - 1]))
 }
 
-fn starts_with_capital(text: [u8]) -> Bool {
+pub fn starts_with_capital(text: [u8]) -> Bool {
   text.decode_char(0) is some((char, _)) and unicode.is_upper(char)
 }
 
