@@ -196,3 +196,25 @@ test "an answer to a short item is added, though words were put at the end of th
   copied = list.replace("$120", "$120 each").replace("bulbs", "bulbs\nAgreed.")
   expect added_in(on_copy_of(list, copied)) == ["Agreed."]
 }
+
+// Quotes each of the lines, with a reply typed between each two.
+fn answering(lines: [Str]) -> Text { lines.map(line => "> {line}").join("\nAgreed.\n") }
+
+test "an item isn't taken for a changed copy of one that was skipped, just for its marker" {
+  list = each(costs, "Costs:\n1. the lamp $120\n2. return postage $15\n3. new bulbs $6\n4. glue $2")
+  lines = list.lines()
+  (first, second) = each((0, 2), (0, 3), (1, 3), (1, 4), (2, 4))
+  expect flagged_in([list, answering([lines[first], lines[second]])]) == []
+}
+
+test "an item's figure is flagged though it's changed into another item's" {
+  (real, other, flagged) = each(
+    ("- refund $40", "- refund $120", "- refund [[$120]]"),
+    ("- $40", "- $120", "- [[$120]]"),
+    ("- Friday", "- Monday", "- [[Monday]]"),
+    ("- March 3", "- May 4", "- [[May 4]]"),
+  )
+
+  source = "If you return it:\n{other}\n- a label\n\nIf you keep it:\n{real}\n- a voucher"
+  expect flagged_in([source, answering(["If you keep it:", other])]) == [flagged]
+}

@@ -1,5 +1,7 @@
 // Lines quoted words up with one place in a source, if they're nearly the same as what's there. It
 // needs no fingerprint, so it works for a sentence as short as "Total: $50".
+import ./markers
+import ./previews
 import ./runs { Run }
 import ./sentences
 import ./store { SourceId, Store }
@@ -63,6 +65,7 @@ pub fn find(
 
     spare_words -= max(count_without_digits(change.quoted), count_without_digits(change.original))
     if spare_words < 0 or is_unrelated(change, quoted) { return none }
+    if is_other_item(change, quoted, text, within.start) { return none }
     found.changes.push(change)
     (start, source_start) = (end + change.quoted.size, run.source_end() + change.original.size)
   }
@@ -99,6 +102,18 @@ fn word_ends(text: [u8]) -> [Int; max_change_words + 1] {
 fn is_unrelated(change: Change, quoted: [u8]) -> Bool {
   change.quoted.size == quoted.size
     and not (starts_with_number(change.quoted) and starts_with_number(change.original))
+}
+
+// Any two items have similar markers. Those that share no other word are alike only if both go on
+// with a figure, as "- Monday" and "- 4 May" do.
+fn is_other_item(change: Change, quoted: [u8], text: [u8], start: Int) -> Bool {
+  if not (markers.is_item(text, start) and markers.has_marker(quoted)) { return false }
+  change.quoted.size >= quoted.size - words.step_forward(quoted, 0, 1)
+    and not (has_figure_after_marker(quoted) and has_figure_after_marker(text[start..]))
+}
+
+fn has_figure_after_marker(item: [u8]) -> Bool {
+  previews.is_figure(item[words.step_forward(item, 0, 1)..words.step_forward(item, 0, 2)])
 }
 
 fn starts_with_number(text: [u8]) -> Bool {

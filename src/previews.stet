@@ -59,7 +59,7 @@ pub fn of(text: [u8], is_whole_message: Bool) -> List<u8> {
 spec fn digits_of(text: [u8]) -> [u8] { text.filter(byte => '0' <= byte <= '9') }
 
 // It's no loss to take "Mary" for a month.
-fn is_figure(word: [u8]) -> Bool {
+pub fn is_figure(word: [u8]) -> Bool {
   name = word.strip_prefix("(") else word
   words.has_digit(word)
     or (name.first() is some('A'..='Z') and calendar_names.any(start => name.starts_with(start)))
