@@ -710,21 +710,19 @@ fn pass_on_forged(edit rng: random.Rng, edit messages: List<List<Entry>>) -> Int
 }
 
 test "no jumble of words, prefixes and headers causes a panic, however it's passed on" (seed: u64) {
+  pass_on_jumble(seed, ["a ", "a ", "b c d ", "B! ", "B! ", "\n", "\n", "\n\n"])
+}
+
+test "nor does a jumble of lists" (seed: u64) {
+  pass_on_jumble(seed, [
+    "a ", "b c d ", "B! ", "- ", "\n- ", "\n- ", "\n1. ", "\n2. ", "\n", "\n\n",
+  ])
+}
+
+fn pass_on_jumble(seed: u64, typed: List<Text>) {
   var rng = random.new(seed), thread = Thread(1 + rng.below(3)), parts = List<Text>()
   header = "\nFrom:\nDate:\nSubject:\n\n"
-  jumble: List<Text> = [
-    "a ",
-    "a ",
-    "b c d ",
-    "B! ",
-    "B! ",
-    "\n",
-    "\n",
-    "\n\n",
-    "\n>",
-    "\nC!\n",
-    header,
-  ]
+  jumble: List<Text> = typed + ["\n>", "\nC!\n", header]
   for _ in 0..12 {
     for _ in 0..rng.below(4) {
       parts.insert(rng.below(parts.size + 1), pick(edit rng, jumble))
@@ -737,7 +735,7 @@ test "no jumble of words, prefixes and headers causes a panic, however it's pass
       parts.insert(0, header)
     }
 
-    for _ in 0..rng.below(12) { parts.insert(0, pick(edit rng, jumble[..8])) }
+    for _ in 0..rng.below(12) { parts.insert(0, pick(edit rng, typed)) }
     expect thread.trim(Message { author: "A", heading: "A", body: parts.join("").bytes }).utf8()
       is not none
   }

@@ -123,3 +123,13 @@ trim("lines that all begin as the source does", ["a " * 400_000 + "b", header(1)
 trim("many sentences that are all the same", ["No! " * 200_000, *[header(1) + "No!\nYes!\n" * 200_000] * 2])
 trim("many changes in one sentence", ["p q r s " * 100_000, header(1) + "p q r\nx\n" * 200_000])
 trim("many short quotations of a long copy", [essay, f"{header(1)}{essay}\nNo."] + ["> " + essay[:99]] * 1000)
+
+items = [f"{number % 100}. {prose(1)[4:-1]} for $50 each" for number in range(5000)]
+answered = header(1) + "\nI doubt it.\n".join(items).replace("$50", "$500", 2500)
+lines = trim("5,000 answers in a changed list", ["\n".join(items), answered, header(2) + answered])
+assert count(lines, "* added") == 4999 and count(lines, "= #2") == 5000
+assert sum(line.count("[[$500]]") for line in lines) == 2 * 2500
+
+trim("many markers that nothing matches", ["1. a\n" * 200_000, "> 1. a\n" * 1_000_000, "- a\n\n" * 1_000_000])
+trim("many items that are all the same", ["- a\n" * 200_000, *[header(1) + "- a\n- b\n" * 200_000] * 2])
+trim("many markers beside a change", ["- p q r s\n- x", ("> " + "- " * 500_000 + "p q r " + "- " * 500_000)])
