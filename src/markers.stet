@@ -4,6 +4,7 @@ import ./content { spaced }
 import ./words { Span }
 
 const max_size = "99.".size
+const dot_lead_byte: u8 = "•"[0]
 
 const paragraph_ends = ascii_set_where(c => c == words.paragraph_break or c == words.depth_change)
 
@@ -14,9 +15,16 @@ fn Marker.next(self) -> Marker {
   if self is :number(value, punctuation) { :number(value + 1, punctuation) } else { self }
 }
 
+// The size of the first word of some word text, unless that plainly isn't a marker. This is asked
+// of every line, so one byte rules out most.
+inline fn candidate_size(text: [u8]) -> Size? {
+  if text.first() is not some('-' | '*' | '0'..='9' | markers.dot_lead_byte) { return none }
+  text.first_items(max_size + 1).find_where(byte => words.is_separator(byte))
+}
+
 // The first word of some word text, if it's spelled as a marker is.
 inline fn read_marker(text: [u8]) -> Marker? {
-  size = try text.first_items(max_size + 1).find_where(byte => words.is_separator(byte))
+  size = try candidate_size(text)
   word = text[..size]
   if word == "•".bytes { return :dot }
   match word {
@@ -39,7 +47,7 @@ pub fn with_items(text: [u8], starts: [Size]) -> List<u8> {
 
   var recorded = copy text
   for start in matched(text, starts) {
-    size = recorded[start..].find_where(byte => words.is_separator(byte)) else panic("words end")
+    size = candidate_size(recorded[start..]) else panic("the line has a marker")
     recorded[start + size] = words.marker_end
   }
 
@@ -78,6 +86,5 @@ pub fn possible_items(quote: [u8], span: Span) -> List<Int> {
 
 // Whether a list item starts at a position of a source's text.
 pub inline fn is_item(text: [u8], at: Int) -> Bool {
-  text[at..].first_items(max_size + 1).first_where(byte => words.is_separator(byte))
-    == words.marker_end
+  candidate_size(text[at..]) is some(size) and text[at + size] == words.marker_end
 }
