@@ -2,6 +2,7 @@
 // list line by line. A fragment of one or two words is too short to have a fingerprint, and longer
 // words may be in the thread twice.
 import ./fingerprints
+import ./markers
 import ./passages { Passage }
 import ./runs { Run }
 import ./sentences
@@ -30,9 +31,15 @@ pub fn traced(
     passage.runs.is_empty() and words.count(quote[span.start..span.end]) < fingerprints.window_words
   is_from_mid_message =
     passage.runs is [only] and only.size() == span.size() and only.source_start > 0
-  if not (is_fragment or is_from_mid_message) { return passage }
-
   recent = earlier.last_items(searched_sources)
+  if not (is_fragment or is_from_mid_message) {
+    if passage.runs.is_empty() and short_items(store, quote, span, recent) is some(run) {
+      return Passage { span, runs: [run] }
+    }
+
+    return passage
+  }
+
   if continuation(store, quote, span, resumable(store, recent, is_close)) is some(run) {
     is_ambiguous = run.is_ambiguous or passage.runs.any(found => found.is_ambiguous)
     return Passage { span, runs: [Run { ..run, is_ambiguous }] }
@@ -48,6 +55,13 @@ pub fn traced(
 }
 
 spec fn fills(run: Run, span: Span) -> Bool { run.start == span.start and run.end == span.end }
+
+// Items of two words have no fingerprint either, if a quotation puts blank lines between them.
+fn short_items(store: Store, quote: [u8], span: Span, earlier: [Run]) -> Run? {
+  if not markers.has_marker(quote[span.start..span.end]) { return none }
+  run = try (continuation(store, quote, span, earlier) else search(store, quote, span))
+  if markers.is_item(store.source(run.source).text, run.source_start) { run } else { none }
+}
 
 // A run that stopped in mid-sentence can only be resumed close by.
 fn resumable(store: Store, earlier: [Run], is_close_to_last: Bool) -> List<Run> {

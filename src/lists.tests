@@ -218,3 +218,13 @@ test "an item's figure is flagged though it's changed into another item's" {
   source = "If you return it:\n{other}\n- a label\n\nIf you keep it:\n{real}\n- a voucher"
   expect flagged_in([source, answering(["If you keep it:", other])]) == [flagged]
 }
+
+test "items too short for a fingerprint are folded, though a copy puts blank lines between them" {
+  list = "These parts are broken:\n- shade\n- base\n- cord"
+  expect on_copy_of(list, list.replace("shade", "shade\nNo.").replace("\n", "\n\n")) == [
+    "= #1 Ann, 6 words: These parts are broken: - shade",
+    "* added to the copy",
+    "*   No.",
+    "= #1 Ann, 4 words: - base - cord",
+  ]
+}
