@@ -1,18 +1,19 @@
 # Notes
 
 ## Open questions
-- **Is a copied message "whole and unchanged" if a `>` quotation in it gets `!` or `?`?** It's taken not to be, since quoted words aren't remembered, and so there's no telling who changed them. A footer below such a deeper copy is flagged, and doesn't get `*`.
-- **Should a copy that was trimmed or changed further back stop later footers from being added?** It does, since that message is no longer there whole. So once one person trims a deeper copy, each footer below it is flagged in every reply that passes it on.
+- **Does a marker alone make two items "nearly the same words"?** Markers are words, but it's taken not to, unless both items go on with a figure. Otherwise someone who answers "- the lamp $120" and "- new bulbs $6" has both flagged as changes to "- return postage $15", which they skipped. The cost is that "- EUR 90", quoted on its own from another list in place of "- USD 50", is only shown, just as it would be with no markers.
 
 ## Rules that must always hold
 1. Nothing is folded away unless the message that the reference names has exactly those words, in that order.
 2. Every line that a person typed is printed in its place, even between quoted lines, and even if it repeats earlier text. Words that a sender put into a copy are printed in full, and are never credited to the person who was copied.
-3. A changed price or date in a quotation is shown in full and flagged, however often it's passed on, in a copy or a flowed e-mail as in any other.
+3. A changed price or date in a quotation is shown in full and flagged, however often it's passed on, in a list, a copy or a flowed e-mail as in any other.
 4. No quoted word goes missing: each is either printed or counted in a reference.
 5. Rewrapping a quotation, or quoting it more deeply, doesn't stop it from being recognized.
 6. Memory doesn't grow with the length of the thread.
 7. Nothing that a party writes can pass for a heading, a reference, a flag or the marks of a difference, or control the terminal.
 8. Half a sentence passes unflagged only if its other half is quoted close by.
+9. Lines typed between a list's items in the first copy are printed as their sender's, and a later change to them is flagged like any other.
+10. A sentence isn't cut just because a wrapped line begins with a marker that nothing matches.
 
 ## Other rules
 - A transcript that's split at `From:` lines isn't read as a thread, since a party could type such a line and so forge a message.
@@ -25,25 +26,27 @@
 - A header starts at a line that begins with `From:`, and runs through the next blank line or to the message's end. It needs a line that begins with `Sent:` or `Date:`, and one with `Subject:`. Any of them may be indented, and none has a `>`.
 - A message's first header is its sender's own text. All that's below it is a copy, which is quoted one level deeper, and one more below each further header. What a header says never decides who is credited.
 - Whole lines with no `>` are added lines if they're in the first copy, at an edge of its source's sentences, with none of the source's words missing there. So are those at the message's end, if every message that's copied above is whole and unchanged, with the lines that it added. A copy with no known source has none.
+- A copied message isn't whole and unchanged if a `>` quotation in it gets `!` or `?`, or if anyone trimmed or changed a copy in it, however far back. Each footer below such a deeper copy is flagged, in every reply that passes it on.
 - The first copy runs to the next header that has no `>`, or to the end of its source's own header if that was rewrapped out of shape.
 - Its source is the message that has the most of its words. One that's there whole comes first if the other is only repeated in added lines, and it has the next header, surrounds those lines or is newer. A newer one has to start the copy if the other is whole too.
 - A line beside a changed sentence is added only if that sentence still has its own words on that side. A line just after a `>` line isn't added if that stops in mid-sentence, or if it's only the wrapped rest of it.
 - Added lines are remembered as their sender's own words. When they're passed on, they fold into a reference to that message, and the text around them isn't flagged on their account. Leaving them out altogether isn't flagged.
 - Outlines of who wrote what in a copy are kept for 32 changes of speaker per KiB of the store, and the oldest are forgotten first. A message is lined up with at most five. Without its source's outline, a deeper copy has no footer.
-- A full stop ends a sentence only before a capital, and not after what may be an abbreviation, such as `Jan.`, `approx.` or `3.`. A blank line always ends one, and a line end alone never does.
+- A full stop ends a sentence only before a capital, and not after what may be an abbreviation, such as `Jan.`, `approx.` or `3.`. A blank line always ends one, and so does the start of a list item, as README.md defines it. A line end alone never does.
+- A list is found in its sender's own lines, added ones included, or in the first message's quotations. Flowed lines that are joined count as one. Markers match however far apart they are in a paragraph, but not across a change of depth, which includes a quotation between typed lines. Numbers go by their value, so `09.` matches `10.`.
 - Two halves are one interrupted sentence only if no other quoted words come between them, the reply between them has at most 10 lines and 80 words, and the cut isn't between two words that both have an ASCII digit. Otherwise each is reported as if the other weren't quoted. Each cut is judged alone.
 - Once that reply is quoted too, it's other quoted words, so both halves get `~` in each later message that quotes it all.
 - That reply's lines are counted as they're printed: blank ones count, a bare `>` doesn't, and flowed lines that are joined count once.
 - A reference shows three words from each end, and each figure with a word on each side. One to a whole message of over 200 bytes shows only its ends.
 - A figure is a word that has an ASCII digit, begins like an English day or month, or has one of the number words in README.md as a whole run of ASCII letters, in any case. So "Twenty-five," is one, and "someone" isn't.
-- The word on each side of a difference is shown too, with its sentence.
+- The word on each side of a difference is shown too, with its sentence. So a change to an item's last word shows the next item.
 - A stretch of quotation at one depth is checked against one message, in order. Words that were moved, or brought in from another message, are differences. Whole messages may follow one another at one depth, but not within one deeper copy.
-- An exact quotation is flagged as a changed one if its neighbor breaks off within 3 sentences and 300 bytes of nearly the same words. A `note:` line then says where its exact words are. "Nearly" allows changes of up to four words each, to any words with a digit and a third of the rest. The two have to share a word, or both begin with a number.
+- An exact quotation is flagged as a changed one if its neighbor breaks off within 3 sentences and 300 bytes of nearly the same words. A `note:` line then says where its exact words are. "Nearly" allows changes of up to four words each, to any words with a digit and a third of the rest. The two have to share a word, or both begin with a number. Two list items have to share a word besides their markers, or both go on with a figure.
 - A quotation's neighbors are the nearest ones each way at its depth. If it fits neither, the nearest from its own message count too.
 - Where either of two such neighbors could be the changed one, both are flagged, unless one would differ only in lowercase words and the other in more, such as a digit. A number in lowercase words counts as any other word here. So if "Option 2:" is quoted above Option 1's "ninety dollars", the flag goes to "Option 2:", and the price is only shown.
 - Where several messages have the same words, a reference names one that was just being quoted, or else the newest, and says "(among others)". If that guess is wrong, an honest quotation may be flagged.
 - A lookup tries the 64 newest places with its fingerprint.
-- A quotation of one or two words is traced only if it's a whole paragraph, carries on from one of the 8 quotations before it, or is in the first 4 KiB of one of the last 8 messages. A first half that isn't close by is tried last, so that the second gets `~` and not `?`.
+- A quotation of one or two words is traced only if it's a whole paragraph, carries on from one of the 8 quotations before it, or is in the first 4 KiB of one of the last 8 messages. A first half that isn't close by is tried last, so that the second gets `~` and not `?`. List items of two words that a quotation sets apart with blank lines are traced in the same way.
 - A passage counts as matching nothing if less than a third of it matches, in runs of under 40 bytes.
 - Over 600 bytes of a source that a quotation left out are shortened to their two ends. Flagged quoted words never are.
 - A quotation of a message that's missing from the middle of the thread is flagged each time, as a misquotation is.
