@@ -1,7 +1,7 @@
 # Notes
 
 ## Open questions
-- **Does a marker alone make two items "nearly the same words"?** Markers are words, but it's taken not to, unless both items go on with a figure. Otherwise someone who answers "- the lamp $120" and "- new bulbs $6" has both flagged as changes to "- return postage $15", which they skipped. The cost is that "- EUR 90", quoted on its own from another list in place of "- USD 50", is only shown, just as it would be with no markers.
+None.
 
 ## Rules that must always hold
 1. Nothing is folded away unless the message that the reference names has exactly those words, in that order.
@@ -41,7 +41,7 @@
 - A figure is a word that has an ASCII digit, begins like an English day or month, or has one of the number words in README.md as a whole run of ASCII letters, in any case. So "Twenty-five," is one, and "someone" isn't.
 - The word on each side of a difference is shown too, with its sentence. So a change to an item's last word shows the next item.
 - A stretch of quotation at one depth is checked against one message, in order. Words that were moved, or brought in from another message, are differences. Whole messages may follow one another at one depth, but not within one deeper copy.
-- An exact quotation is flagged as a changed one if its neighbor breaks off within 3 sentences and 300 bytes of nearly the same words. A `note:` line then says where its exact words are. "Nearly" allows changes of up to four words each, to any words with a digit and a third of the rest. The two have to share a word, or both begin with a number. Two list items have to share a word besides their markers, or both go on with a figure.
+- An exact quotation is flagged as a changed one if its neighbor breaks off within 3 sentences and 300 bytes of nearly the same words. A `note:` line then says where its exact words are. "Nearly" allows changes of up to four words each, to any words with a digit and a third of the rest. The two have to share a word, or both begin with a number. Two list items have to share a word besides their markers, or both go on with a figure. So "- EUR 90", quoted on its own from another list in place of "- USD 50", is only shown.
 - A quotation's neighbors are the nearest ones each way at its depth. If it fits neither, the nearest from its own message count too.
 - Where either of two such neighbors could be the changed one, both are flagged, unless one would differ only in lowercase words and the other in more, such as a digit. A number in lowercase words counts as any other word here. So if "Option 2:" is quoted above Option 1's "ninety dollars", the flag goes to "Option 2:", and the price is only shown.
 - Where several messages have the same words, a reference names one that was just being quoted, or else the newest, and says "(among others)". If that guess is wrong, an honest quotation may be flagged.

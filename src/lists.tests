@@ -228,3 +228,8 @@ test "items too short for a fingerprint are folded, though a copy puts blank lin
     "= #1 Ann, 4 words: - base - cord",
   ]
 }
+
+test "an item that's quoted without its list's lead-in folds with no flag" {
+  expect last_report(["I will not accept:\n- store credit\n- a repair", "> - store credit"])
+    == ["= #1 Ann, 3 words: - store credit"]
+}
