@@ -1,19 +1,22 @@
 # Notes
 
 ## Open questions
-None.
+- **Should a repeated flag on a price or a date be shortened too?** The ticket makes no exception, but SPEC.md and rule 3 have such a change shown in full however often it's passed on, and `[[5]] for [[3]]` doesn't show a date. So it keeps its three lines. As in a reference, a price or a date is taken to be a figure with a word on each side, which covers "120 euros" for "120 dollars". The cost is that "paid $120" for "payed $120" stays in full too.
+- **May a flag be forgotten?** The ticket has any earlier flag count, but rule 6 bounds memory. So only the latest flags are kept, some thousands by default, and a repeat of an older one is printed in full again.
 
 ## Rules that must always hold
 1. Nothing is folded away unless the message that the reference names has exactly those words, in that order.
 2. Every line that a person typed is printed in its place, even between quoted lines, and even if it repeats earlier text. Words that a sender put into a copy are printed in full, and are never credited to the person who was copied.
 3. A changed price or date in a quotation is shown in full and flagged, however often it's passed on, in a list, a copy or a flowed e-mail as in any other.
-4. No quoted word goes missing: each is either printed or counted in a reference.
+4. No quoted word goes missing: each is either printed, or counted in a reference or a shortened flag.
 5. Rewrapping a quotation, or quoting it more deeply, doesn't stop it from being recognized.
 6. Memory doesn't grow with the length of the thread.
 7. Nothing that a party writes can pass for a heading, a reference, a flag or the marks of a difference, or control the terminal.
 8. Half a sentence passes unflagged only if its other half is quoted close by.
 9. Lines typed between a list's items in the first copy are printed as their sender's, and a later change to them is flagged like any other.
 10. A sentence isn't cut just because a wrapped line begins with a marker that nothing matches.
+11. A flag is shortened only if the message named after "as in" has that very flag, printed in full.
+12. A quotation that's been changed further gets a full flag of its own.
 
 ## Other rules
 - A transcript that's split at `From:` lines isn't read as a thread, since a party could type such a line and so forge a message.
@@ -48,7 +51,10 @@ None.
 - A lookup tries the 64 newest places with its fingerprint.
 - A quotation of one or two words is traced only if it's a whole paragraph, carries on from one of the 8 quotations before it, or is in the first 4 KiB of one of the last 8 messages. A first half that isn't close by is tried last, so that the second gets `~` and not `?`. List items of two words that a quotation sets apart with blank lines are traced in the same way.
 - A passage counts as matching nothing if less than a third of it matches, in runs of under 40 bytes.
-- Over 600 bytes of a source that a quotation left out are shortened to their two ends. Flagged quoted words never are.
+- Over 600 bytes of a source that a quotation left out are shortened to their two ends. The words of a `quoted:` line never are.
+- Flags are compared as they're printed. So a flag against "the unchecked quotation in #1" isn't a repeat of one against #1's own words. A `note:` line isn't compared, and is printed below a shortened flag as below a full one.
+- A repeat stays in full if either of its lines has a figure in `[[ ]]`, or just beside a difference. A figure beside one doesn't count if it's a list item's marker, or if a sentence ends between them in both texts.
+- Flags are remembered in batches of twice the store's size, or 128 KiB if that's more, each counting as its three lines and 64 bytes. When a third batch starts, the oldest is forgotten. A flag that's larger than a batch isn't remembered. Once a forgotten flag has been printed in full again, "as in" names that later message.
 - A quotation of a message that's missing from the middle of the thread is flagged each time, as a misquotation is.
 - The first message's quotations are flagged there and then remembered. A reference to them says "the unchecked quotation in #1".
 - The oldest messages are forgotten first, each one whole. One whose own words don't fit in the store isn't remembered.
