@@ -1,6 +1,6 @@
 // Chooses the words that a reference shows. A price that was changed into another of the thread's
 // makes an exact quotation, which may look just like an honest one. So prices and dates are shown.
-import ./words
+import ./words { Span }
 
 // A preview has this many words from each end of its passage.
 const end_words = 3
@@ -8,6 +8,9 @@ const end_words = 3
 // A whole message of over this many bytes is only previewed by its ends. Its number says just what
 // was quoted, and otherwise every reply would repeat all the figures of the thread.
 const max_short_message_size = 200
+
+// Of a long stretch of a source that a quotation left out, about this much is shown at each end.
+const omission_preview_size = 200
 
 const calendar_names: List<Text> =
   "Mon Tue Wed Thu Fri Sat Sun Jan Feb Mar Apr May Jun Jul Aug Sep Oct Nov Dec".words()
@@ -54,6 +57,15 @@ pub fn of(text: [u8], is_whole_message: Bool) -> List<u8> {
   }
 
   preview
+}
+
+// The middle of a long stretch that a quotation left out, which a `source:` line doesn't show.
+pub fn hidden_part(omitted: [u8]) -> Span? {
+  if omitted.size <= 3 * omission_preview_size { return none }
+  Span {
+    start: words.start_of_word(omitted, omission_preview_size),
+    end: words.step_forward(omitted, omitted.size - omission_preview_size, 1),
+  }
 }
 
 spec fn digits_of(text: [u8]) -> [u8] { text.filter(byte => '0' <= byte <= '9') }

@@ -8,9 +8,6 @@ import ./store { SourceId, Store }
 import ./wording
 import ./words { Span }
 
-// Of a long stretch of a source that a quotation left out, about this much is shown at each end.
-const omission_preview_size = 200
-
 pub fn add_line(edit out: List<u8>, margin: Str, text: [u8]) {
   claim out == old out + margin + printable.escaped(text, in_words: false) + "\n"
 
@@ -173,14 +170,12 @@ fn add_difference(edit out: List<u8>, text: [u8], style: Differences) {
 
   if text.is_empty() { return }
   out.extend(" [[")
-  if style == :in_full or text.size <= 3 * omission_preview_size {
-    printable.add_words(edit out, without_last_separator(text))
-  } else {
-    head_end = words.start_of_word(text, omission_preview_size)
-    tail_start = words.step_forward(text, text.size - omission_preview_size, 1)
-    printable.add_words(edit out, text[..head_end])
+  if style == :shortened and previews.hidden_part(text) is some(hidden) {
+    printable.add_words(edit out, text[..hidden.start])
     out.extend("… ")
-    printable.add_words(edit out, without_last_separator(text[tail_start..]))
+    printable.add_words(edit out, without_last_separator(text[hidden.end..]))
+  } else {
+    printable.add_words(edit out, without_last_separator(text))
   }
 
   out.extend("]]")
