@@ -1,6 +1,8 @@
 // Prints a message's pieces. The first column says what each line is, and no party's text is ever
 // put there.
+import ./differences
 import ./fingerprints
+import ./flags { Flags }
 import ./pieces { Comparison, Fold, Piece }
 import ./previews
 import ./printable
@@ -16,20 +18,32 @@ pub fn add_line(edit out: List<u8>, margin: Str, text: [u8]) {
   out.push('\n')
 }
 
-pub fn add_pieces(edit out: List<u8>, store: Store, pieces: [Piece]) {
+// Returns the span in `out` of each new flag that a later message may shorten.
+pub fn add_pieces(edit out: List<u8>, store: Store, earlier: Flags, pieces: [Piece]) -> List<Span> {
   claim (old out).is_prefix_of(out) and wording.shows_all(out[old out.size..], store, pieces)
 
-  for piece in pieces { add_piece(edit out, store, piece) }
+  var new_flags = List<Span>()
+  for piece in pieces { add_piece(edit out, store, earlier, piece, edit new_flags) }
+  new_flags
 }
 
-fn add_piece(edit out: List<u8>, store: Store, piece: Piece) {
+fn add_piece(
+  edit out: List<u8>,
+  store: Store,
+  earlier: Flags,
+  piece: Piece,
+  edit new_flags: List<Span>,
+) {
   claim (old out).is_prefix_of(out) and wording.shows(out[old out.size..], store, piece)
 
   match piece {
     :typed(typed) if typed.is_added_to_copy => add_added(edit out, typed.lines.lines())
     :typed(typed) => add_typed(edit out, typed.lines.lines())
     :folded(fold) => add_reference(edit out, store, fold)
-    :compared(comparison) => add_comparison(edit out, store, comparison)
+    :compared(comparison) => {
+      add_comparison_or_repeat(edit out, store, earlier, comparison, edit new_flags)
+      add_note(edit out, store, comparison)
+    }
     :unmatched(quoted) => add_unmatched(edit out, quoted, store.has_forgotten)
   }
 }
@@ -60,10 +74,35 @@ fn add_reference(edit out: List<u8>, store: Store, fold: Fold) {
   out.extend("= ")
   add_name(edit out, store, fold.source)
   add_doubt(edit out, fold.is_ambiguous)
-  count = words.count(fold.quoted)
-  out.extend(", {count.with_noun("word", "words")}:")
+  add_count(edit out, fold.quoted)
   add_words(edit out, previews.of(fold.quoted, fold.is_whole_message(store)))
   out.push('\n')
+}
+
+// A flag is known by its three lines, so those are written first, and taken back for a repeat.
+fn add_comparison_or_repeat(
+  edit out: List<u8>,
+  store: Store,
+  earlier: Flags,
+  comparison: Comparison,
+  edit new_flags: List<Span>,
+) {
+  start = out.size
+  add_comparison(edit out, store, comparison)
+  if not may_be_shortened(store, comparison) { return }
+  if earlier.first_with(out[start..]) is some(first) {
+    out.truncate(start)
+    add_repeat(edit out, store, comparison, first)
+  } else {
+    new_flags.push(Span { start, end: out.size })
+  }
+}
+
+// A changed price or date is shown in full however often it's passed on.
+fn may_be_shortened(store: Store, comparison: Comparison) -> Bool {
+  source = store.source(comparison.source).text
+  not comparison.is_unchanged()
+    and not differences.of(comparison).any(found => found.changes_figure(comparison.quoted, source))
 }
 
 fn add_comparison(edit out: List<u8>, store: Store, comparison: Comparison) {
@@ -97,11 +136,35 @@ fn add_comparison(edit out: List<u8>, store: Store, comparison: Comparison) {
   out.extend("\n{flag}   source:")
   in_source = comparison.shared.map(run => Span { start: run.source_start, end: run.source_end() })
   add_marked(edit out, store.source(comparison.source).text, original, in_source, :shortened)
-  if comparison.also_in is some(other) {
-    out.extend("\n{flag}   note: the quoted words do appear elsewhere, in ")
-    add_name(edit out, store, other)
-  }
+  out.push('\n')
+}
 
+fn add_repeat(edit out: List<u8>, store: Store, comparison: Comparison, first: Int) {
+  out.extend("! differs from ")
+  add_name(edit out, store, comparison.source)
+  out.extend(", as in #{first}")
+  add_count(edit out, comparison.quoted)
+
+  found = differences.of(comparison)
+  add_side(edit out, comparison.quoted, found.map(part => part.in_quote), :in_full)
+  out.extend(" for")
+  source = store.source(comparison.source).text
+  add_side(edit out, source, found.map(part => part.in_source), :shortened)
+  out.push('\n')
+}
+
+fn add_side(edit out: List<u8>, text: [u8], parts: [Span], style: Differences) {
+  start = out.size
+  for part in parts { add_difference(edit out, text[part.start..part.end], style) }
+  if out.size == start { out.extend(" nothing") }
+}
+
+fn add_note(edit out: List<u8>, store: Store, comparison: Comparison) {
+  other = comparison.also_in else return
+  if comparison.is_exact() { return }
+  out.push(if comparison.is_unchanged() { '~' } else { '!' })
+  out.extend("   note: the quoted words do appear elsewhere, in ")
+  add_name(edit out, store, other)
   out.push('\n')
 }
 
@@ -131,6 +194,10 @@ fn add_name(edit out: List<u8>, store: Store, id: SourceId) {
   if source.is_secondhand { out.extend("the unchecked quotation in ") }
   out.extend("#{source.message} ")
   printable.add(edit out, source.author)
+}
+
+fn add_count(edit out: List<u8>, quoted: [u8]) {
+  out.extend(", {words.count(quoted).with_noun("word", "words")}:")
 }
 
 fn add_doubt(edit out: List<u8>, is_ambiguous: Bool) {

@@ -88,20 +88,31 @@ fn report_on(edit rng: random.Rng, edit thread: Thread, messages: [List<Paragrap
 
 // Trims a thread, and returns the fate of each word of its last message.
 fn fates(edit rng: random.Rng, messages: [List<Paragraph>]) -> List<Fate> {
-  var thread = Thread(16), report = ""
-  for count in 1..=messages.size { report = report_on(edit rng, edit thread, messages[..count]) }
-  read_report(report, messages)
+  var thread = Thread(16), reports = List<Text>()
+  for count in 1..=messages.size {
+    reports.push(report_on(edit rng, edit thread, messages[..count]))
+  }
+
+  read_report(reports, messages)
 }
 
 // The fate of each word of the last message. On the way, this checks that the report accounts for
 // every word in order, that just the typed words are kept as typed, and that each reference and
-// each source names a message whose sender typed those very words.
-fn read_report(report: Str, messages: [List<Paragraph>]) -> List<Fate> {
+// each source names a message whose sender typed those very words. A shortened flag is looked up in
+// the report that it names, and read from there.
+fn read_report(reports: [Text], messages: [List<Paragraph>]) -> List<Fate> {
   (earlier, last) = (messages[..messages.size - 1], messages[messages.size - 1])
   words = last.flat_map(paragraph => paragraph.words)
-  lines = report.lines()
+  lines = reports[reports.size - 1].lines()
   var found = List<Fate>()
   for i, line in lines {
+    if line.starts_with("! ") and line.contains(", as in #") {
+      flag = flag_behind(line, reports[..earlier.size], words[found.size..])
+      check_comparison(earlier[index_of(flag.name)], flag.quoted_line, flag.source_line)
+      found.grow_by(flag.words().size, :flagged)
+      continue
+    }
+
     if (line.strip_prefix("! differs from ") else line.strip_prefix("~ cuts a sentence of "))
         is some(name) {
       check_comparison(earlier[index_of(name)], lines[i + 1], lines[i + 2])
@@ -120,6 +131,49 @@ fn read_report(report: Str, messages: [List<Paragraph>]) -> List<Fate> {
   expect found.map(fate => fate == :kept)
     == last.flat_map(paragraph => paragraph.words.map(_ => paragraph.depth == 0))
   found
+}
+
+// A `!` flag that's printed in full.
+data Flag { name: Text, quoted_line: Text, source_line: Text }
+
+fn flags_in(report: Str) -> List<Flag> {
+  lines = report.lines()
+  var found = List<Flag>()
+  for i, line in lines {
+    if not line.starts_with("!   quoted:") { continue }
+    name = lines[i - 1].trim_prefix("! differs from ")
+    found.push(Flag { name, quoted_line: line, source_line: lines[i + 1] })
+  }
+
+  found
+}
+
+fn Flag.words(self) -> List<Text> { words_of(@quoted_line.trim_prefix("!   quoted:")) }
+
+fn marked_parts(line: Str) -> Text {
+  parts = line.split_text("[[").list()[1..].map(part => "[[{part.cut_text("]]").0}]]")
+  if parts.is_empty() { "nothing" } else { parts.join(" ") }
+}
+
+fn Flag.shortened(self, first: Int) -> Text {
+  "! differs from {@name}, as in #{first}, {@words().size.with_noun("word", "words")}: "
+    + "{marked_parts(@quoted_line)} for {marked_parts(@source_line)}"
+}
+
+// The first earlier flag that a shortened one stands for. It has to have the words that are next in
+// the message, and no changed figure.
+fn flag_behind(line: Str, earlier: [Text], upcoming: [Text]) -> Flag {
+  expect not words_of(line.cut(':').1 else "").any(word => figures.has(word))
+  for i, report in earlier {
+    for flag in flags_in(report) {
+      if flag.shortened(i + 1) == line and upcoming.first_items(flag.words().size) == flag.words() {
+        expect not earlier[..i].any(other => flags_in(other).has(flag))
+        return flag
+      }
+    }
+  }
+
+  panic("the message that's named has no such flag")
 }
 
 // The index of the message that's named at the start of a text such as "#2 P2, 7 words".
@@ -442,7 +496,8 @@ fn loosely_quoted(edit rng: random.Rng, message: [Paragraph]) -> List<Paragraph>
 test "references and sources name the right message after the store has filled many times" (
   seed: u64,
 ) {
-  var rng = random.new(seed), thread = Thread(1), messages = List<List<Paragraph>>(), printed = ""
+  var rng = random.new(seed), thread = Thread(1), messages = List<List<Paragraph>>()
+  var reports = List<Text>()
   for count in 0..40 {
     var message = List.filled_by(1 + rng.below(2), _ => new_paragraph(edit rng))
     quotes_latest = count % 2 == 1
@@ -454,12 +509,12 @@ test "references and sources name the right message after the store has filled m
     }
 
     messages.push(message)
-    report = report_on(edit rng, edit thread, messages)
-    found = read_report(report, messages)
+    reports.push(report_on(edit rng, edit thread, messages))
+    found = read_report(reports, messages)
     if quotes_latest { expect found.all(fate => fate is :kept | :folded) }
-    printed.add(report)
   }
 
+  printed = reports.join("")
   expect printed.contains("has been forgotten") and printed.contains("!   source:")
 }
 
@@ -647,14 +702,14 @@ fn mixed_fates(edit rng: random.Rng, messages: [List<Entry>]) -> (Text, List<Fat
 }
 
 fn fates_in(bodies: [Text], messages: [List<Entry>]) -> (Text, List<Fate>) {
-  var thread = Thread(16), report = ""
+  var thread = Thread(16), reports = List<Text>()
   for i, body in bodies {
     author = sender(i + 1)
-    report = thread.trim(Message { author, heading: author, body: body.bytes }).utf8_lossy()
+    reports.push(thread.trim(Message { author, heading: author, body: body.bytes }).utf8_lossy())
   }
 
-  found = read_report(report, messages.map(message => message.map(entry => entry.paragraph)))
-  (report, found)
+  found = read_report(reports, messages.map(message => message.map(entry => entry.paragraph)))
+  (reports[reports.size - 1], found)
 }
 
 test "in an honest thread of copies and quotations, just the added lines get `*`, and nothing a flag" (
@@ -707,6 +762,41 @@ fn pass_on_forged(edit rng: random.Rng, edit messages: List<List<Entry>>) -> Int
   last = messages[messages.size - 1].map(entry => entry.paragraph)
   index = last.find_where(paragraph => paragraph.words == changed) else panic("it wasn't passed on")
   last[..index].sum(paragraph => paragraph.words.size) + at
+}
+
+// Respells or drops a quoted word, or puts one in mid-sentence, where it can't be an added line.
+fn retouch(edit rng: random.Rng, edit message: [Entry]) {
+  edit entry = message[rng.below(message.size)]
+  if entry.is_header or entry.paragraph.depth == 0 or entry.paragraph.words.size < 2 { return }
+  edit words = entry.paragraph.words
+  at = rng.below(words.size)
+  match rng.below(3) {
+    0 => words[at].add("’s")
+    1 => _ = words.remove(at)
+    else => if words[at][0] is 'a'..='z' { words.insert(at, "really") }
+  }
+}
+
+test "in a thread with no figures, a flag is shortened just if an earlier message had it" (
+  seed: u64,
+) {
+  var rng = random.new(seed), thread = Thread(16), reports = List<Text>()
+  var entries = List.filled_by(3, _ => Entry { paragraph: new_paragraph(edit rng) })
+  var messages = List<List<Paragraph>>(), seen = List<Flag>()
+  for number in 1..=7 {
+    for edit entry in entries { entry.paragraph.words.retain(word => not figures.has(word)) }
+    (author, body) = (sender(number), mixed_body(edit rng, entries))
+    messages.push(entries.map(entry => entry.paragraph))
+    reports.push(thread.trim(Message { author, heading: author, body: body.bytes }).utf8_lossy())
+    _ = read_report(reports, messages)
+
+    in_full = flags_in(reports[number - 1])
+    expect not in_full.any(flag => seen.has(flag))
+    seen.append(in_full)
+
+    entries = mixed_reply(edit rng, entries, adds_lines: false)
+    retouch(edit rng, edit entries)
+  }
 }
 
 test "no jumble of words, prefixes and headers causes a panic, however it's passed on" (seed: u64) {

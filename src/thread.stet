@@ -1,7 +1,8 @@
-// Trims a thread one message at a time. All that's kept between messages is the store, and the
-// outlines that point into it.
+// Trims a thread one message at a time. All that's kept between messages is the store, the
+// outlines that point into it, and the latest flags.
 import ./additions
 import ./content
+import ./flags { Flags }
 import ./headers
 import ./layouts { Layout }
 import ./markers
@@ -25,6 +26,7 @@ pub data Message {
 pub type Thread {
   store: Store,
   outlines: Outlines,
+  flags: Flags,
   message_count: Size = 0,
   history: ProofOnly<List<Message>> = proof_only([]),
   layouts: ProofOnly<List<Layout>> = proof_only([]),
@@ -45,7 +47,7 @@ spec fn is_from(history: [Message], layouts: [Layout], entry: Entry) -> Bool {
 }
 
 pub fn Thread.new(store_size: Kibibytes) -> Thread {
-  Thread { store: Store(store_size), outlines: Outlines(store_size) }
+  Thread { store: Store(store_size), outlines: Outlines(store_size), flags: Flags(store_size) }
 }
 
 // Returns what to print for the thread's next message.
@@ -83,8 +85,9 @@ pub fn Thread.trim(edit self, message: Message) -> List<u8> {
   scan = scanner.scan(body, layout)
   traced = regions.trace(@store, @outlines, scan)
   found = pieces.of_message(@store, body, scan, traced)
-  report.add_pieces(edit out, @store, found)
+  new_flags = report.add_pieces(edit out, @store, @flags, found)
   add_notes(edit out, message.notes)
+  @flags.remember(@message_count, out, new_flags)
 
   if not layout.headers.is_empty() or not traced.levels.is_empty() {
     @outlines.remember(outlines.of(@message_count, @store, layout, scan, traced, found))
