@@ -26,8 +26,12 @@ fn before_run(comparison: Comparison, index: Size) -> Difference {
   Difference { in_quote, in_source }
 }
 
+pub fn change_figure(comparison: Comparison, source: [u8]) -> Bool {
+  of(comparison).any(difference => difference.changes_figure(comparison.quoted, source))
+}
+
 // The word on each side of a figure counts as part of it, as in "120 euros" or "next Friday".
-pub fn Difference.changes_figure(self, quote: [u8], source: [u8]) -> Bool {
+fn Difference.changes_figure(self, quote: [u8], source: [u8]) -> Bool {
   if @in_quote.size() == 0 and @in_source.size() == 0 { return false }
   has_figure(quote[@in_quote.start..@in_quote.end])
     or omits_figure(source[@in_source.start..@in_source.end])

@@ -18,7 +18,7 @@ pub fn add_line(edit out: List<u8>, margin: Str, text: [u8]) {
   out.push('\n')
 }
 
-// Returns the span in `out` of each new flag that a later message may shorten.
+// Returns the span in `out` of each `!` flag that isn't among the earlier ones.
 pub fn add_pieces(edit out: List<u8>, store: Store, earlier: Flags, pieces: [Piece]) -> List<Span> {
   claim (old out).is_prefix_of(out) and wording.shows_all(out[old out.size..], store, pieces)
 
@@ -89,20 +89,16 @@ fn add_comparison_or_repeat(
 ) {
   start = out.size
   add_comparison(edit out, store, comparison)
-  if not may_be_shortened(store, comparison) { return }
-  if earlier.first_with(out[start..]) is some(first) {
-    out.truncate(start)
-    add_repeat(edit out, store, comparison, first)
-  } else {
+  if comparison.is_unchanged() { return }
+  first = earlier.first_with(out[start..]) else {
     new_flags.push(Span { start, end: out.size })
+    return
   }
-}
 
-// A changed price or date is shown in full however often it's passed on.
-fn may_be_shortened(store: Store, comparison: Comparison) -> Bool {
-  source = store.source(comparison.source).text
-  not comparison.is_unchanged()
-    and not differences.of(comparison).any(found => found.changes_figure(comparison.quoted, source))
+  // A changed price or date is shown in full however often it's passed on.
+  if differences.change_figure(comparison, store.source(comparison.source).text) { return }
+  out.truncate(start)
+  add_repeat(edit out, store, comparison, first)
 }
 
 fn add_comparison(edit out: List<u8>, store: Store, comparison: Comparison) {
