@@ -133,3 +133,14 @@ assert sum(line.count("[[$500]]") for line in lines) == 2 * 2500
 trim("many markers that nothing matches", ["1. a\n" * 200_000, "> 1. a\n" * 1_000_000, "- a\n\n" * 1_000_000])
 trim("many items that are all the same", ["- a\n" * 200_000, *[header(1) + "- a\n- b\n" * 200_000] * 2])
 trim("many markers beside a change", ["- p q r s\n- x", ("> " + "- " * 500_000 + "p q r " + "- " * 500_000)])
+
+misspelled = " ".join(f"{prose(1)[:-1]} and so recieve it back." for _ in range(5000))
+lines = trim("5,000 corrections that are passed on", [misspelled] + ["> " + misspelled.replace("recieve", "receive")] * 4)
+assert sum(line.count("[[receive]]") for line in lines if line.startswith("!   quoted:")) == 5000
+assert sum(line.count("[[receive]]") for line in lines if ", as in #2, " in line) == 3 * 5000
+
+spellings = [f"> I did not {''.join(rng.choices('bcdfg', k=20))} the parcel.\n" for _ in range(100_000)]
+lines = trim("100,000 flags that are each passed on once",
+             ["I did not recieve the parcel."] + [f">{old}\n{new}" for old, new in zip([""] + spellings, spellings)])
+assert count(lines, "!   quoted:") == 100_000
+assert [line.split(", ")[1] for line in lines if ", as in #" in line] == [f"as in #{n}" for n in range(2, 100_001)]
