@@ -3,6 +3,7 @@ import ./markers
 import ./pieces { Comparison }
 import ./previews
 import ./sentences
+import ./wording { has_no_digit }
 import ./words { Span }
 
 // What each text has between two of the runs that they share. Either span may be empty, or both.
@@ -27,6 +28,12 @@ fn before_run(comparison: Comparison, index: Size) -> Difference {
 }
 
 pub fn change_figure(comparison: Comparison, source: [u8]) -> Bool {
+  claim result or every i in 0..comparison.shared.size + 1 {
+    omitted = wording.source_part(source, comparison, i)
+    has_no_digit(wording.quoted_part(comparison, i))
+      and (omitted.size > 600 or has_no_digit(omitted))
+  }
+
   of(comparison).any(difference => difference.changes_figure(comparison.quoted, source))
 }
 
@@ -61,5 +68,16 @@ fn omits_figure(omitted: [u8]) -> Bool {
 }
 
 fn has_figure(text: [u8]) -> Bool {
-  text.split_where(words.is_separator).any(word => previews.is_figure(word))
+  claim result or has_no_digit(text)
+
+  var start = 0
+  while start < text.size {
+    invariant 0 <= start <= text.size and has_no_digit(text[..start])
+
+    end = words.step_forward(text, start, 1)
+    if previews.is_figure(text[start..end]) { return true }
+    start = end
+  }
+
+  false
 }

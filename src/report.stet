@@ -20,7 +20,8 @@ pub fn add_line(edit out: List<u8>, margin: Str, text: [u8]) {
 
 // Returns the span in `out` of each `!` flag that isn't among the earlier ones.
 pub fn add_pieces(edit out: List<u8>, store: Store, earlier: Flags, pieces: [Piece]) -> List<Span> {
-  claim (old out).is_prefix_of(out) and wording.shows_all(out[old out.size..], store, pieces)
+  claim (old out).is_prefix_of(out)
+    and wording.shows_all(out[old out.size..], store, earlier.reports, pieces)
 
   var new_flags = List<Span>()
   for piece in pieces { add_piece(edit out, store, earlier, piece, edit new_flags) }
@@ -34,7 +35,8 @@ fn add_piece(
   piece: Piece,
   edit new_flags: List<Span>,
 ) {
-  claim (old out).is_prefix_of(out) and wording.shows(out[old out.size..], store, piece)
+  claim (old out).is_prefix_of(out)
+    and wording.shows(out[old out.size..], store, earlier.reports, piece)
 
   match piece {
     :typed(typed) if typed.is_added_to_copy => add_added(edit out, typed.lines.lines())
@@ -87,6 +89,9 @@ fn add_comparison_or_repeat(
   comparison: Comparison,
   edit new_flags: List<Span>,
 ) {
+  claim (old out).is_prefix_of(out)
+  claim wording.shows_comparison(out[old out.size..], store, earlier.reports, comparison)
+
   start = out.size
   add_comparison(edit out, store, comparison)
   if comparison.is_unchanged() { return }
@@ -136,13 +141,17 @@ fn add_comparison(edit out: List<u8>, store: Store, comparison: Comparison) {
 }
 
 fn add_repeat(edit out: List<u8>, store: Store, comparison: Comparison, first: Int) {
+  claim (old out + wording.repeated(store, comparison, first)).is_prefix_of(out)
+
   out.extend("! differs from ")
   add_name(edit out, store, comparison.source)
   out.extend(", as in #{first}")
   add_count(edit out, comparison.quoted)
 
   found = differences.of(comparison)
-  add_side(edit out, comparison.quoted, found.map(part => part.in_quote), :in_full)
+  in_quote = found.map(part => part.in_quote)
+  prove in_quote.map(part => part.part_of(comparison.quoted)) == wording.quoted_parts(comparison)
+  add_side(edit out, comparison.quoted, in_quote, :in_full)
   out.extend(" for")
   source = store.source(comparison.source).text
   add_side(edit out, source, found.map(part => part.in_source), :shortened)
@@ -150,12 +159,19 @@ fn add_repeat(edit out: List<u8>, store: Store, comparison: Comparison, first: I
 }
 
 fn add_side(edit out: List<u8>, text: [u8], parts: [Span], style: Differences) {
+  claim (old out).is_prefix_of(out)
+  claim if style == :in_full {
+    (old out + wording.all_bracketed(parts.map(part => part.part_of(text)))).is_prefix_of(out)
+  }
+
   start = out.size
   for part in parts { add_difference(edit out, text[part.start..part.end], style) }
   if out.size == start { out.extend(" nothing") }
 }
 
 fn add_note(edit out: List<u8>, store: Store, comparison: Comparison) {
+  claim (old out).is_prefix_of(out)
+
   other = comparison.also_in else return
   if comparison.is_exact() { return }
   out.push(if comparison.is_unchanged() { '~' } else { '!' })
@@ -193,6 +209,8 @@ fn add_name(edit out: List<u8>, store: Store, id: SourceId) {
 }
 
 fn add_count(edit out: List<u8>, quoted: [u8]) {
+  claim out == old out + wording.word_count(quoted)
+
   out.extend(", {words.count(quoted).with_noun("word", "words")}:")
 }
 

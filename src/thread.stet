@@ -32,6 +32,7 @@ pub type Thread {
   layouts: ProofOnly<List<Layout>> = proof_only([]),
 }
   claim @history.size == @message_count and @layouts.size == @message_count
+  claim @flags.reports.size == @message_count
 
   // However much has been forgotten, each source has the number, the sender and the words of one
   // message. Only the first message's quotations are ever a source.
@@ -54,6 +55,8 @@ pub fn Thread.new(store_size: Kibibytes) -> Thread {
 pub fn Thread.trim(edit self, message: Message) -> List<u8> {
   claim @history == old @history + [message]
   claim @store.capacity() == (old @store).capacity()
+  claim @flags.reports == old @flags.reports + [result]
+    and @flags.batch_size == old @flags.batch_size
 
   // The pieces have all that the message says, and are right about what the store has.
   spec said = message.body.trim_end()
@@ -71,7 +74,12 @@ pub fn Thread.trim(edit self, message: Message) -> List<u8> {
   claim result.starts_with(above)
     and result.ends_with(below)
     and above.size + below.size <= result.size
-    and wording.shows_all(result[above.size..result.size - below.size], old @store, shown)
+    and wording.shows_all(
+      result[above.size..result.size - below.size],
+      old @store,
+      old @flags.reports,
+      shown,
+    )
 
   @message_count += 1
   @history = proof_only(@history + [message])

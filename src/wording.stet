@@ -1,20 +1,22 @@
 // What the report has to say about each piece, defined for claims. None of this is compiled. It
 // gives only the start of a reference or a comparison, and permits anything after that.
+import ./flags
 import ./pieces { Comparison, Fold, Piece }
 import ./printable { escaped }
 import ./store { SourceId, Store }
 
-// Whether the report shows each of the pieces in turn.
-pub spec fn shows_all(report: [u8], store: Store, pieces: [Piece]) -> Bool {
+// Whether the report shows each of the pieces in turn. `earlier` has the thread's reports so far.
+pub spec fn shows_all(report: [u8], store: Store, earlier: [List<u8>], pieces: [Piece]) -> Bool {
   decreases pieces.size
 
   last = pieces.last() else return report.size == 0
   any cut in 0..report.size + 1 {
-    shows_all(report[..cut], store, pieces[..pieces.size - 1]) and shows(report[cut..], store, last)
+    shows_all(report[..cut], store, earlier, pieces[..pieces.size - 1])
+      and shows(report[cut..], store, earlier, last)
   }
 }
 
-pub spec fn shows(report: [u8], store: Store, piece: Piece) -> Bool {
+pub spec fn shows(report: [u8], store: Store, earlier: [List<u8>], piece: Piece) -> Bool {
   opaque
 
   match piece {
@@ -25,10 +27,60 @@ pub spec fn shows(report: [u8], store: Store, piece: Piece) -> Bool {
         typed_lines(typed.lines.line_list())
       }
     :folded(fold) => reference(store, fold).is_prefix_of(report)
-    :compared(comparison) => compared(store, comparison).is_prefix_of(report)
+    :compared(comparison) => shows_comparison(report, store, earlier, comparison)
     :unmatched(quoted) => report.starts_with("? matches nothing remembered")
       and report.ends_with(unmatched_lines(quoted.split_inclusive('\n')) + "\n")
   }
+}
+
+// It's only shortened if the message that's named had it in full, and never if a digit differs.
+pub spec fn shows_comparison(
+  report: [u8],
+  store: Store,
+  earlier: [List<u8>],
+  comparison: Comparison,
+) -> Bool {
+  in_full = compared(store, comparison)
+  in_full.is_prefix_of(report) or any first in 1..earlier.size + 1 {
+    repeated(store, comparison, first).is_prefix_of(report)
+      and flags.was_printed(earlier, first, in_full)
+      and in_full.starts_with("!")
+      and shares_all_digits(store, comparison)
+  }
+}
+
+pub spec fn shares_all_digits(store: Store, comparison: Comparison) -> Bool {
+  comparison.source < store.source_count() and every i in 0..comparison.shared.size + 1 {
+    omitted = source_part(store.entry(comparison.source).text, comparison, i)
+    has_no_digit(quoted_part(comparison, i)) and (omitted.size > 600 or has_no_digit(omitted))
+  }
+}
+
+pub spec fn has_no_digit(text: [u8]) -> Bool {
+  every byte in text { byte is not '0'..='9' }
+}
+
+// The quoted words between run i and the one before it. Past the runs, they go to the text's end.
+pub spec fn quoted_part(comparison: Comparison, i: Int) -> [u8] {
+  start = if comparison.shared.get(i - 1) is some(run) { run.end } else { 0 }
+  end = if comparison.shared.get(i) is some(run) { run.start } else { comparison.quoted.size }
+  slice(comparison.quoted, start, end)
+}
+
+pub spec fn source_part(source: [u8], comparison: Comparison, i: Int) -> [u8] {
+  start = if comparison.shared.get(i - 1) is some(run) {
+    run.source_start + run.end - run.start
+  } else {
+    comparison.original.start
+  }
+
+  end = if comparison.shared.get(i) is some(run) {
+    run.source_start
+  } else {
+    comparison.original.end
+  }
+
+  slice(source, start, end)
 }
 
 pub spec fn typed_lines(lines: [List<u8>]) -> [u8] {
@@ -101,6 +153,26 @@ pub spec fn compared(store: Store, comparison: Comparison) -> [u8] {
     + "source:"
     + marked(store.entry(comparison.source).text, original.start, original.end, in_source)
     + "\n"
+}
+
+pub spec fn repeated(store: Store, comparison: Comparison, first: Int) -> [u8] {
+  "! differs from ".bytes
+    + name(store, comparison.source)
+    + ", as in #"
+    + signed_decimal(first)
+    + word_count(comparison.quoted)
+    + all_bracketed(quoted_parts(comparison))
+}
+
+pub spec fn quoted_parts(comparison: Comparison) -> [List<u8>] {
+  range_list(0, comparison.shared.size + 1).map(i => quoted_part(comparison, i))
+}
+
+pub spec fn all_bracketed(parts: [List<u8>]) -> [u8] { parts.flat_map(part => bracketed(part)) }
+
+pub spec fn word_count(quoted: [u8]) -> [u8] {
+  count = quoted.count(byte => byte <= ' ')
+  ", ".bytes + decimal_with_commas(count) + if count == 1 { " word:" } else { " words:" }
 }
 
 // All of the text from `start` to `end`, with brackets around what's outside the shared spans.
