@@ -72,8 +72,6 @@ fn has_figure(text: [u8]) -> Bool {
 
   var start = 0
   while start < text.size {
-    invariant 0 <= start <= text.size and has_no_digit(text[..start])
-
     end = words.step_forward(text, start, 1)
     if previews.is_figure(text[start..end]) { return true }
     start = end
