@@ -156,6 +156,15 @@ test "a repeat's long parts and its count are written as they are elsewhere" {
     == ["! differs from #1 Ann, as in #2, 17 words: nothing for {omitted}"]
 }
 
+test "the same quoted line isn't a repeat if a long source line differs" {
+  first = "I did not recieve the parcel {"from you or ".repeat(60)}anyone."
+  half = "> I did not receive the parcel from you or"
+  both_halves = "{half}\nWhy?\n> {"from you or ".repeat(59)}anyone."
+  flag = last_report([first, half])
+  expect last_report([first, both_halves])[..2] == flag[..2]
+  expect last_report([first, both_halves, half]) == flag
+}
+
 test "a forgotten flag is printed in full again, and then that message is named" {
   others = List.filled_by(2000, i => corrected.replace("receive", spelled(i))).join("\nNo.\n")
   expect last_report([misspelled, corrected, others, corrected]) == full_flag
