@@ -70,3 +70,72 @@ I saw each of these. All but the last two are named in README.md or NOTES.md.
 - **A condition can be dropped with no flag.** `- store credit` folds without `I will not accept:`.
 - **So can a copy's last sentence.** A copy of `I will pay $80 for it. That is only if you return it first.` that stops after `it.` folds, and nothing says that it was cut short.
 - **An "On Jan 4, 2027, at 9:12 AM, Ann wrote:" line inside the `>` marks,** where Apple Mail puts it, gets `!` on an honest quotation. It has digits, so it's never shortened: the fourth message has three such flags in full.
+
+## 8 January 2027, second review, at c95f63f
+
+I looked where the first review hadn't: signatures, replies below a quotation or to an older message, copies that wrap `>` lines, nested MIME, mbox separators, other scripts' digits, a full store and bad arguments. That took some 100 threads by hand and 72,000 generated ones, honest and forged. Nothing crashed. The slowest of 15 large threads took 11 s, for 3,000 one-line quotations of a 600 KB message that had been answered in a copy.
+
+Threads are written as above, and the bugs' numbers carry on.
+
+### Bugs, worst first
+
+**6. A changed price in a copy gets no flag if it's on the wrapped rest of a `>` line.** Unlike in bug 1, the copy has kept its marks.
+
+    #1 I have the receipt. Would you take $80 to keep it?
+    #2 > I have the receipt. Would you take $80 to keep it?\n\nPlease reply before 8 December, or I will escalate.
+    #3 HEADER > I have the receipt.\nWould you take $180 to keep it?\n\nPlease reply before 8 December, or I will escalate.
+    #4 > Would you take $180 to keep it?
+
+- Right: `!` in #3 and #4, with `$180` against `$80`, by SPEC.md and rule 3. #3 does get that if the line isn't wrapped, and with `$80` left alone the wrapped line folds into #1.
+- Got: no `!`, `~` or `?`. #3 has the sentence under `* added to the copy`, with no `$80` in sight, and #4 folds it into `= #3 Ann`.
+
+**7. An e-mail's whole text is lost, with no note, if its plain version is blank and a footer is a part of its own.** Mailing lists and relays add footers in this way.
+
+    multipart/mixed
+      multipart/alternative
+        text/plain  (blank)
+        text/html   <p>I can refund $80.</p>
+      text/plain    Sent through the marketplace.
+
+- Right: the HTML with its note, as NOTES.md says of a blank plain text, and as this e-mail gets without the footer.
+- Got: only `Sent through the marketplace.` There's no `+` line.
+
+**8. A changed price is set beside the wrong message, so the true price is never shown.**
+
+    #1 I can refund $80 by Friday.
+    #2 Too little.
+    #3 I can refund $200 by Monday.
+    #4 > I can refund $180 by Friday.
+
+- Right: `differs from #1`, with `[[$180]]` against `[[$80]]`. That's the only word that differs from #1.
+- Got: `differs from #3`, with `[[$180 by Friday.]]` against `[[$200 by Monday.]]`. So Bob seems to have understated an offer that he raised by $100. It's the same in a copy.
+- A signature is enough to do this. Let #1 be `It cost $80 new.` and #3 `Please send photos.`, each followed by `\n\nKind regards,\nAnn Smith`. A whole quotation of #1 with `$180` gets `differs from #3`, and `source: Kind regards, Ann Smith`.
+
+**9. An honest copy is flagged, and the other party's reply is shown as words that were planted.** It takes a reply below a quotation whose last line the copy wraps.
+
+    #1 The lamp arrived with a cracked shade and a dented base.
+    #2 On Monday, Ann wrote:\n> The lamp arrived with a cracked shade and a dented base.\n\nI can refund $80.
+    #3 HEADER On Monday, Ann wrote:\n> The lamp arrived with a cracked shade\nand a dented base.\n\nI can refund $80.
+
+- Right: `= #2 Bob, 4 words: I can refund $80.` and no flag, by rule 5. #3 differs from #2 only in one line end.
+- Got: `! differs from #1 Ann`, with `quoted: The lamp … a dented base. [[I can refund $80.]]` (shortened here). So Ann seems to have made up Bob's offer. The flag comes back when #3 is copied in turn.
+
+**10. An honest quotation is flagged if rewrapping brings a `>` of its text to the start of a line.**
+
+    #1 The lamp weighs > 5 kg, so the postage is $30.
+    #2 > The lamp weighs \n> > 5 kg, so the postage is $30.
+
+- Right: a reference, by rule 5. #2 is format=flowed, in which the second `>` can only be text.
+- Got: `!`, with `quoted: The lamp weighs 5 kg, …`, as if Bob had dropped the sign. That word is neither printed nor counted, against rule 4.
+- `Orders > Returns` fares the same in plain text and in a copy, where NOTES.md does say that such a `>` isn't printed.
+
+### Gaps for the owner to decide
+
+I saw each of these. All follow from what README.md or NOTES.md says.
+
+- **Only ASCII digits make a price.** A reference hides `٨٠`, and a repeated flag is shortened to `[[١٨٠]] for [[٨٠]]`, or `[[１８０]] for [[８０]]`. A reference also hides `*Friday*` and `mid-January`.
+- **One party can make the program forget the other's offer,** with a message of 1 MiB. If Ann offered `$80` before it and `$60` after it in the same words, an honest quotation of the first gets `!` against the second. Only `?` flags say that text has been forgotten.
+- **A condition can be cut from the middle with no flag.** Of `I will pay $80. That is only if you return it first. Let me know soon.`, the first and last sentences both fold if the last has one more `>`. At one depth they get `!`.
+- **So can "not", if the source has a blank line in mid-sentence,** as double-spaced mail does. Of `I will not\n\naccept store credit.`, the quotation `> accept store credit.` folds.
+- **An honest quotation of an HTML-only e-mail is flagged,** with `[[I]]` against `[[<p>I]]`, or gets `?` if the price was in bold.
+- **A flag can show two lines that look the same,** as when a quotation has gained U+FEFF or U+200B. An honest one that has a plain space for U+202F, in `1 500 euros`, is flagged too.
