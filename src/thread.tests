@@ -132,6 +132,20 @@ test "a party's brackets can't pass for the marks of a difference" {
   expect last_report(["[[$40]]"]) == ["  [[$40]]"]
 }
 
+test "a party's backslash can't make a mark pass for their own bracket" {
+  expect last_report([
+    "I can refund $80 by Friday.\n\nSee photos\\lamp for proof.",
+    "> I can refund $180\\ by Friday.\n>\n> See photos\\lamp for proof.",
+  ])
+    == [
+      "! differs from #1 Ann",
+      `!   quoted: I can refund [[$180\\]] by Friday.`,
+      "!   source: I can refund [[$80]] by Friday.",
+      `= #1 Ann, 4 words: See photos\\lamp for proof.`,
+    ]
+  expect last_report([`See photos\lamp.`]) == [`  See photos\lamp.`]
+}
+
 test "words that the thread has twice carry on from the quotation before a reply" {
   twice = "I can pay $120 by the end of May.\n\nOr else $40 by the end of May."
   expect last_report([twice, "> I can pay $120\nWhen?\n> by the end of May."])
