@@ -51,3 +51,31 @@ test "of all that opens or closes in Unicode, word text keeps just everyday mark
 
   expect kept == everyday_marks
 }
+
+// Reads printed words from left to right, as far as the first bracket that isn't escaped.
+fn read_back(line: [u8]) -> (List<u8>, [u8]) {
+  var bytes = List<u8>(), at = 0
+  while at < line.size and line[at] is not '[' | ']' {
+    (byte, size) = match line[at..] {
+      ['\\', 'x', ..] => (u8(line[at + 2..at + 4].parse_digits(16) else panic("a bad escape")), 4)
+      ['\\', escaped_byte, ..] => (escaped_byte, 2)
+      else => (line[at], 1)
+    }
+
+    bytes.push(byte)
+    at += size
+  }
+
+  (bytes, line[at..])
+}
+
+test "a reader gets back just the words that were printed, and then the report's own mark" (
+  parts: List<(u8, Char)>,
+) {
+  imitation = each("", `\`, `\\`, `\x9b`, `\]`, "]", "⟧")
+  text = parts.flat_map(((byte, char)) => concat([[max(byte, ' ')], "{char}", imitation]))
+  var out = List<u8>()
+  add_words(edit out, text)
+  out.extend("]]")
+  expect read_back(out) == (text.map(byte => max(byte, ' ')), "]]".bytes)
+}
