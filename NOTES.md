@@ -62,5 +62,5 @@
 - A .txt file that has a UTF-16 byte order mark but isn't valid UTF-16 is left undecoded, with the line `+ the text's encoding is damaged or unknown`.
 - An e-mail's plain text is preferred, and isn't compared with its HTML. If it's missing or blank, the HTML is printed as it is, with a note.
 - A sender is the first mailbox in the From field, with up to 64 bytes of its name and 254 of its address. Unusual punctuation becomes a space in the name, and `?` in the address. A `+` line gives the whole field if that leaves something out.
-- In quoted words and their sources, a party's `[` and `]` are printed as `\[` and `\]`. Typed lines keep theirs as they are.
+- In quoted words and their sources, a party's `[`, `]` and `\` are printed as `\[`, `\]` and `\\`. Typed lines keep theirs as they are.
 - Control characters, direction marks and bytes that aren't UTF-8 are printed as `\x1b` and the like. Blank space at the end of a message is dropped.

@@ -3,7 +3,7 @@
 import unicode
 
 const plain = ascii_set_where(c => c is ' '..='~' | '\t')
-const plain_in_words = ascii_set_where(c => c is ' '..='~' and c != '[' and c != ']')
+const plain_in_words = ascii_set_where(c => c is ' '..='~' and c is not '[' | ']' | '\\')
 
 // What's printed for some bytes, each of which is kept or else escaped.
 pub spec fn escaped(bytes: [u8], in_words: Bool) -> [u8] {
@@ -14,7 +14,7 @@ pub spec fn escaped(bytes: [u8], in_words: Bool) -> [u8] {
   first = bytes.first() else return []
   if is_plain(first, in_words) { return [first] + escaped(bytes[1..], in_words) }
   if in_words and first <= ' ' { return [' '] + escaped(bytes[1..], in_words) }
-  if in_words and first is '[' | ']' { return ['\\', first] + escaped(bytes[1..], in_words) }
+  if in_words and first is '[' | ']' | '\\' { return ['\\', first] + escaped(bytes[1..], in_words) }
   if safe_char_size(bytes[..min(bytes.size, 4)]) is some(size) {
     is_marked = in_words and resembles_bracket(bytes[..min(bytes.size, 4)])
     return (if is_marked { ['\\'] } else { [] }) + bytes[..size] + escaped(bytes[size..], in_words)
@@ -26,7 +26,7 @@ pub spec fn escaped(bytes: [u8], in_words: Bool) -> [u8] {
 
 spec fn is_plain(byte: u8, in_words: Bool) -> Bool {
   if in_words {
-    byte is ' '..='~' and byte != '[' and byte != ']'
+    byte is ' '..='~' and byte is not '[' | ']' | '\\'
   } else {
     byte is ' '..='~' | '\t'
   }
@@ -65,7 +65,8 @@ pub fn add(edit out: List<u8>, bytes: [u8]) {
 }
 
 // The same for word text, with a space for each separator. Each square bracket gets a backslash, so
-// that it can't pass for the report's `[[` or `]]`, even with something invisible between two.
+// that it can't pass for the report's `[[` or `]]`, even with something invisible between two. So
+// does each backslash, so that it can't make one of those pass for the party's bracket.
 pub fn add_words(edit out: List<u8>, text: [u8]) {
   claim out == old out + escaped(text, in_words: true)
   claim out.size >= old out.size
@@ -113,7 +114,7 @@ fn add_unusual_in_words(edit out: List<u8>, text: [u8]) -> Size {
   require not text.is_empty()
 
   match text[0] {
-    '[' | ']' => out.extend(['\\', text[0]])
+    '[' | ']' | '\\' => out.extend(['\\', text[0]])
     0..=' ' => out.push(' ')
     else => return add_unusual(edit out, text, in_words: true)
   }

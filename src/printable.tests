@@ -22,14 +22,15 @@ fn opens_or_closes(char: Char) -> Bool {
   unicode.category(char) is :open_punctuation | :close_punctuation
 }
 
-test "word text is printed like any other, but for its separators and brackets" (
+test "word text is printed like any other, but for its separators, brackets and backslashes" (
   bytes: List<u8>,
   chars: Text,
 ) {
   text = concat([bytes, "[\u{200b}[", chars, "]]"])
   var out = List<u8>()
   add_words(edit out, text)
-  plain_text = printed(text.map(byte => max(byte, ' '))) else panic("the output isn't UTF-8")
+  plain_text = printed(text.map(byte => max(byte, ' ')).replace(`\`, `\\`))
+    else panic("the output isn't UTF-8")
   var expected = ""
   for char in plain_text.chars {
     if opens_or_closes(char) and not everyday_marks.contains("{char}") { expected.push('\\') }
