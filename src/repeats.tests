@@ -137,6 +137,32 @@ test "a changed price or date stays in full, however it's passed on" {
   expect flag.size == 3 and on_copy([first, second, passed_on(second)]) == flag
 }
 
+test "a day in capitals, a day with no name and another script's digits are dates and prices" {
+  promise = "I will send the money back on FRIDAY and the spare shade in mid-march if that suits "
+    + "you both."
+  first = [
+    promise,
+    "The courier will come tomorrow without fail.",
+    "He charges ٨٠ dirhams for the trip.",
+  ].join("\n\n")
+  expect last_report([first, quoted(promise)])
+    == ["= #1 Ann, 19 words: I will send … on FRIDAY and … in mid-march if … suits you both."]
+
+  forged =
+    "> The courier will come today without fail.\n\nAnd:\n\n> He charges ١٨٠ dirhams for the trip."
+  expect last_report([first, quoted(promise), forged, forged]) == [
+    "! differs from #1 Ann",
+    "!   quoted: The courier will come [[today]] without fail.",
+    "!   source: The courier will come [[tomorrow]] without fail.",
+    "",
+    "  And:",
+    "",
+    "! differs from #1 Ann",
+    "!   quoted: He charges [[١٨٠]] dirhams for the trip.",
+    "!   source: He charges [[٨٠]] dirhams for the trip.",
+  ]
+}
+
 test "a price that's unchanged doesn't keep its sentence in full" {
   first = "I paid $120 and did not recieve the parcel."
   second = quoted(first.replace("recieve", "receive"))
