@@ -1,3 +1,6 @@
+import unicode
+import ./helpers { last_report, quoted }
+
 fn of_part(text: Str) -> Text { of("{text}\n", is_whole_message: false).trim().utf8_lossy() }
 
 test of_part {
@@ -67,4 +70,52 @@ test "a word isn't shown for having a number's letters inside it" {
   }
 
   expect not shows(each("someone", "tent", "fortieth", "billion", "-"))
+}
+
+fn date_words() -> List<Text> {
+  names = """
+    monday tuesday wednesday thursday friday saturday sunday january february march april may june
+    july august september october november december
+    """.words()
+    .list()
+  names.flat_map(name => ["{name}", "{name[..3]}"]) + ["today", "tomorrow", "yesterday"]
+}
+
+// Whether a repeated flag keeps its three lines, if this word was put in or taken out.
+fn stays_in_full(word: Str) -> Bool {
+  (with_word, without) = ("p q r {word} x y z", "p q r other x y z")
+  sizes = [(with_word, without), (without, with_word)].map(
+    ((source, quote)) => last_report([source, quoted(quote), quoted(quote)]).size
+  )
+  expect sizes[0] == sizes[1]
+  sizes[0] == 3
+}
+
+test "every day and month stays in view, in any case and with any punctuation" {
+  (before, after) = each(("", ""), ("*", "*"), ("mid-", ","), ("“", "'s"), ("é", "—ish"))
+  for name in date_words() {
+    capitalized = name.first_bytes(1).upper_ascii() + name[1..]
+    inverted = name.first_bytes(1) + name[1..].upper_ascii()
+    for word in [name, capitalized, inverted, name.upper_ascii()] {
+      expect shows(before + word + after) and stays_in_full(before + word + after)
+    }
+  }
+}
+
+test "a word isn't a date for having a day's or a month's letters inside it" {
+  for name in date_words() {
+    for word in ["x{name}", "{name}x"] { expect not shows(word) and not stays_in_full(word) }
+  }
+
+  expect not shows(each("money", "market", "sept", "½", "²"))
+}
+
+test "a decimal digit of any script stays in view, even among bytes that aren't UTF-8" {
+  for code in 0..0x20000 {
+    char = Char.of(u32(code)) else continue
+    if unicode.category(char) != :decimal_number { continue }
+    expect shows("€{char}") and stays_in_full("{char}x")
+    text = concat(["a b c d e ", [0xd9], "{char} v w x y z\n"])
+    expect of(text, is_whole_message: false).contains("{char}")
+  }
 }
