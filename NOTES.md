@@ -1,8 +1,7 @@
 # Notes
 
 ## Open questions
-- **Should a repeated flag on a price or a date be shortened too?** The ticket makes no exception, but SPEC.md and rule 3 have such a change shown in full however often it's passed on, and `[[5]] for [[3]]` doesn't show a date. So it keeps its three lines. As in a reference, a price or a date is taken to be a figure with a word on each side, which covers "120 euros" for "120 dollars". The cost is that "paid $120" for "payed $120" stays in full too.
-- **May a flag be forgotten?** The ticket has any earlier flag count, but rule 6 bounds memory. So only the latest flags are kept, some thousands by default, and a repeat of an older one is printed in full again.
+None.
 
 ## Rules that must always hold
 1. Nothing is folded away unless the message that the reference names has exactly those words, in that order.
@@ -41,10 +40,10 @@
 - Once that reply is quoted too, it's other quoted words, so both halves get `~` in each later message that quotes it all.
 - That reply's lines are counted as they're printed: blank ones count, a bare `>` doesn't, and flowed lines that are joined count once.
 - A reference shows three words from each end, and each figure with a word on each side. One to a whole message of over 200 bytes shows only its ends.
-- A figure is a word that has an ASCII digit, begins like an English day or month, or has one of the number words in README.md as a whole run of ASCII letters, in any case. So "Twenty-five," is one, and "someone" isn't.
+- A figure is a word that counts as a price or a date, by the list in README.md.
 - The word on each side of a difference is shown too, with its sentence. So a change to an item's last word shows the next item.
 - A stretch of quotation at one depth is checked against one message, in order. Words that were moved, or brought in from another message, are differences. Whole messages may follow one another at one depth, but not within one deeper copy.
-- An exact quotation is flagged as a changed one if its neighbor breaks off within 3 sentences and 300 bytes of nearly the same words. A `note:` line then says where its exact words are. "Nearly" allows changes of up to four words each, to any words with a digit and a third of the rest. The two have to share a word, or both begin with a number. Two list items have to share a word besides their markers, or both go on with a figure. So "- EUR 90", quoted on its own from another list in place of "- USD 50", is only shown.
+- An exact quotation is flagged as a changed one if its neighbor breaks off within 3 sentences and 300 bytes of nearly the same words. A `note:` line then says where its exact words are. "Nearly" allows changes of up to four words each, to any words with a digit and a third of the rest. The two have to share a word, or both begin with a number. Two list items have to share a word besides their markers, or both go on with a figure, which here doesn't take in another script's digits, "today" or a month such as "may". So "- EUR 90", quoted on its own from another list in place of "- USD 50", is only shown.
 - A quotation's neighbors are the nearest ones each way at its depth. If it fits neither, the nearest from its own message count too.
 - Where either of two such neighbors could be the changed one, both are flagged, unless one would differ only in lowercase words and the other in more, such as a digit. A number in lowercase words counts as any other word here. So if "Option 2:" is quoted above Option 1's "ninety dollars", the flag goes to "Option 2:", and the price is only shown.
 - Where several messages have the same words, a reference names one that was just being quoted, or else the newest, and says "(among others)". If that guess is wrong, an honest quotation may be flagged.
@@ -53,7 +52,7 @@
 - A passage counts as matching nothing if less than a third of it matches, in runs of under 40 bytes.
 - Over 600 bytes of a source that a quotation left out are shortened to their two ends. The words of a `quoted:` line never are.
 - Flags are compared as they're printed. So a flag against "the unchecked quotation in #1" isn't a repeat of one against #1's own words. A `note:` line isn't compared, and is printed below a shortened flag as below a full one.
-- A repeat stays in full if either of its lines has a figure in `[[ ]]`, or just beside a difference. A figure beside one doesn't count if it's a list item's marker, or if a sentence ends between them in both texts.
+- A repeat stays in full if either of its lines has a figure in `[[ ]]`, or just beside a difference, as in "120 euros" for "120 dollars". A figure beside one doesn't count if it's a list item's marker, or if a sentence ends between them in both texts.
 - Flags are remembered in batches of twice the store's size, or 128 KiB if that's more, each counting as its three lines and 64 bytes. When a third batch starts, the oldest is forgotten. A flag that's larger than a batch isn't remembered. Once a forgotten flag has been printed in full again, "as in" names that later message.
 - A quotation of a message that's missing from the middle of the thread is flagged each time, as a misquotation is.
 - The first message's quotations are flagged there and then remembered. A reference to them says "the unchecked quotation in #1".

@@ -113,7 +113,7 @@ fn is_other_item(change: Change, quoted: [u8], text: [u8], start: Int) -> Bool {
 }
 
 fn has_figure_after_marker(item: [u8]) -> Bool {
-  previews.is_figure(item[words.step_forward(item, 0, 1)..words.step_forward(item, 0, 2)])
+  previews.is_likely_figure(item[words.step_forward(item, 0, 1)..words.step_forward(item, 0, 2)])
 }
 
 fn starts_with_number(text: [u8]) -> Bool {

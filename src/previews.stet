@@ -1,5 +1,6 @@
 // Chooses the words that a reference shows. A price that was changed into another of the thread's
 // makes an exact quotation, which may look just like an honest one. So prices and dates are shown.
+import unicode
 import ./words { Span }
 
 // A preview has this many words from each end of its passage.
@@ -26,6 +27,15 @@ const number_names: Set<List<u8>> = Set.of(
     """.words()
     .map(name => copy name.bytes)
 )
+
+const date_names: List<List<u8>> = """
+  monday tuesday wednesday thursday friday saturday sunday january february march april may june
+  july august september october november december today tomorrow yesterday
+  """.words()
+  .map(name => copy name.bytes)
+
+const figure_names: Set<List<u8>> =
+  Set.of(number_names.keys() + date_names + calendar_names.map(name => name.bytes.lower_ascii()))
 
 const letters = ascii_set_where(c => c.is_letter())
 
@@ -70,20 +80,38 @@ pub fn hidden_part(omitted: [u8]) -> Span? {
 
 spec fn digits_of(text: [u8]) -> [u8] { text.filter(byte => '0' <= byte <= '9') }
 
-// It's no loss to take "Mary" for a month.
+// Whether a word may be a price or a date. It's no loss to show "Mary" or "may" as a month.
 pub fn is_figure(word: [u8]) -> Bool {
+  has_decimal_digit(word) or starts_like_calendar_name(word) or has_name(word, figure_names)
+}
+
+// A narrower test, for where a wrong guess would raise a flag.
+pub fn is_likely_figure(word: [u8]) -> Bool {
+  words.has_digit(word) or starts_like_calendar_name(word) or has_name(word, number_names)
+}
+
+fn has_decimal_digit(word: [u8]) -> Bool {
+  if words.has_digit(word) { return true }
+  for at, byte in word {
+    if byte >= 0x80 and word.decode_char(at) is some((char, _)) and unicode.is_digit(char) {
+      return true
+    }
+  }
+
+  false
+}
+
+fn starts_like_calendar_name(word: [u8]) -> Bool {
   name = word.strip_prefix("(") else word
-  words.has_digit(word)
-    or (name.first() is some('A'..='Z') and calendar_names.any(start => name.starts_with(start)))
-    or has_number_name(word)
+  name.first() is some('A'..='Z') and calendar_names.any(start => name.starts_with(start))
 }
 
 // It has to be a whole run of letters, as in "Twenty-five," and not in "someone".
-fn has_number_name(word: [u8]) -> Bool {
+fn has_name(word: [u8], names: Set<List<u8>>) -> Bool {
   var start = 0
   while start < word.size {
     end = word.skip(start, letters)
-    if end > start and number_names.has(word[start..end].lower_ascii()) { return true }
+    if end > start and names.has(word[start..end].lower_ascii()) { return true }
     start = end + 1
   }
 

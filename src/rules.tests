@@ -11,6 +11,8 @@ const vocabulary: List<Text> =
 
 const figures: List<Text> = ["$50", "$500", "3", "30", "March", "May"]
 
+fn is_price_or_date(word: Text) -> Bool { figures.has(word) or word.starts_with("today") }
+
 fn pick(edit rng: random.Rng, choices: [Text]) -> Text { choices[rng.below(choices.size)] }
 
 fn new_paragraph(edit rng: random.Rng) -> Paragraph {
@@ -163,7 +165,7 @@ fn Flag.shortened(self, first: Int) -> Text {
 // The first earlier flag that a shortened one stands for. It has to have the words that are next in
 // the message, and no changed figure.
 fn flag_behind(line: Str, earlier: [Text], upcoming: [Text]) -> Flag {
-  expect not words_of(line.cut(':').1 else "").any(word => figures.has(word))
+  expect not words_of(line.cut(':').1 else "").any(word => is_price_or_date(word))
   for i, report in earlier {
     for flag in flags_in(report) {
       if flag.shortened(i + 1) == line and upcoming.first_items(flag.words().size) == flag.words() {
@@ -212,7 +214,7 @@ fn expected_preview(message: [Paragraph], covered: [Text]) -> List<Text> {
   var preview = List<Text>()
   for i, word in covered {
     is_near_figure = covered[max(i - 1, 0)..min(i + 2, covered.size)].any(
-      near => figures.has(near) or near[0].is_digit()
+      near => is_price_or_date(near) or near[0].is_digit()
     )
     is_at_end = covered.size <= 7 or i < 3 or i >= covered.size - 3
     if is_at_end or (has_figures and is_near_figure) {
@@ -784,7 +786,11 @@ test "in a thread with no figures, a flag is shortened just if an earlier messag
   var entries = List.filled_by(3, _ => Entry { paragraph: new_paragraph(edit rng) })
   var messages = List<List<Paragraph>>(), seen = List<Flag>()
   for number in 1..=7 {
-    for edit entry in entries { entry.paragraph.words.retain(word => not figures.has(word)) }
+    for edit entry in entries {
+      edit words = entry.paragraph.words
+      words = words.filter(word => not figures.has(word)).map(word => word.replace("today", "now"))
+    }
+
     (author, body) = (sender(number), mixed_body(edit rng, entries))
     messages.push(entries.map(entry => entry.paragraph))
     reports.push(thread.trim(Message { author, heading: author, body: body.bytes }).utf8_lossy())
