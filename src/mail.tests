@@ -247,6 +247,23 @@ test "HTML is shown if the plain version is blank" {
   expect message.body == "<p>I will pay $500".bytes
 }
 
+fn text_part(kind: Str, text: Str) -> Text { "Content-Type: text/{kind}\n\n{text}" }
+
+fn multipart(kind: Str, boundary: Str, parts: [Text]) -> Text {
+  body = parts.map(part => "--{boundary}\n{part}\n").join("")
+  "Content-Type: multipart/{kind}; boundary={boundary}\n\n{body}--{boundary}--\n"
+}
+
+const html_note = "HTML is shown as it is, and its quotations aren't checked"
+
+test "HTML is shown in place of a blank plain version, though a footer is a part of its own" {
+  versions = [text_part("plain", ""), text_part("html", "<p>I can refund $80.</p>")]
+  footer = text_part("plain", "Sent through the marketplace.")
+  message = from_email(multipart("mixed", "a", [multipart("alternative", "b", versions), footer]))
+  expect message.body == "<p>I can refund $80.</p>\nSent through the marketplace.".bytes
+  expect message.notes == [html_note]
+}
+
 test "if any version of an e-mail has words, one is shown, and the plain one is preferred" {
   (plain, html) = (each("", " \r\n", "\u{a0}", "Yes"), each("", "<p>Yes"))
   var parts: List<(Str, Str)> = [("plain", plain), ("html", html)]
