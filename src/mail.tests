@@ -272,6 +272,57 @@ test "if any version of an e-mail has words, one is shown, and the plain one is 
   expect with_alternatives(parts).body.trim() == expected.bytes
 }
 
+// A part of an e-mail, and the words that a reader has to be shown of it.
+data Sample { mime: Text, words: List<Text> }
+
+// Each text is one word that says which kind it is. A plain version may be blank.
+fn sample(edit rng: random.Rng, name: Str) -> Sample {
+  plain = Sample { mime: text_part("plain", "plain-{name}"), words: ["plain-{name}"] }
+  if name.size == 4 or rng.below(4) == 0 { return plain }
+  if rng.below(2) == 0 {
+    parts = List.filled_by(1 + rng.below(3), i => sample(edit rng, "{name}{i}"))
+    return Sample {
+      mime: multipart("mixed", "{name}.", parts.map(part => part.mime)),
+      words: parts.flat_map(part => part.words),
+    }
+  }
+
+  blank = text_part("plain", ["", " \r\n\t", "\u{a0}", "\u{feff}\u{2003}"][rng.below(4)])
+    .replace("plain", "plain; charset=utf-8")
+  image = "Content-Type: image/png\n\nx"
+  var html = text_part("html", "html-{name}")
+  if rng.below(2) == 0 { html = multipart("related", "{name}r", [html, image]) }
+  first = match rng.below(3) {
+    0 => Sample { mime: blank, words: ["html-{name}"] }
+    1 => Sample {
+      mime: multipart("mixed", "{name}m", [blank, image, blank]),
+      words: ["html-{name}"],
+    }
+    else => sample(edit rng, "{name}0")
+  }
+
+  // The plain version is preferred, and the last version if neither is plain.
+  has_plain = first.words.any(word => word.starts_with("plain"))
+  may_swap = has_plain or first.words == ["html-{name}"]
+  var versions = [first.mime, html]
+  if may_swap and rng.below(2) == 0 { versions.reverse() }
+  Sample {
+    mime: multipart("alternative", "{name}.", versions),
+    words: if has_plain { first.words } else { ["html-{name}"] },
+  }
+}
+
+test "however parts are nested, each is shown in its plain version, or as HTML if that's blank" (
+  seed: u64,
+) {
+  var rng = random.new(seed)
+  email = sample(edit rng, "p")
+  message = from_email(email.mime)
+  expect message.body.utf8_lossy().words().map(word => "{word}") == email.words
+  expect message.notes.count(note => note == html_note)
+    == email.words.count(word => word.starts_with("html"))
+}
+
 // The reference to all of a message that has this From field.
 fn reference_to(sender: Str) -> Text {
   var trimmer = thread.Thread(16)
