@@ -59,7 +59,7 @@ None.
 - The oldest messages are forgotten first, each one whole. One whose own words don't fit in the store isn't remembered.
 - All the files of one run are one thread, in the order given. Dates aren't used to sort it.
 - A .txt file that has a UTF-16 byte order mark but isn't valid UTF-16 is left undecoded, with the line `+ the text's encoding is damaged or unknown`.
-- An e-mail's plain text is preferred, and isn't compared with its HTML. If it's missing or blank, the HTML is printed as it is, with a note.
+- An e-mail's plain text is preferred, and isn't compared with its HTML. Wherever a plain version is missing or blank, its HTML is printed in its place, as it is and with a note. Blank means that it has only Unicode's spaces and zero-width characters, such as a byte order mark.
 - A sender is the first mailbox in the From field, with up to 64 bytes of its name and 254 of its address. Unusual punctuation becomes a space in the name, and `?` in the address. A `+` line gives the whole field if that leaves something out.
 - In quoted words and their sources, a party's `[`, `]` and `\` are printed as `\[`, `\]` and `\\`. Typed lines keep theirs as they are.
 - Control characters, direction marks and bytes that aren't UTF-8 are printed as `\x1b` and the like. Blank space at the end of a message is dropped.

@@ -41,8 +41,8 @@ fn from_utf16(file: [u8]) -> Text? {
 pub fn from_email(email: [u8]) -> Message {
   (root, problems) = mime.parse(email, mime.Limits {})
   var notes = problems.map(problem => "text may be missing: {problem}")
-  var version = read_version(root, "text/plain")
-  if version.body.trim().is_empty() { version = read_version(root, "text/html") }
+  var version = read_version(root)
+  if version.has_blank_part { version = read_version(without_blank_versions(root)) }
   notes.extend(version.notes)
   for file in root.attachments() {
     notes.push("attachment: {file.headers.file_name() else file.headers.content_type()}")
@@ -60,12 +60,12 @@ pub fn from_email(email: [u8]) -> Message {
 }
 
 // An e-mail may have its text in several versions.
-data Version { body: List<u8>, notes: List<Text> }
+data Version { body: List<u8>, notes: List<Text>, has_blank_part: Bool }
 
-fn read_version(root: mime.Part, preferred_type: Str) -> Version {
-  var body = List<u8>(), notes = List<Text>()
-  for part in root.body_parts(preferred_type) {
-    if part.headers.content_type() == "text/html" {
+fn read_version(root: mime.Part) -> Version {
+  var body = List<u8>(), notes = List<Text>(), has_blank_part = false
+  for part in root.body_parts("text/plain") {
+    if is_html(part) {
       notes.push("HTML is shown as it is, and its quotations aren't checked")
     }
 
@@ -74,12 +74,40 @@ fn read_version(root: mime.Part, preferred_type: Str) -> Version {
       part.decoded_body_lossy()
     }
 
+    if text.utf8() is some(decoded) and decoded.is_blank() { has_blank_part = true }
     if not body.is_empty() { body.push('\n') }
     body.append(unflowed(part.headers, with_plain_spacing(text)))
   }
 
-  Version { body, notes }
+  Version { body, notes, has_blank_part }
 }
+
+// Wherever the version that would be shown is blank, this leaves only the one that replaces it.
+fn without_blank_versions(take part: mime.Part) -> mime.Part {
+  if part.headers.content_type() == "multipart/alternative"
+      and not has_words(part.body_parts("text/plain")) {
+    part.parts.reverse()
+    if part.parts.find_max_by(version => worth(version)) is some(best) {
+      part.parts = [part.parts.remove(best)]
+    }
+  }
+
+  for inner in take replace(edit part.parts, []) { part.parts.push(without_blank_versions(inner)) }
+  part
+}
+
+// Whether a version has any words, and whether it has HTML.
+fn worth(version: mime.Part) -> (Bool, Bool) {
+  parts = version.body_parts("text/html")
+  (
+    has_words(parts) or has_words(version.body_parts("text/plain")),
+    parts.any(part => is_html(part)),
+  )
+}
+
+fn has_words(parts: [mime.Part]) -> Bool { parts.any(part => not part.text_lossy().is_blank()) }
+
+fn is_html(part: mime.Part) -> Bool { part.headers.content_type() == "text/html" }
 
 fn unflowed(headers: mime.Headers, take text: List<u8>) -> List<u8> {
   if not has_parameter(headers, "format", "flowed") { return text }
