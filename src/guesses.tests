@@ -1,5 +1,6 @@
 // Tries changed quotations that several messages could be the source of.
-import ./helpers { on_copy, quoted, reply }
+import random
+import ./helpers { last_report, on_copy, quoted, reply }
 
 const signature = "Kind regards,\nAnn Smith"
 
@@ -31,4 +32,71 @@ test "nor beside a later message with the same signature" {
     "!   source: It cost [[$80]] new.",
     "= #1 Ann, 4 words: Kind regards, Ann Smith",
   ]
+}
+
+// The fewest words that have to be replaced, put in or left out to turn one text into another.
+fn words_apart(a: [Text], b: [Text]) -> Int {
+  var steps = List.filled_by(a.size + 1, i => List.filled_by(b.size + 1, j => i + j))
+  for i in 0..a.size {
+    for j in 0..b.size {
+      replaced = steps[i][j] + Int(a[i] != b[j])
+      steps[i + 1][j + 1] = min(replaced, 1 + min(steps[i][j + 1], steps[i + 1][j]))
+    }
+  }
+
+  steps[a.size][b.size]
+}
+
+const terms: List<List<Text>> = [
+  ["I can refund", "We will send you"],
+  ["$80", "$90", "$200", "at most $80"],
+  ["by", "before"],
+  ["Friday", "Monday", "next Friday"],
+  ["for the lamp", "for the lamp and its shade"],
+  ["today.", "then."],
+]
+
+fn offer(edit rng: random.Rng) -> Text {
+  terms.map(choices => choices[rng.below(choices.size)]).join(" ")
+}
+
+fn words_of(text: Str) -> List<Text> { text.words().map(word => "{word}") }
+
+test "of many like offers, a changed one is set beside one that's the fewest words from it" (
+  seed: u64,
+) {
+  var rng = random.new(seed)
+  ending = "\n\n{signature}\nLamps Ltd, London"
+  offers = List.filled_by(2 + rng.below(20), _ => offer(edit rng) + ending)
+  changed = words_of(offer(edit rng)).map(word => if word[0] == '$' { "$180" } else { word })
+  quotation = changed.join(" ") + ending
+  last = if rng.below(2) == 0 { quoted(quotation) } else { reply("No.", "Bob", "then", quotation) }
+
+  report = on_copy((offers + [last]).map(body => body[..]))
+  flag = report.first_where(line => line.starts_with("! differs")) else panic("it has no flag")
+  named = words_of(flag)[3].trim_prefix("#").to_int() else panic("a flag names a message")
+  distances = offers.map(text => words_apart(words_of(text), words_of(quotation)))
+  expect distances[named - 1] == distances.min()
+}
+
+test "a tie goes to the longest run of words, and then to the newest" {
+  (first, second) = ("We will refund $80 for the lamp today.", "We will refund $180 for the lamp.")
+  changed = quoted("We will refund $180 for the lamp then.")
+  expect last_report(["We will refund $180 for the lamp today.", first, changed])[0]
+    == "! differs from #1 Ann"
+  expect last_report([first, first.replace("$80", "$90"), changed])[0] == "! differs from #2 Bob"
+  expect last_report([second, first, changed])[0] == "! differs from #1 Ann"
+}
+
+test "words that a quotation left out of a sentence count too" {
+  longer = "I can refund $180 for the lamp and its postage by Friday."
+  expect last_report(["I can refund $80 by Friday.", longer, "> I can refund $180 by Friday."])[0]
+    == "! differs from #1 Ann"
+}
+
+test "a trimmed quotation isn't set beside a message that only has its signature" {
+  letter =
+    "The lamp is very dim.\n\n{"So is the room that it stands in. ".repeat(9)}\n\n{signature}"
+  trimmed = quoted("The lamp is very dim.\n\n{signature}")
+  expect last_report([letter, haggling[2], trimmed])[0] == "! differs from #1 Ann"
 }
