@@ -1,7 +1,7 @@
 # Notes
 
 ## Open questions
-None.
+- **Do whole sentences that a quotation leaves out count in full, when its source is chosen?** The ticket says to name the message from which it differs in the fewest words. Counted in full, a paragraph that's honestly trimmed would make any short message with the same signature nearer, and the quoted words would look invented. So each such omission counts as three words at most.
 
 ## Rules that must always hold
 1. Nothing is folded away unless the message that the reference names has exactly those words, in that order.
@@ -46,6 +46,7 @@ None.
 - An exact quotation is flagged as a changed one if its neighbor breaks off within 3 sentences and 300 bytes of nearly the same words. A `note:` line then says where its exact words are. "Nearly" allows changes of up to four words each, to any words with a digit and a third of the rest. The two have to share a word, or both begin with a number. Two list items have to share a word besides their markers, or both go on with a figure, which here doesn't take in another script's digits, "today" or a month such as "may". So "- EUR 90", quoted on its own from another list in place of "- USD 50", is only shown.
 - A quotation's neighbors are the nearest ones each way at its depth. If it fits neither, the nearest from its own message count too.
 - Where either of two such neighbors could be the changed one, both are flagged, unless one would differ only in lowercase words and the other in more, such as a digit. A number in lowercase words counts as any other word here. So if "Option 2:" is quoted above Option 1's "ninety dollars", the flag goes to "Option 2:", and the price is only shown.
+- A changed stretch is set beside the message that's the fewest words from it. Each word that's replaced, put in or left out of the sentences that it quotes counts as one. A tie goes to the longest run of shared words, and then as in the next rule. Deeper in a copy, it's set beside the message that's known to stand there.
 - Where several messages have the same words, a reference names one that was just being quoted, or else the newest, and says "(among others)". If that guess is wrong, an honest quotation may be flagged.
 - A lookup tries the 64 newest places with its fingerprint.
 - A quotation of one or two words is traced only if it's a whole paragraph, carries on from one of the 8 quotations before it, or is in the first 4 KiB of one of the last 8 messages. A first half that isn't close by is tried last, so that the second gets `~` and not `?`. List items of two words that a quotation sets apart with blank lines are traced in the same way.

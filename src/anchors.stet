@@ -193,8 +193,8 @@ fn longest_grown(tried: [Run], quote: [u8], in_quote: Span, source: [u8], in_sou
     .max_by(run => run.size())
 }
 
-// Grows an empty run both ways, within a part of each text.
-fn grown(seed: Run, quote: [u8], in_quote: Span, source: [u8], in_source: Span) -> Run? {
+// Grows a run both ways from its start, within a part of each text.
+pub fn grown(seed: Run, quote: [u8], in_quote: Span, source: [u8], in_source: Span) -> Run? {
   claim if result is some(run) {
     run.source == seed.source
       and run.matches(quote, source)

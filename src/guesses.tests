@@ -34,8 +34,23 @@ test "nor beside a later message with the same signature" {
   ]
 }
 
+test "nor beside a later reply to the same message, with the same signature and the same copy" {
+  ending = "\n\n{signature}\nLamps Ltd, 4 High Street, London. This mail is confidential."
+  question = "What did the lamp cost?"
+  [first, second] = ["It cost $80 new.", "Please send more."].map(
+    text => reply(text + ending, "Ann", "Monday", question)
+  ) else panic("there are two")
+  forged = each(first, "It cost $80 new.{ending}").replace("$80", "$180")
+  last: Text = each(quoted(forged), reply("Agreed.", "Bob", "Tuesday", forged))
+  expect on_copy([question, first, second, last])[..3] == [
+    "! differs from #2 Bob",
+    "!   quoted: It cost [[$180]] new.",
+    "!   source: It cost [[$80]] new.",
+  ]
+}
+
 // The fewest words that have to be replaced, put in or left out to turn one text into another.
-fn words_apart(a: [Text], b: [Text]) -> Int {
+fn fewest_changes(a: [Text], b: [Text]) -> Int {
   var steps = List.filled_by(a.size + 1, i => List.filled_by(b.size + 1, j => i + j))
   for i in 0..a.size {
     for j in 0..b.size {
@@ -75,7 +90,7 @@ test "of many like offers, a changed one is set beside one that's the fewest wor
   report = on_copy((offers + [last]).map(body => body[..]))
   flag = report.first_where(line => line.starts_with("! differs")) else panic("it has no flag")
   named = words_of(flag)[3].trim_prefix("#").to_int() else panic("a flag names a message")
-  distances = offers.map(text => words_apart(words_of(text), words_of(quotation)))
+  distances = offers.map(text => fewest_changes(words_of(text), words_of(quotation)))
   expect distances[named - 1] == distances.min()
 }
 

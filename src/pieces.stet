@@ -2,6 +2,7 @@
 import ./anchors { Anchor }
 import ./content { Unit, as_quoted, as_typed }
 import ./fragments
+import ./guesses
 import ./interruptions
 import ./lookalikes { Excerpt }
 import ./markers
@@ -117,8 +118,7 @@ pub fn of_message(store: Store, body: [u8], scan: Scan, trace: Trace = Trace {})
     match block {
       :typed(lines) =>
         pieces.append(of_typed(body[lines.start..lines.end], scan.copy_start - lines.start))
-      :quoted(span) =>
-        add_block(edit pieces, store, scan.quoted.text(), span, trace.regions, edit earlier)
+      :quoted(span) => add_block(edit pieces, store, scan.quoted.text(), span, trace, edit earlier)
     }
   }
 
@@ -147,7 +147,7 @@ fn add_block(
   store: Store,
   quoted: [u8],
   block: Span,
-  traced: [Passage],
+  trace: Trace,
   edit earlier: List<Run>,
 ) {
   from store, quoted
@@ -161,15 +161,16 @@ fn add_block(
   while start < block.end {
     invariant block.start <= start <= block.end
 
-    next = traced.partition_point(region => region.span.start < start)
-    if traced.get(next) is some(region) and region.span.start == start {
+    next = trace.regions.partition_point(region => region.span.start < start)
+    if trace.regions.get(next) is some(region) and region.span.start == start {
       quote = quoted[..block.end][start..region.span.end]
-      passage = regions.confirm(store, quote, region)
+      var passage = regions.confirm(store, quote, region)
+      if trace.guessed.has(start) { passage = guesses.nearest(store, quote, passage) }
       earlier.extend(passage.runs.last_items(1))
       pieces.append(of_passage(store, quote, passage))
       start += quote.size
     } else {
-      quote = quoted[start..min(traced.get(next)?.span.start else block.end, block.end)]
+      quote = quoted[start..min(trace.regions.get(next)?.span.start else block.end, block.end)]
       is_close = close_half(pieces, quote) is not none
       pieces.append(of_quotation(store, quote, edit earlier, is_close))
       start += quote.size
@@ -199,7 +200,8 @@ fn of_quotation(
       close_half(pieces, quote[found.span.start..]) is not none
     }
 
-    passage = fragments.traced(store, quote, found, earlier, is_close)
+    traced = fragments.traced(store, quote, found, earlier, is_close)
+    passage = guesses.nearest(store, quote, traced)
     earlier.extend(passage.runs.last_items(1))
     pieces.append(of_passage(store, quote, passage))
   }

@@ -13,7 +13,11 @@ import ./words { Span }
 
 // Both are by positions in `Scan.quoted`. A region is a passage that's to be compared with just its
 // own runs, and it's inside one block. If there are any levels, they replace the scan's.
-pub data Trace { regions: List<Passage> = [], levels: List<Level> = [] }
+pub data Trace {
+  regions: List<Passage> = [],
+  guessed: Set<Int> = Set(),  // Where each region starts whose source may be another message.
+  levels: List<Level> = [],
+}
 
 pub fn Trace.depth_at(self, scan: Scan, position: Int) -> Int {
   scanner.depth_at(if @levels.is_empty() { scan.levels } else { @levels }, position)
@@ -59,8 +63,15 @@ pub fn trace(store: Store, known: Outlines, scan: Scan) -> Trace {
     change = changes.get(
       changes.partition_point(at => at < span.start + Int(block_starts.has(span.start)))
     )
+    is_resumed = change is some(at) and at < span.end
+
+    // Two replies to one message have the same words from their signatures on.
+    if not is_resumed and inside.all(matched => matched.part.index == 0) and not inside.is_empty() {
+      found.guessed.add(span.start)
+    }
+
     if (is_exact and confirmed is not none)
-        or (change is some(at) and at < span.end)
+        or is_resumed
         or edges.cuts.has(span.start)
         or edges.cuts.has(span.end) {
       found.regions.push(Passage { span, runs: shared })
