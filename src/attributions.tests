@@ -1,5 +1,5 @@
 // Tries the "On … wrote:" lines that Apple Mail puts inside the `>` marks. Ann and Bob take turns.
-import ./helpers { on_copy, quoted }
+import ./helpers { added_in, flagged_in, last_report, on_copy, quoted, reply }
 
 const cracked = "The lamp arrived with a cracked shade. How much can you refund?"
 const to_ann = "On Jan 4, 2027, at 9:12 AM, Ann wrote:"
@@ -26,4 +26,87 @@ test "the line gets `?` by itself each time, and the words below it are checked 
   fourth = apple("This is what I offered.", to_bob, "I can refund $80.")
   expect on_copy([cracked, second, third, fourth])
     == unknown(to_bob) + ["= #2 Bob, 4 words: I can refund $80."]
+}
+
+test "the line hides no change at the start of the words below it" {
+  terms = "$80 is all that I can pay. I will not accept store credit. Let me know soon."
+  below = each(
+    terms.replace("$80", "$180"),
+    terms.replace("$80 ", ""),
+    "accept store credit.",
+    "Let me know soon.",
+    "$180",
+    "Never said by anyone.",
+  )
+
+  expect on_copy([terms, apple("No.", to_ann, below)])
+    == unknown(to_ann) + last_report([terms, quoted(below)])
+}
+
+test "a line that's an exact quotation folds, by itself or with the words below it" {
+  typed = "{to_ann}\n\nI can refund $80."
+  expect last_report([cracked, typed, quoted(typed)])
+    == ["= #2 Bob, 13 words: On Jan 4, 2027, at 9:12 AM, … I can refund $80."]
+  expect on_copy([cracked, typed, apple("Well?", to_ann, cracked)])
+    == ["= #2 Bob, 9 words: On Jan 4, 2027, at 9:12 AM, Ann wrote:"] + folded
+}
+
+test "a line that replaces a source's words is set beside them" {
+  (real, forged, flag) = each(
+    (to_ann, to_ann.replace("4,", "9,"), "On Jan [[9,]] 2027, at 9:12 AM, Ann wrote:"),
+    ("On Monday, Ann wrote:", "On Friday, Ann wrote:", "On [[Friday,]] Ann wrote:"),
+    (
+      "On Friday I will pay $80.",
+      "On Friday I will pay $180, I wrote:",
+      "On Friday I will pay [[$180, I wrote:]]",
+    ),
+  )
+
+  second = "{real}\n\nI can refund the postage."
+  expect flagged_in([cracked, second, quoted(second.replace(real, forged))]) == [flag]
+}
+
+test "a typed line above a quotation is flagged if it's changed, wherever its reply is" {
+  typed = "{to_ann}\n{quoted(cracked)}"
+  second: Text = each(typed, "{typed}\n\nI can refund $80.", "I can refund $80.\n\n{typed}")
+  expect flagged_in([cracked, second, quoted(second)]) == []
+  expect flagged_in([cracked, second, quoted(second.replace("Jan 4", "Jan 9"))])
+    == ["On Jan [[9,]] 2027, at 9:12 AM, Ann wrote:"]
+}
+
+test "a line above a deeper one isn't set beside another message's that's like it" {
+  (first, later) = ("{cracked}\n\n{to_ann.replace("Ann", "Cy")}", to_ann.replace("9:12", "9:40"))
+  second = "{quoted("{to_ann}\n\n{cracked}")}\n\nI can refund $80."
+  expect on_copy([first, second, apple("Agreed.", later, second)])[..4]
+    == unknown(later) + unknown(to_ann)
+}
+
+test "a line that's alone at its depth hides nothing that's left out or brought in around it" {
+  (offer, condition, ending) =
+    ("I will pay $80.", "That is only if you return it first.", "Let me know soon.")
+  (terms, other) = ("{offer} {condition} {ending}", "I doubt it. That is if I can find it.")
+  above = "> {offer}\n>> {to_ann}\n"
+  expect flagged_in([terms, other, "{above}> {condition}"]) == []
+  forged = each(ending, "That is if I can find it.")
+  expect last_report([terms, other, "{above}> {forged}"])[0].starts_with("! differs")
+}
+
+test "the line doesn't part the halves of a sentence, unless it's too long to see past" {
+  second = "> The lamp arrived with\nWhen?\n> %\n>\n> a cracked shade."
+  expect flagged_in([cracked, second.replace("%", to_ann)]) == []
+  expect flagged_in([cracked, second.replace("%", "On {"and on ".repeat(40)}wrote:")]).size == 2
+}
+
+test "the line doesn't get a footer flagged, however far down it is" {
+  footer = "This mail was scanned for viruses."
+  second = apple("I can refund $80.", to_ann, cracked)
+  third = reply("Too little.", "Bob", "Tuesday", second)
+  fourth = reply("Sorry.", "Ann", "Friday", "{third}\n\n{footer}")
+  expect added_in(on_copy([cracked, second, third, fourth])) == [footer]
+}
+
+test "other wording, and a paragraph that opens nothing, are checked as any words are" {
+  line = each("Am 4. Jan. schrieb Ann:", "Once Ann wrote:", "On Monday Ann rewrote:", "On it:")
+  expect flagged_in([cracked, apple("No.", line, cracked)])[0].starts_with("[[{line}]] The lamp")
+  expect flagged_in([cracked, quoted(cracked.replace(" How", "\n\n{to_ann}\n\nHow"))]).size == 1
 }

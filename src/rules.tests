@@ -929,3 +929,63 @@ test "a quotation may stop at a line's end just if a list item or a blank line i
     expect report[report.size - 1][0] == if is_edge { '=' } else { '~' }
   }
 }
+
+const attribution_start = "On Jan 4, 2027, at 9:12 AM,"
+
+// Puts an "On … wrote:" paragraph above each line that has more `>` than the last with any words,
+// and returns how many it put. The name in it is new each time.
+fn with_attributions(edit rng: random.Rng, body: Str) -> (Text, Int) {
+  var with_lines = "", count = 0, last_marks = 0
+  for line in body.lines() {
+    marks = line.count(">")
+    if not line.replace(">", "").is_blank() {
+      if marks > last_marks {
+        words = words_of(attribution_start) + novel_words(edit rng, 1) + ["wrote:"]
+        with_lines.add(wrapped(edit rng, [
+          Paragraph { depth: marks, words, has_blank_after: true },
+        ]))
+        count += 1
+      }
+
+      last_marks = marks
+    }
+
+    with_lines.add("{line}\n")
+  }
+
+  (with_lines, count)
+}
+
+fn without_references(report: [Text]) -> List<Text> {
+  report.filter(line => not line.starts_with("= "))
+}
+
+fn check_attributions(seed: u64) {
+  var rng = random.new(seed)
+  var messages = mixed_thread(edit rng)
+  if rng.below(2) == 0 { _ = pass_on_forged(edit rng, edit messages) }
+
+  // Someone has typed such a line too.
+  plain: List<Text> =
+    ["{attribution_start} Ann wrote:"] + messages.map(message => mixed_body(edit rng, message))
+  marked = plain.map(body => with_attributions(edit rng, body))
+
+  var rest = List<Text>(), count = 0
+  for line in last_report(marked.map(((body, _)) => body[..])) {
+    if line.starts_with("?   {attribution_start}") and words_of(line).size == 10 {
+      expect rest.pop() == "? matches nothing remembered"
+      count += 1
+    } else {
+      rest.push(line)
+    }
+  }
+
+  expect count == marked[marked.size - 1].1
+  expect without_references(rest) == without_references(last_report(plain.map(body => body[..])))
+}
+
+test "an \"On … wrote:\" line gets `?` by itself, and changes no other flag and no added line" (
+  seed: u64,
+) {
+  check_attributions(seed)
+}
