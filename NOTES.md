@@ -16,6 +16,8 @@
 10. A sentence isn't cut just because a wrapped line begins with a marker that nothing matches.
 11. A flag is shortened only if the message named after "as in" has that very flag, printed in full.
 12. A quotation that's been changed further gets a full flag of its own.
+13. An "On … wrote:" line never gets the honest words below it flagged, or hides a change to them.
+14. A blank plain version never hides an e-mail's text.
 
 ## Other rules
 - A transcript that's split at `From:` lines isn't read as a thread, since a party could type such a line and so forge a message.
@@ -34,6 +36,8 @@
 - A line beside a changed sentence is added only if that sentence still has its own words on that side. A line just after a `>` line isn't added if that stops in mid-sentence, or if it's only the wrapped rest of it.
 - Added lines are remembered as their sender's own words. When they're passed on, they fold into a reference to that message, and the text around them isn't flagged on their account. Leaving them out altogether isn't flagged.
 - Outlines of who wrote what in a copy are kept for 32 changes of speaker per KiB of the store, and the oldest are forgotten first. A message is lined up with at most five. Without its source's outline, a deeper copy has no footer.
+- An "On … wrote:" paragraph replaces a source's words if the next words at its depth come just after "wrote:" in their source, or just after three of the paragraph's words in a row. If nothing follows at its depth, it's compared like any other quotation. If it's alone at a deeper level, just where a passage leaves words out or brings others in, it's flagged with that passage.
+- Otherwise such a paragraph that gets `?` doesn't stop a copied message from being whole and unchanged. Between the halves of a sentence, it counts as one line of the reply, and its words count too.
 - A full stop ends a sentence only before a capital, and not after what may be an abbreviation, such as `Jan.`, `approx.` or `3.`. A blank line always ends one, and so does the start of a list item, as README.md defines it. A line end alone never does.
 - A list is found in its sender's own lines, added ones included, or in the first message's quotations. Flowed lines that are joined count as one. Markers match however far apart they are in a paragraph, but not across a change of depth, which includes a quotation between typed lines. Numbers go by their value, so `09.` matches `10.`.
 - Two halves are one interrupted sentence only if no other quoted words come between them, the reply between them has at most 10 lines and 80 words, and the cut isn't between two words that both have an ASCII digit. Otherwise each is reported as if the other weren't quoted. Each cut is judged alone.

@@ -1,4 +1,5 @@
 // Decides which lines of a copy its sender added. They're printed and remembered as typed lines.
+import ./attributions
 import ./headers
 import ./insertions { Lines }
 import ./layouts { Layout }
@@ -65,11 +66,20 @@ fn add_in_first_copy(
 // Adds the lines that are left once the copy has had all that's expected of it, word for word.
 fn add_at_end(edit layout: Layout, expected: Expected, body: [u8], scan: Scan) {
   if expected.parts.size < expected.segment_count { return }
-  var rest = expected.text[..], count = 0
+  var rest = expected.text[..], count = 0, skipped_end = 0
   while not rest.is_empty() {
     line = scan.copied.get(count) else return
     count += 1
-    if layout.added.has(line.in_body.start) { continue }
+    if layout.added.has(line.in_body.start) or line.words.end <= skipped_end { continue }
+
+    // An outline has no "On … wrote:" line that nobody typed.
+    if expected.starts_part(expected.text.size - rest.size)
+        and attributions.starting_at(scan.quoted.text(), line.words.start) is some(span)
+        and words.shared_start(scan.quoted.text()[span.start..span.end], rest) < span.size() {
+      skipped_end = span.end
+      continue
+    }
+
     text = scan.quoted.text()[line.words.start..line.words.end]
     if not words.are_same(text, rest.first_items(text.size)) { return }
     rest = rest[text.size..]

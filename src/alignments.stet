@@ -4,7 +4,7 @@ import ./near_matches
 import ./outlines { Expected, Outlines, Part }
 import ./runs { Run }
 import ./store { Store }
-import ./words
+import ./words { Span }
 
 // This bounds the time that one message takes.
 const max_quoted_outlines = 4
@@ -40,7 +40,40 @@ data Candidate { message: Int, is_guess: Bool }
 // into words that match somewhere else.
 pub data Alignment { matches: List<Match> = [], changes: List<Int> = [] }
 
-pub fn find(store: Store, known: Outlines, quote: [u8]) -> Alignment {
+// Lines the quoted words up as if some spans of them, in order, weren't there.
+pub fn find(store: Store, known: Outlines, quote: [u8], skipped: [Span]) -> Alignment {
+  if skipped.is_empty() { return of_all(store, known, quote) }
+  var rest = List<u8>(), kept = List<Kept>(), start = 0
+  for span in skipped + [Span { start: quote.size, end: quote.size }] {
+    kept.push(Kept { end: rest.size + span.start - start, shift: start - rest.size })
+    rest.extend(quote[start..span.start])
+    start = span.end
+  }
+
+  found = of_all(store, known, rest)
+  var matches = List<Match>()
+  for matched in found.matches {
+    var run = matched.run
+    while run.size() > 0 {
+      here = kept_at(kept, run.start)
+      end = min(run.end, here.end)
+      matches.push(Match { ..matched, run: run.with_bounds(run.start, end).shifted(here.shift) })
+      run = run.with_bounds(end, run.end)
+    }
+  }
+
+  Alignment { matches, changes: found.changes.map(at => at + kept_at(kept, at).shift) }
+}
+
+// The words between two skipped spans: where they end without those, and how much further on they
+// really are.
+data Kept { end: Int, shift: Int }
+
+fn kept_at(kept: [Kept], position: Int) -> Kept {
+  kept[kept.partition_point(stretch => stretch.end <= position)]
+}
+
+fn of_all(store: Store, known: Outlines, quote: [u8]) -> Alignment {
   plain = runs.find(store, quote)
   chosen = candidates(known, plain.map(run => store.source(run.source).message))
   if chosen.is_empty() { return Alignment {} }

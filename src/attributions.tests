@@ -46,7 +46,7 @@ test "the line hides no change at the start of the words below it" {
 test "a line that's an exact quotation folds, by itself or with the words below it" {
   typed = "{to_ann}\n\nI can refund $80."
   expect last_report([cracked, typed, quoted(typed)])
-    == ["= #2 Bob, 13 words: On Jan 4, 2027, at 9:12 AM, … I can refund $80."]
+    == ["= #2 Bob, 13 words: On Jan 4, 2027, at 9:12 AM, … can refund $80."]
   expect on_copy([cracked, typed, apple("Well?", to_ann, cracked)])
     == ["= #2 Bob, 9 words: On Jan 4, 2027, at 9:12 AM, Ann wrote:"] + folded
 }
@@ -84,10 +84,11 @@ test "a line above a deeper one isn't set beside another message's that's like i
 test "a line that's alone at its depth hides nothing that's left out or brought in around it" {
   (offer, condition, ending) =
     ("I will pay $80.", "That is only if you return it first.", "Let me know soon.")
-  (terms, other) = ("{offer} {condition} {ending}", "I doubt it. That is if I can find it.")
+  (terms, other) =
+    ("{offer} {condition} {ending}", "I doubt it. That is if I can find it again by the weekend.")
   above = "> {offer}\n>> {to_ann}\n"
   expect flagged_in([terms, other, "{above}> {condition}"]) == []
-  forged = each(ending, "That is if I can find it.")
+  forged = each(ending, "That is if I can find it again by the weekend.")
   expect last_report([terms, other, "{above}> {forged}"])[0].starts_with("! differs")
 }
 

@@ -1,12 +1,10 @@
 // Finds the items of lists. Only a source's own lines show where they are, so they're recorded in
 // its word text before that's remembered.
 import ./content { spaced }
-import ./words { Span }
+import ./words { Span, paragraph_ends }
 
 const max_size = "99.".size
 const dot_lead_byte: u8 = "•"[0]
-
-const paragraph_ends = ascii_set_where(c => c == words.paragraph_break or c == words.depth_change)
 
 type Marker = dash | star | dot | number(value: Int, punctuation: u8)
 

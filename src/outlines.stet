@@ -87,6 +87,7 @@ pub fn of(
     in_quoted = Span { start: quoted_size, end: quoted_size + piece.text().size }
     depth = trace.depth_at(scan, in_quoted.start)
     quoted_size = in_quoted.end
+    if message > 1 and piece.is_attribution() { continue }
     is_changed = piece is :compared(comparison) and not comparison.is_unchanged()
     if message > 1 and (is_changed or piece is :unmatched(_)) { outline.is_intact = false }
 
@@ -121,6 +122,10 @@ pub data Part { index: Size, start: Int, source: SourceId, span: Span, depth: In
 
 // The word text that an honest copy of a message has, as far as it's remembered.
 pub data Expected { text: List<u8> = [], parts: List<Part> = [], segment_count: Size }
+
+pub fn Expected.starts_part(self, position: Int) -> Bool {
+  @parts.get(@parts.partition_point(part => part.start < position))?.start == position
+}
 
 // A message may quote one source many times, so this stops at as much text as the store can hold.
 pub fn Outlines.expected(self, store: Store, outline: Outline) -> Expected {

@@ -1,5 +1,6 @@
 // Decides which parts of a message are folded away, and which are shown and against what source.
 import ./anchors { Anchor }
+import ./attributions
 import ./content { Unit, as_quoted, as_typed }
 import ./fragments
 import ./guesses
@@ -62,6 +63,11 @@ pub fn Piece.text(self) -> [u8] {
     :folded(fold) => fold.quoted
     :compared(comparison) => comparison.quoted
   }
+}
+
+// Whether it's an "On … wrote:" line that nobody typed.
+pub fn Piece.is_attribution(self) -> Bool {
+  self is :unmatched(text) and attributions.is_attribution(text)
 }
 
 // The source that a piece quotes, and the words there that it stands for.
@@ -351,7 +357,8 @@ spec fn differ_only_in_originals(a: [Piece], b: [Piece]) -> Bool {
   }
 }
 
-// Whether piece j resumes just where piece i stopped, after at most 10 lines, all of them typed.
+// Whether piece j resumes just where piece i stopped, after at most 10 lines, each of which is
+// typed or is an "On … wrote:" line that's flagged.
 spec fn are_close_halves(pieces: [Piece], i: Int, j: Int) -> Bool {
   0 <= i < j < pieces.size
     and pieces[i] is :compared(first)
@@ -362,8 +369,14 @@ spec fn are_close_halves(pieces: [Piece], i: Int, j: Int) -> Bool {
     and resumption.start == 0
     and resumption.source == stop.source
     and resumption.source_start == stop.source_start + stop.end - stop.start
-    and (every k in i + 1..j { pieces[k] is :typed(_) })
+    and (every k in i + 1..j { pieces[k] is :typed(_) or pieces[k].is_flagged_attribution() })
     and pieces[i + 1..j].flat_map(piece => piece.text()).count(byte => byte == '\n') <= 10
+}
+
+spec fn Piece.is_flagged_attribution(self) -> Bool {
+  self is :unmatched(text)
+    and text.starts_with("On ")
+    and text[..text.size - 1].ends_with(" wrote:")
 }
 
 // A reply that's typed in mid-sentence cuts the quotation in two. If the second half is close by,
@@ -414,7 +427,7 @@ fn interrupted_cuts(pieces: [Piece]) -> List<Cut> {
 
 // The last quoted piece, if it's a comparison and `next` is close enough to be its other half.
 fn close_half(pieces: [Piece], next: [u8]) -> Size? {
-  last = try pieces.find_last_where(piece => piece is not :typed(_))
+  last = try pieces.find_last_where(piece => piece is not :typed(_) and not piece.is_attribution())
   :compared(half) = pieces[last] else return none
   reply = pieces[last + 1..].flat_map(piece => piece.text())
   if interruptions.is_fair(half.quoted, reply, next) { last } else { none }

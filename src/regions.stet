@@ -2,6 +2,7 @@
 // side of such a cut is only checked against the words that belong there. So whatever was changed
 // beside it is flagged, even if it was changed into something that the thread has elsewhere.
 import ./alignments { Alignment, Match }
+import ./attributions
 import ./markers
 import ./outlines { Outlines }
 import ./passages { Passage }
@@ -26,17 +27,38 @@ pub fn Trace.depth_at(self, scan: Scan, position: Int) -> Int {
 // The positions at which one speaker's words may end.
 data Edges {
   visible: List<Int>,           // A block or a depth ends at each of these.
+  skipped_ends: Map<Int, Int>,  // Where each span that wasn't lined up ends, by its start.
   cuts: Set<Int> = Set(),       // Only an outline shows these.
   confirmed: Set<Int> = Set(),  // Where each match starts that meets an edge as its outline does.
 }
 
 pub fn trace(store: Store, known: Outlines, scan: Scan) -> Trace {
+  apart = attributions.find(store, scan)
+  var found = by_outlines(store, known, scan, apart)
+  found.regions.retain(region => not overlaps(apart, region.span))
+  found.regions = (found.regions + apart).sorted_by(region => region.span.start)
+  found.guessed.extend(apart.map(region => region.span.start))
+  found
+}
+
+fn overlaps(regions: [Passage], span: Span) -> Bool {
+  next = regions.get(regions.partition_point(region => region.span.end <= span.start))
+  next is some(region) and region.span.start < span.end
+}
+
+// `apart` has the passages that are checked by themselves, whatever an outline says.
+fn by_outlines(store: Store, known: Outlines, scan: Scan, apart: [Passage]) -> Trace {
   if known.latest == 0 { return Trace {} }
   quote = scan.quoted.text()
-  Alignment { matches, changes } = alignments.find(store, known, quote)
+  skipped = apart.filter(region => region.runs.is_empty()).map(region => region.span)
+  Alignment { matches, changes } = alignments.find(store, known, quote, skipped)
   if matches.is_empty() { return Trace {} }
 
-  var edges = Edges { visible: visible_edges(scan, matches) }
+  var edges = Edges {
+    visible: visible_edges(scan, matches, apart),
+    skipped_ends: Map.of(skipped, span => (span.start, span.end)),
+  }
+
   for i in 0..=matches.size {
     edges.add_gap(store, quote, matches.get(i - 1), matches.get(i))
   }
@@ -100,8 +122,8 @@ fn Trace.levels_over(self, scan: Scan) -> List<Level> {
 }
 
 // In order. A change of depth in the middle of a match is only careless rewrapping.
-fn visible_edges(scan: Scan, matches: [Match]) -> List<Int> {
-  var edges = List<Int>()
+fn visible_edges(scan: Scan, matches: [Match], apart: [Passage]) -> List<Int> {
+  var edges = apart.flat_map(region => [region.span.start, region.span.end])
   for block in scan.blocks {
     if block is :quoted(span) { edges.extend([span.start, span.end]) }
   }
@@ -127,12 +149,18 @@ fn Edges.cut(edit self, at: Int) -> ignorable Bool {
 
 // Looks between two neighboring matches. At each end of the quoted words, one of them is missing.
 fn Edges.add_gap(edit self, store: Store, quote: [u8], before: Match?, after: Match?) {
-  gap = Span { start: before?.run.end else 0, end: after?.run.start else quote.size }
+  var gap = Span { start: before?.run.end else 0, end: after?.run.start else quote.size }
+  while @skipped_ends.get(gap.start) is some(end) { gap.start = end }
   if (before, after) is (some(first), some(second)) and follows(first, second, gap) {
     @confirmed.extend([first.run.start, second.run.start])
 
-    // Words that were put between two speakers count as a change to one of them.
-    if not @is_visible_in(gap) {
+    // Words that were put between two speakers count as a change to one of them, unless they only
+    // introduce the second, whose marks have been lost.
+    if second.part.depth > first.part.depth
+        and attributions.is_attribution(quote[gap.start..gap.end]) {
+      @cut(gap.start)
+      @cut(gap.end)
+    } else if not @is_visible_in(gap) {
       @cut(if starts_sentence_after(store, quote, first.run) { gap.start } else { gap.end })
     }
 

@@ -989,3 +989,5 @@ test "an \"On … wrote:\" line gets `?` by itself, and changes no other flag an
 ) {
   check_attributions(seed)
 }
+
+test "such lines once changed the flags on a short answer beside them" { check_attributions(739) }

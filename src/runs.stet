@@ -32,6 +32,11 @@ pub fn Run.with_bounds(self, start: Int, end: Int) -> Run {
   Run { ..self, start, end, source_start: @in_source(start) }
 }
 
+// The same words, where the quotation has `size` more bytes before them.
+pub fn Run.shifted(self, size: Int) -> Run {
+  Run { ..self, start: @start + size, end: @end + size }
+}
+
 // Whether the run says what's so, of a quotation and of its source's text.
 pub spec fn Run.matches(self, quote: [u8], text: [u8]) -> Bool {
   words.matches(quote, @start, @end, text, @source_start)

@@ -26,6 +26,7 @@ pub data Scan {
   typed: WordWriter,
   quoted: WordWriter,
   levels: List<Level> = [],
+  openings: List<Size> = [],  // The first word of each quotation, and of each deeper level.
   copied: List<CopiedLine> = [],
   // The position of each line that has a marker, in `typed` and in `quoted`.
   typed_markers: List<Size> = [],
@@ -207,7 +208,7 @@ pub simd fn scan(body: [u8], layout: Layout = Layout {}) -> Scan {
     copy_start: layout.headers.first()?.end else body.size,
   }
 
-  var at: Size = 0, last_word_depth = 0
+  var at: Size = 0, last_word_depth = 0, least_depth = 0
   spec var done: List<content.Line> = []
   while at < body.size {
     invariant at <= body.size and done + lines_from(body, layout, at) == lines_from(body, layout, 0)
@@ -224,6 +225,8 @@ pub simd fn scan(body: [u8], layout: Layout = Layout {}) -> Scan {
     is_blank = first_word == body.size or body[first_word] == '\n'
     found.mark_before_line(depth, is_blank, last_word_depth)
     if not is_blank { last_word_depth = depth }
+    if not is_blank and depth > least_depth { found.openings.push(quoted_start) }
+    least_depth = if is_blank { min(least_depth, depth) } else { depth }
 
     spec before = found
     block: Block = if depth == 0 {

@@ -10,6 +10,8 @@ pub const paragraph_break: u8 = '\n'
 pub const depth_change: u8 = '\t'  // The next word has a different number of `>` before it.
 pub const marker_end: u8 = 0x0c    // A space after a list item's marker. Only a source has these.
 
+pub const paragraph_ends = ascii_set_where(c => c == paragraph_break or c == depth_change)
+
 // The bytes from `start` up to, but not including, `end`.
 pub data Span { start: Int, end: Int }
 

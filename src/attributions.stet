@@ -1,0 +1,139 @@
+// Sets apart the "On … wrote:" paragraphs that Apple Mail puts inside the `>` marks. Nobody typed
+// those, so they say nothing about the words below them.
+import ./anchors { Anchor }
+import ./passages { Passage }
+import ./runs { Run }
+import ./scanner { Scan }
+import ./store { Store }
+import ./words { Span, paragraph_ends }
+
+const last_word = "wrote:"
+
+// This much of the words below a paragraph is enough to find their source.
+const traced_size = 1000
+
+// Whether word text is one paragraph with that wording.
+pub fn is_attribution(text: [u8]) -> Bool {
+  claim if result {
+    text.starts_with("On ") and text[..text.size - 1].ends_with(" wrote:")
+  }
+
+  text.starts_with("On ")
+    and text[..text.size - 1].ends_with(" wrote:")
+    and text[..text.size - 1].find_in(paragraph_ends) is none
+}
+
+// The paragraph that starts at a position of the quoted words, if it has that wording.
+pub fn starting_at(quoted: [u8], start: Int) -> Span? {
+  if not quoted[start..].starts_with("On ") { return none }
+  end = start + 1 + try quoted[start..].find_in(paragraph_ends)
+  if is_attribution(quoted[start..end]) { Span { start, end } } else { none }
+}
+
+// The passages that are to be checked by themselves, in order. One that has no runs gets `?`.
+pub fn find(store: Store, scan: Scan) -> List<Passage> {
+  quoted = scan.quoted.text()
+  if scan.openings.all(start => starting_at(quoted, start) is none) { return [] }
+  var starts_by_depth = Map<Int, List<Int>>()
+  for level in scan.levels {
+    starts_by_depth.get_or_insert(level.depth, []).push(level.start)
+  }
+
+  blocks = scan.blocks.filter_map(block => if block is :quoted(span) { span } else { none })
+
+  var found = List<Passage>()
+  for opening in scan.openings {
+    var start = opening
+
+    // Once a paragraph is set apart, the next one opens the quotation.
+    while start >= (found.last()?.span.end else 0) and starting_at(quoted, start) is some(line) {
+      depth = scanner.depth_at(scan.levels, start)
+      next = if scanner.depth_at(scan.levels, line.end) == depth {
+        line.end
+      } else {
+        starts = starts_by_depth[depth][..]
+        starts.get(starts.partition_point(at => at < line.end)) else quoted.size
+      }
+
+      below = stretch_from(quoted, next, min(next + traced_size, block_at(blocks, next).end))
+      shared = runs_to_check(store, quoted, line, below) else break
+      var around = block_at(blocks, start)
+      around.start = max(around.start, found.last()?.span.end else 0)
+      found.push(splice_around(store, scan, line, around) else Passage { span: line, runs: shared })
+      if not shared.is_empty() { break }
+      start = line.end
+    }
+  }
+
+  found
+}
+
+fn block_at(blocks: [Span], position: Int) -> Span {
+  blocks[blocks.partition_point(block => block.start <= position) - 1]
+}
+
+// The whole words from `start` up to `limit`, or to the next change of depth.
+fn stretch_from(quoted: [u8], start: Int, limit: Int) -> Span {
+  size = quoted[start..limit].find(words.depth_change)
+  Span {
+    start,
+    end: if size is some(at) { start + at + 1 } else { words.start_of_word(quoted, limit) },
+  }
+}
+
+// The runs of a paragraph that's an exact quotation or replaces a source's words, and otherwise no
+// runs. Returns none if it's to be checked along with the words around it. `below` is the next
+// words at its depth, which show what a source has in its place.
+fn runs_to_check(store: Store, quoted: [u8], line: Span, below: Span) -> List<Run>? {
+  own = runs_in(store, quoted, line)
+  is_exact = own.any(run => run.size() == line.size())
+  is_alone = below.size() == 0 or below.start != line.end
+  if is_exact and is_alone { return none }
+  if below.size() == 0 { return own }
+
+  text = concat([quoted[line.start..line.end], quoted[below.start..below.end]])
+  (joint, found) = (line.size(), runs.find(store, text))
+  later = found.filter(run => run.end > joint)
+  next = (later.last_where(run => run.start <= joint) else later.first())
+    else return if is_exact { none } else { [] }
+
+  // What the source has in the place of the paragraph, and of any changed words just below it.
+  changed_size = max(next.start - joint, 0)
+  resumption = next.in_source(joint + changed_size)
+  replaced = store.source(next.source).text[..resumption]
+  has_last_word = replaced.last_items(last_word.size + 1 + 2 * changed_size).contains(last_word)
+  is_firm = not anchors.may_be_chance([Anchor { run: next, foldable: none }], next.end)
+  if has_last_word and not is_alone and (is_exact or is_firm) { return none }
+
+  is_like_source = found.any(
+    run => run.source == next.source
+      and run.start < joint
+      and resumption - joint - changed_size < run.source_end() <= resumption
+  )
+  if is_exact or has_last_word or is_like_source { own } else { [] }
+}
+
+fn runs_in(store: Store, quoted: [u8], span: Span) -> List<Run> {
+  runs.find(store, quoted[span.start..span.end]).map(run => run.shifted(span.start))
+}
+
+// A paragraph that's alone at its depth mustn't cut a passage in two just where words were left out
+// or brought in. This returns such a passage whole, so that the paragraph is one of its
+// differences.
+fn splice_around(store: Store, scan: Scan, line: Span, block: Span) -> Passage? {
+  if line.start == block.start or line.end == block.end { return none }
+  depths = [line.start - 1, line.start, line.end].map(at => scanner.depth_at(scan.levels, at))
+  if depths[0] != depths[2] or depths[0] == depths[1] { return none }
+
+  quoted = scan.quoted.text()
+  change = quoted[block.start..line.start - 1].find_last(words.depth_change)
+  start = block.start + (change.map(at => at + 1) else 0)
+  below = stretch_from(quoted, line.end, block.end)
+  text = concat([quoted[start..line.start - 1], "\n", quoted[below.start..below.end]])
+  joint = line.start - start
+  passage =
+    try passages.split(store, text).first_where(part => part.span.start < joint < part.span.end)
+  if passage.runs.count(run => run.start <= joint <= run.end) < 2 { return none }
+  span = Span { start: start + passage.span.start, end: start + passage.span.end + line.size() }
+  Passage { span, runs: runs_in(store, quoted, span) }
+}
