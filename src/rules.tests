@@ -742,20 +742,27 @@ test "a changed figure in a copy or an added line is flagged, however often it's
   expect mixed_fates(edit rng, messages).1[changed] == :flagged
 }
 
+// Changes a quoted figure. Returns which paragraph it's in, and which of its words it is.
+fn change_figure(edit rng: random.Rng, edit message: [Entry]) -> (Int, Int) {
+  places = List
+    .filled_by(message.size, i => i)
+    .filter(
+      i => message[i].paragraph.depth > 0
+        and message[i].paragraph.words.any(word => figures.has(word))
+    )
+  index = places[rng.below(places.size)]
+  edit words = message[index].paragraph.words
+  at = words.find_where(word => figures.has(word)) else panic("it has a figure")
+  words[at] = pick(edit rng, figures.filter(figure => figure != words[at]))
+  (index, at)
+}
+
 // Adds a reply that changes a figure, and maybe some that pass it on. Returns which word of the
 // last message that figure is.
 fn pass_on_forged(edit rng: random.Rng, edit messages: List<List<Entry>>) -> Int {
   var forged = mixed_reply(edit rng, messages[messages.size - 1], adds_lines: false)
-  places = List
-    .filled_by(forged.size, i => i)
-    .filter(
-      i => forged[i].paragraph.depth > 0
-        and forged[i].paragraph.words.any(word => figures.has(word))
-    )
-  edit words = forged[places[rng.below(places.size)]].paragraph.words
-  at = words.find_where(word => figures.has(word)) else panic("it has a figure")
-  words[at] = pick(edit rng, figures.filter(figure => figure != words[at]))
-  changed = copy words
+  (forged_index, at) = change_figure(edit rng, edit forged)
+  changed = copy forged[forged_index].paragraph.words
   messages.push(forged)
   for _ in 0..rng.below(3) {
     messages.push(mixed_reply(edit rng, messages[messages.size - 1], adds_lines: false))
@@ -991,3 +998,86 @@ test "an \"On … wrote:\" line gets `?` by itself, and changes no other flag an
 }
 
 test "such lines once changed the flags on a short answer beside them" { check_attributions(739) }
+
+type Damage = kept | lost | wrapped
+
+// Takes the marks from a copy's lines, or wraps those lines and leaves the rest with none.
+fn damaged(edit rng: random.Rng, body: Str, damage: Damage) -> Text {
+  var changed = "", is_in_copy = false
+  for line in body.lines() {
+    if line.starts_with("Subject:") { is_in_copy = true }
+    text = line.trim_start_chars(ascii_set("> "))
+    words = words_of(text)
+    if not is_in_copy or damage == :kept or text == line {
+      changed.add("{line}\n")
+    } else if damage == :lost {
+      changed.add("{text}\n")
+    } else {
+      cut = min(1 + rng.below(8), words.size)
+      changed.add("{line[..line.size - text.size]}{words[..cut].join(" ")}\n")
+      if cut < words.size { changed.add("{words[cut..].join(" ")}\n") }
+    }
+  }
+
+  changed
+}
+
+// A thread whose last message is a copy. Each answer in that has words of its own, or nothing could
+// tell it from a quoted line beside it that says the same.
+fn thread_with_copy(edit rng: random.Rng) -> List<List<Entry>> {
+  var messages = mixed_thread(edit rng)
+  loop {
+    var last = mixed_reply(edit rng, messages[messages.size - 1], adds_lines: true)
+    if last[1].paragraph.depth > 0 { continue }
+    for edit entry in last {
+      if entry.is_added {
+        entry.paragraph.words.insert(0, "Z" + novel_words(edit rng, 1)[0])
+      }
+    }
+
+    return messages + [last]
+  }
+}
+
+fn check_honest_marks(seed: u64) {
+  var rng = random.new(seed)
+  messages = thread_with_copy(edit rng)
+  bodies = messages.map(message => mixed_body(edit rng, message))
+  (expected, found) = fates_in(bodies, messages)
+  expect_honest(expected, found, messages)
+  for _ in 0..3 {
+    var changed = copy bodies
+    for edit body in changed { body = damaged(edit rng, body, Damage.all[rng.below(3)]) }
+    expect fates_in(changed, messages).0 == expected
+  }
+}
+
+test "an honest copy gets the same report, whatever became of its marks or of earlier copies'" (
+  seed: u64,
+) {
+  check_honest_marks(seed)
+}
+
+fn check_forged_marks(seed: u64) {
+  var rng = random.new(seed)
+  var messages = thread_with_copy(edit rng)
+  edit last = messages[messages.size - 1]
+  if rng.below(2) == 0 { last.retain(entry => not entry.is_added) }
+  (index, at) = change_figure(edit rng, edit last)
+  changed = last[..index].sum(entry => entry.paragraph.words.size) + at
+  var bodies = messages.map(message => mixed_body(edit rng, message))
+  (expected, _) = fates_in(bodies, messages)
+
+  kept = copy bodies[bodies.size - 1]
+  for damage in Damage.all {
+    bodies[bodies.size - 1] = damaged(edit rng, kept, damage)
+    (report, found) = fates_in(bodies, messages)
+    expect found[changed] == :flagged and report == expected
+  }
+}
+
+test "a changed figure in a copy is flagged in the same way, whatever became of its marks" (
+  seed: u64,
+) {
+  check_forged_marks(seed)
+}
