@@ -88,7 +88,7 @@ fn add_at_end(edit layout: Layout, expected: Expected, body: [u8], scan: Scan) {
   left = scan.copied[count..]
   if left.first() is some(first) {
     has_header = layout.headers.any(header => header.end > first.in_body.start)
-    if has_header or left.any(line => line.has_mark) { return }
+    if has_header or left.any(line => line.has_mark()) { return }
     layout.add(body, Span { ..first.in_body, end: body.size })
   }
 
@@ -101,7 +101,7 @@ data OwnLine { in_body: Span, words: Span, quotations_above: Size, interrupts_qu
 // Copying may wrap a long `>` line, and leave the rest of it with no `>`.
 fn unquoted_lines(store: Store, quoted: [u8], lines: [CopiedLine]) -> List<OwnLine> {
   start = lines.first()?.words.start else return []
-  found: List<Run> = if lines.any(line => line.has_mark) {
+  found: List<Run> = if lines.any(line => line.has_mark()) {
     runs.find(store, quoted[start..lines[lines.size - 1].words.end])
   } else {
     []
@@ -114,7 +114,7 @@ fn unquoted_lines(store: Store, quoted: [u8], lines: [CopiedLine]) -> List<OwnLi
     is_wrapped_rest = run is some(above)
       and lines[i - 1].in_body.end == line.in_body.start
       and carries_on(store, above, Span { start: at, end: line.words.end - start })
-    follows_quotation = line.has_mark or is_wrapped_rest
+    follows_quotation = line.has_mark() or is_wrapped_rest
     if follows_quotation {
       quotations_above += 1
       continue

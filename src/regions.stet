@@ -225,7 +225,7 @@ fn runs_in(span: Span, matches: [Match]) -> List<Run> {
 fn own_runs_in_copy(scan: Scan, span: Span, matches: [Match]) -> List<Run>? {
   first = scan.copied.partition_point(line => line.words.end <= span.start)
   lines = scan.copied[first..scan.copied.partition_point(line => line.words.start < span.end)]
-  if lines.is_empty() or lines.any(line => line.has_mark) { return none }
+  if lines.is_empty() or lines.any(line => line.has_mark()) { return none }
   depth = scanner.depth_at(scan.levels, span.start)
   own = matches.filter(matched => is_sure(matched) and matched.part.depth + 1 == depth)
   shared = runs_in(span, own)

@@ -19,7 +19,9 @@ pub type Block =
 pub data Level { start: Size, depth: Int }
 
 // A line of a copy that isn't blank, by its place in the body and in `Scan.quoted`.
-pub data CopiedLine { in_body: Span, words: Span, has_mark: Bool }
+pub data CopiedLine { in_body: Span, words: Span, marks: Int }
+
+pub fn CopiedLine.has_mark(self) -> Bool { @marks > 0 }
 
 pub data Scan {
   blocks: List<Block>,
@@ -36,6 +38,19 @@ pub data Scan {
 
 pub fn depth_at(levels: [Level], position: Int) -> Int {
   levels[levels.partition_point(level => level.start <= position) - 1].depth
+}
+
+// The levels by `>` marks alone, whatever a copy's headers add.
+pub fn Scan.mark_levels(self) -> List<Level> {
+  copy_start = @copied.first()?.words.start else @quoted.size
+  var found = copy @levels[..@levels.partition_point(level => level.start < copy_start)]
+  for line in @copied {
+    if found.last()?.depth != line.marks {
+      found.push(Level { start: line.words.start, depth: line.marks })
+    }
+  }
+
+  found
 }
 
 pub spec fn content_of(blocks: [Block], body: [u8], quoted: [u8]) -> [Unit] {
@@ -250,7 +265,7 @@ pub simd fn scan(body: [u8], layout: Layout = Layout {}) -> Scan {
       found.copied.push(CopiedLine {
         in_body: Span { start: line_start, end: at },
         words: Span { start: quoted_start, end: found.quoted.size },
-        has_mark: marks > 0,
+        marks,
       })
     }
 

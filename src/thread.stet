@@ -1,5 +1,5 @@
 // Trims a thread one message at a time. All that's kept between messages is the store, the
-// outlines that point into it, and the latest flags.
+// outlines that point into it, and the latest transcripts and flags.
 import ./additions
 import ./content
 import ./flags { Flags }
@@ -13,6 +13,7 @@ import ./regions
 import ./report
 import ./scanner
 import ./store { Entry, Kibibytes, Source, Store }
+import ./transcripts { Transcripts }
 import ./wording
 import ./words
 
@@ -26,6 +27,7 @@ pub data Message {
 pub type Thread {
   store: Store,
   outlines: Outlines,
+  transcripts: Transcripts,
   flags: Flags,
   message_count: Size = 0,
   history: ProofOnly<List<Message>> = proof_only([]),
@@ -48,7 +50,12 @@ spec fn is_from(history: [Message], layouts: [Layout], entry: Entry) -> Bool {
 }
 
 pub fn Thread.new(store_size: Kibibytes) -> Thread {
-  Thread { store: Store(store_size), outlines: Outlines(store_size), flags: Flags(store_size) }
+  Thread {
+    store: Store(store_size),
+    outlines: Outlines(store_size),
+    transcripts: Transcripts(store_size),
+    flags: Flags(store_size),
+  }
 }
 
 // Returns what to print for the thread's next message.
@@ -101,9 +108,14 @@ pub fn Thread.trim(edit self, message: Message) -> List<u8> {
     @outlines.remember(outlines.of(@message_count, @store, layout, scan, traced, found))
   }
 
-  // Quoted words aren't remembered, or a misquotation would pass as soon as it was quoted again.
-  // The first message's are, since they can't be a changed copy of anything in the thread.
   own_text = markers.with_items(scan.typed.text(), scan.typed_markers)
+  if transcripts.of(@message_count, scan, own_text, found) is some(transcript) {
+    @transcripts.remember(transcript)
+  }
+
+  // Quoted words aren't remembered as a source, or a misquotation would pass as soon as it was
+  // quoted again. The first message's are, since they can't be a changed copy of anything in the
+  // thread.
   typed = Source { message: @message_count, author: message.author, text: own_text }
   if @message_count == 1 {
     quoted = markers.with_items(scan.quoted.text(), scan.quoted_markers)
