@@ -17,7 +17,8 @@
 11. A flag is shortened only if the message named after "as in" has that very flag, printed in full.
 12. A quotation that's been changed further gets a full flag of its own.
 13. An "On … wrote:" line never gets the honest words below it flagged, or hides a change to them.
-14. A blank plain version never hides an e-mail's text.
+14. A changed price or date in a copy is shown in full and flagged, whatever became of the copy's `>` marks.
+15. A blank plain version never hides an e-mail's text.
 
 ## Other rules
 - A transcript that's split at `From:` lines isn't read as a thread, since a party could type such a line and so forge a message.
@@ -29,6 +30,9 @@
 - A line like ` >$50` stays typed even just after a wrapped line of a pasted quotation. The part above it gets `~` if that ends in mid-sentence.
 - A header starts at a line that begins with `From:`, and runs through the next blank line or to the message's end. It needs a line that begins with `Sent:` or `Date:`, and one with `Subject:`. Any of them may be indented, and none has a `>`.
 - A message's first header is its sender's own text. All that's below it is a copy, which is quoted one level deeper, and one more below each further header. What a header says never decides who is credited.
+- A copied line with no `>` gets back the marks that its words had in the message that's copied. A header that gets any is no longer a header. A line that runs two speakers' words together goes by its middle.
+- A copy is of a message that had marks, and not just of one that it quoted, if it has over half of that message's own words, or 40 bytes of them that aren't just its last lines. Changed lines count if they're like those words, which means that about two thirds of their words are there, and any figure is like any other.
+- A line that isn't like the quoted words that are missing at its place is added only if it starts a sentence, and a changed line beside it accounts for those words. It's also added if the quotation beside it still has its marks, unless it's just below a `>` line, or both it and the missing words have a figure.
 - Whole lines with no `>` are added lines if they're in the first copy, at an edge of its source's sentences, with none of the source's words missing there. So are those at the message's end, if every message that's copied above is whole and unchanged, with the lines that it added. A copy with no known source has none.
 - A copied message isn't whole and unchanged if a `>` quotation in it gets `!` or `?`, or if anyone trimmed or changed a copy in it, however far back. Each footer below such a deeper copy is flagged, in every reply that passes it on.
 - The first copy runs to the next header that has no `>`, or to the end of its source's own header if that was rewrapped out of shape.

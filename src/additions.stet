@@ -3,24 +3,33 @@ import ./attributions
 import ./headers
 import ./insertions { Lines }
 import ./layouts { Layout }
+import ./marks
 import ./originals { Original }
 import ./outlines { Expected, Outlines }
 import ./runs { Run }
 import ./scanner { CopiedLine, Scan }
 import ./sentences
 import ./store { Store }
+import ./transcripts { Transcripts }
 import ./words { Span }
 
-pub fn layout_of(store: Store, known: Outlines, body: [u8]) -> Layout {
+pub fn layout_of(store: Store, known: Outlines, recent: Transcripts, body: [u8]) -> Layout {
   claim result.headers == headers.find(body)
 
-  var layout = Layout { headers: headers.find(body) }
+  var layout = Layout(headers.find(body))
   if layout.headers.is_empty() { return layout }
-  scan = scanner.scan(body, layout)
-  original = add_in_first_copy(edit layout, store, known, body, scan) else return layout
+  var scan = scanner.scan(body, layout)
+  var found = add_in_first_copy(edit layout, store, known, body, scan)
+  if marks.find_loss(store, recent, scan, layout, found) is some(loss) {
+    layout = Layout(layout.headers, loss.marks)
+    scan = scanner.scan(body, layout)
+    found = add_in_first_copy(edit layout, store, known, body, scan, loss.message)
+  }
+
+  original = found else return layout
   if not original.fit.is_whole { return layout }
   if original.head_size is none {
-    layout.is_faithful = layout.headers.size == 1
+    layout.is_faithful = layout.deeper.is_empty()
     return layout
   }
 
@@ -39,9 +48,10 @@ fn add_in_first_copy(
   known: Outlines,
   body: [u8],
   scan: Scan,
+  copied_message: Int? = none,
 ) -> Original? {
   // The next header is read with the first copy, since it's the end of the same message's text.
-  next_header = layout.headers.get(1) else Span { start: body.size, end: body.size }
+  next_header = layout.deeper.first() else Span { start: body.size, end: body.size }
   count = scan.copied.partition_point(line => line.in_body.start < next_header.end)
   own = unquoted_lines(store, scan.quoted.text(), scan.copied[..count])
   var text = Lines {}
@@ -49,7 +59,7 @@ fn add_in_first_copy(
     text.add(scan.quoted.text()[line.words.start..line.words.end])
   }
 
-  original = try originals.find(store, known, text)
+  original = try originals.find(store, known, text, copied_message)
   for insertion in original.fit.insertions {
     if original.is_below_header(insertion) { break }
     inserted = own[text.index_at(insertion.span.start)..text.index_at(insertion.span.end)]
@@ -80,14 +90,14 @@ fn add_at_end(edit layout: Layout, expected: Expected, body: [u8], scan: Scan) {
       continue
     }
 
-    text = scan.quoted.text()[line.words.start..line.words.end]
+    text = scan.words_of(line)
     if not words.are_same(text, rest.first_items(text.size)) { return }
     rest = rest[text.size..]
   }
 
   left = scan.copied[count..]
   if left.first() is some(first) {
-    has_header = layout.headers.any(header => header.end > first.in_body.start)
+    has_header = layout.deeper.any(header => header.end > first.in_body.start)
     if has_header or left.any(line => line.has_mark()) { return }
     layout.add(body, Span { ..first.in_body, end: body.size })
   }

@@ -30,8 +30,14 @@ pub fn starting_at(quoted: [u8], start: Int) -> Span? {
   if is_attribution(quoted[start..end]) { Span { start, end } } else { none }
 }
 
-// The passages that are to be checked by themselves, in order. One that has no runs gets `?`.
-pub fn find(store: Store, scan: Scan) -> List<Passage> {
+// A paragraph that's to be checked by itself, and gets `?` if it has no runs. If it stands just
+// where a passage was spliced, `splice` is all of that.
+pub data Attribution { line: Passage, splice: Passage? }
+
+fn Attribution.end(self) -> Int { @splice?.span.end else @line.span.end }
+
+// They're in order.
+pub fn find(store: Store, scan: Scan) -> List<Attribution> {
   quoted = scan.quoted.text()
   if scan.openings.all(start => starting_at(quoted, start) is none) { return [] }
   var starts_by_depth = Map<Int, List<Int>>()
@@ -41,12 +47,13 @@ pub fn find(store: Store, scan: Scan) -> List<Passage> {
 
   blocks = scan.blocks.filter_map(block => if block is :quoted(span) { span } else { none })
 
-  var found = List<Passage>()
+  var found = List<Attribution>()
   for opening in scan.openings {
     var start = opening
 
     // Once a paragraph is set apart, the next one opens the quotation.
-    while start >= (found.last()?.span.end else 0) and starting_at(quoted, start) is some(line) {
+    while start >= (found.last()?.line.span.end else 0)
+        and starting_at(quoted, start) is some(line) {
       depth = scanner.depth_at(scan.levels, start)
       next = if scanner.depth_at(scan.levels, line.end) == depth {
         line.end
@@ -58,8 +65,9 @@ pub fn find(store: Store, scan: Scan) -> List<Passage> {
       below = stretch_from(quoted, next, min(next + traced_size, block_at(blocks, next).end))
       shared = runs_to_check(store, quoted, line, below) else break
       var around = block_at(blocks, start)
-      around.start = max(around.start, found.last()?.span.end else 0)
-      found.push(splice_around(store, scan, line, around) else Passage { span: line, runs: shared })
+      around.start = max(around.start, found.last().map(last => last.end()) else 0)
+      splice = splice_around(store, scan, line, around)
+      found.push(Attribution { line: Passage { span: line, runs: shared }, splice })
       if not shared.is_empty() { break }
       start = line.end
     }
@@ -88,7 +96,7 @@ fn runs_to_check(store: Store, quoted: [u8], line: Span, below: Span) -> List<Ru
   own = runs_in(store, quoted, line)
   is_exact = own.any(run => run.size() == line.size())
   is_alone = below.size() == 0 or below.start != line.end
-  if is_exact and is_alone { return none }
+  if is_exact and (is_alone or carries_on(store, quoted, own[0])) { return none }
   if below.size() == 0 { return own }
 
   text = concat([quoted[line.start..line.end], quoted[below.start..below.end]])
@@ -113,6 +121,12 @@ fn runs_to_check(store: Store, quoted: [u8], line: Span, below: Span) -> List<Ru
   if is_exact or has_last_word or is_like_source { own } else { [] }
 }
 
+// Whether the word before a run is its source's too.
+fn carries_on(store: Store, quoted: [u8], run: Run) -> Bool {
+  before = store.source(run.source).text[..run.source_start]
+  words.shared_end(quoted[..run.start], before, traced_size) > 0
+}
+
 fn runs_in(store: Store, quoted: [u8], span: Span) -> List<Run> {
   runs.find(store, quoted[span.start..span.end]).map(run => run.shifted(span.start))
 }
@@ -121,7 +135,7 @@ fn runs_in(store: Store, quoted: [u8], span: Span) -> List<Run> {
 // or brought in. This returns such a passage whole, so that the paragraph is one of its
 // differences.
 fn splice_around(store: Store, scan: Scan, line: Span, block: Span) -> Passage? {
-  if line.start == block.start or line.end == block.end { return none }
+  if line.start <= block.start or line.end == block.end { return none }
   depths = [line.start - 1, line.start, line.end].map(at => scanner.depth_at(scan.levels, at))
   if depths[0] != depths[2] or depths[0] == depths[1] { return none }
 

@@ -40,7 +40,7 @@ pub fn change_figure(comparison: Comparison, source: [u8]) -> Bool {
 // The word on each side of a figure counts as part of it, as in "120 euros" or "next Friday".
 fn Difference.changes_figure(self, quote: [u8], source: [u8]) -> Bool {
   if @in_quote.size() == 0 and @in_source.size() == 0 { return false }
-  has_figure(quote[@in_quote.start..@in_quote.end])
+  previews.has_figure(quote[@in_quote.start..@in_quote.end])
     or omits_figure(source[@in_source.start..@in_source.end])
     or @follows_figure(quote, source)
     or @precedes_figure(quote, source)
@@ -63,19 +63,6 @@ fn Difference.precedes_figure(self, quote: [u8], source: [u8]) -> Bool {
 
 // Many quotations may leave out the same huge stretch, so only what a flag would show is read.
 fn omits_figure(omitted: [u8]) -> Bool {
-  hidden = previews.hidden_part(omitted) else return has_figure(omitted)
-  has_figure(omitted[..hidden.start]) or has_figure(omitted[hidden.end..])
-}
-
-fn has_figure(text: [u8]) -> Bool {
-  claim result or has_no_digit(text)
-
-  var start = 0
-  while start < text.size {
-    end = words.step_forward(text, start, 1)
-    if previews.is_figure(text[start..end]) { return true }
-    start = end
-  }
-
-  false
+  hidden = previews.hidden_part(omitted) else return previews.has_figure(omitted)
+  previews.has_figure(omitted[..hidden.start]) or previews.has_figure(omitted[hidden.end..])
 }

@@ -22,6 +22,10 @@ pub fn Lines.add(edit self, line: [u8]) {
   @starts.push(@text.size)
 }
 
+pub fn Lines.first(self, count: Size) -> Lines {
+  Lines { text: @text[..@starts[count]], starts: @starts[..count + 1] }
+}
+
 // The index of the last line that starts at or before a position.
 pub fn Lines.index_at(self, position: Int) -> Int {
   @starts.partition_point(start => start <= position) - 1
@@ -45,14 +49,13 @@ pub fn fit(store: Store, lines: Lines, id: SourceId, size: Int, shared: [Run]) -
   require words.is_position(lines.text, lines.text.size)
 
   source = store.source(id).text
-  end = Point { at: lines.text.size, in_source: size }
-  if between(lines, source, Point { at: 0, in_source: 0 }, end) is some(insertions) {
+  if in_whole(lines, source, size) is some(insertions) {
     return Fit { insertions, shared_size: size, is_whole: true }
   }
 
   if shared.is_empty() { return none }
-  anchored =
-    anchors.find(store, lines.text, Passage { span: Span { start: 0, end: end.at }, runs: shared })
+  all = Span { start: 0, end: lines.text.size }
+  anchored = anchors.find(store, lines.text, Passage { span: all, runs: shared })
   has_sentence = anchored.any(anchor => has_whole_sentence(source, anchor.run))
   if anchors.may_be_chance(anchored, size) and not has_sentence { return none }
 
@@ -61,11 +64,17 @@ pub fn fit(store: Store, lines: Lines, id: SourceId, size: Int, shared: [Run]) -
   var insertions = in_changed(lines, source, id, firm)
 
   // The rest of the copy would be reported as having no known source.
-  if anchors.may_be_chance(anchored, end.at - insertions.sum(insertion => insertion.span.size())) {
+  if anchors.may_be_chance(anchored, all.end - insertions.sum(insertion => insertion.span.size())) {
     insertions.clear()
   }
 
   Fit { insertions, shared_size: anchored.sum(anchor => anchor.run.size()), is_whole: false }
+}
+
+// The insertions, if the copy is otherwise just the first `size` bytes of the source.
+pub fn in_whole(lines: Lines, source: [u8], size: Int) -> List<Insertion>? {
+  end = Point { at: lines.text.size, in_source: size }
+  between(lines, source, Point { at: 0, in_source: 0 }, end)
 }
 
 fn has_whole_sentence(source: [u8], run: Run) -> Bool {

@@ -4,8 +4,21 @@ import ./words { Span }
 // All that's below the first header is a copy, but for the lines that were added to it.
 pub data Layout {
   headers: List<Span> = [],
-  added: Set<Int> = Set(),    // The offset at which each added line starts.
+  deeper: List<Span> = [],  // The later headers, but for those that have only lost their marks.
+  lost_marks: Map<Int, Size> = Map(),  // How many `>` a copied line has lost, by its offset.
+  added: Set<Int> = Set(),  // The offset at which each added line starts.
   is_faithful: Bool = false,  // Each message that's copied has all of its own words, unchanged.
+}
+
+pub fn Layout.new(take headers: List<Span>, take lost_marks: Map<Int, Size> = Map()) -> Layout {
+  claim result.headers == headers
+
+  deeper = headers[min(1, headers.size)..].filter(header => not lost_marks.has(header.start))
+  Layout { headers, deeper, lost_marks }
+}
+
+pub inline fn Layout.marks_lost_at(self, line_start: Size) -> Size {
+  if @lost_marks.is_empty() { 0 } else { @lost_marks.get(line_start) else 0 }
 }
 
 // Marks whole lines of the body as added.
@@ -21,5 +34,5 @@ pub fn Layout.add(edit self, body: [u8], lines: Span) {
 pub inline fn Layout.depth_at(self, line_start: Size) -> Size {
   first = @headers.first() else return 0
   if line_start < first.end or @added.has(line_start) { return 0 }
-  1 + @headers[1..].partition_point(header => header.end <= line_start)
+  1 + @deeper.partition_point(header => header.end <= line_start) + @marks_lost_at(line_start)
 }

@@ -1,5 +1,5 @@
 // Tries copies that have lost some or all of their inner `>` marks. Ann and Bob take turns.
-import ./helpers { last_report, on_copy, quoted, reply }
+import ./helpers { added_in, last_report, on_copy, quoted, reply }
 
 const cracked = "The lamp arrived with a cracked shade. How much can you refund?"
 const offer = "I can refund $80 by 15 January."
@@ -52,4 +52,64 @@ test "an honest reply isn't flagged because the `>` line above it was wrapped" {
   second = "On Monday, Ann wrote:\n> {first}\n\nI can refund $80."
   expect on_copy([first, second, copy_of(second.replace(" and", "\nand"))])
     == on_copy([first, second, copy_of(second)])
+}
+
+// Whether a report has these words under a flag.
+fn flags(report: [Text], text: Str) -> Bool {
+  report.any(line => line.first_bytes(1) is "!" | "?" and line.contains(text))
+}
+
+test "a price is flagged though it's too short to trace, wherever it stands" {
+  (own, short) =
+    each(("%", cracked), ("No.", "%"), ("Total: %", "Why?"), ("Why?", "It cost % new."))
+  second = each("{own}\n\n> {short}", "> {short}\n{own}", "{own}\n> {short}\nBye.")
+  lost = second.replace("> ", "").replace("%", "$180")
+  report = on_copy([short.replace("%", "$80"), second.replace("%", "$80"), copy_of(lost)])
+  expect flags(report, "$180") and added_in(report) == []
+}
+
+test "a misquotation and an unknown quotation are still flagged once their marks are lost" {
+  apple = "On Jan 4, 2027, at 9:12 AM, Ann wrote:"
+  second = "{offer}\n\n" + quoted("{apple}\n\n{cracked.replace("cracked", "fine")}\n\nNever said.")
+  answered = second.replace("January.", "January.\nToo late.")
+  report = on_copy([cracked, second, copy_of(answered.replace("> ", ""))])
+  expect report == on_copy([cracked, second, copy_of(answered)])
+  expect added_in(report) == ["Too late."]
+  expect flags(report, apple) and flags(report, "[[fine]]") and flags(report, "Never said.")
+}
+
+test "an answer is added beside a changed price, whatever became of the marks" {
+  first = "Hello Bob. The lamp cost me $120. Please take it back."
+  second = "> {first}\n\nI will think about it."
+  kept = "> Hello Bob. The lamp cost me $20.\nSo you say.\n> Please take it back.\n\nI will think about it."
+  copied = each(kept, kept.replace("> ", ""), kept.replace(" me ", " me\n"))
+  report = on_copy([first, second, copy_of(copied)])
+  expect added_in(report) == ["So you say."] and flags(report, "[[$20.]]")
+}
+
+test "a line in the place of quoted words is flagged, unless the marks show that those were trimmed" {
+  second = "{offer}\n\n> {cracked}"
+  kept = second.replace(" How much can you refund?", "\n\nKeep the lamp.")
+  expect added_in(on_copy([cracked, second, copy_of(kept)])) == ["Keep the lamp."]
+  in_doubt = each(kept.replace("> ", ""), kept.replace("\n\nKeep", "\nKeep"))
+  expect flags(on_copy([cracked, second, copy_of(in_doubt)]), "Keep the lamp.")
+}
+
+test "a copy of an older message isn't taken for a copy of a later one that quoted it" {
+  footer = "This mail was scanned for viruses, and none were found."
+  second = each(
+    "{offer} Please send photos of the lamp and of the box.\n\n> {cracked}\n\n{footer}",
+    "> {cracked}",
+  )
+  copied = "Sorry.\n{cracked.replace(" How", "\nI doubt it.\nHow")}\n\n{footer}"
+  expect added_in(on_copy([cracked, second, copy_of(copied)])) == ["Sorry.", "I doubt it.", footer]
+}
+
+test "a header that has lost its marks doesn't end the first copy" {
+  second = reply(offer, "Ann", "Monday", cracked)
+  third = "{quoted(second)}\n\nI want $120 for it and no less."
+  answered = third.replace(" How", "\nIt did not.\n> How").replace("$120", each("$120", "$20"))
+  report = on_copy([cracked, second, third, copy_of(answered.replace("> ", ""))])
+  expect report == on_copy([cracked, second, third, copy_of(answered)])
+  expect added_in(report) == ["It did not."]
 }

@@ -15,6 +15,7 @@ pub data Original {
   // If the source has a copy of its own, only this much of it belongs in this one.
   head_size: Int?,
   fit: Fit,
+  fitting: List<SourceId> = [],  // All the sources that the copy has more of than chance explains.
 }
 
 // The source's header may have been rewrapped out of shape, but what's below it is still deeper.
@@ -23,11 +24,17 @@ pub fn Original.is_below_header(self, insertion: Insertion) -> Bool {
 }
 
 // The source that has the most of the copy's words, unless those are only repeated in a copy of
-// another.
-pub fn find(store: Store, known: Outlines, lines: Lines) -> Original? {
+// another. If the message is known already, no other is tried.
+pub fn find(store: Store, known: Outlines, lines: Lines, message: Int?) -> Original? {
   found = runs.find(store, lines.text)
+  sources: List<SourceId> = if message is some(number) {
+    [try store.find(number, is_secondhand: false)]
+  } else {
+    likely_sources(store, found)
+  }
+
   var tried = List<Original>()
-  for source in likely_sources(store, found) {
+  for source in sources {
     head_size = known.head_size(store, source)
     size = head_size else store.source(source).text.size
     shared = found.filter(run => run.source == source and run.source_start < size)
@@ -36,24 +43,27 @@ pub fn find(store: Store, known: Outlines, lines: Lines) -> Original? {
   }
 
   largest = try tried.max_by(original => (original.fit.shared_size, original.source))
+  fitting = tried.map(original => original.source)
   its_runs = found.filter(run => run.source == largest.source)
   for other in reverse tried {
     if other.source != largest.source
         and other.outranks(largest, lines)
         and other.repeats(largest, its_runs, store, lines) {
-      return other
+      return Original { ..other, fitting }
     }
   }
 
-  largest
+  Original { ..largest, fitting }
 }
 
-// Oldest first.
+// Oldest first. A copy that has lost its marks may have more of each message that its source
+// quoted, but it usually starts with the source's own words.
 fn likely_sources(store: Store, found: [Run]) -> List<SourceId> {
   var shared_size = Map<SourceId, Int>()
   for run in found { shared_size.get_or_insert(run.source, 0) += run.size() }
   var likely = shared_size.keys().sorted_by(source => -shared_size[source])
   likely.truncate(tried_sources)
+  if found.first() is some(first) { likely.push_unique(first.source) }
   for source in max(store.source_count() - tried_sources, 0)..store.source_count() {
     likely.push_unique(source)
   }

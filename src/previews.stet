@@ -1,6 +1,7 @@
 // Chooses the words that a reference shows. A price that was changed into another of the thread's
 // makes an exact quotation, which may look just like an honest one. So prices and dates are shown.
 import unicode
+import ./wording
 import ./words { Span }
 
 // A preview has this many words from each end of its passage.
@@ -83,6 +84,19 @@ spec fn digits_of(text: [u8]) -> [u8] { text.filter(byte => '0' <= byte <= '9') 
 // Whether a word may be a price or a date. It's no loss to show "Mary" or "may" as a month.
 pub fn is_figure(word: [u8]) -> Bool {
   has_decimal_digit(word) or starts_like_calendar_name(word) or has_name(word, figure_names)
+}
+
+pub fn has_figure(text: [u8]) -> Bool {
+  claim result or wording.has_no_digit(text)
+
+  var start = 0
+  while start < text.size {
+    end = words.step_forward(text, start, 1)
+    if is_figure(text[start..end]) { return true }
+    start = end
+  }
+
+  false
 }
 
 // A narrower test, for where a wrong guess would raise a flag.

@@ -33,9 +33,25 @@ data Edges {
 }
 
 pub fn trace(store: Store, known: Outlines, scan: Scan) -> Trace {
-  apart = attributions.find(store, scan)
-  var found = by_outlines(store, known, scan, apart)
-  found.regions.retain(region => not overlaps(apart, region.span))
+  found_lines = attributions.find(store, scan)
+  lines = found_lines.map(attribution => attribution.line)
+  var found = by_outlines(store, known, scan, lines)
+  if lines.is_empty() { return found }
+  found.regions.retain(region => not overlaps(lines, region.span))
+
+  // An outline may show that what looks like a splice is only a change of speaker.
+  var apart = List<Passage>()
+  for attribution in found_lines {
+    if attribution.line.span.start < (apart.last()?.span.end else 0) { continue }
+    apart.push(
+      if attribution.splice is some(splice) and not overlaps(found.regions, splice.span) {
+        splice
+      } else {
+        attribution.line
+      }
+    )
+  }
+
   found.regions = (found.regions + apart).sorted_by(region => region.span.start)
   found.guessed.extend(apart.map(region => region.span.start))
   found

@@ -676,7 +676,8 @@ fn mixed_body(edit rng: random.Rng, message: [Entry]) -> Text {
     } else if runs_together
         and edit paragraphs.last() is some(last)
         and last.depth == entry.marks
-        and entry.marks > 0 {
+        and entry.marks > 0
+        and last.words.last() != "wrote:" {
       last.words.extend(entry.paragraph.words)
     } else {
       paragraphs.push(Paragraph { ..entry.paragraph, depth: entry.marks })
@@ -937,30 +938,23 @@ test "a quotation may stop at a line's end just if a list item or a blank line i
   }
 }
 
-const attribution_start = "On Jan 4, 2027, at 9:12 AM,"
+const attribution = "On Jan 4, 2027, at 9:12 AM, Cy wrote:"
 
-// Puts an "On … wrote:" paragraph above each line that has more `>` than the last with any words,
-// and returns how many it put. The name in it is new each time.
-fn with_attributions(edit rng: random.Rng, body: Str) -> (Text, Int) {
-  var with_lines = "", count = 0, last_marks = 0
-  for line in body.lines() {
-    marks = line.count(">")
-    if not line.replace(">", "").is_blank() {
-      if marks > last_marks {
-        words = words_of(attribution_start) + novel_words(edit rng, 1) + ["wrote:"]
-        with_lines.add(wrapped(edit rng, [
-          Paragraph { depth: marks, words, has_blank_after: true },
-        ]))
-        count += 1
-      }
-
-      last_marks = marks
+// Puts an "On … wrote:" paragraph above each quotation and deeper level. A copy has just those that
+// its source had.
+fn with_attributions(message: [Entry]) -> List<Entry> {
+  var entries = List<Entry>(), last_marks = 0
+  for entry in message {
+    if entry.marks > last_marks {
+      paragraph = Paragraph { depth: 1, words: words_of(attribution), has_blank_after: true }
+      entries.push(Entry { paragraph, marks: entry.marks })
     }
 
-    with_lines.add("{line}\n")
+    entries.push(entry)
+    if not entry.is_added { last_marks = entry.marks }
   }
 
-  (with_lines, count)
+  entries
 }
 
 fn without_references(report: [Text]) -> List<Text> {
@@ -973,21 +967,26 @@ fn check_attributions(seed: u64) {
   if rng.below(2) == 0 { _ = pass_on_forged(edit rng, edit messages) }
 
   // Someone has typed such a line too.
-  plain: List<Text> =
-    ["{attribution_start} Ann wrote:"] + messages.map(message => mixed_body(edit rng, message))
-  marked = plain.map(body => with_attributions(edit rng, body))
+  var plain: List<Text> = [attribution.replace("Cy", "Ann")], marked = copy plain, count = 0
+  for message in messages {
+    var same_rng = copy rng
+    entries = with_attributions(message)
+    plain.push(mixed_body(edit rng, message))
+    marked.push(mixed_body(edit same_rng, entries))
+    count = entries.size - message.size
+  }
 
-  var rest = List<Text>(), count = 0
-  for line in last_report(marked.map(((body, _)) => body[..])) {
-    if line.starts_with("?   {attribution_start}") and words_of(line).size == 10 {
+  var rest = List<Text>()
+  for line in last_report(marked.map(body => body[..])) {
+    if line == "?   {attribution}" {
       expect rest.pop() == "? matches nothing remembered"
-      count += 1
+      count -= 1
     } else {
       rest.push(line)
     }
   }
 
-  expect count == marked[marked.size - 1].1
+  expect count == 0
   expect without_references(rest) == without_references(last_report(plain.map(body => body[..])))
 }
 
@@ -1022,21 +1021,23 @@ fn damaged(edit rng: random.Rng, body: Str, damage: Damage) -> Text {
   changed
 }
 
-// A thread whose last message is a copy. Each answer in that has words of its own, or nothing could
-// tell it from a quoted line beside it that says the same.
+// A thread whose last message is a copy. Each answer has words of its own, or nothing could tell it
+// from a quoted line beside it that says the same.
 fn thread_with_copy(edit rng: random.Rng) -> List<List<Entry>> {
-  var messages = mixed_thread(edit rng)
-  loop {
-    var last = mixed_reply(edit rng, messages[messages.size - 1], adds_lines: true)
-    if last[1].paragraph.depth > 0 { continue }
-    for edit entry in last {
-      if entry.is_added {
-        entry.paragraph.words.insert(0, "Z" + novel_words(edit rng, 1)[0])
-      }
+  var messages = copy mixed_thread(edit rng)[..1]
+  while messages.size < 3 + rng.below(4) or messages[messages.size - 1][1].paragraph.depth > 0 {
+    var reply = mixed_reply(edit rng, messages[messages.size - 1], adds_lines: true)
+    for edit entry in reply {
+      if not entry.is_added { continue }
+      size = 1 + rng.below(8)
+      entry.paragraph.words = novel_words(edit rng, size) + [pick(edit rng, ["so.", "$500."])]
+      entry.paragraph.words[0].insert(0, "Z")
     }
 
-    return messages + [last]
+    messages.push(reply)
   }
+
+  messages
 }
 
 fn check_honest_marks(seed: u64) {
@@ -1062,17 +1063,27 @@ fn check_forged_marks(seed: u64) {
   var rng = random.new(seed)
   var messages = thread_with_copy(edit rng)
   edit last = messages[messages.size - 1]
-  if rng.below(2) == 0 { last.retain(entry => not entry.is_added) }
+  has_answers = rng.below(2) == 0
+  if not has_answers { last.retain(entry => not entry.is_added) }
   (index, at) = change_figure(edit rng, edit last)
+  if has_answers { last[index].paragraph.words[at] = "$777" }
   changed = last[..index].sum(entry => entry.paragraph.words.size) + at
-  var bodies = messages.map(message => mixed_body(edit rng, message))
-  (expected, _) = fates_in(bodies, messages)
 
-  kept = copy bodies[bodies.size - 1]
+  var bodies = messages.map(message => mixed_body(edit rng, message))
+  kept = copy bodies
   for damage in Damage.all {
-    bodies[bodies.size - 1] = damaged(edit rng, kept, damage)
-    (report, found) = fates_in(bodies, messages)
-    expect found[changed] == :flagged and report == expected
+    bodies[bodies.size - 1] = damaged(edit rng, kept[kept.size - 1], damage)
+
+    // An answer near the change may be in doubt, and then it's flagged too.
+    if has_answers {
+      [line] = last_report(bodies.map(body => body[..])).filter(line => line.contains("$777"))
+        else panic("the figure is printed once")
+      expect line.starts_with("?")
+        or (line.starts_with("!") and marked_parts(line).contains("$777"))
+    } else {
+      (report, found) = fates_in(bodies, messages)
+      expect found[changed] == :flagged and report == fates_in(kept, messages).0
+    }
   }
 }
 

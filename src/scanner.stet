@@ -40,6 +40,10 @@ pub fn depth_at(levels: [Level], position: Int) -> Int {
   levels[levels.partition_point(level => level.start <= position) - 1].depth
 }
 
+pub fn Scan.words_of(self, line: CopiedLine) -> [u8] {
+  @quoted.text()[line.words.start..line.words.end]
+}
+
 // The levels by `>` marks alone, whatever a copy's headers add.
 pub fn Scan.mark_levels(self) -> List<Level> {
   copy_start = @copied.first()?.words.start else @quoted.size
@@ -265,7 +269,7 @@ pub simd fn scan(body: [u8], layout: Layout = Layout {}) -> Scan {
       found.copied.push(CopiedLine {
         in_body: Span { start: line_start, end: at },
         words: Span { start: quoted_start, end: found.quoted.size },
-        marks,
+        marks: marks + layout.marks_lost_at(line_start),
       })
     }
 

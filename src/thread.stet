@@ -67,7 +67,7 @@ pub fn Thread.trim(edit self, message: Message) -> List<u8> {
 
   // The pieces have all that the message says, and are right about what the store has.
   spec said = message.body.trim_end()
-  spec laid_out = additions.layout_of(old @store, old @outlines, said)
+  spec laid_out = additions.layout_of(old @store, old @outlines, old @transcripts, said)
   spec scanned = scanner.scan(said, laid_out)
   spec shown =
     pieces.of_message(old @store, said, scanned, regions.trace(old @store, old @outlines, scanned))
@@ -95,7 +95,7 @@ pub fn Thread.trim(edit self, message: Message) -> List<u8> {
   report.add_line(edit out, "#{@message_count} ", message.heading)
 
   body = message.body.trim_end()
-  layout = additions.layout_of(@store, @outlines, body)
+  layout = additions.layout_of(@store, @outlines, @transcripts, body)
   @layouts = proof_only(@layouts + [layout])
   scan = scanner.scan(body, layout)
   traced = regions.trace(@store, @outlines, scan)

@@ -3,7 +3,7 @@ import ./layouts { Layout }
 import ./headers
 
 fn stretches_of(body: Str) -> List<(Int, Text)> {
-  scan = scanner.scan(body, Layout { headers: headers.find(body) })
+  scan = scanner.scan(body, Layout(headers.find(body)))
   shown = pieces.of_message(store_of(["It came broken.\n"]), body, scan)
   transcript = of(1, scan, scan.typed.text(), shown) else return []
   transcript.stretches(Span { start: 0, end: transcript.text.size }).map(stretch => {

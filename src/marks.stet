@@ -1,0 +1,223 @@
+// Gives a copy back the `>` marks that it has lost, from the transcript of the message that it's
+// of. Without them, one message would pass for the source, and the others' words for added lines.
+import ./fingerprints
+import ./insertions { Lines }
+import ./layouts { Layout }
+import ./originals { Original }
+import ./placements { Likeness, Place }
+import ./runs
+import ./scanner { Level, Scan }
+import ./store { Store }
+import ./transcripts { Transcript, Transcripts }
+import ./words { Span }
+
+// A short message may share no fingerprint with a changed copy of it, so this many of the newest
+// are tried too, unless they're many times the copy's size.
+const tried_newest = 8
+const max_size_ratio = 8
+const small_size = 4096
+
+// This many bytes of a message's own words are taken to be no accident.
+const convincing_size = 40
+
+// The message that a copy is of, and the marks that each line has lost, by its offset in the body.
+pub data Loss { message: Int, marks: Map<Int, Size> }
+
+// `layout` and `original` are what the copy seems to be as it stands. Returns none if they're
+// right.
+pub fn find_loss(
+  store: Store,
+  recent: Transcripts,
+  scan: Scan,
+  layout: Layout,
+  original: Original?,
+) -> Loss? {
+  seeming = original.map(found => store.source(found.source))
+  own = seeming.map(source => if source.is_secondhand { 0 } else { source.message }) else 0
+  if recent.get(own) is some(transcript) and Marked.of(scan, transcript).is_whole() { return none }
+  candidates = likely_messages(store, recent, scan, original)
+  if candidates.is_empty() { return none }
+
+  lines = lines_of(scan)
+  in_source = likeness_to_source(store, scan, lines, layout, original)
+  var best: (read Transcript, List<Place>)? = none, most = 0
+  var may_be_changed = Set<Int>()
+  for message in candidates {
+    transcript = recent.get(message) else panic("it was chosen")
+    if transcript.text.size < most { continue }
+    places = placements.find(transcript, lines, scan.copied)
+    if message != own and not is_copied(transcript, scan, places, in_source) { continue }
+    for i, place in places {
+      if place.likeness == :alike { may_be_changed.add(i) }
+    }
+
+    // Of two that account for as much, the newer probably only passes the older on.
+    size = accounted_size(scan, places)
+    if size >= most { (best, most) = ((transcript, places), size) }
+  }
+
+  (transcript, places) = try best
+  unbroken = Marked.of(scan, transcript).unbroken()
+  var found = Map<Int, Size>(), marked_size = 0
+  for i, line in scan.copied {
+    // A line that only a rival can place is in doubt, and a mark keeps it from passing as added.
+    is_in_doubt = places[i].likeness == :unlike and may_be_changed.has(i)
+    marks = max(places[i].marks, Int(is_in_doubt))
+    if line.has_mark() {
+      marked_size += line.words.size()
+    } else if marks > 0 and not unbroken.has(marked_size) {
+      found[line.in_body.start] = marks
+    }
+  }
+
+  if found.is_empty() and transcript.message == own { return none }
+  Loss { message: transcript.message, marks: found }
+}
+
+// Newest first. Each has a transcript.
+fn likely_messages(
+  store: Store,
+  recent: Transcripts,
+  scan: Scan,
+  original: Original?,
+) -> List<Int> {
+  if scan.copied.is_empty() { return [] }
+  max_size = small_size + max_size_ratio * scan.quoted.text().size
+  var found = recent.newest(tried_newest)
+    .filter(message => recent.get(message) is some(transcript) and transcript.text.size <= max_size)
+
+  for source in original?.fitting else [] {
+    message = store.source(source).message
+    if recent.get(message) is not none { found.push_unique(message) }
+  }
+
+  found.sorted().reversed()
+}
+
+// The copy's words, set out in the same way whichever of its lines have marks.
+fn lines_of(scan: Scan) -> Lines {
+  var lines = Lines {}
+  for i, line in scan.copied {
+    lines.add(scan.words_of(line))
+    is_wrapped = scan.copied.get(i + 1)?.in_body.start == line.in_body.end
+    lines.text[lines.text.size - 1] = if is_wrapped { words.space } else { words.paragraph_break }
+  }
+
+  lines
+}
+
+// How much of the copy has a place.
+fn accounted_size(scan: Scan, places: [Place]) -> Int {
+  var size = 0
+  for i, line in scan.copied { size += line.words.size() * places[i].likeness.halves / 2 }
+  size
+}
+
+// How each line of the first copy compares with the message that it seems to be a copy of.
+fn likeness_to_source(
+  store: Store,
+  scan: Scan,
+  lines: Lines,
+  layout: Layout,
+  original: Original?,
+) -> List<Likeness> {
+  end = layout.deeper.first()?.end else Int.max_value()
+  first_copy = scan.copied[..scan.copied.partition_point(line => line.in_body.start < end)]
+  var found = List.filled(first_copy.size, Likeness.unlike)
+  seeming = original else return found
+  if seeming.fit.is_whole {
+    found =
+      first_copy.map(line => if layout.added.has(line.in_body.start) { :unlike } else { :same })
+  } else {
+    source = store.source(seeming.source)
+    plain = Transcript {
+      message: source.message,
+      text: source.text,
+      levels: [Level { start: 0, depth: 0 }],
+    }
+
+    found =
+      placements.find(plain, lines.first(first_copy.size), first_copy).map(place => place.likeness)
+  }
+
+  for i, line in first_copy {
+    if line.has_mark() { found[i] = :unlike }
+  }
+
+  found
+}
+
+// Whether the copy is of a transcript's message, and not just of the one that it seems to be of.
+// The transcript has to have most of that one's lines, and to account for enough of the others.
+fn is_copied(transcript: Transcript, scan: Scan, places: [Place], in_source: [Likeness]) -> Bool {
+  var source_size = 0, shared_size = 0, further_size = 0, footer_size = 0
+  last_marked = places.find_last_where(place => place.marks > 0) else places.size
+  is_header_quoted = (places.get(in_source.size - 1)?.marks else 0) > 0
+  for i, place in places {
+    size = scan.copied[i].words.size()
+    if in_source.get(i) is some(:same | :alike) {
+      source_size += size
+      if place.likeness != :unlike { shared_size += size }
+    }
+
+    // What's below the next header only counts if that has lost its marks too.
+    is_further = if in_source.get(i) is some(likeness) {
+      place.likeness.halves > likeness.halves
+    } else {
+      is_header_quoted and place.marks == 0 and place.likeness != :unlike
+    }
+
+    if is_further { further_size += size }
+    if is_further and i > last_marked and place.likeness == :same { footer_size += size }
+  }
+
+  // The same footer may be added to any copy, so that isn't convincing by itself.
+  own_size = transcript.stretches(Span { start: 0, end: transcript.text.size })
+    .sum(stretch => if stretch.marks == 0 { stretch.span.size() } else { 0 })
+  2 * shared_size >= source_size
+    and (2 * further_size > own_size or further_size - footer_size >= convincing_size)
+}
+
+// Just the words that have marks, in a copy and in a transcript. `joints` has each position in
+// `copied` at which the copy has a line with none.
+data Marked { copied: List<u8> = [], joints: List<Int> = [], wanted: List<u8> = [] }
+
+fn Marked.of(scan: Scan, transcript: Transcript) -> Marked {
+  var marked = Marked {}
+  for line in scan.copied {
+    if line.has_mark() {
+      marked.copied.extend(scan.words_of(line))
+    } else if marked.joints.last() != marked.copied.size {
+      marked.joints.push(marked.copied.size)
+    }
+  }
+
+  for stretch in transcript.stretches(Span { start: 0, end: transcript.text.size }) {
+    if stretch.marks > 0 {
+      marked.wanted.extend(transcript.text[stretch.span.start..stretch.span.end])
+    }
+  }
+
+  marked
+}
+
+fn Marked.is_whole(self) -> Bool { words.are_same(@copied, @wanted) }
+
+// The joints at which the marked words carry straight on. No line there has lost its marks, however
+// like a quoted one it is.
+fn Marked.unbroken(self) -> Set<Int> {
+  if @copied.is_empty() { return Set() }
+  shared = runs.find(Store.of([@wanted[..]]), @copied)
+
+  // A run may cross a joint by a word or two by chance, if any words are missing.
+  margin = if words.count(@copied) == words.count(@wanted) { 1 } else { fingerprints.window_words }
+  Set.of(@joints.filter(at => {
+    first = shared.partition_point(run => run.end < at)
+    [run] = shared[first..shared.partition_point(run => run.start <= at)] else return false
+    (run.size() >= convincing_size or run.size() == @wanted.size)
+      and (run.start < words.step_back(@copied, at, margin - 1)
+        or (run.start, run.source_start) == (0, 0))
+      and (words.step_forward(@copied, at, margin - 1) < run.end
+        or (run.end, run.source_end()) == (@copied.size, @wanted.size))
+  }))
+}
