@@ -32,6 +32,7 @@
 - A message's first header is its sender's own text. All that's below it is a copy, which is quoted one level deeper, and one more below each further header. What a header says never decides who is credited.
 - A copied line with no `>` gets back the marks that its words had in the message that's copied. A header that gets any is no longer a header. A line that runs two speakers' words together goes by its middle.
 - A copy is of a message that had marks, and not just of one that it quoted, if it has over half of that message's own words, or 40 bytes of them that aren't just its last lines. Changed lines count if they're like those words, which means that about two thirds of their words are there, and any figure is like any other.
+- The words of the latest messages that had marks are kept, up to twice the store's size, or 128 KiB if that's more. A copy is lined up with the 8 newest, and with those whose own words it has the most of. A first copy has no added lines if it shares more than chance with a message whose marks aren't kept, unless that's older than its source.
 - A line that isn't like the quoted words that are missing at its place is added only if it starts a sentence, and a changed line beside it accounts for those words. It's also added if the quotation beside it still has its marks, unless it's just below a `>` line, or both it and the missing words have a figure.
 - Whole lines with no `>` are added lines if they're in the first copy, at an edge of its source's sentences, with none of the source's words missing there. So are those at the message's end, if every message that's copied above is whole and unchanged, with the lines that it added. A copy with no known source has none.
 - A copied message isn't whole and unchanged if a `>` quotation in it gets `!` or `?`, or if anyone trimmed or changed a copy in it, however far back. Each footer below such a deeper copy is flagged, in every reply that passes it on.

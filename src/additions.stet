@@ -9,7 +9,7 @@ import ./outlines { Expected, Outlines }
 import ./runs { Run }
 import ./scanner { CopiedLine, Scan }
 import ./sentences
-import ./store { Store }
+import ./store { SourceId, Store }
 import ./transcripts { Transcripts }
 import ./words { Span }
 
@@ -20,6 +20,7 @@ pub fn layout_of(store: Store, known: Outlines, recent: Transcripts, body: [u8])
   if layout.headers.is_empty() { return layout }
   var scan = scanner.scan(body, layout)
   var found = add_in_first_copy(edit layout, store, known, body, scan)
+  fitting: List<SourceId> = found?.fitting else []
   if marks.find_loss(store, recent, scan, layout, found) is some(loss) {
     layout = Layout(layout.headers, loss.marks)
     scan = scanner.scan(body, layout)
@@ -27,6 +28,11 @@ pub fn layout_of(store: Store, known: Outlines, recent: Transcripts, body: [u8])
   }
 
   original = found else return layout
+  if not layout.added.is_empty() and marks.are_forgotten(store, recent, fitting, original.source) {
+    layout.added.clear()
+    return layout
+  }
+
   if not original.fit.is_whole { return layout }
   if original.head_size is none {
     layout.is_faithful = layout.deeper.is_empty()

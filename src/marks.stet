@@ -7,7 +7,7 @@ import ./originals { Original }
 import ./placements { Likeness, Place }
 import ./runs
 import ./scanner { Level, Scan }
-import ./store { Store }
+import ./store { SourceId, Store }
 import ./transcripts { Transcript, Transcripts }
 import ./words { Span }
 
@@ -72,6 +72,20 @@ pub fn find_loss(
 
   if found.is_empty() and transcript.message == own { return none }
   Loss { message: transcript.message, marks: found }
+}
+
+// Whether a copy may be of a message whose marks are forgotten, going by the sources that it fits.
+// Then any line may have lost some. One that's older than `source` can't have quoted that.
+pub fn are_forgotten(
+  store: Store,
+  recent: Transcripts,
+  fitting: [SourceId],
+  source: SourceId,
+) -> Bool {
+  fitting.any(id => {
+    other = store.source(id)
+    id >= source and other.has_marks and recent.get(other.message) is none
+  })
 }
 
 // Newest first. Each has a transcript.

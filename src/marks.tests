@@ -113,3 +113,18 @@ test "a header that has lost its marks doesn't end the first copy" {
   expect report == on_copy([cracked, second, third, copy_of(answered)])
   expect added_in(report) == ["It did not."]
 }
+
+test "a changed price is flagged though its message's transcript is forgotten, or never fitted" {
+  (second, filler) = ("{offer}\n\n> {cracked}", "> " + "filler ".repeat(10_000))
+  earlier: List<Str> = each([second, filler, filler], ["{second}\n{filler}\n{filler}"])
+  forged =
+    each("{offer}\n\n{cracked}".replace("$80", "$180"), second.replace(" How much", "\n$180"))
+  report = on_copy([cracked] + earlier + [copy_of(forged)])
+  expect flags(report, "$180") and added_in(report) == []
+}
+
+test "answers to a message that had no marks are added, however many transcripts are forgotten" {
+  filler = "> " + "filler ".repeat(10_000)
+  copied = copy_of(cracked.replace(" How", "\nIt did not.\nHow"))
+  expect added_in(on_copy([cracked, filler, filler, filler, copied])) == ["It did not."]
+}

@@ -44,10 +44,14 @@ pub fn Scan.words_of(self, line: CopiedLine) -> [u8] {
   @quoted.text()[line.words.start..line.words.end]
 }
 
+pub fn Scan.levels_above_copy(self) -> [Level] {
+  copy_start = @copied.first()?.words.start else @quoted.size
+  @levels[..@levels.partition_point(level => level.start < copy_start)]
+}
+
 // The levels by `>` marks alone, whatever a copy's headers add.
 pub fn Scan.mark_levels(self) -> List<Level> {
-  copy_start = @copied.first()?.words.start else @quoted.size
-  var found = copy @levels[..@levels.partition_point(level => level.start < copy_start)]
+  var found = copy @levels_above_copy()
   for line in @copied {
     if found.last()?.depth != line.marks {
       found.push(Level { start: line.words.start, depth: line.marks })

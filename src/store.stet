@@ -14,11 +14,25 @@ pub type Kibibytes = Int where 1 <= it <= max_kibibytes
 // Counts from the oldest source, so it's only good until the next call of `remember`.
 pub type SourceId = Size
 
-// Remembered text. If `is_secondhand`, the message quoted these words and didn't write them.
-pub data Source { message: Int, author: [u8], is_secondhand: Bool = false, text: [u8] }
+// Remembered text. If `is_secondhand`, the message quoted these words and didn't write them. If
+// `has_marks`, it had lines with `>` among them, which a first copy of it may have lost.
+pub data Source {
+  message: Int,
+  author: [u8],
+  is_secondhand: Bool = false,
+  has_marks: Bool = false,
+  text: [u8],
+}
 
 // `start` is an offset in the endless stream of records that has passed through the ring.
-type Record { start: Size, author_size: Size, text_size: Size, message: Int, is_secondhand: Bool }
+type Record {
+  start: Size,
+  author_size: Size,
+  text_size: Size,
+  message: Int,
+  is_secondhand: Bool,
+  has_marks: Bool,
+}
 
 pub type Store {
   ring: List<u8>,
@@ -155,6 +169,7 @@ pub fn Store.remember(edit self, source: Source) {
     text_size: source.text.size,
     message: source.message,
     is_secondhand: source.is_secondhand,
+    has_marks: source.has_marks,
   })
 
   for window in fingerprints.windows(source.text, 0) {
@@ -184,6 +199,7 @@ pub fn Store.source(self, id: SourceId) -> Source {
     message: record.message,
     author: bytes[..record.author_size],
     is_secondhand: record.is_secondhand,
+    has_marks: record.has_marks,
     text: bytes[record.author_size..record.author_size + record.text_size],
   }
 }

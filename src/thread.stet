@@ -116,7 +116,8 @@ pub fn Thread.trim(edit self, message: Message) -> List<u8> {
   // Quoted words aren't remembered as a source, or a misquotation would pass as soon as it was
   // quoted again. The first message's are, since they can't be a changed copy of anything in the
   // thread.
-  typed = Source { message: @message_count, author: message.author, text: own_text }
+  has_marks = not scan.levels_above_copy().is_empty()
+  typed = Source { message: @message_count, author: message.author, has_marks, text: own_text }
   if @message_count == 1 {
     quoted = markers.with_items(scan.quoted.text(), scan.quoted_markers)
     text = quoted.replace([words.depth_change], [words.space])
