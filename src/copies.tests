@@ -398,3 +398,16 @@ test "a price deeper down is flagged though it's changed into that of another me
   report = on_copy([real, second, passed_on(second.replace("$80", "$180"))])
   expect report.has("!   quoted: " + form.replace("%", "[[$180]]"))
 }
+
+test "a price isn't an added line because it's changed into another of the same copy" {
+  report =
+    on_copy_of("Postage was $141.\n\nPostage was $671.", "Postage was $671.\n\nPostage was $671.")
+  expect added_in(report) == [] and report.any(line => line.contains("[[Postage was $671.]]"))
+}
+
+test "nor because the rest of its message is all that a later one says" {
+  forged = reply("Look.", "Ann", "Monday", "It cost $180 new.\n\nThanks.")
+  report = on_copy(["It cost $80 new.\n\nThanks.", "I see.", "Thanks.", forged])
+  expect added_in(report) == []
+    and report.any(line => line.contains("[[") and line.contains("$180"))
+}
