@@ -1092,3 +1092,30 @@ test "a changed figure in a copy is flagged in the same way, whatever became of 
 ) {
   check_forged_marks(seed)
 }
+
+fn check_moved_figure(seed: u64) {
+  var rng = random.new(seed)
+  forms = List.filled_by(2, _ => "The {novel_words(edit rng, 3).join(" ")} costs % now.")
+  var prices = List.filled_by(3 + rng.below(3), i => "${10 + i}")
+  var lines = prices.map(price => pick(edit rng, forms).replace("%", price))
+  first = lines.join("\n\n")
+  source = if rng.below(2) == 0 { first } else { "No, not at all.\n\n> " + lines.join("\n>\n> ") }
+
+  // The price may become another of the copy's, and its sentence may go anywhere.
+  index = rng.below(lines.size)
+  real = prices.remove(index)
+  forged = lines.remove(index).replace(real, pick(edit rng, prices + ["$99"]))
+  lines.insert(rng.below(lines.size + 1), forged)
+  if source != first { lines.insert(0, "No, not at all.") }
+  copied = "From: them\nSent: earlier\nSubject: lamp\n\n{lines.join("\n\n")}"
+
+  report = last_report(if source == first { [first, copied] } else { [first, source, copied] })
+  expect not report.any(line => line.starts_with("*"))
+  expect report.any(line => line.first_bytes(1) is "!" | "?")
+}
+
+test "a sentence whose price is changed is never an added line, wherever it's put in a copy" (
+  seed: u64,
+) {
+  check_moved_figure(seed)
+}
