@@ -39,6 +39,7 @@
 - The first copy runs to the next header that has no `>`, or to the end of its source's own header if that was rewrapped out of shape.
 - Its source is the message that has the most of its words. One that's there whole comes first if the other is only repeated in added lines, and it has the next header, surrounds those lines or is newer. A newer one has to start the copy if the other is whole too.
 - A line beside a changed sentence is added only if that sentence still has its own words on that side. A line just after a `>` line isn't added if that stops in mid-sentence, or if it's only the wrapped rest of it.
+- Lines aren't added if one of their sentences differs only in its figures from one of the source's that the copy lacks. Nor are any if the whole first copy differs only in its figures from a message that's tried as its source.
 - Added lines are remembered as their sender's own words. When they're passed on, they fold into a reference to that message, and the text around them isn't flagged on their account. Leaving them out altogether isn't flagged.
 - Outlines of who wrote what in a copy are kept for 32 changes of speaker per KiB of the store, and the oldest are forgotten first. A message is lined up with at most five. Without its source's outline, a deeper copy has no footer.
 - An "On … wrote:" paragraph replaces a source's words if the next words at its depth come just after "wrote:" in their source, or just after three of the paragraph's words in a row. If nothing follows at its depth, it's compared like any other quotation. If it's alone at a deeper level, just where a passage leaves words out or brings others in, it's flagged with that passage.

@@ -408,6 +408,5 @@ test "a price isn't an added line because it's changed into another of the same 
 test "nor because the rest of its message is all that a later one says" {
   forged = reply("Look.", "Ann", "Monday", "It cost $180 new.\n\nThanks.")
   report = on_copy(["It cost $80 new.\n\nThanks.", "I see.", "Thanks.", forged])
-  expect added_in(report) == []
-    and report.any(line => line.contains("[[") and line.contains("$180"))
+  expect added_in(report) == [] and report.has("?   It cost $180 new.")  // No three words are left.
 }

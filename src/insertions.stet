@@ -5,6 +5,7 @@ import ./passages { Passage }
 import ./runs { Run }
 import ./sentences
 import ./store { SourceId, Store }
+import ./variants
 import ./words { Span }
 
 // Each byte of a copy pays for comparing this many bytes that turn out to be inserted. Otherwise
@@ -67,6 +68,10 @@ pub fn fit(store: Store, lines: Lines, id: SourceId, size: Int, shared: [Run]) -
   if anchors.may_be_chance(anchored, all.end - insertions.sum(insertion => insertion.span.size())) {
     insertions.clear()
   }
+
+  spans = insertions.map(insertion => insertion.span)
+  changed = Set.of(variants.replacements(lines.text, source[..size], spans).map(span => span.start))
+  insertions.retain(insertion => not changed.has(insertion.span.start))
 
   Fit { insertions, shared_size: anchored.sum(anchor => anchor.run.size()), is_whole: false }
 }

@@ -5,6 +5,8 @@ import ./outlines { Outlines }
 import ./runs { Run }
 import ./sentences
 import ./store { SourceId, Store }
+import ./variants
+import ./words
 
 // This many of the sources that share the most with a copy are tried, and so are this many of the
 // latest, since a short one may share no fingerprint with it.
@@ -33,13 +35,29 @@ pub fn find(store: Store, known: Outlines, lines: Lines, message: Int?) -> Origi
     likely_sources(store, found)
   }
 
-  var tried = List<Original>()
+  var tried = List<Original>(), repriced: Original? = none
   for source in sources {
     head_size = known.head_size(store, source)
     size = head_size else store.source(source).text.size
+    text = store.source(source).text[..size]
+
+    // Such a copy may be all of a shorter message too, with the changed lines for added ones.
+    if not words.are_same(lines.text, text) and variants.are_variants(lines.text, text) {
+      repriced = Original {
+        source,
+        head_size,
+        fit: Fit { insertions: [], shared_size: size, is_whole: false },
+      }
+    }
+
     shared = found.filter(run => run.source == source and run.source_start < size)
     fit = insertions.fit(store, lines, source, size, shared) else continue
     tried.push(Original { source, head_size, fit })
+  }
+
+  is_exact = tried.any(original => original.fit.is_whole and original.fit.insertions.is_empty())
+  if repriced is some(original) and not is_exact {
+    return Original { ..original, fitting: tried.map(other => other.source) }
   }
 
   largest = try tried.max_by(original => (original.fit.shared_size, original.source))

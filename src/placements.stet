@@ -8,6 +8,7 @@ import ./scanner { CopiedLine }
 import ./sentences
 import ./store { Store }
 import ./transcripts { Transcript }
+import ./variants
 import ./words { Span }
 
 // Changed words are looked for in this much of the first few stretches that they may stand for.
@@ -55,7 +56,28 @@ pub fn find(transcript: Transcript, lines: Lines, copied: [CopiedLine]) -> List<
   }
 
   for i, place in changed.places() { places[left[i]] = place }
+  for span in variants.replacements(lines.text, text, answers(lines, places)) {
+    for i in lines.index_at(span.start)..lines.index_at(span.end) {
+      places[i] = Place { likeness: :alike, marks: 1 }
+    }
+  }
+
   places
+}
+
+// The lines that are taken for answers, with those that touch joined.
+fn answers(lines: Lines, places: [Place]) -> List<Span> {
+  var found = List<Span>(), first = 0
+  for chunk in places.chunks_by(place => place == Place {}) {
+    end = first + chunk.size
+    if chunk[0] == Place {} {
+      found.push(Span { start: lines.starts[first], end: lines.starts[end] })
+    }
+
+    first = end
+  }
+
+  found
 }
 
 // The index of each line that's in none of the insertions.
