@@ -139,7 +139,8 @@ fn likeness_to_source(
   first_copy = scan.copied[..scan.copied.partition_point(line => line.in_body.start < end)]
   var found = List.filled(first_copy.size, Likeness.unlike)
   seeming = original else return found
-  if seeming.fit.is_whole {
+  if seeming.fit.is_whole
+      and not seeming.fit.insertions.any(added => seeming.is_below_header(added)) {
     found =
       first_copy.map(line => if layout.added.has(line.in_body.start) { :unlike } else { :same })
   } else {

@@ -1059,6 +1059,10 @@ test "an honest copy gets the same report, whatever became of its marks or of ea
   check_honest_marks(seed)
 }
 
+test "answers below a header that was rewrapped and lost its marks once hid the copy's source" {
+  check_honest_marks(each(4658, 10971))
+}
+
 fn check_forged_marks(seed: u64) {
   var rng = random.new(seed)
   var messages = thread_with_copy(edit rng)
