@@ -170,9 +170,9 @@ fn is_copied(transcript: Transcript, scan: Scan, places: [Place], in_source: [Li
   is_header_quoted = (places.get(in_source.size - 1)?.marks else 0) > 0
   for i, place in places {
     size = scan.copied[i].words.size()
-    if in_source.get(i) is some(:same | :alike) {
-      source_size += size
-      if place.likeness != :unlike { shared_size += size }
+    if in_source.get(i) is some(:same) { source_size += size }
+    if in_source.get(i) is some(:same | :alike) and place.likeness != :unlike {
+      shared_size += size
     }
 
     // What's below the next header only counts if that has lost its marks too.

@@ -1060,7 +1060,7 @@ test "an honest copy gets the same report, whatever became of its marks or of ea
 }
 
 test "answers below a header that was rewrapped and lost its marks once hid the copy's source" {
-  check_honest_marks(each(4658, 10971))
+  check_honest_marks(each(4658, 7800, 10971))
 }
 
 fn check_forged_marks(seed: u64) {
@@ -1123,3 +1123,5 @@ test "a sentence whose price is changed is never an added line, wherever it's pu
 ) {
   check_moved_figure(seed)
 }
+
+test "a price that was once taken for an added line isn't" { check_moved_figure(722) }
