@@ -1,6 +1,6 @@
 // Tries changed quotations that several messages could be the source of.
 import random
-import ./helpers { last_report, on_copy, quoted, reply }
+import ./helpers { added_in, last_report, on_copy, quoted, reply }
 
 const signature = "Kind regards,\nAnn Smith"
 
@@ -47,6 +47,17 @@ test "nor beside a later reply to the same message, with the same signature and 
     "!   quoted: It cost [[$180]] new.",
     "!   source: It cost [[$80]] new.",
   ]
+}
+
+test "an answer below such a price is still an added line" {
+  (forged, source) = each(
+    ("I can refund $180 by Friday.\nI doubt it.", "!   source: I can refund [[$80]] by Friday."),
+    ("It cost $180 new.\nI doubt it.\n\n{signature}", "!   source: It cost [[$80]] new."),
+  )
+
+  bodies = haggling + [reply("Agreed.", "Bob", "Monday", forged)]
+  report = on_copy(bodies.map(body => body[..]))
+  expect report.has(source) and added_in(report) == ["I doubt it."]
 }
 
 // The fewest words that have to be replaced, put in or left out to turn one text into another.
