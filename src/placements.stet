@@ -57,9 +57,7 @@ pub fn find(transcript: Transcript, lines: Lines, copied: [CopiedLine]) -> List<
 
   for i, place in changed.places() { places[left[i]] = place }
   for span in variants.replacements(lines.text, text, answers(lines, places)) {
-    for i in lines.index_at(span.start)..lines.index_at(span.end) {
-      places[i] = Place { likeness: :alike, marks: 1 }
-    }
+    for i in lines.index_at(span.start)..lines.index_at(span.end) { places[i] = Place { marks: 1 } }
   }
 
   places
