@@ -55,7 +55,7 @@ fn is_unchanged(passage: Passage) -> Bool {
 }
 
 // The passage with just the runs of each source that has three of its words in a row.
-fn rivals(store: Store, quote: [u8], passage: Passage) -> List<Passage> {
+pub fn rivals(store: Store, quote: [u8], passage: Passage) -> List<Passage> {
   proved require passage.is_sound(store, quote)
   claim every rival in result { rival.span == passage.span and rival.is_sound(store, quote) }
 

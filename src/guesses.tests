@@ -50,14 +50,14 @@ test "nor beside a later reply to the same message, with the same signature and 
 }
 
 test "an answer below such a price is still an added line" {
-  (forged, source) = each(
+  (forged, flag) = each(
     ("I can refund $180 by Friday.\nI doubt it.", "!   source: I can refund [[$80]] by Friday."),
-    ("It cost $180 new.\nI doubt it.\n\n{signature}", "!   source: It cost [[$80]] new."),
+    ("It cost $180 new.\nI doubt it.\n\n{signature}", "?   It cost $180 new."),
   )
 
   bodies = haggling + [reply("Agreed.", "Bob", "Monday", forged)]
   report = on_copy(bodies.map(body => body[..]))
-  expect report.has(source) and added_in(report) == ["I doubt it."]
+  expect report.has(flag) and added_in(report) == ["I doubt it."]
 }
 
 // The fewest words that have to be replaced, put in or left out to turn one text into another.

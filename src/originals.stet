@@ -1,12 +1,14 @@
 // Decides which message a first copy is of. Added lines may repeat any other message, so its words
 // alone can suggest several.
+import ./guesses
 import ./insertions { Fit, Insertion, Lines }
 import ./outlines { Outlines }
+import ./passages { Passage }
 import ./runs { Run }
 import ./sentences
 import ./store { SourceId, Store }
 import ./variants
-import ./words
+import ./words { Span }
 
 // This many of the sources that share the most with a copy are tried, and so are this many of the
 // latest, since a short one may share no fingerprint with it.
@@ -29,6 +31,20 @@ pub fn Original.is_below_header(self, insertion: Insertion) -> Bool {
 // another. If the message is known already, no other is tried.
 pub fn find(store: Store, known: Outlines, lines: Lines, message: Int?) -> Original? {
   found = runs.find(store, lines.text)
+  first_guess = going_by(found, store, known, lines, message)
+  if found.is_empty() or first_guess?.fit.is_whole == true { return first_guess }
+
+  // A changed copy's runs may have gone to a later message that has like words or its signature.
+  all = Passage { span: Span { start: 0, end: lines.text.size }, runs: found }
+  hidden = guesses.rivals(store, lines.text, all).flat_map(rival => rival.runs)
+  rivals = Set.of(hidden.map(run => run.source))
+  if rivals.size <= 1 { return first_guess }
+  going_by(hidden + found.filter(run => not rivals.has(run.source)), store, known, lines, message)
+}
+
+fn going_by(found: [Run], store: Store, known: Outlines, lines: Lines, message: Int?) -> Original? {
+  proved require every run in found { run.is_genuine(store, lines.text) and run.start < run.end }
+
   sources: List<SourceId> = if message is some(number) {
     [try store.find(number, is_secondhand: false)]
   } else {
@@ -60,7 +76,10 @@ pub fn find(store: Store, known: Outlines, lines: Lines, message: Int?) -> Origi
     return Original { ..original, fitting: tried.map(other => other.source) }
   }
 
-  largest = try tried.max_by(original => (original.fit.shared_size, original.source))
+  // Lines are only found to be inserted beside a source's own words, so those break a tie.
+  largest = try tried.max_by(
+    original => (original.fit.shared_size, original.fit.insertions.size, original.source)
+  )
   fitting = tried.map(original => original.source)
   its_runs = found.filter(run => run.source == largest.source)
   for other in reverse tried {
