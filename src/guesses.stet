@@ -140,6 +140,7 @@ fn words_apart(quoted: [u8], source: [u8], replaced: Span) -> Int {
   original = source[replaced.start..replaced.end]
   (quoted_count, original_count) = (words.count(quoted), counted(original))
   var at_most = max(quoted_count, original_count)
+  if at_most <= 1 { return at_most }
   first = sentences.edge_after(source, replaced.start)
   last = sentences.edge_before(source, replaced.end)
   if first < last {

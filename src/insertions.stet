@@ -43,6 +43,11 @@ data Point { at: Int, in_source: Int }
 // If `is_whole`, the copy is all of its source, unchanged but for the insertions.
 pub data Fit { insertions: List<Insertion>, shared_size: Int, is_whole: Bool }
 
+// Whether all of a copy is its source's words or insertions, though it may be cut short.
+pub fn Fit.accounts_for(self, lines: Lines) -> Bool {
+  @shared_size + @insertions.sum(insertion => insertion.span.size()) >= lines.text.size
+}
+
 // Lines a copy up with the first `size` bytes of a source, from which it has the runs `shared`.
 // Returns none if those may be chance.
 pub fn fit(store: Store, lines: Lines, id: SourceId, size: Int, shared: [Run]) -> Fit? {

@@ -35,6 +35,7 @@ pub fn find_loss(
   seeming = original.map(found => store.source(found.source))
   own = seeming.map(source => if source.is_secondhand { 0 } else { source.message }) else 0
   if recent.get(own) is some(transcript) and Marked.of(scan, transcript).is_whole() { return none }
+  if original is some(found) and is_plain_copy(scan, layout, found) { return none }
   candidates = likely_messages(store, recent, scan, original)
   if candidates.is_empty() { return none }
 
@@ -54,6 +55,9 @@ pub fn find_loss(
     // Of two that account for as much, the newer probably only passes the older on.
     size = accounted_size(scan, places)
     if size >= most { (best, most) = ((transcript, places), size) }
+
+    // An older message can't have all of this one's words.
+    if size == transcript.text.size and places.all(place => place.likeness != :alike) { break }
   }
 
   (transcript, places) = try best
@@ -72,6 +76,12 @@ pub fn find_loss(
 
   if found.is_empty() and transcript.message == own { return none }
   Loss { message: transcript.message, marks: found }
+}
+
+// Whether a copy is nothing but one message's own words, so that it has no line to give marks to.
+fn is_plain_copy(scan: Scan, layout: Layout, original: Original) -> Bool {
+  layout.deeper.is_empty()
+    and original.fit.shared_size == scan.copied.sum(line => line.words.size())
 }
 
 // Whether a copy may be of a message whose marks are forgotten, going by the sources that it fits.

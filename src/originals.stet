@@ -32,7 +32,9 @@ pub fn Original.is_below_header(self, insertion: Insertion) -> Bool {
 pub fn find(store: Store, known: Outlines, lines: Lines, message: Int?) -> Original? {
   found = runs.find(store, lines.text)
   first_guess = going_by(found, store, known, lines, message)
-  if found.is_empty() or first_guess?.fit.is_whole == true { return first_guess }
+  if found.is_empty() or (first_guess is some(original) and original.fit.accounts_for(lines)) {
+    return first_guess
+  }
 
   // A changed copy's runs may have gone to a later message that has like words or its signature.
   all = Passage { span: Span { start: 0, end: lines.text.size }, runs: found }

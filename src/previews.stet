@@ -125,7 +125,9 @@ fn has_name(word: [u8], names: Set<List<u8>>) -> Bool {
   var start = 0
   while start < word.size {
     end = word.skip(start, letters)
-    if end > start and names.has(word[start..end].lower_ascii()) { return true }
+    run = word[start..end]
+    has_capital = run.any(letter => letter < 'a')
+    if (if has_capital { names.has(run.lower_ascii()) } else { names.has(run) }) { return true }
     start = end + 1
   }
 
