@@ -53,46 +53,50 @@ fn going_by(found: [Run], store: Store, known: Outlines, lines: Lines, message: 
     likely_sources(store, found)
   }
 
-  var tried = List<Original>(), repriced: Original? = none
+  var tried = List<Original>()
   for source in sources {
     head_size = known.head_size(store, source)
     size = head_size else store.source(source).text.size
-    text = store.source(source).text[..size]
-
-    // Such a copy may be all of a shorter message too, with the changed lines for added ones.
-    if not words.are_same(lines.text, text) and variants.are_variants(lines.text, text) {
-      repriced = Original {
-        source,
-        head_size,
-        fit: Fit { insertions: [], shared_size: size, is_whole: false },
-      }
-    }
-
     shared = found.filter(run => run.source == source and run.source_start < size)
     fit = insertions.fit(store, lines, source, size, shared) else continue
     tried.push(Original { source, head_size, fit })
   }
 
-  is_exact = tried.any(original => original.fit.is_whole and original.fit.insertions.is_empty())
-  if repriced is some(original) and not is_exact {
-    return Original { ..original, fitting: tried.map(other => other.source) }
-  }
+  var best = try likeliest(tried, found, store, lines)
+  if not best.fit.insertions.is_empty() { best = repriced(sources, store, known, lines) else best }
+  Original { ..best, fitting: tried.map(original => original.source) }
+}
 
+fn likeliest(tried: [Original], found: [Run], store: Store, lines: Lines) -> Original? {
   // Lines are only found to be inserted beside a source's own words, so those break a tie.
   largest = try tried.max_by(
     original => (original.fit.shared_size, original.fit.insertions.size, original.source)
   )
-  fitting = tried.map(original => original.source)
   its_runs = found.filter(run => run.source == largest.source)
   for other in reverse tried {
     if other.source != largest.source
         and other.outranks(largest, lines)
         and other.repeats(largest, its_runs, store, lines) {
-      return Original { ..other, fitting }
+      return other
     }
   }
 
-  Original { ..largest, fitting }
+  largest
+}
+
+// A source that differs from the copy only in its figures. The copy may be all of a shorter message
+// too, with the changed lines for added ones.
+fn repriced(sources: [SourceId], store: Store, known: Outlines, lines: Lines) -> Original? {
+  for source in reverse sources {
+    head_size = known.head_size(store, source)
+    text = store.source(source).text[..head_size else store.source(source).text.size]
+    if not words.are_same(lines.text, text) and variants.are_variants(lines.text, text) {
+      fit = Fit { insertions: [], shared_size: 0, is_whole: false }
+      return Original { source, head_size, fit }
+    }
+  }
+
+  none
 }
 
 // Oldest first. A copy that has lost its marks may have more of each message that its source

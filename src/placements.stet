@@ -46,6 +46,7 @@ pub fn find(transcript: Transcript, lines: Lines, copied: [CopiedLine]) -> List<
   left = lines_outside(lines, fit?.insertions else [])
   var rest = Lines {}
   for i in left { rest.add(lines.text[lines.starts[i]..lines.starts[i + 1]]) }
+  if rest.text.is_empty() { return places }
   all = Passage { span: Span { start: 0, end: rest.text.size }, runs: runs.find(index, rest.text) }
   firm = anchors.find(index, rest.text, all).filter(anchor => anchor.foldable is not none)
   changed = Changed {
