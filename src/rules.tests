@@ -823,7 +823,14 @@ test "nor does a jumble of lists" (seed: u64) {
   ])
 }
 
-fn pass_on_jumble(seed: u64, typed: List<Text>) {
+test "nor does a jumble of \"On … wrote:\" lines and prices, whose marks may be lost" (seed: u64) {
+  typed: List<Text> = [
+    "a ", "b c d ", "B! ", "$5 ", "\n", "\n\n", "\n>On ", "\n>>On b c ", "wrote:\n>\n", "wrote:\n",
+  ]
+  pass_on_jumble(seed, typed, loses_marks: true)
+}
+
+fn pass_on_jumble(seed: u64, typed: List<Text>, loses_marks: Bool = false) {
   var rng = random.new(seed), thread = Thread(1 + rng.below(3)), parts = List<Text>()
   header = "\nFrom:\nDate:\nSubject:\n\n"
   jumble: List<Text> = typed + ["\n>", "\nC!\n", header]
@@ -836,6 +843,13 @@ fn pass_on_jumble(seed: u64, typed: List<Text>) {
     if rng.below(3) == 0 {
       parts = ["\n>"] + parts.map(part => part.replace("\n", "\n>"))
     } else {
+      if loses_marks {
+        odds = 1 + rng.below(3)
+        for edit part in parts {
+          if rng.below(odds) == 0 { part = part.replace(">", "") }
+        }
+      }
+
       parts.insert(0, header)
     }
 
