@@ -62,6 +62,7 @@ pub fn Thread.new(store_size: Kibibytes) -> Thread {
 pub fn Thread.trim(edit self, message: Message) -> List<u8> {
   claim @history == old @history + [message]
   claim @store.capacity() == (old @store).capacity()
+  claim @transcripts.capacity == old @transcripts.capacity
   claim @flags.reports == old @flags.reports + [result]
     and @flags.batch_size == old @flags.batch_size
 
