@@ -35,7 +35,7 @@
 - The words of the latest messages that had marks are kept, up to twice the store's size, or 128 KiB if that's more. A copy is lined up with the 8 newest, and with those whose own words it has the most of. A first copy has no added lines if it shares more than chance with a message whose marks aren't kept, unless that's older than its source.
 - A line that isn't like the quoted words that are missing at its place is added only if it starts a sentence, and a changed line beside it accounts for those words. It's also added if the quotation beside it still has its marks, unless it's just below a `>` line, or both it and the missing words have a figure.
 - Whole lines with no `>` are added lines if they're in the first copy, at an edge of its source's sentences, with none of the source's words missing there. So are those at the message's end, if every message that's copied above is whole and unchanged, with the lines that it added. A copy with no known source has none.
-- A copied message isn't whole and unchanged if a `>` quotation in it gets `!` or `?`, or if anyone trimmed or changed a copy in it, however far back. Each footer below such a deeper copy is flagged, in every reply that passes it on.
+- A copied message isn't whole and unchanged if a `>` quotation in it gets `!` or `?`, apart from an "On … wrote:" line's own `?`, or if anyone trimmed or changed a copy in it, however far back. Each footer below such a deeper copy is flagged, in every reply that passes it on.
 - The first copy runs to the next header that has no `>`, or to the end of its source's own header if that was rewrapped out of shape.
 - Its source is the message that has the most of its words. One that's there whole comes first if the other is only repeated in added lines, and it has the next header, surrounds those lines or is newer. A newer one has to start the copy if the other is whole too.
 - A line beside a changed sentence is added only if that sentence still has its own words on that side. A line just after a `>` line isn't added if that stops in mid-sentence, or if it's only the wrapped rest of it.
@@ -43,10 +43,10 @@
 - Added lines are remembered as their sender's own words. When they're passed on, they fold into a reference to that message, and the text around them isn't flagged on their account. Leaving them out altogether isn't flagged.
 - Outlines of who wrote what in a copy are kept for 32 changes of speaker per KiB of the store, and the oldest are forgotten first. A message is lined up with at most five. Without its source's outline, a deeper copy has no footer.
 - An "On … wrote:" paragraph replaces a source's words if the next words at its depth come just after "wrote:" in their source, or just after three of the paragraph's words in a row. If nothing follows at its depth, it's compared like any other quotation. If it's alone at a deeper level, just where a passage leaves words out or brings others in, it's flagged with that passage.
-- Otherwise such a paragraph that gets `?` doesn't stop a copied message from being whole and unchanged. Between the halves of a sentence, it counts as one line of the reply, and its words count too.
+- Between the halves of a sentence, such a paragraph that gets `?` counts as one line of the reply, and its words count too.
 - A full stop ends a sentence only before a capital, and not after what may be an abbreviation, such as `Jan.`, `approx.` or `3.`. A blank line always ends one, and so does the start of a list item, as README.md defines it. A line end alone never does.
 - A list is found in its sender's own lines, added ones included, or in the first message's quotations. Flowed lines that are joined count as one. Markers match however far apart they are in a paragraph, but not across a change of depth, which includes a quotation between typed lines. Numbers go by their value, so `09.` matches `10.`.
-- Two halves are one interrupted sentence only if no other quoted words come between them, the reply between them has at most 10 lines and 80 words, and the cut isn't between two words that both have an ASCII digit. Otherwise each is reported as if the other weren't quoted. Each cut is judged alone.
+- Two halves are one interrupted sentence only if no other quoted words come between them, apart from an "On … wrote:" line that gets `?`, the reply between them has at most 10 lines and 80 words, and the cut isn't between two words that both have an ASCII digit. Otherwise each is reported as if the other weren't quoted. Each cut is judged alone.
 - Once that reply is quoted too, it's other quoted words, so both halves get `~` in each later message that quotes it all.
 - That reply's lines are counted as they're printed: blank ones count, a bare `>` doesn't, and flowed lines that are joined count once.
 - A reference shows three words from each end, and each figure with a word on each side. One to a whole message of over 200 bytes shows only its ends.
