@@ -4,9 +4,11 @@ import ./words { Span }
 // All that's below the first header is a copy, but for the lines that were added to it.
 pub data Layout {
   headers: List<Span> = [],
-  deeper: List<Span> = [],  // The later headers, but for those that have only lost their marks.
-  lost_marks: Map<Int, Size> = Map(),  // How many `>` a copied line has lost, by its offset.
-  added: Set<Int> = Set(),  // The offset at which each added line starts.
+  // The later headers, but for those that have only lost their marks.
+  deeper: List<Span> = [],
+  // How many `>` a copied line has lost, by its offset.
+  lost_marks: Map<Int, Size> = Map(),
+  added: Set<Int> = Set(),    // The offset at which each added line starts.
   is_faithful: Bool = false,  // Each message that's copied has all of its own words, unchanged.
 }
 
