@@ -31,9 +31,7 @@ inline fn hash_word(text: [u8], start: Size) -> (u64, Size) {
     size = separator_bits(bytes).trailing_zeros() / 8
     if size < 8 {
       prove ((bytes >> (8 * size)) & 0xff) <= 0x20 by bits
-      prove if at + size < text.size { ((bytes >> (8 * size)) & 0xff) == text[at + size] } by {
-        cases size
-      }
+      prove if at + size < text.size { ((bytes >> (8 * size)) & 0xff) == text[at + size] }
 
       return (mix(hash ^ (bytes & ((u64(1) << (8 * size)) - 1))), at + size)
     }
