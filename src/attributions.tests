@@ -98,6 +98,26 @@ test "the line doesn't part the halves of a sentence, unless it's too long to se
   expect flagged_in([cracked, second.replace("%", "On {"and on ".repeat(40)}wrote:")]).size == 2
 }
 
+test "a line gets `?` between two halves, and `!` once it's a change to one that was typed" {
+  second = "> The lamp arrived with\nWhen?\n> {to_ann}\n>\n> a cracked shade."
+  expect last_report([cracked, second]) == [
+    "= #1 Ann: The lamp arrived with",
+    "  When?",
+    "? matches nothing remembered",
+    "?   {to_ann}",
+    "= #1 Ann: a cracked shade.",
+  ]
+
+  third = "{to_ann}\n> {cracked}\n\nI can refund $80."
+  expect last_report([cracked, second, third, quoted(third.replace("Jan 4", "Jan 9"))]) == [
+    "! differs from #3 Ann",
+    "!   quoted: On Jan [[9,]] 2027, at 9:12 AM, Ann wrote:",
+    "!   source: On Jan [[4,]] 2027, at 9:12 AM, Ann wrote:",
+    folded[0],
+    "= #3 Ann, 4 words: I can refund $80.",
+  ]
+}
+
 test "the line doesn't get a footer flagged, however far down it is" {
   footer = "This mail was scanned for viruses."
   second = apple("I can refund $80.", to_ann, cracked)

@@ -126,3 +126,15 @@ test "a trimmed quotation isn't set beside a message that only has its signature
   trimmed = quoted("The lamp is very dim.\n\n{signature}")
   expect last_report([letter, haggling[2], trimmed])[0] == "! differs from #1 Ann"
 }
+
+test "the sentences that a quotation left out are shown, though they count as three words" {
+  omitted = "The shade lets almost no light through. My neighbor says that the wiring looks unsafe."
+  letter = "The lamp is very dim.\n\n{omitted}\n\n{signature}"
+  later = "Please send more bulbs.\n\n{signature}"
+  trimmed = quoted("The lamp is very dim.\n\n{signature}")
+  expect last_report([letter, "I am sorry to hear that.", later, trimmed]) == [
+    "! differs from #1 Ann",
+    "!   quoted: The lamp is very dim. Kind regards, Ann Smith",
+    "!   source: The lamp is very dim. [[{omitted}]] Kind regards, Ann Smith",
+  ]
+}

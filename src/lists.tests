@@ -233,3 +233,20 @@ test "an item that's quoted without its list's lead-in folds with no flag" {
   expect last_report(["I will not accept:\n- store credit\n- a repair", "> - store credit"])
     == ["= #1 Ann, 3 words: - store credit"]
 }
+
+test "an item that's changed into another list's is flagged if it's a day's name, but not \"today\"" {
+  days = "By courier:\n- Monday\n- signed for\n\nBy post:\n- Friday\n- not insured"
+  by_post = "> By post:\nThat will do.\n> - Monday"
+  expect last_report([days, by_post]) == [
+    "= #1 Ann, 2 words: By post:",
+    "  That will do.",
+    "! differs from #1 Ann",
+    "!   quoted: - [[Monday]]",
+    "!   source: - [[Friday]]",
+    "!   note: the quoted words do appear elsewhere, in #1 Ann",
+  ]
+
+  payments = "In cash:\n- today\n- no receipt\n\nBy card:\n- tomorrow\n- with a fee"
+  expect last_report([days, by_post, payments, "> By card:\nThat suits me.\n> - today"])
+    == ["= #3 Ann, 2 words: By card:", "  That suits me.", "= #3 Ann, 2 words: - today"]
+}

@@ -89,6 +89,35 @@ test "input that can't be read ends the run with 2" with scenarios {
   })
 }
 
+test "an e-mail's subject and attachment are printed, though the next file is missing"
+    with scenarios {
+  email = """
+    From: Ann <ann@example.com>
+    Subject: Photos
+    Content-Type: multipart/mixed; boundary=b
+
+    --b
+    Content-Type: text/plain
+
+    Here is the crack.
+    --b
+    Content-Type: image/jpeg; name=crack.jpg
+
+    x
+    --b--
+
+    """
+
+  with_tool(() => {
+    write_file("photos.eml", email)
+    expect run_command("photos.eml missing.eml") == CommandResult {
+      exit_code: 2,
+      stdout: "#1 Ann <ann@example.com> | Photos\n  Here is the crack.\n+ attachment: crack.jpg\n",
+      stderr: "trim-replies: \"missing.eml\": no such file or folder\n",
+    }
+  })
+}
+
 test "a reader that goes away ends the tool with 141" with scenarios {
   with_tool(() => {
     process = start_command("thread")

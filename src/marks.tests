@@ -95,6 +95,25 @@ test "a line in the place of quoted words is flagged, unless the marks show that
   expect flags(on_copy([cracked, second, copy_of(in_doubt)]), "Keep the lamp.")
 }
 
+test "a line that's in doubt is shown as words that were put into the quotation above it" {
+  second = "{offer}\n\n> {cracked}"
+  lost = copy_of("{offer}\n\nThe lamp arrived with a cracked shade.\n\nPlease pay it to my card.")
+  expect on_copy([cracked, second, lost]) == [
+    "= #2 Bob, 7 words: {offer}",
+    "! differs from #1 Ann",
+    "!   quoted: The lamp arrived with a cracked shade. [[Please pay it to my card.]]",
+    "!   source: The lamp arrived with a cracked shade.",
+  ]
+
+  kept = copy_of("{offer}\n\n> The lamp arrived with a cracked shade.\n\nA cheque would do.")
+  expect on_copy([cracked, second, lost, kept]) == [
+    "= #2 Bob, 7 words: {offer}",
+    "= #1 Ann, 7 words: The lamp arrived with a cracked shade.",
+    "* added to the copy",
+    "*   A cheque would do.",
+  ]
+}
+
 test "a copy of an older message isn't taken for a copy of a later one that quoted it" {
   footer = "This mail was scanned for viruses, and none were found."
   second = each(

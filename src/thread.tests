@@ -68,6 +68,21 @@ test "a quotation of forgotten text is shown in full" {
   ]
 }
 
+test "once text is forgotten, later messages still fold, and a word is still too short to trace" {
+  (offer, rant) =
+    ("I can refund $80 by Friday.", "The lamp is broken and I am not happy.\n".repeat(25))
+  reply = "> {offer}\nYou said so.\n> I accept that.\nAnd this:\n> $12"
+  expect last_report([offer, rant, "I accept that.", "I accept that.", reply], store_size: 1) == [
+    "? matches nothing remembered (some earlier text has been forgotten)",
+    "?   {offer}",
+    "  You said so.",
+    "= #4 Bob (among others), 3 words: I accept that.",
+    "  And this:",
+    "? matches nothing remembered (it may be too short to trace)",
+    "?   $12",
+  ]
+}
+
 test "a long omission is shortened, but a long addition never is" {
   (short, long) = ("a b c {complaint} x y z", "a b c {complaint} {"more ".repeat(500)}x y z")
   quoted_short = "> " + short.replace("\n", " ")
