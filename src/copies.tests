@@ -252,12 +252,12 @@ test "added lines that are passed on fold into a reference to their sender" {
   ]
 }
 
-fn answering(answer: Str) -> Text {
+fn with_answer(answer: Str) -> Text {
   reply("See below.", "Ann", "Monday", [question, answer, deadline].join("\n\n"))
 }
 
 test "a change to an added line is flagged, and the text around it isn't" {
-  second = answering("I will pay up to $15 for the postage.")
+  second = with_answer("I will pay up to $15 for the postage.")
   expect on_copy(["{question}\n\n{deadline}", second, passed_on(second.replace("$15", "$45"))]) == [
     "= #2 Bob, 10 words: See below. -----Original … Sent: Monday Subject: Lamp",
     "= #1 Ann, 7 words: {question}",
@@ -270,23 +270,24 @@ test "a change to an added line is flagged, and the text around it isn't" {
 
 test "an added line is its sender's though it's short, or like its neighbors" {
   answer = each("No.", "I would", question, deadline.replace("Friday", "Monday"))
-  report = on_copy(["{question}\n\n{deadline}", answering(answer), passed_on(answering(answer))])
+  report =
+    on_copy(["{question}\n\n{deadline}", with_answer(answer), passed_on(with_answer(answer))])
   expect report.map(line => line.first_bytes(4)) == ["= #2", "= #1", "= #2", "= #1"]
 }
 
 test "an added line that's replaced is flagged, even by words that the thread has" {
   (answer, other) = each(("$15", "$45"), ("Yes, I will pay it.", cracked), ("No.", "Yes."))
-  report = on_copy([letter, answering(answer), passed_on(answering(other))])
+  report = on_copy([letter, with_answer(answer), passed_on(with_answer(other))])
   expect report.any(
     line => line.contains(other) and (line.starts_with("?") or line.starts_with("!"))
   )
 }
 
 test "part of a message with added lines may be quoted, and they may be left out" {
-  (first, second) = ("{question}\n\n{deadline}", answering("I doubt it."))
+  (first, second) = ("{question}\n\n{deadline}", with_answer("I doubt it."))
   expect on_copy([first, second, passed_on(second.replace("I doubt it.\n\n", ""))])[1..]
     == ["= #1 Ann, 14 words: Will you pay … answer by Friday."]
-  expect last_report([first, answering("No."), "> {question} No.\nWhy not?"])
+  expect last_report([first, with_answer("No."), "> {question} No.\nWhy not?"])
     == ["= #1 Ann, 7 words: {question}", "= #2 Bob, 1 word: No.", "  Why not?"]
 }
 
@@ -294,7 +295,7 @@ test "another copy of the same source doesn't get the first one's added lines" {
   first = "{question}\n\n{deadline}"
   expect on_copy([
     first,
-    answering(each("I doubt it.", deadline)),
+    with_answer(each("I doubt it.", deadline)),
     reply("Well?", "Ann", "Monday", first),
   ]) == ["= #1 Ann, 14 words: Will you pay … answer by Friday."]
 }

@@ -11,15 +11,25 @@ pub fn store_of(texts: [Str]) -> Store {
   remembered
 }
 
+pub fn message_from(author: Str, body: Str) -> Message {
+  Message { author, heading: author, body: body.bytes }
+}
+
+// What's printed for each message of a thread.
+pub fn reports_on(messages: [Message], store_size: Kibibytes = 16) -> List<Text> {
+  var thread = Thread(store_size)
+  messages.map(message => thread.trim(message).utf8_lossy())
+}
+
+// The lines of the last report that are below its heading.
+pub fn last_lines(reports: [Text]) -> List<Text> {
+  reports[reports.size - 1].trim_prefix("\n").lines()[1..].map(line => "{line}")
+}
+
 // What's printed for the last of these messages, below its heading. Ann and Bob take turns.
 pub fn last_report(bodies: [Str], store_size: Kibibytes = 16) -> List<Text> {
-  var thread = Thread(store_size), printed = List<u8>()
-  for i, body in bodies {
-    author = if i % 2 == 0 { "Ann" } else { "Bob" }
-    printed = thread.trim(Message { author, heading: author, body: body.bytes })
-  }
-
-  printed.lines()[if bodies.size == 1 { 1 } else { 2 }..].map(line => line.utf8_lossy())
+  messages = List.filled_by(bodies.size, i => message_from(["Ann", "Bob"][i % 2], bodies[i]))
+  last_lines(reports_on(messages, store_size))
 }
 
 pub fn flagged_in(bodies: [Str]) -> List<Text> {
@@ -40,6 +50,9 @@ pub fn quoted(body: Str) -> Text { "> " + body.replace("\n", "\n> ") }
 pub fn reflowed(body: Str, width: Int) -> Text {
   body.words().list().chunks(width).map(line => "> {line.join(" ")}").join("\n")
 }
+
+// Quotes each of the lines, with a reply typed between each two.
+pub fn answering(lines: [Str]) -> Text { lines.map(line => "> {line}").join("\nAgreed.\n") }
 
 // Ann passes Bob's message on, in one of several ways.
 pub fn passed_on(body: Str) -> Text {

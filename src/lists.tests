@@ -1,6 +1,6 @@
 // Examples of lists that are quoted, copied and answered. Ann and Bob take turns.
 import ./helpers {
-  added_in, flagged_in, last_report, on_copy, on_copy_of, passed_on, reflowed, reply,
+  added_in, answering, flagged_in, last_report, on_copy, on_copy_of, passed_on, reflowed, reply,
 }
 
 const questions = """
@@ -196,9 +196,6 @@ test "an answer to a short item is added, though words were put at the end of th
   copied = list.replace("$120", "$120 each").replace("bulbs", "bulbs\nAgreed.")
   expect added_in(on_copy_of(list, copied)) == ["Agreed."]
 }
-
-// Quotes each of the lines, with a reply typed between each two.
-fn answering(lines: [Str]) -> Text { lines.map(line => "> {line}").join("\nAgreed.\n") }
 
 test "an item isn't taken for a changed copy of one that was skipped, just for its marker" {
   list = each(costs, "Costs:\n1. the lamp $120\n2. return postage $15\n3. new bulbs $6\n4. glue $2")

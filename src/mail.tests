@@ -1,5 +1,6 @@
 import codec
 import random
+import ./helpers { last_lines, reports_on }
 import ./scanner
 
 test "an e-mail is decoded, and its attachments are listed" {
@@ -74,9 +75,7 @@ test "a text file with no byte order mark isn't taken for UTF-16" {
 
 // What's printed for a reply to this text, below its heading.
 fn report_on(reply: Message, first: Str) -> List<Text> {
-  var trimmer = thread.Thread(16)
-  _ = trimmer.trim(from_text("Ann", first))
-  trimmer.trim(reply).lines()[2..].map(line => line.utf8_lossy())
+  last_lines(reports_on([from_text("Ann", first), reply]))
 }
 
 test "a reply after a line that ends in CR alone is kept" {
@@ -325,9 +324,8 @@ test "however parts are nested, each is shown in its plain version, or as HTML i
 
 // The reference to all of a message that has this From field.
 fn reference_to(sender: Str) -> Text {
-  var trimmer = thread.Thread(16)
-  _ = trimmer.trim(from_email("From: {sender}\n\nI disagree."))
-  trimmer.trim(from_text("Ann", "> I disagree.")).lines()[2].utf8_lossy()
+  first = from_email("From: {sender}\n\nI disagree.")
+  last_lines(reports_on([first, from_text("Ann", "> I disagree.")]))[0]
 }
 
 test "a sender's name can't pass for another's address, or for the rest of a reference" {

@@ -1,5 +1,7 @@
 // Tries the rules of NOTES.md on generated threads, by reading the report as a mediator would.
 import random
+import ./helpers { last_lines, message_from, reports_on }
+import ./store { Kibibytes }
 import ./thread { Message, Thread }
 
 // A paragraph, or the part of one that's between two replies. Depth 0 is the sender's own.
@@ -82,20 +84,17 @@ fn wrote(message: [Paragraph], words: [Text]) -> Bool {
 // Each message has its own sender, so that a reference can't name the right one by chance.
 fn sender(number: Int) -> Text { "P{number}" }
 
-// Trims the last of `messages`, in a thread that has had the others.
-fn report_on(edit rng: random.Rng, edit thread: Thread, messages: [List<Paragraph>]) -> Text {
-  (author, body) = (sender(messages.size), wrapped(edit rng, messages[messages.size - 1]))
-  thread.trim(Message { author, heading: author, body: body.bytes }).utf8_lossy()
+// What's printed for each of these messages, which are from P1, P2 and so on.
+fn numbered_reports(bodies: [Text], store_size: Kibibytes = 16) -> List<Text> {
+  reports_on(List.filled_by(bodies.size, i => message_from(sender(i + 1), bodies[i])), store_size)
 }
+
+// The same for just the last, below its heading.
+fn last_numbered_report(bodies: [Text]) -> List<Text> { last_lines(numbered_reports(bodies)) }
 
 // Trims a thread, and returns the fate of each word of its last message.
 fn fates(edit rng: random.Rng, messages: [List<Paragraph>]) -> List<Fate> {
-  var thread = Thread(16), reports = List<Text>()
-  for count in 1..=messages.size {
-    reports.push(report_on(edit rng, edit thread, messages[..count]))
-  }
-
-  read_report(reports, messages)
+  read_report(numbered_reports(messages.map(message => wrapped(edit rng, message))), messages)
 }
 
 // The fate of each word of the last message. On the way, this checks that the report accounts for
@@ -388,26 +387,14 @@ test "where no two paragraphs are alike, quoting them in any order and again rai
 }
 
 test "every figure in a quotation of part of a message is printed, changed or not" (seed: u64) {
-  var rng = random.new(seed), thread = Thread(16), prices = copy figures
+  var rng = random.new(seed), prices = copy figures
   rng.shuffle(edit prices)
   offer = new_paragraph(edit rng)
   letter = offers(edit rng, offer, prices)
   quoted = Paragraph { ..letter[rng.below(letter.size)], depth: 1 }
-  _ = report_on(edit rng, edit thread, [letter])
-  report = report_on(edit rng, edit thread, [letter, [quoted]])
+  report = numbered_reports([wrapped(edit rng, letter), wrapped(edit rng, [quoted])])[1]
   printed = words_of(report.cut_text(" words:").1 else panic("it wasn't folded"))
   expect printed.filter(word => figures.has(word)) == quoted.words.filter(word => figures.has(word))
-}
-
-// The lines below the heading of the last of these messages.
-fn last_report(bodies: [Str]) -> List<Text> {
-  var thread = Thread(16), report = ""
-  for i, body in bodies {
-    author = sender(i + 1)
-    report = thread.trim(Message { author, heading: author, body: body.bytes }).utf8_lossy()
-  }
-
-  report.lines()[2..].map(line => "{line}")
 }
 
 const aside = "I am away next week."
@@ -451,7 +438,7 @@ test "each part of a sentence is flagged for just those sides of it that aren't 
     (start, follows_closely) = (end, goes_on)
   }
 
-  report = last_report(["{words.join(" ")}\n\n{aside}", body])
+  report = last_numbered_report(["{words.join(" ")}\n\n{aside}", body])
   expect report.filter(line => line.starts_with("= #1 P1:") or line.contains(" source:"))
     == expected
 }
@@ -465,8 +452,9 @@ test "halves that aren't close are reported as each is alone, changed or not" (s
   if rng.below(2) == 0 { words[rng.below(words.size)] = "$5" }
   (first, second) = ("> {words[..cut].join(" ")}\n", "> {words[cut..].join(" ")}\n")
   between = pick(edit rng, ["No.\n".repeat(11), "no ".repeat(80) + "no\n", "No.\n> {aside}\nNo.\n"])
-  expect last_report([sentence, other, first + between + second])
-    == last_report([sentence, other, first + between]) + last_report([sentence, other, second])
+  expect last_numbered_report([sentence, other, first + between + second])
+    == last_numbered_report([sentence, other, first + between])
+      + last_numbered_report([sentence, other, second])
 }
 
 test "a patchwork of quotations loses no word and gets no false reference" (seed: u64) {
@@ -498,21 +486,24 @@ fn loosely_quoted(edit rng: random.Rng, message: [Paragraph]) -> List<Paragraph>
 test "references and sources name the right message after the store has filled many times" (
   seed: u64,
 ) {
-  var rng = random.new(seed), thread = Thread(1), messages = List<List<Paragraph>>()
-  var reports = List<Text>()
+  var rng = random.new(seed), bodies = List<Text>(), messages = List<List<Paragraph>>()
   for count in 0..40 {
     var message = List.filled_by(1 + rng.below(2), _ => new_paragraph(edit rng))
-    quotes_latest = count % 2 == 1
-    if quotes_latest {
+    if count % 2 == 1 {
       message.append(typed_in(messages[count - 1]).map(typed => Paragraph { ..typed, depth: 1 }))
     } else {
       // The store holds about five messages, so these reach past the oldest that it has.
       for older in messages.last_items(9) { message.append(loosely_quoted(edit rng, older)) }
     }
 
+    bodies.push(wrapped(edit rng, message))
     messages.push(message)
-    reports.push(report_on(edit rng, edit thread, messages))
-    found = read_report(reports, messages)
+  }
+
+  reports = numbered_reports(bodies, store_size: 1)
+  for count in 0..reports.size {
+    found = read_report(reports[..count + 1], messages[..count + 1])
+    quotes_latest = count % 2 == 1
     if quotes_latest { expect found.all(fate => fate is :kept | :folded) }
   }
 
@@ -705,12 +696,7 @@ fn mixed_fates(edit rng: random.Rng, messages: [List<Entry>]) -> (Text, List<Fat
 }
 
 fn fates_in(bodies: [Text], messages: [List<Entry>]) -> (Text, List<Fate>) {
-  var thread = Thread(16), reports = List<Text>()
-  for i, body in bodies {
-    author = sender(i + 1)
-    reports.push(thread.trim(Message { author, heading: author, body: body.bytes }).utf8_lossy())
-  }
-
+  reports = numbered_reports(bodies)
   found = read_report(reports, messages.map(message => message.map(entry => entry.paragraph)))
   (reports[reports.size - 1], found)
 }
@@ -790,26 +776,27 @@ fn retouch(edit rng: random.Rng, edit message: [Entry]) {
 test "in a thread with no figures, a flag is shortened just if an earlier message had it" (
   seed: u64,
 ) {
-  var rng = random.new(seed), thread = Thread(16), reports = List<Text>()
+  var rng = random.new(seed), bodies = List<Text>(), messages = List<List<Paragraph>>()
   var entries = List.filled_by(3, _ => Entry { paragraph: new_paragraph(edit rng) })
-  var messages = List<List<Paragraph>>(), seen = List<Flag>()
-  for number in 1..=7 {
+  for _ in 0..7 {
     for edit entry in entries {
       edit words = entry.paragraph.words
       words = words.filter(word => not figures.has(word)).map(word => word.replace("today", "now"))
     }
 
-    (author, body) = (sender(number), mixed_body(edit rng, entries))
+    bodies.push(mixed_body(edit rng, entries))
     messages.push(entries.map(entry => entry.paragraph))
-    reports.push(thread.trim(Message { author, heading: author, body: body.bytes }).utf8_lossy())
-    _ = read_report(reports, messages)
-
-    in_full = flags_in(reports[number - 1])
-    expect not in_full.any(flag => seen.has(flag))
-    seen.append(in_full)
-
     entries = mixed_reply(edit rng, entries, adds_lines: false)
     retouch(edit rng, edit entries)
+  }
+
+  reports = numbered_reports(bodies)
+  var seen = List<Flag>()
+  for i, report in reports {
+    _ = read_report(reports[..i + 1], messages[..i + 1])
+    in_full = flags_in(report)
+    expect not in_full.any(flag => seen.has(flag))
+    seen.append(in_full)
   }
 }
 
@@ -947,7 +934,7 @@ test "a quotation may stop at a line's end just if a list item or a blank line i
       has_blank_after: false,
     }
 
-    report = last_report([source, wrapped(edit rng, [quoted])])
+    report = last_numbered_report([source, wrapped(edit rng, [quoted])])
     expect report[report.size - 1][0] == if is_edge { '=' } else { '~' }
   }
 }
@@ -991,7 +978,7 @@ fn check_attributions(seed: u64) {
   }
 
   var rest = List<Text>()
-  for line in last_report(marked.map(body => body[..])) {
+  for line in last_numbered_report(marked) {
     if line == "?   {attribution}" {
       expect rest.pop() == "? matches nothing remembered"
       count -= 1
@@ -1001,7 +988,7 @@ fn check_attributions(seed: u64) {
   }
 
   expect count == 0
-  expect without_references(rest) == without_references(last_report(plain.map(body => body[..])))
+  expect without_references(rest) == without_references(last_numbered_report(plain))
 }
 
 test "an \"On … wrote:\" line gets `?` by itself, and changes no other flag and no added line" (
@@ -1094,7 +1081,7 @@ fn check_forged_marks(seed: u64) {
 
     // An answer near the change may be in doubt, and then it's flagged too.
     if has_answers {
-      [line] = last_report(bodies.map(body => body[..])).filter(line => line.contains("$777"))
+      [line] = last_numbered_report(bodies).filter(line => line.contains("$777"))
         else panic("the figure is printed once")
       expect line.starts_with("?")
         or (line.starts_with("!") and marked_parts(line).contains("$777"))
@@ -1127,7 +1114,8 @@ fn check_moved_figure(seed: u64) {
   if source != first { lines.insert(0, "No, not at all.") }
   copied = "From: them\nSent: earlier\nSubject: lamp\n\n{lines.join("\n\n")}"
 
-  report = last_report(if source == first { [first, copied] } else { [first, source, copied] })
+  report =
+    last_numbered_report(if source == first { [first, copied] } else { [first, source, copied] })
   expect not report.any(line => line.starts_with("*"))
   expect report.any(line => line.first_bytes(1) is "!" | "?")
 }

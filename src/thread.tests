@@ -1,4 +1,4 @@
-import ./helpers { flagged_in, last_report }
+import ./helpers { answering, flagged_in, last_report }
 
 const complaint = "The lamp came broken. I paid $120 for it on\n3 March 2027. Please refund me."
 
@@ -173,16 +173,13 @@ const large_refund = "I will send you $120 as a refund this week."
 const small_refund = "I will send you $40 as a refund this week."
 const offers: Text = [if_returned, large_refund, if_kept, small_refund].join("\n\n")
 
-// Quotes each of the lines, with a reply typed between each two.
-fn answering(lines: [Str]) -> Text { lines.map(line => "> {line}").join("\nI'll keep it.\n") }
-
 const raised = "I will send you [[$120]] as a refund this week."
 
 test "a price that's changed into another of the thread's is flagged across a reply" {
   forged = answering([if_kept, large_refund])
   expect last_report([offers, forged]) == [
     "= #1 Ann, 5 words: If you keep the lamp:",
-    "  I'll keep it.",
+    "  Agreed.",
     "! differs from #1 Ann",
     "!   quoted: I will send you [[$120]] as a refund this week.",
     "!   source: I will send you [[$40]] as a refund this week.",
