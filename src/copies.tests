@@ -416,7 +416,7 @@ test "a price isn't an added line because it's changed into another of the same 
   expect added_in(report) == [] and report.any(line => line.contains("[[Postage was $671.]]"))
 }
 
-test "nor because the rest of its message is all that a later one says" {
+test "a changed price isn't an added line because the rest of its message is all that a later one says" {
   forged = reply("Look.", "Ann", "Monday", "It cost $180 new.\n\nThanks.")
   report = on_copy(["It cost $80 new.\n\nThanks.", "I see.", "Thanks.", forged])
   expect added_in(report) == [] and report.has("?   It cost $180 new.")  // No three words are left.

@@ -25,7 +25,7 @@ test "a changed price isn't set beside a later offer in like words" {
   ]
 }
 
-test "nor beside a later message with the same signature" {
+test "a changed price isn't set beside a later message with the same signature" {
   expect after_haggling("It cost $180 new.\n\n{signature}") == [
     "! differs from #1 Ann",
     "!   quoted: It cost [[$180]] new.",
@@ -34,7 +34,7 @@ test "nor beside a later message with the same signature" {
   ]
 }
 
-test "nor beside a later reply to the same message, with the same signature and the same copy" {
+test "a changed price isn't set beside a later reply with the same signature and the same copy" {
   ending = "\n\n{signature}\nLamps Ltd, 4 High Street, London. This mail is confidential."
   question = "What did the lamp cost?"
   [first, second] = ["It cost $80 new.", "Please send more."].map(

@@ -1,4 +1,4 @@
-// Tries flags that are passed on. The first six threads are the ticket's.
+// Tries flags that are passed on. Ann and Bob take turns.
 import ./helpers { last_report, on_copy, passed_on, quoted, reply }
 
 const misspelled = "I did not recieve the parcel."

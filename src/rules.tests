@@ -804,13 +804,13 @@ test "no jumble of words, prefixes and headers causes a panic, however it's pass
   pass_on_jumble(seed, ["a ", "a ", "b c d ", "B! ", "B! ", "\n", "\n", "\n\n"])
 }
 
-test "nor does a jumble of lists" (seed: u64) {
+test "no jumble of lists causes a panic, however it's passed on" (seed: u64) {
   pass_on_jumble(seed, [
     "a ", "b c d ", "B! ", "- ", "\n- ", "\n- ", "\n1. ", "\n2. ", "\n", "\n\n",
   ])
 }
 
-test "nor does a jumble of \"On … wrote:\" lines and prices, whose marks may be lost" (seed: u64) {
+test "no jumble of \"On … wrote:\" lines, prices and lost marks causes a panic" (seed: u64) {
   typed: List<Text> = [
     "a ", "b c d ", "B! ", "$5 ", "\n", "\n\n", "\n>On ", "\n>>On b c ", "wrote:\n>\n", "wrote:\n",
   ]
