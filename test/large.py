@@ -1,40 +1,16 @@
 #!/usr/bin/env python3
 """Runs long threads and hostile messages through the built program, and prints how long each took."""
-import os
 import random
-import subprocess
 import textwrap
-import time
 
-SEPARATOR = "From a@example.com Mon Jan  4 09:12:00 2027\nFrom: A\n"
+from harness import Writer, count, trim
+
 rng = random.Random(1)
-VOCABULARY = ["".join(rng.choices("etaoinshrdlu", k=rng.randint(2, 8))) for _ in range(5000)]
-
-
-def prose(sentences):
-    return " ".join(f"The {' '.join(rng.choices(VOCABULARY, k=12))}." for _ in range(sentences))
+prose = Writer(rng).prose
 
 
 def wrap(text, prefix=""):
     return textwrap.indent(textwrap.fill(text, 72), prefix) + "\n"
-
-
-def trim(name, bodies, *options, fields=""):
-    """Returns the lines of the report."""
-    with open("thread.mbox", "w") as mbox:
-        for body in bodies:
-            mbox.write(f"{SEPARATOR}{fields}\n{body}\n\n")
-    start = time.monotonic()
-    with open("report", "w") as report:
-        command = [os.environ["PROGRAM"], *options, "thread.mbox"]
-        subprocess.run(command, stdout=report, check=True, timeout=60)
-    print(f"{name}: {os.path.getsize('thread.mbox') / 1e6:.0f} MB in {time.monotonic() - start:.2f} s")
-    with open("report") as report:
-        return report.read().splitlines()
-
-
-def count(lines, start):
-    return sum(line.startswith(start) for line in lines)
 
 
 def every_reply_quotes_all(message_count):

@@ -1,33 +1,14 @@
 #!/usr/bin/env python3
 """Runs long threads with lost marks, Apple Mail's lines and like offers through the built program."""
-import os
 import random
-import subprocess
-import time
+
+from harness import Writer, count, trim
 
 rng = random.Random(2)
-VOCABULARY = ["".join(rng.choices("etaoinshrdlu", k=rng.randint(2, 8))) for _ in range(5000)]
+writer = Writer(rng)
+sentence = writer.sentence
 HEADER = "From: A\nSent: Day {}\nSubject: Lamp\n\n"
 APPLE = "On Jan 4, 2027, at 9:12 AM, Ann wrote:"
-
-
-def sentence():
-    return f"The {' '.join(rng.choices(VOCABULARY, k=12))}."
-
-
-def trim(name, bodies):
-    """Returns the lines of the report."""
-    with open("marks.mbox", "w") as mbox:
-        for body in bodies:
-            mbox.write(f"From a@example.com Mon Jan  4 09:12:00 2027\nFrom: A\n\n{body}\n\n")
-    start = time.monotonic()
-    report = subprocess.run([os.environ["PROGRAM"], "marks.mbox"], capture_output=True, check=True, timeout=60)
-    print(f"{name}: {os.path.getsize('marks.mbox') / 1e6:.0f} MB in {time.monotonic() - start:.2f} s")
-    return report.stdout.decode().splitlines()
-
-
-def count(lines, start):
-    return sum(line.startswith(start) for line in lines)
 
 
 def quotations_and_copies(message_count, keeps_marks):
@@ -73,7 +54,7 @@ def apple_replies(message_count):
 lines = trim("200 Apple Mail replies", apple_replies(200))
 assert count(lines, "= ") == count(lines, f"?   {APPLE}") == 200 * 199 // 2 and count(lines, ("!", "~")) == 0
 
-offers = [f"I can refund ${price} by {rng.choice(VOCABULARY)} at {price} for it.\n\nKind regards,\nAnn Smith"
+offers = [f"I can refund ${price} by {rng.choice(writer.vocabulary)} at {price} for it.\n\nKind regards,\nAnn Smith"
           for price in range(20_000)]
 changed = [f"> {offer.replace('$', '$x').replace('it.', 'this.').replace(chr(10), chr(10) + '>')}" for offer in offers]
 lines = trim("20,000 like offers, each misquoted", [body for pair in zip(offers, changed) for body in pair])
