@@ -1,4 +1,4 @@
-import ./helpers { store_of }
+import ./testing/helpers { store_of }
 
 fn anchors_in(texts: [Str], quote: Str) -> List<Text> {
   store = store_of(texts)

@@ -1,5 +1,5 @@
 // Tries the "On … wrote:" lines that Apple Mail puts inside the `>` marks. Ann and Bob take turns.
-import ./helpers { added_in, flagged_in, last_report, on_copy, quoted, reply }
+import ./testing/helpers { added_in, flagged_in, last_report, on_copy, quoted, reply }
 
 const cracked = "The lamp arrived with a cracked shade. How much can you refund?"
 const to_ann = "On Jan 4, 2027, at 9:12 AM, Ann wrote:"

@@ -1,5 +1,7 @@
 // Examples of copies that have no `>`. Ann and Bob take turns.
-import ./helpers { added_in, header, last_report, on_copy, on_copy_of, passed_on, quoted, reply }
+import ./testing/helpers {
+  added_in, header, last_report, on_copy, on_copy_of, passed_on, quoted, reply,
+}
 
 const cracked = "The lamp arrived with a cracked base."
 const offer = "I can refund $80 by 15 January."

@@ -1,6 +1,6 @@
 // Tries changed quotations that several messages could be the source of.
 import random
-import ./helpers { added_in, last_report, on_copy, quoted, reply }
+import ./testing/helpers { added_in, last_report, on_copy, quoted, reply }
 
 const signature = "Kind regards,\nAnn Smith"
 

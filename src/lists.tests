@@ -1,5 +1,5 @@
 // Examples of lists that are quoted, copied and answered. Ann and Bob take turns.
-import ./helpers {
+import ./testing/helpers {
   added_in, answering, flagged_in, last_report, on_copy, on_copy_of, passed_on, reflowed, reply,
 }
 

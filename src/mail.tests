@@ -1,6 +1,6 @@
 import codec
 import random
-import ./helpers { last_lines, reports_on }
+import ./testing/helpers { last_lines, reports_on }
 import ./scanner
 
 test "an e-mail is decoded, and its attachments are listed" {

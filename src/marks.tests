@@ -1,5 +1,5 @@
 // Tries copies that have lost some or all of their inner `>` marks. Ann and Bob take turns.
-import ./helpers { added_in, last_report, on_copy, quoted, reply }
+import ./testing/helpers { added_in, last_report, on_copy, quoted, reply }
 
 const cracked = "The lamp arrived with a cracked shade. How much can you refund?"
 const offer = "I can refund $80 by 15 January."

@@ -1,4 +1,4 @@
-import ./helpers { store_of }
+import ./testing/helpers { store_of }
 
 // What a quoted sentence changes in the start of a source, or none if they aren't alike.
 fn changes(quoted: Str, source: Str) -> Text? {

@@ -1,4 +1,4 @@
-import ./helpers { store_of }
+import ./testing/helpers { store_of }
 
 fn passages_of(quote: Str) -> List<Text> {
   store = store_of(["a b c d e f g\n", "p q r\ns t u\n"])

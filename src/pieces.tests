@@ -1,4 +1,4 @@
-import ./helpers { store_of }
+import ./testing/helpers { store_of }
 
 fn flat(text: [u8]) -> Text { text.words().list().join(" ").utf8_lossy() }
 

@@ -1,5 +1,5 @@
 import unicode
-import ./helpers { last_report, quoted }
+import ./testing/helpers { last_report, quoted }
 
 fn of_part(text: Str) -> Text { of("{text}\n", is_whole_message: false).trim().utf8_lossy() }
 

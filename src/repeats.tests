@@ -1,5 +1,5 @@
 // Tries flags that are passed on. Ann and Bob take turns.
-import ./helpers { last_report, on_copy, passed_on, quoted, reply }
+import ./testing/helpers { last_report, on_copy, passed_on, quoted, reply }
 
 const misspelled = "I did not recieve the parcel."
 const corrected = "> I did not receive the parcel."

@@ -1,33 +1,12 @@
 // Tries the rules of NOTES.md on generated threads, by reading the report as a mediator would.
 import random
-import ./helpers { last_lines, message_from, reports_on }
-import ./store { Kibibytes }
-import ./thread { Message, Thread }
-
-// A paragraph, or the part of one that's between two replies. Depth 0 is the sender's own.
-data Paragraph { depth: Int, words: List<Text>, has_blank_after: Bool }
-
-// There are few of these, so that unrelated sentences often share runs of words.
-const vocabulary: List<Text> =
-  "I you will paid refund the lamp for by not it was on and to broken".words().map(word => "{word}")
-
-const figures: List<Text> = ["$50", "$500", "3", "30", "March", "May"]
-
-fn is_price_or_date(word: Text) -> Bool { figures.has(word) or word.starts_with("today") }
-
-fn pick(edit rng: random.Rng, choices: [Text]) -> Text { choices[rng.below(choices.size)] }
-
-fn new_paragraph(edit rng: random.Rng) -> Paragraph {
-  var words = List<Text>()
-  for _ in 0..=rng.below(3) {
-    words.push(pick(edit rng, ["I", "The", "You"]))
-    for _ in 0..4 + rng.below(6) { words.push(pick(edit rng, vocabulary)) }
-    words.push(pick(edit rng, figures))
-    words.push(pick(edit rng, ["today.", "then.", "already?"]))
-  }
-
-  Paragraph { depth: 0, words, has_blank_after: rng.below(2) == 0 }
+import ./testing/paragraphs {
+  Paragraph, new_paragraph, novel_words, pick, sample_figures, typed_in, wrapped,
 }
+import ./testing/reader {
+  Fate, Flag, flags_in, last_numbered_report, marked_parts, numbered_reports, read_report, words_of,
+}
+import ./thread { Message, Thread }
 
 // Quotes all of a message, and answers above it or below it, and sometimes between its paragraphs.
 fn reply_to(edit rng: random.Rng, earlier: [Paragraph]) -> List<Paragraph> {
@@ -48,182 +27,9 @@ fn honest_thread(edit rng: random.Rng) -> List<List<Paragraph>> {
   messages
 }
 
-// Wraps a message at a random width, with a random style of prefix.
-fn wrapped(edit rng: random.Rng, message: [Paragraph]) -> Text {
-  (words_per_line, mark) = (1 + rng.below(14), pick(edit rng, [">", "> ", " >  "]))
-  var body = ""
-  for paragraph in message {
-    prefix = mark.repeat(paragraph.depth)
-    for line in paragraph.words.chunks(words_per_line) { body.add("{prefix}{line.join(" ")}\n") }
-    if paragraph.has_blank_after { body.add("{prefix}\n") }
-  }
-
-  body
-}
-
-// What a report says about one word of the message.
-type Fate = kept | folded | repeated | flagged
-
-fn words_of(text: Str) -> List<Text> {
-  text.replace("[[", "").replace("]]", "").words().map(word => "{word}")
-}
-
-fn unmarked_words(text: Str) -> List<Text> {
-  text.split_text("]]").flat_map(part => words_of(part.cut_text("[[").0))
-}
-
-fn typed_in(message: [Paragraph]) -> List<Paragraph> {
-  message.filter(paragraph => paragraph.depth == 0)
-}
-
-fn wrote(message: [Paragraph], words: [Text]) -> Bool {
-  typed = typed_in(message).flat_map(paragraph => paragraph.words)
-  " {typed.join(" ")} ".contains(" {words.join(" ")} ")
-}
-
-// Each message has its own sender, so that a reference can't name the right one by chance.
-fn sender(number: Int) -> Text { "P{number}" }
-
-// What's printed for each of these messages, which are from P1, P2 and so on.
-fn numbered_reports(bodies: [Text], store_size: Kibibytes = 16) -> List<Text> {
-  reports_on(List.filled_by(bodies.size, i => message_from(sender(i + 1), bodies[i])), store_size)
-}
-
-// The same for just the last, below its heading.
-fn last_numbered_report(bodies: [Text]) -> List<Text> { last_lines(numbered_reports(bodies)) }
-
 // Trims a thread, and returns the fate of each word of its last message.
 fn fates(edit rng: random.Rng, messages: [List<Paragraph>]) -> List<Fate> {
   read_report(numbered_reports(messages.map(message => wrapped(edit rng, message))), messages)
-}
-
-// The fate of each word of the last message. On the way, this checks that the report accounts for
-// every word in order, that just the typed words are kept as typed, and that each reference and
-// each source names a message whose sender typed those very words. A shortened flag is looked up in
-// the report that it names, and read from there.
-fn read_report(reports: [Text], messages: [List<Paragraph>]) -> List<Fate> {
-  (earlier, last) = (messages[..messages.size - 1], messages[messages.size - 1])
-  words = last.flat_map(paragraph => paragraph.words)
-  lines = reports[reports.size - 1].lines()
-  var found = List<Fate>()
-  for i, line in lines {
-    if line.starts_with("! ") and line.contains(", as in #") {
-      flag = flag_behind(line, reports[..earlier.size], words[found.size..])
-      check_comparison(earlier[index_of(flag.name)], flag.quoted_line, flag.source_line)
-      found.grow_by(flag.words().size, :flagged)
-      continue
-    }
-
-    if (line.strip_prefix("! differs from ") else line.strip_prefix("~ cuts a sentence of "))
-        is some(name) {
-      check_comparison(earlier[index_of(name)], lines[i + 1], lines[i + 2])
-    }
-
-    (fate, covered) = read_line(line, words[found.size..]) else continue
-    expect words[found.size..].first_items(covered.size) == covered
-    if line.strip_prefix("= ") is some(name) { expect wrote(earlier[index_of(name)], covered) }
-    if fate == :folded and line[2..].cut(':') is (name, some(preview)) {
-      expect words_of(preview) == expected_preview(earlier[index_of(name)], covered)
-    }
-
-    found.grow_by(covered.size, fate)
-  }
-
-  expect found.map(fate => fate == :kept)
-    == last.flat_map(paragraph => paragraph.words.map(_ => paragraph.depth == 0))
-  found
-}
-
-// A `!` flag that's printed in full.
-data Flag { name: Text, quoted_line: Text, source_line: Text }
-
-fn flags_in(report: Str) -> List<Flag> {
-  lines = report.lines()
-  var found = List<Flag>()
-  for i, line in lines {
-    if not line.starts_with("!   quoted:") { continue }
-    name = lines[i - 1].trim_prefix("! differs from ")
-    found.push(Flag { name, quoted_line: line, source_line: lines[i + 1] })
-  }
-
-  found
-}
-
-fn Flag.words(self) -> List<Text> { words_of(@quoted_line.trim_prefix("!   quoted:")) }
-
-fn marked_parts(line: Str) -> Text {
-  parts = line.split_text("[[").list()[1..].map(part => "[[{part.cut_text("]]").0}]]")
-  if parts.is_empty() { "nothing" } else { parts.join(" ") }
-}
-
-fn Flag.shortened(self, first: Int) -> Text {
-  "! differs from {@name}, as in #{first}, {@words().size.with_noun("word", "words")}: "
-    + "{marked_parts(@quoted_line)} for {marked_parts(@source_line)}"
-}
-
-// The first earlier flag that a shortened one stands for. It has to have the words that are next in
-// the message, and no changed figure.
-fn flag_behind(line: Str, earlier: [Text], upcoming: [Text]) -> Flag {
-  expect not words_of(line.cut(':').1 else "").any(word => is_price_or_date(word))
-  for i, report in earlier {
-    for flag in flags_in(report) {
-      if flag.shortened(i + 1) == line and upcoming.first_items(flag.words().size) == flag.words() {
-        expect not earlier[..i].any(other => flags_in(other).has(flag))
-        return flag
-      }
-    }
-  }
-
-  panic("the message that's named has no such flag")
-}
-
-// The index of the message that's named at the start of a text such as "#2 P2, 7 words".
-fn index_of(name: Str) -> Int {
-  [tag, author, ..] = name.words().list() else panic("a name is missing")
-  number = tag.trim_prefix("#").to_int() else panic("a name has no number")
-  expect author.trim_end_chars(ascii_set(",:")) == sender(number)
-  number - 1
-}
-
-// The source line has the message's own words, and all that differs from them is marked.
-fn check_comparison(message: [Paragraph], quoted_line: Str, source_line: Str) {
-  quoted = quoted_line[1..].strip_prefix("   quoted:") else panic("a flag has no quoted line")
-  source = source_line[1..].strip_prefix("   source:") else panic("a flag has no source line")
-  expect source.split_text("…").all(part => wrote(message, words_of(part)))
-  expect unmarked_words(quoted) == unmarked_words(source)
-}
-
-// The words of the message that a line of the report stands for, if any.
-fn read_line(line: Str, upcoming: [Text]) -> (Fate, List<Text>)? {
-  if line.starts_with("  ") or line.starts_with("*   ") { return (:kept, words_of(line[1..])) }
-  for margin in ["!   quoted:", "~   quoted:", "?   "] {
-    if line.strip_prefix(margin) is some(text) { return (:flagged, words_of(text)) }
-  }
-
-  (label, some(text)) = (try line.strip_prefix("= ")).cut(':') else panic("a reference has no text")
-  count = label.cut(',').1 else return (:repeated, words_of(text))
-  (:folded, upcoming[..try words_of(count)[0].to_int()])
-}
-
-// A reference shows three words at each end, and each figure with a word on each side, unless it's
-// to all of a long message.
-fn expected_preview(message: [Paragraph], covered: [Text]) -> List<Text> {
-  is_whole = covered.size == typed_in(message).sum(paragraph => paragraph.words.size)
-  has_figures = not is_whole or covered.join(" ").size < 200
-  var preview = List<Text>()
-  for i, word in covered {
-    is_near_figure = covered[max(i - 1, 0)..min(i + 2, covered.size)].any(
-      near => is_price_or_date(near) or near[0].is_digit()
-    )
-    is_at_end = covered.size <= 7 or i < 3 or i >= covered.size - 3
-    if is_at_end or (has_figures and is_near_figure) {
-      preview.push(word)
-    } else if preview[preview.size - 1] != "…" {
-      preview.push("…")
-    }
-  }
-
-  preview
 }
 
 test "an honest thread is recognized through any rewrapping" (seed: u64) {
@@ -240,9 +46,9 @@ test "a changed price or date is shown and flagged, even when it's quoted again"
   var messages = honest_thread(edit rng)
   var forged = messages[4].filter(paragraph => paragraph.depth > 0)
   edit words = forged[rng.below(forged.size)].words
-  places = List.filled_by(words.size, i => i).filter(i => figures.has(words[i]))
+  places = List.filled_by(words.size, i => i).filter(i => sample_figures.has(words[i]))
   at = places[rng.below(places.size)]
-  words[at] = pick(edit rng, figures.filter(figure => figure != words[at]))
+  words[at] = pick(edit rng, sample_figures.filter(figure => figure != words[at]))
   changed = copy words
   messages[4] = forged
   if is_quoted_again { messages.push(reply_to(edit rng, messages[4])) }
@@ -259,7 +65,7 @@ fn offers(edit rng: random.Rng, offer: Paragraph, prices: [Text]) -> List<Paragr
   var message = List<Paragraph>()
   is_offer_first = rng.below(2) == 0
   for price in prices {
-    words = offer.words.map(word => if figures.has(word) { price } else { word })
+    words = offer.words.map(word => if sample_figures.has(word) { price } else { word })
     pair = [new_paragraph(edit rng), Paragraph { ..offer, words }]
     for i in 0..2 {
       message.push(Paragraph {
@@ -280,7 +86,7 @@ fn answer_each(edit rng: random.Rng, paragraphs: [Paragraph]) -> List<Paragraph>
 test "a figure that's changed into another offer's is flagged, whatever is typed around it" (
   seed: u64,
 ) {
-  var rng = random.new(seed), prices = copy figures
+  var rng = random.new(seed), prices = copy sample_figures
   rng.shuffle(edit prices)
   offer = new_paragraph(edit rng)
   var messages: List<List<Paragraph>> = [
@@ -293,13 +99,13 @@ test "a figure that's changed into another offer's is flagged, whatever is typed
   expect fates(edit rng, messages).all(fate => fate is :kept | :folded)
 
   // An offer may have several sentences, and all of them get the other offer's figure.
-  at = offer.words.find_where(word => figures.has(word)) else panic("an offer has a figure")
+  at = offer.words.find_where(word => sample_figures.has(word)) else panic("an offer has a figure")
   places =
     List.filled_by(messages[2].size, i => i).filter(i => is_same_offer(messages[2][i], offer))
   edit words = messages[2][places[rng.below(places.size)]].words
-  price = pick(edit rng, figures.filter(figure => figure != words[at]))
+  price = pick(edit rng, sample_figures.filter(figure => figure != words[at]))
   real = copy words
-  words = real.map(word => if figures.has(word) { price } else { word })
+  words = real.map(word => if sample_figures.has(word) { price } else { word })
   index_among_quoted =
     quoted.find_where(paragraph => paragraph.words == real) else panic("it wasn't quoted")
 
@@ -310,7 +116,7 @@ test "a figure that's changed into another offer's is flagged, whatever is typed
     found = fates(edit rng, messages)
     start = last[..index].sum(paragraph => paragraph.words.size)
     for i, word in real {
-      if figures.has(word) { expect found[start + i] == :flagged }
+      if sample_figures.has(word) { expect found[start + i] == :flagged }
     }
 
     messages.push(reply_to(edit rng, last))
@@ -318,17 +124,13 @@ test "a figure that's changed into another offer's is flagged, whatever is typed
 }
 
 fn is_same_offer(a: Paragraph, b: Paragraph) -> Bool {
-  a.words.filter(word => not figures.has(word)) == b.words.filter(word => not figures.has(word))
-}
-
-// Words that are in no other paragraph.
-fn novel_words(edit rng: random.Rng, count: Size) -> List<Text> {
-  List.filled_by(count, _ => List.filled_by(8, _ => 'a' + u8(rng.below(26))).utf8_lossy())
+  a.words.filter(word => not sample_figures.has(word))
+    == b.words.filter(word => not sample_figures.has(word))
 }
 
 // One of three stock sentences, and a paragraph that's like no other.
 fn bid(edit rng: random.Rng) -> List<Paragraph> {
-  stock = words_of("I will send you {pick(edit rng, figures[..3])} as a refund this week.")
+  stock = words_of("I will send you {pick(edit rng, sample_figures[..3])} as a refund this week.")
   novel = novel_words(edit rng, 4)
   var pair = [stock, novel].map(words => Paragraph { depth: 0, words, has_blank_after: true })
   rng.shuffle(edit pair)
@@ -355,7 +157,7 @@ fn check_haggling(seed: u64) {
   expect fates(edit rng, messages).all(fate => fate is :kept | :folded)
 
   messages[3][index].words[at] =
-    pick(edit rng, figures[..3].filter(figure => figure != last[index].words[at]))
+    pick(edit rng, sample_figures[..3].filter(figure => figure != last[index].words[at]))
   expect fates(edit rng, messages)[last[..index].sum(paragraph => paragraph.words.size) + at]
     == :flagged
 }
@@ -387,14 +189,15 @@ test "where no two paragraphs are alike, quoting them in any order and again rai
 }
 
 test "every figure in a quotation of part of a message is printed, changed or not" (seed: u64) {
-  var rng = random.new(seed), prices = copy figures
+  var rng = random.new(seed), prices = copy sample_figures
   rng.shuffle(edit prices)
   offer = new_paragraph(edit rng)
   letter = offers(edit rng, offer, prices)
   quoted = Paragraph { ..letter[rng.below(letter.size)], depth: 1 }
   report = numbered_reports([wrapped(edit rng, letter), wrapped(edit rng, [quoted])])[1]
   printed = words_of(report.cut_text(" words:").1 else panic("it wasn't folded"))
-  expect printed.filter(word => figures.has(word)) == quoted.words.filter(word => figures.has(word))
+  expect printed.filter(word => sample_figures.has(word))
+    == quoted.words.filter(word => sample_figures.has(word))
 }
 
 const aside = "I am away next week."
@@ -476,7 +279,7 @@ fn loosely_quoted(edit rng: random.Rng, message: [Paragraph]) -> List<Paragraph>
   for edit paragraph in quoted {
     paragraph.depth = 1
     if rng.below(2) == 0 {
-      paragraph.words[rng.below(paragraph.words.size)] = pick(edit rng, figures)
+      paragraph.words[rng.below(paragraph.words.size)] = pick(edit rng, sample_figures)
     }
   }
 
@@ -735,12 +538,12 @@ fn change_figure(edit rng: random.Rng, edit message: [Entry]) -> (Int, Int) {
     .filled_by(message.size, i => i)
     .filter(
       i => message[i].paragraph.depth > 0
-        and message[i].paragraph.words.any(word => figures.has(word))
+        and message[i].paragraph.words.any(word => sample_figures.has(word))
     )
   index = places[rng.below(places.size)]
   edit words = message[index].paragraph.words
-  at = words.find_where(word => figures.has(word)) else panic("it has a figure")
-  words[at] = pick(edit rng, figures.filter(figure => figure != words[at]))
+  at = words.find_where(word => sample_figures.has(word)) else panic("it has a figure")
+  words[at] = pick(edit rng, sample_figures.filter(figure => figure != words[at]))
   (index, at)
 }
 
@@ -781,7 +584,8 @@ test "in a thread with no figures, a flag is shortened just if an earlier messag
   for _ in 0..7 {
     for edit entry in entries {
       edit words = entry.paragraph.words
-      words = words.filter(word => not figures.has(word)).map(word => word.replace("today", "now"))
+      words =
+        words.filter(word => not sample_figures.has(word)).map(word => word.replace("today", "now"))
     }
 
     bodies.push(mixed_body(edit rng, entries))
@@ -854,7 +658,7 @@ fn list_thread(edit rng: random.Rng) -> (Text, List<List<Entry>>) {
   for number in first..first + 2 + rng.below(4) {
     size = 1 + rng.below(6)
     var words = novel_words(edit rng, size)
-    words.insert(rng.below(size + 1), pick(edit rng, figures))
+    words.insert(rng.below(size + 1), pick(edit rng, sample_figures))
     lines.push([style.replace("%", "{number}")] + words)
   }
 

@@ -1,4 +1,4 @@
-import ./helpers { store_of }
+import ./testing/helpers { store_of }
 
 // Each run as its message's number, a ? if it's ambiguous, and its words.
 fn found_in(texts: [Str], quote: Str) -> List<Text> {

@@ -1,4 +1,4 @@
-import ./helpers { answering, flagged_in, last_report }
+import ./testing/helpers { answering, flagged_in, last_report }
 
 const complaint = "The lamp came broken. I paid $120 for it on\n3 March 2027. Please refund me."
 

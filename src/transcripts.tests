@@ -1,4 +1,4 @@
-import ./helpers { header, store_of }
+import ./testing/helpers { header, store_of }
 import ./layouts { Layout }
 import ./headers
 

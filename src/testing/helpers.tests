@@ -1,5 +1,6 @@
-import ./store { Kibibytes, Source, Store }
-import ./thread { Message, Thread }
+// What most tests need: ways to write a reply, and to get the report on a thread.
+import ../store { Kibibytes, Source, Store }
+import ../thread { Message, Thread }
 
 // A store that remembers these word texts, as messages 1, 2 and so on.
 pub fn store_of(texts: [Str]) -> Store {
