@@ -1,36 +1,17 @@
 // Tries the rules of NOTES.md on generated threads, by reading the report as a mediator would.
 import random
+import ./testing/mixed_threads {
+  Entry, change_figure, expect_honest, fates_in, mixed_body, mixed_fates, mixed_reply, mixed_thread,
+  pass_on_forged,
+}
 import ./testing/paragraphs {
   Paragraph, new_paragraph, novel_words, pick, sample_figures, typed_in, wrapped,
 }
+import ./testing/quoted_threads { fates, honest_thread, like_offers, reply_to }
 import ./testing/reader {
   Fate, Flag, flags_in, last_numbered_report, marked_parts, numbered_reports, read_report, words_of,
 }
 import ./thread { Message, Thread }
-
-// Quotes all of a message, and answers above it or below it, and sometimes between its paragraphs.
-fn reply_to(edit rng: random.Rng, earlier: [Paragraph]) -> List<Paragraph> {
-  var reply = List<Paragraph>()
-  for paragraph in earlier {
-    reply.push(Paragraph { ..paragraph, depth: paragraph.depth + 1 })
-    if rng.below(6) == 0 { reply.push(new_paragraph(edit rng)) }
-  }
-
-  at = if rng.below(2) == 0 { 0 } else { reply.size }
-  reply.insert(at, new_paragraph(edit rng))
-  reply
-}
-
-fn honest_thread(edit rng: random.Rng) -> List<List<Paragraph>> {
-  var messages = [reply_to(edit rng, [])].map(message => message)
-  for i in 0..4 { messages.push(reply_to(edit rng, messages[i])) }
-  messages
-}
-
-// Trims a thread, and returns the fate of each word of its last message.
-fn fates(edit rng: random.Rng, messages: [List<Paragraph>]) -> List<Fate> {
-  read_report(numbered_reports(messages.map(message => wrapped(edit rng, message))), messages)
-}
 
 test "an honest thread is recognized through any rewrapping" (seed: u64) {
   var rng = random.new(seed)
@@ -59,25 +40,6 @@ test "a changed price or date is shown and flagged, even when it's quoted again"
     == :flagged
 }
 
-// Offers that are word for word the same but for a figure, each with a paragraph that sets it
-// apart. With so few figures, changing one nearly always makes another of the offers.
-fn offers(edit rng: random.Rng, offer: Paragraph, prices: [Text]) -> List<Paragraph> {
-  var message = List<Paragraph>()
-  is_offer_first = rng.below(2) == 0
-  for price in prices {
-    words = offer.words.map(word => if sample_figures.has(word) { price } else { word })
-    pair = [new_paragraph(edit rng), Paragraph { ..offer, words }]
-    for i in 0..2 {
-      message.push(Paragraph {
-        ..pair[if is_offer_first { 1 - i } else { i }],
-        has_blank_after: true,
-      })
-    }
-  }
-
-  message
-}
-
 // Quotes the paragraphs, with a reply typed after each.
 fn answer_each(edit rng: random.Rng, paragraphs: [Paragraph]) -> List<Paragraph> {
   paragraphs.flat_map(paragraph => [Paragraph { ..paragraph, depth: 1 }, new_paragraph(edit rng)])
@@ -90,8 +52,8 @@ test "a figure that's changed into another offer's is flagged, whatever is typed
   rng.shuffle(edit prices)
   offer = new_paragraph(edit rng)
   var messages: List<List<Paragraph>> = [
-    offers(edit rng, offer, prices[..3]),
-    offers(edit rng, offer, prices[3..]),
+    like_offers(edit rng, offer, prices[..3]),
+    like_offers(edit rng, offer, prices[3..]),
   ]
   first = rng.below(3)
   quoted = copy messages[rng.below(2)][2 * first..2 * (first + 1 + rng.below(3 - first))]
@@ -192,7 +154,7 @@ test "every figure in a quotation of part of a message is printed, changed or no
   var rng = random.new(seed), prices = copy sample_figures
   rng.shuffle(edit prices)
   offer = new_paragraph(edit rng)
-  letter = offers(edit rng, offer, prices)
+  letter = like_offers(edit rng, offer, prices)
   quoted = Paragraph { ..letter[rng.below(letter.size)], depth: 1 }
   report = numbered_reports([wrapped(edit rng, letter), wrapped(edit rng, [quoted])])[1]
   printed = words_of(report.cut_text(" words:").1 else panic("it wasn't folded"))
@@ -405,105 +367,6 @@ test "no imitation of the report starts a line, makes a mark or reaches the term
   }
 }
 
-// A paragraph in a thread that has copies. Its depth counts headers too, and `marks` only its `>`.
-data Entry { paragraph: Paragraph, marks: Int = 0, is_header: Bool = false, is_added: Bool = false }
-
-fn header_entries() -> List<Entry> {
-  ["From: them", "Sent: earlier", "Subject: lamp"].map(line => Entry {
-    paragraph: Paragraph {
-      depth: 0,
-      words: words_of(line),
-      has_blank_after: line.ends_with("lamp"),
-    },
-    is_header: true,
-  })
-}
-
-// New text, a single word, or a footer that's the same each time.
-fn added_entry(edit rng: random.Rng) -> Entry {
-  var paragraph = new_paragraph(edit rng)
-  match rng.below(4) {
-    0 => paragraph.words = [pick(edit rng, ["No.", "Why?"])]
-    1 => paragraph.words = words_of("This mail was scanned for viruses.")
-    else => {}
-  }
-
-  Entry { paragraph, is_added: true }
-}
-
-// Replies with `>` or with a copy. Lines are added to a copy wherever they're allowed.
-fn mixed_reply(edit rng: random.Rng, earlier: [Entry], adds_lines: Bool) -> List<Entry> {
-  is_copy = rng.below(3) > 0
-  var reply: List<Entry> = [
-    Entry { paragraph: Paragraph { ..new_paragraph(edit rng), has_blank_after: true } },
-  ]
-  if is_copy { reply.extend(header_entries()) }
-  var may_add = is_copy and adds_lines
-  for entry in earlier {
-    is_in_header =
-      reply.last() is some(last) and last.is_header and not last.paragraph.has_blank_after
-    if may_add and not is_in_header and rng.below(3) == 0 { reply.push(added_entry(edit rng)) }
-    if entry.is_header and entry.marks == 0 { may_add = false }
-    reply.push(Entry {
-      paragraph: Paragraph { ..entry.paragraph, depth: entry.paragraph.depth + 1 },
-      marks: entry.marks + Int(not is_copy),
-      is_header: entry.is_header,
-    })
-  }
-
-  if is_copy and adds_lines and rng.below(2) == 0 { reply.push(added_entry(edit rng)) }
-  reply
-}
-
-// Sometimes the lines with `>` are run together, headers and all.
-fn mixed_body(edit rng: random.Rng, message: [Entry]) -> Text {
-  runs_together = rng.below(2) == 0
-  var paragraphs = List<Paragraph>(), body = ""
-  for entry in message {
-    if entry.is_header and entry.marks == 0 {
-      body.add(wrapped(edit rng, paragraphs))
-      paragraphs.clear()
-      body.add(
-        entry.paragraph.words.join(" ")
-          + if entry.paragraph.has_blank_after { "\n\n" } else { "\n" }
-      )
-    } else if runs_together
-        and edit paragraphs.last() is some(last)
-        and last.depth == entry.marks
-        and entry.marks > 0
-        and last.words.last() != "wrote:" {
-      last.words.extend(entry.paragraph.words)
-    } else {
-      paragraphs.push(Paragraph { ..entry.paragraph, depth: entry.marks })
-    }
-  }
-
-  body + wrapped(edit rng, paragraphs)
-}
-
-fn mixed_thread(edit rng: random.Rng) -> List<List<Entry>> {
-  var messages: List<List<Entry>> = [
-    List.filled_by(1 + rng.below(4), _ => Entry { paragraph: new_paragraph(edit rng) }),
-  ]
-
-  for i in 0..1 + rng.below(6) {
-    messages.push(mixed_reply(edit rng, messages[i], adds_lines: true))
-  }
-
-  messages
-}
-
-// The last message's report, and the fate of each of its words.
-fn mixed_fates(edit rng: random.Rng, messages: [List<Entry>]) -> (Text, List<Fate>) {
-  fates_in(messages.map(message => mixed_body(edit rng, message)), messages)
-}
-
-fn fates_in(bodies: [Text], messages: [List<Entry>]) -> (Text, List<Fate>) {
-  reports = numbered_reports(bodies)
-  found = read_report(reports, messages.map(message => message.map(entry => entry.paragraph)))
-  (reports[reports.size - 1], found)
-}
-
 test "in an honest thread of copies and quotations, just the added lines get `*`, and nothing a flag" (
   seed: u64,
 ) {
@@ -513,16 +376,6 @@ test "in an honest thread of copies and quotations, just the added lines get `*`
   expect_honest(report, found, messages)
 }
 
-fn expect_honest(report: Str, found: [Fate], messages: [List<Entry>]) {
-  expect found.all(fate => fate is :kept | :folded)
-  expect report.lines()
-      .filter_map(line => line.strip_prefix("*   "))
-      .flat_map(line => words_of(line))
-    == messages[messages.size - 1]
-      .filter(entry => entry.is_added)
-      .flat_map(entry => entry.paragraph.words)
-}
-
 test "a changed figure in a copy or an added line is flagged, however often it's passed on" (
   seed: u64,
 ) {
@@ -530,37 +383,6 @@ test "a changed figure in a copy or an added line is flagged, however often it's
   var messages = mixed_thread(edit rng)
   changed = pass_on_forged(edit rng, edit messages)
   expect mixed_fates(edit rng, messages).1[changed] == :flagged
-}
-
-// Changes a quoted figure. Returns which paragraph it's in, and which of its words it is.
-fn change_figure(edit rng: random.Rng, edit message: [Entry]) -> (Int, Int) {
-  places = List
-    .filled_by(message.size, i => i)
-    .filter(
-      i => message[i].paragraph.depth > 0
-        and message[i].paragraph.words.any(word => sample_figures.has(word))
-    )
-  index = places[rng.below(places.size)]
-  edit words = message[index].paragraph.words
-  at = words.find_where(word => sample_figures.has(word)) else panic("it has a figure")
-  words[at] = pick(edit rng, sample_figures.filter(figure => figure != words[at]))
-  (index, at)
-}
-
-// Adds a reply that changes a figure, and maybe some that pass it on. Returns which word of the
-// last message that figure is.
-fn pass_on_forged(edit rng: random.Rng, edit messages: List<List<Entry>>) -> Int {
-  var forged = mixed_reply(edit rng, messages[messages.size - 1], adds_lines: false)
-  (forged_index, at) = change_figure(edit rng, edit forged)
-  changed = copy forged[forged_index].paragraph.words
-  messages.push(forged)
-  for _ in 0..rng.below(3) {
-    messages.push(mixed_reply(edit rng, messages[messages.size - 1], adds_lines: false))
-  }
-
-  last = messages[messages.size - 1].map(entry => entry.paragraph)
-  index = last.find_where(paragraph => paragraph.words == changed) else panic("it wasn't passed on")
-  last[..index].sum(paragraph => paragraph.words.size) + at
 }
 
 // Respells or drops a quoted word, or puts one in mid-sentence, where it can't be an added line.
