@@ -1,7 +1,9 @@
 // Examples of copies that have no `>`. Ann and Bob take turns.
+import random
 import ./testing/helpers {
   added_in, header, last_report, on_copy, on_copy_of, passed_on, quoted, reply,
 }
+import ./testing/mixed_threads { expect_honest, mixed_fates, mixed_thread, pass_on_forged }
 
 const cracked = "The lamp arrived with a cracked base."
 const offer = "I can refund $80 by 15 January."
@@ -422,4 +424,22 @@ test "a changed price isn't an added line because the rest of its message is all
   forged = reply("Look.", "Ann", "Monday", "It cost $180 new.\n\nThanks.")
   report = on_copy(["It cost $80 new.\n\nThanks.", "I see.", "Thanks.", forged])
   expect added_in(report) == [] and report.has("?   It cost $180 new.")  // No three words are left.
+}
+
+test "in an honest thread of copies and quotations, just the added lines get `*`, and nothing a flag" (
+  seed: u64,
+) {
+  var rng = random.new(seed)
+  messages = mixed_thread(edit rng)
+  (report, found) = mixed_fates(edit rng, messages)
+  expect_honest(report, found, messages)
+}
+
+test "a changed figure in a copy or an added line is flagged, however often it's passed on" (
+  seed: u64,
+) {
+  var rng = random.new(seed)
+  var messages = mixed_thread(edit rng)
+  changed = pass_on_forged(edit rng, edit messages)
+  expect mixed_fates(edit rng, messages).1[changed] == :flagged
 }

@@ -1,7 +1,13 @@
 // Examples of lists that are quoted, copied and answered. Ann and Bob take turns.
+import random
 import ./testing/helpers {
   added_in, answering, flagged_in, last_report, on_copy, on_copy_of, passed_on, reflowed, reply,
 }
+import ./testing/mixed_threads {
+  Entry, expect_honest, fates_in, mixed_body, mixed_reply, pass_on_forged,
+}
+import ./testing/paragraphs { Paragraph, novel_words, pick, sample_figures, wrapped }
+import ./testing/reader { Fate, last_numbered_report }
 
 const questions = """
   Hi Bob,
@@ -246,4 +252,97 @@ test "an item that's changed into another list's is flagged if it's a day's name
   payments = "In cash:\n- today\n- no receipt\n\nBy card:\n- tomorrow\n- with a fee"
   expect last_report([days, by_post, payments, "> By card:\nThat suits me.\n> - today"])
     == ["= #3 Ann, 2 words: By card:", "  That suits me.", "= #3 Ann, 2 words: - today"]
+}
+
+// The body of a message that has a list, and a thread in which that's answered and passed on.
+fn list_thread(edit rng: random.Rng) -> (Text, List<List<Entry>>) {
+  (style, first) = (pick(edit rng, ["-", "*", "•", "%.", "%)"]), rng.below(12))
+  var lines = List<List<Text>>()
+  if rng.below(2) == 0 { lines.push(novel_words(edit rng, 3)) }
+  for number in first..first + 2 + rng.below(4) {
+    size = 1 + rng.below(6)
+    var words = novel_words(edit rng, size)
+    words.insert(rng.below(size + 1), pick(edit rng, sample_figures))
+    lines.push([style.replace("%", "{number}")] + words)
+  }
+
+  var body = ""
+  for words in lines {
+    for line in words.chunks(2 + rng.below(8)) { body.add("{line.join(" ")}\n") }
+  }
+
+  var messages: List<List<Entry>> = [
+    lines.map(words => Entry { paragraph: Paragraph { depth: 0, words, has_blank_after: false } }),
+  ]
+
+  for i in 0..1 + rng.below(3) {
+    messages.push(mixed_reply(edit rng, messages[i], adds_lines: true))
+  }
+
+  (body, messages)
+}
+
+fn list_fates(edit rng: random.Rng, list: Text, messages: [List<Entry>]) -> (Text, List<Fate>) {
+  fates_in([list] + messages[1..].map(message => mixed_body(edit rng, message)), messages)
+}
+
+test "answers to a list are their sender's and raise no flag, however it's rewrapped" (seed: u64) {
+  var rng = random.new(seed)
+  (list, messages) = list_thread(edit rng)
+  (report, found) = list_fates(edit rng, list, messages)
+  expect_honest(report, found, messages)
+}
+
+test "a changed figure in a list or an answer is flagged, however often it's passed on" (
+  seed: u64,
+) {
+  var rng = random.new(seed)
+  var (list, messages) = list_thread(edit rng)
+  changed = pass_on_forged(edit rng, edit messages)
+  expect list_fates(edit rng, list, messages).1[changed] == :flagged
+}
+
+const openings: List<Text> =
+  "- * • 1. 2. 3. 1) 2) 09. 10. 99. 100. 1 2 a. b. + -- -5 .".words().map(word => "{word}")
+
+// All the pairs of those that match, with the earlier first.
+const matching_openings: List<Text> = ["- -", "* *", "• •", "1. 2.", "2. 3.", "1) 2)", "09. 10."]
+
+fn are_matching(lines: [List<Text>], i: Int, j: Int) -> Bool {
+  i < j
+    and lines[i].size > 1
+    and lines[j].size > 1
+    and lines[i..j].all(words => not words.is_empty())
+    and matching_openings.has("{lines[i][0]} {lines[j][0]}")
+}
+
+test "a quotation may stop at a line's end just if a list item or a blank line is next" (
+  seed: u64,
+  is_secondhand: Bool,
+) {
+  var rng = random.new(seed), lines: List<List<Text>> = [novel_words(edit rng, 3)]
+  for _ in 0..16 {
+    if rng.below(8) == 0 { lines.push([]) }
+    size = rng.below(4)
+    lines.push([pick(edit rng, openings)] + novel_words(edit rng, size))
+  }
+
+  (prefix, space) =
+    (if is_secondhand { ">" } else { "" }, pick(edit rng, [" ", "\t", "\u{c}", "  "]))
+  source = lines.map(words => prefix + space.repeat(rng.below(2)) + words.join(space)).join("\n")
+  for next in 1..lines.size {
+    if lines[next - 1].is_empty() { continue }
+    is_edge = lines[next].is_empty()
+      or List
+        .filled_by(lines.size, i => i)
+        .any(i => are_matching(lines, min(i, next), max(i, next)))
+    quoted = Paragraph {
+      depth: 1,
+      words: lines[..next].flat_map(words => words),
+      has_blank_after: false,
+    }
+
+    report = last_numbered_report([source, wrapped(edit rng, [quoted])])
+    expect report[report.size - 1][0] == if is_edge { '=' } else { '~' }
+  }
 }

@@ -1,5 +1,9 @@
+import random
 import unicode
 import ./testing/helpers { last_report, quoted }
+import ./testing/paragraphs { Paragraph, new_paragraph, sample_figures, wrapped }
+import ./testing/quoted_threads { like_offers }
+import ./testing/reader { numbered_reports, words_of }
 
 fn of_part(text: Str) -> Text { of("{text}\n", is_whole_message: false).trim().utf8_lossy() }
 
@@ -118,4 +122,16 @@ test "a decimal digit of any script stays in view, even among bytes that aren't 
     text = concat(["a b c d e ", [0xd9], "{char} v w x y z\n"])
     expect of(text, is_whole_message: false).contains("{char}")
   }
+}
+
+test "every figure in a quotation of part of a message is printed, changed or not" (seed: u64) {
+  var rng = random.new(seed), prices = copy sample_figures
+  rng.shuffle(edit prices)
+  offer = new_paragraph(edit rng)
+  letter = like_offers(edit rng, offer, prices)
+  quoted = Paragraph { ..letter[rng.below(letter.size)], depth: 1 }
+  report = numbered_reports([wrapped(edit rng, letter), wrapped(edit rng, [quoted])])[1]
+  printed = words_of(report.cut_text(" words:").1 else panic("it wasn't folded"))
+  expect printed.filter(word => sample_figures.has(word))
+    == quoted.words.filter(word => sample_figures.has(word))
 }

@@ -1,5 +1,9 @@
 // Tries flags that are passed on. Ann and Bob take turns.
+import random
 import ./testing/helpers { last_report, on_copy, passed_on, quoted, reply }
+import ./testing/mixed_threads { Entry, mixed_body, mixed_reply }
+import ./testing/paragraphs { Paragraph, new_paragraph, sample_figures }
+import ./testing/reader { Flag, flags_in, numbered_reports, read_report }
 
 const misspelled = "I did not recieve the parcel."
 const corrected = "> I did not receive the parcel."
@@ -201,4 +205,45 @@ test "a forgotten flag is printed in full again, and then that message is named"
 // A word for each number, which isn't a figure.
 fn spelled(number: Int) -> Text {
   "{number}".bytes.map(digit => digit - '0' + 'a').utf8_lossy()
+}
+
+// Respells or drops a quoted word, or puts one in mid-sentence, where it can't be an added line.
+fn retouch(edit rng: random.Rng, edit message: [Entry]) {
+  edit entry = message[rng.below(message.size)]
+  if entry.is_header or entry.paragraph.depth == 0 or entry.paragraph.words.size < 2 { return }
+  edit words = entry.paragraph.words
+  at = rng.below(words.size)
+  match rng.below(3) {
+    0 => words[at].add("’s")
+    1 => _ = words.remove(at)
+    else => if words[at][0] is 'a'..='z' { words.insert(at, "really") }
+  }
+}
+
+test "in a thread with no figures, a flag is shortened just if an earlier message had it" (
+  seed: u64,
+) {
+  var rng = random.new(seed), bodies = List<Text>(), messages = List<List<Paragraph>>()
+  var entries = List.filled_by(3, _ => Entry { paragraph: new_paragraph(edit rng) })
+  for _ in 0..7 {
+    for edit entry in entries {
+      edit words = entry.paragraph.words
+      words =
+        words.filter(word => not sample_figures.has(word)).map(word => word.replace("today", "now"))
+    }
+
+    bodies.push(mixed_body(edit rng, entries))
+    messages.push(entries.map(entry => entry.paragraph))
+    entries = mixed_reply(edit rng, entries, adds_lines: false)
+    retouch(edit rng, edit entries)
+  }
+
+  reports = numbered_reports(bodies)
+  var seen = List<Flag>()
+  for i, report in reports {
+    _ = read_report(reports[..i + 1], messages[..i + 1])
+    in_full = flags_in(report)
+    expect not in_full.any(flag => seen.has(flag))
+    seen.append(in_full)
+  }
 }

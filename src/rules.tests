@@ -1,7 +1,7 @@
 // Tries the rules of NOTES.md on generated threads, by reading the report as a mediator would.
 import random
 import ./testing/mixed_threads {
-  Entry, change_figure, expect_honest, fates_in, mixed_body, mixed_fates, mixed_reply, mixed_thread,
+  Entry, change_figure, expect_honest, fates_in, mixed_body, mixed_reply, mixed_thread,
   pass_on_forged,
 }
 import ./testing/paragraphs {
@@ -9,7 +9,7 @@ import ./testing/paragraphs {
 }
 import ./testing/quoted_threads { fates, honest_thread, like_offers, reply_to }
 import ./testing/reader {
-  Fate, Flag, flags_in, last_numbered_report, marked_parts, numbered_reports, read_report, words_of,
+  last_numbered_report, marked_parts, numbered_reports, read_report, words_of,
 }
 import ./thread { Message, Thread }
 
@@ -148,18 +148,6 @@ test "where no two paragraphs are alike, quoting them in any order and again rai
   }
 
   expect fates(edit rng, [letter, reply]).all(fate => fate is :kept | :folded)
-}
-
-test "every figure in a quotation of part of a message is printed, changed or not" (seed: u64) {
-  var rng = random.new(seed), prices = copy sample_figures
-  rng.shuffle(edit prices)
-  offer = new_paragraph(edit rng)
-  letter = like_offers(edit rng, offer, prices)
-  quoted = Paragraph { ..letter[rng.below(letter.size)], depth: 1 }
-  report = numbered_reports([wrapped(edit rng, letter), wrapped(edit rng, [quoted])])[1]
-  printed = words_of(report.cut_text(" words:").1 else panic("it wasn't folded"))
-  expect printed.filter(word => sample_figures.has(word))
-    == quoted.words.filter(word => sample_figures.has(word))
 }
 
 const aside = "I am away next week."
@@ -367,65 +355,6 @@ test "no imitation of the report starts a line, makes a mark or reaches the term
   }
 }
 
-test "in an honest thread of copies and quotations, just the added lines get `*`, and nothing a flag" (
-  seed: u64,
-) {
-  var rng = random.new(seed)
-  messages = mixed_thread(edit rng)
-  (report, found) = mixed_fates(edit rng, messages)
-  expect_honest(report, found, messages)
-}
-
-test "a changed figure in a copy or an added line is flagged, however often it's passed on" (
-  seed: u64,
-) {
-  var rng = random.new(seed)
-  var messages = mixed_thread(edit rng)
-  changed = pass_on_forged(edit rng, edit messages)
-  expect mixed_fates(edit rng, messages).1[changed] == :flagged
-}
-
-// Respells or drops a quoted word, or puts one in mid-sentence, where it can't be an added line.
-fn retouch(edit rng: random.Rng, edit message: [Entry]) {
-  edit entry = message[rng.below(message.size)]
-  if entry.is_header or entry.paragraph.depth == 0 or entry.paragraph.words.size < 2 { return }
-  edit words = entry.paragraph.words
-  at = rng.below(words.size)
-  match rng.below(3) {
-    0 => words[at].add("’s")
-    1 => _ = words.remove(at)
-    else => if words[at][0] is 'a'..='z' { words.insert(at, "really") }
-  }
-}
-
-test "in a thread with no figures, a flag is shortened just if an earlier message had it" (
-  seed: u64,
-) {
-  var rng = random.new(seed), bodies = List<Text>(), messages = List<List<Paragraph>>()
-  var entries = List.filled_by(3, _ => Entry { paragraph: new_paragraph(edit rng) })
-  for _ in 0..7 {
-    for edit entry in entries {
-      edit words = entry.paragraph.words
-      words =
-        words.filter(word => not sample_figures.has(word)).map(word => word.replace("today", "now"))
-    }
-
-    bodies.push(mixed_body(edit rng, entries))
-    messages.push(entries.map(entry => entry.paragraph))
-    entries = mixed_reply(edit rng, entries, adds_lines: false)
-    retouch(edit rng, edit entries)
-  }
-
-  reports = numbered_reports(bodies)
-  var seen = List<Flag>()
-  for i, report in reports {
-    _ = read_report(reports[..i + 1], messages[..i + 1])
-    in_full = flags_in(report)
-    expect not in_full.any(flag => seen.has(flag))
-    seen.append(in_full)
-  }
-}
-
 test "no jumble of words, prefixes and headers causes a panic, however it's passed on" (seed: u64) {
   pass_on_jumble(seed, ["a ", "a ", "b c d ", "B! ", "B! ", "\n", "\n", "\n\n"])
 }
@@ -469,99 +398,6 @@ fn pass_on_jumble(seed: u64, typed: List<Text>, loses_marks: Bool = false) {
     for _ in 0..rng.below(12) { parts.insert(0, pick(edit rng, typed)) }
     expect thread.trim(Message { author: "A", heading: "A", body: parts.join("").bytes }).utf8()
       is not none
-  }
-}
-
-// The body of a message that has a list, and a thread in which that's answered and passed on.
-fn list_thread(edit rng: random.Rng) -> (Text, List<List<Entry>>) {
-  (style, first) = (pick(edit rng, ["-", "*", "•", "%.", "%)"]), rng.below(12))
-  var lines = List<List<Text>>()
-  if rng.below(2) == 0 { lines.push(novel_words(edit rng, 3)) }
-  for number in first..first + 2 + rng.below(4) {
-    size = 1 + rng.below(6)
-    var words = novel_words(edit rng, size)
-    words.insert(rng.below(size + 1), pick(edit rng, sample_figures))
-    lines.push([style.replace("%", "{number}")] + words)
-  }
-
-  var body = ""
-  for words in lines {
-    for line in words.chunks(2 + rng.below(8)) { body.add("{line.join(" ")}\n") }
-  }
-
-  var messages: List<List<Entry>> = [
-    lines.map(words => Entry { paragraph: Paragraph { depth: 0, words, has_blank_after: false } }),
-  ]
-
-  for i in 0..1 + rng.below(3) {
-    messages.push(mixed_reply(edit rng, messages[i], adds_lines: true))
-  }
-
-  (body, messages)
-}
-
-fn list_fates(edit rng: random.Rng, list: Text, messages: [List<Entry>]) -> (Text, List<Fate>) {
-  fates_in([list] + messages[1..].map(message => mixed_body(edit rng, message)), messages)
-}
-
-test "answers to a list are their sender's and raise no flag, however it's rewrapped" (seed: u64) {
-  var rng = random.new(seed)
-  (list, messages) = list_thread(edit rng)
-  (report, found) = list_fates(edit rng, list, messages)
-  expect_honest(report, found, messages)
-}
-
-test "a changed figure in a list or an answer is flagged, however often it's passed on" (
-  seed: u64,
-) {
-  var rng = random.new(seed)
-  var (list, messages) = list_thread(edit rng)
-  changed = pass_on_forged(edit rng, edit messages)
-  expect list_fates(edit rng, list, messages).1[changed] == :flagged
-}
-
-const openings: List<Text> =
-  "- * • 1. 2. 3. 1) 2) 09. 10. 99. 100. 1 2 a. b. + -- -5 .".words().map(word => "{word}")
-
-// All the pairs of those that match, with the earlier first.
-const matching_openings: List<Text> = ["- -", "* *", "• •", "1. 2.", "2. 3.", "1) 2)", "09. 10."]
-
-fn are_matching(lines: [List<Text>], i: Int, j: Int) -> Bool {
-  i < j
-    and lines[i].size > 1
-    and lines[j].size > 1
-    and lines[i..j].all(words => not words.is_empty())
-    and matching_openings.has("{lines[i][0]} {lines[j][0]}")
-}
-
-test "a quotation may stop at a line's end just if a list item or a blank line is next" (
-  seed: u64,
-  is_secondhand: Bool,
-) {
-  var rng = random.new(seed), lines: List<List<Text>> = [novel_words(edit rng, 3)]
-  for _ in 0..16 {
-    if rng.below(8) == 0 { lines.push([]) }
-    size = rng.below(4)
-    lines.push([pick(edit rng, openings)] + novel_words(edit rng, size))
-  }
-
-  (prefix, space) =
-    (if is_secondhand { ">" } else { "" }, pick(edit rng, [" ", "\t", "\u{c}", "  "]))
-  source = lines.map(words => prefix + space.repeat(rng.below(2)) + words.join(space)).join("\n")
-  for next in 1..lines.size {
-    if lines[next - 1].is_empty() { continue }
-    is_edge = lines[next].is_empty()
-      or List
-        .filled_by(lines.size, i => i)
-        .any(i => are_matching(lines, min(i, next), max(i, next)))
-    quoted = Paragraph {
-      depth: 1,
-      words: lines[..next].flat_map(words => words),
-      has_blank_after: false,
-    }
-
-    report = last_numbered_report([source, wrapped(edit rng, [quoted])])
-    expect report[report.size - 1][0] == if is_edge { '=' } else { '~' }
   }
 }
 
