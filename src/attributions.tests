@@ -1,5 +1,9 @@
 // Tries the "On … wrote:" lines that Apple Mail puts inside the `>` marks. Ann and Bob take turns.
+import random
 import ./testing/helpers { added_in, flagged_in, last_report, on_copy, quoted, reply }
+import ./testing/mixed_threads { Entry, mixed_body, mixed_thread, pass_on_forged }
+import ./testing/paragraphs { Paragraph }
+import ./testing/reader { last_numbered_report, words_of }
 
 const cracked = "The lamp arrived with a cracked shade. How much can you refund?"
 const to_ann = "On Jan 4, 2027, at 9:12 AM, Ann wrote:"
@@ -130,4 +134,66 @@ test "other wording, and a paragraph that opens nothing, are checked as any word
   line = each("Am 4. Jan. schrieb Ann:", "Once Ann wrote:", "On Monday Ann rewrote:", "On it:")
   expect flagged_in([cracked, apple("No.", line, cracked)])[0].starts_with("[[{line}]] The lamp")
   expect flagged_in([cracked, quoted(cracked.replace(" How", "\n\n{to_ann}\n\nHow"))]).size == 1
+}
+
+const attribution = "On Jan 4, 2027, at 9:12 AM, Cy wrote:"
+
+// Puts an "On … wrote:" paragraph above each quotation and deeper level. A copy has just those that
+// its source had.
+fn with_attributions(message: [Entry]) -> List<Entry> {
+  var entries = List<Entry>(), last_marks = 0
+  for entry in message {
+    if entry.marks > last_marks {
+      paragraph = Paragraph { depth: 1, words: words_of(attribution), has_blank_after: true }
+      entries.push(Entry { paragraph, marks: entry.marks })
+    }
+
+    entries.push(entry)
+    if not entry.is_added { last_marks = entry.marks }
+  }
+
+  entries
+}
+
+fn without_references(report: [Text]) -> List<Text> {
+  report.filter(line => not line.starts_with("= "))
+}
+
+fn check_attributions(seed: u64) {
+  var rng = random.new(seed)
+  var messages = mixed_thread(edit rng)
+  if rng.below(2) == 0 { _ = pass_on_forged(edit rng, edit messages) }
+
+  // Someone has typed such a line too.
+  var plain: List<Text> = [attribution.replace("Cy", "Ann")], marked = copy plain, count = 0
+  for message in messages {
+    var same_rng = copy rng
+    entries = with_attributions(message)
+    plain.push(mixed_body(edit rng, message))
+    marked.push(mixed_body(edit same_rng, entries))
+    count = entries.size - message.size
+  }
+
+  var rest = List<Text>()
+  for line in last_numbered_report(marked) {
+    if line == "?   {attribution}" {
+      expect rest.pop() == "? matches nothing remembered"
+      count -= 1
+    } else {
+      rest.push(line)
+    }
+  }
+
+  expect count == 0
+  expect without_references(rest) == without_references(last_numbered_report(plain))
+}
+
+test "an \"On … wrote:\" line gets `?` by itself, and changes no other flag and no added line" (
+  seed: u64,
+) {
+  check_attributions(seed)
+}
+
+test "\"On … wrote:\" lines once changed the flags on a short answer beside them" {
+  check_attributions(739)
 }

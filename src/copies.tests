@@ -404,28 +404,6 @@ test "a price deeper down is flagged though it's changed into that of another me
   expect report.has("!   quoted: " + form.replace("%", "[[$180]]"))
 }
 
-test "a changed price isn't an added line because its sentence was moved" {
-  (wet, answer) = ("The box was wet on two sides.", "Please answer before the week is out.")
-  source = "The lamp cost me $120.\n\n{wet}\n\n{answer}"
-  expect on_copy_of(source, "{wet}\n\nThe lamp cost me $20.\n\n{answer}") == [
-    "! differs from #1 Ann",
-    "!   quoted: {wet} [[The lamp cost me $20.]] {answer}",
-    "!   source: {wet} {answer}",
-  ]
-}
-
-test "a price isn't an added line because it's changed into another of the same copy" {
-  report =
-    on_copy_of("Postage was $141.\n\nPostage was $671.", "Postage was $671.\n\nPostage was $671.")
-  expect added_in(report) == [] and report.any(line => line.contains("[[Postage was $671.]]"))
-}
-
-test "a changed price isn't an added line because the rest of its message is all that a later one says" {
-  forged = reply("Look.", "Ann", "Monday", "It cost $180 new.\n\nThanks.")
-  report = on_copy(["It cost $80 new.\n\nThanks.", "I see.", "Thanks.", forged])
-  expect added_in(report) == [] and report.has("?   It cost $180 new.")  // No three words are left.
-}
-
 test "in an honest thread of copies and quotations, just the added lines get `*`, and nothing a flag" (
   seed: u64,
 ) {

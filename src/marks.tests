@@ -1,5 +1,11 @@
 // Tries copies that have lost some or all of their inner `>` marks. Ann and Bob take turns.
+import random
 import ./testing/helpers { added_in, last_report, on_copy, quoted, reply }
+import ./testing/mixed_threads {
+  Entry, change_figure, expect_honest, fates_in, mixed_body, mixed_reply, mixed_thread,
+}
+import ./testing/paragraphs { novel_words, pick }
+import ./testing/reader { last_numbered_report, marked_parts, words_of }
 
 const cracked = "The lamp arrived with a cracked shade. How much can you refund?"
 const offer = "I can refund $80 by 15 January."
@@ -146,4 +152,103 @@ test "answers to a message that had no marks are added, however many transcripts
   filler = "> " + "filler ".repeat(10_000)
   copied = copy_of(cracked.replace(" How", "\nIt did not.\nHow"))
   expect added_in(on_copy([cracked, filler, filler, filler, copied])) == ["It did not."]
+}
+
+type Damage = kept | lost | wrapped
+
+// Takes the marks from a copy's lines, or wraps those lines and leaves the rest with none.
+fn damaged(edit rng: random.Rng, body: Str, damage: Damage) -> Text {
+  var changed = "", is_in_copy = false
+  for line in body.lines() {
+    if line.starts_with("Subject:") { is_in_copy = true }
+    text = line.trim_start_chars(ascii_set("> "))
+    words = words_of(text)
+    if not is_in_copy or damage == :kept or text == line {
+      changed.add("{line}\n")
+    } else if damage == :lost {
+      changed.add("{text}\n")
+    } else {
+      cut = min(1 + rng.below(8), words.size)
+      changed.add("{line[..line.size - text.size]}{words[..cut].join(" ")}\n")
+      if cut < words.size { changed.add("{words[cut..].join(" ")}\n") }
+    }
+  }
+
+  changed
+}
+
+// A thread whose last message is a copy. Each answer has words of its own, or nothing could tell it
+// from a quoted line beside it that says the same.
+fn thread_with_copy(edit rng: random.Rng) -> List<List<Entry>> {
+  var messages = copy mixed_thread(edit rng)[..1]
+  while messages.size < 3 + rng.below(4) or messages[messages.size - 1][1].paragraph.depth > 0 {
+    var reply = mixed_reply(edit rng, messages[messages.size - 1], adds_lines: true)
+    for edit entry in reply {
+      if not entry.is_added { continue }
+      size = 1 + rng.below(8)
+      entry.paragraph.words = novel_words(edit rng, size) + [pick(edit rng, ["so.", "$500."])]
+      entry.paragraph.words[0].insert(0, "Z")
+    }
+
+    messages.push(reply)
+  }
+
+  messages
+}
+
+fn check_honest_marks(seed: u64) {
+  var rng = random.new(seed)
+  messages = thread_with_copy(edit rng)
+  bodies = messages.map(message => mixed_body(edit rng, message))
+  (expected, found) = fates_in(bodies, messages)
+  expect_honest(expected, found, messages)
+  for _ in 0..3 {
+    var changed = copy bodies
+    for edit body in changed { body = damaged(edit rng, body, Damage.all[rng.below(3)]) }
+    expect fates_in(changed, messages).0 == expected
+  }
+}
+
+test "an honest copy gets the same report, whatever became of its marks or of earlier copies'" (
+  seed: u64,
+) {
+  check_honest_marks(seed)
+}
+
+test "answers below a header that was rewrapped and lost its marks once hid the copy's source" {
+  check_honest_marks(each(4658, 7800, 10971))
+}
+
+fn check_forged_marks(seed: u64) {
+  var rng = random.new(seed)
+  var messages = thread_with_copy(edit rng)
+  edit last = messages[messages.size - 1]
+  has_answers = rng.below(2) == 0
+  if not has_answers { last.retain(entry => not entry.is_added) }
+  (index, at) = change_figure(edit rng, edit last)
+  if has_answers { last[index].paragraph.words[at] = "$777" }
+  changed = last[..index].sum(entry => entry.paragraph.words.size) + at
+
+  var bodies = messages.map(message => mixed_body(edit rng, message))
+  kept = copy bodies
+  for damage in Damage.all {
+    bodies[bodies.size - 1] = damaged(edit rng, kept[kept.size - 1], damage)
+
+    // An answer near the change may be in doubt, and then it's flagged too.
+    if has_answers {
+      [line] = last_numbered_report(bodies).filter(line => line.contains("$777"))
+        else panic("the figure is printed once")
+      expect line.starts_with("?")
+        or (line.starts_with("!") and marked_parts(line).contains("$777"))
+    } else {
+      (report, found) = fates_in(bodies, messages)
+      expect found[changed] == :flagged and report == fates_in(kept, messages).0
+    }
+  }
+}
+
+test "a changed figure in a copy is flagged in the same way, whatever became of its marks" (
+  seed: u64,
+) {
+  check_forged_marks(seed)
 }

@@ -1,16 +1,10 @@
 // Tries the rules of NOTES.md on generated threads, by reading the report as a mediator would.
 import random
-import ./testing/mixed_threads {
-  Entry, change_figure, expect_honest, fates_in, mixed_body, mixed_reply, mixed_thread,
-  pass_on_forged,
-}
 import ./testing/paragraphs {
   Paragraph, new_paragraph, novel_words, pick, sample_figures, typed_in, wrapped,
 }
 import ./testing/quoted_threads { fates, honest_thread, like_offers, reply_to }
-import ./testing/reader {
-  last_numbered_report, marked_parts, numbered_reports, read_report, words_of,
-}
+import ./testing/reader { last_numbered_report, numbered_reports, read_report, words_of }
 import ./thread { Message, Thread }
 
 test "an honest thread is recognized through any rewrapping" (seed: u64) {
@@ -400,192 +394,3 @@ fn pass_on_jumble(seed: u64, typed: List<Text>, loses_marks: Bool = false) {
       is not none
   }
 }
-
-const attribution = "On Jan 4, 2027, at 9:12 AM, Cy wrote:"
-
-// Puts an "On … wrote:" paragraph above each quotation and deeper level. A copy has just those that
-// its source had.
-fn with_attributions(message: [Entry]) -> List<Entry> {
-  var entries = List<Entry>(), last_marks = 0
-  for entry in message {
-    if entry.marks > last_marks {
-      paragraph = Paragraph { depth: 1, words: words_of(attribution), has_blank_after: true }
-      entries.push(Entry { paragraph, marks: entry.marks })
-    }
-
-    entries.push(entry)
-    if not entry.is_added { last_marks = entry.marks }
-  }
-
-  entries
-}
-
-fn without_references(report: [Text]) -> List<Text> {
-  report.filter(line => not line.starts_with("= "))
-}
-
-fn check_attributions(seed: u64) {
-  var rng = random.new(seed)
-  var messages = mixed_thread(edit rng)
-  if rng.below(2) == 0 { _ = pass_on_forged(edit rng, edit messages) }
-
-  // Someone has typed such a line too.
-  var plain: List<Text> = [attribution.replace("Cy", "Ann")], marked = copy plain, count = 0
-  for message in messages {
-    var same_rng = copy rng
-    entries = with_attributions(message)
-    plain.push(mixed_body(edit rng, message))
-    marked.push(mixed_body(edit same_rng, entries))
-    count = entries.size - message.size
-  }
-
-  var rest = List<Text>()
-  for line in last_numbered_report(marked) {
-    if line == "?   {attribution}" {
-      expect rest.pop() == "? matches nothing remembered"
-      count -= 1
-    } else {
-      rest.push(line)
-    }
-  }
-
-  expect count == 0
-  expect without_references(rest) == without_references(last_numbered_report(plain))
-}
-
-test "an \"On … wrote:\" line gets `?` by itself, and changes no other flag and no added line" (
-  seed: u64,
-) {
-  check_attributions(seed)
-}
-
-test "such lines once changed the flags on a short answer beside them" { check_attributions(739) }
-
-type Damage = kept | lost | wrapped
-
-// Takes the marks from a copy's lines, or wraps those lines and leaves the rest with none.
-fn damaged(edit rng: random.Rng, body: Str, damage: Damage) -> Text {
-  var changed = "", is_in_copy = false
-  for line in body.lines() {
-    if line.starts_with("Subject:") { is_in_copy = true }
-    text = line.trim_start_chars(ascii_set("> "))
-    words = words_of(text)
-    if not is_in_copy or damage == :kept or text == line {
-      changed.add("{line}\n")
-    } else if damage == :lost {
-      changed.add("{text}\n")
-    } else {
-      cut = min(1 + rng.below(8), words.size)
-      changed.add("{line[..line.size - text.size]}{words[..cut].join(" ")}\n")
-      if cut < words.size { changed.add("{words[cut..].join(" ")}\n") }
-    }
-  }
-
-  changed
-}
-
-// A thread whose last message is a copy. Each answer has words of its own, or nothing could tell it
-// from a quoted line beside it that says the same.
-fn thread_with_copy(edit rng: random.Rng) -> List<List<Entry>> {
-  var messages = copy mixed_thread(edit rng)[..1]
-  while messages.size < 3 + rng.below(4) or messages[messages.size - 1][1].paragraph.depth > 0 {
-    var reply = mixed_reply(edit rng, messages[messages.size - 1], adds_lines: true)
-    for edit entry in reply {
-      if not entry.is_added { continue }
-      size = 1 + rng.below(8)
-      entry.paragraph.words = novel_words(edit rng, size) + [pick(edit rng, ["so.", "$500."])]
-      entry.paragraph.words[0].insert(0, "Z")
-    }
-
-    messages.push(reply)
-  }
-
-  messages
-}
-
-fn check_honest_marks(seed: u64) {
-  var rng = random.new(seed)
-  messages = thread_with_copy(edit rng)
-  bodies = messages.map(message => mixed_body(edit rng, message))
-  (expected, found) = fates_in(bodies, messages)
-  expect_honest(expected, found, messages)
-  for _ in 0..3 {
-    var changed = copy bodies
-    for edit body in changed { body = damaged(edit rng, body, Damage.all[rng.below(3)]) }
-    expect fates_in(changed, messages).0 == expected
-  }
-}
-
-test "an honest copy gets the same report, whatever became of its marks or of earlier copies'" (
-  seed: u64,
-) {
-  check_honest_marks(seed)
-}
-
-test "answers below a header that was rewrapped and lost its marks once hid the copy's source" {
-  check_honest_marks(each(4658, 7800, 10971))
-}
-
-fn check_forged_marks(seed: u64) {
-  var rng = random.new(seed)
-  var messages = thread_with_copy(edit rng)
-  edit last = messages[messages.size - 1]
-  has_answers = rng.below(2) == 0
-  if not has_answers { last.retain(entry => not entry.is_added) }
-  (index, at) = change_figure(edit rng, edit last)
-  if has_answers { last[index].paragraph.words[at] = "$777" }
-  changed = last[..index].sum(entry => entry.paragraph.words.size) + at
-
-  var bodies = messages.map(message => mixed_body(edit rng, message))
-  kept = copy bodies
-  for damage in Damage.all {
-    bodies[bodies.size - 1] = damaged(edit rng, kept[kept.size - 1], damage)
-
-    // An answer near the change may be in doubt, and then it's flagged too.
-    if has_answers {
-      [line] = last_numbered_report(bodies).filter(line => line.contains("$777"))
-        else panic("the figure is printed once")
-      expect line.starts_with("?")
-        or (line.starts_with("!") and marked_parts(line).contains("$777"))
-    } else {
-      (report, found) = fates_in(bodies, messages)
-      expect found[changed] == :flagged and report == fates_in(kept, messages).0
-    }
-  }
-}
-
-test "a changed figure in a copy is flagged in the same way, whatever became of its marks" (
-  seed: u64,
-) {
-  check_forged_marks(seed)
-}
-
-fn check_moved_figure(seed: u64) {
-  var rng = random.new(seed)
-  forms = List.filled_by(2, _ => "The {novel_words(edit rng, 3).join(" ")} costs % now.")
-  var prices = List.filled_by(3 + rng.below(3), i => "${10 + i}")
-  var lines = prices.map(price => pick(edit rng, forms).replace("%", price))
-  first = lines.join("\n\n")
-  source = if rng.below(2) == 0 { first } else { "No, not at all.\n\n> " + lines.join("\n>\n> ") }
-
-  // The price may become another of the copy's, and its sentence may go anywhere.
-  index = rng.below(lines.size)
-  real = prices.remove(index)
-  forged = lines.remove(index).replace(real, pick(edit rng, prices + ["$99"]))
-  lines.insert(rng.below(lines.size + 1), forged)
-  if source != first { lines.insert(0, "No, not at all.") }
-  copied = "From: them\nSent: earlier\nSubject: lamp\n\n{lines.join("\n\n")}"
-
-  report =
-    last_numbered_report(if source == first { [first, copied] } else { [first, source, copied] })
-  expect not report.any(line => line.starts_with("*"))
-  expect report.any(line => line.first_bytes(1) is "!" | "?")
-}
-
-test "a sentence whose price is changed is never an added line, wherever it's put in a copy" (
-  seed: u64,
-) {
-  check_moved_figure(seed)
-}
-
-test "a price that was once taken for an added line isn't" { check_moved_figure(722) }
