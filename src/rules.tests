@@ -1,10 +1,9 @@
-// Tries the rules of NOTES.md on generated threads, by reading the report as a mediator would.
+// Tries the rules of NOTES.md that belong to no one feature, on generated threads. Each feature's
+// own generated tests are below its examples.
 import random
-import ./testing/paragraphs {
-  Paragraph, new_paragraph, novel_words, pick, sample_figures, typed_in, wrapped,
-}
-import ./testing/quoted_threads { fates, honest_thread, like_offers, reply_to }
-import ./testing/reader { last_numbered_report, numbered_reports, read_report, words_of }
+import ./testing/paragraphs { Paragraph, new_paragraph, pick, sample_figures, typed_in, wrapped }
+import ./testing/quoted_threads { fates, honest_thread, reply_to }
+import ./testing/reader { numbered_reports, read_report }
 import ./thread { Message, Thread }
 
 test "an honest thread is recognized through any rewrapping" (seed: u64) {
@@ -32,176 +31,6 @@ test "a changed price or date is shown and flagged, even when it's quoted again"
   index = last.find_where(paragraph => paragraph.words == changed) else panic("it wasn't quoted")
   expect fates(edit rng, messages)[last[..index].sum(paragraph => paragraph.words.size) + at]
     == :flagged
-}
-
-// Quotes the paragraphs, with a reply typed after each.
-fn answer_each(edit rng: random.Rng, paragraphs: [Paragraph]) -> List<Paragraph> {
-  paragraphs.flat_map(paragraph => [Paragraph { ..paragraph, depth: 1 }, new_paragraph(edit rng)])
-}
-
-test "a figure that's changed into another offer's is flagged, whatever is typed around it" (
-  seed: u64,
-) {
-  var rng = random.new(seed), prices = copy sample_figures
-  rng.shuffle(edit prices)
-  offer = new_paragraph(edit rng)
-  var messages: List<List<Paragraph>> = [
-    like_offers(edit rng, offer, prices[..3]),
-    like_offers(edit rng, offer, prices[3..]),
-  ]
-  first = rng.below(3)
-  quoted = copy messages[rng.below(2)][2 * first..2 * (first + 1 + rng.below(3 - first))]
-  messages.push(answer_each(edit rng, quoted))
-  expect fates(edit rng, messages).all(fate => fate is :kept | :folded)
-
-  // An offer may have several sentences, and all of them get the other offer's figure.
-  at = offer.words.find_where(word => sample_figures.has(word)) else panic("an offer has a figure")
-  places =
-    List.filled_by(messages[2].size, i => i).filter(i => is_same_offer(messages[2][i], offer))
-  edit words = messages[2][places[rng.below(places.size)]].words
-  price = pick(edit rng, sample_figures.filter(figure => figure != words[at]))
-  real = copy words
-  words = real.map(word => if sample_figures.has(word) { price } else { word })
-  index_among_quoted =
-    quoted.find_where(paragraph => paragraph.words == real) else panic("it wasn't quoted")
-
-  for depth in 1..=3 {
-    last = copy messages[messages.size - 1]
-    index =
-      List.filled_by(last.size, i => i).filter(i => last[i].depth == depth)[index_among_quoted]
-    found = fates(edit rng, messages)
-    start = last[..index].sum(paragraph => paragraph.words.size)
-    for i, word in real {
-      if sample_figures.has(word) { expect found[start + i] == :flagged }
-    }
-
-    messages.push(reply_to(edit rng, last))
-  }
-}
-
-fn is_same_offer(a: Paragraph, b: Paragraph) -> Bool {
-  a.words.filter(word => not sample_figures.has(word))
-    == b.words.filter(word => not sample_figures.has(word))
-}
-
-// One of three stock sentences, and a paragraph that's like no other.
-fn bid(edit rng: random.Rng) -> List<Paragraph> {
-  stock = words_of("I will send you {pick(edit rng, sample_figures[..3])} as a refund this week.")
-  novel = novel_words(edit rng, 4)
-  var pair = [stock, novel].map(words => Paragraph { depth: 0, words, has_blank_after: true })
-  rng.shuffle(edit pair)
-  pair
-}
-
-fn check_haggling(seed: u64) {
-  var rng = random.new(seed)
-  var messages: List<List<Paragraph>> = [bid(edit rng) + bid(edit rng)]
-  for i in 0..3 {
-    var reply = List<Paragraph>()
-    for paragraph in messages[i] {
-      reply.push(Paragraph { ..paragraph, depth: paragraph.depth + 1 })
-      if rng.below(3) == 0 { reply.append(bid(edit rng)) }
-    }
-
-    messages.push(reply)
-  }
-
-  last = copy messages[3]
-  places =
-    List.filled_by(last.size, i => i).filter(i => last[i].depth > 0 and last[i].words[0] == "I")
-  (index, at) = (places[rng.below(places.size)], 4)
-  expect fates(edit rng, messages).all(fate => fate is :kept | :folded)
-
-  messages[3][index].words[at] =
-    pick(edit rng, sample_figures[..3].filter(figure => figure != last[index].words[at]))
-  expect fates(edit rng, messages)[last[..index].sum(paragraph => paragraph.words.size) + at]
-    == :flagged
-}
-
-test "where everyone haggles in the same words, just a changed figure is flagged" (seed: u64) {
-  check_haggling(seed)
-}
-
-test "haggling that once raised false flags raises none" {
-  check_haggling(each(3801091, 3236319621129099397))
-}
-
-test "where no two paragraphs are alike, quoting them in any order and again raises no flag" (
-  seed: u64,
-) {
-  var rng = random.new(seed), reply = List<Paragraph>()
-  letter = List.filled_by(6, _ => {
-    count = 1 + rng.below(8)
-    Paragraph { depth: 0, words: novel_words(edit rng, count), has_blank_after: true }
-  })
-
-  for _ in 0..4 {
-    excerpt = letter[rng.below(letter.size)..].first_items(1 + rng.below(letter.size))
-    reply.append(excerpt.map(paragraph => Paragraph { ..paragraph, depth: 1 }))
-    reply.push(new_paragraph(edit rng))
-  }
-
-  expect fates(edit rng, [letter, reply]).all(fate => fate is :kept | :folded)
-}
-
-const aside = "I am away next week."
-
-// What a party puts between two parts of a sentence, and whether that leaves them close together.
-// Its size is often at a limit or just past it.
-fn gap(edit rng: random.Rng) -> (Text, Bool) {
-  (line_count, word_count) = ([1, 3, 10, 11][rng.below(4)], [0, 5, 80, 81][rng.below(4)])
-  var lines = List.filled_by(line_count, _ => Text())
-  for _ in 0..word_count {
-    lines[rng.below(line_count)].add(pick(edit rng, ["no ", " no\t"]))
-  }
-
-  quotation = pick(edit rng, [">", ">", ">", ">>", "> {aside}", ">> {aside}", "> Never said."])
-  if rng.below(2) == 0 { lines.insert(1 + rng.below(line_count), quotation) }
-  quotes_words = lines.any(line => line.ends_with("."))
-  if quotes_words { lines.push("") }
-  (lines.join("\n") + "\n", line_count <= 10 and word_count <= 80 and not quotes_words)
-}
-
-test "each part of a sentence is flagged for just those sides of it that aren't quoted close by" (
-  seed: u64,
-) {
-  var rng = random.new(seed), words = novel_words(edit rng, 12)
-  has_digit = words.map(_ => rng.below(2) == 0)
-  for i, edit word in words {
-    if has_digit[i] { word.insert(rng.below(word.size + 1), "7") }
-  }
-
-  var body = "", expected = List<Text>(), start = 0, follows_closely = true
-  while start < words.size {
-    end = min(start + 1 + rng.below(6), words.size)
-    part = words[start..end].join(" ")
-    (between, is_close) = gap(edit rng)
-    body.add("> {part}\n{between}")
-    goes_on = end == words.size or (is_close and not (has_digit[end - 1] and has_digit[end]))
-    before = if follows_closely { "" } else { "[[{words[..start].join(" ")}]] " }
-    after = if goes_on { "" } else { " [[{words[end..].join(" ")}]]" }
-    margin = if follows_closely and goes_on { "= #1 P1:" } else { "~   source:" }
-    expected.push("{margin} {before}{part}{after}")
-    (start, follows_closely) = (end, goes_on)
-  }
-
-  report = last_numbered_report(["{words.join(" ")}\n\n{aside}", body])
-  expect report.filter(line => line.starts_with("= #1 P1:") or line.contains(" source:"))
-    == expected
-}
-
-test "halves that aren't close are reported as each is alone, changed or not" (seed: u64) {
-  var rng = random.new(seed), words = novel_words(edit rng, 10)
-  (sentence, cut) = (words.join(" "), 1 + rng.below(9))
-
-  // A later message may have the second half too.
-  other = if rng.below(2) == 0 { aside } else { "{aside} And {words[cut..].join(" ")}" }
-  if rng.below(2) == 0 { words[rng.below(words.size)] = "$5" }
-  (first, second) = ("> {words[..cut].join(" ")}\n", "> {words[cut..].join(" ")}\n")
-  between = pick(edit rng, ["No.\n".repeat(11), "no ".repeat(80) + "no\n", "No.\n> {aside}\nNo.\n"])
-  expect last_numbered_report([sentence, other, first + between + second])
-    == last_numbered_report([sentence, other, first + between])
-      + last_numbered_report([sentence, other, second])
 }
 
 test "a patchwork of quotations loses no word and gets no false reference" (seed: u64) {
@@ -256,19 +85,6 @@ test "references and sources name the right message after the store has filled m
 
   printed = reports.join("")
   expect printed.contains("has been forgotten") and printed.contains("!   source:")
-}
-
-test "no jumble of words, prefixes and stray bytes causes a panic" (seed: u64, stray: u8) {
-  var rng = random.new(seed), thread = Thread(1)
-  for _ in 0..12 {
-    var body = List<u8>()
-    for _ in 0..rng.below(200) {
-      body.extend(pick(edit rng, ["a ", "a ", "a ", "B! ", "B! ", "\n", "\n>", "\n>", "\n>>"]))
-      if rng.below(50) == 0 { body.push(stray) }
-    }
-
-    expect thread.trim(Message { author: "A", heading: "A", body }).utf8() is not none
-  }
 }
 
 // What a party might write to pass for a part of the report. Only they write "666".
@@ -346,6 +162,19 @@ test "no imitation of the report starts a line, makes a mark or reaches the term
     // The next message quotes this text with a part replaced, which may be long enough to shorten.
     start = rng.below(text.size)
     text = text[..start] + imitation(edit rng, 5) + text[start + rng.below(text.size - start)..]
+  }
+}
+
+test "no jumble of words, prefixes and stray bytes causes a panic" (seed: u64, stray: u8) {
+  var rng = random.new(seed), thread = Thread(1)
+  for _ in 0..12 {
+    var body = List<u8>()
+    for _ in 0..rng.below(200) {
+      body.extend(pick(edit rng, ["a ", "a ", "a ", "B! ", "B! ", "\n", "\n>", "\n>", "\n>>"]))
+      if rng.below(50) == 0 { body.push(stray) }
+    }
+
+    expect thread.trim(Message { author: "A", heading: "A", body }).utf8() is not none
   }
 }
 

@@ -1,4 +1,4 @@
-import ./testing/helpers { answering, flagged_in, last_report }
+import ./testing/helpers { flagged_in, last_report }
 
 const complaint = "The lamp came broken. I paid $120 for it on\n3 March 2027. Please refund me."
 
@@ -167,131 +167,6 @@ test "words that the thread has twice carry on from the quotation before a reply
     == ["= #1 Ann: I can pay $120", "  When?", "= #1 Ann: by the end of May."]
 }
 
-const if_returned = "If you return the lamp:"
-const if_kept = "If you keep the lamp:"
-const large_refund = "I will send you $120 as a refund this week."
-const small_refund = "I will send you $40 as a refund this week."
-const offers: Text = [if_returned, large_refund, if_kept, small_refund].join("\n\n")
-
-const raised = "I will send you [[$120]] as a refund this week."
-
-test "a price that's changed into another of the thread's is flagged across a reply" {
-  forged = answering([if_kept, large_refund])
-  expect last_report([offers, forged]) == [
-    "= #1 Ann, 5 words: If you keep the lamp:",
-    "  Agreed.",
-    "! differs from #1 Ann",
-    "!   quoted: I will send you [[$120]] as a refund this week.",
-    "!   source: I will send you [[$40]] as a refund this week.",
-    "!   note: the quoted words do appear elsewhere, in #1 Ann",
-  ]
-
-  expect flagged_in([offers, forged, "> " + forged.replace("\n", "\n> ")]) == [raised]
-}
-
-test "a lookalike is flagged whichever way the prices were swapped" {
-  lowered = "I will send you [[$40]] as a refund this week."
-  expect flagged_in([offers, answering([if_returned, small_refund])]) == [lowered]
-  expect flagged_in([offers, answering([if_returned, large_refund, if_kept, large_refund])])
-    == [raised]
-  expect flagged_in([offers, answering([if_returned, small_refund, if_kept, small_refund])])
-    == [lowered]
-  expect flagged_in([offers, answering([if_returned, small_refund, if_kept, large_refund])])
-    == [lowered, raised]
-}
-
-test "a lookalike is flagged though its own neighbor or the true price is quoted too" {
-  expect flagged_in([offers, answering([if_returned, if_kept, large_refund])]) == [raised]
-  expect flagged_in([offers, answering([if_kept, large_refund, small_refund])]) == [raised]
-}
-
-test "a lookalike may be from another message, before its neighbor or past a sentence that was trimmed" {
-  forged = answering([if_kept, large_refund])
-  expect flagged_in([large_refund, "{if_kept}\n\n{small_refund}", forged]) == [raised]
-  expect flagged_in([offers.replace(if_kept, "{if_kept}\n\nThat's fine. Enjoy it."), forged])
-    == [raised]
-  prices_first = [large_refund, if_returned, small_refund, if_kept].join("\n\n")
-  expect flagged_in([prices_first, answering([large_refund, if_kept])]) == [raised]
-}
-
-test "a lookalike is flagged though it or its neighbor is cut or retouched" {
-  expect flagged_in([
-    offers,
-    answering([if_kept, "I will send you $120", "as a refund this week."]),
-  ]) == ["I will send you [[$120]]"]
-  neighbor = each("If you keep the", "If you keep the lamp,")
-  expect flagged_in([offers, answering([neighbor, large_refund])]).has(raised)
-}
-
-test "a lookalike may be short, or have its figure in words" {
-  (real, other) = each(
-    ("$40", "$120"),
-    ("By Friday.", "By Monday."),
-    ("I pay ten pounds.", "I pay ninety pounds."),
-    ("I pay €1 500", "I pay €1"),
-  )
-  source = [if_returned, other, if_kept, real].join("\n\n")
-  expect flagged_in([source, answering([if_kept, other])])
-    .any(line => line.replace("[[", "").replace("]]", "") == other)
-}
-
-test "honest answers to offers that look alike aren't flagged" {
-  lines: List<List<Str>> = [
-    [large_refund],
-    [if_kept, small_refund],
-    [if_returned, large_refund],
-    [if_returned, if_kept],
-    [large_refund, small_refund],
-    [small_refund, large_refund],
-    [if_returned, if_kept, small_refund],
-    [if_returned, large_refund, if_kept, small_refund],
-    [if_kept, small_refund, if_returned, large_refund],
-  ]
-
-  expect flagged_in([offers, answering(lines[each(0..lines.size)])]) == []
-}
-
-test "a lookalike is flagged at another depth, or many replies away from its neighbor" {
-  expect flagged_in([offers, "> {if_kept}\nI'll keep it.\n>> {large_refund}"]) == [raised]
-
-  remarks = List.filled_by(30, i => "Remark number {i} is here.")
-  between = List.filled_by(30, i => "{">".repeat(30 - i)} {remarks[i]}\n").join("")
-  bodies =
-    [offers] + remarks + ["{">".repeat(31)} {if_kept}\n{between}{">".repeat(31)} {large_refund}"]
-  expect flagged_in(bodies.map(body => body[..])) == [raised]
-}
-
-test "a counteroffer that's changed into the offer just above it is flagged" {
-  counter =
-    "> {if_returned}\n{small_refund}\n> {large_refund}\n>\n> {if_kept}\nThat's my last word."
-  honest = "> " + counter.replace("\n", "\n> ")
-  first = [if_returned, large_refund, if_kept].join("\n\n")
-  expect flagged_in([first, counter, honest]) == []
-  expect flagged_in([first, counter, honest.replace("$40", "$120")]) == [raised]
-}
-
-test "a neighbor that two people wrote doesn't outweigh one that fits" {
-  first = [if_kept, small_refund, "Let me know soon."].join("\n\n")
-  second = [large_refund, "Let me know soon."].join("\n\n")
-  expect flagged_in([first, second, answering([if_kept, small_refund, "Let me know soon."])]) == []
-  expect flagged_in([first, second, answering([if_kept, large_refund, "Let me know soon."])])
-    == [raised]
-}
-
-test "one flagged lookalike doesn't excuse the next" {
-  (soon, late) =
-    ("It will reach you in ten days at most.", "It will reach you in ninety days at most.")
-  source = [if_returned, large_refund, late, if_kept, small_refund, late].join("\n\n")
-  expect flagged_in([soon, source, answering([if_kept, large_refund, soon])])
-    == [raised, "It will reach you in [[ten]] days at most."]
-}
-
-test "a message isn't flagged as differing from itself when its opening is quoted twice" {
-  letter = "Hello Bob,\n\nThe lamp came with a crack in it."
-  reply = "> Hello Bob,\nIt's Robert.\n> Hello Bob,\n>\n> The lamp came with a crack in it."
-  expect flagged_in([letter, reply]) == []
-}
-
 test "characters that resemble brackets can't pass for the marks of a difference" {
   expect flagged_in([
     "I will pay you $40 for the lamp.",
@@ -322,60 +197,6 @@ test "an exact quotation says that it has other sources just when it does" (
 test "a date that's cropped after an abbreviation is flagged" {
   expect flagged_in(["I will pay by Thurs. March 25.", "> I will pay by Thurs."])
     == ["I will pay by Thurs."]
-}
-
-test "a price that's changed into another of the thread's is shown, though nothing gives it away" {
-  expect last_report([offers, "I'll keep it.\n> {large_refund}"])[1].contains("$120")
-}
-
-const promise = "I will refund $80"
-const condition = "if you return the lamp."
-const terms: Text = "{promise} {condition} I am away next week."
-
-test "a cropped sentence is flagged, though its other half is quoted further on" {
-  reply = "> {promise}\nGreat, send it.\n> I am away next week.\nEnjoy.\n> {condition}"
-  expect last_report([terms, reply]) == [
-    "~ cuts a sentence of #1 Ann",
-    "~   quoted: I will refund $80",
-    "~   source: I will refund $80 [[if you return the lamp.]]",
-    "  Great, send it.",
-    "= #1 Ann, 5 words: I am away next week.",
-    "  Enjoy.",
-    "~ cuts a sentence of #1 Ann",
-    "~   quoted: if you return the lamp.",
-    "~   source: [[I will refund $80]] if you return the lamp.",
-  ]
-}
-
-fn flagged_around(reply: Str) -> List<Text> {
-  flagged_in([terms, "> {promise}\n{reply}\n> {condition}"])
-}
-
-test "a reply that interrupts a sentence has at most 10 lines and 80 words" {
-  both: List<Text> = [promise, condition]
-  expect flagged_around("\nDamaged:\nshade\nbase\ncord\nplug\nbulb\nswitch\nbox\n") == []
-  expect flagged_around("\nChecked:\nglass\nstem\nwire\nfuse\nsocket\ndimmer\nfoam\ntape\n") == both
-  expect flagged_around("no ".repeat(80)) == []
-  expect flagged_around("yes ".repeat(81)) == both
-}
-
-test "a reply can't interrupt a number" {
-  reply = "> It cost €1\nThen I owe you a euro.\n> 500 in total with postage."
-  expect last_report(["It cost €1 500 in total with postage.", reply]) == [
-    "~ cuts a sentence of #1 Ann",
-    "~   quoted: It cost €1",
-    "~   source: It cost €1 [[500 in total with postage.]]",
-    "  Then I owe you a euro.",
-    "~ cuts a sentence of #1 Ann",
-    "~   quoted: 500 in total with postage.",
-    "~   source: [[It cost €1]] 500 in total with postage.",
-  ]
-}
-
-test "a half that's too short to be found alone is still flagged as a cut" {
-  long = "{"Filler! ".repeat(600)}{terms}"
-  reply = "> {promise} if you return\n{"No.\n".repeat(11)}> the lamp."
-  expect flagged_in([long, reply]) == ["{promise} if you return", "the lamp."]
 }
 
 test "a reference shows a price or a date in words" {
