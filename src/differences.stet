@@ -1,4 +1,5 @@
 // Says where a quotation differs from its source, and whether that changes a price or a date.
+import ./figures
 import ./markers
 import ./pieces { Comparison }
 import ./previews
@@ -40,7 +41,7 @@ pub fn change_figure(comparison: Comparison, source: [u8]) -> Bool {
 // The word on each side of a figure counts as part of it, as in "120 euros" or "next Friday".
 fn Difference.changes_figure(self, quote: [u8], source: [u8]) -> Bool {
   if @in_quote.size() == 0 and @in_source.size() == 0 { return false }
-  previews.has_figure(quote[@in_quote.start..@in_quote.end])
+  figures.has_figure(quote[@in_quote.start..@in_quote.end])
     or omits_figure(source[@in_source.start..@in_source.end])
     or @follows_figure(quote, source)
     or @precedes_figure(quote, source)
@@ -51,18 +52,18 @@ fn Difference.follows_figure(self, quote: [u8], source: [u8]) -> Bool {
   start = words.step_back(source, at, 1)
   not (sentences.is_edge(source, at) and sentences.is_edge(quote, @in_quote.start))
     and not markers.is_item(source, start)
-    and previews.is_figure(source[start..at])
+    and figures.is_figure(source[start..at])
 }
 
 fn Difference.precedes_figure(self, quote: [u8], source: [u8]) -> Bool {
   at = @in_source.end
   not (sentences.is_edge(source, at) and sentences.is_edge(quote, @in_quote.end))
     and not markers.is_item(source, at)
-    and previews.is_figure(source[at..words.step_forward(source, at, 1)])
+    and figures.is_figure(source[at..words.step_forward(source, at, 1)])
 }
 
 // Many quotations may leave out the same huge stretch, so only what a flag would show is read.
 fn omits_figure(omitted: [u8]) -> Bool {
-  hidden = previews.hidden_part(omitted) else return previews.has_figure(omitted)
-  previews.has_figure(omitted[..hidden.start]) or previews.has_figure(omitted[hidden.end..])
+  hidden = previews.hidden_part(omitted) else return figures.has_figure(omitted)
+  figures.has_figure(omitted[..hidden.start]) or figures.has_figure(omitted[hidden.end..])
 }

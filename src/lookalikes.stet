@@ -2,6 +2,7 @@
 // matches its own place exactly. What gives it away is a neighbor that breaks off in mid-message,
 // just beside nearly the same words. Within a passage the anchors see that, but a typed reply or a
 // change of depth starts a new passage.
+import ./figures { may_belong_to_figure }
 import ./near_matches { NearMatch }
 import ./runs { Run }
 import ./sentences
@@ -12,9 +13,6 @@ import ./words { Span }
 const max_skipped_sentences = 3
 const max_skipped_size = 300
 const max_context_size = 1000
-
-const plain_word_bytes =
-  ascii_set_where(c => c is 'a'..='z' | '.' | ',' | ':' | '\'' or words.is_separator(c))
 
 // What one piece of a message quotes.
 pub data Excerpt {
@@ -75,11 +73,9 @@ pub fn find(store: Store, excerpts: [Excerpt]) -> Map<Size, Lookalike> {
 // A digit, a currency's sign or a month's capital is among the words that differ.
 fn may_change_figure(lookalike: Lookalike) -> Bool {
   lookalike.original.changes.any(
-    change => not (is_plain(change.quoted) and is_plain(change.original))
+    change => may_belong_to_figure(change.quoted) or may_belong_to_figure(change.original)
   )
 }
-
-fn is_plain(text: [u8]) -> Bool { text.skip(0, plain_word_bytes) == text.size }
 
 // Excerpts that quote a span of a source one after another, as far as the piece `last`.
 data Stretch { source: SourceId, span: Span, last: Size }

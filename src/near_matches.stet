@@ -1,7 +1,7 @@
 // Lines quoted words up with one place in a source, if they're nearly the same as what's there. It
 // needs no fingerprint, so it works for a sentence as short as "Total: $50".
+import ./figures
 import ./markers
-import ./previews
 import ./runs { Run }
 import ./sentences
 import ./store { SourceId, Store }
@@ -113,7 +113,7 @@ fn is_other_item(change: Change, quoted: [u8], text: [u8], start: Int) -> Bool {
 }
 
 fn has_figure_after_marker(item: [u8]) -> Bool {
-  previews.is_likely_figure(item[words.step_forward(item, 0, 1)..words.step_forward(item, 0, 2)])
+  figures.is_likely_figure(item[words.step_forward(item, 0, 1)..words.step_forward(item, 0, 2)])
 }
 
 fn starts_with_number(text: [u8]) -> Bool {

@@ -1,8 +1,8 @@
 // Lines a copy up with a transcript, to find how many `>` marks each of its lines stands for.
 import ./anchors
+import ./figures
 import ./insertions { Insertion, Lines }
 import ./passages { Passage }
-import ./previews
 import ./runs { Run }
 import ./scanner { CopiedLine }
 import ./sentences
@@ -213,8 +213,8 @@ fn Changed.are_answers(self, chunk: [Group], above: Group?, below: Group?) -> Bo
   span = @words_of(Span { ..first.lines, end: last.lines.end })
   keeps_marks
     and not may_be_wrapped_rest
-    and not (previews.has_figure(@lines.text[span.start..span.end])
-      and previews.has_figure(text[missing.start..missing.end]))
+    and not (figures.has_figure(@lines.text[span.start..span.end])
+      and figures.has_figure(text[missing.start..missing.end]))
 }
 
 // The words that are missing from a gap, by their stretch, and the most marks that any of them has.
@@ -232,7 +232,7 @@ fn Wanted.of(transcript: Transcript, missing: Span) -> Wanted {
     stretches: stretches.first_items(tried_stretches).map(stretch => {
       text = transcript.text[stretch.span.start..stretch.span.end].first_items(tried_size)
       known = Set.of(text.words().map(word => copy word))
-      (Vocabulary { known, has_figure: previews.has_figure(text) }, stretch.marks)
+      (Vocabulary { known, has_figure: figures.has_figure(text) }, stretch.marks)
     }),
     most_marks: stretches.map(stretch => stretch.marks).max() else panic("the span has words"),
   }
@@ -253,7 +253,7 @@ fn Wanted.place_of(self, text: [u8]) -> Place {
 fn Vocabulary.score(self, text: [u8]) -> Int {
   var count = 0, has_figure = false
   for word in text.words() {
-    is_figure = @has_figure and previews.is_figure(word)
+    is_figure = @has_figure and figures.is_figure(word)
     if is_figure or @known.has(word) { count += 1 }
     if is_figure { has_figure = true }
   }

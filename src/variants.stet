@@ -1,6 +1,6 @@
 // Tells text that differs from a source's only in its prices and dates. That's a changed copy, and
 // mustn't pass for an added line, even where nothing is missing beside it.
-import ./previews
+import ./figures
 import ./sentences
 import ./words { Span }
 
@@ -9,9 +9,7 @@ pub fn are_variants(a: [u8], b: [u8]) -> Bool {
   var others = b.words()
   for word in a.words() {
     other = others.next() else return false
-    if word != other and not (previews.is_figure(word) and previews.is_figure(other)) {
-      return false
-    }
+    if word != other and not (figures.is_figure(word) and figures.is_figure(other)) { return false }
   }
 
   others.next() is none
@@ -20,7 +18,7 @@ pub fn are_variants(a: [u8], b: [u8]) -> Bool {
 // Those spans of a copy, of some that are in order, which have a variant of a sentence that the
 // rest of the copy lacks.
 pub fn replacements(copied: [u8], source: [u8], added: [Span]) -> List<Span> {
-  if not added.any(span => previews.has_figure(copied[span.start..span.end])) { return [] }
+  if not added.any(span => figures.has_figure(copied[span.start..span.end])) { return [] }
   var lacking = Map<List<u8>, Int>(), start = 0
   for pattern in patterns(source) { lacking.get_or_insert(pattern, 0) += 1 }
   for span in added + [Span { start: copied.size, end: copied.size }] {
@@ -39,7 +37,7 @@ fn patterns(text: [u8]) -> List<List<u8>> {
   while start < text.size {
     end = words.step_forward(text, start, 1)
     word = text[start..end - 1]
-    if not previews.is_figure(word) {
+    if not figures.is_figure(word) {
       pattern.extend(word)
       pattern.push(words.space)
     } else if pattern.last() != '\t' {
