@@ -165,17 +165,17 @@ fn check_attributions(seed: u64) {
   if rng.below(2) == 0 { _ = pass_on_forged(edit rng, edit messages) }
 
   // Someone has typed such a line too.
-  var plain: List<Text> = [attribution.replace("Cy", "Ann")], marked = copy plain, count = 0
+  var plain: List<Text> = [attribution.replace("Cy", "Ann")], attributed = copy plain, count = 0
   for message in messages {
     var same_rng = copy rng
     entries = with_attributions(message)
     plain.push(mixed_body(edit rng, message))
-    marked.push(mixed_body(edit same_rng, entries))
+    attributed.push(mixed_body(edit same_rng, entries))
     count = entries.size - message.size
   }
 
   var rest = List<Text>()
-  for line in last_numbered_report(marked) {
+  for line in last_numbered_report(attributed) {
     if line == "?   {attribution}" {
       expect rest.pop() == "? matches nothing remembered"
       count -= 1

@@ -10,7 +10,7 @@ data Line {
 }
 
 const blank = ascii_set_where(c => c <= ' ')
-const signature_mark = "-- "
+const signature_line = "-- "
 
 // Rewrites lines that end in LF as plain text. If `deletes_spaces`, the space at the end of a
 // wrapped line was added in wrapping it, and may be inside a word.
@@ -42,7 +42,7 @@ pub fn as_plain(text: [u8], deletes_spaces: Bool) -> List<u8> {
 fn read_line(bytes: [u8], deletes_spaces: Bool) -> Line {
   depth = bytes.skip(0, ">")
   text = bytes[depth..].strip_prefix(" ") else bytes[depth..]
-  is_wrapped = text.ends_with(" ") and text != signature_mark.bytes
+  is_wrapped = text.ends_with(" ") and text != signature_line.bytes
   as_written = text[..text.size - Int(is_wrapped and deletes_spaces)]
   Line {
     depth,
@@ -67,7 +67,7 @@ fn Line.rest_in(self, next: Line, deletes_spaces: Bool) -> [u8]? {
   if @pasted_depth == 0 {
     if deletes_spaces or next.has_typed_mark() { return next.text }
   } else if not next.has_typed_mark() {
-    if not next.text.is_empty() and next.text != signature_mark.bytes { return next.text }
+    if not next.text.is_empty() and next.text != signature_line.bytes { return next.text }
   } else if deletes_spaces and next.pasted_depth == @pasted_depth {
     return next.text.trim_start_chars(blank).cut(' ').1
   }

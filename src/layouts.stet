@@ -23,7 +23,7 @@ pub inline fn Layout.marks_lost_at(self, line_start: Size) -> Size {
   if @lost_marks.is_empty() { 0 } else { @lost_marks.get(line_start) else 0 }
 }
 
-// Marks whole lines of the body as added.
+// Records whole lines of the body as added.
 pub fn Layout.add(edit self, body: [u8], lines: Span) {
   var start = lines.start
   for line in body[lines.start..lines.end].split_inclusive('\n') {

@@ -45,8 +45,8 @@ test "HTML and a cut-off e-mail are pointed out" {
 expect from_text("a.txt", "\u{feff}>\u{a0}Hi").body == "> Hi".bytes
 
 fn utf16_file(units: [u16], is_big_endian: Bool) -> List<u8> {
-  marked = "\u{feff}".to_utf16() + units
-  marked.flat_map(unit => if is_big_endian { unit.be_bytes() } else { unit.le_bytes() })
+  in_file = "\u{feff}".to_utf16() + units
+  in_file.flat_map(unit => if is_big_endian { unit.be_bytes() } else { unit.le_bytes() })
 }
 
 test "a text file is the same message in UTF-16 as in UTF-8" (
@@ -351,7 +351,7 @@ table NamePart | text: Str {
   close        | ">"
 }
 
-test "whatever the From field has, a reference is short and all of its marks are the report's" (
+test "whatever the From field has, a reference is short and all of its punctuation is the report's" (
   parts: List<NamePart>,
   is_encoded: Bool,
 ) {

@@ -5,7 +5,7 @@ import ./testing/mixed_threads {
   Entry, change_figure, expect_honest, fates_in, mixed_body, mixed_reply, mixed_thread,
 }
 import ./testing/paragraphs { novel_words, pick }
-import ./testing/reader { last_numbered_report, marked_parts, words_of }
+import ./testing/reader { last_numbered_report, bracketed_parts, words_of }
 
 const cracked = "The lamp arrived with a cracked shade. How much can you refund?"
 const offer = "I can refund $80 by 15 January."
@@ -239,7 +239,7 @@ fn check_forged_marks(seed: u64) {
       [line] = last_numbered_report(bodies).filter(line => line.contains("$777"))
         else panic("the figure is printed once")
       expect line.starts_with("?")
-        or (line.starts_with("!") and marked_parts(line).contains("$777"))
+        or (line.starts_with("!") and bracketed_parts(line).contains("$777"))
     } else {
       (report, found) = fates_in(bodies, messages)
       expect found[changed] == :flagged and report == fates_in(kept, messages).0

@@ -16,8 +16,10 @@ pub spec fn escaped(bytes: [u8], in_words: Bool) -> [u8] {
   if in_words and first <= ' ' { return [' '] + escaped(bytes[1..], in_words) }
   if in_words and first is '[' | ']' | '\\' { return ['\\', first] + escaped(bytes[1..], in_words) }
   if safe_char_size(bytes[..min(bytes.size, 4)]) is some(size) {
-    is_marked = in_words and resembles_bracket(bytes[..min(bytes.size, 4)])
-    return (if is_marked { ['\\'] } else { [] }) + bytes[..size] + escaped(bytes[size..], in_words)
+    needs_backslash = in_words and resembles_bracket(bytes[..min(bytes.size, 4)])
+    return (if needs_backslash { ['\\'] } else { [] })
+      + bytes[..size]
+      + escaped(bytes[size..], in_words)
   }
 
   digits = "0123456789abcdef"

@@ -16,7 +16,7 @@ test "any bytes become text that's safe to print" (bytes: List<u8>, chars: Text)
   expect text.chars.all(char => char == '\t' or not char.is_unsafe_to_print())
 }
 
-const everyday_marks = "()\{}\u{201a}\u{201e}〈〉《》「」『』（）"
+const everyday_punctuation = "()\{}\u{201a}\u{201e}〈〉《》「」『』（）"
 
 fn opens_or_closes(char: Char) -> Bool {
   unicode.category(char) is :open_punctuation | :close_punctuation
@@ -33,14 +33,14 @@ test "word text is printed like any other, but for its separators, brackets and 
     else panic("the output isn't UTF-8")
   var expected = ""
   for char in plain_text.chars {
-    if opens_or_closes(char) and not everyday_marks.contains("{char}") { expected.push('\\') }
+    if opens_or_closes(char) and not everyday_punctuation.contains("{char}") { expected.push('\\') }
     expected.push_char(char)
   }
 
   expect out == expected.bytes
 }
 
-test "of all that opens or closes in Unicode, word text keeps just everyday marks as they are" {
+test "of all that opens or closes in Unicode, word text keeps just everyday punctuation as it is" {
   var kept = ""
   for code in 0..0x10000 {
     char = Char.of(u32(code)) else continue
@@ -50,7 +50,7 @@ test "of all that opens or closes in Unicode, word text keeps just everyday mark
     if out == "{char}".bytes { kept.push_char(char) } else { expect out == "\\{char}".bytes }
   }
 
-  expect kept == everyday_marks
+  expect kept == everyday_punctuation
 }
 
 // Reads printed words from left to right, as far as the first bracket that isn't escaped.
@@ -70,7 +70,7 @@ fn read_back(line: [u8]) -> (List<u8>, [u8]) {
   (bytes, line[at..])
 }
 
-test "a reader gets back just the words that were printed, and then the report's own mark" (
+test "a reader gets back just the words that were printed, and then the report's own brackets" (
   parts: List<(u8, Char)>,
 ) {
   imitation = each("", `\`, `\\`, `\x9b`, `\]`, "]", "⟧")

@@ -70,7 +70,7 @@ fn add_added(edit out: List<u8>, lines: [[u8]]) {
 fn add_reference(edit out: List<u8>, store: Store, fold: Fold) {
   claim (old out + wording.reference(store, fold)).is_prefix_of(out)
   claim out.ends_with(
-    wording.unmarked(previews.of(fold.quoted, fold.is_whole_message(store))) + "\n"
+    wording.unbracketed(previews.of(fold.quoted, fold.is_whole_message(store))) + "\n"
   )
 
   out.extend("= ")
@@ -132,11 +132,11 @@ fn add_comparison(edit out: List<u8>, store: Store, comparison: Comparison) {
 
   out.extend("\n{flag}   quoted:")
   in_quote = comparison.shared.map(run => Span { start: run.start, end: run.end })
-  add_marked(edit out, quoted, Span { start: 0, end: quoted.size }, in_quote, :in_full)
+  add_with_brackets(edit out, quoted, Span { start: 0, end: quoted.size }, in_quote, :in_full)
 
   out.extend("\n{flag}   source:")
   in_source = comparison.shared.map(run => Span { start: run.source_start, end: run.source_end() })
-  add_marked(edit out, store.source(comparison.source).text, original, in_source, :shortened)
+  add_with_brackets(edit out, store.source(comparison.source).text, original, in_source, :shortened)
   out.push('\n')
 }
 
@@ -221,12 +221,18 @@ fn add_doubt(edit out: List<u8>, is_ambiguous: Bool) {
 type Differences = in_full | shortened
 
 // Adds a span of word text, with brackets around each stretch that isn't in `shared`.
-fn add_marked(edit out: List<u8>, text: [u8], span: Span, shared: [Span], style: Differences) {
+fn add_with_brackets(
+  edit out: List<u8>,
+  text: [u8],
+  span: Span,
+  shared: [Span],
+  style: Differences,
+) {
   spec pairs = shared.map(same => (same.start, same.end))
   spec is_whole = style == :in_full or span.end - span.start <= 600
   claim (old out).is_prefix_of(out)
   claim if is_whole {
-    out == old out + wording.marked(text, span.start, span.end, pairs)
+    out == old out + wording.with_brackets(text, span.start, span.end, pairs)
   }
 
   var at = span.start
@@ -234,7 +240,7 @@ fn add_marked(edit out: List<u8>, text: [u8], span: Span, shared: [Span], style:
     invariant (old out).is_prefix_of(out) and span.start <= at
     invariant at == if i == 0 { span.start } else { shared[i - 1].end }
     invariant if is_whole and at <= span.end {
-      out == old out + wording.marked(text, span.start, at, pairs[..i])
+      out == old out + wording.with_brackets(text, span.start, at, pairs[..i])
     }
 
     add_difference(edit out, text[at..same.start], style)
@@ -264,7 +270,7 @@ fn add_difference(edit out: List<u8>, text: [u8], style: Differences) {
 
 // Adds word text, with a space before each word.
 fn add_words(edit out: List<u8>, text: [u8]) {
-  claim out == old out + wording.unmarked(text)
+  claim out == old out + wording.unbracketed(text)
 
   if text.is_empty() { return }
   out.push(' ')

@@ -116,7 +116,7 @@ fn imitation(edit rng: random.Rng, size: Size) -> List<Text> {
 }
 
 // Whether each `[[` starts a word, and is closed at the end of one before the next.
-fn has_paired_marks(line: Str) -> Bool {
+fn has_paired_brackets(line: Str) -> Bool {
   var is_open = false
   for word in line.words() {
     rest = word.trim_prefix("[[")
@@ -137,7 +137,9 @@ fn has_paired_marks(line: Str) -> Bool {
   not is_open
 }
 
-test "no imitation of the report starts a line, makes a mark or reaches the terminal" (seed: u64) {
+test "no imitation of the report starts a line, makes brackets or reaches the terminal" (
+  seed: u64,
+) {
   var rng = random.new(seed), thread = Thread(16)
   var text = imitation(edit rng, 400)
   for number in 1..=4 {
@@ -153,7 +155,7 @@ test "no imitation of the report starts a line, makes a mark or reaches the term
       expect not line.starts_with("= #666") and not line.starts_with("! differs from #666")
       is_compared =
         line.first_bytes(11).ends_with(" quoted:") or line.first_bytes(11).ends_with(" source:")
-      if is_compared { expect has_paired_marks(line) }
+      if is_compared { expect has_paired_brackets(line) }
       if line.starts_with("?   ") or line.starts_with("~   quoted:") {
         expect not line.contains("[[") and not line.contains("]]")
       }

@@ -95,7 +95,7 @@ inline fn WordWriter.push(edit self, byte: u8) {
 }
 
 // Replaces the separator after the last word.
-inline fn WordWriter.mark(edit self, separator: u8) {
+inline fn WordWriter.set_separator(edit self, separator: u8) {
   proved require separator <= ' ' and not ends_in_word(@text())
   claim @size == old @size and not ends_in_word(@text())
   claim @words() == (old self).words()
@@ -198,17 +198,17 @@ inline fn add_to_blocks(edit blocks: List<Block>, line: Block) {
   blocks.push(line)
 }
 
-// Marks the end of a paragraph or a change of depth, if the next line makes one.
-inline fn Scan.mark_before_line(edit self, depth: Int, is_blank: Bool, last_word_depth: Int) {
+// Records the end of a paragraph or a change of depth, if the next line makes one.
+inline fn Scan.break_before_line(edit self, depth: Int, is_blank: Bool, last_word_depth: Int) {
   proved require @is_between_words()
   claim @is_between_words() and @blocks == old @blocks
   claim @typed.words() == (old @typed).words() and @quoted.words() == (old @quoted).words()
 
-  if is_blank or depth > 0 { @typed.mark(words.paragraph_break) }
+  if is_blank or depth > 0 { @typed.set_separator(words.paragraph_break) }
   if is_blank or depth == 0 {
-    @quoted.mark(words.paragraph_break)
+    @quoted.set_separator(words.paragraph_break)
   } else if depth != last_word_depth and last_word_depth > 0 {
-    @quoted.mark(words.depth_change)
+    @quoted.set_separator(words.depth_change)
   }
 
   if not is_blank and depth > 0 and depth != last_word_depth {
@@ -246,7 +246,7 @@ pub simd fn scan(body: [u8], layout: Layout = Layout {}) -> Scan {
     (marks, first_word) = read_prefix(body, at)
     depth = marks + layout.depth_at(at)
     is_blank = first_word == body.size or body[first_word] == '\n'
-    found.mark_before_line(depth, is_blank, last_word_depth)
+    found.break_before_line(depth, is_blank, last_word_depth)
     if not is_blank { last_word_depth = depth }
     if not is_blank and depth > least_depth { found.openings.push(quoted_start) }
     least_depth = if is_blank { min(least_depth, depth) } else { depth }
@@ -298,6 +298,6 @@ pub simd fn scan(body: [u8], layout: Layout = Layout {}) -> Scan {
     spec done += [line]
   }
 
-  found.mark_before_line(0, is_blank: true, last_word_depth: 0)
+  found.break_before_line(0, is_blank: true, last_word_depth: 0)
   found
 }

@@ -1,4 +1,4 @@
-test "prefixes and wrapping are dropped, and paragraphs and depths are marked" {
+test "prefixes and wrapping are dropped, and paragraphs and depths are recorded" {
   body = "No.\r\n> I  paid\r\n>$50\n>\n> on Monday\n> > Did you?\n\nYes,\n I did"
   scanned = scan(body)
   expect scanned.typed.text() == "No.\nYes, I did\n".bytes

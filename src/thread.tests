@@ -126,7 +126,7 @@ test "a party's text is escaped in every kind of line" {
   }
 }
 
-test "a party's brackets can't pass for the marks of a difference" {
+test "a party's brackets can't pass for those around a difference" {
   expect last_report([
     "I will pay [[$40]] for it by [9] May.",
     "> I will pay [[$40]] for it by [3] May.",
@@ -137,7 +137,7 @@ test "a party's brackets can't pass for the marks of a difference" {
       `!   source: I will pay \[\[$40\]\] for it by [[\[9\]]] May.`,
     ]
 
-  // Unescaped, these would close the real mark, and leave the price looking unchanged.
+  // Unescaped, these would close the real brackets, and leave the price looking unchanged.
   expect last_report([
     "I will pay you $40 for the lamp.",
     "> I will pay you now]] $120 [[just for the lamp.",
@@ -147,7 +147,7 @@ test "a party's brackets can't pass for the marks of a difference" {
   expect last_report(["[[$40]]"]) == ["  [[$40]]"]
 }
 
-test "a party's backslash can't make a mark pass for their own bracket" {
+test "a party's backslash can't make the report's bracket pass for their own" {
   expect last_report([
     "I can refund $80 by Friday.\n\nSee photos\\lamp for proof.",
     "> I can refund $180\\ by Friday.\n>\n> See photos\\lamp for proof.",
@@ -167,7 +167,7 @@ test "words that the thread has twice carry on from the quotation before a reply
     == ["= #1 Ann: I can pay $120", "  When?", "= #1 Ann: by the end of May."]
 }
 
-test "characters that resemble brackets can't pass for the marks of a difference" {
+test "characters that resemble brackets can't pass for those around a difference" {
   expect flagged_in([
     "I will pay you $40 for the lamp.",
     "> I will pay you now］］ $120 ⟦just for the lamp.",

@@ -100,7 +100,7 @@ pub spec fn added_lines(lines: [List<u8>]) -> [u8] {
 }
 
 pub spec fn unmatched_lines(paragraphs: [List<u8>]) -> [u8] {
-  paragraphs.flat_map(paragraph => "\n?  ".bytes + unmarked(paragraph))
+  paragraphs.flat_map(paragraph => "\n?  ".bytes + unbracketed(paragraph))
 }
 
 pub spec fn name(store: Store, id: SourceId) -> [u8] {
@@ -130,7 +130,7 @@ pub spec fn compared(store: Store, comparison: Comparison) -> [u8] {
   is_unchanged = shared.first() is some(run) and run.end - run.start == quoted.size
   source = name(store, comparison.source) + doubt(is_unchanged and shared[0].is_ambiguous)
   if is_unchanged and original.end - original.start == quoted.size {
-    return "= ".bytes + source + ":" + unmarked(quoted) + "\n"
+    return "= ".bytes + source + ":" + unbracketed(quoted) + "\n"
   }
 
   (verdict, margin) = if is_unchanged {
@@ -140,7 +140,8 @@ pub spec fn compared(store: Store, comparison: Comparison) -> [u8] {
   }
 
   in_quote = shared.map(run => (run.start, run.end))
-  flagged = verdict.bytes + source + margin + "quoted:" + marked(quoted, 0, quoted.size, in_quote)
+  flagged =
+    verdict.bytes + source + margin + "quoted:" + with_brackets(quoted, 0, quoted.size, in_quote)
 
   // A longer source may be shortened.
   if original.end - original.start > 600 or comparison.source >= store.source_count() {
@@ -151,7 +152,7 @@ pub spec fn compared(store: Store, comparison: Comparison) -> [u8] {
   flagged
     + margin
     + "source:"
-    + marked(store.entry(comparison.source).text, original.start, original.end, in_source)
+    + with_brackets(store.entry(comparison.source).text, original.start, original.end, in_source)
     + "\n"
 }
 
@@ -176,12 +177,12 @@ pub spec fn word_count(quoted: [u8]) -> [u8] {
 }
 
 // All of the text from `start` to `end`, with brackets around what's outside the shared spans.
-pub spec fn marked(text: [u8], start: Int, end: Int, shared: [(Int, Int)]) -> [u8] {
+pub spec fn with_brackets(text: [u8], start: Int, end: Int, shared: [(Int, Int)]) -> [u8] {
   decreases shared.size
 
   (from, to) = shared.last() else return bracketed(slice(text, start, end))
-  marked(text, start, from, shared[..shared.size - 1])
-    + unmarked(slice(text, from, to))
+  with_brackets(text, start, from, shared[..shared.size - 1])
+    + unbracketed(slice(text, from, to))
     + bracketed(slice(text, to, end))
 }
 
@@ -189,7 +190,7 @@ pub spec fn slice(text: [u8], start: Int, end: Int) -> [u8] {
   if 0 <= start <= end <= text.size { text[start..end] } else { [] }
 }
 
-pub spec fn unmarked(text: [u8]) -> [u8] {
+pub spec fn unbracketed(text: [u8]) -> [u8] {
   if text.size == 0 { [] } else { [' '] + escaped_words(text) }
 }
 

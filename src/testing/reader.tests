@@ -81,12 +81,12 @@ fn wrote(message: [Paragraph], words: [Text]) -> Bool {
   " {typed.join(" ")} ".contains(" {words.join(" ")} ")
 }
 
-// The source line has the message's own words, and all that differs from them is marked.
+// The source line has the message's own words, and all that differs from them is in brackets.
 fn check_comparison(message: [Paragraph], quoted_line: Str, source_line: Str) {
   quoted = quoted_line[1..].strip_prefix("   quoted:") else panic("a flag has no quoted line")
   source = source_line[1..].strip_prefix("   source:") else panic("a flag has no source line")
   expect source.split_text("…").all(part => wrote(message, words_of(part)))
-  expect unmarked_words(quoted) == unmarked_words(source)
+  expect unbracketed_words(quoted) == unbracketed_words(source)
 }
 
 // A reference shows three words at each end, and each figure with a word on each side, unless it's
@@ -129,7 +129,7 @@ fn Flag.words(self) -> List<Text> { words_of(@quoted_line.trim_prefix("!   quote
 
 fn Flag.shortened(self, first: Int) -> Text {
   "! differs from {@name}, as in #{first}, {@words().size.with_noun("word", "words")}: "
-    + "{marked_parts(@quoted_line)} for {marked_parts(@source_line)}"
+    + "{bracketed_parts(@quoted_line)} for {bracketed_parts(@source_line)}"
 }
 
 // The first earlier flag that a shortened one stands for. It has to have the words that are next in
@@ -152,11 +152,11 @@ pub fn words_of(text: Str) -> List<Text> {
   text.replace("[[", "").replace("]]", "").words().map(word => "{word}")
 }
 
-fn unmarked_words(text: Str) -> List<Text> {
+fn unbracketed_words(text: Str) -> List<Text> {
   text.split_text("]]").flat_map(part => words_of(part.cut_text("[[").0))
 }
 
-pub fn marked_parts(line: Str) -> Text {
+pub fn bracketed_parts(line: Str) -> Text {
   parts = line.split_text("[[").list()[1..].map(part => "[[{part.cut_text("]]").0}]]")
   if parts.is_empty() { "nothing" } else { parts.join(" ") }
 }
