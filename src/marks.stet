@@ -6,7 +6,7 @@ import ./layouts { Layout }
 import ./originals { Original }
 import ./placements { Likeness, Place }
 import ./runs
-import ./scanner { Level, Scan }
+import ./scanner { Scan }
 import ./store { SourceId, Store }
 import ./transcripts { Transcript, Transcripts }
 import ./words { Span }
@@ -154,13 +154,7 @@ fn likeness_to_source(
     found =
       first_copy.map(line => if layout.added.has(line.in_body.start) { :unlike } else { :same })
   } else {
-    source = store.source(seeming.source)
-    plain = Transcript {
-      message: source.message,
-      text: source.text,
-      levels: [Level { start: 0, depth: 0 }],
-    }
-
+    plain = transcripts.of_source(store.source(seeming.source))
     found =
       placements.find(plain, lines.first(first_copy.size), first_copy).map(place => place.likeness)
   }

@@ -49,18 +49,6 @@ pub fn Scan.levels_above_copy(self) -> [Level] {
   @levels[..@levels.partition_point(level => level.start < copy_start)]
 }
 
-// The levels by `>` marks alone, whatever a copy's headers add.
-pub fn Scan.mark_levels(self) -> List<Level> {
-  var found = copy @levels_above_copy()
-  for line in @copied {
-    if found.last()?.depth != line.marks {
-      found.push(Level { start: line.words.start, depth: line.marks })
-    }
-  }
-
-  found
-}
-
 pub spec fn content_of(blocks: [Block], body: [u8], quoted: [u8]) -> [Unit] {
   blocks.flat_map(block => block.content(body, quoted))
 }

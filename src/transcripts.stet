@@ -2,24 +2,40 @@
 // that has lost them is lined up with one. That only gives it back its marks, so a misquotation
 // still never becomes a source.
 import ./pieces { Piece }
-import ./scanner { Level, Scan }
-import ./store { Kibibytes }
+import ./scanner { Scan }
+import ./store { Kibibytes, Source }
 import ./words { Span }
 
-// About what a transcript and each of its levels take, besides the words.
+// About what a transcript and each of its counts take, besides the words.
 const entry_size = 64
-const level_size = 16
+const count_size = 16
 
 // A small store may still hold the own words of messages that quote far more.
 const min_capacity = 128 * 1024
 
-// A message's word text, typed and quoted. Here a level's depth is its number of `>`, which may
-// be 0.
-pub data Transcript { message: Int, text: List<u8> = [], levels: List<Level> = [] }
+// From the position `start` on, the words have this many `>` before them, which may be none. Unlike
+// a depth, that doesn't count a copy's headers.
+pub data MarkCount { start: Size, marks: Int }
 
-fn Transcript.size(self) -> Int { entry_size + @text.size + level_size * @levels.size }
+// A message's word text, typed and quoted.
+pub data Transcript { message: Int, text: List<u8> = [], counts: List<MarkCount> = [] }
 
-pub fn Transcript.marks_at(self, position: Int) -> Int { scanner.depth_at(@levels, position) }
+// The transcript of just a source's own words, which have no marks.
+pub fn of_source(source: Source) -> Transcript {
+  Transcript {
+    message: source.message,
+    text: source.text,
+    counts: [MarkCount { start: 0, marks: 0 }],
+  }
+}
+
+fn Transcript.size(self) -> Int { entry_size + @text.size + count_size * @counts.size }
+
+pub fn Transcript.marks_at(self, position: Int) -> Int { marks_in(@counts, position) }
+
+fn marks_in(counts: [MarkCount], position: Int) -> Int {
+  counts[counts.partition_point(count => count.start <= position) - 1].marks
+}
 
 // Words that all have the same number of marks.
 pub data Stretch { span: Span, marks: Int }
@@ -27,19 +43,18 @@ pub data Stretch { span: Span, marks: Int }
 // The stretches that a span of the text is made of.
 pub fn Transcript.stretches(self, span: Span) -> List<Stretch> {
   var found = List<Stretch>(), start = span.start
-  var next = @levels.partition_point(level => level.start <= start)
+  var next = @counts.partition_point(count => count.start <= start)
   while start < span.end {
-    end = min(@levels.get(next)?.start else span.end, span.end)
-    found.push(Stretch { span: Span { start, end }, marks: @levels[next - 1].depth })
+    end = min(@counts.get(next)?.start else span.end, span.end)
+    found.push(Stretch { span: Span { start, end }, marks: @counts[next - 1].marks })
     (start, next) = (end, next + 1)
   }
 
   found
 }
 
-// The words from `start` on have this many marks.
-fn Transcript.mark(edit self, start: Int, marks: Int) {
-  if @levels.last()?.depth != marks { @levels.push(Level { start, depth: marks }) }
+fn Transcript.set_marks_from(edit self, start: Int, marks: Int) {
+  if @counts.last()?.marks != marks { @counts.push(MarkCount { start, marks }) }
 }
 
 pub type Transcripts {
@@ -89,20 +104,20 @@ pub fn Transcripts.remember(edit self, take transcript: Transcript) {
 // `own_text` is its typed words. Only a source shows where all of its sentences end, so a fold's
 // words are taken from there.
 pub fn of(message: Int, scan: Scan, own_text: [u8], shown: [Piece]) -> Transcript? {
-  levels = scan.mark_levels()
-  if levels.all(level => level.depth == 0) { return none }
+  counts = counts_in_quoted(scan)
+  if counts.all(count => count.marks == 0) { return none }
   var transcript = Transcript { message }, typed_size = 0, quoted_size = 0, next = 0
   transcript.text.reserve(own_text.size + scan.quoted.text().size)
   for piece in shown {
     if piece is :typed(typed) {
       size = words.size_as_word_text(typed.lines)
-      if size > 0 { transcript.mark(transcript.text.size, 0) }
+      if size > 0 { transcript.set_marks_from(transcript.text.size, 0) }
       transcript.text.extend(own_text[typed_size..typed_size + size])
       typed_size += size
       continue
     }
 
-    transcript.mark(typed_size + quoted_size, scanner.depth_at(levels, quoted_size))
+    transcript.set_marks_from(typed_size + quoted_size, marks_in(counts, quoted_size))
     if piece is :folded(fold) {
       transcript.text.extend(fold.original[..fold.original.size - 1])
       transcript.text.push(words.paragraph_break)
@@ -111,11 +126,25 @@ pub fn of(message: Int, scan: Scan, own_text: [u8], shown: [Piece]) -> Transcrip
     }
 
     quoted_size += piece.text().size
-    while levels.get(next) is some(level) and level.start < quoted_size {
-      transcript.mark(typed_size + level.start, level.depth)
+    while counts.get(next) is some(count) and count.start < quoted_size {
+      transcript.set_marks_from(typed_size + count.start, count.marks)
       next += 1
     }
   }
 
   transcript
+}
+
+// These are by positions in `Scan.quoted`.
+fn counts_in_quoted(scan: Scan) -> List<MarkCount> {
+  // Above a copy, depth comes only from marks.
+  var counts =
+    scan.levels_above_copy().map(level => MarkCount { start: level.start, marks: level.depth })
+  for line in scan.copied {
+    if counts.last()?.marks != line.marks {
+      counts.push(MarkCount { start: line.words.start, marks: line.marks })
+    }
+  }
+
+  counts
 }
