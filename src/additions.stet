@@ -13,22 +13,23 @@ import ./store { SourceId, Store }
 import ./transcripts { Transcripts }
 import ./words { Span }
 
-pub fn layout_of(store: Store, known: Outlines, recent: Transcripts, body: [u8]) -> Layout {
+pub fn layout_of(store: Store, outlines: Outlines, transcripts: Transcripts, body: [u8]) -> Layout {
   claim result.headers == headers.find(body)
 
   var layout = Layout(headers.find(body))
   if layout.headers.is_empty() { return layout }
   var scan = scanner.scan(body, layout)
-  var found = add_in_first_copy(edit layout, store, known, body, scan)
+  var found = add_in_first_copy(edit layout, store, outlines, body, scan)
   fitting: List<SourceId> = found?.fitting else []
-  if marks.find_loss(store, recent, scan, layout, found) is some(loss) {
+  if marks.find_loss(store, transcripts, scan, layout, found) is some(loss) {
     layout = Layout(layout.headers, loss.marks)
     scan = scanner.scan(body, layout)
-    found = add_in_first_copy(edit layout, store, known, body, scan, loss.message)
+    found = add_in_first_copy(edit layout, store, outlines, body, scan, loss.message)
   }
 
   original = found else return layout
-  if not layout.added.is_empty() and marks.are_forgotten(store, recent, fitting, original.source) {
+  if not layout.added.is_empty()
+      and marks.are_forgotten(store, transcripts, fitting, original.source) {
     layout.added.clear()
     return layout
   }
@@ -39,9 +40,10 @@ pub fn layout_of(store: Store, known: Outlines, recent: Transcripts, body: [u8])
     return layout
   }
 
-  outline = known.get(store.source(original.source).message) else panic("it gave the head's size")
+  outline =
+    outlines.get(store.source(original.source).message) else panic("it gave the head's size")
   if outline.is_intact {
-    add_at_end(edit layout, known.expected(store, outline), body, scan)
+    add_at_end(edit layout, outlines.expected(store, outline), body, scan)
   }
 
   layout
@@ -51,7 +53,7 @@ pub fn layout_of(store: Store, known: Outlines, recent: Transcripts, body: [u8])
 fn add_in_first_copy(
   edit layout: Layout,
   store: Store,
-  known: Outlines,
+  outlines: Outlines,
   body: [u8],
   scan: Scan,
   copied_message: Int? = none,
@@ -65,7 +67,7 @@ fn add_in_first_copy(
     text.add(scan.quoted.text()[line.words.start..line.words.end])
   }
 
-  original = try originals.find(store, known, text, copied_message)
+  original = try originals.find(store, outlines, text, copied_message)
   for insertion in original.fit.insertions {
     if original.is_below_header(insertion) { break }
     inserted = own[text.index_at(insertion.span.start)..text.index_at(insertion.span.end)]

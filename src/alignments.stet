@@ -41,8 +41,8 @@ data Candidate { message: Int, is_guess: Bool }
 pub data Alignment { matches: List<Match> = [], changes: List<Int> = [] }
 
 // Lines the quoted words up as if some spans of them, in order, weren't there.
-pub fn find(store: Store, known: Outlines, quote: [u8], skipped: [Span]) -> Alignment {
-  if skipped.is_empty() { return of_all(store, known, quote) }
+pub fn find(store: Store, outlines: Outlines, quote: [u8], skipped: [Span]) -> Alignment {
+  if skipped.is_empty() { return of_all(store, outlines, quote) }
   var rest = List<u8>(), kept = List<Kept>(), start = 0
   for span in skipped + [Span { start: quote.size, end: quote.size }] {
     kept.push(Kept { end: rest.size + span.start - start, shift: start - rest.size })
@@ -50,7 +50,7 @@ pub fn find(store: Store, known: Outlines, quote: [u8], skipped: [Span]) -> Alig
     start = span.end
   }
 
-  found = of_all(store, known, rest)
+  found = of_all(store, outlines, rest)
   var matches = List<Match>()
   for matched in found.matches {
     var run = matched.run
@@ -73,12 +73,15 @@ fn kept_at(kept: [Kept], position: Int) -> Kept {
   kept[kept.partition_point(stretch => stretch.end <= position)]
 }
 
-fn of_all(store: Store, known: Outlines, quote: [u8]) -> Alignment {
+fn of_all(store: Store, outlines: Outlines, quote: [u8]) -> Alignment {
   plain = runs.find(store, quote)
-  chosen = candidates(known, plain.map(run => store.source(run.source).message))
+  chosen = candidates(outlines, plain.map(run => store.source(run.source).message))
   if chosen.is_empty() { return Alignment {} }
   expected = chosen.map(
-    candidate => known.expected(store, known.get(candidate.message) else panic("it was chosen"))
+    candidate => outlines.expected(
+      store,
+      outlines.get(candidate.message) else panic("it was chosen"),
+    )
   )
 
   index = Store.of(expected.map(copy_of => copy_of.text[..]))
@@ -137,21 +140,21 @@ fn resumption(quote: [u8], text: [u8], before: Run, next: Run) -> Run? {
 
 // The outlines to try, likeliest last. `quoted` has the message that each run is from. One outline
 // usually covers all the older messages, and the first run is usually from the newest.
-fn candidates(known: Outlines, quoted: [Int]) -> List<Candidate> {
+fn candidates(outlines: Outlines, quoted: [Int]) -> List<Candidate> {
   var chosen = List<Candidate>(), covered = Set<Int>()
   for message in quoted.first_items(1) + quoted.sorted().reversed() {
     if chosen.size == max_quoted_outlines { break }
     if covered.has(message) { continue }
-    outline = known.get(message) else continue
+    outline = outlines.get(message) else continue
     chosen.push(Candidate { message, is_guess: false })
     for segment in outline.segments { covered.add(segment.message) }
   }
 
   // An added line that's short or repeats other text gives no run of its own.
-  if not covered.has(known.latest) and known.get(known.latest) is some(latest) {
+  if not covered.has(outlines.latest) and outlines.get(outlines.latest) is some(latest) {
     sources = Set.of(quoted)
     if latest.segments.any(segment => sources.has(segment.message)) {
-      chosen.push(Candidate { message: known.latest, is_guess: true })
+      chosen.push(Candidate { message: outlines.latest, is_guess: true })
     }
   }
 

@@ -3,13 +3,10 @@
 // a price that was copied in from another message gets shown.
 import ./markers
 import ./passages { Passage }
-import ./runs { Run }
+import ./runs { Run, convincing_size }
 import ./sentences
 import ./store { SourceId, Store }
 import ./words { Span }
-
-// A run of this many bytes is taken to be no accident.
-const convincing_size = 40
 
 // A quotation doesn't show where its items start, so this many of the nearest markers are tried.
 const tried_markers = 4

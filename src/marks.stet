@@ -5,7 +5,7 @@ import ./insertions { Lines }
 import ./layouts { Layout }
 import ./originals { Original }
 import ./placements { Likeness, Place }
-import ./runs
+import ./runs { convincing_size }
 import ./scanner { Scan }
 import ./store { SourceId, Store }
 import ./transcripts { Transcript, Transcripts }
@@ -17,9 +17,6 @@ const tried_newest = 8
 const max_size_ratio = 8
 const small_size = 4096
 
-// This many bytes of a message's own words are taken to be no accident.
-const convincing_size = 40
-
 // The message that a copy is of, and the marks that each line has lost, by its offset in the body.
 pub data Loss { message: Int, marks: Map<Int, Size> }
 
@@ -27,16 +24,19 @@ pub data Loss { message: Int, marks: Map<Int, Size> }
 // right.
 pub fn find_loss(
   store: Store,
-  recent: Transcripts,
+  transcripts: Transcripts,
   scan: Scan,
   layout: Layout,
   original: Original?,
 ) -> Loss? {
   seeming = original.map(found => store.source(found.source))
   own = seeming.map(source => if source.is_secondhand { 0 } else { source.message }) else 0
-  if recent.get(own) is some(transcript) and Marked.of(scan, transcript).is_whole() { return none }
+  if transcripts.get(own) is some(transcript) and Marked.of(scan, transcript).is_whole() {
+    return none
+  }
+
   if original is some(found) and is_plain_copy(scan, layout, found) { return none }
-  candidates = likely_messages(store, recent, scan, original)
+  candidates = likely_messages(store, transcripts, scan, original)
   if candidates.is_empty() { return none }
 
   lines = lines_of(scan)
@@ -44,7 +44,7 @@ pub fn find_loss(
   var best: (read Transcript, List<Place>)? = none, most = 0
   var may_be_changed = Set<Int>()
   for message in candidates {
-    transcript = recent.get(message) else panic("it was chosen")
+    transcript = transcripts.get(message) else panic("it was chosen")
     if transcript.text.size < most { continue }
     places = placements.find(transcript, lines, scan.copied)
     if message != own and not is_copied(transcript, scan, places, in_source) { continue }
@@ -88,31 +88,32 @@ fn is_plain_copy(scan: Scan, layout: Layout, original: Original) -> Bool {
 // Then any line may have lost some. One that's older than `source` can't have quoted that.
 pub fn are_forgotten(
   store: Store,
-  recent: Transcripts,
+  transcripts: Transcripts,
   fitting: [SourceId],
   source: SourceId,
 ) -> Bool {
   fitting.any(id => {
     other = store.source(id)
-    id >= source and other.has_marks and recent.get(other.message) is none
+    id >= source and other.has_marks and transcripts.get(other.message) is none
   })
 }
 
 // Newest first. Each has a transcript.
 fn likely_messages(
   store: Store,
-  recent: Transcripts,
+  transcripts: Transcripts,
   scan: Scan,
   original: Original?,
 ) -> List<Int> {
   if scan.copied.is_empty() { return [] }
   max_size = small_size + max_size_ratio * scan.quoted.text().size
-  var found = recent.newest(tried_newest)
-    .filter(message => recent.get(message) is some(transcript) and transcript.text.size <= max_size)
+  var found = transcripts.newest(tried_newest).filter(
+    message => transcripts.get(message) is some(transcript) and transcript.text.size <= max_size
+  )
 
   for source in original?.fitting else [] {
     message = store.source(source).message
-    if recent.get(message) is not none { found.push_unique(message) }
+    if transcripts.get(message) is not none { found.push_unique(message) }
   }
 
   found.sorted().reversed()

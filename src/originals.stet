@@ -29,9 +29,9 @@ pub fn Original.is_below_header(self, insertion: Insertion) -> Bool {
 
 // The source that has the most of the copy's words, unless those are only repeated in a copy of
 // another. If the message is known already, no other is tried.
-pub fn find(store: Store, known: Outlines, lines: Lines, message: Int?) -> Original? {
+pub fn find(store: Store, outlines: Outlines, lines: Lines, message: Int?) -> Original? {
   found = runs.find(store, lines.text)
-  first_guess = going_by(found, store, known, lines, message)
+  first_guess = going_by(found, store, outlines, lines, message)
   if found.is_empty() or (first_guess is some(original) and original.fit.accounts_for(lines)) {
     return first_guess
   }
@@ -41,10 +41,22 @@ pub fn find(store: Store, known: Outlines, lines: Lines, message: Int?) -> Origi
   hidden = guesses.rivals(store, lines.text, all).flat_map(rival => rival.runs)
   rivals = Set.of(hidden.map(run => run.source))
   if rivals.size <= 1 { return first_guess }
-  going_by(hidden + found.filter(run => not rivals.has(run.source)), store, known, lines, message)
+  going_by(
+    hidden + found.filter(run => not rivals.has(run.source)),
+    store,
+    outlines,
+    lines,
+    message,
+  )
 }
 
-fn going_by(found: [Run], store: Store, known: Outlines, lines: Lines, message: Int?) -> Original? {
+fn going_by(
+  found: [Run],
+  store: Store,
+  outlines: Outlines,
+  lines: Lines,
+  message: Int?,
+) -> Original? {
   proved require every run in found { run.is_genuine(store, lines.text) and run.start < run.end }
 
   sources: List<SourceId> = if message is some(number) {
@@ -55,7 +67,7 @@ fn going_by(found: [Run], store: Store, known: Outlines, lines: Lines, message: 
 
   var tried = List<Original>()
   for source in sources {
-    head_size = known.head_size(store, source)
+    head_size = outlines.head_size(store, source)
     size = head_size else store.source(source).text.size
     shared = found.filter(run => run.source == source and run.source_start < size)
     fit = insertions.fit(store, lines, source, size, shared) else continue
@@ -63,7 +75,10 @@ fn going_by(found: [Run], store: Store, known: Outlines, lines: Lines, message: 
   }
 
   var best = try likeliest(tried, found, store, lines)
-  if not best.fit.insertions.is_empty() { best = repriced(sources, store, known, lines) else best }
+  if not best.fit.insertions.is_empty() {
+    best = repriced(sources, store, outlines, lines) else best
+  }
+
   Original { ..best, fitting: tried.map(original => original.source) }
 }
 
@@ -86,9 +101,9 @@ fn likeliest(tried: [Original], found: [Run], store: Store, lines: Lines) -> Ori
 
 // A source that differs from the copy only in its figures. The copy may be all of a shorter message
 // too, with the changed lines for added ones.
-fn repriced(sources: [SourceId], store: Store, known: Outlines, lines: Lines) -> Original? {
+fn repriced(sources: [SourceId], store: Store, outlines: Outlines, lines: Lines) -> Original? {
   for source in reverse sources {
-    head_size = known.head_size(store, source)
+    head_size = outlines.head_size(store, source)
     text = store.source(source).text[..head_size else store.source(source).text.size]
     if not words.are_same(lines.text, text) and variants.are_variants(lines.text, text) {
       fit = Fit { insertions: [], shared_size: 0, is_whole: false }

@@ -4,11 +4,11 @@ fn outline_of(message: Int, size: Size) -> Outline {
 }
 
 test "the latest outlines are kept, as far as they fit" (sizes: List<u8>) {
-  var known = Outlines(4)
-  for i, size in sizes { known.remember(outline_of(i + 1, Int(size) + 1)) }
+  var outlines = Outlines(4)
+  for i, size in sizes { outlines.remember(outline_of(i + 1, Int(size) + 1)) }
   var room = 4 * 32
   for i, size in reverse sizes {
     if size < 128 { room -= Int(size) + 1 }
-    expect (known.get(i + 1) is not none) == (size < 128 and room >= 0)
+    expect (outlines.get(i + 1) is not none) == (size < 128 and room >= 0)
   }
 }

@@ -32,10 +32,10 @@ data Edges {
   confirmed: Set<Int> = Set(),  // Where each match starts that meets an edge as its outline does.
 }
 
-pub fn trace(store: Store, known: Outlines, scan: Scan) -> Trace {
+pub fn trace(store: Store, outlines: Outlines, scan: Scan) -> Trace {
   found_lines = attributions.find(store, scan)
   lines = found_lines.map(attribution => attribution.line)
-  var found = by_outlines(store, known, scan, lines)
+  var found = by_outlines(store, outlines, scan, lines)
   if lines.is_empty() { return found }
   found.regions.retain(region => not overlaps(lines, region.span))
 
@@ -63,11 +63,11 @@ fn overlaps(regions: [Passage], span: Span) -> Bool {
 }
 
 // `apart` has the passages that are checked by themselves, whatever an outline says.
-fn by_outlines(store: Store, known: Outlines, scan: Scan, apart: [Passage]) -> Trace {
-  if known.latest == 0 { return Trace {} }
+fn by_outlines(store: Store, outlines: Outlines, scan: Scan, apart: [Passage]) -> Trace {
+  if outlines.latest == 0 { return Trace {} }
   quote = scan.quoted.text()
   skipped = apart.filter(region => region.runs.is_empty()).map(region => region.span)
-  Alignment { matches, changes } = alignments.find(store, known, quote, skipped)
+  Alignment { matches, changes } = alignments.find(store, outlines, quote, skipped)
   if matches.is_empty() { return Trace {} }
 
   var edges = Edges {

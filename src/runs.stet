@@ -5,6 +5,9 @@ import ./fingerprints { Window }
 import ./store { SourceId, Store }
 import ./words
 
+// Two texts that share this many bytes of words are taken not to do so by accident.
+pub const convincing_size = 40
+
 // A tie between sources goes to one that any of this many runs just before came from.
 const recent_runs = 4
 
