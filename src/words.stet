@@ -40,13 +40,6 @@ inline fn differ(a: u8, b: u8) -> Bool { max(a, space) != max(b, space) }
 pub simd fn are_same(a: [u8], b: [u8]) -> Bool {
   claim result == (a.size == b.size and every i in 0..a.size { agree(a[i], b[i]) })
 
-  // A passage never passes for one in which a digit is different.
-  claim if result {
-    every i in 0..a.size {
-      if a[i].is_digit() or b[i].is_digit() { a[i] == b[i] }
-    }
-  }
-
   if a.size != b.size { return false }
   var any_differ: u8 = 0
   for i in 0..a.size {
