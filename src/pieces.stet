@@ -128,7 +128,7 @@ pub fn of_message(store: Store, body: [u8], scan: Scan, trace: Trace = Trace {})
     }
   }
 
-  rejoin_interrupted(edit pieces)
+  interruptions.rejoin(edit pieces)
   with_lookalikes_flagged(store, scan, trace, pieces)
 }
 
@@ -177,7 +177,7 @@ fn add_block(
       start += quote.size
     } else {
       quote = quoted[start..min(trace.regions.get(next)?.span.start else block.end, block.end)]
-      is_close = close_half(pieces, quote) is not none
+      is_close = interruptions.close_half(pieces, quote) is not none
       pieces.append(of_quotation(store, quote, edit earlier, is_close))
       start += quote.size
     }
@@ -203,7 +203,7 @@ fn of_quotation(
     is_close = if i == 0 {
       starts_close
     } else {
-      close_half(pieces, quote[found.span.start..]) is not none
+      interruptions.close_half(pieces, quote[found.span.start..]) is not none
     }
 
     traced = fragments.traced(store, quote, found, earlier, is_close)
@@ -345,92 +345,6 @@ spec fn have_same_content(a: [Piece], b: [Piece]) -> Bool {
   a.size == b.size and every i in 0..a.size {
     a[i].text() == b[i].text() and (a[i] is :typed(_)) == (b[i] is :typed(_))
   }
-}
-
-spec fn differ_only_in_originals(a: [Piece], b: [Piece]) -> Bool {
-  a.size == b.size and every i in 0..a.size {
-    match (a[i], b[i]) {
-      (:compared(x), :compared(y)) =>
-        x.source == y.source and x.quoted == y.quoted and x.shared == y.shared
-      (x, y) => x == y
-    }
-  }
-}
-
-// Whether piece j resumes just where piece i stopped, after at most 10 lines, each of which is
-// typed or is an "On … wrote:" line that's flagged.
-spec fn are_close_halves(pieces: [Piece], i: Int, j: Int) -> Bool {
-  0 <= i < j < pieces.size
-    and pieces[i] is :compared(first)
-    and pieces[j] is :compared(second)
-    and first.shared.last() is some(stop)
-    and second.shared.first() is some(resumption)
-    and stop.end == first.quoted.size
-    and resumption.start == 0
-    and resumption.source == stop.source
-    and resumption.source_start == stop.source_start + stop.end - stop.start
-    and (every k in i + 1..j { pieces[k] is :typed(_) or pieces[k].is_flagged_attribution() })
-    and pieces[i + 1..j].flat_map(piece => piece.text()).count(byte => byte == '\n') <= 10
-}
-
-spec fn Piece.is_flagged_attribution(self) -> Bool {
-  self is :unmatched(text)
-    and text.starts_with("On ")
-    and text[..text.size - 1].ends_with(" wrote:")
-}
-
-// A reply that's typed in mid-sentence cuts the quotation in two. If the second half is close by,
-// and resumes just where the first stopped, then neither has left anything out.
-fn rejoin_interrupted(edit pieces: List<Piece>) {
-  claim differ_only_in_originals(pieces, old pieces)
-  claim content_of(pieces) == content_of(old pieces)
-
-  // The rest of a sentence is only dropped from a comparison if it's quoted close by.
-  claim every i in 0..pieces.size {
-    if pieces[i] is :compared(now) and (old pieces)[i] is :compared(was) {
-      (now.original.start == was.original.start
-          or any other in 0..i { are_close_halves(old pieces, other, i) })
-        and (now.original.end == was.original.end
-          or any other in 0..pieces.size { are_close_halves(old pieces, i, other) })
-    }
-  }
-
-  for cut in interrupted_cuts(pieces) {
-    if edit pieces[cut.first] is :compared(half) { half.original.end = cut.in_source }
-    if edit pieces[cut.second] is :compared(half) { half.original.start = cut.in_source }
-  }
-}
-
-// Two pieces that are the halves of a sentence, and the position in their source where they meet.
-data Cut { first: Size, second: Size, in_source: Int }
-
-fn interrupted_cuts(pieces: [Piece]) -> List<Cut> {
-  claim every cut in result { are_close_halves(pieces, cut.first, cut.second) }
-
-  var cuts = List<Cut>()
-  for i, piece in pieces {
-    :compared(second) = piece else continue
-    earlier = close_half(pieces[..i], second.quoted) else continue
-    :compared(first) = pieces[earlier] else panic("a half is a comparison")
-    (stop, resumption) = (first.shared[first.shared.size - 1], second.shared[0])
-    resumes = stop.end == first.quoted.size
-      and resumption.start == 0
-      and resumption.source == stop.source
-      and resumption.source_start == stop.source_end()
-    if resumes {
-      cuts.push(Cut { first: earlier, second: i, in_source: stop.source_end() })
-    }
-  }
-
-  cuts
-}
-
-// The last quoted piece, if it's a comparison and `next` is close enough to be its other half.
-fn close_half(pieces: [Piece], next: [u8]) -> Size? {
-  last = try pieces.find_last_where(piece => piece is not :typed(_) and not piece.is_attribution())
-  :compared(half) = pieces[last] else return none
-  reply = pieces[last + 1..].flat_map(piece => piece.text())
-  if interruptions.is_fair(half.quoted, reply, next) { last } else { none }
 }
 
 // Sets each lookalike beside the words that its neighbor leads a reader to expect.
