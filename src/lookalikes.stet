@@ -1,10 +1,14 @@
-// Finds quotations that were changed into something that the thread already has. Such a lookalike
+// Flags quotations that were changed into something that the thread already has. Such a lookalike
 // matches its own place exactly. What gives it away is a neighbor that breaks off in mid-message,
 // just beside nearly the same words. Within a passage the anchors see that, but a typed reply or a
 // change of depth starts a new passage.
+import ./content { as_quoted }
 import ./figures { may_belong_to_figure }
 import ./near_matches { NearMatch }
+import ./pieces { Comparison, Fold, Piece, content_of, ends_with_word }
+import ./regions { Trace }
 import ./runs { Run }
+import ./scanner { Scan }
 import ./sentences
 import ./store { SourceId, Store }
 import ./words { Span }
@@ -15,7 +19,7 @@ const max_skipped_size = 300
 const max_context_size = 1000
 
 // What one piece of a message quotes.
-pub data Excerpt {
+data Excerpt {
   piece: Size,
   quoted: [u8],
   depth: Int,
@@ -31,9 +35,9 @@ fn Excerpt.is_own_place(self, run: Run) -> Bool {
 }
 
 // Going by the piece `neighbor`, `piece` was meant to quote the words in `original`.
-pub data Lookalike { piece: Size, neighbor: Size, is_same_depth: Bool, original: NearMatch }
+data Lookalike { piece: Size, neighbor: Size, is_same_depth: Bool, original: NearMatch }
 
-pub spec fn Lookalike.is_genuine(self, store: Store, excerpts: [Excerpt]) -> Bool {
+spec fn Lookalike.is_genuine(self, store: Store, excerpts: [Excerpt]) -> Bool {
   any excerpt in excerpts {
     excerpt.piece == @piece and @original.is_genuine(store, excerpt.quoted)
   }
@@ -42,8 +46,122 @@ pub spec fn Lookalike.is_genuine(self, store: Store, excerpts: [Excerpt]) -> Boo
 // A price may depend on the words before it or on those after it, so the message is read both ways.
 type Direction = forward | backward
 
+// Sets each lookalike beside the words that its neighbor leads a reader to expect.
+pub fn flagged(store: Store, scan: Scan, trace: Trace, take pieces: List<Piece>) -> List<Piece> {
+  proved require every piece in pieces { piece.is_sound(store) }
+  claim every piece in result { piece.is_sound(store) }
+  claim content_of(result) == content_of(old pieces)
+
+  if not pieces.any(piece => quotes_part_of_source(store, piece)) { return pieces }
+  var parts = split_by_speaker(store, pieces)
+  found = find(store, excerpts_of(scan, trace, parts))
+  if found.is_empty() { return pieces }
+
+  spec unflagged = parts
+  for i, lookalike in found {
+    invariant have_same_content(parts, unflagged)
+    invariant every piece in parts { piece.is_sound(store) }
+
+    quoted = parts[i].text()
+    also_in = match parts[i] {
+      :folded(fold) => fold.source
+      :compared(comparison) => comparison.source
+      :typed(_) | :unmatched(_) => panic("only a piece with a source has a lookalike")
+    }
+
+    shared = lookalike.original.shared
+    source = store.source(shared[0].source).text
+    comparison = Comparison(quoted, Span { start: 0, end: quoted.size }, source, shared)
+    parts[i] = :compared(Comparison { ..comparison, also_in })
+  }
+
+  parts
+}
+
+spec fn have_same_content(a: [Piece], b: [Piece]) -> Bool {
+  a.size == b.size and every i in 0..a.size {
+    a[i].text() == b[i].text() and (a[i] is :typed(_)) == (b[i] is :typed(_))
+  }
+}
+
+fn quotes_part_of_source(store: Store, piece: Piece) -> Bool {
+  match piece {
+    :folded(fold) => not fold.is_whole_message(store)
+    :compared(_) => true
+    :typed(_) | :unmatched(_) => false
+  }
+}
+
+// A lookalike that's next to its own copy's neighbor is folded along with it. This cuts each fold
+// where the depth changes between two paragraphs, so that the parts are checked separately.
+fn split_by_speaker(store: Store, pieces: [Piece]) -> List<Piece> {
+  proved require every piece in pieces { piece.is_sound(store) }
+  claim every piece in result { piece.is_sound(store) }
+  claim content_of(result) == content_of(pieces)
+
+  var parts = List<Piece>()
+  for i, piece in pieces {
+    invariant content_of(parts) == content_of(pieces[..i])
+
+    if piece is :folded(fold) { parts.append(split_fold(store, fold)) } else { parts.push(piece) }
+  }
+
+  parts
+}
+
+fn split_fold(store: Store, fold: Fold) -> List<Piece> {
+  proved require ends_with_word(fold.quoted) and fold.is_genuine(store)
+  claim every piece in result { piece.is_sound(store) }
+  claim content_of(result) == as_quoted(fold.quoted)
+
+  var parts = List<Piece>(), start = 0, end = 0
+  while end < fold.quoted.size {
+    invariant 0 <= start <= end <= fold.quoted.size and (end < fold.quoted.size or start == end)
+    invariant words.is_between_words(store.entry(fold.source).text, fold.source_start + start)
+    invariant content_of(parts) == as_quoted(fold.quoted[..start])
+
+    end = min(end + fold.quoted[end..].find_or_end(words.depth_change) + 1, fold.quoted.size)
+    separator = store.source(fold.source).text[fold.source_start + end - 1]
+    if end < fold.quoted.size and separator != words.paragraph_break { continue }
+
+    // allow(slow-guard): no fold is built without comparing its words.
+    parts.push(:folded(Fold {
+      ..fold,
+      source_start: fold.source_start + start,
+      quoted: fold.quoted[start..end],
+      original: fold.original[start..end],
+    }))
+
+    start = end
+  }
+
+  parts
+}
+
+fn excerpts_of(scan: Scan, trace: Trace, pieces: [Piece]) -> List<Excerpt> {
+  claim every excerpt in result {
+    excerpt.piece < pieces.size and pieces[excerpt.piece].text() == excerpt.quoted
+  }
+
+  var excerpts = List<Excerpt>(), position = 0
+  for i, piece in pieces {
+    if piece is :typed(_) { continue }
+    (quoted, depth) = (piece.text(), trace.depth_at(scan, position))
+    position += quoted.size
+    (source, span, is_exact, is_ambiguous) = match piece {
+      :folded(fold) => (fold.source, fold.span_in_source(), true, fold.is_ambiguous)
+      :compared(shown) => (shown.source, shown.original, shown.is_exact(), false)
+      :typed(_) | :unmatched(_) => continue
+    }
+
+    excerpts.push(Excerpt { piece: i, quoted, depth, source, span, is_exact, is_ambiguous })
+  }
+
+  excerpts
+}
+
 // The excerpts are in the message's order.
-pub fn find(store: Store, excerpts: [Excerpt]) -> Map<Size, Lookalike> {
+fn find(store: Store, excerpts: [Excerpt]) -> Map<Size, Lookalike> {
   claim every piece, lookalike in result {
     lookalike.piece == piece and lookalike.is_genuine(store, excerpts)
   }

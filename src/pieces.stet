@@ -5,7 +5,7 @@ import ./content { Unit, as_quoted, as_typed }
 import ./fragments
 import ./guesses
 import ./interruptions
-import ./lookalikes { Excerpt }
+import ./lookalikes
 import ./markers
 import ./passages { Passage }
 import ./regions { Trace }
@@ -34,7 +34,7 @@ pub fn Fold.is_whole_message(self, store: Store) -> Bool {
   @quoted.size == store.source(@source).text.size
 }
 
-fn Fold.span_in_source(self) -> Span {
+pub fn Fold.span_in_source(self) -> Span {
   Span { start: @source_start, end: @source_start + @quoted.size }
 }
 
@@ -46,6 +46,19 @@ pub data Comparison {
   original: Span,
   shared: List<Run>,
   also_in: SourceId? = none,  // A source that has exactly the quoted words, in another place.
+}
+
+// Sets a span of a quotation beside the sentences that its runs are in.
+pub fn Comparison.new(quote: [u8], span: Span, source: [u8], shared: [Run]) -> Comparison {
+  Comparison {
+    source: shared[0].source,
+    quoted: quote[span.start..span.end],
+    original: Span {
+      start: sentences.edge_before(source, shared[0].source_start),
+      end: sentences.edge_after(source, shared[shared.size - 1].source_end()),
+    },
+    shared: shared.map(run => run.shifted(-span.start)),
+  }
 }
 
 pub fn Comparison.is_unchanged(self) -> Bool { @shared[0].size() == @quoted.size }
@@ -100,7 +113,7 @@ pub spec fn Piece.is_sound(self, store: Store) -> Bool {
   }
 }
 
-spec fn ends_with_word(text: [u8]) -> Bool {
+pub spec fn ends_with_word(text: [u8]) -> Bool {
   text.size > 0 and words.is_between_words(text, text.size)
 }
 
@@ -129,7 +142,7 @@ pub fn of_message(store: Store, body: [u8], scan: Scan, trace: Trace = Trace {})
   }
 
   interruptions.rejoin(edit pieces)
-  with_lookalikes_flagged(store, scan, trace, pieces)
+  lookalikes.flagged(store, scan, trace, pieces)
 }
 
 // Lines that are added at the top of a copy are in one block with its header.
@@ -279,7 +292,7 @@ fn of_passage(store: Store, quote: [u8], passage: Passage) -> List<Piece> {
 
     if start < fold.start {
       shared.push(run.with_bounds(run.start, fold.start))
-      pieces.push(:compared(compare(quote, Span { start, end: fold.start }, source, shared)))
+      pieces.push(:compared(Comparison(quote, Span { start, end: fold.start }, source, shared)))
     }
 
     if fold.size() > 0 {
@@ -298,7 +311,7 @@ fn of_passage(store: Store, quote: [u8], passage: Passage) -> List<Piece> {
   }
 
   if start < passage.span.end {
-    pieces.push(:compared(compare(quote, Span { ..passage.span, start }, source, shared)))
+    pieces.push(:compared(Comparison(quote, Span { ..passage.span, start }, source, shared)))
   }
 
   pieces
@@ -323,139 +336,4 @@ fn is_shared_edge(quote: [u8], source: [u8], run: Run, at: Int) -> Bool {
   in_source = run.in_source(at)
   sentences.is_edge(source, in_source)
     and (sentences.is_edge(quote, at) or markers.is_item(source, in_source))
-}
-
-fn compare(quote: [u8], span: Span, source: [u8], shared: [Run]) -> Comparison {
-  Comparison {
-    source: shared[0].source,
-    quoted: quote[span.start..span.end],
-    original: Span {
-      start: sentences.edge_before(source, shared[0].source_start),
-      end: sentences.edge_after(source, shared[shared.size - 1].source_end()),
-    },
-    shared: shared.map(run => Run {
-      ..run,
-      start: run.start - span.start,
-      end: run.end - span.start,
-    }),
-  }
-}
-
-spec fn have_same_content(a: [Piece], b: [Piece]) -> Bool {
-  a.size == b.size and every i in 0..a.size {
-    a[i].text() == b[i].text() and (a[i] is :typed(_)) == (b[i] is :typed(_))
-  }
-}
-
-// Sets each lookalike beside the words that its neighbor leads a reader to expect.
-fn with_lookalikes_flagged(
-  store: Store,
-  scan: Scan,
-  trace: Trace,
-  take pieces: List<Piece>,
-) -> List<Piece> {
-  proved require every piece in pieces { piece.is_sound(store) }
-  claim every piece in result { piece.is_sound(store) }
-  claim content_of(result) == content_of(old pieces)
-
-  if not pieces.any(piece => quotes_part_of_source(store, piece)) { return pieces }
-  var parts = split_by_speaker(store, pieces)
-  found = lookalikes.find(store, excerpts_of(scan, trace, parts))
-  if found.is_empty() { return pieces }
-
-  spec unflagged = parts
-  for i, lookalike in found {
-    invariant have_same_content(parts, unflagged)
-    invariant every piece in parts { piece.is_sound(store) }
-
-    quoted = parts[i].text()
-    also_in = match parts[i] {
-      :folded(fold) => fold.source
-      :compared(comparison) => comparison.source
-      :typed(_) | :unmatched(_) => panic("only a piece with a source has a lookalike")
-    }
-
-    shared = lookalike.original.shared
-    source = store.source(shared[0].source).text
-    comparison = compare(quoted, Span { start: 0, end: quoted.size }, source, shared)
-    parts[i] = :compared(Comparison { ..comparison, also_in })
-  }
-
-  parts
-}
-
-fn quotes_part_of_source(store: Store, piece: Piece) -> Bool {
-  match piece {
-    :folded(fold) => not fold.is_whole_message(store)
-    :compared(_) => true
-    :typed(_) | :unmatched(_) => false
-  }
-}
-
-// A lookalike that's next to its own copy's neighbor is folded along with it. This cuts each fold
-// where the depth changes between two paragraphs, so that the parts are checked separately.
-fn split_by_speaker(store: Store, pieces: [Piece]) -> List<Piece> {
-  proved require every piece in pieces { piece.is_sound(store) }
-  claim every piece in result { piece.is_sound(store) }
-  claim content_of(result) == content_of(pieces)
-
-  var parts = List<Piece>()
-  for i, piece in pieces {
-    invariant content_of(parts) == content_of(pieces[..i])
-
-    if piece is :folded(fold) { parts.append(split_fold(store, fold)) } else { parts.push(piece) }
-  }
-
-  parts
-}
-
-fn split_fold(store: Store, fold: Fold) -> List<Piece> {
-  proved require ends_with_word(fold.quoted) and fold.is_genuine(store)
-  claim every piece in result { piece.is_sound(store) }
-  claim content_of(result) == as_quoted(fold.quoted)
-
-  var parts = List<Piece>(), start = 0, end = 0
-  while end < fold.quoted.size {
-    invariant 0 <= start <= end <= fold.quoted.size and (end < fold.quoted.size or start == end)
-    invariant words.is_between_words(store.entry(fold.source).text, fold.source_start + start)
-    invariant content_of(parts) == as_quoted(fold.quoted[..start])
-
-    end = min(end + fold.quoted[end..].find_or_end(words.depth_change) + 1, fold.quoted.size)
-    separator = store.source(fold.source).text[fold.source_start + end - 1]
-    if end < fold.quoted.size and separator != words.paragraph_break { continue }
-
-    // allow(slow-guard): no fold is built without comparing its words.
-    parts.push(:folded(Fold {
-      ..fold,
-      source_start: fold.source_start + start,
-      quoted: fold.quoted[start..end],
-      original: fold.original[start..end],
-    }))
-
-    start = end
-  }
-
-  parts
-}
-
-fn excerpts_of(scan: Scan, trace: Trace, pieces: [Piece]) -> List<Excerpt> {
-  claim every excerpt in result {
-    excerpt.piece < pieces.size and pieces[excerpt.piece].text() == excerpt.quoted
-  }
-
-  var excerpts = List<Excerpt>(), position = 0
-  for i, piece in pieces {
-    if piece is :typed(_) { continue }
-    (quoted, depth) = (piece.text(), trace.depth_at(scan, position))
-    position += quoted.size
-    (source, span, is_exact, is_ambiguous) = match piece {
-      :folded(fold) => (fold.source, fold.span_in_source(), true, fold.is_ambiguous)
-      :compared(shown) => (shown.source, shown.original, shown.is_exact(), false)
-      :typed(_) | :unmatched(_) => continue
-    }
-
-    excerpts.push(Excerpt { piece: i, quoted, depth, source, span, is_exact, is_ambiguous })
-  }
-
-  excerpts
 }

@@ -254,9 +254,10 @@ pub fn confirm(store: Store, quote: [u8], region: Passage) -> Passage {
   claim result.span == Span { start: 0, end: quote.size } and result.is_sound(store, quote)
 
   var shared = List<Run>()
-  for run in region.runs {
-    (start, end) = (run.start - region.span.start, run.end - region.span.start)
-    size = words.shared_start(quote[start..end], store.source(run.source).text[run.source_start..])
+  for traced in region.runs {
+    run = traced.shifted(-region.span.start)
+    original = store.source(run.source).text[run.source_start..]
+    size = words.shared_start(quote[run.start..run.end], original)
     if size == 0 or size != run.size() {
       panic("an outline points to the words that it stands for")
     }
@@ -265,7 +266,7 @@ pub fn confirm(store: Store, quote: [u8], region: Passage) -> Passage {
       and runs.find(store, quote) is [found]
       and found.size() == size
       and (found.is_ambiguous or found.source != run.source)
-    shared.push(Run { ..run, start, end, is_ambiguous })
+    shared.push(Run { ..run, is_ambiguous })
   }
 
   Passage { span: Span { start: 0, end: quote.size }, runs: shared }

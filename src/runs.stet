@@ -35,7 +35,7 @@ pub fn Run.with_bounds(self, start: Int, end: Int) -> Run {
   Run { ..self, start, end, source_start: @in_source(start) }
 }
 
-// The same words, where the quotation has `size` more bytes before them.
+// The same words, where the quotation has `size` more bytes before them. That may be negative.
 pub fn Run.shifted(self, size: Int) -> Run {
   Run { ..self, start: @start + size, end: @end + size }
 }
