@@ -3,6 +3,7 @@
 import ./additions
 import ./content
 import ./flags { Flags }
+import ./folding
 import ./headers
 import ./layouts { Layout }
 import ./markers
@@ -71,7 +72,7 @@ pub fn Thread.trim(edit self, message: Message) -> List<u8> {
   spec laid_out = additions.layout_of(old @store, old @outlines, old @transcripts, said)
   spec scanned = scanner.scan(said, laid_out)
   spec shown =
-    pieces.of_message(old @store, said, scanned, regions.trace(old @store, old @outlines, scanned))
+    folding.pieces_of(old @store, said, scanned, regions.trace(old @store, old @outlines, scanned))
   claim pieces.content_of(shown) == content.of_body(said, laid_out)
   claim @layouts == old @layouts + [laid_out] and laid_out.headers == headers.find(said)
   claim every piece in shown { piece.is_sound(old @store) }
@@ -100,7 +101,7 @@ pub fn Thread.trim(edit self, message: Message) -> List<u8> {
   @layouts = proof_only(@layouts + [layout])
   scan = scanner.scan(body, layout)
   traced = regions.trace(@store, @outlines, scan)
-  found = pieces.of_message(@store, body, scan, traced)
+  found = folding.pieces_of(@store, body, scan, traced)
   new_flags = report.add_pieces(edit out, @store, @flags, found)
   add_notes(edit out, message.notes)
   @flags.remember(@message_count, out, new_flags)

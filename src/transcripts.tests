@@ -1,10 +1,11 @@
-import ./testing/helpers { header, store_of }
-import ./layouts { Layout }
+import ./folding
 import ./headers
+import ./layouts { Layout }
+import ./testing/helpers { header, store_of }
 
 fn stretches_of(body: Str) -> List<(Int, Text)> {
   scan = scanner.scan(body, Layout(headers.find(body)))
-  shown = pieces.of_message(store_of(["It came broken.\n"]), body, scan)
+  shown = folding.pieces_of(store_of(["It came broken.\n"]), body, scan)
   transcript = of(1, scan, scan.typed.text(), shown) else return []
   transcript.stretches(Span { start: 0, end: transcript.text.size }).map(stretch => {
     text = transcript.text[stretch.span.start..stretch.span.end]
