@@ -74,10 +74,8 @@ fn add_block(
     next = trace.regions.partition_point(region => region.span.start < start)
     if trace.regions.get(next) is some(region) and region.span.start == start {
       quote = quoted[..block.end][start..region.span.end]
-      var passage = regions.confirm(store, quote, region)
-      if trace.guessed.has(start) { passage = guesses.nearest(store, quote, passage) }
-      earlier.extend(passage.runs.last_items(1))
-      pieces.append(of_passage(store, quote, passage))
+      passage = regions.confirm(store, quote, region)
+      pieces.append(of_next_passage(store, quote, passage, edit earlier, trace.guessed.has(start)))
       start += quote.size
     } else {
       quote = quoted[start..min(trace.regions.get(next)?.span.start else block.end, block.end)]
@@ -110,13 +108,29 @@ fn of_quotation(
       interruptions.close_half(pieces, quote[found.span.start..]) is not none
     }
 
-    traced = fragments.traced(store, quote, found, earlier, is_close)
-    passage = guesses.nearest(store, quote, traced)
-    earlier.extend(passage.runs.last_items(1))
-    pieces.append(of_passage(store, quote, passage))
+    passage = fragments.traced(store, quote, found, earlier, is_close)
+    pieces.append(of_next_passage(store, quote, passage, edit earlier, is_guess: true))
   }
 
   pieces
+}
+
+// Settles a passage's source, if that's only a guess, and adds its last run to `earlier`, since a
+// later fragment may carry on from there.
+fn of_next_passage(
+  store: Store,
+  quote: [u8],
+  take traced: Passage,
+  edit earlier: List<Run>,
+  is_guess: Bool,
+) -> List<Piece> {
+  proved require traced.is_sound(store, quote)
+  claim content_of(result) == as_quoted(quote[(old traced).span.start..(old traced).span.end])
+  claim every piece in result { piece.is_sound(store) }
+
+  passage = if is_guess { guesses.nearest(store, quote, traced) } else { traced }
+  earlier.extend(passage.runs.last_items(1))
+  of_passage(store, quote, passage)
 }
 
 spec fn is_unchanged(piece: Piece) -> Bool {

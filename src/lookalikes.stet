@@ -5,7 +5,7 @@
 import ./content { as_quoted }
 import ./figures { may_belong_to_figure }
 import ./near_matches { NearMatch }
-import ./pieces { Comparison, Fold, Piece, content_of, ends_with_word }
+import ./pieces { Comparison, Cursor, Fold, Piece, content_of, ends_with_word }
 import ./regions { Trace }
 import ./runs { Run }
 import ./scanner { Scan }
@@ -143,11 +143,10 @@ fn excerpts_of(scan: Scan, trace: Trace, pieces: [Piece]) -> List<Excerpt> {
     excerpt.piece < pieces.size and pieces[excerpt.piece].text() == excerpt.quoted
   }
 
-  var excerpts = List<Excerpt>(), position = 0
+  var excerpts = List<Excerpt>(), cursor = Cursor {}
   for i, piece in pieces {
     if piece is :typed(_) { continue }
-    (quoted, depth) = (piece.text(), trace.depth_at(scan, position))
-    position += quoted.size
+    (quoted, depth) = (piece.text(), trace.depth_at(scan, cursor.advance(piece).start))
     (source, span, is_exact, is_ambiguous) = match piece {
       :folded(fold) => (fold.source, fold.span_in_source(), true, fold.is_ambiguous)
       :compared(shown) => (shown.source, shown.original, shown.is_exact(), false)

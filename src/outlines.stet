@@ -2,7 +2,7 @@
 // added line apart, so that's the only way to tell one when the message is passed on. An outline
 // only points into the store, so a misquotation still never becomes a source.
 import ./layouts { Layout }
-import ./pieces { Piece }
+import ./pieces { Cursor, Piece }
 import ./regions { Trace }
 import ./scanner { Scan }
 import ./store { Kibibytes, SourceId, Store }
@@ -74,29 +74,31 @@ pub fn of(
 ) -> Outline {
   // The first message's copy is unchecked, but it's remembered just as it is.
   var outline = Outline { message, is_intact: layout.is_faithful or message == 1 }
-  var typed_size = 0, quoted_size = 0
+  var cursor = Cursor {}
   for piece in shown {
+    span = cursor.advance(piece)
     if piece is :typed(typed) {
-      span = Span { start: typed_size, end: typed_size + words.size_as_word_text(typed.lines) }
       if span.size() > 0 { outline.add(Segment { message, span, depth: 0 }) }
       if not typed.is_added_to_copy and not scan.copied.is_empty() { outline.head_size = span.end }
-      typed_size = span.end
       continue
     }
 
-    in_quoted = Span { start: quoted_size, end: quoted_size + piece.text().size }
-    depth = trace.depth_at(scan, in_quoted.start)
-    quoted_size = in_quoted.end
+    depth = trace.depth_at(scan, span.start)
     if message > 1 and piece.is_attribution() { continue }
     is_changed = piece is :compared(comparison) and not comparison.is_unchanged()
     if message > 1 and (is_changed or piece is :unmatched(_)) { outline.is_intact = false }
 
     outline.add(
-      if piece.place() is some((id, span)) {
+      if piece.place() is some((id, in_source)) {
         source = store.source(id)
-        Segment { message: source.message, is_secondhand: source.is_secondhand, span, depth }
+        Segment {
+          message: source.message,
+          is_secondhand: source.is_secondhand,
+          span: in_source,
+          depth,
+        }
       } else if message == 1 {
-        Segment { message, is_secondhand: true, span: in_quoted, depth }
+        Segment { message, is_secondhand: true, span, depth }
       } else {
         Segment { message: 0, span: Span { start: 0, end: 0 }, depth }
       }

@@ -87,6 +87,22 @@ pub fn Piece.place(self) -> (SourceId, Span)? {
   }
 }
 
+// Keeps count of how far a message's pieces, taken in order, have got in each of its word texts.
+pub data Cursor { typed: Int = 0, quoted: Int = 0 }
+
+// Returns where the piece's words are: in `Scan.typed` if it's typed, or else in `Scan.quoted`.
+pub fn Cursor.advance(edit self, piece: Piece) -> Span {
+  if piece is :typed(typed) {
+    span = Span { start: @typed, end: @typed + words.size_as_word_text(typed.lines) }
+    @typed = span.end
+    return span
+  }
+
+  span = Span { start: @quoted, end: @quoted + piece.text().size }
+  @quoted = span.end
+  span
+}
+
 pub spec fn Piece.content(self) -> [Unit] {
   if self is :typed(typed) { as_typed(typed.lines) } else { as_quoted(@text()) }
 }

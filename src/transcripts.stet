@@ -1,7 +1,7 @@
 // Remembers all the words of the latest messages that had `>` marks, and where those were. A copy
 // that has lost them is lined up with one. That only gives it back its marks, so a misquotation
 // still never becomes a source.
-import ./pieces { Piece }
+import ./pieces { Cursor, Piece }
 import ./scanner { Scan }
 import ./store { Kibibytes, Source }
 import ./words { Span }
@@ -106,18 +106,17 @@ pub fn Transcripts.remember(edit self, take transcript: Transcript) {
 pub fn of(message: Int, scan: Scan, own_text: [u8], shown: [Piece]) -> Transcript? {
   counts = counts_in_quoted(scan)
   if counts.all(count => count.marks == 0) { return none }
-  var transcript = Transcript { message }, typed_size = 0, quoted_size = 0, next = 0
+  var transcript = Transcript { message }, cursor = Cursor {}, next = 0
   transcript.text.reserve(own_text.size + scan.quoted.text().size)
   for piece in shown {
-    if piece is :typed(typed) {
-      size = words.size_as_word_text(typed.lines)
-      if size > 0 { transcript.set_marks_from(transcript.text.size, 0) }
-      transcript.text.extend(own_text[typed_size..typed_size + size])
-      typed_size += size
+    span = cursor.advance(piece)
+    if piece is :typed(_) {
+      if span.size() > 0 { transcript.set_marks_from(transcript.text.size, 0) }
+      transcript.text.extend(own_text[span.start..span.end])
       continue
     }
 
-    transcript.set_marks_from(typed_size + quoted_size, marks_in(counts, quoted_size))
+    transcript.set_marks_from(cursor.typed + span.start, marks_in(counts, span.start))
     if piece is :folded(fold) {
       transcript.text.extend(fold.original[..fold.original.size - 1])
       transcript.text.push(words.paragraph_break)
@@ -125,9 +124,8 @@ pub fn of(message: Int, scan: Scan, own_text: [u8], shown: [Piece]) -> Transcrip
       transcript.text.extend(piece.text())
     }
 
-    quoted_size += piece.text().size
-    while counts.get(next) is some(count) and count.start < quoted_size {
-      transcript.set_marks_from(typed_size + count.start, count.marks)
+    while counts.get(next) is some(count) and count.start < span.end {
+      transcript.set_marks_from(cursor.typed + count.start, count.marks)
       next += 1
     }
   }
