@@ -30,11 +30,30 @@ pub fn starting_at(quoted: [u8], start: Int) -> Span? {
   if is_attribution(quoted[start..end]) { Span { start, end } } else { none }
 }
 
-// A paragraph that's to be checked by itself, and gets `?` if it has no runs. If it stands just
-// where a passage was spliced, `splice` is all of that.
-pub data Attribution { line: Passage, splice: Passage? }
+// Where a paragraph with that wording seems to come from.
+pub type Origin =
+  | mail_program       // Nobody typed it, so the words around it are read as if it weren't there.
+  | source(List<Run>)  // It quotes a source's words or replaces them, and is set beside those.
 
-fn Attribution.end(self) -> Int { @splice?.span.end else @line.span.end }
+// How such a paragraph is checked. If it's one with the words around it, it's like any other words.
+type Treatment = by_itself(Origin) | with_words_around
+
+// A paragraph that's checked by itself. If it stands just where a passage was spliced, `splice` is
+// all of that.
+pub data Attribution { span: Span, origin: Origin, splice: Passage? }
+
+fn Attribution.end(self) -> Int { @splice?.span.end else @span.end }
+
+pub fn Attribution.runs(self) -> List<Run> {
+  match @origin {
+    :mail_program => []
+    :source(shared) => shared
+  }
+}
+
+pub fn untyped_spans(lines: [Attribution]) -> List<Span> {
+  lines.filter_map(line => if line.origin is :mail_program { line.span } else { none })
+}
 
 // They're in order.
 pub fn find(store: Store, scan: Scan) -> List<Attribution> {
@@ -52,28 +71,28 @@ pub fn find(store: Store, scan: Scan) -> List<Attribution> {
     var start = opening
 
     // Once a paragraph is set apart, the next one opens the quotation.
-    while start >= (found.last()?.line.span.end else 0)
-        and starting_at(quoted, start) is some(line) {
-      depth = scanner.depth_at(scan.levels, start)
-      next = if scanner.depth_at(scan.levels, line.end) == depth {
-        line.end
-      } else {
-        starts = starts_by_depth[depth][..]
-        starts.get(starts.partition_point(at => at < line.end)) else quoted.size
-      }
-
+    while start >= (found.last()?.span.end else 0) and starting_at(quoted, start) is some(line) {
+      next = next_at_depth(scan, starts_by_depth, line)
       below = stretch_from(quoted, next, min(next + traced_size, block_at(blocks, next).end))
-      shared = runs_to_check(store, quoted, line, below) else break
+      :by_itself(origin) = treatment_of(store, quoted, line, below) else break
       var around = block_at(blocks, start)
       around.start = max(around.start, found.last().map(last => last.end()) else 0)
       splice = splice_around(store, scan, line, around)
-      found.push(Attribution { line: Passage { span: line, runs: shared }, splice })
-      if not shared.is_empty() { break }
+      found.push(Attribution { span: line, origin, splice })
+      if origin is :source(_) { break }
       start = line.end
     }
   }
 
   found
+}
+
+// Where the next words at a paragraph's depth start, or else the quoted words end.
+fn next_at_depth(scan: Scan, starts_by_depth: Map<Int, List<Int>>, line: Span) -> Int {
+  depth = scanner.depth_at(scan.levels, line.start)
+  if scanner.depth_at(scan.levels, line.end) == depth { return line.end }
+  starts = starts_by_depth[depth][..]
+  starts.get(starts.partition_point(at => at < line.end)) else scan.quoted.text().size
 }
 
 fn block_at(blocks: [Span], position: Int) -> Span {
@@ -89,21 +108,19 @@ fn stretch_from(quoted: [u8], start: Int, limit: Int) -> Span {
   }
 }
 
-// The runs of a paragraph that's an exact quotation or replaces a source's words, and otherwise no
-// runs. Returns none if it's to be checked along with the words around it. `below` is the next
-// words at its depth, which show what a source has in its place.
-fn runs_to_check(store: Store, quoted: [u8], line: Span, below: Span) -> List<Run>? {
+// `below` is the next words at the paragraph's depth, which show what a source has in its place.
+fn treatment_of(store: Store, quoted: [u8], line: Span, below: Span) -> Treatment {
   own = runs_in(store, quoted, line)
   is_exact = own.any(run => run.size() == line.size())
   is_alone = below.size() == 0 or below.start != line.end
-  if is_exact and (is_alone or carries_on(store, quoted, own[0])) { return none }
-  if below.size() == 0 { return own }
+  if is_exact and (is_alone or carries_on(store, quoted, own[0])) { return :with_words_around }
+  if below.size() == 0 { return set_beside(own) }
 
   text = concat([quoted[line.start..line.end], quoted[below.start..below.end]])
   (joint, found) = (line.size(), runs.find(store, text))
   later = found.filter(run => run.end > joint)
   next = (later.last_where(run => run.start <= joint) else later.first())
-    else return if is_exact { none } else { [] }
+    else return if is_exact { :with_words_around } else { :by_itself(:mail_program) }
 
   // What the source has in the place of the paragraph, and of any changed words just below it.
   changed_size = max(next.start - joint, 0)
@@ -111,14 +128,23 @@ fn runs_to_check(store: Store, quoted: [u8], line: Span, below: Span) -> List<Ru
   replaced = store.source(next.source).text[..resumption]
   has_last_word = replaced.last_items(last_word.size + 1 + 2 * changed_size).contains(last_word)
   is_firm = not anchors.may_be_chance([Anchor { run: next, foldable: none }], next.end)
-  if has_last_word and not is_alone and (is_exact or is_firm) { return none }
+  if has_last_word and not is_alone and (is_exact or is_firm) { return :with_words_around }
 
   is_like_source = found.any(
     run => run.source == next.source
       and run.start < joint
       and resumption - joint - changed_size < run.source_end() <= resumption
   )
-  if is_exact or has_last_word or is_like_source { own } else { [] }
+  if is_exact or has_last_word or is_like_source {
+    set_beside(own)
+  } else {
+    :by_itself(:mail_program)
+  }
+}
+
+// A paragraph that shares no run with any source has nothing to be set beside.
+fn set_beside(take shared: List<Run>) -> Treatment {
+  :by_itself(if shared.is_empty() { :mail_program } else { :source(shared) })
 }
 
 // Whether the word before a run is its source's too.

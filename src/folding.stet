@@ -75,7 +75,7 @@ fn add_block(
     if trace.regions.get(next) is some(region) and region.span.start == start {
       quote = quoted[..block.end][start..region.span.end]
       passage = regions.confirm(store, quote, region)
-      pieces.append(of_next_passage(store, quote, passage, edit earlier, trace.guessed.has(start)))
+      pieces.append(of_next_passage(store, quote, passage, edit earlier, region.is_guess))
       start += quote.size
     } else {
       quote = quoted[start..min(trace.regions.get(next)?.span.start else block.end, block.end)]

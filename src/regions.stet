@@ -2,7 +2,7 @@
 // side of such a cut is only checked against the words that belong there. So whatever was changed
 // beside it is flagged, even if it was changed into something that the thread has elsewhere.
 import ./alignments { Alignment, Match }
-import ./attributions
+import ./attributions { Attribution }
 import ./markers
 import ./outlines { Outlines }
 import ./passages { Passage }
@@ -12,13 +12,13 @@ import ./sentences
 import ./store { Store }
 import ./words { Span }
 
-// Both are by positions in `Scan.quoted`. A region is a passage that's to be compared with just its
-// own runs, and it's inside one block. If there are any levels, they replace the scan's.
-pub data Trace {
-  regions: List<Passage> = [],
-  guessed: Set<Int> = Set(),  // Where each region starts whose source may be another message.
-  levels: List<Level> = [],
-}
+// Quoted words inside one block, which are to be compared with just these runs. If `is_guess`,
+// another message may turn out to be nearer.
+pub data Region { span: Span, runs: List<Run>, is_guess: Bool }
+
+// Both are by positions in `Scan.quoted`, and in order. If there are any levels, they replace the
+// scan's.
+pub data Trace { regions: List<Region> = [], levels: List<Level> = [] }
 
 pub fn Trace.depth_at(self, scan: Scan, position: Int) -> Int {
   scanner.depth_at(if @levels.is_empty() { scan.levels } else { @levels }, position)
@@ -33,45 +33,51 @@ data Edges {
 }
 
 pub fn trace(store: Store, outlines: Outlines, scan: Scan) -> Trace {
-  found_lines = attributions.find(store, scan)
-  lines = found_lines.map(attribution => attribution.line)
+  lines = attributions.find(store, scan)
   var found = by_outlines(store, outlines, scan, lines)
-  if lines.is_empty() { return found }
-  found.regions.retain(region => not overlaps(lines, region.span))
-
-  // An outline may show that what looks like a splice is only a change of speaker.
-  var apart = List<Passage>()
-  for attribution in found_lines {
-    if attribution.line.span.start < (apart.last()?.span.end else 0) { continue }
-    apart.push(
-      if attribution.splice is some(splice) and not overlaps(found.regions, splice.span) {
-        splice
-      } else {
-        attribution.line
-      }
-    )
-  }
-
-  found.regions = (found.regions + apart).sorted_by(region => region.span.start)
-  found.guessed.extend(apart.map(region => region.span.start))
+  if not lines.is_empty() { set_apart(edit found.regions, lines) }
   found
 }
 
-fn overlaps(regions: [Passage], span: Span) -> Bool {
-  next = regions.get(regions.partition_point(region => region.span.end <= span.start))
-  next is some(region) and region.span.start < span.end
+// Gives each "On … wrote:" line a region, whatever an outline says.
+fn set_apart(edit regions: List<Region>, lines: [Attribution]) {
+  line_spans = lines.map(line => line.span)
+  regions.retain(region => not overlaps(line_spans, region.span))
+  outlined = regions.map(region => region.span)
+  var end = 0
+  for line in lines {
+    if line.span.start < end { continue }  // It's inside the last one's splice.
+    region = region_around(line, outlined)
+    end = region.span.end
+    regions.push(region)
+  }
+
+  regions.sort_by(region => region.span.start)
 }
 
-// `apart` has the passages that are checked by themselves, whatever an outline says.
-fn by_outlines(store: Store, outlines: Outlines, scan: Scan, apart: [Passage]) -> Trace {
+// An outline may show that what looks like a splice is only a change of speaker.
+fn region_around(line: Attribution, outlined: [Span]) -> Region {
+  if line.splice is some(splice) and not overlaps(outlined, splice.span) {
+    return Region { span: splice.span, runs: splice.runs, is_guess: true }
+  }
+
+  Region { span: line.span, runs: line.runs(), is_guess: true }
+}
+
+fn overlaps(spans: [Span], span: Span) -> Bool {
+  spans.get(spans.partition_point(other => other.end <= span.start)) is some(next)
+    and next.start < span.end
+}
+
+fn by_outlines(store: Store, outlines: Outlines, scan: Scan, lines: [Attribution]) -> Trace {
   if outlines.latest == 0 { return Trace {} }
   quote = scan.quoted.text()
-  skipped = apart.filter(region => region.runs.is_empty()).map(region => region.span)
+  skipped = attributions.untyped_spans(lines)
   Alignment { matches, changes } = alignments.find(store, outlines, quote, skipped)
   if matches.is_empty() { return Trace {} }
 
   var edges = Edges {
-    visible: visible_edges(scan, matches, apart),
+    visible: visible_edges(scan, matches, lines),
     skipped_ends: Map.of(skipped, span => (span.start, span.end)),
   }
 
@@ -104,17 +110,15 @@ fn by_outlines(store: Store, outlines: Outlines, scan: Scan, apart: [Passage]) -
     is_resumed = change is some(at) and at < span.end
 
     // Two replies to one message have the same words from their signatures on.
-    if not is_resumed and inside.all(matched => matched.part.index == 0) and not inside.is_empty() {
-      found.guessed.add(span.start)
-    }
-
+    is_guess =
+      not is_resumed and inside.all(matched => matched.part.index == 0) and not inside.is_empty()
     if (is_exact and confirmed is not none)
         or is_resumed
         or edges.cuts.has(span.start)
         or edges.cuts.has(span.end) {
-      found.regions.push(Passage { span, runs: shared })
+      found.regions.push(Region { span, runs: shared, is_guess })
     } else if own_runs_in_copy(scan, span, inside) is some(own) {
-      found.regions.push(Passage { span, runs: own })
+      found.regions.push(Region { span, runs: own, is_guess })
     }
   }
 
@@ -138,8 +142,8 @@ fn Trace.levels_over(self, scan: Scan) -> List<Level> {
 }
 
 // In order. A change of depth in the middle of a match is only careless rewrapping.
-fn visible_edges(scan: Scan, matches: [Match], apart: [Passage]) -> List<Int> {
-  var edges = apart.flat_map(region => [region.span.start, region.span.end])
+fn visible_edges(scan: Scan, matches: [Match], lines: [Attribution]) -> List<Int> {
+  var edges = lines.flat_map(line => [line.span.start, line.span.end])
   for block in scan.blocks {
     if block is :quoted(span) { edges.extend([span.start, span.end]) }
   }
@@ -249,7 +253,7 @@ fn own_runs_in_copy(scan: Scan, span: Span, matches: [Match]) -> List<Run>? {
 }
 
 // A region as a passage of its own words, with each run compared with the store again.
-pub fn confirm(store: Store, quote: [u8], region: Passage) -> Passage {
+pub fn confirm(store: Store, quote: [u8], region: Region) -> Passage {
   require not quote.is_empty() and words.is_position(quote, quote.size)
   claim result.span == Span { start: 0, end: quote.size } and result.is_sound(store, quote)
 
