@@ -19,6 +19,8 @@ pub data Match {
   is_guess: Bool,     // Nothing else shows that the outline's message is quoted.
 }
 
+pub fn Match.is_sure(self) -> Bool { not @is_doubtful and not @is_guess }
+
 pub fn Match.starts_part(self) -> Bool { @run.source_start == @part.span.start }
 
 pub fn Match.ends_part(self) -> Bool { @run.source_end() == @part.span.end }
@@ -39,6 +41,15 @@ data Candidate { message: Int, is_guess: Bool }
 // The matches are in order and apart. At each of `changes`, a word or a few were changed in place,
 // into words that match somewhere else.
 pub data Alignment { matches: List<Match> = [], changes: List<Int> = [] }
+
+pub fn Alignment.matches_in(self, span: Span) -> [Match] {
+  first = @matches.partition_point(matched => matched.run.end <= span.start)
+  @matches[first..@matches.partition_point(matched => matched.run.start < span.end)]
+}
+
+pub fn Alignment.has_change_in(self, span: Span) -> Bool {
+  @changes.get(@changes.partition_point(at => at < span.start)) is some(at) and at < span.end
+}
 
 // Lines the quoted words up as if some spans of them, in order, weren't there.
 pub fn find(store: Store, outlines: Outlines, quote: [u8], skipped: [Span]) -> Alignment {

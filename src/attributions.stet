@@ -64,8 +64,7 @@ pub fn find(store: Store, scan: Scan) -> List<Attribution> {
     starts_by_depth.get_or_insert(level.depth, []).push(level.start)
   }
 
-  blocks = scan.blocks.filter_map(block => if block is :quoted(span) { span } else { none })
-
+  blocks = scan.quoted_blocks()
   var found = List<Attribution>()
   for opening in scan.openings {
     var start = opening

@@ -1,14 +1,13 @@
-// Cuts a quotation where an outline shows that the speaker changes, though the depth doesn't. Each
-// side of such a cut is only checked against the words that belong there. So whatever was changed
-// beside it is flagged, even if it was changed into something that the thread has elsewhere.
-import ./alignments { Alignment, Match }
+// Decides which parts of a quotation are checked only against the words that belong there, going by
+// the outlines. So whatever was changed beside a change of speaker is flagged, even if it was
+// changed into something that the thread has elsewhere.
+import ./alignments { Match }
 import ./attributions { Attribution }
-import ./markers
 import ./outlines { Outlines }
 import ./passages { Passage }
 import ./runs { Run }
 import ./scanner { Level, Scan }
-import ./sentences
+import ./sections { Section }
 import ./store { Store }
 import ./words { Span }
 
@@ -22,14 +21,6 @@ pub data Trace { regions: List<Region> = [], levels: List<Level> = [] }
 
 pub fn Trace.depth_at(self, scan: Scan, position: Int) -> Int {
   scanner.depth_at(if @levels.is_empty() { scan.levels } else { @levels }, position)
-}
-
-// The positions at which one speaker's words may end.
-data Edges {
-  visible: List<Int>,           // A block or a depth ends at each of these.
-  skipped_ends: Map<Int, Int>,  // Where each span that wasn't lined up ends, by its start.
-  cuts: Set<Int> = Set(),       // Only an outline shows these.
-  confirmed: Set<Int> = Set(),  // Where each match starts that meets an edge as its outline does.
 }
 
 pub fn trace(store: Store, outlines: Outlines, scan: Scan) -> Trace {
@@ -71,153 +62,57 @@ fn overlaps(spans: [Span], span: Span) -> Bool {
 
 fn by_outlines(store: Store, outlines: Outlines, scan: Scan, lines: [Attribution]) -> Trace {
   if outlines.latest == 0 { return Trace {} }
-  quote = scan.quoted.text()
   skipped = attributions.untyped_spans(lines)
-  Alignment { matches, changes } = alignments.find(store, outlines, quote, skipped)
-  if matches.is_empty() { return Trace {} }
+  alignment = alignments.find(store, outlines, scan.quoted.text(), skipped)
+  if alignment.matches.is_empty() { return Trace {} }
 
-  var edges = Edges {
-    visible: visible_edges(scan, matches, lines),
-    skipped_ends: Map.of(skipped, span => (span.start, span.end)),
+  found = sections.split(store, scan, alignment, lines)
+  regions = found.filter_map(section => region_of(section, scan))
+  levels = levels_of(found, regions, scan)
+  Trace { regions, levels }
+}
+
+// Returns none if the section is to be checked as any quotation is.
+fn region_of(section: Section, scan: Scan) -> Region? {
+  span = section.span
+  shared = runs_in(span, section.matches)
+  is_confirmed = section.depth is not none and shared is [only] and only.size() == span.size()
+  own = if is_confirmed or section.is_cut or section.has_change {
+    shared
+  } else {
+    try own_runs_in_copy(scan, span, section.matches)
   }
 
-  for i in 0..=matches.size {
-    edges.add_gap(store, quote, matches.get(i - 1), matches.get(i))
-  }
+  Region { span, runs: own, is_guess: may_be_another_reply(section) }
+}
 
-  var positions = (edges.visible + edges.cuts.keys()).sorted()
-  positions.dedup()
-
-  block_starts =
-    Set.of(scan.blocks.filter_map(block => if block is :quoted(span) { span.start } else { none }))
-  var found = Trace {}
-  for i in 1..positions.size {
-    span = Span { start: positions[i - 1], end: positions[i] }
-    first = matches.partition_point(matched => matched.run.end <= span.start)
-    inside = matches[first..matches.partition_point(matched => matched.run.start < span.end)]
-    confirmed = inside.find_where(matched => edges.confirmed.has(matched.run.start))
-    if confirmed is some(index) {
-      found.levels.push(Level { start: span.start, depth: inside[index].part.depth + 1 })
-    }
-
-    shared = runs_in(span, inside)
-    is_exact = shared is [only] and only.size() == span.size()
-
-    // After a typed reply, a quotation may honestly skip to a similar sentence.
-    change = changes.get(
-      changes.partition_point(at => at < span.start + Int(block_starts.has(span.start)))
-    )
-    is_resumed = change is some(at) and at < span.end
-
-    // Two replies to one message have the same words from their signatures on.
-    is_guess =
-      not is_resumed and inside.all(matched => matched.part.index == 0) and not inside.is_empty()
-    if (is_exact and confirmed is not none)
-        or is_resumed
-        or edges.cuts.has(span.start)
-        or edges.cuts.has(span.end) {
-      found.regions.push(Region { span, runs: shared, is_guess })
-    } else if own_runs_in_copy(scan, span, inside) is some(own) {
-      found.regions.push(Region { span, runs: own, is_guess })
-    }
-  }
-
-  if not found.levels.is_empty() { found.levels = found.levels_over(scan) }
-  found
+// Two replies to one message have the same words from their signatures on.
+fn may_be_another_reply(section: Section) -> Bool {
+  not section.has_change
+    and not section.matches.is_empty()
+    and section.matches.all(matched => matched.part.index == 0)
 }
 
 // A depth that an outline gave lasts to the end of its region, and then until the marks change,
 // even beyond a typed reply.
-fn Trace.levels_over(self, scan: Scan) -> List<Level> {
+fn levels_of(found: [Section], regions: [Region], scan: Scan) -> List<Level> {
+  outlined = found.filter_map(section => section.depth.map(depth => Level {
+    start: section.span.start,
+    depth,
+  }))
+
+  if outlined.is_empty() { return [] }
+
   var marked = copy scan.levels
   marked.dedup_by(level => level.depth)
   for edit level in marked {
-    next = @regions.partition_point(region => region.span.end <= level.start)
-    if @regions.get(next) is some(region) and region.span.start < level.start {
+    next = regions.partition_point(region => region.span.end <= level.start)
+    if regions.get(next) is some(region) and region.span.start < level.start {
       level.start = region.span.end
     }
   }
 
-  (marked + @levels).sorted_by(level => level.start)
-}
-
-// In order. A change of depth in the middle of a match is only careless rewrapping.
-fn visible_edges(scan: Scan, matches: [Match], lines: [Attribution]) -> List<Int> {
-  var edges = lines.flat_map(line => [line.span.start, line.span.end])
-  for block in scan.blocks {
-    if block is :quoted(span) { edges.extend([span.start, span.end]) }
-  }
-
-  for level in scan.levels {
-    next = matches.get(matches.partition_point(matched => matched.run.end <= level.start))
-    if not (next is some(matched) and matched.run.start < level.start) { edges.push(level.start) }
-  }
-
-  edges.sorted()
-}
-
-fn Edges.is_visible_in(self, span: Span) -> Bool {
-  @visible.get(@visible.partition_point(at => at < span.start)) is some(at) and at <= span.end
-}
-
-// Returns false if there's a visible edge there already.
-fn Edges.cut(edit self, at: Int) -> ignorable Bool {
-  if @is_visible_in(Span { start: at, end: at }) { return false }
-  @cuts.add(at)
-  true
-}
-
-// Looks between two neighboring matches. At each end of the quoted words, one of them is missing.
-fn Edges.add_gap(edit self, store: Store, quote: [u8], before: Match?, after: Match?) {
-  var gap = Span { start: before?.run.end else 0, end: after?.run.start else quote.size }
-  while @skipped_ends.get(gap.start) is some(end) { gap.start = end }
-  if (before, after) is (some(first), some(second)) and follows(first, second, gap) {
-    @confirmed.extend([first.run.start, second.run.start])
-
-    // Words that were put between two speakers count as a change to one of them, unless they only
-    // introduce the second, whose marks have been lost.
-    if second.part.depth > first.part.depth
-        and attributions.is_attribution(quote[gap.start..gap.end]) {
-      @cut(gap.start)
-      @cut(gap.end)
-    } else if not @is_visible_in(gap) {
-      @cut(if starts_sentence_after(store, quote, first.run) { gap.start } else { gap.end })
-    }
-
-    return
-  }
-
-  if gap.size() == 0 { return }
-  if before is some(last) and is_sure(last) and last.ends_part() and not last.is_last_part {
-    if @cut(gap.start) { @confirmed.add(last.run.start) }
-  }
-
-  if after is some(next) and is_sure(next) and next.starts_part() and next.part.index > 0 {
-    if @cut(gap.end) { @confirmed.add(next.run.start) }
-  }
-}
-
-// A list item needs no full stop to end it.
-fn starts_sentence_after(store: Store, quote: [u8], run: Run) -> Bool {
-  ends_item = markers.is_item(store.source(run.source).text, run.source_end())
-  sentences.is_edge(quote, run.end)
-    or (ends_item and sentences.starts_with_capital(quote[run.end..]))
-}
-
-fn is_sure(matched: Match) -> Bool { not matched.is_doubtful and not matched.is_guess }
-
-// Whether one speaker ends and another starts as they do in an outline. Whole parts may be left out
-// between two that touch, unless that leaves a source with a piece missing.
-fn follows(first: Match, second: Match, gap: Span) -> Bool {
-  steps = second.part.index - first.part.index
-  is_in_order = first.outline == second.outline and first.ends_part() and second.starts_part()
-  if gap.size() > 0 {
-    return is_in_order and steps == 1 and is_sure(first) and is_sure(second)
-  }
-
-  is_in_order
-    and not (first.is_doubtful or second.is_doubtful)
-    and (steps == 1 or (steps > 1 and first.run.source != second.run.source))
+  (marked + outlined).sorted_by(level => level.start)
 }
 
 // What the matches have of a span. Where an added line was left out, its neighbors are one run.
@@ -247,7 +142,7 @@ fn own_runs_in_copy(scan: Scan, span: Span, matches: [Match]) -> List<Run>? {
   lines = scan.copied[first..scan.copied.partition_point(line => line.words.start < span.end)]
   if lines.is_empty() or lines.any(line => line.has_mark()) { return none }
   depth = scanner.depth_at(scan.levels, span.start)
-  own = matches.filter(matched => is_sure(matched) and matched.part.depth + 1 == depth)
+  own = matches.filter(matched => matched.is_sure() and matched.part.depth + 1 == depth)
   shared = runs_in(span, own)
   if 2 * shared.sum(run => run.size()) > (try own.first()).part.span.size() { shared } else { none }
 }

@@ -44,6 +44,10 @@ pub fn Scan.words_of(self, line: CopiedLine) -> [u8] {
   @quoted.text()[line.words.start..line.words.end]
 }
 
+pub fn Scan.quoted_blocks(self) -> List<Span> {
+  @blocks.filter_map(block => if block is :quoted(span) { span } else { none })
+}
+
 pub fn Scan.levels_above_copy(self) -> [Level] {
   copy_start = @copied.first()?.words.start else @quoted.size
   @levels[..@levels.partition_point(level => level.start < copy_start)]
