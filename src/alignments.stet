@@ -158,14 +158,18 @@ fn candidates(outlines: Outlines, quoted: [Int]) -> List<Candidate> {
     if covered.has(message) { continue }
     outline = outlines.get(message) else continue
     chosen.push(Candidate { message, is_guess: false })
-    for segment in outline.segments { covered.add(segment.message) }
+    for segment in outline.segments {
+      if segment is :known(known) { covered.add(known.message) }
+    }
   }
 
   // An added line that's short or repeats other text gives no run of its own.
-  if not covered.has(outlines.latest) and outlines.get(outlines.latest) is some(latest) {
+  if outlines.latest is some(message)
+      and not covered.has(message)
+      and outlines.get(message) is some(latest) {
     sources = Set.of(quoted)
-    if latest.segments.any(segment => sources.has(segment.message)) {
-      chosen.push(Candidate { message: outlines.latest, is_guess: true })
+    if latest.segments.any(segment => segment is :known(known) and sources.has(known.message)) {
+      chosen.push(Candidate { message, is_guess: true })
     }
   }
 

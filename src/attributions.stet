@@ -1,5 +1,6 @@
-// Sets apart the "On … wrote:" paragraphs that Apple Mail puts inside the `>` marks. Nobody typed
-// those, so they say nothing about the words below them.
+// Finds the "On … wrote:" paragraphs that Apple Mail puts inside the `>` marks. Nobody typed those,
+// so they say nothing about the words below them. Each is checked apart from those words, and
+// becomes a `Piece.attribution` if it has no source.
 import ./anchors { Anchor }
 import ./passages { Passage }
 import ./runs { Run }
@@ -13,7 +14,7 @@ const last_word = "wrote:"
 const traced_size = 1000
 
 // Whether word text is one paragraph with that wording.
-pub fn is_attribution(text: [u8]) -> Bool {
+pub fn has_wording(text: [u8]) -> Bool {
   claim if result {
     text.starts_with("On ") and text[..text.size - 1].ends_with(" wrote:")
   }
@@ -27,7 +28,7 @@ pub fn is_attribution(text: [u8]) -> Bool {
 pub fn starting_at(quoted: [u8], start: Int) -> Span? {
   if not quoted[start..].starts_with("On ") { return none }
   end = start + 1 + try quoted[start..].find_in(paragraph_ends)
-  if is_attribution(quoted[start..end]) { Span { start, end } } else { none }
+  if has_wording(quoted[start..end]) { Span { start, end } } else { none }
 }
 
 // Where a paragraph with that wording seems to come from.

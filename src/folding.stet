@@ -7,7 +7,7 @@ import ./interruptions
 import ./lookalikes
 import ./markers
 import ./passages { Passage }
-import ./pieces { Comparison, Fold, Piece, Typed, content_of }
+import ./pieces { Comparison, Fold, Piece, Typed, content_of, without_source }
 import ./regions { Trace }
 import ./runs { Run }
 import ./scanner { Scan }
@@ -138,7 +138,7 @@ spec fn is_unchanged(piece: Piece) -> Bool {
     :typed(_) | :folded(_) => true
     :compared(comparison) =>
       comparison.shared.first() is some(run) and run.end - run.start == comparison.quoted.size
-    :unmatched(_) => false
+    :unmatched(_) | :attribution(_) => false
   }
 }
 
@@ -159,7 +159,7 @@ fn of_passage(store: Store, quote: [u8], passage: Passage) -> List<Piece> {
 
   found = anchors.find(store, quote, passage)
   if anchors.may_be_chance(found, passage.span.size()) {
-    return [:unmatched(quote[passage.span.start..passage.span.end])]
+    return [without_source(quote[passage.span.start..passage.span.end])]
   }
 
   source = store.source(found[0].run.source).text

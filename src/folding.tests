@@ -8,7 +8,7 @@ fn described(texts: [Str], body: Str) -> List<Text> {
   pieces_of(store, body, scan).map(piece => match piece {
     :typed(typed) => flat(typed.lines)
     :folded(fold) => "={fold.source + 1} {flat(fold.quoted)}"
-    :unmatched(quoted) => "? {flat(quoted)}"
+    :unmatched(_) | :attribution(_) => "? {flat(piece.text())}"
     :compared(shown) => {
       original = store.source(shown.source).text[shown.original.start..shown.original.end]
       "{flat(shown.quoted)} <{shown.source + 1} {flat(original)}"

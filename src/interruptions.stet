@@ -57,9 +57,9 @@ spec fn are_close_halves(pieces: [Piece], i: Int, j: Int) -> Bool {
 }
 
 spec fn is_flagged_attribution(piece: Piece) -> Bool {
-  piece is :unmatched(text)
-    and text.starts_with("On ")
-    and text[..text.size - 1].ends_with(" wrote:")
+  piece is :attribution(line)
+    and line.quoted.starts_with("On ")
+    and line.quoted[..line.quoted.size - 1].ends_with(" wrote:")
 }
 
 // Two pieces that are the halves of a sentence, and the position in their source where they meet.
@@ -88,7 +88,7 @@ fn interrupted_cuts(pieces: [Piece]) -> List<Cut> {
 
 // The last quoted piece, if it's a comparison and `next` is close enough to be its other half.
 pub fn close_half(pieces: [Piece], next: [u8]) -> Size? {
-  last = try pieces.find_last_where(piece => piece is not :typed(_) and not piece.is_attribution())
+  last = try pieces.find_last_where(piece => piece is not :typed(_) | :attribution(_))
   :compared(half) = pieces[last] else return none
   reply = pieces[last + 1..].flat_map(piece => piece.text())
   if is_fair(half.quoted, reply, next) { last } else { none }

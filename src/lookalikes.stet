@@ -66,7 +66,8 @@ pub fn flagged(store: Store, scan: Scan, trace: Trace, take pieces: List<Piece>)
     also_in = match parts[i] {
       :folded(fold) => fold.source
       :compared(comparison) => comparison.source
-      :typed(_) | :unmatched(_) => panic("only a piece with a source has a lookalike")
+      :typed(_) | :unmatched(_) | :attribution(_) =>
+        panic("only a piece with a source has a lookalike")
     }
 
     shared = lookalike.original.shared
@@ -88,7 +89,7 @@ fn quotes_part_of_source(store: Store, piece: Piece) -> Bool {
   match piece {
     :folded(fold) => not fold.is_whole_message(store)
     :compared(_) => true
-    :typed(_) | :unmatched(_) => false
+    :typed(_) | :unmatched(_) | :attribution(_) => false
   }
 }
 
@@ -150,7 +151,7 @@ fn excerpts_of(scan: Scan, trace: Trace, pieces: [Piece]) -> List<Excerpt> {
     (source, span, is_exact, is_ambiguous) = match piece {
       :folded(fold) => (fold.source, fold.span_in_source(), true, fold.is_ambiguous)
       :compared(shown) => (shown.source, shown.original, shown.is_exact(), false)
-      :typed(_) | :unmatched(_) => continue
+      :typed(_) | :unmatched(_) | :attribution(_) => continue
     }
 
     excerpts.push(Excerpt { piece: i, quoted, depth, source, span, is_exact, is_ambiguous })

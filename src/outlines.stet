@@ -11,9 +11,11 @@ import ./words { Span }
 // So the outlines take about as much memory as the store's ring does.
 const segments_per_kibibyte = 32
 
-// A span of a source's text, and how deeply a message quoted it. Where it quoted words that have no
-// known source, the span is empty.
-pub data Segment { message: Int, is_secondhand: Bool = false, span: Span, depth: Int }
+// A stretch of a message's words. An "On … wrote:" line that nobody typed isn't in any.
+pub type Segment = known(Known) | unknown
+
+// A span of a source's text, and how deeply a message quoted it.
+pub data Known { message: Int, is_secondhand: Bool = false, span: Span, depth: Int }
 
 pub data Outline {
   message: Int,
@@ -28,7 +30,7 @@ pub type Outlines {
   segment_count: Int = 0,
   store_size: Kibibytes,
   oldest: Int = 1,  // No message before this one has an outline.
-  pub readonly latest: Int = 0,
+  pub readonly latest: Int? = none,
 }
   // However long the thread, the number of segments is bounded by the size of the store.
   claim @by_message.values().sum(outline => outline.segments.size) <= @segment_count
@@ -53,8 +55,9 @@ pub fn Outlines.remember(edit self, take outline: Outline) {
   }
 
   @segment_count += outline.segments.size
-  @latest = outline.message
-  @by_message[@latest] = outline
+  message = outline.message
+  @latest = message
+  @by_message[message] = outline
 }
 
 // The size of a source's words down to the end of its first header, if it has a copy.
@@ -78,44 +81,47 @@ pub fn of(
   for piece in shown {
     span = cursor.advance(piece)
     if piece is :typed(typed) {
-      if span.size() > 0 { outline.add(Segment { message, span, depth: 0 }) }
+      if span.size() > 0 { outline.add(Known { message, span, depth: 0 }) }
       if not typed.is_added_to_copy and not scan.copied.is_empty() { outline.head_size = span.end }
       continue
     }
 
     depth = trace.depth_at(scan, span.start)
-    if message > 1 and piece.is_attribution() { continue }
-    is_changed = piece is :compared(comparison) and not comparison.is_unchanged()
-    if message > 1 and (is_changed or piece is :unmatched(_)) { outline.is_intact = false }
+    if piece.place() is some((id, in_source)) {
+      source = store.source(id)
+      outline.add(Known {
+        message: source.message,
+        is_secondhand: source.is_secondhand,
+        span: in_source,
+        depth,
+      })
 
-    outline.add(
-      if piece.place() is some((id, in_source)) {
-        source = store.source(id)
-        Segment {
-          message: source.message,
-          is_secondhand: source.is_secondhand,
-          span: in_source,
-          depth,
-        }
-      } else if message == 1 {
-        Segment { message, is_secondhand: true, span, depth }
-      } else {
-        Segment { message: 0, span: Span { start: 0, end: 0 }, depth }
+      if piece is :compared(comparison) and not comparison.is_unchanged() {
+        outline.is_intact = false
       }
-    )
+    } else if message == 1 {
+      outline.add(Known { message, is_secondhand: true, span, depth })
+    } else if piece is :unmatched(_) {
+      outline.add_unknown()
+    }
   }
 
   outline
 }
 
-fn Outline.add(edit self, segment: Segment) {
-  if edit @segments.last() is some(last)
-      and (last.message, last.is_secondhand) == (segment.message, segment.is_secondhand)
-      and last.span.end == segment.span.start {
-    last.span.end = segment.span.end
+fn Outline.add(edit self, known: Known) {
+  if edit @segments.last() is some(:known(last))
+      and (last.message, last.is_secondhand) == (known.message, known.is_secondhand)
+      and last.span.end == known.span.start {
+    last.span.end = known.span.end
   } else {
-    @segments.push(segment)
+    @segments.push(:known(known))
   }
+}
+
+fn Outline.add_unknown(edit self) {
+  @is_intact = false
+  if @segments.last() is not some(:unknown) { @segments.push(:unknown) }
 }
 
 // A segment whose words are still in the store, and where they start in `Expected.text`. `index`
@@ -133,11 +139,12 @@ pub fn Expected.starts_part(self, position: Int) -> Bool {
 pub fn Outlines.expected(self, store: Store, outline: Outline) -> Expected {
   var expected = Expected { segment_count: outline.segments.size }
   for index, segment in outline.segments {
-    source = store.find(segment.message, segment.is_secondhand) else continue
-    (start, span) = (expected.text.size, segment.span)
+    :known(known) = segment else continue
+    source = store.find(known.message, known.is_secondhand) else continue
+    (start, span) = (expected.text.size, known.span)
     if span.size() == 0 { continue }
     if start + span.size() > 1024 * @store_size { break }
-    expected.parts.push(Part { index, start, source, span, depth: segment.depth })
+    expected.parts.push(Part { index, start, source, span, depth: known.depth })
     expected.text.extend(store.source(source).text[span.start..span.end])
   }
 

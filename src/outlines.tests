@@ -1,5 +1,5 @@
 fn outline_of(message: Int, size: Size) -> Outline {
-  segment = Segment { message, span: Span { start: 0, end: 1 }, depth: 0 }
+  segment = Segment.known(Known { message, span: Span { start: 0, end: 1 }, depth: 0 })
   Outline { message, segments: List.filled(size, segment), is_intact: true }
 }
 

@@ -6,7 +6,25 @@ import ./sentences
 import ./store { SourceId, Store }
 import ./words { Span }
 
-pub type Piece = typed(Typed) | folded(Fold) | compared(Comparison) | unmatched([u8])
+pub type Piece =
+  | typed(Typed)
+  | folded(Fold)
+  | compared(Comparison)
+  | unmatched([u8])
+  | attribution(UntypedLine)  // It gets `?` too, but says nothing about the words around it.
+
+// An "On … wrote:" line that nobody typed.
+pub data UntypedLine { quoted: [u8] } where attributions.has_wording(quoted)
+
+// The piece for quoted words that have no source. Only this decides whether they're an attribution,
+// since a line may end up alone without being set apart, or lose its source as mere chance.
+pub fn without_source(quoted: [u8]) -> Piece {
+  if attributions.has_wording(quoted) {
+    :attribution(UntypedLine { quoted })
+  } else {
+    :unmatched(quoted)
+  }
+}
 
 // Lines of the body, as they are.
 pub data Typed { lines: [u8], is_added_to_copy: Bool }
@@ -64,14 +82,10 @@ pub fn Piece.text(self) -> [u8] {
   match self {
     :typed(typed) => typed.lines
     :unmatched(text) => text
+    :attribution(line) => line.quoted
     :folded(fold) => fold.quoted
     :compared(comparison) => comparison.quoted
   }
-}
-
-// Whether it's an "On … wrote:" line that nobody typed.
-pub fn Piece.is_attribution(self) -> Bool {
-  self is :unmatched(text) and attributions.is_attribution(text)
 }
 
 // The source that a piece quotes, and the words there that it stands for.
@@ -83,7 +97,7 @@ pub fn Piece.place(self) -> (SourceId, Span)? {
       Span { start: shown.shared[0].source_start, end: shown.shared[0].source_end() },
     )
     :compared(shown) => (shown.source, shown.original)
-    :typed(_) | :unmatched(_) => none
+    :typed(_) | :unmatched(_) | :attribution(_) => none
   }
 }
 
@@ -116,7 +130,7 @@ pub spec fn Piece.is_sound(self, store: Store) -> Bool {
     :folded(fold) => ends_with_word(fold.quoted) and fold.is_genuine(store)
     :compared(comparison) => ends_with_word(comparison.quoted)
       and runs.are_from(store, comparison.quoted, comparison.source, comparison.shared)
-    :unmatched(quoted) => ends_with_word(quoted)
+    :unmatched(_) | :attribution(_) => ends_with_word(@text())
   }
 }
 

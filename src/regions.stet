@@ -61,7 +61,7 @@ fn overlaps(spans: [Span], span: Span) -> Bool {
 }
 
 fn by_outlines(store: Store, outlines: Outlines, scan: Scan, lines: [Attribution]) -> Trace {
-  if outlines.latest == 0 { return Trace {} }
+  if outlines.latest is none { return Trace {} }
   skipped = attributions.untyped_spans(lines)
   alignment = alignments.find(store, outlines, scan.quoted.text(), skipped)
   if alignment.matches.is_empty() { return Trace {} }

@@ -46,7 +46,7 @@ fn add_piece(
       add_comparison_or_repeat(edit out, store, earlier, comparison, edit new_flags)
       add_note(edit out, store, comparison)
     }
-    :unmatched(quoted) => add_unmatched(edit out, quoted, store.has_forgotten)
+    :unmatched(_) | :attribution(_) => add_unmatched(edit out, piece.text(), store.has_forgotten)
   }
 }
 

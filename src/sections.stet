@@ -121,8 +121,7 @@ fn Edges.add_gap(edit self, store: Store, quote: [u8], before: Match?, after: Ma
 // Words that were put between two speakers count as a change to one of them, unless they only
 // introduce the second, whose marks have been lost.
 fn Edges.separate(edit self, store: Store, quote: [u8], first: Match, second: Match, gap: Span) {
-  if second.part.depth > first.part.depth
-      and attributions.is_attribution(quote[gap.start..gap.end]) {
+  if second.part.depth > first.part.depth and attributions.has_wording(quote[gap.start..gap.end]) {
     @cut(gap.start)
     @cut(gap.end)
   } else if not @is_visible_in(gap) {

@@ -1,7 +1,7 @@
 // What the report has to say about each piece, defined for claims. None of this is compiled. It
 // gives only the start of a reference or a comparison, and permits anything after that.
 import ./flags
-import ./pieces { Comparison, Fold, Piece }
+import ./pieces { Comparison, Fold, Piece, UntypedLine }
 import ./printable { escaped }
 import ./store { SourceId, Store }
 
@@ -28,8 +28,9 @@ pub spec fn shows(report: [u8], store: Store, earlier: [List<u8>], piece: Piece)
       }
     :folded(fold) => reference(store, fold).is_prefix_of(report)
     :compared(comparison) => shows_comparison(report, store, earlier, comparison)
-    :unmatched(quoted) => report.starts_with("? matches nothing remembered")
-      and report.ends_with(unmatched_lines(quoted.split_inclusive('\n')) + "\n")
+    :unmatched(quoted) | :attribution(UntypedLine { quoted }) => report.starts_with(
+      "? matches nothing remembered"
+    ) and report.ends_with(unmatched_lines(quoted.split_inclusive('\n')) + "\n")
   }
 }
 
