@@ -29,44 +29,80 @@ pub fn find_loss(
   layout: Layout,
   original: Original?,
 ) -> Loss? {
-  seeming = original.map(found => store.source(found.source))
-  own = seeming.map(source => if source.is_secondhand { 0 } else { source.message }) else 0
-  if transcripts.get(own) is some(transcript) and Marked.of(scan, transcript).is_whole() {
-    return none
-  }
-
+  seeming_message = own_message(store, original)
+  if seeming_message is some(message) and has_all_marks(scan, transcripts, message) { return none }
   if original is some(found) and is_plain_copy(scan, layout, found) { return none }
+
+  placed = try likeliest_transcript(store, transcripts, scan, layout, original)
+  marks = placed.lost_marks(scan)
+  if marks.is_empty() and placed.transcript.message == seeming_message { return none }
+  Loss { message: placed.transcript.message, marks }
+}
+
+// The message whose own words a copy seems to be of.
+fn own_message(store: Store, original: Original?) -> Int? {
+  source = store.source(try original?.source)
+  if source.is_secondhand { none } else { source.message }
+}
+
+fn has_all_marks(scan: Scan, transcripts: Transcripts, message: Int) -> Bool {
+  transcripts.get(message) is some(transcript) and Marked.of(scan, transcript).is_whole()
+}
+
+// A transcript, and the place there of each line of a copy.
+data Placed { transcript: read Transcript, places: List<Place> }
+
+// The one that accounts for the most of the copy.
+fn likeliest_transcript(
+  store: Store,
+  transcripts: Transcripts,
+  scan: Scan,
+  layout: Layout,
+  original: Original?,
+) -> Placed? {
+  from transcripts
+
   candidates = likely_messages(store, transcripts, scan, original)
   if candidates.is_empty() { return none }
 
+  seeming_message = own_message(store, original)
   lines = lines_of(scan)
   in_source = likeness_to_source(store, scan, lines, layout, original)
-  var best: (read Transcript, List<Place>)? = none, most = 0
-  var may_be_changed = Set<Int>()
+  var best: Placed? = none, most = 0, may_be_changed = Set<Int>()
   for message in candidates {
     transcript = transcripts.get(message) else panic("it was chosen")
     if transcript.text.size < most { continue }
     places = placements.find(transcript, lines, scan.copied)
-    if message != own and not is_copied(transcript, scan, places, in_source) { continue }
-    for i, place in places {
-      if place.likeness == :alike { may_be_changed.add(i) }
+    if message != seeming_message and not is_copied(transcript, scan, places, in_source) {
+      continue
     }
 
-    // Of two that account for as much, the newer probably only passes the older on.
+    for i, place in places {
+      if place is :alike(_) { may_be_changed.add(i) }
+    }
+
     size = accounted_size(scan, places)
-    if size >= most { (best, most) = ((transcript, places), size) }
+    is_whole = size == transcript.text.size and places.all(place => place is not :alike(_))
+
+    // Of two that account for as much, the newer probably only passes the older on.
+    if size >= most { (best, most) = (Placed { transcript, places }, size) }
 
     // An older message can't have all of this one's words.
-    if size == transcript.text.size and places.all(place => place.likeness != :alike) { break }
+    if is_whole { break }
   }
 
-  (transcript, places) = try best
-  unbroken = Marked.of(scan, transcript).unbroken()
+  // A line that only a rival can place is in doubt.
+  var chosen = try best
+  for i in may_be_changed { chosen.places[i].doubt() }
+  chosen
+}
+
+// The marks that each line is to get back, by its offset in the body.
+fn Placed.lost_marks(self, scan: Scan) -> Map<Int, Size> {
+  unbroken = Marked.of(scan, @transcript).unbroken()
   var found = Map<Int, Size>(), marked_size = 0
   for i, line in scan.copied {
-    // A line that only a rival can place is in doubt, and a mark keeps it from passing as added.
-    is_in_doubt = places[i].likeness == :unlike and may_be_changed.has(i)
-    marks = max(places[i].marks, Int(is_in_doubt))
+    marks = @places[i].marks()
     if line.has_mark() {
       marked_size += line.words.size()
     } else if marks > 0 and not unbroken.has(marked_size) {
@@ -74,8 +110,7 @@ pub fn find_loss(
     }
   }
 
-  if found.is_empty() and transcript.message == own { return none }
-  Loss { message: transcript.message, marks: found }
+  found
 }
 
 // Whether a copy is nothing but one message's own words, so that it has no line to give marks to.
@@ -134,7 +169,7 @@ fn lines_of(scan: Scan) -> Lines {
 // How much of the copy has a place.
 fn accounted_size(scan: Scan, places: [Place]) -> Int {
   var size = 0
-  for i, line in scan.copied { size += line.words.size() * places[i].likeness.halves / 2 }
+  for i, line in scan.copied { size += line.words.size() * places[i].likeness().halves / 2 }
   size
 }
 
@@ -156,8 +191,8 @@ fn likeness_to_source(
       first_copy.map(line => if layout.added.has(line.in_body.start) { :unlike } else { :same })
   } else {
     plain = transcripts.of_source(store.source(seeming.source))
-    found =
-      placements.find(plain, lines.first(first_copy.size), first_copy).map(place => place.likeness)
+    found = placements.find(plain, lines.first(first_copy.size), first_copy)
+      .map(place => place.likeness())
   }
 
   for i, line in first_copy {
@@ -171,24 +206,24 @@ fn likeness_to_source(
 // The transcript has to have most of that one's lines, and to account for enough of the others.
 fn is_copied(transcript: Transcript, scan: Scan, places: [Place], in_source: [Likeness]) -> Bool {
   var source_size = 0, shared_size = 0, further_size = 0, footer_size = 0
-  last_marked = places.find_last_where(place => place.marks > 0) else places.size
-  is_header_quoted = (places.get(in_source.size - 1)?.marks else 0) > 0
+  last_marked = places.find_last_where(place => place.marks() > 0) else places.size
+  is_header_quoted = (places.get(in_source.size - 1)?.marks() else 0) > 0
   for i, place in places {
     size = scan.copied[i].words.size()
     if in_source.get(i) is some(:same) { source_size += size }
-    if in_source.get(i) is some(:same | :alike) and place.likeness != :unlike {
+    if in_source.get(i) is some(:same | :alike) and place.likeness() != :unlike {
       shared_size += size
     }
 
     // What's below the next header only counts if that has lost its marks too.
     is_further = if in_source.get(i) is some(likeness) {
-      place.likeness.halves > likeness.halves
+      place.likeness().halves > likeness.halves
     } else {
-      is_header_quoted and place.marks == 0 and place.likeness != :unlike
+      is_header_quoted and place.marks() == 0 and place.likeness() != :unlike
     }
 
     if is_further { further_size += size }
-    if is_further and i > last_marked and place.likeness == :same { footer_size += size }
+    if is_further and i > last_marked and place.likeness() == :same { footer_size += size }
   }
 
   // The same footer may be added to any copy, so that isn't convincing by itself.

@@ -23,13 +23,37 @@ pub table Likeness | halves: Int {
   unlike           | 0
 }
 
-// An answer is unlike them, and has no marks.
-pub data Place { likeness: Likeness = :unlike, marks: Int = 0 }
+// What a line of the copy stands for, and how many marks that gives it.
+pub type Place =
+  | same(marks: Int)
+  | alike(marks: Int)
+  | in_doubt(marks: Int)  // It's unlike the words in its place, but may be a change to them.
+  | answer                // Nothing here keeps it from being an added line.
+
+pub fn Place.likeness(self) -> Likeness {
+  match self {
+    :same(_) => :same
+    :alike(_) => :alike
+    :in_doubt(_) | :answer => :unlike
+  }
+}
+
+pub fn Place.marks(self) -> Int {
+  match self {
+    :same(marks) | :alike(marks) | :in_doubt(marks) => marks
+    :answer => 0
+  }
+}
+
+// Puts an answer in doubt. One mark is enough, since a line that has any is never an added one.
+pub fn Place.doubt(edit self) {
+  if self is :answer { self = :in_doubt(1) }
+}
 
 // Gives each line its place. `lines` has the words of `copied`.
 pub fn find(transcript: Transcript, lines: Lines, copied: [CopiedLine]) -> List<Place> {
   text = transcript.text[..]
-  var places = List.filled(copied.size, Place {})
+  var places = List.filled(copied.size, Place.answer)
   if insertions.in_whole(lines, text, text.size) is some(inserted) {
     var start = 0
     for i in lines_outside(lines, inserted) {
@@ -57,19 +81,23 @@ pub fn find(transcript: Transcript, lines: Lines, copied: [CopiedLine]) -> List<
   }
 
   for i, place in changed.places() { places[left[i]] = place }
-  for span in variants.replacements(lines.text, text, answers(lines, places)) {
-    for i in lines.index_at(span.start)..lines.index_at(span.end) { places[i] = Place { marks: 1 } }
-  }
-
+  doubt_repriced(edit places, lines, text)
   places
+}
+
+// An answer may be one of the transcript's sentences at another price.
+fn doubt_repriced(edit places: [Place], lines: Lines, text: [u8]) {
+  for span in variants.replacements(lines.text, text, answers(lines, places)) {
+    for i in lines.index_at(span.start)..lines.index_at(span.end) { places[i].doubt() }
+  }
 }
 
 // The lines that are taken for answers, with those that touch joined.
 fn answers(lines: Lines, places: [Place]) -> List<Span> {
   var found = List<Span>(), first = 0
-  for chunk in places.chunks_by(place => place == Place {}) {
+  for chunk in places.chunks_by(place => place is :answer) {
     end = first + chunk.size
-    if chunk[0] == Place {} {
+    if chunk[0] is :answer {
       found.push(Span { start: lines.starts[first], end: lines.starts[end] })
     }
 
@@ -94,7 +122,7 @@ fn lines_outside(lines: Lines, inserted: [Insertion]) -> List<Int> {
 
 // Rewrapping may run two speakers' words into one line, which then goes by its middle.
 fn exact_place(transcript: Transcript, span: Span) -> Place {
-  Place { likeness: :same, marks: transcript.marks_at(span.start + span.size() / 2) }
+  :same(transcript.marks_at(span.start + span.size() / 2))
 }
 
 // A copy that was changed or cut short, and the runs that line it up with the transcript.
@@ -109,7 +137,7 @@ data Changed {
 // `original` is what the transcript has in their place.
 data Group { lines: Span, original: Span, place: Place, has_mark: Bool }
 
-fn Group.may_be_answer(self) -> Bool { @place.likeness == :unlike and not @has_mark }
+fn Group.may_be_answer(self) -> Bool { @place.likeness() == :unlike and not @has_mark }
 
 fn Changed.places(self) -> List<Place> {
   groups = @groups()
@@ -123,7 +151,7 @@ fn Changed.places(self) -> List<Place> {
         exact = @exactly(@words_of(Span { start: line, end: line + 1 }))
         places.push(
           if are_answers {
-            Place {}
+            :answer
           } else if exact is some(span) {
             exact_place(@transcript, span)
           } else {
@@ -239,15 +267,15 @@ fn Wanted.of(transcript: Transcript, missing: Span) -> Wanted {
 }
 
 // Words are like a stretch if it has about two thirds of them. Any figure is like any other, and
-// brings a word along, such as its currency. In doubt they get the most marks, since a line that
-// has any is never an added one.
+// brings a word along, such as its currency. Other words are in doubt if any marks are missing
+// there.
 fn Wanted.place_of(self, text: [u8]) -> Place {
   best = @stretches.map(((vocabulary, marks)) => (vocabulary.score(text), marks)).max()
   if best is some((score, marks)) and 3 * score + 1 >= 2 * words.count(text) {
-    return Place { likeness: :alike, marks }
+    return :alike(marks)
   }
 
-  Place { likeness: :unlike, marks: @most_marks }
+  if @most_marks > 0 { :in_doubt(@most_marks) } else { :answer }
 }
 
 fn Vocabulary.score(self, text: [u8]) -> Int {
