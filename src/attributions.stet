@@ -25,10 +25,16 @@ pub fn has_wording(text: [u8]) -> Bool {
 }
 
 // The paragraph that starts at a position of the quoted words, if it has that wording.
-pub fn starting_at(quoted: [u8], start: Int) -> Span? {
+fn starting_at(quoted: [u8], start: Int) -> Span? {
   if not quoted[start..].starts_with("On ") { return none }
   end = start + 1 + try quoted[start..].find_in(paragraph_ends)
   if has_wording(quoted[start..end]) { Span { start, end } } else { none }
+}
+
+// The same, unless the words that are expected there begin with that very paragraph.
+pub fn unexpected_at(quoted: [u8], start: Int, expected: [u8]) -> Span? {
+  line = try starting_at(quoted, start)
+  if words.shared_start(quoted[line.start..line.end], expected) < line.size() { line } else { none }
 }
 
 // Where a paragraph with that wording seems to come from.

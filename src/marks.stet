@@ -2,9 +2,8 @@
 // of. Without them, one message would pass for the source, and the others' words for added lines.
 import ./fingerprints
 import ./insertions { Lines }
-import ./layouts { Layout }
-import ./originals { Original }
 import ./placements { Likeness, Place }
+import ./readings { Reading }
 import ./runs { convincing_size }
 import ./scanner { Scan }
 import ./store { SourceId, Store }
@@ -20,28 +19,36 @@ const small_size = 4096
 // The message that a copy is of, and the marks that each line has lost, by its offset in the body.
 pub data Loss { message: Int, marks: Map<Int, Size> }
 
-// `layout` and `original` are what the copy seems to be as it stands. Returns none if they're
-// right.
-pub fn find_loss(
-  store: Store,
-  transcripts: Transcripts,
-  scan: Scan,
-  layout: Layout,
-  original: Original?,
-) -> Loss? {
-  seeming_message = own_message(store, original)
+// `reading` is what the copy seems to be as it stands. Returns none if that's right.
+pub fn find_loss(store: Store, transcripts: Transcripts, reading: Reading) -> Loss? {
+  scan = reading.scan
+  seeming_message = own_message(store, reading)
   if seeming_message is some(message) and has_all_marks(scan, transcripts, message) { return none }
-  if original is some(found) and is_plain_copy(scan, layout, found) { return none }
+  if is_plain_copy(reading) { return none }
 
-  placed = try likeliest_transcript(store, transcripts, scan, layout, original)
+  placed = try likeliest_transcript(store, transcripts, reading)
   marks = placed.lost_marks(scan)
   if marks.is_empty() and placed.transcript.message == seeming_message { return none }
   Loss { message: placed.transcript.message, marks }
 }
 
+// Whether a copy may be of a message whose marks are forgotten, going by the sources that it fits.
+// Then any line may have lost some. One that's older than `source` can't have quoted that.
+pub fn are_forgotten(
+  store: Store,
+  transcripts: Transcripts,
+  fitting: [SourceId],
+  source: SourceId,
+) -> Bool {
+  fitting.any(id => {
+    other = store.source(id)
+    id >= source and other.has_marks and transcripts.get(other.message) is none
+  })
+}
+
 // The message whose own words a copy seems to be of.
-fn own_message(store: Store, original: Original?) -> Int? {
-  source = store.source(try original?.source)
+fn own_message(store: Store, reading: Reading) -> Int? {
+  source = store.source(try reading.original?.source)
   if source.is_secondhand { none } else { source.message }
 }
 
@@ -49,25 +56,27 @@ fn has_all_marks(scan: Scan, transcripts: Transcripts, message: Int) -> Bool {
   transcripts.get(message) is some(transcript) and Marked.of(scan, transcript).is_whole()
 }
 
+// Whether a copy is nothing but one message's own words, so that it has no line to give marks to.
+fn is_plain_copy(reading: Reading) -> Bool {
+  reading.original is some(original)
+    and reading.layout.deeper.is_empty()
+    and original.fit.shared_size == reading.scan.copied.sum(line => line.words.size())
+}
+
 // A transcript, and the place there of each line of a copy.
 data Placed { transcript: read Transcript, places: List<Place> }
 
 // The one that accounts for the most of the copy.
-fn likeliest_transcript(
-  store: Store,
-  transcripts: Transcripts,
-  scan: Scan,
-  layout: Layout,
-  original: Original?,
-) -> Placed? {
+fn likeliest_transcript(store: Store, transcripts: Transcripts, reading: Reading) -> Placed? {
   from transcripts
 
-  candidates = likely_messages(store, transcripts, scan, original)
+  candidates = likely_messages(store, transcripts, reading)
   if candidates.is_empty() { return none }
 
-  seeming_message = own_message(store, original)
+  seeming_message = own_message(store, reading)
+  scan = reading.scan
   lines = lines_of(scan)
-  in_source = likeness_to_source(store, scan, lines, layout, original)
+  in_source = likeness_to_source(store, reading, lines)
   var best: Placed? = none, most = 0, may_be_changed = Set<Int>()
   for message in candidates {
     transcript = transcripts.get(message) else panic("it was chosen")
@@ -113,40 +122,16 @@ fn Placed.lost_marks(self, scan: Scan) -> Map<Int, Size> {
   found
 }
 
-// Whether a copy is nothing but one message's own words, so that it has no line to give marks to.
-fn is_plain_copy(scan: Scan, layout: Layout, original: Original) -> Bool {
-  layout.deeper.is_empty()
-    and original.fit.shared_size == scan.copied.sum(line => line.words.size())
-}
-
-// Whether a copy may be of a message whose marks are forgotten, going by the sources that it fits.
-// Then any line may have lost some. One that's older than `source` can't have quoted that.
-pub fn are_forgotten(
-  store: Store,
-  transcripts: Transcripts,
-  fitting: [SourceId],
-  source: SourceId,
-) -> Bool {
-  fitting.any(id => {
-    other = store.source(id)
-    id >= source and other.has_marks and transcripts.get(other.message) is none
-  })
-}
-
 // Newest first. Each has a transcript.
-fn likely_messages(
-  store: Store,
-  transcripts: Transcripts,
-  scan: Scan,
-  original: Original?,
-) -> List<Int> {
+fn likely_messages(store: Store, transcripts: Transcripts, reading: Reading) -> List<Int> {
+  scan = reading.scan
   if scan.copied.is_empty() { return [] }
   max_size = small_size + max_size_ratio * scan.quoted.text().size
   var found = transcripts.newest(tried_newest).filter(
     message => transcripts.get(message) is some(transcript) and transcript.text.size <= max_size
   )
 
-  for source in original?.fitting else [] {
+  for source in reading.original?.fitting else [] {
     message = store.source(source).message
     if transcripts.get(message) is not none { found.push_unique(message) }
   }
@@ -174,21 +159,13 @@ fn accounted_size(scan: Scan, places: [Place]) -> Int {
 }
 
 // How each line of the first copy compares with the message that it seems to be a copy of.
-fn likeness_to_source(
-  store: Store,
-  scan: Scan,
-  lines: Lines,
-  layout: Layout,
-  original: Original?,
-) -> List<Likeness> {
-  end = layout.deeper.first()?.end else Int.max_value()
-  first_copy = scan.copied[..scan.copied.partition_point(line => line.in_body.start < end)]
+fn likeness_to_source(store: Store, reading: Reading, lines: Lines) -> List<Likeness> {
+  first_copy = readings.first_copy(reading.layout, reading.scan)
   var found = List.filled(first_copy.size, Likeness.unlike)
-  seeming = original else return found
+  seeming = reading.original else return found
   if seeming.fit.is_whole
       and not seeming.fit.insertions.any(added => seeming.is_below_header(added)) {
-    found =
-      first_copy.map(line => if layout.added.has(line.in_body.start) { :unlike } else { :same })
+    found = first_copy.map(line => if reading.is_inserted(line) { :unlike } else { :same })
   } else {
     plain = transcripts.of_source(store.source(seeming.source))
     found = placements.find(plain, lines.first(first_copy.size), first_copy)
