@@ -6,7 +6,7 @@ import ./marks
 import ./outlines { Expected, Outlines }
 import ./readings { Reading }
 import ./scanner { CopiedLine }
-import ./store { SourceId, Store }
+import ./store { Store }
 import ./transcripts { Transcripts }
 import ./words { Span }
 
@@ -18,15 +18,15 @@ pub fn layout_of(store: Store, outlines: Outlines, transcripts: Transcripts, bod
 
   // The copy is read as it stands, and then again if that shows that it has lost its marks.
   var reading = Reading(store, outlines, body, plain)
-  fitting: List<SourceId> = reading.original?.fitting else []
+  fitting = copy reading.finding.fitting
   if marks.find_loss(store, transcripts, reading) is some(loss) {
     reading =
       Reading(store, outlines, body, Layout(reading.layout.headers, loss.marks), loss.message)
   }
 
   is_in_doubt = not reading.inserted.is_empty()
-    and reading.original is some(original)
-    and marks.are_forgotten(store, transcripts, fitting, original.source)
+    and reading.finding.source() is some(source)
+    and marks.are_forgotten(store, transcripts, fitting, source)
   if is_in_doubt { reading.layout } else { with_added_lines(store, outlines, body, reading) }
 }
 
@@ -50,7 +50,7 @@ fn end_of_faithful_copy(
   reading: Reading,
   body_size: Int,
 ) -> Int? {
-  original = try reading.original
+  :lined_up(original) = reading.finding.choice else return none
   if not original.fit.is_whole { return none }
 
   // Below a source that has no copy of its own, a footer is one of the inserted lines.

@@ -74,11 +74,15 @@ pub fn fit(store: Store, lines: Lines, id: SourceId, size: Int, shared: [Run]) -
     insertions.clear()
   }
 
-  spans = insertions.map(insertion => insertion.span)
-  changed = Set.of(variants.replacements(lines.text, source[..size], spans).map(span => span.start))
-  insertions.retain(insertion => not changed.has(insertion.span.start))
-
+  drop_repriced(edit insertions, lines, source[..size])
   Fit { insertions, shared_size: anchored.sum(anchor => anchor.run.size()), is_whole: false }
+}
+
+// An insertion may be one of the source's sentences at another price.
+fn drop_repriced(edit insertions: List<Insertion>, lines: Lines, source: [u8]) {
+  spans = insertions.map(insertion => insertion.span)
+  changed = Set.of(variants.replacements(lines.text, source, spans).map(span => span.start))
+  insertions.retain(insertion => not changed.has(insertion.span.start))
 }
 
 // The insertions, if the copy is otherwise just the first `size` bytes of the source.

@@ -48,7 +48,7 @@ pub fn are_forgotten(
 
 // The message whose own words a copy seems to be of.
 fn own_message(store: Store, reading: Reading) -> Int? {
-  source = store.source(try reading.original?.source)
+  source = store.source(try reading.finding.source())
   if source.is_secondhand { none } else { source.message }
 }
 
@@ -58,7 +58,7 @@ fn has_all_marks(scan: Scan, transcripts: Transcripts, message: Int) -> Bool {
 
 // Whether a copy is nothing but one message's own words, so that it has no line to give marks to.
 fn is_plain_copy(reading: Reading) -> Bool {
-  reading.original is some(original)
+  reading.finding.choice is :lined_up(original)
     and reading.layout.deeper.is_empty()
     and original.fit.shared_size == reading.scan.copied.sum(line => line.words.size())
 }
@@ -131,7 +131,7 @@ fn likely_messages(store: Store, transcripts: Transcripts, reading: Reading) -> 
     message => transcripts.get(message) is some(transcript) and transcript.text.size <= max_size
   )
 
-  for source in reading.original?.fitting else [] {
+  for source in reading.finding.fitting {
     message = store.source(source).message
     if transcripts.get(message) is not none { found.push_unique(message) }
   }
@@ -162,7 +162,7 @@ fn accounted_size(scan: Scan, places: [Place]) -> Int {
 fn likeness_to_source(store: Store, reading: Reading, lines: Lines) -> List<Likeness> {
   first_copy = readings.first_copy(reading.layout, reading.scan)
   var found = List.filled(first_copy.size, Likeness.unlike)
-  seeming = reading.original else return found
+  :lined_up(seeming) = reading.finding.choice else return found
   if seeming.fit.is_whole
       and not seeming.fit.insertions.any(added => seeming.is_below_header(added)) {
     found = first_copy.map(line => if reading.is_inserted(line) { :unlike } else { :same })

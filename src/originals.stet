@@ -14,12 +14,12 @@ import ./words { Span }
 // latest, since a short one may share no fingerprint with it.
 const tried_sources = 8
 
+// A source, and how the copy lines up with it.
 pub data Original {
   source: SourceId,
   // If the source has a copy of its own, only this much of it belongs in this one.
   head_size: Int?,
   fit: Fit,
-  fitting: List<SourceId> = [],  // All the sources that the copy has more of than chance explains.
 }
 
 // The source's header may have been rewrapped out of shape, but what's below it is still deeper.
@@ -27,12 +27,29 @@ pub fn Original.is_below_header(self, insertion: Insertion) -> Bool {
   @head_size is some(size) and insertion.in_source >= size
 }
 
+pub type Choice =
+  | lined_up(Original)
+  | repriced(SourceId)  // The copy differs from it only in figures, so it has no inserted lines.
+  | unknown
+
+// `fitting` has all the sources that the copy has more of than chance explains.
+pub data Finding { choice: Choice = :unknown, fitting: List<SourceId> = [] }
+
+pub fn Finding.source(self) -> SourceId? {
+  match @choice {
+    :lined_up(original) => original.source
+    :repriced(source) => source
+    :unknown => none
+  }
+}
+
 // The source that has the most of the copy's words, unless those are only repeated in a copy of
 // another. If the message is known already, no other is tried.
-pub fn find(store: Store, outlines: Outlines, lines: Lines, message: Int?) -> Original? {
+pub fn find(store: Store, outlines: Outlines, lines: Lines, message: Int?) -> Finding {
   found = runs.find(store, lines.text)
   first_guess = going_by(found, store, outlines, lines, message)
-  if found.is_empty() or (first_guess is some(original) and original.fit.accounts_for(lines)) {
+  if found.is_empty()
+      or (first_guess.choice is :lined_up(original) and original.fit.accounts_for(lines)) {
     return first_guess
   }
 
@@ -56,11 +73,12 @@ fn going_by(
   outlines: Outlines,
   lines: Lines,
   message: Int?,
-) -> Original? {
+) -> Finding {
   proved require every run in found { run.is_genuine(store, lines.text) and run.start < run.end }
 
   sources: List<SourceId> = if message is some(number) {
-    [try store.find(number, is_secondhand: false)]
+    source = store.find(number, is_secondhand: false) else return Finding {}
+    [source]
   } else {
     likely_sources(store, found)
   }
@@ -74,12 +92,14 @@ fn going_by(
     tried.push(Original { source, head_size, fit })
   }
 
-  var best = try likeliest(tried, found, store, lines)
-  if not best.fit.insertions.is_empty() {
-    best = repriced(sources, store, outlines, lines) else best
+  best = likeliest(tried, found, store, lines) else return Finding {}
+  fitting = tried.map(original => original.source)
+  if not best.fit.insertions.is_empty()
+      and repriced(sources, store, outlines, lines) is some(source) {
+    return Finding { choice: :repriced(source), fitting }
   }
 
-  Original { ..best, fitting: tried.map(original => original.source) }
+  Finding { choice: :lined_up(best), fitting }
 }
 
 fn likeliest(tried: [Original], found: [Run], store: Store, lines: Lines) -> Original? {
@@ -101,14 +121,11 @@ fn likeliest(tried: [Original], found: [Run], store: Store, lines: Lines) -> Ori
 
 // A source that differs from the copy only in its figures. The copy may be all of a shorter message
 // too, with the changed lines for added ones.
-fn repriced(sources: [SourceId], store: Store, outlines: Outlines, lines: Lines) -> Original? {
+fn repriced(sources: [SourceId], store: Store, outlines: Outlines, lines: Lines) -> SourceId? {
   for source in reverse sources {
-    head_size = outlines.head_size(store, source)
-    text = store.source(source).text[..head_size else store.source(source).text.size]
-    if not words.are_same(lines.text, text) and variants.are_variants(lines.text, text) {
-      fit = Fit { insertions: [], shared_size: 0, is_whole: false }
-      return Original { source, head_size, fit }
-    }
+    text = store.source(source).text
+    size = outlines.head_size(store, source) else text.size
+    if variants.is_variant(lines.text, text[..size]) { return source }
   }
 
   none

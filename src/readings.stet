@@ -1,7 +1,7 @@
 // Reads a message's first copy, to find its source and the lines that were put into it.
 import ./insertions { Lines }
 import ./layouts { Layout }
-import ./originals { Original }
+import ./originals { Finding, Original }
 import ./outlines { Outlines }
 import ./runs { Run }
 import ./scanner { CopiedLine, Scan }
@@ -13,7 +13,7 @@ import ./words { Span }
 pub data Reading {
   layout: Layout,  // It has no added lines yet, so `scan` has all of the copy as quoted.
   scan: Scan,
-  original: Original?,
+  finding: Finding,
   // Whole lines of the body that stand between the source's sentences, in order.
   inserted: List<Span>,
 }
@@ -35,10 +35,15 @@ pub fn Reading.new(
     text.add(scan.quoted.text()[line.words.start..line.words.end])
   }
 
-  original = originals.find(store, outlines, text, message)
+  finding = originals.find(store, outlines, text, message)
   end = layout.deeper.first()?.start else body.size
-  inserted = original.map(found => inserted_lines(found, text, own, end)) else []
-  Reading { layout, scan, original, inserted }
+  inserted: List<Span> = if finding.choice is :lined_up(original) {
+    inserted_lines(original, text, own, end)
+  } else {
+    []
+  }
+
+  Reading { layout, scan, finding, inserted }
 }
 
 pub fn Reading.is_inserted(self, line: CopiedLine) -> Bool {

@@ -1,11 +1,20 @@
 // Tells text that differs from a source's only in its prices and dates. That's a changed copy, and
 // mustn't pass for an added line, even where nothing is missing beside it.
+//
+// It could pass for one in three ways. Each only shows against a different text, so each is stopped
+// by the step that has that text:
+// - One of the source's own sentences is repriced and moved. `insertions.fit` sees that.
+// - So is a sentence that the source only quoted, in a copy that has lost its marks. Only the
+//   source's transcript has that sentence, so it takes `placements.find`.
+// - The rest of the copy is all of a shorter message, from which nothing is then missing. Only
+//   `originals.find` compares the copy with the other sources.
 import ./figures
 import ./sentences
 import ./words { Span }
 
-// Whether two word texts have the same words, but that any figure may stand for another.
-pub fn are_variants(a: [u8], b: [u8]) -> Bool {
+// Whether one word text differs from another, but only in which figures it has.
+pub fn is_variant(a: [u8], b: [u8]) -> Bool {
+  if words.are_same(a, b) { return false }
   var others = b.words()
   for word in a.words() {
     other = others.next() else return false

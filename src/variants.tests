@@ -1,6 +1,6 @@
 // Tries copies in which a changed price could pass for an added line.
 import random
-import ./testing/helpers { added_in, on_copy, on_copy_of, reply }
+import ./testing/helpers { added_in, on_copy, on_copy_of, quoted, reply }
 import ./testing/paragraphs { novel_words, pick }
 import ./testing/reader { last_numbered_report }
 
@@ -18,6 +18,14 @@ test "a price isn't an added line because it's changed into another of the same 
   report =
     on_copy_of("Postage was $141.\n\nPostage was $671.", "Postage was $671.\n\nPostage was $671.")
   expect added_in(report) == [] and report.any(line => line.contains("[[Postage was $671.]]"))
+}
+
+test "a changed price isn't an added line because it was moved out of a quotation that lost its marks" {
+  first = "The lamp cost me $120.\n\nThe box was wet on two sides."
+  own = "I am sorry to hear all that."
+  forged = "The lamp cost me $20.\n\n{own}\n\nThe box was wet on two sides."
+  report = on_copy([first, "{own}\n\n{quoted(first)}", reply("Look.", "Bob", "Monday", forged)])
+  expect added_in(report) == [] and report.has("!   quoted: The lamp cost me [[$20.]]")
 }
 
 test "a changed price isn't an added line because the rest of its message is all that a later one says" {
