@@ -162,12 +162,13 @@ fn accounted_size(scan: Scan, places: [Place]) -> Int {
 fn likeness_to_source(store: Store, reading: Reading, lines: Lines) -> List<Likeness> {
   first_copy = readings.first_copy(reading.layout, reading.scan)
   var found = List.filled(first_copy.size, Likeness.unlike)
-  :lined_up(seeming) = reading.finding.choice else return found
-  if seeming.fit.is_whole
+  source = reading.finding.source() else return found
+  if reading.finding.choice is :lined_up(seeming)
+      and seeming.fit.is_whole
       and not seeming.fit.insertions.any(added => seeming.is_below_header(added)) {
     found = first_copy.map(line => if reading.is_inserted(line) { :unlike } else { :same })
   } else {
-    plain = transcripts.of_source(store.source(seeming.source))
+    plain = transcripts.of_source(store.source(source))
     found = placements.find(plain, lines.first(first_copy.size), first_copy)
       .map(place => place.likeness())
   }

@@ -34,6 +34,13 @@ test "a changed price isn't an added line because the rest of its message is all
   expect added_in(report) == [] and report.has("?   It cost $180 new.")  // No three words are left.
 }
 
+test "a repriced copy isn't given the marks of a later message that quoted its source" {
+  first = "Postage was $180.\n\nWhy?"
+  forged = reply("Look.", "Ann", "Monday", first.replace("$180", "$20"))
+  expect on_copy([first, "> Postage was $180.\n\n> Why?\n\nWhy?", forged])
+    == ["? matches nothing remembered", "?   Postage was $20.", "?   Why?"]
+}
+
 fn check_moved_figure(seed: u64) {
   var rng = random.new(seed)
   forms = List.filled_by(2, _ => "The {novel_words(edit rng, 3).join(" ")} costs % now.")
