@@ -1,9 +1,11 @@
 // Tries the "On … wrote:" lines that Apple Mail puts inside the `>` marks. Ann and Bob take turns.
 import random
-import ./testing/helpers { added_in, flagged_in, last_report, on_copy, quoted, reply }
+import ./testing/helpers {
+  added_in, flagged_in, last_numbered_report, last_report, on_copy, quoted, reply,
+}
 import ./testing/mixed_threads { Entry, mixed_body, mixed_thread, pass_on_forged }
 import ./testing/paragraphs { Paragraph }
-import ./testing/reader { last_numbered_report, words_of }
+import ./testing/reader { words_of }
 
 const cracked = "The lamp arrived with a cracked shade. How much can you refund?"
 const to_ann = "On Jan 4, 2027, at 9:12 AM, Ann wrote:"

@@ -1,4 +1,4 @@
-// Examples of copies that have no `>`. Ann and Bob take turns.
+// Tries copies that have no `>`. In the examples, Ann and Bob take turns.
 import random
 import ./testing/helpers {
   added_in, header, last_report, on_copy, on_copy_of, passed_on, quoted, reply,

@@ -1,8 +1,7 @@
 // Tries sentences that are quoted in two halves, with a reply between them.
 import random
-import ./testing/helpers { flagged_in, last_report }
+import ./testing/helpers { flagged_in, last_numbered_report, last_report }
 import ./testing/paragraphs { novel_words, pick }
-import ./testing/reader { last_numbered_report }
 
 const promise = "I will refund $80"
 const condition = "if you return the lamp."

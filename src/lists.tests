@@ -1,13 +1,14 @@
-// Examples of lists that are quoted, copied and answered. Ann and Bob take turns.
+// Tries lists that are quoted, copied and answered. In the examples, Ann and Bob take turns.
 import random
 import ./testing/helpers {
-  added_in, answering, flagged_in, last_report, on_copy, on_copy_of, passed_on, reflowed, reply,
+  added_in, answering, flagged_in, last_numbered_report, last_report, on_copy, on_copy_of,
+  passed_on, reflowed, reply,
 }
 import ./testing/mixed_threads {
   Entry, expect_honest, fates_in, mixed_body, mixed_reply, pass_on_forged,
 }
 import ./testing/paragraphs { Paragraph, novel_words, pick, sample_figures, wrapped }
-import ./testing/reader { Fate, last_numbered_report }
+import ./testing/reader { Fate }
 
 const questions = """
   Hi Bob,

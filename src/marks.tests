@@ -1,11 +1,11 @@
 // Tries copies that have lost some or all of their inner `>` marks. Ann and Bob take turns.
 import random
-import ./testing/helpers { added_in, last_report, on_copy, quoted, reply }
+import ./testing/helpers { added_in, last_numbered_report, last_report, on_copy, quoted, reply }
 import ./testing/mixed_threads {
   Entry, change_figure, expect_honest, fates_in, mixed_body, mixed_reply, mixed_thread,
 }
 import ./testing/paragraphs { novel_words, pick }
-import ./testing/reader { last_numbered_report, bracketed_parts, words_of }
+import ./testing/reader { bracketed_parts, words_of }
 
 const cracked = "The lamp arrived with a cracked shade. How much can you refund?"
 const offer = "I can refund $80 by 15 January."

@@ -1,9 +1,9 @@
 import random
 import unicode
-import ./testing/helpers { last_report, quoted }
+import ./testing/helpers { last_report, numbered_reports, quoted }
 import ./testing/paragraphs { Paragraph, new_paragraph, sample_figures, wrapped }
 import ./testing/quoted_threads { like_offers }
-import ./testing/reader { numbered_reports, words_of }
+import ./testing/reader { words_of }
 
 fn of_part(text: Str) -> Text { of("{text}\n", is_whole_message: false).trim().utf8_lossy() }
 

@@ -1,9 +1,9 @@
 // Tries flags that are passed on. Ann and Bob take turns.
 import random
-import ./testing/helpers { last_report, on_copy, passed_on, quoted, reply }
+import ./testing/helpers { last_report, numbered_reports, on_copy, passed_on, quoted, reply }
 import ./testing/mixed_threads { Entry, mixed_body, mixed_reply }
 import ./testing/paragraphs { Paragraph, new_paragraph, sample_figures }
-import ./testing/reader { Flag, flags_in, numbered_reports, read_report }
+import ./testing/reader { Flag, flags_in, read_report }
 
 const misspelled = "I did not recieve the parcel."
 const corrected = "> I did not receive the parcel."

@@ -1,9 +1,10 @@
 // Tries the rules of NOTES.md that belong to no one feature, on generated threads. Each feature's
 // own generated tests are below its examples.
 import random
+import ./testing/helpers { numbered_reports }
 import ./testing/paragraphs { Paragraph, new_paragraph, pick, sample_figures, typed_in, wrapped }
 import ./testing/quoted_threads { fates, honest_thread, reply_to }
-import ./testing/reader { numbered_reports, read_report }
+import ./testing/reader { read_report }
 import ./thread { Message, Thread }
 
 test "an honest thread is recognized through any rewrapping" (seed: u64) {

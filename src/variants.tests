@@ -1,8 +1,7 @@
 // Tries copies in which a changed price could pass for an added line.
 import random
-import ./testing/helpers { added_in, on_copy, on_copy_of, quoted, reply }
+import ./testing/helpers { added_in, last_numbered_report, on_copy, on_copy_of, quoted, reply }
 import ./testing/paragraphs { novel_words, pick }
-import ./testing/reader { last_numbered_report }
 
 test "a changed price isn't an added line because its sentence was moved" {
   (wet, answer) = ("The box was wet on two sides.", "Please answer before the week is out.")

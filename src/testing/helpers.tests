@@ -79,3 +79,14 @@ pub fn on_copy_of(source: Str, copied: Str) -> List<Text> {
 pub fn added_in(report: [Text]) -> List<Text> {
   report.filter_map(line => line.strip_prefix("*   ").map(text => "{text}"))
 }
+
+// Each message has its own sender, so that a reference can't name the right one by chance.
+pub fn sender(number: Int) -> Text { "P{number}" }
+
+// What's printed for each of these messages, which are from P1, P2 and so on.
+pub fn numbered_reports(bodies: [Text], store_size: Kibibytes = 16) -> List<Text> {
+  reports_on(List.filled_by(bodies.size, i => message_from(sender(i + 1), bodies[i])), store_size)
+}
+
+// The same for just the last, below its heading.
+pub fn last_numbered_report(bodies: [Text]) -> List<Text> { last_lines(numbered_reports(bodies)) }

@@ -1,7 +1,8 @@
 // Generates threads that mix `>` quotations with copies, and add lines to the copies.
 import random
+import ./helpers { numbered_reports }
 import ./paragraphs { Paragraph, new_paragraph, pick, sample_figures, wrapped }
-import ./reader { Fate, numbered_reports, read_report, words_of }
+import ./reader { Fate, read_report, words_of }
 
 // A paragraph in a thread that has copies. Its depth counts headers too, and `marks` only its `>`.
 pub data Entry {

@@ -1,7 +1,8 @@
 // Generates threads in which every reply quotes with `>`.
 import random
+import ./helpers { numbered_reports }
 import ./paragraphs { Paragraph, new_paragraph, sample_figures, wrapped }
-import ./reader { Fate, numbered_reports, read_report }
+import ./reader { Fate, read_report }
 
 pub fn honest_thread(edit rng: random.Rng) -> List<List<Paragraph>> {
   var messages = [reply_to(edit rng, [])].map(message => message)

@@ -1,20 +1,8 @@
 // Reads a report as a mediator would, and checks it against the paragraphs that were sent. It goes
 // by the printed text alone, and shares no code with the program, so that one slip can't change
 // both.
-import ../store { Kibibytes }
-import ./helpers { last_lines, message_from, reports_on }
+import ./helpers { sender }
 import ./paragraphs { Paragraph, is_price_or_date, typed_in }
-
-// Each message has its own sender, so that a reference can't name the right one by chance.
-fn sender(number: Int) -> Text { "P{number}" }
-
-// What's printed for each of these messages, which are from P1, P2 and so on.
-pub fn numbered_reports(bodies: [Text], store_size: Kibibytes = 16) -> List<Text> {
-  reports_on(List.filled_by(bodies.size, i => message_from(sender(i + 1), bodies[i])), store_size)
-}
-
-// The same for just the last, below its heading.
-pub fn last_numbered_report(bodies: [Text]) -> List<Text> { last_lines(numbered_reports(bodies)) }
 
 // What a report says about one word of the message.
 pub type Fate = kept | folded | repeated | flagged
