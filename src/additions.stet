@@ -24,6 +24,7 @@ pub fn layout_of(store: Store, outlines: Outlines, transcripts: Transcripts, bod
       Reading(store, outlines, body, Layout(reading.layout.headers, loss.marks), loss.message)
   }
 
+  // Where the marks can't be given back, what seems inserted may be a quotation that lost them.
   is_in_doubt = not reading.inserted.is_empty()
     and reading.finding.source() is some(source)
     and marks.are_forgotten(store, transcripts, fitting, source)

@@ -16,8 +16,8 @@ pub type Piece =
 // An "On … wrote:" line that nobody typed.
 pub data UntypedLine { quoted: [u8] } where attributions.has_wording(quoted)
 
-// The piece for quoted words that have no source. Only this decides whether they're an attribution,
-// since a line may end up alone without being set apart, or lose its source as mere chance.
+// The piece for quoted words that have no source. Attributions are made here and nowhere else,
+// since it's only known now that a line stands alone and matches nothing.
 pub fn without_source(quoted: [u8]) -> Piece {
   if attributions.has_wording(quoted) {
     :attribution(UntypedLine { quoted })

@@ -1,7 +1,7 @@
 // What the report has to say about each piece, defined for claims. None of this is compiled. It
 // gives only the start of a reference or a comparison, and permits anything after that.
 import ./flags
-import ./pieces { Comparison, Fold, Piece, UntypedLine }
+import ./pieces { Comparison, Fold, Piece }
 import ./printable { escaped }
 import ./store { SourceId, Store }
 
@@ -28,10 +28,14 @@ pub spec fn shows(report: [u8], store: Store, earlier: [List<u8>], piece: Piece)
       }
     :folded(fold) => reference(store, fold).is_prefix_of(report)
     :compared(comparison) => shows_comparison(report, store, earlier, comparison)
-    :unmatched(quoted) | :attribution(UntypedLine { quoted }) => report.starts_with(
-      "? matches nothing remembered"
-    ) and report.ends_with(unmatched_lines(quoted.split_inclusive('\n')) + "\n")
+    :unmatched(quoted) => shows_unmatched(report, quoted)
+    :attribution(line) => shows_unmatched(report, line.quoted)
   }
+}
+
+pub spec fn shows_unmatched(report: [u8], quoted: [u8]) -> Bool {
+  report.starts_with("? matches nothing remembered")
+    and report.ends_with(unmatched_lines(quoted.split_inclusive('\n')) + "\n")
 }
 
 // It's only shortened if the message that's named had it in full, and never if a digit differs.
