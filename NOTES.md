@@ -15,7 +15,7 @@
 12. A blank plain version never hides an e-mail's text.
 
 ## Other rules
-These are the ones that neither SPEC.md nor README.md gives. A *mark* is a `>`, and a *figure* is a word that README.md counts as a price or a date.
+These are the ones that neither SPEC.md nor README.md gives. A *mark* is a `>`, and a *figure* is a price or a date.
 
 ### Reading messages
 - All the files of one run are one thread, in the order given. Dates aren't used to sort it.
@@ -30,7 +30,14 @@ These are the ones that neither SPEC.md nor README.md gives. A *mark* is a `>`, 
 
 ### Words, sentences and lists
 - Words are separated by spaces, no-break spaces (U+00A0 only), line ends and ASCII control characters. Case and punctuation count. Text that has no spaces, such as Chinese, is flagged if it's been rewrapped, except by format=flowed with DelSp=yes, whose wrapped lines are joined.
-- A full stop ends a sentence only before a capital, and not after what may be an abbreviation, such as `Jan.`, `approx.` or `3.`. A line end alone never does.
+- A word is a figure only if it has a decimal digit of any script, begins like an English day or month with a capital, as "Sept." does, or has one of these as a whole run of ASCII letters, in any case. So "mid-march" and "Twenty-five," are, and "money" and "someone" aren't.
+  - an English day's or month's full name, or its first three letters
+  - today, tomorrow or yesterday
+  - zero to twenty, the tens up to ninety, hundred, thousand, million or half
+  - first to twentieth, or thirtieth
+- A full stop ends a sentence only before a capital, and not after what may be an abbreviation, such as `Jan.`, `approx.` or `3.`. One always ends just before a list item, but never at a line end alone.
+- A marker is `-`, `*` or `•`, or one or two ASCII digits and then `.` or `)`. It's the whole first word of a line that has more words, and it's counted and compared like any other word.
+- Such a line is an item if another line of its paragraph has the same bullet, or a number with the same punctuation, where the later is one more than the earlier. The source's lines decide this, however a quotation or a copy rewraps them.
 - A list is found in its sender's own lines, added ones included, or in the first message's quotations. Flowed lines that are joined count as one. Markers match however far apart they are in a paragraph, but not across a change of depth, which includes a quotation between typed lines. Numbers go by their value, so `09.` matches `10.`.
 - Halves of a sentence that aren't close are each reported as if the other weren't quoted, and each cut is judged alone. Once the reply between them is quoted too, it counts as quoted words, so both get `~`.
 - That reply's lines are counted as they're printed: blank ones count, a bare `>` doesn't, and flowed lines that are joined count once. An "On … wrote:" paragraph that gets `?` counts as one line, and its words count too.
@@ -44,7 +51,8 @@ These are the ones that neither SPEC.md nor README.md gives. A *mark* is a `>`, 
 - A lookup tries the 64 newest places with its fingerprint.
 - A quotation of one or two words is traced only if it's a whole paragraph, carries on from one of the 8 quotations before it, or is in the first 4 KiB of one of the last 8 messages. A first half that isn't close by is tried last, so that the second gets `~` and not `?`. List items of two words that a quotation sets apart with blank lines are traced in the same way.
 - A passage counts as matching nothing if less than a third of it matches, in runs of under 40 bytes.
-- An "On … wrote:" paragraph replaces a source's words if the next words at its depth come just after "wrote:" in their source, or just after three of the paragraph's words in a row. If nothing follows at its depth, it's compared like any other quotation. If it's alone at a deeper level, just where a passage leaves words out or brings others in, it's flagged with that passage.
+- An "On … wrote:" paragraph opens a quotation or a deeper level of one, and has `On` for its first word and `wrote:` for its last. If it's an exact quotation it folds, and if it replaces a source's words it's set beside them.
+- Such a paragraph replaces a source's words if the next words at its depth come just after "wrote:" in their source, or just after three of the paragraph's words in a row. If nothing follows at its depth, it's compared like any other quotation. If it's alone at a deeper level, just where a passage leaves words out or brings others in, it's flagged with that passage.
 
 ### Quotations that were changed into other words of the thread
 - An exact quotation is flagged as a changed one if its neighbor breaks off within 3 sentences and 300 bytes of nearly the same words. "Nearly" allows changes of up to four words each, to any words with a digit and a third of the rest. The two have to share a word, or both begin with a number.
@@ -56,28 +64,30 @@ These are the ones that neither SPEC.md nor README.md gives. A *mark* is a `>`, 
 - A header runs from its `From:` line through the next blank line, or to the message's end. Any of its lines may be indented, and its fields have no `>`.
 - A message's first header is its sender's own text. All that's below it is a copy, which is quoted one level deeper, and one more below each further header. What a header says never decides who is credited.
 - The first copy runs to the next header that has no `>`, or to the end of its source's own header if that was rewrapped out of shape.
-- Its source is the message that has the most of its words. One that's there whole comes first if the other is only repeated in added lines, and it has the next header, surrounds those lines or is newer. A newer one has to start the copy if the other is whole too.
+- Its source is the message that has the most of its words, even if those are in added lines. But one that's there whole comes first if the other is only repeated in added lines, and it has the next header, surrounds those lines or is newer. A newer one has to start the copy if the other is whole too.
 - A copy is of a message that had marks, and not just of one that it quoted, if it has over half of that message's own words, or 40 bytes of them that aren't just its last lines. Changed lines count if they're like those words, which means that about two thirds of their words are there, and any figure is like any other.
-- When a copy gets its marks back, a header that gets any is no longer a header. A line that runs two speakers' words together goes by its middle.
+- A copied line with no `>` gets back the marks that its words had in that message. A header that gets any is no longer a header. A line that runs two speakers' words together goes by its middle.
 
 ### Lines that are added to a copy
 - A line that has or had a `>` is never an added one, and a copy with no known source has none.
-- A line beside a changed sentence is added only if that sentence still has its own words on that side. A line just after a `>` line isn't added if that stops in mid-sentence, or if it's only the wrapped rest of it.
+- A line beside a changed sentence or item is added only if that still has its own words on that side. A line just after a `>` line isn't added if that stops in mid-sentence, or if it's only the wrapped rest of it.
 - Lines aren't added if one of their sentences differs only in its figures from one of the source's that the copy lacks. Nor are any if the whole first copy differs only in its figures from a message that's tried as its source.
 - A line that isn't like the quoted words that are missing at its place is added only if it starts a sentence, and a changed line beside it accounts for those words. It's also added if the quotation beside it still has its marks, unless it's just below a `>` line, or both it and the missing words have a figure.
 - For a footer, a copied message isn't whole and unchanged if it lacks the lines that it added, if a `>` quotation in it gets `!` or `?`, apart from an "On … wrote:" line's own `?`, or if anyone trimmed or changed a copy in it, however far back. Each footer below such a deeper copy is flagged, in every reply that passes it on.
-- When added lines are passed on, the text around them isn't flagged on their account. Leaving them out altogether isn't flagged.
+- When added lines are passed on, in a copy or with `>`, they fold into a reference to their sender, and the text around them isn't flagged on their account. Leaving them out altogether isn't flagged. One of a word or two may be flagged if it's quoted without any more of its sender's words.
 
 ### The report
 - A reference shows three words from each end, and each figure with a word on each side. One to a whole message of over 200 bytes shows only its ends.
 - The word on each side of a difference is shown too, with its sentence. So a change to an item's last word shows the next item.
 - Over 600 bytes of a source that a quotation left out are shortened to their two ends. The words of a `quoted:` line never are.
-- Flags are compared as they're printed. So a flag against "the unchecked quotation in #1" isn't a repeat of one against #1's own words. A `note:` line isn't compared, and is printed below a shortened flag as below a full one.
+- A shortened flag gives the number of quoted words, and the `[[ ]]` parts of the quotation and then of the source. A side with none says `nothing`. Two flags in one message don't make each other repeats, and `~` and `?` flags are never shortened.
+- Flags are compared by their three lines, as they're printed. So a flag against "the unchecked quotation in #1" isn't a repeat of one against #1's own words. A `note:` line isn't compared, and is printed below a shortened flag as below a full one.
 - A figure that's just beside a difference keeps a repeat in full, as in "120 euros" for "120 dollars". It doesn't if it's a list item's marker, or if a sentence ends between them in both texts.
 - Control characters, characters that set the text's direction and bytes that aren't UTF-8 are printed as `\x1b` and the like.
 
 ### What's remembered
+- Besides the current message, only the store, the outlines, the messages with marks and the flags are held. The store and its index take 5 to 9 times the store's size.
 - The oldest messages are forgotten first, each one whole. One whose own words don't fit in the store isn't remembered.
-- Outlines of who wrote what in a copy are kept for 32 changes of speaker per KiB of the store, and the oldest are forgotten first. A message is lined up with at most five. Without its source's outline, a deeper copy has no footer.
-- The words of the latest messages that had marks are kept, up to twice the store's size, or 128 KiB if that's more. A copy is lined up with the 8 newest, and with those whose own words it has the most of. A first copy has no added lines if it shares more than chance with a message whose marks aren't kept, unless that's older than its source.
+- Outlines of who wrote what in a copy are kept for 32 changes of speaker per KiB of the store, and the oldest are forgotten first. Added lines may be flagged once theirs is forgotten. A message is lined up with at most five. Without its source's outline, a deeper copy has no footer.
+- The words of the latest messages that had marks are kept, up to twice the store's size, or 128 KiB if that's more. A copy is lined up with the 8 newest, and with those whose own words it has the most of. A first copy has no added lines if it shares more than chance with a message whose marks aren't kept, unless that's older than its source. Its answers are then flagged.
 - Flags are remembered in batches of twice the store's size, or 128 KiB if that's more, each counting as its three lines and 64 bytes. When a third batch starts, the oldest is forgotten. A flag that's larger than a batch isn't remembered. Once a forgotten flag has been printed in full again, "as in" names that later message.
